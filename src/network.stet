@@ -1,0 +1,44 @@
+// The bus network as the designer lists it: which stops there are, and the order in which each
+// route reaches them. Nothing here says where anything is drawn.
+
+// A position in `Network.stops`.
+pub type StopId = Size
+
+pub data Color { red: u8, green: u8, blue: u8 }
+
+// A stop on a route's way. The bus drives past it if it isn't served.
+pub data Visit { stop: StopId, is_served: Bool }
+
+pub data Route { number: Text, name: Text, color: Color, visits: List<Visit> }
+
+pub data Network { title: Text, stops: List<Text>, routes: List<Route> }
+
+// Reads a color such as #d7263d.
+pub fn Color.from_hex(text: Str) -> Color? {
+  digits = try text.strip_prefix("#")
+  if digits.size != 6 { return none }
+  Color.of_bits(try u32.of(try digits.parse_digits(16)))
+}
+
+pub fn Color.of_bits(bits: u32) -> Color {
+  Color { red: u8.wrap(bits >> 16), green: u8.wrap(bits >> 8), blue: u8.wrap(bits) }
+}
+
+pub fn Color.hex(self) -> Text { "#{@red.hex(2)}{@green.hex(2)}{@blue.hex(2)}" }
+
+// Whether dark text is easier to read on this color than white text is.
+pub fn Color.is_light(self) -> Bool {
+  299 * Int(@red) + 587 * Int(@green) + 114 * Int(@blue) > 150_000
+}
+
+pub fn Route.stops(self) -> List<StopId> {
+  @visits.filter(visit => visit.is_served).map(visit => visit.stop)
+}
+
+pub fn Route.serves(self, stop: StopId) -> Bool {
+  @visits.any(visit => visit.is_served and visit.stop == stop)
+}
+
+test "a color reads back as it was written" (color: Color) {
+  expect Color.from_hex(color.hex()) == color
+}

@@ -1,0 +1,110 @@
+// Reads routes.txt, whose format is in README.md.
+import unicode
+import ./network { Color, Network, Route, StopId, Visit }
+
+pub table Fault | message: Str {
+  control_char  | "it has a control character"
+  no_route_yet  | "this needs a `route:` line above it"
+  no_number     | "a route needs a number, as in `route: 12 Harbour Line`"
+  number_taken  | "another route has this number"
+  bad_color     | "a color looks like #d7263d"
+  no_stop_name  | "`skip:` needs the name of a stop"
+  repeated_stop | "this stop comes twice in a row"
+  too_short     | "this route needs at least two stops"
+  skips_its_end | "this route begins or ends at a stop that it skips"
+  never_served  | "no route serves this stop, so it may be misspelled"
+  no_routes     | "there are no routes"
+}
+
+pub data Mistake { line: Int, fault: Fault }
+
+// For routes that have no `color:` line. Neighbors in this list are easy to tell apart.
+const palette: List<u32> = [
+  0xd7263d, 0x1b6fd1, 0x1f9d55, 0xf29f05, 0x8e44ad, 0x00a6b4, 0xe8599b, 0x8c5a2b,
+  0x8ab611, 0x283a8f, 0xf0622a, 0x0b6655, 0x6fb7f0, 0x8a1538, 0xb79ae0, 0x8a7d00,
+]
+
+type Reader {
+  network: Network = Network { title: "Bus network", stops: [], routes: [] },
+  ids: Map<Text, StopId> = Map(),
+  // The line on which each stop and each route first appears, for the mistakes that show later.
+  stop_lines: List<Int> = [],
+  route_lines: List<Int> = [],
+}
+
+pub fn parse(text: Str) -> Network {
+  var reader = Reader {}
+  for index, line in text.trim_prefix("\u{feff}").lines() {
+    reader.read_line(unicode.trim(line.replace("\t", " ")), index + 1) catch fault {
+      fail Mistake { line: index + 1, fault }
+    }
+  }
+
+  reader.check_whole()
+  reader.network
+}
+
+fn Reader.read_line(edit self, text: Str, line: Int) {
+  if text.is_empty() or text.starts_with("#") { return }
+  if text.char_list().any(is_control) { fail Fault.control_char }
+
+  (keyword, some(rest)) = text.cut(':') else return @add_visit(text, true, line)
+  value = unicode.trim(rest)
+  match keyword.trim().lower_ascii() {
+    "title" => @network.title = value
+    "route" => @add_route(value, line)
+    "color" | "colour" => @set_color(value)
+    "skip" => @add_visit(value, false, line)
+    else => @add_visit(text, true, line)
+  }
+}
+
+// An SVG file can't hold these.
+fn is_control(char: Char) -> Bool { Int(char) is 0..=0x1f | 0x7f..=0x9f | 0xfffe | 0xffff }
+
+fn Reader.add_route(edit self, heading: Str, line: Int) {
+  (number, name) = heading.cut(' ')
+  if number.is_empty() { fail Fault.no_number }
+
+  // The number names the route's exported file, and some disks ignore case.
+  key = unicode.name_key(number)
+  if @network.routes.any(route => unicode.name_key(route.number) == key) { fail Fault.number_taken }
+
+  color = Color.of_bits(palette[@network.routes.size % palette.size])
+  @network.routes.push(Route { number, name: (name else "").trim(), color, visits: [] })
+  @route_lines.push(line)
+}
+
+fn Reader.set_color(edit self, hex: Str) {
+  edit route = @network.routes.last() else fail Fault.no_route_yet
+  route.color = Color.from_hex(hex) else fail Fault.bad_color
+}
+
+fn Reader.add_visit(edit self, name: Str, is_served: Bool, line: Int) {
+  if name.is_empty() { fail Fault.no_stop_name }
+  stop = @ids.get_or_insert(unicode.name_key(name), @network.stops.size)
+  if stop == @network.stops.size {
+    @network.stops.push(name)
+    @stop_lines.push(line)
+  }
+
+  edit route = @network.routes.last() else fail Fault.no_route_yet
+  if route.visits.last()?.stop == stop { fail Fault.repeated_stop }
+  route.visits.push(Visit { stop, is_served })
+}
+
+fn Reader.check_whole(self) {
+  if @network.routes.is_empty() { fail Mistake { line: 1, fault: :no_routes } }
+
+  var served = Set<StopId>()
+  for index, route in @network.routes {
+    line = @route_lines[index]
+    [first, .., last] = route.visits else fail Mistake { line, fault: :too_short }
+    if not (first.is_served and last.is_served) { fail Mistake { line, fault: :skips_its_end } }
+    served.extend(route.stops())
+  }
+
+  for stop, line in @stop_lines {
+    if not served.has(stop) { fail Mistake { line, fault: :never_served } }
+  }
+}

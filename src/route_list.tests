@@ -1,0 +1,57 @@
+fn names(network: Network, route: Size) -> List<Text> {
+  network.routes[route].stops().map(stop => network.stops[stop])
+}
+
+fn mistake_in(text: Str) -> Mistake? {
+  _ = parse(text) catch mistake { return mistake }
+  none
+}
+
+test "routes keep their stops in order, and share those with the same name" {
+  network = parse("""
+    title: Riverton
+    # The trunk
+    route: 1 Harbour Line
+    color: #102030
+      Harbour
+      Mall: East
+      Central
+
+    Route: X1
+    CENTRAL
+    skip: mall: east
+    Harbour
+    """)
+  expect network.title == "Riverton" and network.stops == ["Harbour", "Mall: East", "Central"]
+  expect network.routes.map(route => "{route.number}/{route.name}") == ["1/Harbour Line", "X1/"]
+  expect network.routes[0].color.hex() == "#102030"
+  expect names(network, 0) == ["Harbour", "Mall: East", "Central"]
+  expect names(network, 1) == ["Central", "Harbour"]
+  expect network.routes[1].visits[1] == Visit { stop: 1, is_served: false }
+}
+
+test "a file from Windows is read, and a route may come back to a stop" {
+  expect names(parse("\u{feff}route:\t1\r\nA\r\nB\r\nA\r\n"), 0) == ["A", "B", "A"]
+}
+
+test "a mistake is reported with its line" {
+  (text, line, fault) = each(
+    ("", 1, Fault.no_routes),
+    ("A", 1, Fault.no_route_yet),
+    ("color: #000000", 1, Fault.no_route_yet),
+    ("route:", 1, Fault.no_number),
+    ("route: x\nA\nB\nroute: X", 4, Fault.number_taken),
+    ("route: 1\ncolor: red", 2, Fault.bad_color),
+    ("route: 1\nA\x1b[2J", 2, Fault.control_char),
+    ("route: 1\nA\nskip:", 3, Fault.no_stop_name),
+    ("route: 1\nA\na", 3, Fault.repeated_stop),
+    ("\nroute: 1\nA", 2, Fault.too_short),
+    ("route: 1\nA\nskip: B", 1, Fault.skips_its_end),
+    ("route: 1\nA\nskip: B\nC", 3, Fault.never_served),
+  )
+  expect mistake_in(text) == Mistake { line, fault }
+}
+
+test "any text is read or refused" (lines: List<Text>) {
+  _ = mistake_in("route: 1\n" + lines.join("\n"))
+}
