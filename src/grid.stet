@@ -1,0 +1,106 @@
+// The grid that stops are pinned to, and the eight directions in which a line may run. y runs down.
+
+pub const sheet_edge = 9999
+
+pub type Coordinate = Int where -sheet_edge <= it <= sheet_edge
+
+pub data Point { x: Coordinate, y: Coordinate }
+
+// Distances along a line are counted in millionths of a straight step, so they're whole numbers.
+pub const straight_step = 1_000_000
+const diagonal_step = 1_414_214
+
+// In clockwise order.
+pub table Heading | dx: Int | dy: Int | length: Int {
+  east            | 1       | 0       | straight_step
+  south_east      | 1       | 1       | diagonal_step
+  south           | 0       | 1       | straight_step
+  south_west      | -1      | 1       | diagonal_step
+  west            | -1      | 0       | straight_step
+  north_west      | -1      | -1      | diagonal_step
+  north           | 0       | -1      | straight_step
+  north_east      | 1       | -1      | diagonal_step
+}
+
+// The two ways to join points that aren't in line.
+pub type Bend = straight_first | diagonal_first
+
+// Returns none if the point is off the sheet.
+pub fn Point.of(x: Int, y: Int) -> Point? {
+  Point { x: try Coordinate.of(x), y: try Coordinate.of(y) }
+}
+
+pub fn Point.moved(self, heading: Heading) -> Point? { Point.of(@x + heading.dx, @y + heading.dy) }
+
+pub fn Point.is_in_line_with(self, other: Point) -> Bool {
+  across = (other.x - @x).abs()
+  down = (other.y - @y).abs()
+  across == 0 or down == 0 or across == down
+}
+
+pub fn Heading.opposite(self) -> Heading { Heading.all[(Int(self) + 4) % 8] }
+
+// Returns the turn in eighths of a circle, from -3 (sharp left) to 3 (sharp right), or 4 for
+// turning back.
+pub fn Heading.turn_to(self, next: Heading) -> Int { (Int(next) - Int(self) + 3).floor_mod(8) - 3 }
+
+// This is also how the same line looks from its other end.
+pub fn Bend.flipped(self) -> Bend {
+  if self is :straight_first { :diagonal_first } else { :straight_first }
+}
+
+table heading_of(x_sign: Int, y_sign: Int) -> Heading {
+  1  | 1  => :south_east
+  0  | 1  => :south
+  -1 | 1  => :south_west
+  -1 | 0  => :west
+  -1 | -1 => :north_west
+  0  | -1 => :north
+  1  | -1 => :north_east
+  _  | _  => :east
+}
+
+// Returns the steps of a straight run and a diagonal run that lead from one point to the other.
+pub fn steps_between(from: Point, to: Point, bend: Bend) -> List<Heading> {
+  claim result.sum(step => step.dx) == to.x - from.x
+  claim result.sum(step => step.dy) == to.y - from.y
+
+  // There's no detour.
+  claim result.size == max((to.x - from.x).abs(), (to.y - from.y).abs())
+
+  dx = to.x - from.x
+  dy = to.y - from.y
+  diagonal = List.filled(min(dx.abs(), dy.abs()), heading_of(dx.sign(), dy.sign()))
+  straight = if dx.abs() > dy.abs() {
+    List.filled(dx.abs() - dy.abs(), heading_of(dx.sign(), 0))
+  } else {
+    List.filled(dy.abs() - dx.abs(), heading_of(0, dy.sign()))
+  }
+
+  if bend is :straight_first { straight + diagonal } else { diagonal + straight }
+}
+
+// Returns the start, and the point after each step.
+pub fn points_along(start: Point, steps: [Heading]) -> List<Point> {
+  var points: List<Point> = [start], at = start
+  for step in steps {
+    at = at.moved(step) else panic("a line stays between its pins")
+    points.push(at)
+  }
+
+  points
+}
+
+test "a bend is a straight run and a diagonal one" {
+  expect steps_between(Point { x: 0, y: 0 }, Point { x: 3, y: -1 }, :straight_first)
+    == [:east, :east, :north_east]
+}
+
+test "a street has the same shape from either end" (from: Point, to: Point, bend: Bend) {
+  there = points_along(from, steps_between(from, to, bend))
+  expect there.reversed() == points_along(to, steps_between(to, from, bend.flipped()))
+}
+
+test "a right turn is positive" {
+  expect Heading.all.map(next => Heading.north.turn_to(next)) == [2, 3, 4, -3, -2, -1, 0, 1]
+}
