@@ -24,6 +24,10 @@ pub fn Arrangement.new(stop_count: Size) -> Arrangement {
 
 pub fn Arrangement.is_pinned(self, stop: StopId) -> Bool { @pins[stop] is not none }
 
+pub fn Arrangement.place_of(self, pinned: StopId) -> Point {
+  @pins[pinned] else panic("the stop is pinned")
+}
+
 pub fn Arrangement.stop_at(self, point: Point) -> StopId? { @pins.find_where(pin => pin == point) }
 
 // Pins a stop, or moves its pin. Returns false if another stop is in the way.

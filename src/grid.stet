@@ -25,6 +25,10 @@ pub table Heading | dx: Int | dy: Int | length: Int {
 // The two ways to join points that aren't in line.
 pub type Bend = straight_first | diagonal_first
 
+// The piece of grid between two neighboring points. It's named from the end that makes its heading
+// one of the first four, so that routes in both directions give it the same name.
+pub data Link { from: Point, heading: Heading }
+
 // Returns none if the point is off the sheet.
 pub fn Point.of(x: Int, y: Int) -> Point? {
   Point { x: try Coordinate.of(x), y: try Coordinate.of(y) }
@@ -89,6 +93,16 @@ pub fn points_along(start: Point, steps: [Heading]) -> List<Point> {
   }
 
   points
+}
+
+// Returns the link that each step covers.
+pub fn links_along(start: Point, steps: [Heading]) -> List<Link> {
+  points = points_along(start, steps)
+  List.filled_by(steps.size, at => if Int(steps[at]) < 4 {
+    Link { from: points[at], heading: steps[at] }
+  } else {
+    Link { from: points[at + 1], heading: steps[at].opposite() }
+  })
 }
 
 test "a bend is a straight run and a diagonal one" {
