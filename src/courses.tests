@@ -1,4 +1,4 @@
-import ./helpers { arranged, network_of }
+import ./helpers { Tangle, arranged, network_of }
 
 fn courses_of(routes: Str, pins: Str) -> List<Course> {
   network = network_of(routes)
@@ -26,4 +26,24 @@ test "an express drives the same street, and has no call at a stop that it skips
 test "a route drives past a later stop and comes back, if that's the listed order" {
   course = courses_of("ACB", "A0,0 B1,0 C2,0")[0]
   expect course.steps == [:east, :east, :west] and distances(course) == [0, 2_000_000, 3_000_000]
+}
+
+test "every route reaches each of its pinned stops exactly at the pin, in order" (tangle: Tangle) {
+  network = tangle.network()
+  pins = tangle.arrangement(network)
+  for course in follow_all(network, pins) {
+    var reached = Map.of_pairs([(0, course.start)]), distance = 0, point = course.start
+    for step in course.steps {
+      distance += step.length
+      point = Point { x: point.x + step.dx, y: point.y + step.dy }
+      reached[distance] = point
+    }
+
+    for at, call in course.calls {
+      if pins.is_pinned(call.stop) { expect reached.get(call.distance) == pins.pins[call.stop] }
+      if at > 0 { expect course.calls[at - 1].distance < call.distance }
+    }
+
+    expect course.calls.first()?.distance == 0 and course.calls.last()?.distance == distance
+  }
 }

@@ -2,6 +2,7 @@
 import ./arrangement { Arrangement }
 import ./grid { Point }
 import ./network { Network, StopId }
+import ./placement
 import ./route_list
 
 // Each route is a word with a letter for each stop. A small letter is a stop that it skips.
@@ -33,5 +34,47 @@ pub fn arranged(network: Network, pins: Str) -> Arrangement {
     if not arrangement.pin(id(network, word[..1]), Point { x, y }) { panic("that spot is taken") }
   }
 
+  arrangement
+}
+
+// A small, busy network. With so few stops and points, routes often share streets, loop, turn back,
+// and run over each other by chance.
+type Letter = Int where 0 <= it <= 8
+type Near = Int where -4 <= it <= 4
+pub data Tangle { routes: List<List<(Letter, Bool)>>, pins: List<(Letter, Near, Near)> }
+
+pub fn Tangle.network(self) -> Network {
+  var words: List<Text> = ["AB"], served = Set.of([0, 1])
+  for visits in @routes.first_items(7) {
+    var kept = copy visits.first_items(10)
+    kept.dedup_by(visit => visit.0)
+    if kept.size < 2 { continue }
+
+    var word = ""
+    for at, (letter, is_skipped) in kept {
+      can_skip = served.has(letter) and 0 < at < kept.size - 1
+      word.push_char(Char(u8(letter) + if is_skipped and can_skip { 'a' } else { 'A' }))
+      served.add(letter)
+    }
+
+    words.push(word)
+  }
+
+  network_of(words.join(" "))
+}
+
+// Only the pins that were generated.
+pub fn Tangle.chosen_pins(self, network: Network) -> Arrangement {
+  var arrangement = Arrangement.new(network.stops.size)
+  for (letter, x, y) in @pins {
+    _ = arrangement.pin(letter % network.stops.size, Point { x, y })
+  }
+
+  arrangement
+}
+
+pub fn Tangle.arrangement(self, network: Network) -> Arrangement {
+  var arrangement = @chosen_pins(network)
+  placement.complete(network, edit arrangement)
   arrangement
 }
