@@ -44,8 +44,10 @@ pub fn Point.is_in_line_with(self, other: Point) -> Bool {
 
 pub fn Heading.opposite(self) -> Heading { Heading.all[(Int(self) + 4) % 8] }
 
-// Returns the turn in eighths of a circle, from -3 (sharp left) to 3 (sharp right), or 4 for
-// turning back.
+pub const turning_back = 4
+
+// Returns the turn in eighths of a circle, from -3 (sharp left) to 3 (sharp right), or
+// `turning_back`.
 pub fn Heading.turn_to(self, next: Heading) -> Int { (Int(next) - Int(self) + 3).floor_mod(8) - 3 }
 
 // This is also how the same line looks from its other end.

@@ -1,0 +1,196 @@
+// Orders the strands on every link of the grid that routes share.
+//
+// Sharing is found from the lines themselves and not from the lists of stops, so routes that only
+// happen to coincide get strands of their own too.
+//
+// The order is *steady* if two strands that go on together from one link to the next stay on the
+// same sides of each other. It starts out steady. Then one route at a time is lifted out, and put
+// back in the steady way that crosses the fewest others, until none can do better.
+import ./courses { Course }
+import ./grid { Heading, Link }
+
+// Where a strand is among the `count` on its link. 0 is the leftmost, as its own bus sees it.
+pub data Lane { position: Size, count: Size }
+
+// One step of one route. A route's passes are numbered consecutively.
+data Pass {
+  link: Size,
+  heading: Heading,
+  is_forward: Bool,  // Whether it runs the way that the link does.
+  before: Heading?,
+  after: Heading?,
+}
+
+type End = entry | exit
+
+// `bundles` has the passes on each link, from left to right as the link runs.
+type Order { passes: List<Pass>, bundles: List<List<Size>> }
+
+// Consecutive passes of a route that are all on different links, so they can be moved together.
+data Piece { from: Size, to: Size }
+
+// What it would mean for a pass to lie in one of the gaps between the others on its link. `entry`
+// and `exit` count those on its left that come and go the same way as it does.
+data Gap { crossings: Int = 0, entry: Int = 0, exit: Int = 0 }
+
+// Returns a lane for each step of each course.
+pub fn assign_lanes(courses: [Course]) -> List<List<Lane>> {
+  var order = Order.new(courses)
+  pieces = order.pieces()
+  loop {
+    var has_improved = false
+    for piece in pieces {
+      if order.improve(piece) { has_improved = true }
+    }
+
+    if not has_improved { break }
+  }
+
+  if not order.is_steady() { panic("strands changed order where neither joins or leaves") }
+
+  var lanes = List<List<Lane>>(), first = 0
+  for course in courses {
+    lanes.push(List.filled_by(course.steps.size, step => order.lane_of(first + step)))
+    first += course.steps.size
+  }
+
+  lanes
+}
+
+// Each pass goes to the left of all those before it, which is steady however the routes run.
+fn Order.new(courses: [Course]) -> Order {
+  var order = Order { passes: [], bundles: [] }, ids = Map<Link, Size>()
+  for course in courses {
+    for step, link in grid.links_along(course.start, course.steps) {
+      id = ids.get_or_insert(link, order.bundles.size)
+      if id == order.bundles.size { order.bundles.push([]) }
+      heading = course.steps[step]
+      is_forward = heading == link.heading
+      order.bundles[id].insert(
+        if is_forward { 0 } else { order.bundles[id].size },
+        order.passes.size,
+      )
+      (before, after) = (course.steps.get(step - 1), course.steps.get(step + 1))
+      order.passes.push(Pass { link: id, heading, is_forward, before, after })
+    }
+  }
+
+  order
+}
+
+fn Order.pieces(self) -> List<Piece> {
+  var pieces = List<Piece>(), links = Set<Size>(), from = 0
+  for id, pass in @passes {
+    links.add(pass.link)
+    if pass.after is none or links.has(@passes[id + 1].link) {
+      pieces.push(Piece { from, to: id + 1 })
+      (links, from) = (Set(), id + 1)
+    }
+  }
+
+  pieces
+}
+
+fn Order.lane_of(self, id: Size) -> Lane {
+  bundle = @bundles[@passes[id].link]
+  index = bundle.find(id) else panic("every pass is on its link")
+  position = if @passes[id].is_forward { index } else { bundle.size - 1 - index }
+  Lane { position, count: bundle.size }
+}
+
+// Which way `other`, on the same link, turns at one of this pass's ends, for someone who leaves the
+// link by that end. It's none if that route stops there.
+fn Pass.turn_of(self, other: Pass, end: End) -> Int? {
+  outward = if end is :exit { @heading } else { @heading.opposite() }
+  way_out = if other.heading == outward { try other.after } else { (try other.before).opposite() }
+  outward.turn_to(way_out)
+}
+
+// Returns every gap that a pass could lie in, from its own left to its right.
+fn Order.gaps(self, id: Size) -> List<Gap> {
+  pass = @passes[id]
+  var others = @bundles[pass.link].filter(other => other != id)
+  if not pass.is_forward { others.reverse() }
+
+  var gaps: List<Gap> = [Gap {}], crossings_at_far_left = 0
+  for other in others {
+    var gap = gaps[gaps.size - 1]
+    for end in End.all {
+      mine = pass.turn_of(pass, end) else continue
+      theirs = pass.turn_of(@passes[other], end) else continue
+      if mine == theirs {
+        if end is :exit { gap.exit += 1 } else { gap.entry += 1 }
+      } else if max(mine, theirs) < grid.turning_back {
+        // Left and right are swapped for someone who looks back out of the entry.
+        belongs_on_right = (mine > theirs) == (end is :exit)
+        if belongs_on_right { crossings_at_far_left += 1 }
+        gap.crossings += if belongs_on_right { -1 } else { 1 }
+      }
+    }
+
+    gaps.push(gap)
+  }
+
+  gaps.map(gap => Gap { ..gap, crossings: gap.crossings + crossings_at_far_left })
+}
+
+// The cheapest way to lay a piece as far as one gap, and the gap that it has on the link before.
+data Way { crossings: Int, previous: Size }
+
+// Moves a piece to the steady lanes with the fewest crossings, if that's fewer than it has now.
+// Every move lowers the total for the whole network, so they come to an end.
+fn Order.improve(edit self, piece: Piece) -> Bool {
+  gaps = List.filled_by(piece.to - piece.from, step => @gaps(piece.from + step))
+  now = List.filled_by(gaps.size, step => gaps[step][@lane_of(piece.from + step).position])
+  crossings_now = now.sum(gap => gap.crossings)
+  if crossings_now == 0 { return false }
+
+  // A step is steady if it enters with as many companions on its left as the last one had at its
+  // exit. So `best[n]` is the cheapest way so far that has n of them.
+  var best = Map.of_pairs([(now[0].entry, Way { crossings: 0, previous: 0 })])
+  var previous = List<List<Size?>>()
+  for choices in gaps {
+    previous.push(choices.map(gap => best.get(gap.entry)?.previous))
+    var next = Map<Int, Way>()
+    for position, gap in choices {
+      way = best.get(gap.entry) else continue
+      crossings = way.crossings + gap.crossings
+      if next.get(gap.exit) is some(rival) and rival.crossings <= crossings { continue }
+      next[gap.exit] = Way { crossings, previous: position }
+    }
+
+    best = next
+  }
+
+  winner = best.get(now[now.size - 1].exit) else panic("the present lanes are one way through")
+  if winner.crossings >= crossings_now { return false }
+
+  var position = winner.previous
+  for step in reverse 0..gaps.size {
+    pass = @passes[piece.from + step]
+    index = if pass.is_forward { position } else { gaps[step].size - 1 - position }
+    move_within(edit @bundles[pass.link], piece.from + step, index)
+    position = previous[step][position] else panic("the best way has a step before")
+  }
+
+  true
+}
+
+fn move_within(edit bundle: List<Size>, id: Size, index: Size) {
+  // No strand is lost from its link, or drawn there twice.
+  claim is_permutation(bundle, old bundle)
+
+  _ = bundle.remove(bundle.find(id) else panic("every pass is on its link"))
+  bundle.insert(index, id)
+}
+
+fn Order.is_steady(self) -> Bool {
+  var on_left = 0
+  for id in 0..@passes.size {
+    gap = @gaps(id)[@lane_of(id).position]
+    if gap.entry != on_left { return false }
+    on_left = gap.exit
+  }
+
+  true
+}
