@@ -16,6 +16,8 @@ pub fn nearest_point(spot: Spot) -> Point {
 
 pub fn at_angle(radians: F64) -> Spot { vec2(radians.cos(), radians.sin()) }
 
+pub fn right_of(direction: Spot) -> Spot { vec2(-direction.y, direction.x) }
+
 pub fn distance_to_segment(spot: Spot, from: Spot, to: Spot) -> F64 {
   along = to - from
   if along.length_squared() == 0.0 { return (spot - from).length() }

@@ -1,0 +1,151 @@
+// Turns a course and its lanes into the line that's drawn.
+import vectors { vec2 }
+import ./bundles { Lane }
+import ./courses { Course }
+import ./grid { Heading }
+import ./shapes { Spot }
+
+// The sizes of a drawing, in its pixels.
+pub data Scale {
+  step: F64,
+  // From one strand to the next, on straight streets and on diagonal ones.
+  pitch: F64,
+  diagonal_pitch: F64,
+  line_width: F64,
+  // How far before a corner a line starts to curve, or 0 for sharp corners.
+  rounding: F64,
+  marker_radius: F64,
+  // For a marker beside a route that skips it. It has to fit between two strands.
+  narrow_marker_radius: F64,
+}
+
+// `distance` is along the course, in pixels, so strands that run side by side agree about it.
+pub data Vertex { spot: Spot, distance: F64 }
+
+pub data Strand { vertices: List<Vertex> } where vertices.size >= 2
+
+// Steps with one heading and one lane. `start` is in the middle of the street.
+data Run { heading: Heading, lane: Lane, start: Spot, distance: F64, length: F64 }
+
+// A curve is drawn as this many segments. It's even, so that the middle one ends at the corner's
+// pin.
+const curve_segments = 8
+
+pub fn Scale.pixels(self, distance: Int) -> F64 { F64(distance) / F64(grid.straight_step) * @step }
+
+pub fn draw(course: Course, lanes: [Lane], scale: Scale) -> Strand {
+  runs = runs_of(course, lanes, scale)
+  var vertices: List<Vertex> = [runs[0].vertex_at(0.0, scale)]
+  for at in 1..runs.size { vertices.append(joint(runs[at - 1], runs[at], scale)) }
+  last = runs[runs.size - 1]
+  vertices.push(last.vertex_at(last.length, scale))
+  Strand { vertices }
+}
+
+// Returns the segment that's at this distance, and the spot on it.
+pub fn Strand.locate(self, distance: F64) -> (Size, Spot) {
+  segment = @vertices[1..@vertices.size - 1].partition_point(vertex => vertex.distance < distance)
+  from = @vertices[segment]
+  to = @vertices[segment + 1]
+  span = to.distance - from.distance
+  (
+    segment,
+    if span > 0.0 { from.spot.mix(to.spot, (distance - from.distance) / span) } else { to.spot },
+  )
+}
+
+fn runs_of(course: Course, lanes: [Lane], scale: Scale) -> List<Run> {
+  points = grid.points_along(course.start, course.steps)
+  var runs = List<Run>(), distance = 0
+  for at, heading in course.steps {
+    if at == 0 or heading != course.steps[at - 1] or lanes[at] != lanes[at - 1] {
+      start = shapes.spot_of(points[at]) * scale.step
+      runs.push(Run {
+        heading,
+        lane: lanes[at],
+        start,
+        distance: scale.pixels(distance),
+        length: 0.0,
+      })
+    }
+
+    distance += heading.length
+    edit run = runs[runs.size - 1]
+    run.length = scale.pixels(distance) - run.distance
+  }
+
+  runs
+}
+
+fn Run.direction(self) -> Spot { vec2(F64(@heading.dx), F64(@heading.dy)).normalize_or_zero() }
+
+fn Run.pitch(self, scale: Scale) -> F64 {
+  if @heading.length == grid.straight_step { scale.pitch } else { scale.diagonal_pitch }
+}
+
+fn Run.half_width(self, scale: Scale) -> F64 { F64(@lane.count - 1) / 2.0 * @pitch(scale) }
+
+// From the middle of the street to this strand.
+fn Run.sideways(self, scale: Scale) -> Spot {
+  shapes.right_of(@direction()) * (F64(@lane.position) * @pitch(scale) - @half_width(scale))
+}
+
+fn Run.vertex_at(self, along: F64, scale: Scale) -> Vertex {
+  Vertex { spot: @start + @direction() * along + @sideways(scale), distance: @distance + along }
+}
+
+// Returns the vertices that lead from one run into the next: a corner, a change of lane or a
+// U-turn.
+fn joint(from: Run, to: Run, scale: Scale) -> List<Vertex> {
+  turn = from.heading.turn_to(to.heading).abs()
+  shift = to.sideways(scale) - from.sideways(scale)
+  is_corner = turn != 0 and turn != grid.turning_back
+
+  // How far past the street's corner the two lanes meet, along each of them.
+  sine = from.direction().cross(to.direction())
+  meet_in = if is_corner { shift.cross(to.direction()) / sine } else { 0.0 }
+  meet_out = if is_corner { shift.cross(from.direction()) / sine } else { 0.0 }
+
+  // A whole bundle starts to turn at the same place, so that its strands stay parallel.
+  reach = if is_corner {
+    half_width = max(from.half_width(scale), to.half_width(scale))
+    innermost = half_width * (22.5 * F64(turn)).to_radians().tan()
+    max(innermost, max(-meet_in, meet_out)) + scale.rounding
+  } else {
+    shift.length()
+  }
+
+  if reach == 0.0 { return [to.vertex_at(0.0, scale)] }
+
+  before = min(reach, from.length / 2.0)
+  after = min(reach, to.length / 2.0)
+  first = from.vertex_at(from.length - before, scale)
+  last = to.vertex_at(after, scale)
+  pull_in = from.direction() * max(before + meet_in, 0.0)
+  pull_out = to.direction() * max(after - meet_out, 0.0)
+  spots = if scale.rounding > 0.0 {
+    curve(first.spot, first.spot + pull_in * 0.6, last.spot - pull_out * 0.6, last.spot)
+  } else {
+    enter = first.spot + pull_in
+    leave = last.spot - pull_out
+    copy [first.spot, enter, enter.mix(leave, 0.5), leave, last.spot][..]
+  }
+
+  half = spots.size / 2
+  List.filled_by(spots.size, at => {
+    share = F64(at - half) / F64(half)
+    Vertex {
+      spot: spots[at],
+      distance: to.distance + share * if at < half { before } else { after },
+    }
+  })
+}
+
+// A cubic Bézier curve. The drawing uses these very segments, so what's checked is what's drawn.
+fn curve(a: Spot, b: Spot, c: Spot, d: Spot) -> List<Spot> {
+  List.filled_by(curve_segments + 1, at => {
+    t = F64(at) / F64(curve_segments)
+    middle = b.mix(c, t)
+    a.mix(b, t).mix(middle, t).mix(middle.mix(c.mix(d, t), t), t)
+  })
+}
