@@ -24,3 +24,144 @@ pub fn distance_to_segment(spot: Spot, from: Spot, to: Spot) -> F64 {
   share = ((spot - from).dot(along) / along.length_squared()).clamp(0.0, 1.0)
   (spot - from.mix(to, share)).length()
 }
+
+// Everything within `radius` of a segment, or of a rectangle whose corners are listed in order.
+pub data Shape { corners: List<Spot>, radius: F64 } where corners.size is 2 | 4
+
+pub fn capsule(from: Spot, to: Spot, radius: F64) -> Shape { Shape { corners: [from, to], radius } }
+
+// Returns the smallest box around the spots that's upright, diagonal or halfway between.
+pub fn box_around(spots: [Spot], radius: F64) -> Shape {
+  var best: Shape? = none, shortest = F64.infinity()
+  for degrees in [0.0, 45.0, 22.5, 67.5] {
+    across = at_angle(degrees.to_radians())
+    down = right_of(across)
+    (low, high) = bounds_of(spots.map(spot => vec2(spot.dot(across), spot.dot(down))))
+
+    // Another angle has to be clearly better, so that rounding errors can't tilt a box.
+    half_perimeter = high.x - low.x + high.y - low.y
+    if half_perimeter > shortest - radius / 10.0 { continue }
+    shortest = half_perimeter
+    corners = [low, vec2(high.x, low.y), high, vec2(low.x, high.y)]
+    best = Shape { corners: corners.map(corner => across * corner.x + down * corner.y), radius }
+  }
+
+  best else panic("there's a spot to put a box around")
+}
+
+// Returns the top left and the bottom right.
+pub fn bounds_of(spots: [Spot]) -> (Spot, Spot) {
+  var low = spots[0], high = spots[0]
+  for spot in spots {
+    low = vec2(min(low.x, spot.x), min(low.y, spot.y))
+    high = vec2(max(high.x, spot.x), max(high.y, spot.y))
+  }
+
+  (low, high)
+}
+
+pub fn Shape.bounds(self) -> (Spot, Spot) {
+  (low, high) = bounds_of(@corners)
+  (low - vec2(@radius, @radius), high + vec2(@radius, @radius))
+}
+
+pub fn Shape.center(self) -> Spot { @corners[0].mix(@corners[@corners.size / 2], 0.5) }
+
+fn Shape.edge_count(self) -> Size {
+  if @corners.size == 2 { 1 } else { 4 }
+}
+
+fn Shape.edge(self, at: Size) -> (Spot, Spot) { (@corners[at], @corners[(at + 1) % @corners.size]) }
+
+pub fn Shape.contains(self, spot: Spot) -> Bool { @is_within(spot, @radius) }
+
+fn Shape.is_within(self, spot: Spot, reach: F64) -> Bool {
+  var is_inside = @corners.size == 4
+  for at in 0..@edge_count() {
+    (from, to) = @edge(at)
+    if distance_to_segment(spot, from, to) < reach { return true }
+    if (to - from).cross(spot - from) <= tolerance { is_inside = false }
+  }
+
+  is_inside
+}
+
+pub fn Shape.touches(self, other: Shape) -> Bool {
+  reach = @radius + other.radius
+  if other.corners.any(corner => @is_within(corner, reach)) { return true }
+  if @corners.any(corner => other.is_within(corner, reach)) { return true }
+  for mine in 0..@edge_count() {
+    for theirs in 0..other.edge_count() {
+      if straddles(@edge(mine), other.edge(theirs)) and straddles(other.edge(theirs), @edge(mine)) {
+        return true
+      }
+    }
+  }
+
+  false
+}
+
+// Keeps rounding errors from putting a spot on one side of a line that it's on.
+const tolerance = 0.000001
+
+// Whether the segment has an end on each side of the line.
+fn straddles(segment: (Spot, Spot), line: (Spot, Spot)) -> Bool {
+  first = (line.1 - line.0).cross(segment.0 - line.0)
+  second = (line.1 - line.0).cross(segment.1 - line.0)
+  min(first, second) < -tolerance and max(first, second) > tolerance
+}
+
+// Finds the shapes that touch a given one, without looking at those that are far away.
+pub type Index {
+  cell_size: F64,
+  shapes: List<Shape> = [],
+  cells: Map<(Int, Int), List<Size>> = Map(),
+}
+
+pub fn Index.new(cell_size: F64) -> Index { Index { cell_size } }
+
+// Shapes are numbered from 0, in the order that they're added.
+pub fn Index.add(edit self, shape: Shape) {
+  for cell in @cells_of(shape) { @cells.get_or_insert(cell, []).push(@shapes.size) }
+  @shapes.push(shape)
+}
+
+// Returns their numbers, in order.
+pub fn Index.touching(self, shape: Shape) -> List<Size> {
+  var found = List<Size>()
+  for cell in @cells_of(shape) {
+    if @cells.get(cell) is some(ids) { found.extend(ids) }
+  }
+
+  found.sort()
+  found.dedup()
+  found.filter(id => @shapes[id].touches(shape))
+}
+
+// A long segment is taken a part at a time, since a diagonal's bounds are mostly empty.
+fn Index.cells_of(self, shape: Shape) -> List<(Int, Int)> {
+  [from, to] = shape.corners else return @cells_within(shape.bounds())
+  parts = whole((to - from).length() / @cell_size) + 1
+  var cells = List<(Int, Int)>()
+  for part in 0..parts {
+    start = from.mix(to, F64(part) / F64(parts))
+    end = from.mix(to, F64(part + 1) / F64(parts))
+    cells.append(@cells_within(capsule(start, end, shape.radius).bounds()))
+  }
+
+  cells.sort()
+  cells.dedup()
+  cells
+}
+
+fn Index.cells_within(self, bounds: (Spot, Spot)) -> List<(Int, Int)> {
+  var cells = List<(Int, Int)>()
+  for y in whole(bounds.0.y / @cell_size)..=whole(bounds.1.y / @cell_size) {
+    for x in whole(bounds.0.x / @cell_size)..=whole(bounds.1.x / @cell_size) { cells.push((x, y)) }
+  }
+
+  cells
+}
+
+// Rounds down.
+pub fn whole(number: F64) -> Int { number.floor().to_int() else panic("a drawing is finite") }
