@@ -53,12 +53,11 @@ test "a strand is level, upright or diagonal, except where it turns or changes l
 ) {
   network = tangle.network()
   all = courses.follow_all(network, tangle.arrangement(network))
-  for route, strand in draw_all(all, Scale {
-    ..sharp,
-    pitch: 1.0,
-    diagonal_pitch: 1.0,
-    rounding: 4.0,
-  }) {
+
+  // A corner grows with its bundle. With strands this fine, even 64 of them turn within the outer
+  // three tenths of a step.
+  fine = Scale { ..sharp, pitch: 0.25, diagonal_pitch: 0.25, rounding: 4.0 }
+  for route, strand in draw_all(all, fine) {
     var distance = 0
     for step in all[route].steps {
       from = strand.locate(sharp.pixels(distance + step.length * 3 / 10)).1
