@@ -3,7 +3,7 @@ import vectors { vec2 }
 import ./bundles { Lane }
 import ./courses { Course }
 import ./grid { Heading }
-import ./shapes { Spot }
+import ./shapes { Shape, Spot }
 
 // The sizes of a drawing, in its pixels.
 pub data Scale {
@@ -40,6 +40,12 @@ pub fn draw(course: Course, lanes: [Lane], scale: Scale) -> Strand {
   last = runs[runs.size - 1]
   vertices.push(last.vertex_at(last.length, scale))
   Strand { vertices }
+}
+
+pub fn Strand.segments(self, scale: Scale) -> List<Shape> {
+  List.filled_by(@vertices.size - 1, at => {
+    shapes.capsule(@vertices[at].spot, @vertices[at + 1].spot, scale.line_width / 2.0)
+  })
 }
 
 // Returns the segment that's at this distance, and the spot on it.

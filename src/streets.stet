@@ -69,3 +69,12 @@ pub fn between_pins(network: Network, is_pinned: fn(StopId) -> Bool) -> List<Str
 
   streets
 }
+
+// Whether there are enough pins to give every stop a place.
+pub fn are_held(network: Network, arrangement: Arrangement) -> Bool {
+  for stop, is_key in key_stops(network) {
+    if is_key and not arrangement.is_pinned(stop) { return false }
+  }
+
+  not between_pins(network, stop => arrangement.is_pinned(stop)).any(street => street.is_closed())
+}

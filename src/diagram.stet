@@ -1,0 +1,48 @@
+// Puts the steps together: from an arrangement to a plan on the grid, and from that to a drawing.
+import ./arrangement { Arrangement }
+import ./bundles { Lane }
+import ./courses { Course }
+import ./markers { Marker, Trouble }
+import ./network { Network }
+import ./strands { Scale, Strand }
+import ./streets
+
+// The diagram before it has a size. There's a course and a list of lanes for each route.
+pub data Plan { stop_count: Size, courses: List<Course>, lanes: List<List<Lane>> }
+
+// There's a strand for each route, and a marker for each stop.
+pub data Drawing {
+  scale: Scale,
+  strands: List<Strand>,
+  markers: List<Marker>,
+  troubles: List<Trouble>,
+}
+
+pub fn Plan.new(network: Network, arrangement: Arrangement) -> Plan {
+  require streets.are_held(network, arrangement)
+
+  all = courses.follow_all(network, arrangement)
+  Plan { stop_count: network.stops.size, courses: all, lanes: bundles.assign_lanes(all) }
+}
+
+pub fn Plan.draw(self, scale: Scale) -> Drawing {
+  lines =
+    List.filled_by(@courses.size, route => strands.draw(@courses[route], @lanes[route], scale))
+  (marks, troubles) = markers.draw(@stop_count, @courses, lines, scale)
+  Drawing { scale, strands: lines, markers: marks, troubles }
+}
+
+// Draws it as it's exported. The grid grows with the widest bundle, so that bundles on neighboring
+// diagonals, which are 0.7 of a step apart, never overlap.
+pub fn Plan.draw_for_print(self) -> Drawing {
+  widest = @lanes.flat_map(lanes => lanes.map(lane => lane.count)).max() else 1
+  @draw(Scale {
+    step: max(48.0, 14.0 * F64(widest)),
+    pitch: 9.5,
+    diagonal_pitch: 9.5,
+    line_width: 6.5,
+    rounding: 12.0,
+    marker_radius: 8.0,
+    narrow_marker_radius: 6.0,
+  })
+}

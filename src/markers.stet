@@ -1,0 +1,157 @@
+// Draws each stop's marker over the strands that serve it, and keeps it off all the others.
+import ./courses { Course }
+import ./network { StopId }
+import ./shapes { Index, Shape, Spot }
+import ./strands { Scale, Strand }
+
+// Where one route calls at a stop. It may slide between the distances `earliest` and `latest`
+// without passing the route's other stops.
+pub data Dot { route: Size, segment: Size, spot: Spot, distance: F64, earliest: F64, latest: F64 }
+
+// A marker is one piece, unless a route that skips the stop runs through the middle of it.
+pub data Marker { dots: List<Dot>, pieces: List<Shape> }
+
+// Something that would mislead a passenger, and that only moving a stop can mend.
+pub type Trouble = covered(stop: StopId, route: Size) | crowded(stop: StopId, other: StopId)
+
+pub fn Trouble.stop(self) -> StopId {
+  match self {
+    :covered(stop, _) | :crowded(stop, _) => stop
+  }
+}
+
+// How far a dot may slide to get out from under another route, in grid steps, and in how many
+// tries.
+const longest_slide = 1.0
+const slide_tries = 40
+
+// The strands' segments. `owners` has the route and the segment for each shape in `index`.
+type Lines { index: Index, owners: List<(Size, Size)>, scale: Scale }
+
+// Returns a marker for each stop, and what's wrong with them.
+pub fn draw(
+  stop_count: Size,
+  courses: [Course],
+  strands: [Strand],
+  scale: Scale,
+) -> (List<Marker>, List<Trouble>) {
+  lines = Lines.new(strands, scale)
+  markers =
+    dots_by_stop(stop_count, courses, strands, scale).map(dots => lines.marker(dots, strands))
+  troubles = lines.troubles(markers)
+  (markers, troubles)
+}
+
+fn Lines.new(strands: [Strand], scale: Scale) -> Lines {
+  var lines = Lines { index: Index.new(max(scale.step, 4.0 * scale.pitch)), owners: [], scale }
+  for route, strand in strands {
+    for segment, shape in strand.segments(scale) {
+      lines.index.add(shape)
+      lines.owners.push((route, segment))
+    }
+  }
+
+  lines
+}
+
+fn dots_by_stop(
+  stop_count: Size,
+  courses: [Course],
+  strands: [Strand],
+  scale: Scale,
+) -> List<List<Dot>> {
+  var dots = List.filled(stop_count, List<Dot>())
+  for route, course in courses {
+    for at, call in course.calls {
+      distance = scale.pixels(call.distance)
+      previous = scale.pixels(course.calls.get(at - 1)?.distance else call.distance)
+      next = scale.pixels(course.calls.get(at + 1)?.distance else call.distance)
+      (segment, spot) = strands[route].locate(distance)
+      earliest = distance - 0.45 * (distance - previous)
+      latest = distance + 0.45 * (next - distance)
+      dots[call.stop].push(Dot { route, segment, spot, distance, earliest, latest })
+    }
+  }
+
+  dots
+}
+
+// Returns a route that goes through the shape without calling at one of the dots on the way. That
+// may be a route that serves the stop, but at another point in its list.
+fn Lines.intruder(self, shape: Shape, dots: [Dot]) -> Size? {
+  touched = @index.touching(shape).map(id => @owners[id])
+  var has_called = false
+  for at, (route, segment) in touched {
+    if dots.any(dot => dot.route == route and dot.segment == segment) { has_called = true }
+    if touched.get(at + 1) == (route, segment + 1) { continue }
+    if not has_called { return route }
+    has_called = false
+  }
+
+  none
+}
+
+fn piece_over(dots: [Dot], radius: F64) -> Shape {
+  shapes.box_around(dots.map(dot => dot.spot), radius)
+}
+
+fn Lines.fits(self, dots: [Dot], radius: F64) -> Bool {
+  @intruder(piece_over(dots, radius), dots) is none
+}
+
+fn Lines.marker(self, wanted: [Dot], strands: [Strand]) -> Marker {
+  if @fits(wanted, @scale.marker_radius) {
+    return Marker { dots: wanted, pieces: [piece_over(wanted, @scale.marker_radius)] }
+  }
+
+  narrow = @scale.narrow_marker_radius
+  dots = wanted.map(dot => @slid_clear(dot, strands[dot.route]))
+  var groups = List<List<Dot>>()
+  for dot in dots {
+    if groups.find_where(group => @fits(group + [dot], narrow)) is some(at) {
+      groups[at].push(dot)
+    } else {
+      groups.push([dot])
+    }
+  }
+
+  Marker { dots, pieces: groups.map(group => piece_over(group, narrow)) }
+}
+
+// Slides a dot along its strand to the nearest place where no other strand crosses it, if any.
+fn Lines.slid_clear(self, dot: Dot, strand: Strand) -> Dot {
+  // Buses in both directions try the same side first, so that their dots stay together.
+  ahead = strand.vertices[dot.segment + 1].spot - strand.vertices[dot.segment].spot
+  first_side = if 2.0 * ahead.x + ahead.y > 0.0 { 1.0 } else { -1.0 }
+  for attempt in 0..=slide_tries {
+    for side in [first_side, -first_side] {
+      distance = dot.distance + side * longest_slide * @scale.step * F64(attempt) / F64(slide_tries)
+      if not (dot.earliest <= distance <= dot.latest) { continue }
+      (segment, spot) = strand.locate(distance)
+      moved = Dot { ..dot, segment, spot, distance }
+      if @fits([moved], @scale.narrow_marker_radius) { return moved }
+    }
+  }
+
+  dot
+}
+
+// Judges the finished markers, however they were made.
+fn Lines.troubles(self, markers: [Marker]) -> List<Trouble> {
+  var troubles = List<Trouble>(), drawn = Index.new(max(@scale.step, 4.0 * @scale.pitch))
+  var owners = List<StopId>()
+  for stop, marker in markers {
+    if marker.pieces.filter_map(piece => @intruder(piece, marker.dots)).first() is some(route) {
+      troubles.push(:covered(stop, route))
+    } else if marker.pieces.flat_map(piece => drawn.touching(piece)).first() is some(id) {
+      troubles.push(:crowded(stop, owners[id]))
+    }
+
+    for piece in marker.pieces {
+      drawn.add(piece)
+      owners.push(stop)
+    }
+  }
+
+  troubles
+}
