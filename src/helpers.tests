@@ -5,6 +5,20 @@ import ./network { Network, StopId }
 import ./placement
 import ./route_list
 
+const sample_bytes: [u8] = embed "../examples/riverton/routes.txt"
+
+pub fn sample_text() -> Text { sample_bytes.utf8_lossy() }
+
+pub fn sample() -> Network {
+  route_list.parse(sample_text()) catch mistake { panic("{mistake}") }
+}
+
+pub fn first_arrangement(network: Network) -> Arrangement {
+  var arrangement = Arrangement.new(network.stops.size)
+  placement.complete(network, edit arrangement)
+  arrangement
+}
+
 // Each route is a word with a letter for each stop. A small letter is a stop that it skips.
 pub fn routes_text(routes: Str) -> Text {
   var text = ""

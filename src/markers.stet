@@ -20,6 +20,9 @@ pub fn Trouble.stop(self) -> StopId {
   }
 }
 
+// One shape around all of its pieces.
+pub fn Marker.outline(self) -> Shape { piece_over(@dots, @pieces[0].radius) }
+
 // How far a dot may slide to get out from under another route, in grid steps, and in how many
 // tries.
 const longest_slide = 1.0

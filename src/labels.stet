@@ -1,0 +1,143 @@
+// Finds room for each stop's name on the exported map.
+import unicode
+import vectors { vec2 }
+import ./diagram { Drawing }
+import ./network { Network, StopId }
+import ./shapes { Index, Shape, Spot }
+
+pub const font_size = 14.0
+pub const badge_gap = 3.0
+const half_height = 9.0
+
+// Which end of the label is at the stop.
+pub type Anchor = start | middle | end
+
+// A stop's name, with a badge for each route that ends there. `tilt` is in degrees, clockwise.
+pub data Label {
+  center: Spot,
+  width: F64,
+  tilt: F64,
+  anchor: Anchor,
+  is_bold: Bool,
+  badges: List<Size>,
+}
+
+// Where a label can go. `cost` ranks them, as if the label were that many pixels further away.
+table Side      | x: F64 | y: F64 | tilt: F64 | anchor: Anchor | cost: F64 {
+  right         | 1.0    | 0.0    | 0.0       | :start         | 0.0
+  left          | -1.0   | 0.0    | 0.0       | :end           | 3.0
+  above         | 0.0    | -1.0   | 0.0       | :middle        | 4.0
+  below         | 0.0    | 1.0    | 0.0       | :middle        | 7.0
+  above_right   | 0.7    | -0.7   | 0.0       | :start         | 8.0
+  below_left    | -0.7   | 0.7    | 0.0       | :end           | 9.0
+  below_right   | 0.7    | 0.7    | 0.0       | :start         | 10.0
+  above_left    | -0.7   | -0.7   | 0.0       | :end           | 11.0
+  rising_right  | 0.7    | -0.7   | -45.0     | :start         | 30.0
+  rising_left   | -0.7   | 0.7    | -45.0     | :end           | 32.0
+  falling_right | 0.7    | 0.7    | 45.0      | :start         | 34.0
+  falling_left  | -0.7   | -0.7   | 45.0      | :end           | 36.0
+}
+
+const cost_of_an_overlap = 200.0
+
+// The font is the viewer's, so this is an estimate, which allows for a wide one.
+pub fn text_width(text: Str, size: F64) -> F64 {
+  var ems = 0.0
+  for char in text.chars {
+    ems += match char {
+      ' ' | '.' | ',' | '\'' | 'i' | 'j' | 'l' | 'I' => 0.32
+      'f' | 'r' | 't' | '-' => 0.42
+      'm' | 'w' | 'M' | 'W' => 0.95
+      'A'..='Z' => 0.72
+      else => 0.62 * F64(unicode.display_width("{char}"))
+    }
+  }
+
+  ems * size
+}
+
+pub fn badge_width(number: Str) -> F64 { text_width(number, font_size) + 10.0 }
+
+pub fn Label.outline(self) -> Shape {
+  reach = shapes.at_angle(@tilt.to_radians()) * max(@width / 2.0 - 0.6 * half_height, 0.0)
+  shapes.capsule(@center - reach, @center + reach, half_height)
+}
+
+// Returns a label for each stop.
+pub fn place(network: Network, drawing: Drawing) -> List<Label> {
+  var taken = Index.new(drawing.scale.step)
+  for strand in drawing.strands {
+    for segment in strand.segments(drawing.scale) { taken.add(segment) }
+  }
+
+  for marker in drawing.markers {
+    for piece in marker.pieces { taken.add(piece) }
+  }
+
+  // The busiest stops choose first.
+  var labels = List.filled_by(network.stops.size, stop => unplaced(network, stop))
+  stops = List.filled_by(labels.size, stop => Size(stop))
+  for stop in stops.sorted_by(stop => -drawing.markers[stop].dots.size) {
+    labels[stop] = best_place(labels[stop], drawing.markers[stop].outline(), taken)
+    taken.add(labels[stop].outline())
+  }
+
+  labels
+}
+
+fn unplaced(network: Network, stop: StopId) -> Label {
+  var badges = List<Size>(), serving = 0, badges_width = 0.0
+  for index, route in network.routes {
+    if route.serves(stop) { serving += 1 }
+    if route.visits.first()?.stop == stop or route.visits.last()?.stop == stop {
+      badges.push(index)
+      badges_width += badge_width(route.number) + badge_gap
+    }
+  }
+
+  is_bold = serving > 1 or not badges.is_empty()
+  width = text_width(network.stops[stop], font_size) * if is_bold { 1.13 } else { 1.0 }
+  Label {
+    center: vec2(0.0, 0.0),
+    width: width + badges_width,
+    tilt: 0.0,
+    anchor: :start,
+    is_bold,
+    badges,
+  }
+}
+
+fn best_place(label: Label, marker: Shape, taken: Index) -> Label {
+  var best = copy label, lowest = F64.infinity()
+  for side in Side.all {
+    outward = vec2(side.x, side.y)
+    var edge = marker.center()
+    while marker.contains(edge) { edge += outward }
+
+    // It may have to step over the strands of routes that skip the stop.
+    for gap in [4.0, 9.0, 14.0, 20.0, 28.0] {
+      if gap + side.cost >= lowest { break }
+      to_center = if side.tilt == 0.0 {
+        vec2(side.anchor.direction() * label.width / 2.0, side.y * half_height)
+      } else {
+        outward * (label.width / 2.0)
+      }
+
+      center = edge + outward * gap + to_center
+      moved = Label { ..label, center, tilt: side.tilt, anchor: side.anchor }
+      cost = gap + side.cost + cost_of_an_overlap * F64(taken.touching(moved.outline()).size)
+      if cost < lowest { (best, lowest) = (moved, cost) }
+    }
+  }
+
+  best
+}
+
+// Which way the label extends from the stop.
+fn Anchor.direction(self) -> F64 {
+  match self {
+    :start => 1.0
+    :middle => 0.0
+    :end => -1.0
+  }
+}
