@@ -16,13 +16,18 @@ test "a marker widens with each route that serves it" {
     height(printed(routes, "A0,0 C4,0").markers[1])
   })
 
-  expect heights == [16.0, 25.5, 35.0]
+  expect heights == [16.0, 29.5, 39.0]
 }
 
 test "a marker is split around an express that runs down the middle" {
   drawing = printed("ABC AbC ABC", "A0,0 C4,0")
   expect drawing.markers.map(marker => marker.pieces.size) == [1, 2, 1]
   expect drawing.troubles.is_empty()
+}
+
+test "a transfer at a fork stays in one piece beside an express" {
+  drawing = printed("ABD ABD ABC ABC AbC", "A0,0 B3,0 C6,-3 D6,3")
+  expect drawing.markers[1].pieces.size == 1 and drawing.troubles.is_empty()
 }
 
 test "a route that only happens to run past a stop gets a strand, and no marker" {

@@ -40,6 +40,10 @@ table Side      | x: F64 | y: F64 | tilt: F64 | anchor: Anchor | cost: F64 {
 
 const cost_of_an_overlap = 200.0
 
+// A name this close to another stop's marker could be taken for that stop's.
+const elbow_room = 16.0
+const cost_of_a_close_marker = 30.0
+
 // The font is the viewer's, so this is an estimate, which allows for a wide one.
 pub fn text_width(text: Str, size: F64) -> F64 {
   var ems = 0.0
@@ -74,11 +78,21 @@ pub fn place(network: Network, drawing: Drawing) -> List<Label> {
     for piece in marker.pieces { taken.add(piece) }
   }
 
+  var surroundings = Index.new(drawing.scale.step)
+  for marker in drawing.markers {
+    outline = marker.outline()
+    surroundings.add(Shape { ..outline, radius: outline.radius + elbow_room })
+  }
+
   // The busiest stops choose first.
   var labels = List.filled_by(network.stops.size, stop => unplaced(network, stop))
   stops = List.filled_by(labels.size, stop => Size(stop))
   for stop in stops.sorted_by(stop => -drawing.markers[stop].dots.size) {
-    labels[stop] = best_place(labels[stop], drawing.markers[stop].outline(), taken)
+    labels[stop] = best_place(labels[stop], drawing.markers[stop].outline(), outline => {
+      cost_of_an_overlap * F64(taken.touching(outline).size)
+        + cost_of_a_close_marker * F64(surroundings.touching(outline).count(other => other != stop))
+    })
+
     taken.add(labels[stop].outline())
   }
 
@@ -107,7 +121,7 @@ fn unplaced(network: Network, stop: StopId) -> Label {
   }
 }
 
-fn best_place(label: Label, marker: Shape, taken: Index) -> Label {
+fn best_place(label: Label, marker: Shape, cost_of: fn(Shape) -> F64) -> Label {
   var best = copy label, lowest = F64.infinity()
   for side in Side.all {
     outward = vec2(side.x, side.y)
@@ -125,7 +139,7 @@ fn best_place(label: Label, marker: Shape, taken: Index) -> Label {
 
       center = edge + outward * gap + to_center
       moved = Label { ..label, center, tilt: side.tilt, anchor: side.anchor }
-      cost = gap + side.cost + cost_of_an_overlap * F64(taken.touching(moved.outline()).size)
+      cost = gap + side.cost + cost_of(moved.outline())
       if cost < lowest { (best, lowest) = (moved, cost) }
     }
   }

@@ -1,6 +1,7 @@
 // Draws each stop's marker over the strands that serve it, and keeps it off all the others.
 import ./courses { Course }
-import ./network { StopId }
+import ./grid { Heading }
+import ./network { Network, StopId }
 import ./shapes { Index, Shape, Spot }
 import ./strands { Scale, Strand }
 
@@ -20,8 +21,19 @@ pub fn Trouble.stop(self) -> StopId {
   }
 }
 
+pub fn Trouble.describe(self, network: Network) -> Text {
+  match self {
+    :covered(stop, route) =>
+      "route {network.routes[route].number} runs over {network.stops[stop]} without stopping"
+    :crowded(stop, other) => "{network.stops[stop]} is too close to {network.stops[other]}"
+  }
+}
+
 // One shape around all of its pieces.
 pub fn Marker.outline(self) -> Shape { piece_over(@dots, @pieces[0].radius) }
+
+// Where routes just cross, a transfer would otherwise look like any other stop.
+const transfer_emphasis = 1.25
 
 // How far a dot may slide to get out from under another route, in grid steps, and in how many
 // tries.
@@ -102,12 +114,48 @@ fn Lines.fits(self, dots: [Dot], radius: F64) -> Bool {
   @intruder(piece_over(dots, radius), dots) is none
 }
 
-fn Lines.marker(self, wanted: [Dot], strands: [Strand]) -> Marker {
-  if @fits(wanted, @scale.marker_radius) {
-    return Marker { dots: wanted, pieces: [piece_over(wanted, @scale.marker_radius)] }
+fn whole_marker(dots: [Dot], radius: F64) -> Marker {
+  Marker { dots, pieces: [piece_over(dots, radius)] }
+}
+
+// Returns none if that would take it too near the route's next stop.
+fn Dot.slid(self, strand: Strand, length: F64) -> Dot? {
+  distance = @distance + length
+  if not (@earliest <= distance <= @latest) { return none }
+  (segment, spot) = strand.locate(distance)
+  Dot { ..self, segment, spot, distance }
+}
+
+// Returns none unless the strand leaves the dot with that heading, forward or backward.
+fn moved_down(dot: Dot, strand: Strand, heading: Heading, length: F64) -> Dot? {
+  for side in [1.0, -1.0] {
+    moved = dot.slid(strand, side * length) else continue
+    away = strand.direction_of(moved.segment) * side
+    if away.dot(shapes.direction_of(heading)) > 0.99 { return moved }
   }
 
+  none
+}
+
+fn Lines.marker(self, wanted: [Dot], strands: [Strand]) -> Marker {
+  usual = @scale.marker_radius
   narrow = @scale.narrow_marker_radius
+  is_transfer = wanted.any(dot => dot.route != wanted[0].route)
+  for radius in [if is_transfer { usual * transfer_emphasis } else { usual }, usual, narrow] {
+    if @fits(wanted, radius) { return whole_marker(wanted, radius) }
+  }
+
+  // Strands fan out at a junction, but a little way down a street they're side by side.
+  for steps in [0.3, 0.5] {
+    for heading in Heading.all {
+      dots =
+        wanted.filter_map(dot => moved_down(dot, strands[dot.route], heading, steps * @scale.step))
+      if is_transfer and dots.size == wanted.size and @fits(dots, narrow) {
+        return whole_marker(dots, narrow)
+      }
+    }
+  }
+
   dots = wanted.map(dot => @slid_clear(dot, strands[dot.route]))
   var groups = List<List<Dot>>()
   for dot in dots {
@@ -124,14 +172,12 @@ fn Lines.marker(self, wanted: [Dot], strands: [Strand]) -> Marker {
 // Slides a dot along its strand to the nearest place where no other strand crosses it, if any.
 fn Lines.slid_clear(self, dot: Dot, strand: Strand) -> Dot {
   // Buses in both directions try the same side first, so that their dots stay together.
-  ahead = strand.vertices[dot.segment + 1].spot - strand.vertices[dot.segment].spot
+  ahead = strand.direction_of(dot.segment)
   first_side = if 2.0 * ahead.x + ahead.y > 0.0 { 1.0 } else { -1.0 }
   for attempt in 0..=slide_tries {
     for side in [first_side, -first_side] {
-      distance = dot.distance + side * longest_slide * @scale.step * F64(attempt) / F64(slide_tries)
-      if not (dot.earliest <= distance <= dot.latest) { continue }
-      (segment, spot) = strand.locate(distance)
-      moved = Dot { ..dot, segment, spot, distance }
+      length = side * longest_slide * @scale.step * F64(attempt) / F64(slide_tries)
+      moved = dot.slid(strand, length) else continue
       if @fits([moved], @scale.narrow_marker_radius) { return moved }
     }
   }

@@ -31,6 +31,8 @@ pub fn Color.is_light(self) -> Bool {
   299 * Int(@red) + 587 * Int(@green) + 114 * Int(@blue) > 150_000
 }
 
+pub fn Route.title(self) -> Text { "{@number} {@name}".trim() }
+
 pub fn Route.stops(self) -> List<StopId> {
   @visits.filter(visit => visit.is_served).map(visit => visit.stop)
 }

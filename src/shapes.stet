@@ -1,6 +1,6 @@
 // Plane geometry, for everything that's off the grid. y runs down.
 import vectors { Vec2, vec2 }
-import ./grid { Point }
+import ./grid { Heading, Point }
 
 pub type Spot = Vec2<F64>
 
@@ -15,6 +15,10 @@ pub fn nearest_point(spot: Spot) -> Point {
 }
 
 pub fn at_angle(radians: F64) -> Spot { vec2(radians.cos(), radians.sin()) }
+
+pub fn direction_of(heading: Heading) -> Spot {
+  vec2(F64(heading.dx), F64(heading.dy)).normalize_or_zero()
+}
 
 pub fn right_of(direction: Spot) -> Spot { vec2(-direction.y, direction.x) }
 

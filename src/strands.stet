@@ -1,5 +1,4 @@
 // Turns a course and its lanes into the line that's drawn.
-import vectors { vec2 }
 import ./bundles { Lane }
 import ./courses { Course }
 import ./grid { Heading }
@@ -48,6 +47,10 @@ pub fn Strand.segments(self, scale: Scale) -> List<Shape> {
   })
 }
 
+pub fn Strand.direction_of(self, segment: Size) -> Spot {
+  (@vertices[segment + 1].spot - @vertices[segment].spot).normalize_or_zero()
+}
+
 // Returns the segment that's at this distance, and the spot on it.
 pub fn Strand.locate(self, distance: F64) -> (Size, Spot) {
   segment = @vertices[1..@vertices.size - 1].partition_point(vertex => vertex.distance < distance)
@@ -83,7 +86,7 @@ fn runs_of(course: Course, lanes: [Lane], scale: Scale) -> List<Run> {
   runs
 }
 
-fn Run.direction(self) -> Spot { vec2(F64(@heading.dx), F64(@heading.dy)).normalize_or_zero() }
+fn Run.direction(self) -> Spot { shapes.direction_of(@heading) }
 
 fn Run.pitch(self, scale: Scale) -> F64 {
   if @heading.length == grid.straight_step { scale.pitch } else { scale.diagonal_pitch }

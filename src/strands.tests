@@ -1,3 +1,4 @@
+import vectors { vec2 }
 import ./helpers { Tangle, arranged, network_of }
 
 const sharp = Scale {

@@ -1,0 +1,58 @@
+// The files in a network's folder: routes.txt, which is only read, layout.json, and the maps.
+import io
+import json
+import ./diagram { Drawing }
+import ./layout { Layout }
+import ./network { Network }
+import ./route_list
+import ./svg
+
+// Says what went wrong, in words for the designer.
+pub data Failure { message: Text }
+
+pub fn read_routes(folder: Path) -> Network {
+  text = io.read_text("{folder}/routes.txt") catch e { fail Failure { message: "{e.unquoted()}" } }
+  route_list.parse(text) catch mistake {
+    fail Failure { message: "routes.txt, line {mistake.line}: {mistake.fault.message}" }
+  }
+}
+
+pub fn read_layout(folder: Path) -> Layout {
+  bytes = io.read("{folder}/layout.json") catch e {
+    if e.reason is :missing { return Layout {} }
+    fail Failure { message: "{e.unquoted()}" }
+  }
+
+  json.decode_saved<Layout>(bytes) catch e {
+    fail Failure { message: "layout.json is damaged: {e}" }
+  }
+}
+
+pub fn save_layout(folder: Path, layout: Layout) {
+  io.save("{folder}/layout.json", layout.to_json()) catch e {
+    fail Failure { message: "{e.unquoted()}" }
+  }
+}
+
+// Writes the network's map and each route's, and returns how many that is.
+pub fn export(folder: Path, network: Network, drawing: Drawing) -> Int {
+  // Nothing is exported while a marker is known to touch a route that doesn't call there.
+  claim before io.save(_, _) { drawing.troubles.is_empty() }
+
+  if drawing.troubles.first() is some(trouble) {
+    fail Failure { message: trouble.describe(network) }
+  }
+
+  sheet = svg.Sheet.new(network, drawing)
+  {
+    io.make_folders("{folder}/maps")
+    io.save("{folder}/maps/network.svg", sheet.map(none))
+    for index, route in network.routes {
+      io.save("{folder}/maps/route-{route.number.percent_encode()}.svg", sheet.map(index))
+    }
+  } catch e {
+    fail Failure { message: "{e.unquoted()}" }
+  }
+
+  network.routes.size + 1
+}

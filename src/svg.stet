@@ -1,0 +1,196 @@
+// Writes the exported maps.
+import markup
+import vectors { vec2 }
+import ./diagram { Drawing }
+import ./labels { Label }
+import ./markers { Marker }
+import ./network { Network, Route, StopId }
+import ./shapes { Shape, Spot }
+
+const ink = "#1c1f26"
+const faded_ink = "#a4a9b2"
+const faded_line = "#dcdee3"
+
+const margin = 40.0
+const title_size = 28.0
+const title_height = 64.0
+const legend_row_height = 26.0
+const outline_width = 2.0
+
+// What all the maps of one network share. `low` and `high` are the corners of the diagram.
+pub type Sheet {
+  network: read Network,
+  drawing: read Drawing,
+  labels: List<Label>,
+  low: Spot,
+  high: Spot,
+}
+
+pub fn Sheet.new(network: Network, drawing: Drawing) -> Sheet {
+  placed = labels.place(network, drawing)
+  var spots = drawing.strands.flat_map(strand => strand.vertices.map(vertex => vertex.spot))
+  for label in placed {
+    (low, high) = label.outline().bounds()
+    spots.extend([low, high])
+  }
+
+  (low, high) = shapes.bounds_of(spots)
+  Sheet { network, drawing, labels: placed, low, high }
+}
+
+// Returns the map of the network, with all but one route faded if `featured` is given.
+pub fn Sheet.map(self, featured: Size?) -> Text {
+  title = if featured is some(route) {
+    "{@network.title}: {@network.routes[route].title()}"
+  } else {
+    copy @network.title
+  }
+
+  column_width = @legend_column_width()
+  title_width = 1.13 * labels.text_width(title, title_size)
+  inner_width = max(@high.x - @low.x, max(title_width, column_width))
+  columns = shapes.whole(inner_width / column_width)
+  legend_top = @high.y + margin
+  bottom = legend_top + F64(@network.routes.size.ceil_div(columns)) * legend_row_height
+
+  var parts = @diagram(featured)
+  for route in 0..@network.routes.size {
+    at = vec2(F64(route % columns) * column_width, F64(route / columns) * legend_row_height)
+    parts.push(@legend_entry(route, vec2(@low.x, legend_top) + at, featured))
+  }
+
+  corner = @low - vec2(margin, margin + title_height)
+  (x, y) = (number(corner.x), number(corner.y))
+  (width, height) = (number(inner_width + 2.0 * margin), number(bottom + margin / 2.0 - corner.y))
+  page: Html = """
+    <svg xmlns="http://www.w3.org/2000/svg" width="{width}" height="{height}" viewBox="{x} {y} {width} {height}"
+      font-family="Helvetica, Arial, sans-serif" font-size="{number(labels.font_size)}" stroke-linejoin="round" stroke-linecap="round">
+    <title>{title}</title>
+    <rect x="{x}" y="{y}" width="{width}" height="{height}" fill="#ffffff"/>
+    <text x="{number(@low.x)}" y="{number(corner.y + margin + title_size / 2.0)}" font-size="{number(title_size)}" font-weight="bold" fill="{ink}">{title}</text>
+    {parts}</svg>
+
+    """
+  page.xml()
+}
+
+// From the bottom layer to the top.
+fn Sheet.diagram(self, featured: Size?) -> List<Html> {
+  var parts = List<Html>()
+  for stop, marker in @drawing.markers { parts.append(ties(marker, @ink_of(stop, featured))) }
+  for route in 0..@network.routes.size {
+    if route != featured { parts.push(@strand(route, featured)) }
+  }
+
+  if featured is some(route) { parts.push(@strand(route, featured)) }
+  for stop in 0..@network.stops.size { parts.push(@stop(stop, featured)) }
+  parts
+}
+
+fn is_faded(route: Size, featured: Size?) -> Bool { featured is not none and featured != route }
+
+fn Sheet.ink_of(self, stop: StopId, featured: Size?) -> Str {
+  if featured is some(route) and not @network.routes[route].serves(stop) { faded_ink } else { ink }
+}
+
+fn Sheet.strand(self, route: Size, featured: Size?) -> Html {
+  color = if is_faded(route, featured) { faded_line } else { @network.routes[route].color.hex() }
+  points = points_text(@drawing.strands[route].vertices.map(vertex => vertex.spot))
+  width = number(@drawing.scale.line_width)
+  "<polyline class=\"route\" points=\"{points}\" fill=\"none\" stroke=\"{color}\" stroke-width=\"{width}\"/>\n"
+}
+
+// Thin bars that join the pieces of a marker. They pass under the strands between them.
+fn ties(marker: Marker, color: Str) -> List<Html> {
+  var bars = List<Html>()
+  for at, piece in marker.pieces {
+    center = piece.center()
+    nearest = marker.pieces[..at].min_by(other => (other.center() - center).length()) else continue
+    bars.push(filled(shapes.capsule(center, nearest.center(), outline_width / 2.0), color))
+  }
+
+  bars
+}
+
+fn Sheet.stop(self, stop: StopId, featured: Size?) -> Html {
+  color = @ink_of(stop, featured)
+  pieces = @drawing.markers[stop].pieces
+  outlines = pieces.map(piece => filled(piece, color))
+  insides =
+    pieces.map(piece => filled(Shape { ..piece, radius: piece.radius - outline_width }, "#ffffff"))
+  "<g class=\"stop\">{outlines}{insides}{@label(stop, featured)}</g>\n"
+}
+
+// The shape's radius is the stroke. A path of no length is still drawn, as a dot, but only if it's
+// open.
+fn filled(shape: Shape, color: Str) -> Html {
+  points = points_text(shape.corners + [shape.corners[0]])
+  width = number(2.0 * shape.radius)
+  "<polyline points=\"{points}\" fill=\"{color}\" stroke=\"{color}\" stroke-width=\"{width}\"/>"
+}
+
+// Badges go at the end that's nearest the stop, so a narrower font leaves no gap.
+fn Sheet.label(self, stop: StopId, featured: Size?) -> Html {
+  label = @labels[stop]
+  anchor = if label.anchor is :middle and not label.badges.is_empty() {
+    :start
+  } else {
+    label.anchor
+  }
+
+  onward = if anchor is :end { -1.0 } else { 1.0 }
+  var x = if anchor is :middle { 0.0 } else { -onward * label.width / 2.0 }, badges = List<Html>()
+  routes = if anchor is :end { label.badges.reversed() } else { copy label.badges }
+  for route in routes {
+    width = labels.badge_width(@network.routes[route].number)
+    badges.push(@badge(route, vec2(x + onward * width / 2.0, 0.0), featured))
+    x += onward * (width + labels.badge_gap)
+  }
+
+  place = "translate({points_text([label.center])}) rotate({number(label.tilt)})"
+  weight = if label.is_bold { "bold" } else { "normal" }
+  """
+    <g transform="{place}">{badges}<text x="{number(x)}" y="5" text-anchor="{anchor.name}" font-weight="{weight}" fill="{@ink_of(stop, featured)}">{@network.stops[stop]}</text></g>
+    """
+}
+
+fn Sheet.badge(self, index: Size, center: Spot, featured: Size?) -> Html {
+  route = @network.routes[index]
+  width = labels.badge_width(route.number)
+  (fill, text_color): (Text, Text) = if is_faded(index, featured) {
+    (faded_line, faded_ink)
+  } else {
+    (route.color.hex(), if route.color.is_light() { ink } else { "#ffffff" })
+  }
+
+  """
+    <rect x="{number(center.x - width / 2.0)}" y="{number(center.y - 9.0)}" width="{number(width)}" height="18" rx="4" fill="{fill}"/><text x="{number(center.x)}" y="{number(center.y + 4.5)}" text-anchor="middle" font-size="13" font-weight="bold" fill="{text_color}">{route.number}</text>
+    """
+}
+
+fn widest(routes: [Route], width_of: fn(Route) -> F64) -> F64 {
+  routes.map(width_of).max_by(width => width) else panic("a network has a route")
+}
+
+fn Sheet.legend_indent(self) -> F64 {
+  widest(@network.routes, route => labels.badge_width(route.number)) + 8.0
+}
+
+fn Sheet.legend_column_width(self) -> F64 {
+  @legend_indent()
+    + widest(@network.routes, route => labels.text_width(route.name, labels.font_size))
+    + 24.0
+}
+
+fn Sheet.legend_entry(self, route: Size, at: Spot, featured: Size?) -> Html {
+  indent = @legend_indent()
+  badge = @badge(route, at + vec2(indent / 2.0 - 4.0, 0.0), featured)
+  color = if is_faded(route, featured) { faded_ink } else { ink }
+  "{badge}<text x=\"{number(at.x + indent)}\" y=\"{number(at.y + 5.0)}\" fill=\"{color}\">{@network.routes[route].name}</text>\n"
+}
+
+fn number(value: F64) -> Text { value.to_fixed(2) }
+
+fn points_text(spots: [Spot]) -> Text {
+  spots.map(spot => "{number(spot.x)},{number(spot.y)}").join(" ")
+}
