@@ -19,6 +19,7 @@ data Pass {
   is_forward: Bool,  // Whether it runs the way that the link does.
   before: Heading?,
   after: Heading?,
+  skips_stops: Bool,
 }
 
 type End = entry | exit
@@ -40,10 +41,15 @@ pub fn assign_lanes(courses: [Course]) -> List<List<Lane>> {
   loop {
     var has_improved = false
     for piece in pieces {
-      if order.improve(piece) { has_improved = true }
+      if order.improve(piece, false) { has_improved = true }
     }
 
     if not has_improved { break }
+  }
+
+  // An express on the outside of its bundle doesn't split the markers of the stops that it skips.
+  for piece in pieces {
+    if order.passes[piece.from].skips_stops { _ = order.improve(piece, true) }
   }
 
   if not order.is_steady() { panic("strands changed order where neither joins or leaves") }
@@ -71,7 +77,8 @@ fn Order.new(courses: [Course]) -> Order {
         order.passes.size,
       )
       (before, after) = (course.steps.get(step - 1), course.steps.get(step + 1))
-      order.passes.push(Pass { link: id, heading, is_forward, before, after })
+      skips_stops = course.skips_stops
+      order.passes.push(Pass { link: id, heading, is_forward, before, after, skips_stops })
     }
   }
 
@@ -134,38 +141,47 @@ fn Order.gaps(self, id: Size) -> List<Gap> {
   gaps.map(gap => Gap { ..gap, crossings: gap.crossings + crossings_at_far_left })
 }
 
-// The cheapest way to lay a piece as far as one gap, and the gap that it has on the link before.
-data Way { crossings: Int, previous: Size }
+// The cheapest way to lay a piece as far as one link, and the gap that it has there.
+data Way { cost: Int, position: Size }
 
-// Moves a piece to the steady lanes with the fewest crossings, if that's fewer than it has now.
-// Every move lowers the total for the whole network, so they come to an end.
-fn Order.improve(edit self, piece: Piece) -> Bool {
+// Moves a piece to the steady lanes with the fewest crossings, if that's better than where it is.
+// With `prefers_outside`, outer lanes break ties. Without it, every move lowers the crossings of
+// the whole network, so the moves come to an end.
+fn Order.improve(edit self, piece: Piece, prefers_outside: Bool) -> Bool {
   gaps = List.filled_by(piece.to - piece.from, step => @gaps(piece.from + step))
-  now = List.filled_by(gaps.size, step => gaps[step][@lane_of(piece.from + step).position])
-  crossings_now = now.sum(gap => gap.crossings)
-  if crossings_now == 0 { return false }
+  now = List.filled_by(gaps.size, step => @lane_of(piece.from + step).position)
+
+  // One crossing costs more than being inside the bundle the whole way.
+  costs = gaps.map(choices => List.filled_by(choices.size, position => {
+    is_inside = prefers_outside and 0 < position < choices.size - 1
+    choices[position].crossings * (gaps.size + 1) + if is_inside { 1 } else { 0 }
+  }))
+
+  cost_now = List.filled_by(gaps.size, step => costs[step][now[step]]).sum()
+  if cost_now == 0 { return false }
 
   // A step is steady if it enters with as many companions on its left as the last one had at its
   // exit. So `best[n]` is the cheapest way so far that has n of them.
-  var best = Map.of_pairs([(now[0].entry, Way { crossings: 0, previous: 0 })])
+  var best = Map.of_pairs([(gaps[0][now[0]].entry, Way { cost: 0, position: 0 })])
   var previous = List<List<Size?>>()
-  for choices in gaps {
-    previous.push(choices.map(gap => best.get(gap.entry)?.previous))
+  for step, choices in gaps {
+    previous.push(choices.map(gap => best.get(gap.entry)?.position))
     var next = Map<Int, Way>()
     for position, gap in choices {
       way = best.get(gap.entry) else continue
-      crossings = way.crossings + gap.crossings
-      if next.get(gap.exit) is some(rival) and rival.crossings <= crossings { continue }
-      next[gap.exit] = Way { crossings, previous: position }
+      cost = way.cost + costs[step][position]
+      if next.get(gap.exit) is some(rival) and rival.cost <= cost { continue }
+      next[gap.exit] = Way { cost, position }
     }
 
     best = next
   }
 
-  winner = best.get(now[now.size - 1].exit) else panic("the present lanes are one way through")
-  if winner.crossings >= crossings_now { return false }
+  last = gaps.size - 1
+  winner = best.get(gaps[last][now[last]].exit) else panic("the present lanes are one way through")
+  if winner.cost >= cost_now { return false }
 
-  var position = winner.previous
+  var position = winner.position
   for step in reverse 0..gaps.size {
     pass = @passes[piece.from + step]
     index = if pass.is_forward { position } else { gaps[step].size - 1 - position }

@@ -98,3 +98,9 @@ test "twin routes move past another pair together" {
   order = order_at(1, each("AMND AMND CMNF CMNF BM NE", "AMND DNMA FNMC CMNF BM NE"), forks)
   expect order[..2].sorted() == [1, 2]
 }
+
+test "an express takes an outer lane, unless that would add a crossing" {
+  trunk = "M0,0 O2,0 N4,0"
+  expect order_at(1, "MON MoN MON", trunk)[1] != 2
+  expect order_at(1, "AMOND BMoNE CMONF", "{forks} O2,0") == [1, 2, 3]
+}

@@ -7,7 +7,7 @@ import ./network { Network, Route, StopId, Visit }
 // A route's halt at a stop that it serves. `distance` is measured along its course.
 pub data Call { stop: StopId, distance: Int }
 
-pub data Course { start: Point, steps: List<Heading>, calls: List<Call> }
+pub data Course { start: Point, steps: List<Heading>, calls: List<Call>, skips_stops: Bool = false }
 
 // Returns a course for each route. Every key stop must be pinned.
 pub fn follow_all(network: Network, arrangement: Arrangement) -> List<Course> {
@@ -42,7 +42,8 @@ fn follow(route: Route, arrangement: Arrangement, chosen: Map<Hop, Bend>) -> Cou
   }
 
   if distances.size != visits.size { panic("a route's last stop is pinned") }
-  Course { start, steps, calls: calls_among(visits, distances) }
+  calls = calls_among(visits, distances)
+  Course { start, steps, calls, skips_stops: calls.size < visits.size }
 }
 
 // Divides a street that begins at the distance `start` into equal gaps, and returns where each

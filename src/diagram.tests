@@ -19,9 +19,9 @@ test "a marker widens with each route that serves it" {
   expect heights == [16.0, 29.5, 39.0]
 }
 
-test "a marker is split around an express that runs down the middle" {
-  drawing = printed("ABC AbC ABC", "A0,0 C4,0")
-  expect drawing.markers.map(marker => marker.pieces.size) == [1, 2, 1]
+test "a marker is split around an express that has to run down the middle" {
+  drawing = printed("ABCD AbCE ABCF", "A0,0 C4,0 D6,-2 E6,0 F6,2")
+  expect drawing.markers.map(marker => marker.pieces.size) == [1, 2, 1, 1, 1, 1]
   expect drawing.troubles.is_empty()
 }
 
