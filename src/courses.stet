@@ -9,6 +9,18 @@ pub data Call { stop: StopId, distance: Int }
 
 pub data Course { start: Point, steps: List<Heading>, calls: List<Call>, skips_stops: Bool = false }
 
+// Returns the grid point on the course that's nearest to this distance along it.
+pub fn Course.point_near(self, distance: Int) -> Point {
+  var reached = 0, taken = 0
+  for step in @steps {
+    if reached + step.length / 2 >= distance { break }
+    reached += step.length
+    taken += 1
+  }
+
+  grid.points_along(@start, @steps[..taken])[taken]
+}
+
 // Returns a course for each route. Every key stop must be pinned.
 pub fn follow_all(network: Network, arrangement: Arrangement) -> List<Course> {
   chosen = bends.choose(network, arrangement)
