@@ -25,24 +25,17 @@ pub fn Plan.new(network: Network, arrangement: Arrangement) -> Plan {
   Plan { stop_count: network.stops.size, courses: all, lanes: bundles.assign_lanes(all) }
 }
 
-pub fn Plan.draw(self, scale: Scale) -> Drawing {
-  lines =
-    List.filled_by(@courses.size, route => strands.draw(@courses[route], @lanes[route], scale))
-  (marks, troubles) = markers.draw(@stop_count, @courses, lines, scale)
-  Drawing { scale, strands: lines, markers: marks, troubles }
+pub fn Plan.strands(self, scale: Scale) -> List<Strand> {
+  List.filled_by(@courses.size, route => strands.draw(@courses[route], @lanes[route], scale))
 }
 
 // Draws it as it's exported. The grid grows with the widest bundle, so that bundles on neighboring
 // diagonals, which are 0.7 of a step apart, never overlap.
 pub fn Plan.draw_for_print(self) -> Drawing {
   widest = @lanes.flat_map(lanes => lanes.map(lane => lane.count)).max() else 1
-  @draw(Scale {
-    step: max(48.0, 14.0 * F64(widest)),
-    pitch: 9.5,
-    diagonal_pitch: 9.5,
-    line_width: 6.5,
-    rounding: 12.0,
-    marker_radius: 8.0,
-    narrow_marker_radius: 6.0,
-  })
+  step = max(48.0, (1.45 * markers.pitch * F64(widest)).ceil())
+  scale = Scale { step, pitch: markers.pitch, diagonal_pitch: markers.pitch, rounding: 12.0 }
+  lines = @strands(scale)
+  (marks, troubles) = markers.draw(@stop_count, @courses, lines, scale)
+  Drawing { scale, strands: lines, markers: marks, troubles }
 }

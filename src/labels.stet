@@ -2,6 +2,7 @@
 import unicode
 import vectors { vec2 }
 import ./diagram { Drawing }
+import ./markers
 import ./network { Network, StopId }
 import ./shapes { Index, Shape, Spot }
 
@@ -71,7 +72,7 @@ pub fn Label.outline(self) -> Shape {
 pub fn place(network: Network, drawing: Drawing) -> List<Label> {
   var taken = Index.new(drawing.scale.step)
   for strand in drawing.strands {
-    for segment in strand.segments(drawing.scale) { taken.add(segment) }
+    for segment in strand.segments(markers.line_width) { taken.add(segment) }
   }
 
   for marker in drawing.markers {

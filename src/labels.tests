@@ -7,7 +7,7 @@ test "no name in the sample town touches a line, a marker or another name" {
   expect drawing.troubles.is_empty()
 
   outlines = place(network, drawing).map(label => label.outline())
-  ink = drawing.strands.flat_map(strand => strand.segments(drawing.scale))
+  ink = drawing.strands.flat_map(strand => strand.segments(markers.line_width))
     + drawing.markers.flat_map(marker => marker.pieces)
   for at, outline in outlines {
     expect not (ink + outlines[..at]).any(shape => shape.touches(outline))

@@ -1,4 +1,4 @@
-// Draws each stop's marker over the strands that serve it, and keeps it off all the others.
+// Draws each stop's marker for the exported map, over the strands that serve it and off all others.
 import ./courses { Course }
 import ./grid { Heading }
 import ./network { Network, StopId }
@@ -32,8 +32,13 @@ pub fn Trouble.describe(self, network: Network) -> Text {
 // One shape around all of its pieces.
 pub fn Marker.outline(self) -> Shape { piece_over(@dots, @pieces[0].radius) }
 
-// Where routes just cross, a transfer would otherwise look like any other stop.
-const transfer_emphasis = 1.25
+// In the exported map's pixels. A marker beside a route that skips it is narrow, so that it fits
+// between the strands on either side.
+pub const line_width = 6.5
+pub const pitch = 9.5
+const usual_radius = 8.0
+const transfer_radius = 10.0
+const narrow_radius = 6.0
 
 // How far a dot may slide to get out from under another route, in grid steps, and in how many
 // tries.
@@ -58,9 +63,9 @@ pub fn draw(
 }
 
 fn Lines.new(strands: [Strand], scale: Scale) -> Lines {
-  var lines = Lines { index: Index.new(max(scale.step, 4.0 * scale.pitch)), owners: [], scale }
+  var lines = Lines { index: Index.new(scale.step), owners: [], scale }
   for route, strand in strands {
-    for segment, shape in strand.segments(scale) {
+    for segment, shape in strand.segments(line_width) {
       lines.index.add(shape)
       lines.owners.push((route, segment))
     }
@@ -69,7 +74,7 @@ fn Lines.new(strands: [Strand], scale: Scale) -> Lines {
   lines
 }
 
-fn dots_by_stop(
+pub fn dots_by_stop(
   stop_count: Size,
   courses: [Course],
   strands: [Strand],
@@ -119,7 +124,7 @@ fn whole_marker(dots: [Dot], radius: F64) -> Marker {
 }
 
 // Returns none if that would take it too near the route's next stop.
-fn Dot.slid(self, strand: Strand, length: F64) -> Dot? {
+pub fn Dot.slid(self, strand: Strand, length: F64) -> Dot? {
   distance = @distance + length
   if not (@earliest <= distance <= @latest) { return none }
   (segment, spot) = strand.locate(distance)
@@ -138,10 +143,12 @@ fn moved_down(dot: Dot, strand: Strand, heading: Heading, length: F64) -> Dot? {
 }
 
 fn Lines.marker(self, wanted: [Dot], strands: [Strand]) -> Marker {
-  usual = @scale.marker_radius
-  narrow = @scale.narrow_marker_radius
   is_transfer = wanted.any(dot => dot.route != wanted[0].route)
-  for radius in [if is_transfer { usual * transfer_emphasis } else { usual }, usual, narrow] {
+  for radius in [
+    if is_transfer { transfer_radius } else { usual_radius },
+    usual_radius,
+    narrow_radius,
+  ] {
     if @fits(wanted, radius) { return whole_marker(wanted, radius) }
   }
 
@@ -150,8 +157,8 @@ fn Lines.marker(self, wanted: [Dot], strands: [Strand]) -> Marker {
     for heading in Heading.all {
       dots =
         wanted.filter_map(dot => moved_down(dot, strands[dot.route], heading, steps * @scale.step))
-      if is_transfer and dots.size == wanted.size and @fits(dots, narrow) {
-        return whole_marker(dots, narrow)
+      if is_transfer and dots.size == wanted.size and @fits(dots, narrow_radius) {
+        return whole_marker(dots, narrow_radius)
       }
     }
   }
@@ -159,14 +166,14 @@ fn Lines.marker(self, wanted: [Dot], strands: [Strand]) -> Marker {
   dots = wanted.map(dot => @slid_clear(dot, strands[dot.route]))
   var groups = List<List<Dot>>()
   for dot in dots {
-    if groups.find_where(group => @fits(group + [dot], narrow)) is some(at) {
+    if groups.find_where(group => @fits(group + [dot], narrow_radius)) is some(at) {
       groups[at].push(dot)
     } else {
       groups.push([dot])
     }
   }
 
-  Marker { dots, pieces: groups.map(group => piece_over(group, narrow)) }
+  Marker { dots, pieces: groups.map(group => piece_over(group, narrow_radius)) }
 }
 
 // Slides a dot along its strand to the nearest place where no other strand crosses it, if any.
@@ -178,7 +185,7 @@ fn Lines.slid_clear(self, dot: Dot, strand: Strand) -> Dot {
     for side in [first_side, -first_side] {
       length = side * longest_slide * @scale.step * F64(attempt) / F64(slide_tries)
       moved = dot.slid(strand, length) else continue
-      if @fits([moved], @scale.narrow_marker_radius) { return moved }
+      if @fits([moved], narrow_radius) { return moved }
     }
   }
 
@@ -187,7 +194,7 @@ fn Lines.slid_clear(self, dot: Dot, strand: Strand) -> Dot {
 
 // Judges the finished markers, however they were made.
 fn Lines.troubles(self, markers: [Marker]) -> List<Trouble> {
-  var troubles = List<Trouble>(), drawn = Index.new(max(@scale.step, 4.0 * @scale.pitch))
+  var troubles = List<Trouble>(), drawn = Index.new(@scale.step)
   var owners = List<StopId>()
   for stop, marker in markers {
     if marker.pieces.filter_map(piece => @intruder(piece, marker.dots)).first() is some(route) {

@@ -4,18 +4,14 @@ import ./courses { Course }
 import ./grid { Heading }
 import ./shapes { Shape, Spot }
 
-// The sizes of a drawing, in its pixels.
+// The sizes that decide where strands run, in a drawing's pixels.
 pub data Scale {
   step: F64,
   // From one strand to the next, on straight streets and on diagonal ones.
   pitch: F64,
   diagonal_pitch: F64,
-  line_width: F64,
   // How far before a corner a line starts to curve, or 0 for sharp corners.
   rounding: F64,
-  marker_radius: F64,
-  // For a marker beside a route that skips it. It has to fit between two strands.
-  narrow_marker_radius: F64,
 }
 
 // `distance` is along the course, in pixels, so strands that run side by side agree about it.
@@ -41,9 +37,9 @@ pub fn draw(course: Course, lanes: [Lane], scale: Scale) -> Strand {
   Strand { vertices }
 }
 
-pub fn Strand.segments(self, scale: Scale) -> List<Shape> {
+pub fn Strand.segments(self, line_width: F64) -> List<Shape> {
   List.filled_by(@vertices.size - 1, at => {
-    shapes.capsule(@vertices[at].spot, @vertices[at + 1].spot, scale.line_width / 2.0)
+    shapes.capsule(@vertices[at].spot, @vertices[at + 1].spot, line_width / 2.0)
   })
 }
 

@@ -1,15 +1,7 @@
 import vectors { vec2 }
 import ./helpers { Tangle, arranged, network_of }
 
-const sharp = Scale {
-  step: 100.0,
-  pitch: 10.0,
-  diagonal_pitch: 10.0,
-  line_width: 6.0,
-  rounding: 0.0,
-  marker_radius: 8.0,
-  narrow_marker_radius: 6.0,
-}
+const sharp = Scale { step: 100.0, pitch: 10.0, diagonal_pitch: 10.0, rounding: 0.0 }
 
 fn draw_all(all: [Course], scale: Scale) -> List<Strand> {
   lanes = bundles.assign_lanes(all)

@@ -96,7 +96,7 @@ fn Sheet.ink_of(self, stop: StopId, featured: Size?) -> Str {
 fn Sheet.strand(self, route: Size, featured: Size?) -> Html {
   color = if is_faded(route, featured) { faded_line } else { @network.routes[route].color.hex() }
   points = points_text(@drawing.strands[route].vertices.map(vertex => vertex.spot))
-  width = number(@drawing.scale.line_width)
+  width = number(markers.line_width)
   "<polyline class=\"route\" points=\"{points}\" fill=\"none\" stroke=\"{color}\" stroke-width=\"{width}\"/>\n"
 }
 

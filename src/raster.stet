@@ -1,0 +1,121 @@
+// Paints the diagram's lines and markers in the terminal's pixels, a pixel to a strand.
+import vectors { vec2 }
+import ./camera { Camera, Window }
+import ./diagram { Plan }
+import ./markers { Dot }
+import ./network { StopId }
+import ./shapes { Spot }
+import ./strands { Scale, Strand }
+
+// Across and down from the window's top left.
+pub type Pixel = (Int, Int)
+
+// What's on top at a pixel. A marker has a core on the strands that call there, and a rim.
+pub type Ink = line(route: Size) | core(stop: StopId) | rim(stop: StopId)
+
+pub type Raster {
+  window: Window,
+  origin: Spot,
+  // Every route that goes through a pixel, even under another.
+  pub readonly routes: Map<Pixel, List<Size>> = Map(),
+  pub readonly inks: Map<Pixel, Ink> = Map(),
+  // For each stop, the corners of its marker, which may be out of the window.
+  pub readonly bounds: List<(Pixel, Pixel)> = [],
+}
+
+// Below this zoom, rims would run into each other.
+const least_zoom_for_rims = 3.0
+
+const sides = [(1, 0), (-1, 0), (0, 1), (0, -1)]
+
+// `on_top` is a route that's painted over the others.
+pub fn paint(plan: Plan, camera: Camera, window: Window, on_top: Size?) -> Raster {
+  // Diagonal strands are two pixels apart each way. Any closer, and they'd blur into a
+  // checkerboard.
+  scale = Scale { step: camera.zoom(), pitch: 1.0, diagonal_pitch: 2.0.sqrt(), rounding: 0.0 }
+  lines = plan.strands(scale)
+  var raster = Raster { window, origin: camera.origin(window) }
+  for route, strand in lines { raster.paint_strand(route, strand) }
+  if on_top is some(route) { raster.paint_strand(route, lines[route]) }
+
+  for stop, dots in markers.dots_by_stop(plan.stop_count, plan.courses, lines, scale) {
+    raster.paint_marker(stop, dots, lines, camera.zoom() >= least_zoom_for_rims)
+  }
+
+  raster
+}
+
+// The strands of an even bundle lie exactly between pixels, so rounding errors mustn't decide.
+fn nearest(coordinate: F64) -> Int { shapes.whole(coordinate + 0.501) }
+
+fn Raster.pixel_of(self, spot: Spot) -> Pixel {
+  (nearest(spot.x - @origin.x), nearest(spot.y - @origin.y))
+}
+
+fn Raster.shows(self, pixel: Pixel) -> Bool {
+  0 <= pixel.0 < @window.0 and 0 <= pixel.1 < 2 * @window.1
+}
+
+// Returns those in the window, one for each column or row that the segment crosses.
+fn Raster.pixels_between(self, from: Spot, to: Spot) -> List<Pixel> {
+  (a, b) = (@pixel_of(from), @pixel_of(to))
+  steps = max((b.0 - a.0).abs(), (b.1 - a.1).abs())
+  if max(a.0, b.0) < 0 or min(a.0, b.0) >= @window.0 { return [] }
+  if max(a.1, b.1) < 0 or min(a.1, b.1) >= 2 * @window.1 { return [] }
+
+  List
+    .filled_by(steps + 1, step => {
+      share = F64(step) / F64(max(steps, 1))
+      (a.0 + nearest(share * F64(b.0 - a.0)), a.1 + nearest(share * F64(b.1 - a.1)))
+    })
+    .filter(pixel => @shows(pixel))
+}
+
+fn Raster.paint_strand(edit self, route: Size, strand: Strand) {
+  for at in 1..strand.vertices.size {
+    for pixel in @pixels_between(strand.vertices[at - 1].spot, strand.vertices[at].spot) {
+      @routes.get_or_insert(pixel, []).push_unique(route)
+      @inks[pixel] = :line(route)
+    }
+  }
+}
+
+// Whether a route that doesn't call at these dots goes through the pixel.
+fn Raster.is_foreign(self, pixel: Pixel, dots: [Dot]) -> Bool {
+  routes = @routes.get(pixel) else return false
+  routes.any(route => not dots.any(dot => dot.route == route))
+}
+
+fn Raster.paint_marker(edit self, stop: StopId, dots: [Dot], lines: [Strand], has_rim: Bool) {
+  spots = dots.map(dot => @clear_spot(dot, lines[dot.route], dots))
+  (low, high) = shapes.bounds_of(spots)
+  reach = if has_rim { vec2(1.0, 1.0) } else { vec2(0.0, 0.0) }
+  @bounds.push((@pixel_of(low - reach), @pixel_of(high + reach)))
+
+  var core = List<Pixel>()
+  for at, spot in spots {
+    for other in spots[..at + 1] { core.append(@pixels_between(spot, other)) }
+  }
+
+  core.retain(pixel => not @is_foreign(pixel, dots))
+  if has_rim {
+    for pixel in core {
+      for side in sides {
+        rim = (pixel.0 + side.0, pixel.1 + side.1)
+        if @shows(rim) and not @is_foreign(rim, dots) { @inks[rim] = :rim(stop) }
+      }
+    }
+  }
+
+  for pixel in core { @inks[pixel] = :core(stop) }
+}
+
+// Slides a dot out from under a route that crosses it, if there's room nearby.
+fn Raster.clear_spot(self, dot: Dot, strand: Strand, dots: [Dot]) -> Spot {
+  for length in [0.0, 1.0, -1.0, 2.0, -2.0, 3.0, -3.0, 4.0, -4.0] {
+    moved = dot.slid(strand, length) else continue
+    if not @is_foreign(@pixel_of(moved.spot), dots) { return moved.spot }
+  }
+
+  dot.spot
+}
