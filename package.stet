@@ -4,3 +4,8 @@ stet 55 sha384:26ddffcae810c9e652173bd82c143449b901fbec22662ef3d37be99e9c436ea6b
 limits src/main.stet
   may edit $1
   only src/folder may use files
+
+limits test/run.stet
+  may edit .
+  may run $PROGRAM *
+  only test/run may use files

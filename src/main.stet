@@ -9,6 +9,7 @@ import terminal
 import extra/term_ui as ui
 import ./app { App }
 import ./diagram { Plan }
+import ./editor { Editor }
 import ./folder
 import ./view
 
@@ -46,6 +47,14 @@ fn report(failure: folder.Failure) -> u8 {
   io.report(1, "busmap: {system.unquoted_line(failure.message)}")
 }
 
+fn open_editor(path: Path) -> ui.Ending {
+  network = folder.read_routes(path)
+  var app = App { editor: Editor.new(network, folder.read_layout(path).arrange(network)) }
+  run_on_screen(edit app) catch e {
+    fail folder.Failure { message: "can't use the terminal: {e}" }
+  }
+}
+
 fn main() -> u8 {
   options = cli.read<Options>("busmap") catch e { return cli.report(e) }
   if options.export {
@@ -53,12 +62,7 @@ fn main() -> u8 {
     return 0
   }
 
-  var app = App.new()
-  ending = run_on_screen(edit app) catch e {
-    return io.report(1, "busmap: can't use the terminal: {e}")
-  }
-
-  // Save the user's work however it ended, but act on what they chose only after a quit.
+  ending = open_editor(options.folder.path()) catch failure { return report(failure) }
   match ending {
     :quit => 0
     :interrupted => 130  // as a shell reports Ctrl-C

@@ -14,20 +14,23 @@ with Env = FakeEnv { vars: Map(), arguments: ["town"] },
 
 test "q quits, and the terminal is put back" {
   // If the q were lost, the program would rightly keep running.
+  write("routes.txt", routes_text("ABC"))
   run_as_written()
   Stdin.after(1s, "+")
   Stdin.after(2s, "q")
   expect main() == 0 and Terminal.mode is :normal
-  expect Stdout.out.contains("Count")
+  expect Stdout.out.contains("Bus network")
 }
 
 test "Ctrl-C isn't a success" {
+  write("routes.txt", routes_text("ABC"))
   run_as_written()
   Stdin.after(1s, "\x03")
   expect main() == 130
 }
 
 test "the terminal is put back after SIGTERM" {
+  write("routes.txt", routes_text("ABC"))
   run_as_written()  // If the signal were lost, the program would rightly keep running.
   Signals.after(1s, :term)
   _ = main()
@@ -35,6 +38,7 @@ test "the terminal is put back after SIGTERM" {
 }
 
 test "it says so if there's no terminal" {
+  write("routes.txt", routes_text("ABC"))
   Terminal.attached = false
   expect main() == 1 and Log.lines.any(line => line.contains("can't use the terminal"))
 }

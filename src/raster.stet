@@ -1,5 +1,6 @@
 // Paints the diagram's lines and markers in the terminal's pixels, a pixel to a strand.
 import vectors { vec2 }
+import ./arrangement { Arrangement }
 import ./camera { Camera, Window }
 import ./diagram { Plan }
 import ./markers { Dot }
@@ -10,8 +11,8 @@ import ./strands { Scale, Strand }
 // Across and down from the window's top left.
 pub type Pixel = (Int, Int)
 
-// What's on top at a pixel. A marker has a core on the strands that call there, and a rim.
-pub type Ink = line(route: Size) | core(stop: StopId) | rim(stop: StopId)
+// What's on top at a pixel. A marker is solid, or for a pinned stop, hollow inside a rim.
+pub type Ink = line(route: Size) | solid(stop: StopId) | hollow(stop: StopId)
 
 pub type Raster {
   window: Window,
@@ -26,12 +27,17 @@ pub type Raster {
 // Below this zoom, rims would run into each other.
 const least_zoom_for_rims = 3.0
 
-const sides = [(1, 0), (-1, 0), (0, 1), (0, -1)]
+const sides = [(1, 0), (1, 1), (0, 1), (-1, 1), (-1, 0), (-1, -1), (0, -1), (1, -1)]
 
 // `on_top` is a route that's painted over the others.
-pub fn paint(plan: Plan, camera: Camera, window: Window, on_top: Size?) -> Raster {
-  // Diagonal strands are two pixels apart each way. Any closer, and they'd blur into a
-  // checkerboard.
+pub fn paint(
+  plan: Plan,
+  arrangement: Arrangement,
+  camera: Camera,
+  window: Window,
+  on_top: Size?,
+) -> Raster {
+  // Diagonal strands are two pixels thick, and so are two pixels apart.
   scale = Scale { step: camera.zoom(), pitch: 1.0, diagonal_pitch: 2.0.sqrt(), rounding: 0.0 }
   lines = plan.strands(scale)
   var raster = Raster { window, origin: camera.origin(window) }
@@ -39,7 +45,8 @@ pub fn paint(plan: Plan, camera: Camera, window: Window, on_top: Size?) -> Raste
   if on_top is some(route) { raster.paint_strand(route, lines[route]) }
 
   for stop, dots in markers.dots_by_stop(plan.stop_count, plan.courses, lines, scale) {
-    raster.paint_marker(stop, dots, lines, camera.zoom() >= least_zoom_for_rims)
+    has_rim = arrangement.is_pinned(stop) and camera.zoom() >= least_zoom_for_rims
+    raster.paint_marker(stop, dots, lines, has_rim)
   }
 
   raster
@@ -52,23 +59,39 @@ fn Raster.pixel_of(self, spot: Spot) -> Pixel {
   (nearest(spot.x - @origin.x), nearest(spot.y - @origin.y))
 }
 
-fn Raster.shows(self, pixel: Pixel) -> Bool {
+pub fn Raster.shows(self, pixel: Pixel) -> Bool {
   0 <= pixel.0 < @window.0 and 0 <= pixel.1 < 2 * @window.1
 }
 
-// Returns those in the window, one for each column or row that the segment crosses.
+// Returns the pixels of a segment that are in the window. A diagonal is two pixels thick, which
+// makes it a solid staircase.
 fn Raster.pixels_between(self, from: Spot, to: Spot) -> List<Pixel> {
-  (a, b) = (@pixel_of(from), @pixel_of(to))
-  steps = max((b.0 - a.0).abs(), (b.1 - a.1).abs())
-  if max(a.0, b.0) < 0 or min(a.0, b.0) >= @window.0 { return [] }
-  if max(a.1, b.1) < 0 or min(a.1, b.1) >= 2 * @window.1 { return [] }
+  (a, b) = (from - @origin, to - @origin)
+  pixels = if (b.y - a.y).abs() > 1.01 * (b.x - a.x).abs() {
+    level_pixels(vec2(a.y, a.x), vec2(b.y, b.x), 2 * @window.1).map(((y, x)) => (x, y))
+  } else {
+    level_pixels(a, b, @window.0)
+  }
 
-  List
-    .filled_by(steps + 1, step => {
-      share = F64(step) / F64(max(steps, 1))
-      (a.0 + nearest(share * F64(b.0 - a.0)), a.1 + nearest(share * F64(b.1 - a.1)))
-    })
-    .filter(pixel => @shows(pixel))
+  pixels.filter(pixel => @shows(pixel))
+}
+
+// For a segment that's no steeper than a diagonal, in the columns from 0 to `width`.
+fn level_pixels(a: Spot, b: Spot, width: Int) -> List<Pixel> {
+  slope = if (b.x - a.x).abs() < 0.01 { 0.0 } else { (b.y - a.y) / (b.x - a.x) }
+  var pixels = List<Pixel>()
+  for x in max(nearest(min(a.x, b.x)), 0)..min(nearest(max(a.x, b.x)) + 1, width) {
+    y = a.y + slope * (F64(x) - a.x)
+    if slope.abs() > 0.99 {
+      for row in [nearest(y - 0.5), nearest(y + 0.5)] {
+        if nearest(min(a.y, b.y)) <= row <= nearest(max(a.y, b.y)) { pixels.push((x, row)) }
+      }
+    } else {
+      pixels.push((x, nearest(y)))
+    }
+  }
+
+  pixels
 }
 
 fn Raster.paint_strand(edit self, route: Size, strand: Strand) {
@@ -102,12 +125,14 @@ fn Raster.paint_marker(edit self, stop: StopId, dots: [Dot], lines: [Strand], ha
     for pixel in core {
       for side in sides {
         rim = (pixel.0 + side.0, pixel.1 + side.1)
-        if @shows(rim) and not @is_foreign(rim, dots) { @inks[rim] = :rim(stop) }
+        if @shows(rim) and not @is_foreign(rim, dots) { @inks[rim] = :solid(stop) }
       }
     }
   }
 
-  for pixel in core { @inks[pixel] = :core(stop) }
+  for pixel in core {
+    @inks[pixel] = if has_rim { :hollow(stop) } else { :solid(stop) }
+  }
 }
 
 // Slides a dot out from under a route that crosses it, if there's room nearby.

@@ -1,17 +1,18 @@
 import ./helpers { Tangle, arranged, network_of }
 
-// A digit is a route, o is a marker's core and # its rim.
+// A digit is a route, # is a marker, and o is the hollow in one.
 fn picture(routes: Str, pins: Str, camera: Camera, window: Window) -> Text {
   network = network_of(routes)
-  raster = paint(Plan.new(network, arranged(network, pins)), camera, window, none)
+  arrangement = arranged(network, pins)
+  raster = paint(Plan.new(network, arrangement), arrangement, camera, window, none)
   List
     .filled_by(
       2 * window.1,
       y => List
         .filled_by(window.0, x => match raster.inks.get((x, y)) {
           some(:line(route)) => "{route + 1}"
-          some(:core(_)) => "o"
-          some(:rim(_)) => "#"
+          some(:hollow(_)) => "o"
+          some(:solid(_)) => "#"
           none => "."
         })
         .join(""),
@@ -23,20 +24,26 @@ test "strands lie side by side, and an express runs unbroken past a stop" {
   camera = Camera { center: vec2(2.0, 0.0), level: 7 }
   expect picture("ABC AbC ABC", "A0,0 C4,0", camera, (20, 3)) == """
     ....................
-    ..#...............#.
+    .###.............###
     .#o#2222222222222#o#
-    .#o#33333#o#33333#o#
-    .#o#11111#o#11111#o#
-    ..#.......#.......#.
+    .#o#333333#333333#o#
+    .#o#111111#111111#o#
+    .###.............###
     """
 }
 
 test "at no zoom does a marker cover a route that doesn't serve it" (tangle: Tangle, level: u8) {
   network = tangle.network()
-  plan = Plan.new(network, tangle.arrangement(network))
-  raster = paint(plan, Camera { center: vec2(0.0, 0.0), level: level % 15 }, (60, 30), none)
+  pins = tangle.arrangement(network)
+  raster = paint(
+    Plan.new(network, pins),
+    pins,
+    Camera { center: vec2(0.0, 0.0), level: level % 15 },
+    (60, 30),
+    none,
+  )
   for pixel, routes in raster.routes {
-    if raster.inks.get(pixel) is some(:core(stop) | :rim(stop)) {
+    if raster.inks.get(pixel) is some(:solid(stop) | :hollow(stop)) {
       expect routes.all(route => network.routes[route].serves(stop))
     }
   }

@@ -2,6 +2,7 @@
 //
 // Keep this to starting, a key or two and quitting. Test whole screens with a ui.Session.
 import exec
+import io
 import net
 import settings
 import tasks
@@ -25,12 +26,13 @@ fn main() {
     input_permit: exec.any_input(),
   }
 
+  io.save("routes.txt", "route: 1\nHarbour\nMarket\nCentral\n")
   :started(child) = exec.start("{program} .", options) else panic("it didn't start")
   terminal = Exec.stream(child, :input) else panic("it has no terminal")
   var screen = tui.Pane.new(80, 24, 0)
-  wait_for(terminal, edit screen, "Count: 0")
-  terminal.add("+".bytes)
-  wait_for(terminal, edit screen, "Count: 1")
+  wait_for(terminal, edit screen, "Harbour, pinned")
+  terminal.add("\t".bytes)
+  wait_for(terminal, edit screen, "Market, evenly spaced")
   terminal.add("q".bytes)
 
   // Read to the end, since it can't end while the terminal's buffer is full.
