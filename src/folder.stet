@@ -10,6 +10,17 @@ import ./svg
 // Says what went wrong, in words for the designer.
 pub data Failure { message: Text }
 
+// Keeps out a second editor, whose saves would overwrite this one's, until the lock is dropped.
+pub fn lock(folder: Path) -> io.Lock {
+  io.lock("{folder}/", 0s) catch e {
+    if e.reason is :busy {
+      fail Failure { message: "this folder is open in another editor" }
+    }
+
+    fail Failure { message: "{e.unquoted()}" }
+  }
+}
+
 pub fn read_routes(folder: Path) -> Network {
   text = io.read_text("{folder}/routes.txt") catch e { fail Failure { message: "{e.unquoted()}" } }
   route_list.parse(text) catch mistake {

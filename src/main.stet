@@ -7,10 +7,9 @@ import screen_io { ScreenIo }
 import system
 import terminal
 import extra/term_ui as ui
-import ./app { App }
 import ./diagram { Plan }
-import ./editor { Editor }
 import ./folder
+import ./project { Project }
 import ./view
 
 // Arranges the routes in FOLDER/routes.txt as a diagram, and exports maps to FOLDER/maps.
@@ -25,10 +24,10 @@ Options is cli.Cli { folder as "FOLDER" }
 const time_to_stop = 5s
 
 // Takes over the terminal, runs the view until it ends, and then puts the terminal back.
-fn run_on_screen(edit app: App) -> ui.Ending {
+fn run_on_screen(edit project: Project, path: Path) -> ui.Ending {
   (ending, received) = terminal.full_screen(time_to_stop, screen => with ScreenIo = screen.io() {
-    ui.run(edit app, (edit draft, edit provider) => with ui.View = edit provider {
-      view.show(edit draft)
+    ui.run(edit project, (edit draft, edit provider) => with ui.View = edit provider {
+      view.show(edit draft, path)
     })
   })
 
@@ -48,11 +47,19 @@ fn report(failure: folder.Failure) -> u8 {
 }
 
 fn open_editor(path: Path) -> ui.Ending {
-  network = folder.read_routes(path)
-  var app = App { editor: Editor.new(network, folder.read_layout(path).arrange(network)) }
-  run_on_screen(edit app) catch e {
+  _lock = folder.lock(path)
+  var project = Project.open(path)
+  ending = run_on_screen(edit project, path) catch e {
     fail folder.Failure { message: "can't use the terminal: {e}" }
   }
+
+  project.save(path)
+  if project.save_failure is some(reason) {
+    Console.print(project.layout().to_json())
+    fail folder.Failure { message: "can't save layout.json, so it's printed above: {reason}" }
+  }
+
+  ending
 }
 
 fn main() -> u8 {

@@ -75,3 +75,70 @@ test "a missing list of routes is reported, and so is a mistake in one" {
   write("routes.txt", "route: 1\nA\nA")
   expect exit_code_of_export() == 1 and has_logged("routes.txt, line 3: this stop comes twice")
 }
+
+const line_layout = `{"pins":[{"stop":"A","x":0,"y":0},{"stop":"C","x":4,"y":0}]}`
+
+// Selects B, and drags it up a step.
+const raise_b = "\t \x1b[A "
+
+fn start_with_a_line() {
+  run_as_written()
+  write("routes.txt", routes_text("ABC"))
+  write("layout.json", line_layout)
+}
+
+fn saved_pins() -> List<Text> {
+  folder.read_layout("town").pins.map(pin => "{pin.stop}{pin.x},{pin.y}")
+}
+
+test "her work is saved however the editor ends, and her routes aren't touched" {
+  start_with_a_line()
+  Stdin.after(1s, raise_b)
+  match each(0..3) {
+    0 => Stdin.after(1001ms, "q")
+    1 => Stdin.after(1001ms, "\x03")
+    else => Signals.after(1001ms, :hup)
+  }
+
+  _ = main()
+  expect saved_pins() == ["A0,0", "B2,-1", "C4,0"]
+  expect io.read_text("town/routes.txt") == routes_text("ABC")
+}
+
+test "a layout that can't be saved is reported, and printed at the end" {
+  start_with_a_line()
+  Fs.free_bytes = 0
+  Stdin.after(1s, raise_b)
+  Stdin.after(2s, "q")
+  expect main() == 1 and Stdout.out.contains("Not saved") and Stdout.out.contains(`"y": -1`)
+  expect io.read_text("town/layout.json") == line_layout
+}
+
+test "a damaged layout is left as it is" {
+  write("routes.txt", routes_text("ABC"))
+  damaged = each("", line_layout[..20], line_layout.replace("4", "40000"))
+  write("layout.json", damaged)
+  expect main() == 1 and has_logged("layout.json is damaged")
+  expect io.read_text("town/layout.json") == damaged
+}
+
+test "e exports the maps" {
+  start_with_a_line()
+  Stdin.after(1s, "e")
+  Stdin.after(2s, "q")
+  expect main() == 0 and io.list_names("town/maps") == ["network.svg", "route-1.svg"]
+}
+
+test "reloading keeps the arrangement, and a list with a mistake changes nothing" {
+  start_with_a_line()
+  var project = Project.open("town")
+  project.app.editor.nudge(:north)
+  write("routes.txt", "route: 1")
+  project.reload("town")
+  expect project.app.notice.contains("Not reloaded") and project.app.editor.network.stops.size == 3
+
+  write("routes.txt", routes_text("DC CBA"))
+  project.reload("town")
+  project.save("town")
+  expect saved_pins()[1..] == ["C4,0", "A0,-1"] and project.app.editor.selected == 3
+}

@@ -6,6 +6,7 @@ import ./camera { Window }
 import ./grid { Heading }
 import ./map_view { Scene }
 import ./network { Route }
+import ./project { Project }
 import ./shapes
 
 const arrows: List<(tui.Key, Heading)> = [
@@ -18,15 +19,25 @@ const arrows: List<(tui.Key, Heading)> = [
 // How far Shift and an arrow move the view, in pixels.
 const pan_step = 10.0
 
+const save_interval = 300ms
+
 const warning = Style { color: :red, bold: true }
 
-pub fn show(edit app: App) {
+pub fn show(edit project: Project, path: Path) {
+  screen(edit project.app, project.save_failure)
+  if ui.is_pressed(:char('e')) { project.export(path) }
+  if ui.is_pressed(:char('r')) { project.reload(path) }
+  if project.has_unsaved_changes() and ui.every("save", save_interval) { project.save(path) }
+}
+
+fn screen(edit app: App, save_failure: Text?) {
   ui.intercept_keys(_ => {
     app.notice.clear()
     false
   })
 
   title_bar(app)
+  if save_failure is some(reason) { ui.label(" Not saved: {reason}", style: warning) }
   ui.with_size((columns, rows) => {
     window = (columns, rows)
     ui.canvas((edit frame) => {
@@ -135,5 +146,5 @@ fn status_line(app: App) {
 
 fn key_hints(app: App) -> Str {
   if app.editor.is_dragging() { return " arrows drag · Space drop · Esc put back · b bend" }
-  " arrows select · Space drag · p pin · ] route · + - zoom · q quit"
+  " arrows select · Space drag · p pin · ] route · + - zoom · e export · q quit"
 }

@@ -28,14 +28,16 @@ fn sample_desk(size: (Int, Int)) -> Desk {
 // Returns the text on the screen after these keys.
 fn Desk.press(edit self, keys: Str) -> Text {
   @session.send_keys(keys)
-  @session.render((edit provider) => with ui.View = edit provider { show(edit @app) }).text()
+  @session
+    .render((edit provider) => with ui.View = edit provider { screen(edit @app, none) })
+    .text()
 }
 
 test "the sample town opens with its lines and names" {
   var desk = sample_desk((160, 60))
-  screen = desk.press("")
+  shown = desk.press("")
   expect ["Riverton Buses", "Harbour, pinned", "Observatory", "Airport", "▀"].all(
-    text => screen.contains(text)
+    text => shown.contains(text)
   )
 }
 
@@ -70,8 +72,8 @@ test "the view follows a stop that's dragged out of it" {
 
 test "a stop with no room is counted, and t goes to it" {
   var desk = desk_with("ABCDEFGH", "A0,0 H1,0")
-  screen = desk.press("t")
-  expect screen.contains("No room for 7 stops") and screen.contains("B is too close to A")
+  shown = desk.press("t")
+  expect shown.contains("No room for 7 stops") and shown.contains("B is too close to A")
 }
 
 test "any keys work, in a window of any size" (choices: List<u8>, columns: u8, rows: u8) {
