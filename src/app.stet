@@ -3,7 +3,11 @@ import ./camera { Camera, Window }
 import ./editor { Editor }
 import ./grid { Heading }
 import ./network { StopId }
-import ./shapes
+import ./shapes { Spot }
+
+// What the mouse holds: the selected stop, which is this far from the pointer, or this spot of the
+// sheet. Both are in grid steps.
+pub type Grip = stop(Spot) | sheet(Spot)
 
 pub data App {
   editor: Editor,
@@ -13,6 +17,7 @@ pub data App {
   featured: Size? = none,
   // The answer to the last key.
   notice: Text = "",
+  grip: Grip? = none,
 }
 
 fn App.all_stops(self) -> List<StopId> {

@@ -20,7 +20,7 @@ const alarm: tui.Color = :rgb(220, 0, 0)
 type Cell = (Int, Int)
 
 // Where a stop's name is shown.
-pub data Name { stop: StopId, column: Int, row: Int, width: Int }
+data Name { stop: StopId, column: Int, row: Int, width: Int }
 
 pub data Scene { editor: read Editor, featured: Size?, raster: Raster, window: Window }
 
@@ -98,7 +98,7 @@ fn Scene.style_of(self, stop: StopId) -> Style {
 }
 
 // Places the names, most important first. Only the selected stop's may cover a line.
-pub fn Scene.names(self) -> List<Name> {
+fn Scene.names(self) -> List<Name> {
   var visible = List<StopId>()
   for stop, (low, high) in @raster.bounds {
     if @raster.shows(low) or @raster.shows(high) { visible.push(stop) }
@@ -150,4 +150,18 @@ fn Scene.places_for(self, stop: StopId) -> List<Name> {
   corners
     .filter(((column, row)) => 0 <= column <= @window.0 - width and 0 <= row < @window.1)
     .map(((column, row)) => Name { stop, column, row, width })
+}
+
+// Returns the stop whose name or marker is in this cell, or else one whose marker is next to it.
+pub fn Scene.stop_at(self, column: Int, row: Int) -> StopId? {
+  if @names().first_where(name => cells_of(name).has((column, row))) is some(name) {
+    return name.stop
+  }
+
+  distances = @raster.bounds.map((((left, top), (right, bottom))) => {
+    max(max(left - column, column - right), 0) + max(max(top - 2 * row - 1, 2 * row - bottom), 0)
+  })
+
+  nearest = try distances.find_min_by(distance => distance)
+  if distances[nearest] <= 2 { nearest } else { none }
 }

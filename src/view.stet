@@ -5,6 +5,7 @@ import ./app { App }
 import ./camera { Window }
 import ./grid { Heading }
 import ./map_view { Scene }
+import ./mouse
 import ./network { Route }
 import ./project { Project }
 import ./shapes
@@ -42,6 +43,12 @@ fn screen(edit app: App, save_failure: Text?) {
     window = (columns, rows)
     ui.canvas((edit frame) => {
       Scene.new(app.editor, app.camera_for(window), app.featured, window).draw(edit frame)
+    })
+
+    ui.on_event(event => {
+      :mouse(action) = event else return false
+      mouse.handle(edit app, action, window)
+      true
     })
 
     editing_keys(edit app, window)

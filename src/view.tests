@@ -52,6 +52,28 @@ test "arrows select a stop, and drag it once it's picked up" {
   expect desk.app.editor.arrangement.pins[1] is none
 }
 
+// Presses the left button in a cell of the screen, moves by this much, and lets go.
+fn drag(column: Int, row: Int, across: Int, down_by: Int) -> Text {
+  end = "{column + across + 1};{row + down_by + 1}"
+  "\x1b[<0;{column + 1};{row + 1}M\x1b[<32;{end}M\x1b[<0;{end}m"
+}
+
+// The line is 8 columns to a step, and B is in the middle of the window.
+test "the mouse drags a stop, as one step to undo" {
+  var desk = desk_with("ABC", "A0,0 C4,0")
+  _ = desk.press("")
+  expect desk.press(drag(40, 11, 8, 4)).contains("B, pinned at 3, 1")
+  expect not desk.app.editor.is_dragging() and desk.press("u").contains("B, evenly spaced")
+  expect desk.press(drag(40, 11, 16, 0)).contains("B, evenly spaced")  // C is in the way.
+}
+
+test "the mouse drags the sheet where there's no stop" {
+  var desk = desk_with("ABC", "A0,0 C4,0")
+  _ = desk.press("")
+  _ = desk.press(drag(5, 3, 16, 0))
+  expect desk.app.camera?.center.x == 0.0
+}
+
 test "a refusal is shown until the next key" {
   var desk = desk_with("ABC", "A0,0 C4,0")
   expect desk.press("p").contains("stays pinned")
