@@ -9,6 +9,8 @@ import ./shapes { Spot }
 // sheet. Both are in grid steps.
 pub type Grip = stop(Spot) | sheet(Spot)
 
+pub type Dialog = help | search
+
 pub data App {
   editor: Editor,
   // Until the window's size is known, there's none.
@@ -18,6 +20,10 @@ pub data App {
   // The answer to the last key.
   notice: Text = "",
   grip: Grip? = none,
+  dialog: Dialog? = none,
+  // What's typed in the search, and which of its matches is chosen.
+  query: Text = "",
+  chosen_match: Size = 0,
 }
 
 fn App.all_stops(self) -> List<StopId> {

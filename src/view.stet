@@ -6,7 +6,7 @@ import ./camera { Window }
 import ./grid { Heading }
 import ./map_view { Scene }
 import ./mouse
-import ./network { Route }
+import ./panels { badge }
 import ./project { Project }
 import ./shapes
 
@@ -20,6 +20,7 @@ const arrows: List<(tui.Key, Heading)> = [
 // How far Shift and an arrow move the view, in pixels.
 const pan_step = 10.0
 
+const least_columns_for_sidebar = 110
 const save_interval = 300ms
 
 const warning = Style { color: :red, bold: true }
@@ -39,25 +40,30 @@ fn screen(edit app: App, save_failure: Text?) {
 
   title_bar(app)
   if save_failure is some(reason) { ui.label(" Not saved: {reason}", style: warning) }
-  ui.with_size((columns, rows) => {
-    window = (columns, rows)
-    ui.canvas((edit frame) => {
-      Scene.new(app.editor, app.camera_for(window), app.featured, window).draw(edit frame)
-    })
-
-    ui.on_event(event => {
-      :mouse(action) = event else return false
-      mouse.handle(edit app, action, window)
-      true
-    })
-
-    editing_keys(edit app, window)
-    viewing_keys(edit app, window)
-  })
+  ui.with_size((columns, _) => ui.row(height: :fill, () => {
+    ui.with_size((map_columns, map_rows) => map(edit app, (map_columns, map_rows)))
+    if columns >= least_columns_for_sidebar { panels.sidebar(app) }
+  }))
 
   status_line(app)
   ui.label(key_hints(app), style: Style { dim: true })
   if ui.is_pressed(:char('q')) { ui.quit() }
+}
+
+fn map(edit app: App, window: Window) {
+  ui.canvas((edit frame) => {
+    Scene.new(app.editor, app.camera_for(window), app.featured, window).draw(edit frame)
+  })
+
+  ui.on_event(event => {
+    :mouse(action) = event else return false
+    mouse.handle(edit app, action, window)
+    true
+  })
+
+  editing_keys(edit app, window)
+  viewing_keys(edit app, window)
+  panels.dialog(edit app, window)
 }
 
 fn editing_keys(edit app: App, window: Window) {
@@ -102,12 +108,8 @@ fn viewing_keys(edit app: App, window: Window) {
   if ui.is_pressed(:char('+')) or ui.is_pressed(:char('=')) { app.zoom_by(1, window) }
   if ui.is_pressed(:char('-')) { app.zoom_by(-1, window) }
   if ui.is_pressed(:char('f')) { app.camera = none }
-}
-
-fn badge(route: Route) -> Run {
-  color: tui.Color = if route.color.is_light() { :rgb(0, 0, 0) } else { :rgb(255, 255, 255) }
-  background = map_view.terminal_color(route.color)
-  Run { text: " {route.number} ", style: Style { color, background, bold: true } }
+  if ui.is_pressed(:char('?')) { app.dialog = :help }
+  if ui.is_pressed(:char('/')) { (app.dialog, app.query) = (:search, "") }
 }
 
 fn title_bar(app: App) {
@@ -153,5 +155,5 @@ fn status_line(app: App) {
 
 fn key_hints(app: App) -> Str {
   if app.editor.is_dragging() { return " arrows drag · Space drop · Esc put back · b bend" }
-  " arrows select · Space drag · p pin · ] route · + - zoom · e export · q quit"
+  " arrows select · Space drag · p pin · ] route · e export · ? keys · q quit"
 }

@@ -74,6 +74,29 @@ test "the mouse drags the sheet where there's no stop" {
   expect desk.app.camera?.center.x == 0.0
 }
 
+test "a stop is found by part of its name, whatever keys that has" {
+  var desk = sample_desk((80, 24))
+  expect desk.press("/squ").contains("Market Square") and not desk.session.has_quit()
+  expect desk.press("\r").contains("Market Square, pinned")
+  expect desk.press("/zzz\r").contains("Find a stop")
+  expect desk.press(escape).contains("Market Square, pinned") and desk.app.dialog is none
+  expect desk.press("/ol{down}\r") != desk.press("/ol\r")
+}
+
+test "the help fits a small window" {
+  var desk = sample_desk((80, 24))
+  shown = desk.press("?")
+  expect shown.contains("select the nearest stop") and shown.contains("space themselves evenly.")
+  expect not desk.press(escape).contains("select the nearest stop")
+}
+
+test "a wide window lists the routes, or the highlighted one's stops" {
+  var desk = sample_desk((120, 30))
+  expect desk.press("").contains("Airport Express")
+  shown = desk.press("[[")
+  expect shown.contains("● Old Bridge") and shown.contains("│ Town Hall (skips)")
+}
+
 test "a refusal is shown until the next key" {
   var desk = desk_with("ABC", "A0,0 C4,0")
   expect desk.press("p").contains("stays pinned")
