@@ -14,11 +14,14 @@ pub type Pixel = (Int, Int)
 // What's on top at a pixel. A marker is solid, or for a pinned stop, hollow inside a rim.
 pub type Ink = line(route: Size) | solid(stop: StopId) | hollow(stop: StopId)
 
+// A strand going through a pixel, at about this distance along it.
+pub data Passing { route: Size, distance: F64 }
+
 pub type Raster {
   window: Window,
   origin: Spot,
-  // Every route that goes through a pixel, even under another.
-  pub readonly routes: Map<Pixel, List<Size>> = Map(),
+  // Every strand that goes through a pixel, even under another.
+  pub readonly passings: Map<Pixel, List<Passing>> = Map(),
   pub readonly inks: Map<Pixel, Ink> = Map(),
   // For each stop, the corners of its marker, which may be out of the window.
   pub readonly bounds: List<(Pixel, Pixel)> = [],
@@ -96,17 +99,23 @@ fn level_pixels(a: Spot, b: Spot, width: Int) -> List<Pixel> {
 
 fn Raster.paint_strand(edit self, route: Size, strand: Strand) {
   for at in 1..strand.vertices.size {
-    for pixel in @pixels_between(strand.vertices[at - 1].spot, strand.vertices[at].spot) {
-      @routes.get_or_insert(pixel, []).push_unique(route)
+    from = strand.vertices[at - 1]
+    for pixel in @pixels_between(from.spot, strand.vertices[at].spot) {
+      distance = from.distance + (@origin + vec2(F64(pixel.0), F64(pixel.1)) - from.spot).length()
+      @passings.get_or_insert(pixel, []).push(Passing { route, distance })
       @inks[pixel] = :line(route)
     }
   }
 }
 
-// Whether a route that doesn't call at these dots goes through the pixel.
+// Whether a strand goes through the pixel without calling at these dots. That may be a route that
+// serves the stop only on its way back.
 fn Raster.is_foreign(self, pixel: Pixel, dots: [Dot]) -> Bool {
-  routes = @routes.get(pixel) else return false
-  routes.any(route => not dots.any(dot => dot.route == route))
+  passings = @passings.get(pixel) else return false
+  widest_marker = 6.0 + 2.0 * F64(dots.size)
+  passings.any(passing => not dots.any(dot => {
+    dot.route == passing.route and (dot.distance - passing.distance).abs() <= widest_marker
+  }))
 }
 
 fn Raster.paint_marker(edit self, stop: StopId, dots: [Dot], lines: [Strand], has_rim: Bool) {

@@ -32,6 +32,18 @@ test "strands lie side by side, and an express runs unbroken past a stop" {
     """
 }
 
+test "a stop that's served one way only is marked on that strand alone" {
+  camera = Camera { center: vec2(2.0, 0.0), level: 7 }
+  expect picture("ABCbA", "A0,0 B2,0 C4,0", camera, (20, 3)) == """
+    ....................
+    ....................
+    .###.....###.....###
+    .#o#11111#o#11111#o#
+    .#o#1111111111111###
+    .###................
+    """
+}
+
 test "at no zoom does a marker cover a route that doesn't serve it" (tangle: Tangle, level: u8) {
   network = tangle.network()
   pins = tangle.arrangement(network)
@@ -42,9 +54,9 @@ test "at no zoom does a marker cover a route that doesn't serve it" (tangle: Tan
     (60, 30),
     none,
   )
-  for pixel, routes in raster.routes {
+  for pixel, passings in raster.passings {
     if raster.inks.get(pixel) is some(:solid(stop) | :hollow(stop)) {
-      expect routes.all(route => network.routes[route].serves(stop))
+      expect passings.all(passing => network.routes[passing.route].serves(stop))
     }
   }
 }
