@@ -53,7 +53,7 @@ pub fn Project.export(edit self, path: Path) {
     return
   }
 
-  @app.notice = "Exported {count} maps to the folder maps."
+  @app.notice = "Exported {count} maps to maps/."
 }
 
 // Reads the routes again, and keeps the arrangement and the view. A list with a mistake changes

@@ -129,6 +129,8 @@ fn Raster.paint_marker(edit self, stop: StopId, dots: [Dot], lines: [Strand], ha
     for other in spots[..at + 1] { core.append(@pixels_between(spot, other)) }
   }
 
+  core.sort()
+  core.dedup()
   core.retain(pixel => not @is_foreign(pixel, dots))
   if has_rim {
     for pixel in core {

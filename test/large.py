@@ -1,0 +1,91 @@
+#!/usr/bin/env python3
+"""Runs the built program on a city's network: drags a stop on a real terminal, then exports."""
+import fcntl
+import json
+import os
+import pty
+import random
+import select
+import struct
+import subprocess
+import termios
+import time
+import xml.etree.ElementTree as xml
+
+PROGRAM = os.environ["PROGRAM"]
+BLOCKS, BLOCK, ROUTES = 16, 8, 80  # The city is a lattice, with three minor stops on each block.
+SVG = "{http://www.w3.org/2000/svg}"
+
+
+def make_route(rng, is_express):
+    """Returns the (x, y, is_served) of each stop on a route across the city."""
+    x, y, drift = 0, rng.randint(0, BLOCKS) * BLOCK, rng.choice([-1, 1])
+    stops = [(x, y, True)]
+    while x < BLOCKS * BLOCK:
+        can_turn = 0 <= y + drift * BLOCK <= BLOCKS * BLOCK
+        dx, dy = (0, drift) if can_turn and rng.random() < 0.35 else (1, 0)
+        for step in range(1, 5):
+            x, y = x + 2 * dx, y + 2 * dy
+            stops.append((x, y, step == 4 or not is_express))
+    return stops
+
+
+def write_city():
+    rng = random.Random(1)
+    routes = [make_route(rng, number % 8 == 7) for number in range(ROUTES)]
+    served = {(x, y) for route in routes for x, y, is_served in route if is_served}
+    with open("routes.txt", "w") as out:
+        for number, route in enumerate(routes):
+            print(f"route: {number + 1}", file=out)
+            for x, y, is_served in route:
+                if (x, y) in served:
+                    print(f"{'' if is_served else 'skip: '}Stop {x}/{y}", file=out)
+    return served
+
+
+def edit(keys):
+    """Types the keys into the editor, and waits for it to quit."""
+    ours, theirs = pty.openpty()
+    fcntl.ioctl(theirs, termios.TIOCSWINSZ, struct.pack("HHHH", 50, 180, 0, 0))
+    editor = subprocess.Popen([PROGRAM, "."], stdin=theirs, stdout=theirs, start_new_session=True)
+    shown, deadline = b"", time.monotonic() + 120
+    try:
+        while editor.poll() is None:
+            assert time.monotonic() < deadline, "the editor didn't finish"
+            if select.select([ours], [], [], 0.05)[0]:
+                shown += os.read(ours, 1 << 16)
+            if keys and b"pinned" in shown:
+                os.write(ours, keys)
+                keys = b""
+    finally:
+        editor.kill()
+    assert editor.returncode == 0 and b"panic" not in shown
+
+
+def timed(what, action):
+    start = time.monotonic()
+    action()
+    print(f"{what}: {time.monotonic() - start:.1f} s")
+
+
+def saved_pins():
+    with open("layout.json") as saved:
+        return {pin["stop"]: (pin["x"], pin["y"]) for pin in json.load(saved)["pins"]}
+
+
+served = write_city()
+timed(f"placing {len(served)} stops", lambda: edit(b"q"))
+
+corners = [(x, y) for x, y in served if x % BLOCK == 0 and y % BLOCK == 0]
+with open("layout.json", "w") as out:
+    json.dump({"pins": [{"stop": f"Stop {x}/{y}", "x": x, "y": y} for x, y in corners]}, out)
+before = saved_pins()
+timed("dragging a stop 20 steps", lambda: edit(b" " + b"\x1b[D" * 20 + b" q"))
+moved = [(pin[0] - before[stop][0], pin[1] - before[stop][1]) for stop, pin in saved_pins().items()]
+assert [shift for shift in moved if shift != (0, 0)] == [(-20, 0)]
+
+timed("exporting", lambda: subprocess.run([PROGRAM, ".", "--export"], check=True))
+assert len(os.listdir("maps")) == ROUTES + 1
+page = xml.parse("maps/network.svg").getroot()
+assert len(page.findall(f"{SVG}polyline[@class='route']")) == ROUTES
+assert len(page.findall(f"{SVG}g[@class='stop']")) == len(served)
