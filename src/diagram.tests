@@ -16,7 +16,7 @@ test "a marker widens with each route that serves it" {
     height(printed(routes, "A0,0 C4,0").markers[1])
   })
 
-  expect heights == [16.0, 29.5, 39.0]
+  expect heights == [16.0, 31.0, 42.0]
 }
 
 test "a marker is split around an express that has to run down the middle" {

@@ -39,7 +39,11 @@ fn run_on_screen(edit project: Project, path: Path) -> ui.Ending {
 fn export(path: Path) {
   network = folder.read_routes(path)
   plan = Plan.new(network, folder.read_layout(path).arrange(network))
-  Console.print("Exported {folder.export(path, network, plan.draw_for_print())} maps.")
+  count = folder.export(path, network, plan.draw_for_print()) catch failure {
+    fail folder.Failure { message: "can't export: {failure.message}" }
+  }
+
+  Console.print("Exported {count} maps.")
 }
 
 fn report(failure: folder.Failure) -> u8 {

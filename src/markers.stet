@@ -35,7 +35,7 @@ pub fn Marker.outline(self) -> Shape { piece_over(@dots, @pieces[0].radius) }
 // In the exported map's pixels. A marker beside a route that skips it is narrow, so that it fits
 // between the strands on either side.
 pub const line_width = 6.5
-pub const pitch = 9.5
+pub const pitch = 11.0
 const usual_radius = 8.0
 const transfer_radius = 10.0
 const narrow_radius = 6.0

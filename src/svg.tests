@@ -13,9 +13,9 @@ fn line_with(page: Str, text: Str) -> Text {
 
 test "the network map has each route's strand in its color, and each stop on the right ones" {
   page = map_of(network_of("ABC AbC"), "A0,0 C4,0", none)
-  expect page.contains(`points="0.00,4.75 192.00,4.75" fill="none" stroke="#d7263d"`)
-  expect page.contains(`points="0.00,-4.75 192.00,-4.75" fill="none" stroke="#1b6fd1"`)
-  expect line_with(page, ">B<").contains("96.00,4.75") and not page.contains("96.00,-4.75")
+  expect page.contains(`points="0.00,5.50 192.00,5.50" fill="none" stroke="#d7263d"`)
+  expect page.contains(`points="0.00,-5.50 192.00,-5.50" fill="none" stroke="#1b6fd1"`)
+  expect line_with(page, ">B<").contains("96.00,5.50") and not page.contains("96.00,-5.50")
   expect not page.contains(faded_line) and not page.contains(faded_ink)
 }
 
