@@ -15,3 +15,24 @@
 5. Minor stops are evenly spaced between the stops that I pin.
 6. A stop that I pinned stays where I put it, and never shares its spot with another pin.
 7. I never lose my work: my list of routes is never written to, and my arrangement is saved.
+
+## Other rules that a user would notice
+- A junction, and a stop where a route ends or turns back, is always pinned. A loop keeps at least two
+  pins.
+- Routes whose lines merely coincide are drawn side by side too, and serve only their own stops.
+- A route that drives a street twice has two strands there.
+- A marker slides a little along its street if another route would cross it, so it may be slightly off
+  its pin or its even spacing. It's split in two if an express has to run through its middle.
+- An express takes an outer strand, unless that would add a crossing.
+- While any stop has no room, exporting is refused, and the stop is named.
+- A stop that's dragged by the keys hops over other pins. Pins are within 9,999 steps of the center.
+- A bend that's flipped by hand stays that way. The others are chosen again at every change.
+- On the screen, names that don't fit are hidden, and so are the parts of a marker that would cover a
+  route that skips it. Zooming in shows them.
+- A stop that leaves routes.txt gets its pin back when it returns, unless the spot has been taken.
+- Reloading changed routes clears the undo history. A list with a mistake changes nothing.
+- A `skip:` is refused at a route's end, and for a stop that no route serves.
+- A damaged layout.json is reported and left alone. If saving fails, the editor says so and keeps
+  trying, and prints the layout when it ends.
+- Only one editor can have a folder open.
+- Exporting deletes nothing, so the map of a route that's been removed stays in maps/.
