@@ -56,16 +56,6 @@
       "y": -4
     },
     {
-      "stop": "Market Square",
-      "x": 0,
-      "y": -4
-    },
-    {
-      "stop": "Orchard Park",
-      "x": 0,
-      "y": -7
-    },
-    {
       "stop": "Foundry",
       "x": 0,
       "y": 5
@@ -79,6 +69,16 @@
       "stop": "Southgate",
       "x": 4,
       "y": 7
+    },
+    {
+      "stop": "Orchard Park",
+      "x": 0,
+      "y": -7
+    },
+    {
+      "stop": "Market Square",
+      "x": 0,
+      "y": -4
     },
     {
       "stop": "Airport",
