@@ -1,9 +1,11 @@
 // Short ways to write the networks and arrangements that tests need.
+import random
 import ./arrangement { Arrangement }
 import ./grid { Point }
 import ./network { Network, StopId }
 import ./placement
 import ./route_list
+import ./streets
 
 const sample_bytes: [u8] = embed "../examples/riverton/routes.txt"
 
@@ -91,4 +93,50 @@ pub fn Tangle.arrangement(self, network: Network) -> Arrangement {
   var arrangement = @chosen_pins(network)
   placement.complete(network, edit arrangement)
   arrangement
+}
+
+// A town of twelve stops in three rows, whose routes go from neighbor to neighbor. It's tidier than
+// a Tangle, so it can usually be exported, and has wider bundles, since routes copy each other.
+pub fn town(seed: u64) -> (Network, Arrangement) {
+  var rng = random.new(seed), walks = List<List<Int>>()
+  for _ in 0..(2 + rng.below(7)) {
+    var walk = List<Int>()
+    if not walks.is_empty() and rng.below(3) > 0 {
+      other = walks[rng.below(walks.size)]
+      walk.extend(other[rng.below(other.size - 1)..])
+      if rng.below(2) == 0 { walk.reverse() }
+    } else {
+      walk.push(rng.below(12))
+    }
+
+    while walk.size < 3 or rng.below(2) == 0 {
+      (here, next) = (walk[walk.size - 1], rng.below(12))
+      if max((here % 4 - next % 4).abs(), (here / 4 - next / 4).abs()) == 1 { walk.push(next) }
+    }
+
+    walks.push(walk)
+  }
+
+  var words = "", served = Set<Int>()
+  for walk in walks {
+    for at, stop in walk {
+      is_skipped = not served.add(stop) and 0 < at < walk.size - 1 and rng.below(4) == 0
+      words.push_char(Char(u8(stop) + if is_skipped { 'a' } else { 'A' }))
+    }
+
+    words.push(' ')
+  }
+
+  network = network_of(words)
+  block = 1 + rng.below(4)
+  var arrangement = Arrangement.new(network.stops.size)
+  for stop, is_key in streets.key_stops(network) {
+    letter = Int(network.stops[stop][0] - 'A')
+    if is_key or rng.below(2) == 0 {
+      _ = arrangement.pin(stop, Point { x: letter % 4 * block, y: letter / 4 * block })
+    }
+  }
+
+  placement.complete(network, edit arrangement)
+  (network, arrangement)
 }

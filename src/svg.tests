@@ -1,5 +1,6 @@
 import ./diagram { Plan }
-import ./helpers { arranged, network_of }
+import ./helpers { Tangle, arranged, first_arrangement, network_of, sample, town }
+import ./passenger
 import ./route_list
 
 fn map_of(network: Network, pins: Str, featured: Size?) -> Text {
@@ -31,4 +32,82 @@ test "names are escaped" {
   page = map_of(network, "A0,0 B4,0", none)
   expect page.contains("&lt;script&gt; &amp; Co") and not page.contains("<script")
   expect page.contains("1&amp;2") and not page.contains("<T>")
+}
+
+// Checks the network's map against the lists of stops, and each route's map against the network's.
+fn check_maps(network: Network, drawing: Drawing) {
+  sheet = Sheet.new(network, drawing)
+  page = passenger.read(sheet.map(none))
+  expect page.signs.map(sign => sign.name) == network.stops
+  expect page.strands.map(strand => strand.color) == network.routes.map(route => route.color.hex())
+  for sign in page.signs {
+    expect sign.outlines.map(piece => piece.points) == sign.insides.map(piece => piece.points)
+    for at, outline in sign.outlines {
+      expect outline.reach > sign.insides[at].reach and page.shows(outline)
+    }
+  }
+
+  for index, route in network.routes {
+    var listed = route.stops().map(stop => network.stops[stop])
+    listed.dedup()
+    strand = page.strands[index]
+    expect page.shows(strand)
+    expect page.stops_on(strand) == listed
+    expect page.stops_touching(strand) == listed
+
+    // The route's own map has the same shapes, with the route on top and all else faded.
+    var faded = copy page
+    for edit other in faded.strands { other.color = faded_line }
+    _ = faded.strands.remove(index)
+    faded.strands.push(strand)
+    for edit sign in faded.signs {
+      sign.name_color = if listed.has(sign.name) { ink } else { faded_ink }
+      for edit outline in sign.outlines { outline.color = sign.name_color }
+    }
+
+    own = passenger.read(sheet.map(index))
+    expect own.strands == faded.strands and own.signs == faded.signs
+    expect own.strands.all(other => own.shows(other))
+  }
+}
+
+test "in the files, a route meets just its own stops, beside an express and around one" {
+  (routes, pins) = each(
+    ("ABC AbC", "A0,0 C4,0"),
+    ("ABC AbC CBA", "A0,0 C4,4"),
+    ("ABCD AbCE ABCF", "A0,0 C4,0 D6,-2 E6,0 F6,2"),
+    ("ABD ABD ABC ABC AbC", "A0,0 B3,0 C6,-3 D6,3"),
+    ("ABC DE", "A-2,0 C2,0 D0,-2 E0,2"),
+    ("ABCbA", "A0,0 C4,0"),
+    ("ACB", "A0,0 B2,0 C4,0"),
+  )
+  network = network_of(routes)
+  drawing = Plan.new(network, arranged(network, pins)).draw_for_print()
+  expect drawing.troubles.is_empty()
+  check_maps(network, drawing)
+}
+
+test "in the sample town's files, every route meets just its own stops" {
+  network = sample()
+  check_maps(network, Plan.new(network, first_arrangement(network)).draw_for_print())
+}
+
+test "in any files that can be exported, every route meets just its own stops" (tangle: Tangle) {
+  network = tangle.network()
+  drawing = Plan.new(network, tangle.arrangement(network)).draw_for_print()
+  if drawing.troubles.is_empty() { check_maps(network, drawing) }
+}
+
+// The test above would pass if every stop were said to have no room.
+test "most towns can be exported, and their routes meet just their own stops" {
+  var exported = 0
+  for seed in 0..100 {
+    (network, pins) = town(u64(seed))
+    drawing = Plan.new(network, pins).draw_for_print()
+    if not drawing.troubles.is_empty() { continue }
+    check_maps(network, drawing)
+    exported += 1
+  }
+
+  expect exported >= 90
 }

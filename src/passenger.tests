@@ -1,0 +1,140 @@
+// Reads an exported map as a passenger would. It goes by the file alone, and has its own geometry,
+// so that it shares no mistake with the code that drew the map.
+import vectors { Vec2, vec2 }
+
+type Place = Vec2<F64>
+
+// The file's numbers are rounded to hundredths of a pixel.
+const rounding_error = 0.02
+
+// A polyline. `reach` is half of its width.
+pub data Stroke { points: List<Place>, reach: F64, color: Text }
+
+pub data Sign { name: Text, name_color: Text, outlines: List<Stroke>, insides: List<Stroke> }
+
+// The strands are in the order that they're painted. `low` and `high` are the page's corners.
+pub data Page { strands: List<Stroke>, signs: List<Sign>, low: Place, high: Place }
+
+fn attribute(tag: Str, name: Str) -> Text {
+  value = tag.cut_text(" {name}=\"").1 else panic("there's no {name} in {tag}")
+  value.cut('"').0
+}
+
+fn numbers(tag: Str, name: Str) -> List<F64> {
+  attribute(tag, name)
+    .replace(",", " ")
+    .words()
+    .map(word => word.to_float() else panic("not a number"))
+}
+
+fn stroke_of(tag: Str) -> Stroke {
+  Stroke {
+    points: numbers(tag, "points").chunks(2).map(pair => vec2(pair[0], pair[1])),
+    reach: numbers(tag, "stroke-width")[0] / 2.0,
+    color: attribute(tag, "stroke"),
+  }
+}
+
+fn sign_of(group: Str) -> Sign {
+  tags = group.split('<').list()
+  strokes = tags.filter(tag => tag.starts_with("polyline")).map(stroke_of)
+  label = tags.last_where(tag => tag.starts_with("text")) else panic("a stop has a name")
+  Sign {
+    name: label.cut('>').1 else panic("a tag is closed"),
+    name_color: attribute(label, "fill"),
+    outlines: strokes.filter(stroke => stroke.color != "#ffffff"),
+    insides: strokes.filter(stroke => stroke.color == "#ffffff"),
+  }
+}
+
+pub fn read(file: Str) -> Page {
+  // Otherwise a stroke would reach further at its corners than it does elsewhere.
+  expect attribute(file, "stroke-linejoin") == "round"
+  expect attribute(file, "stroke-linecap") == "round"
+
+  [x, y, width, height] = numbers(file, "viewBox") else panic("a box has four numbers")
+  var page = Page { strands: [], signs: [], low: vec2(x, y), high: vec2(x + width, y + height) }
+  for line in file.replace("<polyline class", "\n<polyline class").lines() {
+    if line.starts_with(`<polyline class="route"`) {
+      expect page.signs.is_empty()  // No strand is painted over a marker.
+      expect attribute(line, "fill") == "none"
+      page.strands.push(stroke_of(line))
+    } else if line.starts_with(`<g class="stop"`) {
+      page.signs.push(sign_of(line))
+    } else if line.contains("<polyline") {
+      expect page.strands.is_empty()  // A split marker's tie goes under the express.
+    }
+  }
+
+  page
+}
+
+fn gap_to_segment(place: Place, from: Place, to: Place) -> F64 {
+  if (place - from).dot(to - from) <= 0.0 { return (place - from).length() }
+  if (place - to).dot(from - to) <= 0.0 { return (place - to).length() }
+  (to - from).cross(place - from).abs() / (to - from).length()
+}
+
+// Whether the ink of a closed and filled stroke is at the place, or within `margin` of it.
+fn Stroke.is_near(self, place: Place, margin: F64) -> Bool {
+  var is_inside = false
+  for at in 1..@points.size {
+    (a, b) = (@points[at - 1], @points[at])
+    if gap_to_segment(place, a, b) < @reach + margin { return true }
+    if (a.y > place.y) != (b.y > place.y)
+        and place.x < a.x + (place.y - a.y) / (b.y - a.y) * (b.x - a.x) {
+      is_inside = not is_inside
+    }
+  }
+
+  is_inside
+}
+
+// A quick test, which only rules out strokes that are far from the segment.
+fn Stroke.may_be_near(self, from: Place, to: Place, margin: F64) -> Bool {
+  girth = @points.map(point => (point - @points[0]).length()).max_by(length => length) else 0.0
+  gap_to_segment(@points[0], from, to) < girth + @reach + margin
+}
+
+// Follows a strand with a finger, and names each sign as the finger comes near one of its strokes.
+fn names_along(strand: Stroke, strokes: [(Text, Stroke)], margin: F64) -> List<Text> {
+  var names = List<Text>(), under = List<Text>()
+  for at in 1..strand.points.size {
+    (from, to) = (strand.points[at - 1], strand.points[at])
+    near = strokes.filter(((_, stroke)) => stroke.may_be_near(from, to, margin))
+    parts = ((to - from).length() / 2.0).floor().to_int_clamped(0, 1_000_000) + 1
+    for part in 0..=parts {
+      place = from.mix(to, F64(part) / F64(parts))
+      now = near.filter_map(((name, stroke)) => if stroke.is_near(place, margin) {
+        some(name)
+      } else {
+        none
+      })
+
+      names.append(now.filter(name => not under.has(name)))
+      under = now
+    }
+  }
+
+  names.dedup()
+  names
+}
+
+// The stops whose markers so much as touch the strand, in order along it.
+pub fn Page.stops_touching(self, strand: Stroke) -> List<Text> {
+  strokes =
+    @signs.flat_map(sign => (sign.outlines + sign.insides).map(stroke => (sign.name, stroke)))
+  names_along(strand, strokes, strand.reach - rounding_error)
+}
+
+// The stops whose markers have the middle of the strand under their white, in order along it.
+pub fn Page.stops_on(self, strand: Stroke) -> List<Text> {
+  names_along(strand, @signs.flat_map(sign => sign.insides.map(stroke => (sign.name, stroke))), 0.0)
+}
+
+pub fn Page.shows(self, stroke: Stroke) -> Bool {
+  stroke.points.all(point => {
+    @low.x + stroke.reach <= point.x <= @high.x - stroke.reach
+      and @low.y + stroke.reach <= point.y <= @high.y - stroke.reach
+  })
+}
