@@ -30,11 +30,15 @@ pub fn Plan.strands(self, scale: Scale) -> List<Strand> {
 }
 
 // Draws it as it's exported. The grid grows with the widest bundle, so that bundles on neighboring
-// diagonals, which are 0.7 of a step apart, never overlap.
+// diagonals, which are 0.7 of a step apart, never overlap, and again if a corner needs the room.
 pub fn Plan.draw_for_print(self) -> Drawing {
   widest = @lanes.flat_map(lanes => lanes.map(lane => lane.count)).max() else 1
   step = max(48.0, (1.45 * markers.pitch * F64(widest)).ceil())
-  scale = Scale { step, pitch: markers.pitch, diagonal_pitch: markers.pitch, rounding: 12.0 }
+  var scale = Scale { step, pitch: markers.pitch, diagonal_pitch: markers.pitch, rounding: 12.0 }
+  for route, course in @courses {
+    scale.step = strands.least_step(course, @lanes[route], scale).ceil()
+  }
+
   lines = @strands(scale)
   (marks, troubles) = markers.draw(@stop_count, @courses, lines, scale)
   Drawing { scale, strands: lines, markers: marks, troubles }

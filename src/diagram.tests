@@ -1,4 +1,5 @@
-import ./helpers { Tangle, arranged, id, network_of }
+import ./grid { Heading, Point }
+import ./helpers { Tangle, arranged, id, network_of, town }
 import ./shapes { Spot }
 
 fn printed(routes: Str, pins: Str) -> Drawing {
@@ -100,4 +101,92 @@ test "a route that drives past its own later stop isn't shown as serving it yet"
   drawing = printed("ACB", "A0,0 B2,0 C4,0")
   expect drawing.troubles.is_empty()
   expect stops_met(drawing, 0) == ["A", "C", "B"].map(letter => id(network, letter))
+}
+
+// One step of a route, and the middle of it as a distance along the route's strand.
+data Stride { route: Size, from: Point, to: Point, heading: Heading, middle: F64 }
+
+fn strides(plan: Plan, scale: Scale) -> List<Stride> {
+  var found = List<Stride>()
+  for route, course in plan.courses {
+    points = grid.points_along(course.start, course.steps)
+    var distance = 0
+    for at, step in course.steps {
+      middle = scale.pixels(distance + step.length / 2)
+      found.push(Stride { route, from: points[at], to: points[at + 1], heading: step, middle })
+      distance += step.length
+    }
+  }
+
+  found
+}
+
+// The corners of a strand, from the middle of one step to the middle of the next or the last.
+fn part_between(drawing: Drawing, a: Stride, b: Stride) -> List<Spot> {
+  strand = drawing.strands[a.route]
+  (from, to) = (min(a.middle, b.middle), max(a.middle, b.middle))
+  inner = strand.vertices.filter(vertex => from < vertex.distance < to).map(vertex => vertex.spot)
+  [strand.locate(from).1] + inner + [strand.locate(to).1]
+}
+
+fn do_lines_touch(a: [Spot], b: [Spot]) -> Bool {
+  radius = markers.line_width / 2.0
+  for i in 1..a.size {
+    mine = shapes.capsule(a[i - 1], a[i], radius)
+    for j in 1..b.size {
+      if mine.touches(shapes.capsule(b[j - 1], b[j], radius)) { return true }
+    }
+  }
+
+  false
+}
+
+fn is_sharp_turn(a: Stride, b: Stride?) -> Bool {
+  b is some(other) and other.route == a.route and a.heading.turn_to(other.heading).abs() == 3
+}
+
+// The points that two strands reach together and leave together, but where they touch or cross.
+fn knots(network: Network, pins: Arrangement) -> List<Point> {
+  plan = Plan.new(network, pins)
+  drawing = plan.draw_for_print()
+  all = strides(plan, drawing.scale)
+  var found = List<Point>(), parts = Map<(Point, Point, Point), List<List<Spot>>>()
+  for at in 1..all.size {
+    (a, b) = (all[at - 1], all[at])
+    if a.route != b.route { continue }
+
+    // A sharp corner takes up most of a step, and a route that leaves there may cross the others.
+    is_by_a_sharp_turn = is_sharp_turn(a, all.get(at - 2)) or is_sharp_turn(b, all.get(at + 1))
+    if a.heading == b.heading and is_by_a_sharp_turn { continue }
+
+    part = part_between(drawing, a, b)
+    for way in Set.of([(a.from, a.to, b.to), (b.to, a.to, a.from)]) {
+      edit others = parts.get_or_insert(way, [])
+      if others.any(other => do_lines_touch(part, other)) { found.push_unique(a.to) }
+      others.push(part)
+    }
+  }
+
+  found
+}
+
+test "strands that go through a point together never touch there" (tangle: Tangle) {
+  network = tangle.network()
+  expect knots(network, tangle.arrangement(network)) == []
+}
+
+test "nor do they in a town's wide bundles" (seed: u64) {
+  (network, pins) = town(seed)
+  expect knots(network, pins) == []
+}
+
+test "nor at sharp corners that are a single step apart" {
+  network = network_of("ABCD DCBA ".repeat(each(1..7)))
+  pins = each("A0,0 B1,0 C0,1 D1,1", "A0,0 B1,0 C0,1 D0,-1", "A0,0 B5,0 C4,1 D9,1")
+  expect knots(network, arranged(network, pins)) == []
+}
+
+test "the grid only grows for a sharp corner if the streets beside it are short" {
+  routes = "ABC ".repeat(5)
+  expect printed(routes, "A0,0 B3,0 C0,3").scale.step == printed(routes, "A0,0 C6,0").scale.step
 }

@@ -22,6 +22,10 @@ pub data Strand { vertices: List<Vertex> } where vertices.size >= 2
 // Steps with one heading and one lane. `start` is in the middle of the street.
 data Run { heading: Heading, lane: Lane, start: Spot, distance: F64, length: F64 }
 
+// Where one run leads into the next. The strand leaves its lane `reach` before the street's corner.
+// The two lanes meet `meet_in` past that corner along the first, and `meet_out` along the second.
+data Turn { reach: F64, meet_in: F64, meet_out: F64 }
+
 // A curve is drawn as this many segments. It's even, so that the middle one ends at the corner's
 // pin.
 const curve_segments = 8
@@ -35,6 +39,20 @@ pub fn draw(course: Course, lanes: [Lane], scale: Scale) -> Strand {
   last = runs[runs.size - 1]
   vertices.push(last.vertex_at(last.length, scale))
   Strand { vertices }
+}
+
+// Returns the scale's step, or a longer one if a turn needs it. A turn may take up half of the run
+// on each side. With less room, the inner strands of a sharp corner would run into each other.
+pub fn least_step(course: Course, lanes: [Lane], scale: Scale) -> F64 {
+  unit = Scale { ..scale, step: 1.0, rounding: 0.0 }
+  runs = runs_of(course, lanes, unit)
+  var step = scale.step
+  for at in 1..runs.size {
+    (from, to) = (runs[at - 1], runs[at])
+    step = max(step, 2.0 * Turn.new(from, to, unit).reach / min(from.length, to.length))
+  }
+
+  step
 }
 
 pub fn Strand.segments(self, line_width: F64) -> List<Shape> {
@@ -99,27 +117,41 @@ fn Run.vertex_at(self, along: F64, scale: Scale) -> Vertex {
   Vertex { spot: @start + @direction() * along + @sideways(scale), distance: @distance + along }
 }
 
-// Returns the vertices that lead from one run into the next: a corner, a change of lane or a
-// U-turn.
-fn joint(from: Run, to: Run, scale: Scale) -> List<Vertex> {
+fn Turn.new(from: Run, to: Run, scale: Scale) -> Turn {
   turn = from.heading.turn_to(to.heading).abs()
   shift = to.sideways(scale) - from.sideways(scale)
   is_corner = turn != 0 and turn != grid.turning_back
 
-  // How far past the street's corner the two lanes meet, along each of them.
   sine = from.direction().cross(to.direction())
-  meet_in = if is_corner { shift.cross(to.direction()) / sine } else { 0.0 }
-  meet_out = if is_corner { shift.cross(from.direction()) / sine } else { 0.0 }
+  (meet_in, meet_out) = if is_corner {
+    (shift.cross(to.direction()) / sine, shift.cross(from.direction()) / sine)
+  } else if turn == grid.turning_back {
+    // A wider U-turn goes further, so that it passes around any that are inside it. A curve gets
+    // only about half as far as the point that it aims for.
+    beyond = (shift.length() - from.pitch(scale)) * if scale.rounding > 0.0 { 1.0 } else { 0.5 }
+    (beyond, -beyond)
+  } else {
+    (0.0, 0.0)
+  }
 
   // A whole bundle starts to turn at the same place, so that its strands stay parallel.
   reach = if is_corner {
     half_width = max(from.half_width(scale), to.half_width(scale))
     innermost = half_width * (22.5 * F64(turn)).to_radians().tan()
     max(innermost, max(-meet_in, meet_out)) + scale.rounding
+  } else if turn == grid.turning_back {
+    from.pitch(scale)
   } else {
     shift.length()
   }
 
+  Turn { reach, meet_in, meet_out }
+}
+
+// Returns the vertices that lead from one run into the next: a corner, a change of lane or a
+// U-turn.
+fn joint(from: Run, to: Run, scale: Scale) -> List<Vertex> {
+  Turn { reach, meet_in, meet_out } = Turn.new(from, to, scale)
   if reach == 0.0 { return [to.vertex_at(0.0, scale)] }
 
   before = min(reach, from.length / 2.0)

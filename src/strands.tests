@@ -41,6 +41,17 @@ test "a bundle's strands stay apart around every corner" {
   }
 }
 
+test "routes that turn back together go around each other, and don't cross" {
+  scale = Scale { ..sharp, rounding: each(0.0, 12.0) }
+  all = strands_of("ABA ABA ABA", each("A0,0 B3,0", "A0,0 B-3,3"), scale)
+  for at, strand in all {
+    for other in all[..at] {
+      theirs = other.segments(8.0)
+      expect not strand.segments(8.0).any(mine => theirs.any(segment => segment.touches(mine)))
+    }
+  }
+}
+
 test "a strand is level, upright or diagonal, except where it turns or changes lane" (
   tangle: Tangle,
 ) {
