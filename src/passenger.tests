@@ -138,3 +138,17 @@ pub fn Page.shows(self, stroke: Stroke) -> Bool {
       and @low.y + stroke.reach <= point.y <= @high.y - stroke.reach
   })
 }
+
+// The width of the paper that shows between two strands that don't cross, where they're closest.
+pub fn paper_between(a: Stroke, b: Stroke) -> F64 {
+  var least = F64.infinity()
+  for (line, other) in [(a.points, b.points), (b.points, a.points)] {
+    for at in 1..line.size {
+      for point in other {
+        least = min(least, gap_to_segment(point, line[at - 1], line[at]))
+      }
+    }
+  }
+
+  least - a.reach - b.reach
+}

@@ -111,3 +111,28 @@ test "most towns can be exported, and their routes meet just their own stops" {
 
   expect exported >= 90
 }
+
+test "in the files, strands are apart, on one street and on the nearest one beside it" {
+  network = network_of("AB ".repeat(each(1, 3, 4, 7, 20)) + "DC ".repeat(each(1, 3, 4, 7, 20)))
+  pins = each(
+    "A0,0 B4,0 C0,1 D4,1",
+    "A0,0 B0,4 C1,0 D1,4",
+    "A0,0 B4,4 C1,0 D5,4",
+    "A0,0 B4,-4 C1,0 D5,-4",
+  )
+  all = passenger.read(map_of(network, pins, none)).strands
+  expect all.size == network.routes.size
+  for at, strand in all {
+    for other in all[..at] { expect passenger.paper_between(strand, other) > 4.0 }
+  }
+}
+
+test "in the files, pinned stops are at their pins, and the others are evenly spaced" {
+  page = passenger.read(map_of(network_of("ABCDEF FEDCBA"), "A-3,1 D3,1 F5,-1", none))
+  grid_points = [(-3, 1), (-1, 1), (1, 1), (3, 1), (4, 0), (5, -1)]
+  for stop, (x, y) in grid_points {
+    corners = page.signs[stop].outlines[0].points
+    off_by = (corners[0].mix(corners[2], 0.5) - vec2(F64(x), F64(y)) * 48.0).length()
+    expect off_by < if stop == 3 { 4.0 } else { 0.02 }  // D is on a rounded corner.
+  }
+}
