@@ -8,6 +8,7 @@
 // back in the steady way that crosses the fewest others, until none can do better.
 import ./courses { Course }
 import ./grid { Heading, Link }
+import ./steadiness
 
 // Where a strand is among the `count` on its link. 0 is the leftmost, as its own bus sees it.
 pub data Lane { position: Size, count: Size }
@@ -36,6 +37,9 @@ data Gap { crossings: Int = 0, entry: Int = 0, exit: Int = 0 }
 
 // Returns a lane for each step of each course.
 pub fn assign_lanes(courses: [Course]) -> List<List<Lane>> {
+  // The search isn't proved. This holds because its answer is checked.
+  claim steadiness.keeps_order(courses, result)
+
   var order = Order.new(courses)
   pieces = order.pieces()
   loop {
@@ -52,12 +56,14 @@ pub fn assign_lanes(courses: [Course]) -> List<List<Lane>> {
     if order.passes[piece.from].skips_stops { _ = order.improve(piece, true) }
   }
 
-  if not order.is_steady() { panic("strands changed order where neither joins or leaves") }
-
   var lanes = List<List<Lane>>(), first = 0
   for course in courses {
     lanes.push(List.filled_by(course.steps.size, step => order.lane_of(first + step)))
     first += course.steps.size
+  }
+
+  if not steadiness.is_steady(courses, lanes) {
+    panic("strands share a lane, or changed order where neither joins or leaves")
   }
 
   lanes
@@ -198,15 +204,4 @@ fn move_within(edit bundle: List<Size>, id: Size, index: Size) {
 
   _ = bundle.remove(bundle.find(id) else panic("every pass is on its link"))
   bundle.insert(index, id)
-}
-
-fn Order.is_steady(self) -> Bool {
-  var on_left = 0
-  for id in 0..@passes.size {
-    gap = @gaps(id)[@lane_of(id).position]
-    if gap.entry != on_left { return false }
-    on_left = gap.exit
-  }
-
-  true
 }

@@ -1,6 +1,6 @@
 // These judge lanes by where they put each strand on the page, and use nothing of the ordering.
 import ./grid { Point }
-import ./helpers { Tangle, arranged, network_of }
+import ./helpers { Tangle, arranged, network_of, town }
 
 // One step of a route, and how far its strand is to the right of the street's middle.
 data Stride { route: Int, from: Point, to: Point, offset: Int }
@@ -49,6 +49,11 @@ test "routes have their own strands, and keep their order while they're together
   check_strands(courses.follow_all(network, tangle.arrangement(network)))
 }
 
+test "the same holds in a town's wide bundles" (seed: u64) {
+  (network, pins) = town(seed)
+  check_strands(courses.follow_all(network, pins))
+}
+
 test "the same holds for walks that keep doubling back over each other" (
   walks: List<List<Heading>>,
 ) {
@@ -61,7 +66,7 @@ test "the same holds for walks that keep doubling back over each other" (
       at = to
     }
 
-    Course { start: Point { x: 0, y: 0 }, steps, calls: [] }
+    Course { start: Point { x: 0, y: 0 }, steps, calls: [], skips_stops: walk.size % 2 == 1 }
   }))
 }
 

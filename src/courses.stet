@@ -9,6 +9,24 @@ pub data Call { stop: StopId, distance: Int }
 
 pub data Course { start: Point, steps: List<Heading>, calls: List<Call>, skips_stops: Bool = false }
 
+// Where the course is after this many steps.
+pub spec fn Course.place_after(self, count: Int) -> (Int, Int) {
+  opaque
+  taken = @steps[..count.clamp(0, @steps.size)]
+  (@start.x + taken.sum(step => step.dx), @start.y + taken.sum(step => step.dy))
+}
+
+pub spec fn Course.runs_through(self, points: [Point]) -> Bool {
+  points.size == @steps.size + 1
+    and every count in 0..points.size { @place_after(count) == (points[count].x, points[count].y) }
+}
+
+pub fn Course.points(self) -> List<Point> {
+  claim @runs_through(result)
+
+  grid.points_along(@start, @steps)
+}
+
 // Returns the grid point on the course that's nearest to this distance along it.
 pub fn Course.point_near(self, distance: Int) -> Point {
   var reached = 0, taken = 0

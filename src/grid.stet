@@ -86,10 +86,20 @@ pub fn steps_between(from: Point, to: Point, bend: Bend) -> List<Heading> {
   if bend is :straight_first { straight + diagonal } else { diagonal + straight }
 }
 
+pub spec fn leads_to(from: Point, steps: [Heading], to: Point) -> Bool {
+  from.x + steps.sum(step => step.dx) == to.x and from.y + steps.sum(step => step.dy) == to.y
+}
+
 // Returns the start, and the point after each step.
 pub fn points_along(start: Point, steps: [Heading]) -> List<Point> {
+  claim result.size == steps.size + 1
+  claim every count, point in result { leads_to(start, steps[..count], point) }
+
   var points: List<Point> = [start], at = start
-  for step in steps {
+  for taken, step in steps {
+    invariant points.size == taken + 1 and at == points[taken]
+    invariant every count, point in points { leads_to(start, steps[..count], point) }
+
     at = at.moved(step) else panic("a line stays between its pins")
     points.push(at)
   }
