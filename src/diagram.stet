@@ -4,6 +4,7 @@ import ./bundles { Lane }
 import ./courses { Course }
 import ./markers { Marker, Trouble }
 import ./network { Network }
+import ./steadiness
 import ./strands { Scale, Strand }
 import ./streets
 
@@ -20,6 +21,9 @@ pub data Drawing {
 
 pub fn Plan.new(network: Network, arrangement: Arrangement) -> Plan {
   require streets.are_held(network, arrangement)
+  claim result.stop_count == network.stops.size and result.courses.size == network.routes.size
+  claim every at, route in network.routes { result.courses[at].follows(route, arrangement) }
+  claim steadiness.keeps_order(result.courses, result.lanes)
 
   all = courses.follow_all(network, arrangement)
   Plan { stop_count: network.stops.size, courses: all, lanes: bundles.assign_lanes(all) }

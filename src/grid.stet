@@ -22,6 +22,13 @@ pub table Heading | dx: Int | dy: Int | length: Int {
   north_east      | 1       | -1      | diagonal_step
 }
 
+// A step goes to a neighboring point, and its length is the true one, to the nearest unit.
+claim every step: Heading {
+  squared = 4 * (step.dx * step.dx + step.dy * step.dy) * straight_step * straight_step
+  (low, high) = (2 * step.length - 1, 2 * step.length + 1)
+  max(step.dx.abs(), step.dy.abs()) == 1 and low * low < squared < high * high
+}
+
 // The two ways to join points that aren't in line.
 pub type Bend = straight_first | diagonal_first
 
@@ -66,6 +73,12 @@ table heading_of(x_sign: Int, y_sign: Int) -> Heading {
   _  | _  => :east
 }
 
+// The length of the shortest line of level, upright and diagonal steps.
+pub spec fn distance_between(from: Point, to: Point) -> Int {
+  (across, down) = ((to.x - from.x).abs(), (to.y - from.y).abs())
+  min(across, down) * diagonal_step + (across - down).abs() * straight_step
+}
+
 // Returns the steps of a straight run and a diagonal run that lead from one point to the other.
 pub fn steps_between(from: Point, to: Point, bend: Bend) -> List<Heading> {
   claim result.sum(step => step.dx) == to.x - from.x
@@ -73,6 +86,7 @@ pub fn steps_between(from: Point, to: Point, bend: Bend) -> List<Heading> {
 
   // There's no detour.
   claim result.size == max((to.x - from.x).abs(), (to.y - from.y).abs())
+  claim result.sum(step => step.length) == distance_between(from, to)
 
   dx = to.x - from.x
   dy = to.y - from.y
