@@ -117,40 +117,129 @@ fn straddles(segment: (Spot, Spot), line: (Spot, Spot)) -> Bool {
 
 // Finds the shapes that touch a given one, without looking at those that are far away.
 pub type Index {
-  cell_size: F64,
-  shapes: List<Shape> = [],
-  cells: Map<(Int, Int), List<Size>> = Map(),
+  pub readonly cell_size: F64,
+  pub readonly shapes: List<Shape> = [],
+  cells: Map<Cell, List<Size>> = Map(),
+}
+  claim every cell: Cell {
+    every id: Size {
+      is_filed(@cells, cell, id) == (id < @shapes.size and lies_in(@shapes[id], cell, @cell_size))
+    }
+  }
+
+type Cell = (Int, Int)
+
+spec fn is_filed(cells: Map<Cell, List<Size>>, cell: Cell, id: Size) -> Bool {
+  cells.get(cell) is some(ids) and ids.has(id)
+}
+
+spec fn lies_in(shape: Shape, cell: Cell, cell_size: F64) -> Bool {
+  cells_of(shape, cell_size) returns _ and cells_of(shape, cell_size).has(cell)
+}
+
+// What the claims mean by touching. Shapes that touch always share a cell, but that rests on
+// floating point, and is only tested.
+pub spec fn meet(a: Shape, b: Shape, cell_size: F64) -> Bool {
+  opaque
+  a.touches(b) returns _
+    and a.touches(b)
+    and cells_of(b, cell_size) returns _
+    and any cell in cells_of(b, cell_size) { lies_in(a, cell, cell_size) }
 }
 
 pub fn Index.new(cell_size: F64) -> Index { Index { cell_size } }
 
 // Shapes are numbered from 0, in the order that they're added.
 pub fn Index.add(edit self, shape: Shape) {
-  for cell in @cells_of(shape) { @cells.get_or_insert(cell, []).push(@shapes.size) }
+  claim identical(@shapes, old @shapes + [shape]) and identical(@cell_size, old @cell_size)
+
+  spec before = @cells
+  cells = cells_of(shape, @cell_size)
+  for at, cell in cells {
+    invariant every other: Cell {
+      every id: Size {
+        is_filed(@cells, other, id)
+          == (is_filed(before, other, id) or (id == @shapes.size and cells[..at].has(other)))
+      }
+    }
+
+    @cells.get_or_insert(cell, []).push(@shapes.size)
+  }
+
   @shapes.push(shape)
 }
 
 // Returns their numbers, in order.
 pub fn Index.touching(self, shape: Shape) -> List<Size> {
+  claim every id in result { id < @shapes.size }
+  claim every id in 0..@shapes.size { result.has(id) == meet(@shapes[id], shape, @cell_size) }
+  claim is_rising(result)
+
+  near = @filed_in(cells_of(shape, @cell_size))
+  prove every id in near { id < @shapes.size }
   var found = List<Size>()
-  for cell in @cells_of(shape) {
+  for at, id in near {
+    invariant is_rising(found)
+      and (at == near.size or every earlier in found { earlier < near[at] })
+    invariant every earlier in found { earlier < @shapes.size }
+    invariant every other in 0..@shapes.size {
+      found.has(other) == (near[..at].has(other) and meet(@shapes[other], shape, @cell_size))
+    }
+
+    does_touch = @shapes[id].touches(shape)
+    prove near.has(id)
+    prove does_touch == meet(@shapes[id], shape, @cell_size) by {
+      unfold meet(@shapes[id], shape, @cell_size) 1
+    }
+
+    if does_touch { found.push(id) }
+  }
+
+  prove every id in 0..@shapes.size {
+    if meet(@shapes[id], shape, @cell_size) { near.has(id) }
+  } by {
+    unfold meet(@shapes[id], shape, @cell_size) 1
+  }
+
+  found
+}
+
+pub spec fn is_rising(ids: [Size]) -> Bool {
+  every later in 0..ids.size {
+    every at in 0..later { ids[at] < ids[later] }
+  }
+}
+
+fn Index.filed_in(self, cells: [Cell]) -> List<Size> {
+  claim every id: Size {
+    result.has(id) == any cell in cells { is_filed(@cells, cell, id) }
+  }
+
+  claim is_rising(result)
+
+  var found = List<Size>()
+  for at, cell in cells {
+    invariant every id: Size {
+      found.has(id) == any done in 0..at { is_filed(@cells, cells[done], id) }
+    }
+
     if @cells.get(cell) is some(ids) { found.extend(ids) }
   }
 
   found.sort()
   found.dedup()
-  found.filter(id => @shapes[id].touches(shape))
+  found
 }
 
 // A long segment is taken a part at a time, since a diagonal's bounds are mostly empty.
-fn Index.cells_of(self, shape: Shape) -> List<(Int, Int)> {
-  [from, to] = shape.corners else return @cells_within(shape.bounds())
-  parts = whole((to - from).length() / @cell_size) + 1
-  var cells = List<(Int, Int)>()
+fn cells_of(shape: Shape, cell_size: F64) -> List<Cell> {
+  [from, to] = shape.corners else return cells_within(shape.bounds(), cell_size)
+  parts = whole((to - from).length() / cell_size) + 1
+  var cells = List<Cell>()
   for part in 0..parts {
     start = from.mix(to, F64(part) / F64(parts))
     end = from.mix(to, F64(part + 1) / F64(parts))
-    cells.append(@cells_within(capsule(start, end, shape.radius).bounds()))
+    cells.append(cells_within(capsule(start, end, shape.radius).bounds(), cell_size))
   }
 
   cells.sort()
@@ -158,10 +247,10 @@ fn Index.cells_of(self, shape: Shape) -> List<(Int, Int)> {
   cells
 }
 
-fn Index.cells_within(self, bounds: (Spot, Spot)) -> List<(Int, Int)> {
-  var cells = List<(Int, Int)>()
-  for y in whole(bounds.0.y / @cell_size)..=whole(bounds.1.y / @cell_size) {
-    for x in whole(bounds.0.x / @cell_size)..=whole(bounds.1.x / @cell_size) { cells.push((x, y)) }
+fn cells_within(bounds: (Spot, Spot), cell_size: F64) -> List<Cell> {
+  var cells = List<Cell>()
+  for y in whole(bounds.0.y / cell_size)..=whole(bounds.1.y / cell_size) {
+    for x in whole(bounds.0.x / cell_size)..=whole(bounds.1.x / cell_size) { cells.push((x, y)) }
   }
 
   cells

@@ -28,3 +28,44 @@ test "the index finds what looking at every shape would" (ends: List<(i8, i8, i8
     expect index.touching(shape).map(id => all[id]) == all.filter(other => other.touches(shape))
   }
 }
+
+// The gap between two convex outlines is the widest gap between their shadows, in any direction.
+// This tries enough directions to be at most a quarter of a pixel short.
+fn gap_between_shadows(a: [Spot], b: [Spot]) -> F64 {
+  var widest = 0.0
+  for turn in 0..1440 {
+    way = at_angle((F64(turn) / 4.0).to_radians())
+    var gap = F64.infinity()
+    for mine in a {
+      for theirs in b { gap = min(gap, (theirs - mine).dot(way)) }
+    }
+
+    widest = max(widest, gap)
+  }
+
+  widest
+}
+
+type Near = Int where -30 <= it <= 30
+type Radius = Int where 1 <= it <= 10
+data Sample { from: (Near, Near), to: (Near, Near), third: (Near, Near)?, radius: Radius }
+
+fn Sample.shape(self) -> Shape {
+  (from, to) = (at(@from.0, @from.1), at(@to.0, @to.1))
+  third = @third else return capsule(from, to, F64(@radius))
+  box_around([from, to, at(third.0, third.1)], F64(@radius))
+}
+
+// The claims about markers take this for granted.
+test "the index finds a shape just when there's no gap to it" (a: Sample, b: Sample, size: Radius) {
+  var index = Index.new(F64(5 * size))
+  index.add(a.shape())
+  gap = gap_between_shadows(a.shape().corners, b.shape().corners) - F64(a.radius + b.radius)
+  if index.touching(b.shape()).is_empty() { expect gap > -0.25 } else { expect gap < 0.001 }
+}
+
+test "a box holds every spot that it's put around" (first: (Near, Near), rest: List<(Near, Near)>) {
+  spots = (rest + [first]).map(((x, y)) => at(x, y))
+  box = box_around(spots, 0.01)
+  expect spots.all(spot => box.contains(spot))
+}
