@@ -11,6 +11,10 @@ pub data Call { stop: StopId, distance: Int }
 
 pub data Course { start: Point, steps: List<Heading>, calls: List<Call>, skips_stops: Bool = false }
 
+pub spec fn Course.calls_at(self, stop: Int) -> Bool {
+  any call in @calls { call.stop == stop }
+}
+
 // Where the course is after this many steps.
 pub spec fn Course.place_after(self, count: Int) -> (Int, Int) {
   opaque

@@ -1,4 +1,6 @@
 // Draws each stop's marker for the exported map, over the strands that serve it and off all others.
+part troubles, proofs/markers
+
 import ./courses { Course }
 import ./grid { Heading }
 import ./network { Network, StopId }
@@ -45,8 +47,15 @@ const narrow_radius = 6.0
 const longest_slide = 1.0
 const slide_tries = 40
 
-// The strands' segments. `owners` has the route and the segment for each shape in `index`.
-type Lines { index: Index, owners: List<(Size, Size)>, scale: Scale }
+pub spec fn Marker.touches(self, strand: Strand, step: F64) -> Bool {
+  any piece in @pieces {
+    any segment in 0..strand.vertices.size { runs_under(strand, segment, piece, step) }
+  }
+}
+
+pub spec fn has_route(dots: [Dot], route: Int) -> Bool {
+  any dot in dots { dot.route == route }
+}
 
 // Returns a marker for each stop, and what's wrong with them.
 pub fn draw(
@@ -55,23 +64,43 @@ pub fn draw(
   strands: [Strand],
   scale: Scale,
 ) -> (List<Marker>, List<Trouble>) {
-  lines = Lines.new(strands, scale)
-  markers =
-    dots_by_stop(stop_count, courses, strands, scale).map(dots => lines.marker(dots, strands))
-  troubles = lines.troubles(markers)
-  (markers, troubles)
-}
+  claim result.0.size == stop_count and are_the_troubles(result.1, result.0, strands, scale.step)
+  claim every stop, marker in result.0 {
+    every route, course in courses { has_route(marker.dots, route) == course.calls_at(stop) }
+  }
 
-fn Lines.new(strands: [Strand], scale: Scale) -> Lines {
-  var lines = Lines { index: Index.new(scale.step), owners: [], scale }
-  for route, strand in strands {
-    for segment, shape in strand.segments(line_width) {
-      lines.index.add(shape)
-      lines.owners.push((route, segment))
+  // A marker that's on a strand with no dot of its own never goes unreported.
+  claim every stop, marker in result.0 {
+    every route, strand in strands {
+      if marker.touches(strand, scale.step) {
+        has_route(marker.dots, route) or is_listed(result.1, stop)
+      }
     }
   }
 
-  lines
+  lines = Lines.new(strands, scale)
+  wanted = dots_by_stop(stop_count, courses, strands, scale)
+  markers = wanted.map(dots => lines.marker(dots))
+  prove every stop, marker in markers { have_same_routes(marker.dots, wanted[stop]) }
+  prove every stop, marker in markers {
+    every route in 0..courses.size {
+      has_route(marker.dots, route) == has_route(wanted[stop], route)
+    }
+  }
+
+  troubles = lines.troubles(markers)
+  prove every stop in 0..markers.size {
+    every route, strand in strands {
+      if has_room(markers, stop, strands, scale.step)
+          and markers[stop].touches(strand, scale.step) {
+        has_route(markers[stop].dots, route)
+      }
+    }
+  } by {
+    only_callers_touch_a_marker_with_room(markers, stop, strands, scale.step)
+  }
+
+  (markers, troubles)
 }
 
 pub fn dots_by_stop(
@@ -80,9 +109,33 @@ pub fn dots_by_stop(
   strands: [Strand],
   scale: Scale,
 ) -> List<List<Dot>> {
+  claim result.size == stop_count
+  claim every stop, dots in result {
+    every route, course in courses { has_route(dots, route) == course.calls_at(stop) }
+  }
+
   var dots = List.filled(stop_count, List<Dot>())
   for route, course in courses {
+    invariant dots.size == stop_count
+    invariant every stop in 0..stop_count {
+      every other in 0..courses.size {
+        has_route(dots[stop], other) == (other < route and courses[other].calls_at(stop))
+      }
+    }
+
     for at, call in course.calls {
+      invariant dots.size == stop_count
+      invariant every stop in 0..stop_count {
+        every other in 0..courses.size {
+          has_route(dots[stop], other)
+            == if other == route {
+              any done in 0..at { course.calls[done].stop == stop }
+            } else {
+              other < route and courses[other].calls_at(stop)
+            }
+        }
+      }
+
       distance = scale.pixels(call.distance)
       previous = scale.pixels(course.calls.get(at - 1)?.distance else call.distance)
       next = scale.pixels(course.calls.get(at + 1)?.distance else call.distance)
@@ -94,21 +147,6 @@ pub fn dots_by_stop(
   }
 
   dots
-}
-
-// Returns a route that goes through the shape without calling at one of the dots on the way. That
-// may be a route that serves the stop, but at another point in its list.
-fn Lines.intruder(self, shape: Shape, dots: [Dot]) -> Size? {
-  touched = @index.touching(shape).map(id => @owners[id])
-  var has_called = false
-  for at, (route, segment) in touched {
-    if dots.any(dot => dot.route == route and dot.segment == segment) { has_called = true }
-    if touched.get(at + 1) == (route, segment + 1) { continue }
-    if not has_called { return route }
-    has_called = false
-  }
-
-  none
 }
 
 fn piece_over(dots: [Dot], radius: F64) -> Shape {
@@ -133,6 +171,8 @@ pub fn Dot.slid(self, strand: Strand, length: F64) -> Dot? {
 
 // Returns none unless the strand leaves the dot with that heading, forward or backward.
 fn moved_down(dot: Dot, strand: Strand, heading: Heading, length: F64) -> Dot? {
+  claim if result is some(moved) { moved.route == dot.route }
+
   for side in [1.0, -1.0] {
     moved = dot.slid(strand, side * length) else continue
     away = strand.direction_of(moved.segment) * side
@@ -142,7 +182,10 @@ fn moved_down(dot: Dot, strand: Strand, heading: Heading, length: F64) -> Dot? {
   none
 }
 
-fn Lines.marker(self, wanted: [Dot], strands: [Strand]) -> Marker {
+fn Lines.marker(self, wanted: [Dot]) -> Marker {
+  // Dots may slide, but none is lost.
+  claim have_same_routes(result.dots, wanted)
+
   is_transfer = wanted.any(dot => dot.route != wanted[0].route)
   for radius in [
     if is_transfer { transfer_radius } else { usual_radius },
@@ -156,14 +199,14 @@ fn Lines.marker(self, wanted: [Dot], strands: [Strand]) -> Marker {
   for steps in [0.3, 0.5] {
     for heading in Heading.all {
       dots =
-        wanted.filter_map(dot => moved_down(dot, strands[dot.route], heading, steps * @scale.step))
+        wanted.filter_map(dot => moved_down(dot, @strands[dot.route], heading, steps * @scale.step))
       if is_transfer and dots.size == wanted.size and @fits(dots, narrow_radius) {
         return whole_marker(dots, narrow_radius)
       }
     }
   }
 
-  dots = wanted.map(dot => @slid_clear(dot, strands[dot.route]))
+  dots = wanted.map(dot => @slid_clear(dot, @strands[dot.route]))
   var groups = List<List<Dot>>()
   for dot in dots {
     if groups.find_where(group => @fits(group + [dot], narrow_radius)) is some(at) {
@@ -178,6 +221,8 @@ fn Lines.marker(self, wanted: [Dot], strands: [Strand]) -> Marker {
 
 // Slides a dot along its strand to the nearest place where no other strand crosses it, if any.
 fn Lines.slid_clear(self, dot: Dot, strand: Strand) -> Dot {
+  claim result.route == dot.route
+
   // Buses in both directions try the same side first, so that their dots stay together.
   ahead = strand.direction_of(dot.segment)
   first_side = if 2.0 * ahead.x + ahead.y > 0.0 { 1.0 } else { -1.0 }
@@ -190,24 +235,4 @@ fn Lines.slid_clear(self, dot: Dot, strand: Strand) -> Dot {
   }
 
   dot
-}
-
-// Judges the finished markers, however they were made.
-fn Lines.troubles(self, markers: [Marker]) -> List<Trouble> {
-  var troubles = List<Trouble>(), drawn = Index.new(@scale.step)
-  var owners = List<StopId>()
-  for stop, marker in markers {
-    if marker.pieces.filter_map(piece => @intruder(piece, marker.dots)).first() is some(route) {
-      troubles.push(:covered(stop, route))
-    } else if marker.pieces.flat_map(piece => drawn.touching(piece)).first() is some(id) {
-      troubles.push(:crowded(stop, owners[id]))
-    }
-
-    for piece in marker.pieces {
-      drawn.add(piece)
-      owners.push(stop)
-    }
-  }
-
-  troubles
 }

@@ -55,10 +55,14 @@ pub fn least_step(course: Course, lanes: [Lane], scale: Scale) -> F64 {
   step
 }
 
+pub fn Strand.segment(self, at: Size, line_width: F64) -> Shape {
+  require at < @vertices.size - 1
+
+  shapes.capsule(@vertices[at].spot, @vertices[at + 1].spot, line_width / 2.0)
+}
+
 pub fn Strand.segments(self, line_width: F64) -> List<Shape> {
-  List.filled_by(@vertices.size - 1, at => {
-    shapes.capsule(@vertices[at].spot, @vertices[at + 1].spot, line_width / 2.0)
-  })
+  List.filled_by(@vertices.size - 1, at => @segment(at, line_width))
 }
 
 pub fn Strand.direction_of(self, segment: Size) -> Spot {
