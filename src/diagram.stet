@@ -19,13 +19,43 @@ pub data Drawing {
   troubles: List<Trouble>,
 }
 
+// Whether any marker that touches a route which doesn't serve its stop is listed as a trouble.
+pub spec fn Drawing.is_honest_about(self, network: Network) -> Bool {
+  @markers.size == network.stops.size
+    and @strands.size == network.routes.size
+    and every stop in 0..@markers.size {
+      not @misleads(network, stop) or markers.is_listed(@troubles, stop)
+    }
+}
+
+pub spec fn Drawing.misleads(self, network: Network, stop: Int) -> Bool {
+  marker = @markers.get(stop) else return true
+  any at, route in network.routes {
+    @strands.get(at) is some(strand)
+      and marker.touches(strand, @scale.step)
+      and not route.is_due_at(stop)
+  }
+}
+
 pub fn Plan.new(network: Network, arrangement: Arrangement) -> Plan {
   require streets.are_held(network, arrangement)
   claim result.stop_count == network.stops.size and result.courses.size == network.routes.size
   claim every at, route in network.routes { result.courses[at].follows(route, arrangement) }
+  claim every at, route in network.routes {
+    every stop in 0..network.stops.size {
+      result.courses[at].calls_at(stop) == route.is_due_at(stop)
+    }
+  }
+
   claim steadiness.keeps_order(result.courses, result.lanes)
 
   all = courses.follow_all(network, arrangement)
+  prove every at, route in network.routes {
+    every stop in 0..network.stops.size { all[at].calls_at(stop) == route.is_due_at(stop) }
+  } by {
+    courses.calls_are_the_served_stops(all[at], route)
+  }
+
   Plan { stop_count: network.stops.size, courses: all, lanes: bundles.assign_lanes(all) }
 }
 
@@ -36,6 +66,16 @@ pub fn Plan.strands(self, scale: Scale) -> List<Strand> {
 // Draws it as it's exported. The grid grows with the widest bundle, so that bundles on neighboring
 // diagonals, which are 0.7 of a step apart, never overlap, and again if a corner needs the room.
 pub fn Plan.draw_for_print(self) -> Drawing {
+  claim result.markers.size == @stop_count and result.strands.size == @courses.size
+  claim markers.are_the_troubles(result.troubles, result.markers, result.strands, result.scale.step)
+  claim every stop, marker in result.markers {
+    every route, course in @courses {
+      if marker.touches(result.strands[route], result.scale.step) {
+        course.calls_at(stop) or markers.is_listed(result.troubles, stop)
+      }
+    }
+  }
+
   widest = @lanes.flat_map(lanes => lanes.map(lane => lane.count)).max() else 1
   step = max(48.0, (1.45 * markers.pitch * F64(widest)).ceil())
   var scale = Scale { step, pitch: markers.pitch, diagonal_pitch: markers.pitch, rounding: 12.0 }

@@ -20,6 +20,10 @@ pub type Editor {
   past: List<Frozen<Arrangement>> = [],
   future: List<Frozen<Arrangement>> = [],
 }
+  // What's shown and exported is never out of date.
+  claim @plan.value == Plan.new(@network.value, @arrangement.value)
+  claim identical(@printed.value, @plan.value.draw_for_print())
+  claim @printed.value.is_honest_about(@network.value)
 
 pub table Refusal | message: Str {
   off_the_sheet   | "That's the edge of the sheet."

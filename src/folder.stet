@@ -47,8 +47,13 @@ pub fn save_layout(folder: Path, layout: Layout) {
 
 // Writes the network's map and each route's, and returns how many that is.
 pub fn export(folder: Path, network: Network, drawing: Drawing) -> Int {
-  // Nothing is exported while a marker is known to touch a route that doesn't call there.
+  proved require drawing.is_honest_about(network)
   claim before io.save(_, _) { drawing.troubles.is_empty() }
+
+  // A bus that skips a stop is never drawn as serving it.
+  claim before io.save(_, _) {
+    every stop in 0..network.stops.size { not drawing.misleads(network, stop) }
+  }
 
   if drawing.troubles.first() is some(trouble) {
     fail Failure { message: trouble.describe(network) }

@@ -37,7 +37,13 @@ pub fn Route.stops(self) -> List<StopId> {
   @visits.filter(visit => visit.is_served).map(visit => visit.stop)
 }
 
+pub spec fn Route.is_due_at(self, stop: Int) -> Bool {
+  any visit in @visits { visit.is_served and visit.stop == stop }
+}
+
 pub fn Route.serves(self, stop: StopId) -> Bool {
+  claim result == @is_due_at(stop)
+
   @visits.any(visit => visit.is_served and visit.stop == stop)
 }
 

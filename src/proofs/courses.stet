@@ -86,3 +86,17 @@ proof fn a_longer_line_still_reaches(
 
   prove every count in 0..=steps.size { (steps + more)[..count] == steps[..count] }
 }
+
+pub proof fn calls_are_the_served_stops(course: Course, route: Route) {
+  require course.calls_in_order(route)
+  claim every stop: StopId { course.calls_at(stop) == route.is_due_at(stop) }
+
+  served = route.visits.filter(visit => visit.is_served)
+  prove every stop: StopId {
+    course.calls_at(stop) == course.calls.map(call => call.stop).has(stop)
+  }
+
+  prove every stop: StopId {
+    route.is_due_at(stop) == served.map(visit => visit.stop).has(stop)
+  }
+}
