@@ -30,6 +30,16 @@ pub fn Arrangement.place_of(self, pinned: StopId) -> Point {
 
 pub fn Arrangement.stop_at(self, point: Point) -> StopId? { @pins.find_where(pin => pin == point) }
 
+// Whether every stop but this one has the same pin in both, or has none in both.
+pub spec fn Arrangement.differs_only_at(self, stop: StopId, other: Arrangement) -> Bool {
+  @pins.size == other.pins.size and every at, pin in @pins { at == stop or pin == other.pins[at] }
+}
+
+pub spec fn Arrangement.has_pins_of(self, earlier: Arrangement) -> Bool {
+  @pins.size == earlier.pins.size
+    and every at, pin in earlier.pins { pin is none or @pins[at] == pin }
+}
+
 // Pins a stop, or moves its pin. Returns false if another stop is in the way.
 pub fn Arrangement.pin(edit self, stop: StopId, point: Point) -> Bool {
   require stop < @pins.size

@@ -103,6 +103,15 @@ pub fn Editor.put_back(edit self) {
 
 // Pins the selected stop at this point.
 pub fn Editor.move_to(edit self, point: Point) {
+  claim @arrangement.value.differs_only_at(@selected, old @arrangement.value)
+  claim if succeeds {
+    @arrangement.pins[@selected] == point
+  } else {
+    @arrangement.pins == old @arrangement.pins
+  }
+
+  claim fails == any stop, pin in old @arrangement.pins { stop != @selected and pin == point }
+
   var next = copy @arrangement.value
   if not next.pin(@selected, point) { fail Refusal.spot_taken }
   @change_to(next)
@@ -110,6 +119,8 @@ pub fn Editor.move_to(edit self, point: Point) {
 
 // Moves the selected stop a step, hopping over any pins in the way.
 pub fn Editor.nudge(edit self, heading: Heading) {
+  claim @arrangement.value.differs_only_at(@selected, old @arrangement.value)
+
   var point = @point_of(@selected)
   loop {
     point = point.moved(heading) else fail Refusal.off_the_sheet
@@ -118,6 +129,8 @@ pub fn Editor.nudge(edit self, heading: Heading) {
 }
 
 pub fn Editor.toggle_pin(edit self) {
+  claim @arrangement.value.differs_only_at(@selected, old @arrangement.value)
+
   @drop()
   if not @arrangement.is_pinned(@selected) { return @move_to(@point_of(@selected)) }
   if streets.key_stops(@network.value)[@selected] { fail Refusal.key_stop }
@@ -131,6 +144,8 @@ pub fn Editor.toggle_pin(edit self) {
 // Flips the bend in the selected stop's street. Where several bent streets meet, this counts
 // through every combination of them, as a binary number would.
 pub fn Editor.flip_bend(edit self) {
+  claim @arrangement.pins == old @arrangement.pins
+
   now = bends.choose(@network.value, @arrangement.value)
   bent = streets
     .between_pins(@network.value, stop => @arrangement.is_pinned(stop))

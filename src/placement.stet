@@ -10,6 +10,8 @@ const tidying_rounds = 8
 
 // Pins every key stop, and enough others to open up loops. No pin that's already there moves.
 pub fn complete(network: Network, edit arrangement: Arrangement) {
+  claim arrangement.has_pins_of(old arrangement)
+
   needs_pin = stops_to_pin(network, arrangement)
   var anchors = List<StopId>()
   for stop, is_needed in needs_pin {
@@ -21,6 +23,8 @@ pub fn complete(network: Network, edit arrangement: Arrangement) {
 
   spots = sketch.draw(streets.neighbors(network), anchors, arrangement.pins)
   for index, stop in anchors {
+    invariant arrangement.has_pins_of(old arrangement)
+
     if not arrangement.is_pinned(stop) {
       pin_near(edit arrangement, stop, shapes.nearest_point(spots[index]))
     }
@@ -28,7 +32,13 @@ pub fn complete(network: Network, edit arrangement: Arrangement) {
 
   all = streets.between_pins(network, stop => needs_pin[stop])
   for _ in 0..tidying_rounds {
-    for stop in fresh { tidy(edit arrangement, stop, all) }
+    invariant arrangement.has_pins_of(old arrangement)
+
+    for stop in fresh {
+      invariant arrangement.has_pins_of(old arrangement)
+
+      tidy(edit arrangement, stop, all)
+    }
   }
 }
 
@@ -67,6 +77,8 @@ fn points_around(center: Point, reach: Int) -> List<Point> {
 }
 
 fn pin_near(edit arrangement: Arrangement, stop: StopId, wanted: Point) {
+  claim arrangement.differs_only_at(stop, old arrangement)
+
   for reach in 0..=(2 * grid.sheet_edge) {
     for point in points_around(wanted, reach) {
       if arrangement.pin(stop, point) { return }
@@ -81,6 +93,8 @@ data Arm { far_end: Point, wanted_length: F64 }
 
 // Moves a stop to the best point nearby.
 fn tidy(edit arrangement: Arrangement, stop: StopId, all: [Street]) {
+  claim arrangement.differs_only_at(stop, old arrangement)
+
   here = arrangement.place_of(stop)
   var arms = List<Arm>(), obstacles = List<(Point, Point)>()
   for street in all {
