@@ -40,6 +40,10 @@ pub fn read_layout(folder: Path) -> Layout {
 }
 
 pub fn save_layout(folder: Path, layout: Layout) {
+  claim never uses files except [io.save]
+  claim before io.save(_, _, durable) { durable }
+  claim if succeeds { io.save returned _ }
+
   io.save("{folder}/layout.json", layout.to_json()) catch e {
     fail Failure { message: "{e.unquoted()}" }
   }
@@ -48,6 +52,7 @@ pub fn save_layout(folder: Path, layout: Layout) {
 // Writes the network's map and each route's, and returns how many that is.
 pub fn export(folder: Path, network: Network, drawing: Drawing) -> Int {
   proved require drawing.is_honest_about(network)
+  claim never uses files except [io.make_folders, io.save]
   claim before io.save(_, _) { drawing.troubles.is_empty() }
 
   // A bus that skips a stop is never drawn as serving it.

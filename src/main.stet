@@ -12,6 +12,9 @@ import ./folder
 import ./project { Project }
 import ./view
 
+// These two alone change files. Tests show that neither writes to her list of routes.
+claim never uses files except [files.read, io.lock, folder.save_layout, folder.export]
+
 // Arranges the routes in FOLDER/routes.txt as a diagram, and exports maps to FOLDER/maps.
 data Options {
   folder: cli.File,

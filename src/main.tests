@@ -3,6 +3,7 @@ import sockets { FakeSignals }
 import system { FakeDisk, FakeEnv, FakeLog, FakeStdin, FakeStdout }
 import unix { FakeTerminal }
 import ./helpers { routes_text }
+import ./passenger
 
 with Env = FakeEnv { vars: Map(), arguments: ["town"] },
   Fs, Disk, FileInfo, FileControl = FakeDisk.new(),
@@ -141,4 +142,51 @@ test "reloading keeps the arrangement, and a list with a mistake changes nothing
   project.reload("town")
   project.save("town")
   expect saved_pins()[1..] == ["C4,0", "A0,-1"] and project.app.editor.selected == 3
+}
+
+test "a save that failed is tried again, even if the change has been undone" {
+  start_with_a_line()
+  var project = Project.open("town")
+  room = Fs.free_bytes
+  Fs.free_bytes = 0
+  project.app.editor.nudge(:north)
+  project.save("town")
+  is_undone = each(false, true)
+  if is_undone { project.app.editor.undo() }
+  expect project.has_unsaved_changes() and project.save_failure is not none
+
+  Fs.free_bytes = room
+  project.save("town")
+  expect not project.has_unsaved_changes() and project.save_failure is none
+  expect saved_pins() == [if is_undone { "A0,0" } else { "A0,-1" }, "C4,0"]
+}
+
+test "a pin and a bend that aren't saved yet outlast a reload that drops their stop" {
+  start_with_a_line()
+  var project = Project.open("town")
+  project.app.editor.select(1)
+  project.app.editor.nudge(:north)
+  project.app.editor.flip_bend()
+  arranged = project.app.editor.arrangement
+  write("routes.txt", routes_text("AC"))
+  project.reload("town")
+  project.save("town")
+
+  write("routes.txt", routes_text("ABC"))
+  expect Project.open("town").app.editor.arrangement.value == arranged.value
+}
+
+test "the maps that e writes show her latest edit, and each is its own route's" {
+  start_with_a_line()
+  write("routes.txt", routes_text("ABC CbA"))
+  Stdin.after(1s, raise_b)
+  Stdin.after(2s, "e")
+  Stdin.after(3s, "q")
+  expect main() == 0 and io.read_text("town/routes.txt") == routes_text("ABC CbA")
+  expect io.list_names("town") == ["layout.json", "maps", "routes.txt"]
+  for (number, stops) in [(1, "ABC"), (2, "CA")] {
+    page = passenger.read(io.read_text("town/maps/route-{number}.svg"))
+    expect page.stops_touching(page.strands[1]).join("") == stops
+    expect page.signs[1].outlines[0].points[0].y < -30.0
+  }
 }

@@ -34,6 +34,11 @@ pub fn Project.has_unsaved_changes(self) -> Bool {
 }
 
 pub fn Project.save(edit self, path: Path) {
+  // Changes only count as saved once they've been written, and otherwise there's a failure to show.
+  claim if (old self).has_unsaved_changes() {
+    folder.save_layout returned _ or (@has_unsaved_changes() and @save_failure is not none)
+  }
+
   if not @has_unsaved_changes() { return }
 
   // A save that fails may still reach the file, so an undo mustn't stop it being tried again.
