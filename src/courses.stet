@@ -216,10 +216,6 @@ fn calls_among(visits: [Visit], distances: [Int]) -> List<Call> {
 
   var calls = List<Call>()
   for at, visit in visits {
-    invariant if distances.is_sorted() {
-      every nth in 1..calls.size { calls[nth - 1].distance <= calls[nth].distance }
-    }
-
     invariant if distances.is_sorted() and at < distances.size and calls.last() is some(last) {
       last.distance <= distances[at]
     }

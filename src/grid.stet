@@ -112,7 +112,6 @@ pub fn points_along(start: Point, steps: [Heading]) -> List<Point> {
   var points: List<Point> = [start], at = start
   for taken, step in steps {
     invariant points.size == taken + 1 and at == points[taken]
-    invariant every count, point in points { leads_to(start, steps[..count], point) }
 
     at = at.moved(step) else panic("a line stays between its pins")
     points.push(at)

@@ -81,12 +81,6 @@ pub fn draw(
   lines = Lines.new(strands, scale)
   wanted = dots_by_stop(stop_count, courses, strands, scale)
   markers = wanted.map(dots => lines.marker(dots))
-  prove every stop, marker in markers { have_same_routes(marker.dots, wanted[stop]) }
-  prove every stop, marker in markers {
-    every route in 0..courses.size {
-      has_route(marker.dots, route) == has_route(wanted[stop], route)
-    }
-  }
 
   troubles = lines.troubles(markers)
   prove every stop in 0..markers.size {
@@ -96,8 +90,6 @@ pub fn draw(
         has_route(markers[stop].dots, route)
       }
     }
-  } by {
-    only_callers_touch_a_marker_with_room(markers, stop, strands, scale.step)
   }
 
   (markers, troubles)
@@ -116,15 +108,7 @@ pub fn dots_by_stop(
 
   var dots = List.filled(stop_count, List<Dot>())
   for route, course in courses {
-    invariant dots.size == stop_count
-    invariant every stop in 0..stop_count {
-      every other in 0..courses.size {
-        has_route(dots[stop], other) == (other < route and courses[other].calls_at(stop))
-      }
-    }
-
     for at, call in course.calls {
-      invariant dots.size == stop_count
       invariant every stop in 0..stop_count {
         every other in 0..courses.size {
           has_route(dots[stop], other)

@@ -23,8 +23,6 @@ pub fn complete(network: Network, edit arrangement: Arrangement) {
 
   spots = sketch.draw(streets.neighbors(network), anchors, arrangement.pins)
   for index, stop in anchors {
-    invariant arrangement.has_pins_of(old arrangement)
-
     if not arrangement.is_pinned(stop) {
       pin_near(edit arrangement, stop, shapes.nearest_point(spots[index]))
     }
@@ -32,13 +30,7 @@ pub fn complete(network: Network, edit arrangement: Arrangement) {
 
   all = streets.between_pins(network, stop => needs_pin[stop])
   for _ in 0..tidying_rounds {
-    invariant arrangement.has_pins_of(old arrangement)
-
-    for stop in fresh {
-      invariant arrangement.has_pins_of(old arrangement)
-
-      tidy(edit arrangement, stop, all)
-    }
+    for stop in fresh { tidy(edit arrangement, stop, all) }
   }
 }
 

@@ -176,7 +176,6 @@ pub fn Index.touching(self, shape: Shape) -> List<Size> {
   claim is_rising(result)
 
   near = @filed_in(cells_of(shape, @cell_size))
-  prove every id in near { id < @shapes.size }
   var found = List<Size>()
   for at, id in near {
     invariant is_rising(found)
@@ -186,13 +185,7 @@ pub fn Index.touching(self, shape: Shape) -> List<Size> {
       found.has(other) == (near[..at].has(other) and meet(@shapes[other], shape, @cell_size))
     }
 
-    does_touch = @shapes[id].touches(shape)
-    prove near.has(id)
-    prove does_touch == meet(@shapes[id], shape, @cell_size) by {
-      unfold meet(@shapes[id], shape, @cell_size) 1
-    }
-
-    if does_touch { found.push(id) }
+    if @shapes[id].touches(shape) { found.push(id) }
   }
 
   prove every id in 0..@shapes.size {

@@ -72,7 +72,6 @@ pub fn is_steady(all: [Course], lanes: [List<Lane>]) -> Bool {
 
   if not fits(all, lanes) { return false }
   points = all.map(course => course.points())
-  prove are_points_of(all, points)
   legs = legs_of(all)
 
   // Legs on one piece of street have the same middle, whichever way they run.
@@ -80,7 +79,6 @@ pub fn is_steady(all: [Course], lanes: [List<Lane>]) -> Bool {
   for at, a in legs {
     invariant every done in 0..at { keeps_its_place(all, lanes, legs[done]) }
 
-    prove legs.has(a) and is_leg(all, a)
     group = groups.get(twice_the_middle(points, a)) else panic("every leg is in a group")
     prove every b in group { legs.has(b) }
     prove every b: Leg {
@@ -125,8 +123,6 @@ fn legs_of(all: [Course]) -> List<Leg> {
 
   var legs = List<Leg>()
   for route, course in all {
-    invariant every leg: Leg { legs.has(leg) == (is_leg(all, leg) and leg.0 < route) }
-
     for step in 0..course.steps.size {
       invariant every leg: Leg {
         legs.has(leg) == (is_leg(all, leg) and (leg.0 < route or (leg.0 == route and leg.1 < step)))

@@ -86,12 +86,9 @@ fn Lines.new(strands: [Strand], scale: Scale) -> Lines {
 
   var index = Index.new(scale.step), owners = List<Owner>()
   for route, strand in strands {
-    invariant identical(index.cell_size, scale.step)
     invariant are_segments(index.shapes, owners, strands) and are_in_order(owners)
-    invariant has_routes(owners, strands, route) and every owner in owners { owner.0 < route }
 
     for segment in 0..(strand.vertices.size - 1) {
-      invariant identical(index.cell_size, scale.step)
       invariant are_segments(index.shapes, owners, strands) and are_in_order(owners)
       invariant has_routes(owners, strands, route)
         and every owner in owners { is_before(owner, route, segment) }
@@ -156,7 +153,6 @@ fn first_stray(touched: [Owner], dots: [Dot]) -> Owner? {
     }
 
     if dots.any(dot => dot.route == route and dot.segment == segment) { has_called = true }
-    prove has_called == has_dot(dots, route, touched[first].1, segment + 1)
     if touched.get(at + 1) == (route, segment + 1) { continue }
     proof a_row_stands_or_falls_together(touched, first, at, dots)
     if not has_called { return (route, segment) }
@@ -173,25 +169,18 @@ fn Lines.troubles(self, markers: [Marker]) -> List<Trouble> {
   var troubles = List<Trouble>(), drawn = Index.new(@scale.step)
   var owners = List<Owner>()
   for stop, marker in markers {
-    invariant identical(drawn.cell_size, @scale.step)
     invariant are_pieces(drawn.shapes, owners, markers, stop) and has_stops(owners, markers, stop)
     invariant every trouble in troubles { is_real(trouble, markers, @strands, @scale.step) }
-    invariant every done in 0..stop {
-      has_room(markers, done, @strands, @scale.step) or is_listed(troubles, done)
-    }
 
     if @route_over(marker) is some(route) {
-      prove is_real(:covered(stop, route), markers, @strands, @scale.step)
       troubles.push(:covered(stop, route))
     } else if first_touched(drawn, marker) is some(id) {
-      prove is_real(:crowded(stop, owners[id].0), markers, @strands, @scale.step)
       troubles.push(:crowded(stop, owners[id].0))
     } else {
       prove has_room(markers, stop, @strands, @scale.step)
     }
 
     for nth, piece in marker.pieces {
-      invariant identical(drawn.cell_size, @scale.step)
       invariant are_pieces(drawn.shapes, owners, markers, stop + 1)
         and has_stops(owners, markers, stop)
       invariant every done in 0..nth { lists(owners, stop, done) }
@@ -211,13 +200,7 @@ fn Lines.route_over(self, marker: Marker) -> Size? {
     every route in 0..@strands.size { not is_covered(marker, @strands, route, @scale.step) }
   }
 
-  for at, piece in marker.pieces {
-    invariant every done in 0..at {
-      every route in 0..@strands.size {
-        not drives_through(@strands, route, marker.pieces[done], marker.dots, @scale.step)
-      }
-    }
-
+  for piece in marker.pieces {
     if @intruder(piece, marker.dots) is some(route) { return route }
   }
 
@@ -234,11 +217,7 @@ fn first_touched(drawn: Index, marker: Marker) -> Size? {
     }
   }
 
-  for at, piece in marker.pieces {
-    invariant every done in 0..at {
-      every shape in drawn.shapes { not shapes.meet(shape, marker.pieces[done], drawn.cell_size) }
-    }
-
+  for piece in marker.pieces {
     if drawn.touching(piece).first() is some(id) { return id }
   }
 

@@ -89,17 +89,3 @@ proof fn a_row_stands_or_falls_together(touched: [Owner], first: Int, last: Int,
 spec fn have_same_routes(a: [Dot], b: [Dot]) -> Bool {
   a.size == b.size and every at in 0..a.size { a[at].route == b[at].route }
 }
-
-proof fn only_callers_touch_a_marker_with_room(
-  markers: [Marker],
-  stop: Int,
-  strands: [Strand],
-  step: F64,
-) {
-  require 0 <= stop < markers.size
-  claim every route, strand in strands {
-    if has_room(markers, stop, strands, step) and markers[stop].touches(strand, step) {
-      has_route(markers[stop].dots, route)
-    }
-  }
-}

@@ -27,21 +27,4 @@ proof fn pair_is_judged_rightly(
 ) {
   require has_every_lane(all, lanes), are_points_of(all, points), is_leg(all, a), is_leg(all, b)
   claim is_steady_pair(points, lanes, a, b) == keep_sides(all, lanes, a, b)
-
-  offset_is_right(all, points, lanes, a, b)
-  offset_is_right(all, points, lanes, (a.0, a.1 + 1), (b.0, b.1 + 1))
-  offset_is_right(all, points, lanes, (a.0, a.1 + 1), (b.0, b.1 - 1))
-}
-
-proof fn offset_is_right(
-  all: [Course],
-  points: [List<Point>],
-  lanes: [List<Lane>],
-  a: Leg,
-  b: Leg,
-) {
-  require has_every_lane(all, lanes), are_points_of(all, points)
-  require 0 <= a.0 < all.size, 0 <= b.0 < all.size
-  require -1 <= a.1 <= all[a.0].steps.size, -1 <= b.1 <= all[b.0].steps.size
-  claim half_lanes_between(points, lanes, a, b) == offset(all, lanes, a, b)
 }
