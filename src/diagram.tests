@@ -190,3 +190,24 @@ test "the grid only grows for a sharp corner if the streets beside it are short"
   routes = "ABC ".repeat(5)
   expect printed(routes, "A0,0 B3,0 C0,3").scale.step == printed(routes, "A0,0 C6,0").scale.step
 }
+
+test "a marker never slides more than a step from its due place" (tangle: Tangle) {
+  network = tangle.network()
+  plan = Plan.new(network, tangle.arrangement(network))
+  drawing = plan.draw_for_print()
+  for route, course in plan.courses {
+    for call in course.calls {
+      due = drawing.scale.pixels(call.distance)
+      expect drawing.markers[call.stop].dots.any(
+        dot => dot.route == route and (dot.distance - due).abs() < drawing.scale.step + 0.001
+      )
+    }
+  }
+}
+
+test "a stop that would have to slide further is reported" {
+  // The wide bundles that cross B's street leave no gap within a step and a half of it.
+  routes = "ABC " + "DE FG HI JK LM ".repeat(6)
+  pins = "A-4,4 C4,-4 D-4,-2 E2,4 F-3,-2 G2,3 H-2,-2 I2,2 J-2,-3 K3,2 L-2,-4 M4,2"
+  expect printed(routes, pins).troubles.any(trouble => trouble is :covered(1, _))
+}

@@ -10,10 +10,23 @@ const rounding_error = 0.02
 // A polyline. `reach` is half of its width.
 pub data Stroke { points: List<Place>, reach: F64, color: Text }
 
-pub data Sign { name: Text, name_color: Text, outlines: List<Stroke>, insides: List<Stroke> }
+pub data Sign {
+  name: Text,
+  name_color: Text,
+  name_place: Place,
+  badges: List<Text>,
+  outlines: List<Stroke>,
+  insides: List<Stroke>,
+}
 
 // The strands are in the order that they're painted. `low` and `high` are the page's corners.
-pub data Page { strands: List<Stroke>, signs: List<Sign>, low: Place, high: Place }
+pub data Page {
+  strands: List<Stroke>,
+  signs: List<Sign>,
+  ties: List<Stroke>,
+  low: Place,
+  high: Place,
+}
 
 fn attribute(tag: Str, name: Str) -> Text {
   value = tag.cut_text(" {name}=\"").1 else panic("there's no {name} in {tag}")
@@ -38,10 +51,15 @@ fn stroke_of(tag: Str) -> Stroke {
 fn sign_of(group: Str) -> Sign {
   tags = group.split('<').list()
   strokes = tags.filter(tag => tag.starts_with("polyline")).map(stroke_of)
-  label = tags.last_where(tag => tag.starts_with("text")) else panic("a stop has a name")
+  texts = tags.filter(tag => tag.starts_with("text"))
+  words = texts.map(tag => copy (tag.cut('>').1 else panic("a tag is closed")))
+  place = attribute(group, "transform").trim_prefix("translate(").cut(')').0
+  [x, y] = place.split(',').filter_map(word => word.to_float()) else panic("not a place")
   Sign {
-    name: label.cut('>').1 else panic("a tag is closed"),
-    name_color: attribute(label, "fill"),
+    name: words[words.size - 1],
+    name_color: attribute(texts[texts.size - 1], "fill"),
+    name_place: vec2(x, y),
+    badges: words[..words.size - 1],
     outlines: strokes.filter(stroke => stroke.color != "#ffffff"),
     insides: strokes.filter(stroke => stroke.color == "#ffffff"),
   }
@@ -53,7 +71,14 @@ pub fn read(file: Str) -> Page {
   expect attribute(file, "stroke-linecap") == "round"
 
   [x, y, width, height] = numbers(file, "viewBox") else panic("a box has four numbers")
-  var page = Page { strands: [], signs: [], low: vec2(x, y), high: vec2(x + width, y + height) }
+  var page = Page {
+    strands: [],
+    signs: [],
+    ties: [],
+    low: vec2(x, y),
+    high: vec2(x + width, y + height),
+  }
+
   for line in file.replace("<polyline class", "\n<polyline class").lines() {
     if line.starts_with(`<polyline class="route"`) {
       expect page.signs.is_empty()  // No strand is painted over a marker.
@@ -63,6 +88,7 @@ pub fn read(file: Str) -> Page {
       page.signs.push(sign_of(line))
     } else if line.contains("<polyline") {
       expect page.strands.is_empty()  // A split marker's tie goes under the express.
+      page.ties.append(line.split('<').filter(tag => tag.starts_with("polyline")).map(stroke_of))
     }
   }
 

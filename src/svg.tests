@@ -54,6 +54,10 @@ fn check_maps(network: Network, drawing: Drawing) {
     expect page.shows(strand)
     expect page.stops_on(strand) == listed
     expect page.stops_touching(strand) == listed
+    for sign in page.signs {
+      expect sign.badges.has(route.number)
+        == (listed.first() == sign.name or listed.last() == sign.name)
+    }
 
     // The route's own map has the same shapes, with the route on top and all else faded.
     var faded = copy page
@@ -134,5 +138,25 @@ test "in the files, pinned stops are at their pins, and the others are evenly sp
     corners = page.signs[stop].outlines[0].points
     off_by = (corners[0].mix(corners[2], 0.5) - vec2(F64(x), F64(y)) * 48.0).length()
     expect off_by < if stop == 3 { 4.0 } else { 0.02 }  // D is on a rounded corner.
+  }
+}
+
+test "a thin tie joins the halves of a split marker" {
+  page = passenger.read(map_of(network_of("ABCD AbCE ABCF"), "A0,0 C4,0 D6,-2 E6,0 F6,2", none))
+  [tie] = page.ties else panic("there's one tie")
+  expect tie.reach == 1.0
+  expect page.signs[1].outlines.all(piece => tie.points.has(piece.points[0]))
+}
+
+test "each name is beside its own marker, and the legend gives each route's color" {
+  network = network_of("ABC CD")
+  file = map_of(network, "A0,0 C0,4 D4,4", none)
+  for sign in passenger.read(file).signs {
+    expect (sign.name_place - sign.outlines[0].points[0]).length() < 48.0
+  }
+
+  legend = file.lines().filter(line => line.starts_with("<rect") and line.contains("<text"))
+  for at, route in network.routes {
+    expect legend[at].contains(route.color.hex()) and legend[at].contains(">{route.number}<")
   }
 }
