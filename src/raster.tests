@@ -60,3 +60,15 @@ test "at no zoom does a marker cover a route that doesn't serve it" (tangle: Tan
     }
   }
 }
+
+test "every strand of a bundle has pixels of its own, whichever way the street runs" {
+  network = network_of("AB" + " BA".repeat(each(1..5)))
+  pins = arranged(network, each("A-4,0 B4,0", "A0,-4 B0,4", "A-4,-4 B4,4", "A-4,4 B4,-4"))
+  camera = Camera { center: vec2(0.0, 0.0), level: each(4, 7, 10) }
+  raster = paint(Plan.new(network, pins), pins, camera, (60, 30), none)
+  for route in 0..network.routes.size { expect raster.inks.any((_, what) => what == :line(route)) }
+
+  for _, passings in raster.passings {
+    expect passings.all(passing => passing.route == passings[0].route)
+  }
+}

@@ -130,3 +130,8 @@ test "any keys work, in a window of any size" (choices: List<u8>, columns: u8, r
     _ = desk.press("")
   }
 }
+
+test "the status line names just the routes that serve the stop" {
+  var desk = desk_with("ABC AbC CBA", "A0,0 C4,0")
+  expect desk.press(right).lines().any(line => line.trim() == "B, evenly spaced   1   3")
+}
