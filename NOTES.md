@@ -21,7 +21,9 @@
   pins.
 - Routes whose lines merely coincide are drawn side by side too, and serve only their own stops.
 - A route that drives a street twice has two strands there.
-- A marker slides a little along its street if another route would cross it, so it may be slightly off
+- Routes that turn back together go around each other, so the outer ones reach a little past the pin.
+- The exported grid grows with the widest bundle, and again if a corner beside a short street needs it.
+- A marker slides up to a step along its street if another route would cross it, so it may be off
   its pin or its even spacing. It's split in two if an express has to run through its middle.
 - An express takes an outer strand, unless that would add a crossing.
 - While any stop has no room, exporting is refused, and the stop is named.

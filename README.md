@@ -51,22 +51,42 @@ route may loop, or come back the way it went.
 The mouse drags stops and the sheet too, and its wheel zooms.
 
 ## What's proved, and what isn't
-**Proved,** for every input:
-- A route's calls are exactly the stops that it serves, in the listed order, and none is earlier on
-  its line than the one before it.
-- The line between two pins leads from one to the other in level, upright and diagonal steps, with no
-  detour.
-- Dividing a street for its minor stops gives equal gaps, to a millionth of a grid step.
-- No two pins share a spot, and setting or removing one pin changes no other.
-- Moving a strand within its bundle neither loses one nor doubles one.
-- No map is written while a stop is on the list of those that have no room. Making that list is only
-  tested.
+The proofs are about calls that finish. None says that the program can't crash.
 
-**Checked at every change:** two routes swap sides only where one joins or leaves the other. Each
-marker of the exported map is also checked against the other markers, and against every strand that
-doesn't call there. A stop that fails is listed as having no room.
+**Stops are in the listed order, and evenly spaced.**
+- *Proved:* a route's calls are exactly the stops that it serves, in the listed order, and none is
+  earlier on its line than the one before it. The line goes from each pin to the next in level, upright
+  and diagonal steps, with no detour. A pinned stop's call is exactly at its pin, and the stops between
+  two pins, served or skipped, divide that line evenly, to a millionth of a grid step.
+- *Only tested:* reading `routes.txt`, turning that line into a strand with rounded corners, and
+  putting each marker at its call, or sliding it a little.
 
-**Only tested:** how those parts are put together, and all of the drawing. On generated networks, the
-tests follow each strand to see that it meets just its own stops, in order, and that routes keep their
-own strands and sides. Reducing crossings (a search, which may miss the fewest), placing names, the
-first layout, the SVG, the screen, undo, saving and reloading are tested too.
+**A bus that skips a stop is never drawn as serving it.**
+- *Proved:* a stop is listed as having no room exactly when its marker touches an earlier stop's, or a
+  strand passes under it without calling there. No map is written while that list has a stop on it, and
+  so none from a drawing in which a marker touches a route that doesn't serve its stop. The editor's
+  drawing is always that of its present arrangement.
+- *Only tested:* the geometry that says whether two shapes touch, and which are near enough to compare.
+  The proofs take its word. Also that a marker covers every route that does serve it, that most stops
+  find room, and that the SVG files and the screen show the drawing faithfully.
+
+**Routes that share a stretch keep their own strands, and their order.**
+- *Checked at every change:* on a shared street each route has a lane of its own, and two routes swap
+  sides only where one joins or leaves the other. It's proved that the check accepts exactly the lanes
+  that keep this rule, and that the search's answer can't skip it. If it failed, the program would
+  panic, and not draw them.
+- *Only tested:* that the search always passes the check, and reduces crossings (it may miss the
+  fewest). Also that the drawn strands stay apart: side by side, around corners and U-turns, and, in
+  the exported maps, on neighboring streets.
+
+**Pins stay put, and work is kept.**
+- *Proved:* no two pins share a spot. A stop goes to the point that it's moved to, unless another is
+  pinned there. Dragging, pinning or freeing it changes no other pin, and nor does flipping a bend or
+  placing new stops. Only saving the layout and exporting change files. A save that fails leaves the
+  changes marked as unsaved.
+- *Only tested:* that neither of those writes to `routes.txt`, that a saved layout reads back, that
+  every stop that needs a pin gets one, undo and reloading.
+
+Placing names, the first layout and the keys are only tested too. The tests use generated networks as
+well as examples. They read the exported files back with geometry of their own, and follow each strand
+to see that it meets just its own stops, in order.
