@@ -1,4 +1,5 @@
 // These tests run the real main on a fake terminal. Time is simulated, so waiting takes no time.
+import file_details
 import sockets { FakeSignals }
 import system { FakeDisk, FakeEnv, FakeLog, FakeStdin, FakeStdout }
 import unix { FakeTerminal }
@@ -113,6 +114,24 @@ test "a layout that can't be saved is reported, and printed at the end" {
   Stdin.after(2s, "q")
   expect main() == 1 and Stdout.out.contains("Not saved") and Stdout.out.contains(`"y": -1`)
   expect io.read_text("town/layout.json") == line_layout
+}
+
+test "no map is written through a link, over her routes or her arrangement" {
+  start_with_a_line()
+  io.make_folders("town/maps")
+  hers: Path = if each(true, false) { "../routes.txt" } else { "../layout.json" }
+  map: Path = if each(true, false) { "town/maps/network.svg" } else { "town/maps/route-1.svg" }
+  file_details.make_symlink(hers, map)
+  exit_code = exit_code_of_export()
+  expect io.read_text("town/routes.txt") == routes_text("ABC")
+  expect io.read_text("town/layout.json") == line_layout
+  expect exit_code == 1 and has_logged("can't export")
+}
+
+test "a layout that's a link to her routes isn't saved over them" {
+  write("routes.txt", routes_text("ABC"))
+  file_details.make_symlink("routes.txt", "town/layout.json")
+  expect main() == 1 and io.read_text("town/routes.txt") == routes_text("ABC")
 }
 
 test "a damaged layout is left as it is" {
