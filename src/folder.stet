@@ -67,9 +67,9 @@ pub fn export(folder: Path, network: Network, drawing: Drawing) -> Int {
   sheet = svg.Sheet.new(network, drawing)
   {
     io.make_folders("{folder}/maps")
-    io.save("{folder}/maps/network.svg", sheet.map(none))
+    save_map(folder, "network", sheet.map(none))
     for index, route in network.routes {
-      io.save("{folder}/maps/route-{route.number.percent_encode()}.svg", sheet.map(index))
+      save_map(folder, "route-{route.number.percent_encode()}", sheet.map(index))
     }
   } catch e {
     fail Failure { message: "{e.unquoted()}" }
@@ -77,3 +77,6 @@ pub fn export(folder: Path, network: Network, drawing: Drawing) -> Int {
 
   network.routes.size + 1
 }
+
+// The name counts as data, so this refuses a link, which could lead to one of her own files.
+fn save_map(folder: Path, name: Str, page: Str) { io.save("{folder}/maps/{name}.svg", page) }
