@@ -44,6 +44,14 @@ test "a stop that's served one way only is marked on that strand alone" {
     """
 }
 
+test "so is one that's close to where its route turns back, whether or not it stops there" {
+  camera = Camera { center: vec2(2.0, 0.0), level: 7 }
+  (routes, pins) = each(("ABCbA", "A0,0 B3,0 C4,0"), ("ABcbA CD", "A0,0 B3,0 C4,0 D8,0"))
+  rows = picture(routes, pins, camera, (20, 3)).lines()
+  expect rows[3][..17] == ".#o#111111111#o#1"
+  expect rows[4][..17] == ".#o#1111111111111"
+}
+
 test "at no zoom does a marker cover a route that doesn't serve it" (tangle: Tangle, level: u8) {
   network = tangle.network()
   pins = tangle.arrangement(network)
