@@ -40,8 +40,7 @@ pub fn paint(
   window: Window,
   on_top: Size?,
 ) -> Raster {
-  // Diagonal strands are two pixels thick, and so are two pixels apart.
-  scale = Scale { step: camera.zoom(), pitch: 1.0, diagonal_pitch: 2.0.sqrt(), rounding: 0.0 }
+  scale = scale_at(camera)
   lines = plan.strands(scale)
   var raster = Raster { window, origin: camera.origin(window) }
   for route, strand in lines { raster.paint_strand(route, strand) }
@@ -53,6 +52,11 @@ pub fn paint(
   }
 
   raster
+}
+
+// Diagonal strands are two pixels thick, and so are two pixels apart.
+fn scale_at(camera: Camera) -> Scale {
+  Scale { step: camera.zoom(), pitch: 1.0, diagonal_pitch: 2.0.sqrt(), rounding: 0.0 }
 }
 
 // The strands of an even bundle lie exactly between pixels, so rounding errors mustn't decide.

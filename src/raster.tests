@@ -1,4 +1,5 @@
-import ./helpers { Tangle, arranged, network_of }
+import ./network { Network }
+import ./helpers { Tangle, arranged, network_of, town }
 
 // A digit is a route, # is a marker, and o is the hollow in one.
 fn picture(routes: Str, pins: Str, camera: Camera, window: Window) -> Text {
@@ -67,6 +68,61 @@ test "at no zoom does a marker cover a route that doesn't serve it" (tangle: Tan
       expect passings.all(passing => network.routes[passing.route].serves(stop))
     }
   }
+}
+
+fn Raster.stands_apart(self, stop: StopId) -> Bool {
+  (low, high) = @bounds[stop]
+  1 == @bounds.count(((from, to)) => {
+    from.0 <= high.0 and low.0 <= to.0 and from.1 <= high.1 and low.1 <= to.1
+  })
+}
+
+// The markers that someone would meet, who followed a strand across the screen. Those that overlap
+// another have no order to read.
+fn Raster.stops_along(self, strand: Strand) -> List<StopId> {
+  var met = List<StopId>()
+  for at in 1..strand.vertices.size {
+    (from, to) = (strand.vertices[at - 1].spot, strand.vertices[at].spot)
+    pixels = @pixels_between(from, to).sorted_by(((x, y)) => vec2(F64(x), F64(y)).dot(to - from))
+    for pixel in pixels {
+      if @inks.get(pixel) is some(:solid(stop) | :hollow(stop)) and @stands_apart(stop) {
+        met.push(stop)
+      }
+    }
+  }
+
+  met.dedup()
+  met
+}
+
+// At every zoom. A marker may be hidden, so this only asks that those that show are in order.
+fn check_order(network: Network, pins: Arrangement) {
+  plan = Plan.new(network, pins)
+  for level in 0..15 {
+    camera = Camera { center: vec2(0.0, 0.0), level }
+    raster = paint(plan, pins, camera, (1000, 500), none)
+    for route, strand in plan.strands(scale_at(camera)) {
+      // With too little room for a corner, an inner strand zigzags, and can't be followed.
+      room = strands.least_step(plan.courses[route], plan.lanes[route], scale_at(camera))
+      if room > camera.zoom() { continue }
+
+      var ahead = network.routes[route].stops()
+      for stop in raster.stops_along(strand) {
+        expect ahead.has(stop)
+        ahead = ahead[(ahead.find(stop) else panic("it's there")) + 1..]
+      }
+    }
+  }
+}
+
+test "no strand meets its stops out of order, or once too often" (tangle: Tangle) {
+  network = tangle.network()
+  check_order(network, tangle.arrangement(network))
+}
+
+test "nor does it in a town's wide bundles" (seed: u64) {
+  (network, pins) = town(seed)
+  check_order(network, pins)
 }
 
 test "every strand of a bundle has pixels of its own, whichever way the street runs" {
