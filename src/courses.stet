@@ -9,7 +9,14 @@ import ./network { Network, Route, StopId, Visit }
 // A route's halt at a stop that it serves. `distance` is measured along its course.
 pub data Call { stop: StopId, distance: Int }
 
-pub data Course { start: Point, steps: List<Heading>, calls: List<Call>, skips_stops: Bool = false }
+pub data Course {
+  start: Point,
+  steps: List<Heading>,
+  calls: List<Call>,
+  // The distance to each stop on its way, whether it calls there or drives past.
+  visits: List<Int> = [],
+  skips_stops: Bool = false,
+}
 
 pub spec fn Course.calls_at(self, stop: Int) -> Bool {
   any call in @calls { call.stop == stop }
@@ -184,7 +191,7 @@ fn follow(route: Route, arrangement: Arrangement, chosen: Map<Hop, Bend>) -> Cou
 
   if distances.size != visits.size { panic("a route's last stop is pinned") }
   calls = calls_among(visits, distances)
-  Course { start, steps, calls, skips_stops: calls.size < visits.size }
+  Course { start, steps, calls, visits: distances, skips_stops: calls.size < visits.size }
 }
 
 // Divides a street that begins at the distance `start` into equal gaps, and returns where each

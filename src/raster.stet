@@ -2,6 +2,7 @@
 import vectors { vec2 }
 import ./arrangement { Arrangement }
 import ./camera { Camera, Window }
+import ./courses { Course }
 import ./diagram { Plan }
 import ./markers { Dot }
 import ./network { StopId }
@@ -14,14 +15,14 @@ pub type Pixel = (Int, Int)
 // What's on top at a pixel. A marker is solid, or for a pinned stop, hollow inside a rim.
 pub type Ink = line(route: Size) | solid(stop: StopId) | hollow(stop: StopId)
 
-// A strand going through a pixel, at about this distance along it.
-pub data Passing { route: Size, distance: F64 }
+// A part of a route's strand, between two distances along it.
+pub data Stretch { route: Size, from: F64, to: F64 }
 
 pub type Raster {
   window: Window,
   origin: Spot,
-  // Every strand that goes through a pixel, even under another.
-  pub readonly passings: Map<Pixel, List<Passing>> = Map(),
+  // Every strand's segment that goes through a pixel, even under another.
+  pub readonly passings: Map<Pixel, List<Stretch>> = Map(),
   pub readonly inks: Map<Pixel, Ink> = Map(),
   // For each stop, the corners of its marker, which may be out of the window.
   pub readonly bounds: List<(Pixel, Pixel)> = [],
@@ -48,7 +49,8 @@ pub fn paint(
 
   for stop, dots in markers.dots_by_stop(plan.stop_count, plan.courses, lines, scale) {
     has_rim = arrangement.is_pinned(stop) and camera.zoom() >= least_zoom_for_rims
-    raster.paint_marker(stop, dots, lines, has_rim)
+    own = dots.map(dot => stretch_around(dot, plan.courses[dot.route], scale))
+    raster.paint_marker(stop, dots, own, lines, has_rim)
   }
 
   raster
@@ -103,27 +105,45 @@ fn level_pixels(a: Spot, b: Spot, width: Int) -> List<Pixel> {
 
 fn Raster.paint_strand(edit self, route: Size, strand: Strand) {
   for at in 1..strand.vertices.size {
-    from = strand.vertices[at - 1]
-    for pixel in @pixels_between(from.spot, strand.vertices[at].spot) {
-      distance = from.distance + (@origin + vec2(F64(pixel.0), F64(pixel.1)) - from.spot).length()
-      @passings.get_or_insert(pixel, []).push(Passing { route, distance })
+    (from, to) = (strand.vertices[at - 1], strand.vertices[at])
+    segment = Stretch { route, from: from.distance, to: to.distance }
+    for pixel in @pixels_between(from.spot, to.spot) {
+      @passings.get_or_insert(pixel, []).push(segment)
       @inks[pixel] = :line(route)
     }
   }
 }
 
-// Whether a strand goes through the pixel without calling at these dots. That may be a route that
-// serves the stop only on its way back.
-fn Raster.is_foreign(self, pixel: Pixel, dots: [Dot]) -> Bool {
-  passings = @passings.get(pixel) else return false
-  widest_marker = 6.0 + 2.0 * F64(dots.size)
-  passings.any(passing => not dots.any(dot => {
-    dot.route == passing.route and (dot.distance - passing.distance).abs() <= widest_marker
-  }))
+// From the stop before this call to the one after it, whether or not they're served.
+fn stretch_around(dot: Dot, course: Course, scale: Scale) -> Stretch {
+  at = course.visits.partition_point(distance => scale.pixels(distance) < dot.distance)
+  Stretch {
+    route: dot.route,
+    from: course.visits.get(at - 1).map(distance => scale.pixels(distance)) else -F64.infinity(),
+    to: course.visits.get(at + 1).map(distance => scale.pixels(distance)) else F64.infinity(),
+  }
 }
 
-fn Raster.paint_marker(edit self, stop: StopId, dots: [Dot], lines: [Strand], has_rim: Bool) {
-  spots = dots.map(dot => @clear_spot(dot, lines[dot.route], dots))
+fn Stretch.overlaps(self, other: Stretch) -> Bool {
+  @route == other.route and @from < other.to and other.from < @to
+}
+
+// Whether a strand goes through the pixel on any stretch but a stop's `own`, which are those around
+// its calls. That may be a route that serves the stop only on its way back.
+fn Raster.is_foreign(self, pixel: Pixel, own: [Stretch]) -> Bool {
+  passings = @passings.get(pixel) else return false
+  passings.any(passing => not own.any(stretch => stretch.overlaps(passing)))
+}
+
+fn Raster.paint_marker(
+  edit self,
+  stop: StopId,
+  dots: [Dot],
+  own: [Stretch],
+  lines: [Strand],
+  has_rim: Bool,
+) {
+  spots = dots.map(dot => @clear_spot(dot, lines[dot.route], own))
   (low, high) = shapes.bounds_of(spots)
   reach = if has_rim { vec2(1.0, 1.0) } else { vec2(0.0, 0.0) }
   @bounds.push((@pixel_of(low - reach), @pixel_of(high + reach)))
@@ -135,12 +155,12 @@ fn Raster.paint_marker(edit self, stop: StopId, dots: [Dot], lines: [Strand], ha
 
   core.sort()
   core.dedup()
-  core.retain(pixel => not @is_foreign(pixel, dots))
+  core.retain(pixel => not @is_foreign(pixel, own))
   if has_rim {
     for pixel in core {
       for side in sides {
         rim = (pixel.0 + side.0, pixel.1 + side.1)
-        if @shows(rim) and not @is_foreign(rim, dots) { @inks[rim] = :solid(stop) }
+        if @shows(rim) and not @is_foreign(rim, own) { @inks[rim] = :solid(stop) }
       }
     }
   }
@@ -151,10 +171,10 @@ fn Raster.paint_marker(edit self, stop: StopId, dots: [Dot], lines: [Strand], ha
 }
 
 // Slides a dot out from under a route that crosses it, if there's room nearby.
-fn Raster.clear_spot(self, dot: Dot, strand: Strand, dots: [Dot]) -> Spot {
+fn Raster.clear_spot(self, dot: Dot, strand: Strand, own: [Stretch]) -> Spot {
   for length in [0.0, 1.0, -1.0, 2.0, -2.0, 3.0, -3.0, 4.0, -4.0] {
     moved = dot.slid(strand, length) else continue
-    if not @is_foreign(@pixel_of(moved.spot), dots) { return moved.spot }
+    if not @is_foreign(@pixel_of(moved.spot), own) { return moved.spot }
   }
 
   dot.spot
