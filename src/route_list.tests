@@ -55,3 +55,20 @@ test "a mistake is reported with its line" {
 test "any text is read or refused" (lines: List<Text>) {
   _ = mistake_in("route: 1\n" + lines.join("\n"))
 }
+
+test "an express with no color of its own doesn't get that of the local beside it" {
+  [express, local] = parse("""
+    route: X1
+    Harbour
+    skip: Fish Market
+    Central
+
+    route: 1
+    color: #d7263d
+    Harbour
+    Fish Market
+    Central
+    """).routes
+    else panic("there are two routes")
+  expect local.color.hex() == "#d7263d" and express.color != local.color
+}
