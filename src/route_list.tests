@@ -1,3 +1,5 @@
+import ./helpers
+
 fn names(network: Network, route: Size) -> List<Text> {
   network.routes[route].stops().map(stop => network.stops[stop])
 }
@@ -71,4 +73,40 @@ test "an express with no color of its own doesn't get that of the local beside i
     """).routes
     else panic("there are two routes")
   expect local.color.hex() == "#d7263d" and express.color != local.color
+}
+
+type Choice = Int where 0 <= it <= 15
+
+// Up to 40 routes of three stops. Some have a color, and it's one that the program uses too.
+test "a route only gets a color that's in use if it has to, and then not one that it meets" (
+  listed: List<(Choice, Choice?)>,
+  unlisted: Choice,
+) {
+  usual = parse(helpers.routes_text("AB ".repeat(16))).routes.map(route => route.color)
+  all = [(0, none)] + listed.first_items(24) + List.filled_by(unlisted, at => (at, none))
+  var text = ""
+  for index, (start, choice) in all {
+    text.add("route: {index}\nS{start}\nskip: S{start + 1}\nS{start + 2}\nS{start + 1}\n")
+    if choice is some(at) { text.add("color: {usual[at].hex()}\n") }
+  }
+
+  routes = parse(text).routes
+  for index, route in routes {
+    if all[index].1 is some(at) {
+      expect route.color == usual[at]
+      continue
+    }
+
+    // Of two routes that have no `color:` line, it's the later one that has to give way.
+    var others = copy routes[..index]
+    for later in (index + 1)..routes.size {
+      if all[later].1 is not none { others.push(routes[later]) }
+    }
+
+    met = others.filter(other => other.stops().any(stop => route.serves(stop)))
+    for rivals in [others, met] {
+      taken = Set.of(rivals.map(other => other.color))
+      expect not taken.has(route.color) or taken.size == usual.size
+    }
+  }
 }
