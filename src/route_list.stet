@@ -1,6 +1,7 @@
 // Reads routes.txt, whose format is in README.md.
 import unicode
 import ./network { Color, Network, Route, StopId, Visit }
+import ./palette
 
 pub table Fault | message: Str {
   control_char  | "it has a control character"
@@ -18,15 +19,11 @@ pub table Fault | message: Str {
 
 pub data Mistake { line: Int, fault: Fault }
 
-// For routes that have no `color:` line. Neighbors in this list are easy to tell apart.
-const palette: List<u32> = [
-  0xd7263d, 0x1b6fd1, 0x1f9d55, 0xf29f05, 0x8e44ad, 0x00a6b4, 0xe8599b, 0x8c5a2b,
-  0x8ab611, 0x283a8f, 0xf0622a, 0x0b6655, 0x6fb7f0, 0x8a1538, 0xb79ae0, 0x8a7d00,
-]
-
 type Reader {
   network: Network = Network { title: "Bus network", stops: [], routes: [] },
   ids: Map<Text, StopId> = Map(),
+  // The routes that have a `color:` line.
+  colored: Set<Size> = Set(),
   // The line on which each stop and each route first appears, for the mistakes that show later.
   stop_lines: List<Int> = [],
   route_lines: List<Int> = [],
@@ -41,6 +38,7 @@ pub fn parse(text: Str) -> Network {
   }
 
   reader.check_whole()
+  palette.tell_apart(edit reader.network.routes, reader.colored)
   reader.network
 }
 
@@ -70,7 +68,7 @@ fn Reader.add_route(edit self, heading: Str, line: Int) {
   key = unicode.name_key(number)
   if @network.routes.any(route => unicode.name_key(route.number) == key) { fail Fault.number_taken }
 
-  color = Color.of_bits(palette[@network.routes.size % palette.size])
+  color = palette.first_choice(@network.routes.size)
   @network.routes.push(Route { number, name: (name else "").trim(), color, visits: [] })
   @route_lines.push(line)
 }
@@ -78,6 +76,7 @@ fn Reader.add_route(edit self, heading: Str, line: Int) {
 fn Reader.set_color(edit self, hex: Str) {
   edit route = @network.routes.last() else fail Fault.no_route_yet
   route.color = Color.from_hex(hex) else fail Fault.bad_color
+  @colored.add(@network.routes.size - 1)
 }
 
 fn Reader.add_visit(edit self, name: Str, is_served: Bool, line: Int) {
