@@ -110,3 +110,14 @@ test "a route only gets a color that's in use if it has to, and then not one tha
     }
   }
 }
+
+test "two files from Windows that are joined into one are still two routes" {
+  network = parse("\u{feff}route: 1\r\nA\r\nB\r\n\u{feff}route: 2\r\nC\r\nD\r\n")
+  expect network.routes.size == 2 and names(network, 0) == ["A", "B"]
+}
+
+test "a no-break space, or a second space, is like any other" {
+  network = parse("route: 1\nA\nHigh St\nC\nroute: X1\u{a0}Express\nA\nskip\u{a0}: High  St\nC")
+  expect network.stops == ["A", "High St", "C"] and names(network, 1) == ["A", "C"]
+  expect network.routes[1].number == "X1"
+}
