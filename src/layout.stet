@@ -1,9 +1,8 @@
 // The arrangement as it's saved. It goes by the stops' names, so it outlasts changes to the routes.
 import json { Json }
-import unicode
 import ./arrangement { Arrangement }
 import ./grid { Bend, Coordinate, Point }
-import ./network { Network, StopId }
+import ./network { Network, StopId, key_of }
 import ./placement
 
 pub data Pin { stop: Text, x: Coordinate, y: Coordinate }
@@ -14,7 +13,7 @@ pub Layout is Json { is_saved = true }
 
 fn ids_by_name(network: Network) -> Map<Text, StopId> {
   var ids = Map<Text, StopId>()
-  for stop, name in network.stops { ids[unicode.name_key(name)] = stop }
+  for stop, name in network.stops { ids[key_of(name)] = stop }
   ids
 }
 
@@ -23,15 +22,15 @@ pub fn Layout.arrange(self, network: Network) -> Arrangement {
   ids = ids_by_name(network)
   var arrangement = Arrangement.new(network.stops.size)
   for pin in @pins {
-    stop = ids.get(unicode.name_key(pin.stop)) else continue
+    stop = ids.get(key_of(pin.stop)) else continue
 
     // A stop that's back in service may find its spot taken. It's then placed as a new one is.
     _ = arrangement.pin(stop, Point { x: pin.x, y: pin.y })
   }
 
   for bend in @bends {
-    from = ids.get(unicode.name_key(bend.from)) else continue
-    toward = ids.get(unicode.name_key(bend.toward)) else continue
+    from = ids.get(key_of(bend.from)) else continue
+    toward = ids.get(key_of(bend.toward)) else continue
     arrangement.bends[(from, toward)] = if bend.is_diagonal_first {
       Bend.diagonal_first
     } else {
@@ -63,9 +62,9 @@ pub fn Layout.updated(self, network: Network, arrangement: Arrangement) -> Layou
   }
 
   ids = ids_by_name(network)
-  layout.pins.append(@pins.filter(pin => not ids.has(unicode.name_key(pin.stop))))
+  layout.pins.append(@pins.filter(pin => not ids.has(key_of(pin.stop))))
   layout.bends.append(@bends.filter(bend => {
-    not (ids.has(unicode.name_key(bend.from)) and ids.has(unicode.name_key(bend.toward)))
+    not (ids.has(key_of(bend.from)) and ids.has(key_of(bend.toward)))
   }))
 
   layout

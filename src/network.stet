@@ -1,5 +1,6 @@
 // The bus network as the designer lists it: which stops there are, and the order in which each
 // route reaches them. Nothing here says where anything is drawn.
+import unicode
 
 // A position in `Network.stops`.
 pub type StopId = Size
@@ -12,6 +13,19 @@ pub data Visit { stop: StopId, is_served: Bool }
 pub data Route { number: Text, name: Text, color: Color, visits: List<Visit> }
 
 pub data Network { title: Text, stops: List<Text>, routes: List<Route> }
+
+// The text without its invisible characters, and with one plain space between its words.
+pub fn as_seen(text: Str) -> Text {
+  var visible = ""
+  for char in text.chars {
+    if not unicode.is_default_ignorable(char) { visible.push_char(char) }
+  }
+
+  unicode.words(visible).join(" ")
+}
+
+// Names that look the same, apart from their case, have the same key.
+pub fn key_of(name: Str) -> Text { unicode.name_key(as_seen(name)) }
 
 // Reads a color such as #d7263d.
 pub fn Color.from_hex(text: Str) -> Color? {

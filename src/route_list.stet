@@ -1,6 +1,6 @@
 // Reads routes.txt, whose format is in README.md.
 import unicode
-import ./network { Color, Network, Route, StopId, Visit }
+import ./network { Color, Network, Route, StopId, Visit, as_seen, key_of }
 import ./palette
 
 pub table Fault | message: Str {
@@ -31,8 +31,8 @@ type Reader {
 
 pub fn parse(text: Str) -> Network {
   var reader = Reader {}
-  for index, line in text.trim_prefix("\u{feff}").lines() {
-    reader.read_line(unicode.trim(line.replace("\t", " ")), index + 1) catch fault {
+  for index, line in text.lines() {
+    reader.read_line(trim(line.replace("\t", " ")), index + 1) catch fault {
       fail Mistake { line: index + 1, fault }
     }
   }
@@ -47,29 +47,37 @@ fn Reader.read_line(edit self, text: Str, line: Int) {
   if text.char_list().any(is_control) { fail Fault.control_char }
 
   (keyword, some(rest)) = text.cut(':') else return @add_visit(text, true, line)
-  value = unicode.trim(rest)
-  match keyword.trim().lower_ascii() {
+  value = trim(rest)
+  match key_of(keyword) {
     "title" => @network.title = value
     "route" => @add_route(value, line)
-    "color" | "colour" => @set_color(value)
+    "color" | "colour" => @set_color(as_seen(value))
     "skip" => @add_visit(value, false, line)
     else => @add_visit(text, true, line)
   }
+}
+
+// An invisible character at the end stays, since it may shape the letter before it.
+fn trim(text: Str) -> Str {
+  (_, rest) =
+    unicode.split_prefix_where(text, char => char.is_space() or unicode.is_default_ignorable(char))
+  unicode.trim(rest)
 }
 
 // An SVG file can't hold these.
 fn is_control(char: Char) -> Bool { Int(char) is 0..=0x1f | 0x7f..=0x9f | 0xfffe | 0xffff }
 
 fn Reader.add_route(edit self, heading: Str, line: Int) {
-  (number, name) = heading.cut(' ')
+  (first_word, name) = unicode.split_prefix_where(heading, char => not char.is_space())
+  number = as_seen(first_word)
   if number.is_empty() { fail Fault.no_number }
 
   // The number names the route's exported file, and some disks ignore case.
-  key = unicode.name_key(number)
-  if @network.routes.any(route => unicode.name_key(route.number) == key) { fail Fault.number_taken }
+  key = key_of(number)
+  if @network.routes.any(route => key_of(route.number) == key) { fail Fault.number_taken }
 
   color = palette.first_choice(@network.routes.size)
-  @network.routes.push(Route { number, name: (name else "").trim(), color, visits: [] })
+  @network.routes.push(Route { number, name: trim(name), color, visits: [] })
   @route_lines.push(line)
 }
 
@@ -81,7 +89,7 @@ fn Reader.set_color(edit self, hex: Str) {
 
 fn Reader.add_visit(edit self, name: Str, is_served: Bool, line: Int) {
   if name.is_empty() { fail Fault.no_stop_name }
-  stop = @ids.get_or_insert(unicode.name_key(name), @network.stops.size)
+  stop = @ids.get_or_insert(key_of(name), @network.stops.size)
   if stop == @network.stops.size {
     @network.stops.push(name)
     @stop_lines.push(line)
