@@ -69,6 +69,16 @@ test "flipping at a stop goes through every way that its streets can bend" {
   expect straight.flip_bend() fails :no_bend
 }
 
+test "pinning a stop where it is doesn't bring back a bend that she has since flipped" {
+  var editor = editor_at("B", "ABC", "A0,0 B6,0 C12,2")
+  editor.flip_bend()
+  editor.toggle_pin()
+  editor.flip_bend()
+  chosen = editor.plan.courses[0].steps
+  editor.toggle_pin()
+  expect editor.has_pins("A0,0 B6,0 C12,2") and editor.plan.courses[0].steps == chosen
+}
+
 type Action =
   | select(u8)
   | pick_up
