@@ -127,3 +127,28 @@ test "no edit moves another stop's pin, and all can be undone" (
 
   expect editor.arrangement.value == start
 }
+
+test "a street keeps its flipped shape whichever stops she then pins, whatever came before" (
+  before: List<(u8, Bool)>,
+  pinned: List<u8>,
+) {
+  // The other route gives the program a reason to prefer one of the bends.
+  var editor = editor_at("A", "ABCDE FG", "A0,0 E12,5 F-1,0 G13,0")
+  for (stop, is_flip) in before.first_items(12) {
+    editor.select(1 + stop % 3)
+    editor.act(if is_flip { :flip } else { :toggle_pin }) catch _ {}
+  }
+
+  for stop in 1..4 {
+    editor.select(stop)
+    if editor.arrangement.is_pinned(stop) { editor.toggle_pin() }
+  }
+
+  editor.flip_bend()
+  chosen = editor.plan.courses[0].steps
+  for stop in pinned.first_items(4) {
+    editor.select(1 + stop % 3)
+    editor.toggle_pin()
+    expect editor.plan.courses[0].steps == chosen
+  }
+}
