@@ -160,8 +160,14 @@ pub fn Editor.flip_bend(edit self) {
   for street in bent {
     bend = now.get(street.hop_from_first()) else panic("every street has a bend")
     chosen = if should_flip { bend.flipped() } else { bend }
-    next.bends[street.hop_from_first()] = chosen
-    next.bends[street.hop_from_last()] = chosen.flipped()
+
+    // Any part of the street may become a street of its own, once she pins more of its stops.
+    for at in 1..street.stops.size {
+      (from, to) = (street.stops[at - 1], street.stops[at])
+      next.bends[(from, to)] = chosen
+      next.bends[(to, from)] = chosen.flipped()
+    }
+
     should_flip = should_flip and bend is :diagonal_first
   }
 
