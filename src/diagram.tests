@@ -121,10 +121,8 @@ fn strides(plan: Plan, scale: Scale) -> List<Stride> {
   found
 }
 
-// The corners of a strand, from the middle of one step to the middle of the next or the last.
-fn part_between(drawing: Drawing, a: Stride, b: Stride) -> List<Spot> {
-  strand = drawing.strands[a.route]
-  (from, to) = (min(a.middle, b.middle), max(a.middle, b.middle))
+// The corners of a strand between two distances along it.
+fn part_between(strand: Strand, from: F64, to: F64) -> List<Spot> {
   inner = strand.vertices.filter(vertex => from < vertex.distance < to).map(vertex => vertex.spot)
   [strand.locate(from).1] + inner + [strand.locate(to).1]
 }
@@ -156,10 +154,13 @@ fn knots(network: Network, pins: Arrangement) -> List<Point> {
     if a.route != b.route { continue }
 
     // A sharp corner takes up most of a step, and a route that leaves there may cross the others.
-    is_by_a_sharp_turn = is_sharp_turn(a, all.get(at - 2)) or is_sharp_turn(b, all.get(at + 1))
-    if a.heading == b.heading and is_by_a_sharp_turn { continue }
+    // So next to one, a strand is only followed as far as the point itself.
+    point = (a.middle + b.middle) / 2.0
+    is_straight = a.heading == b.heading
+    from = if is_straight and is_sharp_turn(a, all.get(at - 2)) { point } else { a.middle }
+    to = if is_straight and is_sharp_turn(b, all.get(at + 1)) { point } else { b.middle }
 
-    part = part_between(drawing, a, b)
+    part = part_between(drawing.strands[a.route], from, to)
     for way in Set.of([(a.from, a.to, b.to), (b.to, a.to, a.from)]) {
       edit others = parts.get_or_insert(way, [])
       if others.any(other => do_lines_touch(part, other)) { found.push_unique(a.to) }
