@@ -47,3 +47,23 @@ test "every route reaches each of its pinned stops exactly at the pin, in order"
     expect course.calls.first()?.distance == 0 and course.calls.last()?.distance == distance
   }
 }
+
+// The claims let each route choose its own bends, which would put a minor stop in two places.
+test "all the routes on a street take the same line, whichever way they drive" (tangle: Tangle) {
+  network = tangle.network()
+  pins = tangle.arrangement(network)
+  var lines = Map<Hop, List<Point>>()
+  for index, course in follow_all(network, pins) {
+    (visits, points) = (network.routes[index].visits, course.points())
+    var last_pin = 0, taken = 0
+    for at in 1..visits.size {
+      to = pins.pins[visits[at].stop] else continue
+      count = points[taken..].find(to) else panic("a course reaches its pins")
+      line = copy points[taken..taken + count + 1]
+      expect lines.get_or_insert((visits[last_pin].stop, visits[last_pin + 1].stop), line) == line
+      back = line.reversed()
+      expect lines.get_or_insert((visits[at].stop, visits[at - 1].stop), back) == back
+      (last_pin, taken) = (at, taken + count)
+    }
+  }
+}
