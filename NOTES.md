@@ -5,6 +5,20 @@
   `skip:` line sends a route past a stop, and without one the route takes a street of its own.
 - **Whose joining or leaving lets strands change order?** The spec could mean any route's. The
   stricter reading is used: two routes swap sides only where one of those two joins or leaves.
+- **Where should a minor stop go when a change of routes makes it a junction or an end?** It's pinned
+  as a new stop would be, which may be well off its street, and stays pinned if the change is taken
+  back. It could stay where it was drawn, if layout.json kept the minor stops' places too.
+- **May a stop's name begin with `#`?** Such a line is a comment, so `#5 Pier` is left out with no
+  warning. Comments could need a space after the `#`, but `#Museum` would then be a stop.
+- **Should a name with no room stop the export, as a marker does?** It goes where it covers least, and
+  in a crowded map it or its badges may lie over a line or another name, with no warning.
+- **Is it enough that the order has few crossings?** At a fork, a strand that shifts to the middle of
+  its street may cross one that's turning off, and cross back. A marker there hides most of that.
+  Shifting further from the fork would avoid it, and change most maps.
+- **Must strands stay apart on the screen at every zoom?** They merge where a bundle is wider than its
+  street is long, or has no room for a corner. The alternative is to limit zooming out.
+- **Should exporting remove the map of a route that's gone?** It deletes nothing, so that map stays in
+  maps/, looking like the others.
 
 ## Rules that must always hold
 1. Every route passes its stops in exactly the order that I listed them.
@@ -24,11 +38,13 @@
 - Routes that turn back together go around each other, so the outer ones reach a little past the pin.
 - The exported grid grows with the widest bundle, and again if a corner beside a short street needs it.
 - A marker slides up to a step along its street if another route would cross it, so it may be off
-  its pin or its even spacing. It's split in two if an express has to run through its middle.
+  its pin or its even spacing. It's split in two if an express has to run through its middle, and a thin
+  tie that passes under the express joins the halves.
 - An express takes an outer strand, unless that would add a crossing.
 - While any stop has no room, exporting is refused, and the stop is named.
 - A stop that's dragged by the keys hops over other pins. Pins are within 9,999 steps of the center.
-- A bend that's flipped by hand stays that way. The others are chosen again at every change.
+- A bend that's flipped by hand stays that way, in each part of its street that's later pinned off. The
+  others are chosen again at every change.
 - On the screen, names that don't fit are hidden, and so are the parts of a marker that would cover a
   route that skips it. Zooming in shows them.
 - A stop that leaves routes.txt gets its pin back when it returns, unless the spot has been taken.
@@ -37,4 +53,6 @@
 - A damaged layout.json is reported and left alone. If saving fails, the editor says so and keeps
   trying, and prints the layout when it ends.
 - Only one editor can have a folder open.
-- Exporting deletes nothing, so the map of a route that's been removed stays in maps/.
+- Exporting stops at a map whose file is a link.
+- A route with no `color:` gets the one of 16 colors that's least used at its stops, and then the least
+  used anywhere. So it may change when the list does. Colors that I give are kept, even if they match.

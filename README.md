@@ -31,8 +31,9 @@ diagram, keeps your arrangement in `layout.json` as you work, and exports to `ma
     Airport
 
 After `route:` come the route's number and, if you like, its name. `title:` and `color:` are optional.
-Every other line is a stop, in order. Stops with the same name are one stop, whatever their case. A
-route may loop, or come back the way it went.
+A line that begins with `#` is a comment, and every other line is a stop, in order. Stops with the same
+name are one stop, whatever their case, spacing or invisible characters. A route may loop, or come back
+the way it went.
 
 ## Keys
 | Key | What it does |
@@ -58,17 +59,19 @@ The proofs are about calls that finish. None says that the program can't crash.
   earlier on its line than the one before it. The line goes from each pin to the next in level, upright
   and diagonal steps, with no detour. A pinned stop's call is exactly at its pin, and the stops between
   two pins, served or skipped, divide that line evenly, to a millionth of a grid step.
-- *Only tested:* reading `routes.txt`, turning that line into a strand with rounded corners, and
-  putting each marker at its call, or sliding it a little.
+- *Only tested:* reading `routes.txt`, that all the routes on a street bend the same way, turning that
+  line into a strand with rounded corners, and putting each marker at its call, or sliding it a little.
 
 **A bus that skips a stop is never drawn as serving it.**
 - *Proved:* a stop is listed as having no room exactly when its marker touches an earlier stop's, or a
   strand passes under it without calling there. No map is written while that list has a stop on it, and
-  so none from a drawing in which a marker touches a route that doesn't serve its stop. The editor's
-  drawing is always that of its present arrangement.
+  so none from a drawing in which a marker touches a route that doesn't serve its stop. The thin tie
+  between a split marker's halves doesn't count as part of it. The drawing that the editor exports is
+  always that of its present arrangement.
 - *Only tested:* the geometry that says whether two shapes touch, and which are near enough to compare.
   The proofs take its word. Also that a marker covers every route that does serve it, that most stops
-  find room, and that the SVG files and the screen show the drawing faithfully.
+  find room, that the SVG files show the drawing faithfully, and that routes get different colors. The
+  screen has markers of its own, which no proof covers.
 
 **Routes that share a stretch keep their own strands, and their order.**
 - *Checked at every change:* on a shared street each route has a lane of its own, and two routes swap
@@ -84,8 +87,9 @@ The proofs are about calls that finish. None says that the program can't crash.
   pinned there. Dragging, pinning or freeing it changes no other pin, and nor does flipping a bend or
   placing new stops. Only saving the layout and exporting change files. A save that fails leaves the
   changes marked as unsaved.
-- *Only tested:* that neither of those writes to `routes.txt`, that a saved layout reads back, that
-  every stop that needs a pin gets one, undo and reloading.
+- *Only tested:* that neither of those writes to `routes.txt`, that what's saved is the present
+  arrangement and reads back, that every stop that needs a pin gets one, that a flipped bend stays, undo
+  and reloading.
 
 Placing names, the first layout and the keys are only tested too. The tests use generated networks as
 well as examples. They read the exported files back with geometry of their own, and follow each strand
