@@ -3,7 +3,8 @@ import file_details
 import sockets { FakeSignals }
 import system { FakeDisk, FakeEnv, FakeLog, FakeStdin, FakeStdout }
 import unix { FakeTerminal }
-import ./helpers { routes_text }
+import ./helpers { arranged, id, network_of, routes_text, sample_text }
+import ./layout { Layout }
 import ./passenger
 
 with Env = FakeEnv { vars: Map(), arguments: ["town"] },
@@ -208,4 +209,77 @@ test "the maps that e writes show her latest edit, and each is its own route's" 
     expect page.stops_touching(page.strands[1]).join("") == stops
     expect page.signs[1].outlines[0].points[0].y < -30.0
   }
+}
+
+// The sample town, with a layout that has only pins, as older versions of the program saved it.
+fn start_with_the_sample() {
+  run_as_written()
+  write("routes.txt", sample_text())
+  write(
+    "layout.json",
+    """
+      \{"pins":[
+        \{"stop":"Harbour","x":-11,"y":5}, \{"stop":"Old Bridge","x":-6,"y":0},
+        \{"stop":"Town Hall","x":-4,"y":0}, \{"stop":"Central Station","x":0,"y":0},
+        \{"stop":"Park Gate","x":4,"y":0}, \{"stop":"University","x":8,"y":-4},
+        \{"stop":"Westfield","x":-12,"y":-2}, \{"stop":"Hospital","x":8,"y":2},
+        \{"stop":"Eastwood","x":11,"y":2}, \{"stop":"Observatory","x":-10,"y":-7},
+        \{"stop":"Cathedral","x":-4,"y":-4}, \{"stop":"Foundry","x":0,"y":5},
+        \{"stop":"Stadium","x":2,"y":5}, \{"stop":"Southgate","x":4,"y":7},
+        \{"stop":"Orchard Park","x":0,"y":-7}, \{"stop":"Market Square","x":0,"y":-4},
+        \{"stop":"Airport","x":12,"y":6}
+      ],"bends":[]}
+      """,
+  )
+}
+
+fn pins_after_reloading(edit project: Project, routes: Str) -> Set<Text> {
+  write("routes.txt", routes)
+  project.reload("town")
+  project.save("town")
+  Set.of(saved_pins())
+}
+
+test "a stop that a new route makes a junction stays where it was, until she frees it" {
+  start_with_the_sample()
+  pins = Set.of(saved_pins() + ["Reservoir-6,-6"])
+  var project = Project.open("town")
+  expect pins_after_reloading(edit project, sample_text() + "route: 9\nReservoir\nAirport") == pins
+  expect pins_after_reloading(edit project, sample_text()) == pins
+
+  reservoir = id(project.app.editor.network.value, "Reservoir")
+  project.app.editor.select(reservoir)
+  project.app.editor.toggle_pin()
+  expect not project.app.editor.arrangement.is_pinned(reservoir)
+}
+
+test "so it does if the route was added while the editor was closed" {
+  start_with_the_sample()
+  pins = Set.of(saved_pins() + ["Brewery-8,0"])
+  Stdin.after(1ms, "q")
+  expect main() == 0
+
+  write("routes.txt", sample_text() + "route: 9\nBrewery\nAirport")
+  expect exit_code_of_export() == 0
+  page = passenger.read(io.read_text("town/maps/network.svg"))
+  sign = page.signs.first_where(sign => sign.name == "Brewery") else panic("it's on the map")
+  corners = sign.outlines[0].points
+  steps = corners[0].mix(corners[2], 0.5) / Project.open("town").app.editor.printed.scale.step
+  expect (steps.x + 8.0).abs() < 0.2 and steps.y.abs() < 0.2
+
+  Project.open("town").save("town")
+  expect Set.of(saved_pins()) == pins
+}
+
+test "two stops on one street are each pinned nearest to where they were before either was" {
+  write("routes.txt", routes_text("ABCD YZ"))
+  write("layout.json", layout_text("ABCD YZ", "A0,0 D10,0 Y9,12 Z5,12"))
+  var project = Project.open("town")
+  expect pins_after_reloading(edit project, routes_text("ABCD YZ BZ CZ"))
+    == Set.of("A0,0 B3,0 C7,0 D10,0 Y9,12 Z5,12".words().map(pin => copy pin))
+}
+
+fn layout_text(routes: Str, pins: Str) -> Text {
+  network = network_of(routes)
+  Layout {}.updated(network, arranged(network, pins)).to_json()
 }
