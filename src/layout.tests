@@ -1,6 +1,11 @@
 import random
-import ./helpers { Tangle, arranged, first_arrangement, id, network_of, sample, sample_text }
+import vectors { vec2 }
+import ./courses
+import ./helpers {
+  Tangle, arranged, first_arrangement, id, network_of, routes_text, sample, sample_text, town,
+}
 import ./route_list { parse }
+import ./shapes { Spot, spot_of }
 
 test "an arrangement comes back from its file as it was" (tangle: Tangle, bend: Bend) {
   network = tangle.network()
@@ -53,4 +58,109 @@ test "lists that look the same have the same routes, and find the same pins" (a:
   saved = Layout {}.updated(first, moved)
   expect saved.arrange(second) == moved
   expect saved.updated(second, moved) == Layout {}.updated(second, moved)
+}
+
+// Where a minor stop is on a route's line, and the grid points of that line from pin to pin.
+fn place_on_course(network: Network, pins: Arrangement, stop: StopId) -> (Spot, List<Point>) {
+  for index, course in courses.follow_all(network, pins) {
+    visits = network.routes[index].visits
+    at = visits.find_where(visit => visit.stop == stop) else continue
+    from = visits[..at].find_last_where(visit => pins.is_pinned(visit.stop)) else panic("a pin")
+    ahead = visits[at..].find_where(visit => pins.is_pinned(visit.stop)) else panic("a pin")
+
+    var spot = vec2(0.0, 0.0), street = List<Point>(), reached = 0
+    for taken, point in course.points() {
+      if course.visits[from] <= reached <= course.visits[at + ahead] { street.push(point) }
+      step = course.steps.get(taken) else break
+      share = F64(course.visits[at] - reached) / F64(step.length)
+      if share >= 0.0 {
+        spot = spot_of(point) + vec2(F64(step.dx), F64(step.dy)) * share
+      }
+
+      reached += step.length
+    }
+
+    return (spot, street)
+  }
+
+  panic("every stop is on a route")
+}
+
+// A course's distances are rounded to millionths of a step.
+const rounding_error = 0.00001
+
+// Saves an arrangement, opens it with other routes, and tries every point for each stop that moved.
+fn check_change(before: Network, old_pins: Arrangement, after: Network) {
+  file = Layout {}.updated(before, old_pins).to_json()
+  pins = json.decode_saved<Layout>(file).arrange(after)
+  old_ids = after.stops.map(name => before.stops.find(name))
+  var taken = Set<Point>()
+  for stop, old_id in old_ids {
+    if old_id is some(was) and old_pins.pins[was] is some(pin) {
+      expect pins.pins[stop] == pin
+      taken.add(pin)
+    }
+  }
+
+  for stop, old_id in old_ids {
+    (some(was), some(pin)) = (old_id, pins.pins[stop]) else continue
+    if old_pins.is_pinned(was) { continue }
+
+    (spot, street) = place_on_course(before, old_pins, was)
+    moved = (spot_of(pin) - spot).length()
+    reach = 2 * shapes.whole(moved) + 2
+    for x in (pin.x - reach)..=(pin.x + reach) {
+      for y in (pin.y - reach)..=(pin.y + reach) {
+        point = Point.of(x, y) else continue
+        if taken.has(point) { continue }
+        further_by = (spot_of(point) - spot).length() - moved
+        expect further_by > -rounding_error
+        expect further_by > rounding_error or street.has(pin) or not street.has(point)
+      }
+    }
+
+    taken.add(pin)
+  }
+}
+
+test "no change of routes moves a pin, or a minor stop further than it must" (
+  a: Tangle,
+  b: Tangle,
+) {
+  before = a.network()
+  check_change(before, a.arrangement(before), b.network())
+}
+
+test "nor does one in a town" (a: u64, b: u64) {
+  (before, pins) = town(a)
+  check_change(before, pins, town(b).0)
+}
+
+type Offset = Int where -7 <= it <= 7
+
+// The street is short, so that its stops compete for points, with each other and with other pins.
+test "nor on a crowded street, even in a corner of the sheet" (
+  end: (Offset, Offset),
+  others: List<(Offset, Offset)>,
+  is_flipped: Bool,
+  is_in_corner: Bool,
+  stop_count: u8,
+  change: Tangle,
+) {
+  routes = "ABCDEFGHIJK"[..3 + stop_count % 9] + " RSTUVWXYZ"
+  before = network_of(routes)
+  start = if is_in_corner { grid.sheet_edge } else { 0 }
+  var pins = arranged(before, "A{start},{start}")
+  for at, (x, y) in [end] + others.first_items(9).map(((x, y)) => (x / 3, y / 3)) {
+    point = Point.of(start + x, start + y) else continue
+    _ = pins.pin(id(before, "R") - 1 + at, point)
+  }
+
+  if is_flipped { pins.bends[(0, 1)] = :diagonal_first }
+  placement.complete(before, edit pins)
+  added = change.network().routes.map(route => {
+    route.stops().map(stop => "KJIHGFEDCBA"[stop..stop + 1]).join("Q")
+  })
+
+  check_change(before, pins, parse(routes_text(added.join(" ") + " " + routes)))
 }
