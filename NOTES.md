@@ -5,9 +5,6 @@
   `skip:` line sends a route past a stop, and without one the route takes a street of its own.
 - **Whose joining or leaving lets strands change order?** The spec could mean any route's. The
   stricter reading is used: two routes swap sides only where one of those two joins or leaves.
-- **Where should a minor stop go when a change of routes makes it a junction or an end?** It's pinned
-  as a new stop would be, which may be well off its street, and stays pinned if the change is taken
-  back. It could stay where it was drawn, if layout.json kept the minor stops' places too.
 - **May a stop's name begin with `#`?** Such a line is a comment, so `#5 Pier` is left out with no
   warning. Comments could need a space after the `#`, but `#Museum` would then be a stop.
 - **Should a name with no room stop the export, as a marker does?** It goes where it covers least, and
@@ -29,10 +26,18 @@
 5. Minor stops are evenly spaced between the stops that I pin.
 6. A stop that I pinned stays where I put it, and never shares its spot with another pin.
 7. I never lose my work: my list of routes is never written to, and my arrangement is saved.
+8. Changing the routes never moves a pin, and a stop that it newly pins stays as near to where it was
+   as the free points allow.
 
 ## Other rules that a user would notice
 - A junction, and a stop where a route ends or turns back, is always pinned. A loop keeps at least two
   pins.
+- A minor stop that a change of routes pins gets the free grid point nearest to its evenly spaced place
+  before the change. Of equally near points it takes one on its street, and then the highest and the
+  leftmost. The stop that's listed first chooses first, and before any new stop, but after a returning
+  stop has got its pin back. It stays pinned if the change is taken back, until `p` frees it.
+- That place is the one that the editor last showed, since `--export` doesn't write layout.json. If
+  layout.json has no `streets` yet, such a stop is placed as a new one is. Opening the editor adds them.
 - Routes whose lines merely coincide are drawn side by side too, and serve only their own stops.
 - A route that drives a street twice has two strands there.
 - Routes that turn back together go around each other, so the outer ones reach a little past the pin.

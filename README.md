@@ -35,6 +35,9 @@ A line that begins with `#` is a comment, and every other line is a stop, in ord
 name are one stop, whatever their case, spacing or invisible characters. A route may loop, or come back
 the way it went.
 
+You can change the list at any time. Your pins stay, and a minor stop that becomes a junction or an end
+is pinned at the nearest free point to where it was.
+
 ## Keys
 | Key | What it does |
 |-|-|

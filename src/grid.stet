@@ -43,6 +43,18 @@ pub fn Point.of(x: Int, y: Int) -> Point? {
 
 pub fn Point.moved(self, heading: Heading) -> Point? { Point.of(@x + heading.dx, @y + heading.dy) }
 
+// The points of a square that are on the sheet, row by row.
+pub fn points_around(center: Point, reach: Int) -> List<Point> {
+  var points = List<Point>()
+  for y in (center.y - reach)..=(center.y + reach) {
+    for x in (center.x - reach)..=(center.x + reach) {
+      if Point.of(x, y) is some(point) { points.push(point) }
+    }
+  }
+
+  points
+}
+
 pub fn Point.is_in_line_with(self, other: Point) -> Bool {
   across = (other.x - @x).abs()
   down = (other.y - @y).abs()

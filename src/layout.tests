@@ -31,6 +31,38 @@ test "a stop that leaves the list gets its pin back when it returns, unless the 
   expect pins == arranged(full, "A0,0 B2,2 D4,2")
 }
 
+// Returns the pins after a change of routes.
+fn changed(routes: Str, pins: Str, new_routes: Str) -> Text {
+  (before, after) = (network_of(routes), network_of(new_routes))
+  var found = List<Text>()
+  for stop, pin in Layout {}.updated(before, arranged(before, pins)).arrange(after).pins {
+    if pin is some(point) { found.push("{after.stops[stop]}{point.x},{point.y}") }
+  }
+
+  found.sorted().join(" ")
+}
+
+test "of equally near points, a stop gets one on its street" {
+  expect changed("ABC", "A0,3 C3,0", "ABC BC") == "A0,3 B2,1 C3,0"
+  expect changed("ABC YZ", "A0,0 C4,0 Y2,0 Z2,5", "ABC YZ BC") == "A0,0 B1,0 C4,0 Y2,0 Z2,5"
+}
+
+test "the stop that's listed first chooses first" {
+  expect changed("ABCD", "A0,0 D2,0", "ABCD BC") == "A0,0 B1,0 C1,-1 D2,0"
+  expect changed("ABCD", "A0,0 D2,0", "CB ABCD") == "A0,0 B1,-1 C1,0 D2,0"
+}
+
+test "a stop stays in place when it becomes an end or a turn, or has to hold a loop open" {
+  expect changed("ABCDE", "A0,0 E8,0", each("ABC", "ABCBA")) == "A0,0 C4,0"
+  expect changed("ABCD", "A0,0 D9,0", "ABCA") == "A0,0 B3,0 C6,0"
+}
+
+test "a new way between two minor stops pins no stop of the old way" {
+  expect changed("ABCDEF", "A0,0 F10,0", "ABCDEF BE") == "A0,0 B2,0 E8,0 F10,0"
+  pins = changed("ABCDEF", "A0,0 F10,0", "ABCDEF BXE")
+  expect pins.starts_with("A0,0 B2,0 E8,0 F10,0 X") and not pins.ends_with(",0")
+}
+
 const gaps: List<Text> = [" ", "  ", "\t", "\u{a0}", "\u{202f}", "\u{3000}", " \u{200b} "]
 const unseen: List<Text> = ["", "\u{feff}", "\u{200b}", "\u{200e}", "\u{2060}", "\u{ad}", "\u{a0}"]
 

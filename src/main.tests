@@ -3,6 +3,7 @@ import file_details
 import sockets { FakeSignals }
 import system { FakeDisk, FakeEnv, FakeLog, FakeStdin, FakeStdout }
 import unix { FakeTerminal }
+import ./grid { Point }
 import ./helpers { arranged, id, network_of, routes_text, sample_text }
 import ./layout { Layout }
 import ./passenger
@@ -135,9 +136,11 @@ test "a layout that's a link to her routes isn't saved over them" {
   expect main() == 1 and io.read_text("town/routes.txt") == routes_text("ABC")
 }
 
+const street_of_no_length = `{"streets":[{"from":{"x":0,"y":0},"to":{"x":0,"y":0},"is_diagonal_first":true,"minor_stops":[]}]}`
+
 test "a damaged layout is left as it is" {
   write("routes.txt", routes_text("ABC"))
-  damaged = each("", line_layout[..20], line_layout.replace("4", "40000"))
+  damaged = each("", line_layout[..20], line_layout.replace("4", "40000"), street_of_no_length)
   write("layout.json", damaged)
   expect main() == 1 and has_logged("layout.json is damaged")
   expect io.read_text("town/layout.json") == damaged
@@ -269,6 +272,21 @@ test "so it does if the route was added while the editor was closed" {
 
   Project.open("town").save("town")
   expect Set.of(saved_pins()) == pins
+}
+
+test "a layout with only pins gets the minor stops' places as soon as the editor opens it" {
+  start_with_a_line()
+  expect Project.open("town").has_unsaved_changes()
+  Project.open("town").save("town")
+  expect saved_pins() == ["A0,0", "C4,0"] and not Project.open("town").has_unsaved_changes()
+}
+
+test "a reload goes by where the stops are now, even if that isn't saved yet" {
+  start_with_a_line()
+  var project = Project.open("town")
+  project.save("town")
+  project.app.editor.move_to(Point { x: 4, y: 8 })
+  expect pins_after_reloading(edit project, routes_text("ABC BC")).has("B4,4")
 }
 
 test "two stops on one street are each pinned nearest to where they were before either was" {

@@ -2,17 +2,23 @@
 import ./arrangement { Arrangement }
 import ./grid { Point }
 import ./network { Network, StopId }
+import ./places { Place }
 import ./shapes
 import ./sketch
 import ./streets { Street }
 
 const tidying_rounds = 8
 
+// Where the minor stops were before the routes changed.
+pub type Former = Map<StopId, Place>
+
 // Pins every key stop, and enough others to open up loops. No pin that's already there moves.
-pub fn complete(network: Network, edit arrangement: Arrangement) {
+pub fn complete(network: Network, edit arrangement: Arrangement, former: Former = Map()) {
   claim arrangement.has_pins_of(old arrangement)
 
-  needs_pin = stops_to_pin(network, arrangement)
+  needs_pin = stops_to_pin(network, arrangement, former)
+  pin_in_place(edit arrangement, needs_pin, former)
+
   var anchors = List<StopId>()
   for stop, is_needed in needs_pin {
     if is_needed { anchors.push(stop) }
@@ -34,19 +40,31 @@ pub fn complete(network: Network, edit arrangement: Arrangement) {
   }
 }
 
-fn stops_to_pin(network: Network, arrangement: Arrangement) -> List<Bool> {
+fn pin_in_place(edit arrangement: Arrangement, needs_pin: [Bool], former: Former) {
+  var taken = Set.of(arrangement.pins.filter_map(pin => pin))
+  for stop, is_needed in needs_pin {
+    if not is_needed or arrangement.is_pinned(stop) { continue }
+    place = former.get(stop) else continue
+    point = place.nearest_free_point(taken)
+    if not arrangement.pin(stop, point) { panic("that point is free") }
+    taken.add(point)
+  }
+}
+
+fn stops_to_pin(network: Network, arrangement: Arrangement, former: Former) -> List<Bool> {
   var needs_pin = streets.key_stops(network)
   for stop, pin in arrangement.pins {
     if pin is not none { needs_pin[stop] = true }
   }
 
-  // Of several new streets between the same two stops, only the shortest can run direct.
+  // Of several new streets between the same two stops, only the shortest can run direct. One whose
+  // stops were there before keeps its line, since pins wouldn't move them.
   var joined = Set<(StopId, StopId)>()
   all = streets.between_pins(network, stop => needs_pin[stop])
-  for street in all.sorted_by(street => street.stops.size) {
+  for street in all.sorted_by(street => (not had_stops(street, former), street.stops.size)) {
     ends = (min(street.first(), street.last()), max(street.first(), street.last()))
     is_new = not (arrangement.is_pinned(ends.0) and arrangement.is_pinned(ends.1))
-    is_rival = not joined.add(ends) and is_new
+    is_rival = not joined.add(ends) and is_new and not had_stops(street, former)
     parts = if street.is_closed() { 4 } else if is_rival { 3 } else { 1 }
     gaps = street.stops.size - 1
     for part in 1..parts {
@@ -57,22 +75,15 @@ fn stops_to_pin(network: Network, arrangement: Arrangement) -> List<Bool> {
   needs_pin
 }
 
-fn points_around(center: Point, reach: Int) -> List<Point> {
-  var points = List<Point>()
-  for y in (center.y - reach)..=(center.y + reach) {
-    for x in (center.x - reach)..=(center.x + reach) {
-      if Point.of(x, y) is some(point) { points.push(point) }
-    }
-  }
-
-  points
+fn had_stops(street: Street, former: Former) -> Bool {
+  street.minor_stops().any(stop => former.has(stop))
 }
 
 fn pin_near(edit arrangement: Arrangement, stop: StopId, wanted: Point) {
   claim arrangement.differs_only_at(stop, old arrangement)
 
   for reach in 0..=(2 * grid.sheet_edge) {
-    for point in points_around(wanted, reach) {
+    for point in grid.points_around(wanted, reach) {
       if arrangement.pin(stop, point) { return }
     }
   }
@@ -100,7 +111,7 @@ fn tidy(edit arrangement: Arrangement, stop: StopId, all: [Street]) {
   }
 
   var best = here, lowest = untidiness(here, arms, obstacles)
-  for point in points_around(here, 2) {
+  for point in grid.points_around(here, 2) {
     if arms.any(arm => arm.far_end == point) { continue }
     cost = untidiness(point, arms, obstacles)
     if cost < lowest and arrangement.stop_at(point) is none { (best, lowest) = (point, cost) }

@@ -10,6 +10,8 @@ pub fn Street.first(self) -> StopId { @stops[0] }
 
 pub fn Street.last(self) -> StopId { @stops[@stops.size - 1] }
 
+pub fn Street.minor_stops(self) -> [StopId] { @stops[1..@stops.size - 1] }
+
 pub fn Street.hop_from_first(self) -> Hop { (@stops[0], @stops[1]) }
 
 pub fn Street.hop_from_last(self) -> Hop { (@last(), @stops[@stops.size - 2]) }
