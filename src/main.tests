@@ -301,3 +301,22 @@ fn layout_text(routes: Str, pins: Str) -> Text {
   network = network_of(routes)
   Layout {}.updated(network, arranged(network, pins)).to_json()
 }
+
+const pier_routes = "route: 1\nHarbour\n#5 Pier\nStation"
+
+const pier_advice =
+  "routes.txt, line 3: write `stop: #5 Pier` for a stop, or a space after the `#` for a comment"
+
+test "a line such as #5 Pier is refused, and not dropped as a comment" {
+  write("routes.txt", pier_routes)
+  expect exit_code_of_export() == 1 and has_logged(pier_advice) and not io.exists("town/maps")
+}
+
+test "reloading says so too, and changes nothing" {
+  start_with_a_line()
+  var project = Project.open("town")
+  write("routes.txt", pier_routes)
+  project.reload("town")
+  expect project.app.notice == "Not reloaded: {pier_advice}."
+  expect project.app.editor.network.value == network_of("ABC")
+}

@@ -121,3 +121,15 @@ test "a no-break space, or a second space, is like any other" {
   expect network.stops == ["A", "High St", "C"] and names(network, 1) == ["A", "C"]
   expect network.routes[1].number == "X1"
 }
+
+test "`stop:` lists a stop whose name looks like a comment, and another route may skip it" {
+  network =
+    parse("route: 1\nHarbour\nstop: #5 Pier\nStation\nroute: 2\nHarbour\nskip: #5 Pier\nStation")
+  expect names(network, 0) == ["Harbour", "#5 Pier", "Station"]
+  expect network.routes[1].visits[1] == Visit { stop: 1, is_served: false }
+}
+
+test "any other line that begins with # is a comment" {
+  comment = each("# 5 Pier", "#Museum", "#", "##5", "#\t5", "#\u{a0}5", "#-5")
+  expect names(parse("route: 1\nHarbour\n{comment}\nStation"), 0) == ["Harbour", "Station"]
+}
