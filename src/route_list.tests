@@ -133,3 +133,34 @@ test "any other line that begins with # is a comment" {
   comment = each("# 5 Pier", "#Museum", "#", "##5", "#\t5", "#\u{a0}5", "#-5")
   expect names(parse("route: 1\nHarbour\n{comment}\nStation"), 0) == ["Harbour", "Station"]
 }
+
+const beginnings: List<Text> = ["", "#", "# ", "#\u{200b}", "route: ", "skip: ", "stop: ", "title:"]
+const keywords: List<Text> = ["stop: ", "STOP:", " \u{feff}Stop\u{a0}:\t"]
+
+test "whatever a name begins with, `stop:` serves the stop that `skip:` passes" (
+  parts: List<u8>,
+  rest: Text,
+  keyword: u8,
+) {
+  name = parts.first_items(3).map(part => beginnings[part % beginnings.size]).join("") + "5" + rest
+  if name.char_list().any(is_control) { return }
+
+  stop = keywords[keyword % keywords.size] + name
+  network = parse("route: 1\nA\n{stop}\nB\nroute: 2\nA\nskip: {name}\nB")
+  expect network.stops.map(as_seen) == ["A", as_seen(name), "B"]
+  expect network.routes.map(route => route.stops()) == [[0, 1, 2], [0, 2]]
+}
+
+test "no line that looks like # and a digit is dropped, and no other comment is refused" (
+  next: Char,
+  digit: u8?,
+  rest: Text,
+) {
+  char = digit.map(at => "0123456789٥５".char_list()[at % 12]) else next
+  if char == '\n' or unicode.is_default_ignorable(char) { return }
+
+  for start in ["#", " \t#", "\u{feff}#", "#\u{200b}"] {
+    mistake = mistake_in("route: 1\nA\n{start}{char}{rest.replace("\n", "")}\nB")
+    expect mistake?.line == if unicode.is_digit(char) { some(3) } else { none }
+  }
+}
