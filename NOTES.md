@@ -5,8 +5,6 @@
   `skip:` line sends a route past a stop, and without one the route takes a street of its own.
 - **Whose joining or leaving lets strands change order?** The spec could mean any route's. The
   stricter reading is used: two routes swap sides only where one of those two joins or leaves.
-- **May a stop's name begin with `#`?** Such a line is a comment, so `#5 Pier` is left out with no
-  warning. Comments could need a space after the `#`, but `#Museum` would then be a stop.
 - **Should a name with no room stop the export, as a marker does?** It goes where it covers least, and
   in a crowded map it or its badges may lie over a line or another name, with no warning.
 - **Is it enough that the order has few crossings?** At a fork, a strand that shifts to the middle of
@@ -54,6 +52,8 @@
   route that skips it. Zooming in shows them.
 - A stop that leaves routes.txt gets its pin back when it returns, unless the spot has been taken.
 - Reloading changed routes clears the undo history. A list with a mistake changes nothing.
+- A line that begins with `#` and a digit is refused wherever it is, even if the digit is of another
+  script, or an invisible character comes between them.
 - A `skip:` is refused at a route's end, and for a stop that no route serves.
 - A damaged layout.json is reported and left alone. If saving fails, the editor says so and keeps
   trying, and prints the layout when it ends.

@@ -35,6 +35,10 @@ A line that begins with `#` is a comment, and every other line is a stop, in ord
 name are one stop, whatever their case, spacing or invisible characters. A route may loop, or come back
 the way it went.
 
+`stop: NAME` is a served stop, whatever its name begins with. A line that begins with `#` and a digit is
+refused, so write `stop: #5 Pier` for a stop, or `# 5 Pier` for a comment. Any other line that begins
+with `#`, such as `#Museum`, is taken for a comment with no warning.
+
 You can change the list at any time. Your pins stay, and a minor stop that becomes a junction or an end
 is pinned at the nearest free point to where it was.
 

@@ -24,7 +24,7 @@ pub fn lock(folder: Path) -> io.Lock {
 pub fn read_routes(folder: Path) -> Network {
   text = io.read_text("{folder}/routes.txt") catch e { fail Failure { message: "{e.unquoted()}" } }
   route_list.parse(text) catch mistake {
-    fail Failure { message: "routes.txt, line {mistake.line}: {mistake.fault.message}" }
+    fail Failure { message: "routes.txt, {mistake.describe(text)}" }
   }
 }
 

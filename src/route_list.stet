@@ -5,10 +5,12 @@ import ./palette
 
 pub table Fault | message: Str {
   control_char  | "it has a control character"
+  numbered_hash | "write `stop: LINE` for a stop, or a space after the `#` for a comment"
   no_route_yet  | "this needs a `route:` line above it"
   no_number     | "a route needs a number, as in `route: 12 Harbour Line`"
   number_taken  | "another route has this number"
   bad_color     | "a color looks like #d7263d"
+  unnamed_stop  | "`stop:` needs the name of a stop"
   no_stop_name  | "`skip:` needs the name of a stop"
   repeated_stop | "this stop comes twice in a row"
   too_short     | "this route needs at least two stops"
@@ -18,6 +20,12 @@ pub table Fault | message: Str {
 }
 
 pub data Mistake { line: Int, fault: Fault }
+
+// `list` is the text that has the mistake. Its line takes the place of LINE in the message.
+pub fn Mistake.describe(self, list: Str) -> Text {
+  written = as_seen(list.lines().get(@line - 1) else "")
+  "line {@line}: {@fault.message.replace("LINE", written)}"
+}
 
 type Reader {
   network: Network = Network { title: "Bus network", stops: [], routes: [] },
@@ -43,6 +51,10 @@ pub fn parse(text: Str) -> Network {
 }
 
 fn Reader.read_line(edit self, text: Str, line: Int) {
+  if as_seen(text).char_list() is ['#', next, ..] and unicode.is_digit(next) {
+    fail Fault.numbered_hash
+  }
+
   if text.is_empty() or text.starts_with("#") { return }
   if text.char_list().any(is_control) { fail Fault.control_char }
 
@@ -52,6 +64,7 @@ fn Reader.read_line(edit self, text: Str, line: Int) {
     "title" => @network.title = value
     "route" => @add_route(value, line)
     "color" | "colour" => @set_color(as_seen(value))
+    "stop" => @add_visit(value, true, line)
     "skip" => @add_visit(value, false, line)
     else => @add_visit(text, true, line)
   }
@@ -88,7 +101,10 @@ fn Reader.set_color(edit self, hex: Str) {
 }
 
 fn Reader.add_visit(edit self, name: Str, is_served: Bool, line: Int) {
-  if name.is_empty() { fail Fault.no_stop_name }
+  if name.is_empty() {
+    fail if is_served { Fault.unnamed_stop } else { Fault.no_stop_name }
+  }
+
   stop = @ids.get_or_insert(key_of(name), @network.stops.size)
   if stop == @network.stops.size {
     @network.stops.push(name)

@@ -46,6 +46,8 @@ test "a mistake is reported with its line" {
     ("route: 1\ncolor: red", 2, Fault.bad_color),
     ("route: 1\nA\x1b[2J", 2, Fault.control_char),
     ("route: 1\nA\nskip:", 3, Fault.no_stop_name),
+    ("route: 1\nA\nstop:", 3, Fault.unnamed_stop),
+    ("route: 1\nA\nstop: a", 3, Fault.repeated_stop),
     ("route: 1\nA\na", 3, Fault.repeated_stop),
     ("\nroute: 1\nA", 2, Fault.too_short),
     ("route: 1\nA\nskip: B", 1, Fault.skips_its_end),
