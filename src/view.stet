@@ -45,8 +45,7 @@ fn screen(edit app: App, save_failure: Text?) {
     if columns >= least_columns_for_sidebar { panels.sidebar(app) }
   }))
 
-  status_line(app)
-  ui.label(key_hints(app), style: Style { dim: true })
+  ui.with_size(height: :auto, (columns, _) => footer(app, columns))
   if ui.is_pressed(:char('q')) { ui.quit() }
 }
 
@@ -125,6 +124,16 @@ fn title_bar(app: App) {
   }
 
   ui.styled_text(runs, wraps: false)
+}
+
+// A long notice wraps over the hints, so that all of it can be read.
+fn footer(app: App, columns: Int) {
+  if tui.display_width(app.notice) >= columns {
+    return ui.column(padding: (1, 0), () => ui.text(app.notice, style: Style { bold: true }))
+  }
+
+  status_line(app)
+  ui.label(key_hints(app), style: Style { dim: true })
 }
 
 fn status_line(app: App) {

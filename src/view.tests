@@ -135,3 +135,13 @@ test "the status line names just the routes that serve the stop" {
   var desk = desk_with("ABC AbC CBA", "A0,0 C4,0")
   expect desk.press(right).lines().any(line => line.trim() == "B, evenly spaced   1   3")
 }
+
+test "a notice is shown whole, however long it is, and one of two rows doesn't move the map" {
+  var desk = desk_with("ABC", "A0,0 C4,0")
+  before = desk.press("").lines()
+  desk.app.notice = "word ".repeat(each(1, 15, 16, 25, 60)) + "end."
+  shown = desk.press("")
+  expect shown.words().list().join(" ").contains(desk.app.notice)
+  if desk.app.notice.size < 150 { expect shown.lines()[..22] == before[..22] }
+  expect desk.press("f").lines() == before
+}
