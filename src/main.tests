@@ -320,3 +320,41 @@ test "reloading says so too, and changes nothing" {
   expect project.app.notice == "Not reloaded: {pier_advice}."
   expect project.app.editor.network.value == network_of("ABC")
 }
+
+fn covered_warning(name: Str) -> Text {
+  "busmap: warning: the name of {name} lies over a line, a marker or another name"
+}
+
+// Four routes cross at one stop, so there's a line on every side of it.
+fn start_with_a_star() {
+  run_as_written()
+  name = "Central Bus Station"
+  write("routes.txt", routes_text("NXS WXE AXB CXD").replace("X", name))
+  pins = "X0,0 N0,-4 S0,4 W-4,0 E4,0 A4,-4 B-4,4 C-4,-4 D4,4"
+  write("layout.json", layout_text("NXS WXE AXB CXD", pins).replace("X", name))
+}
+
+test "--export warns of a name that lies along a line, and still succeeds" {
+  start_with_a_star()
+  expect exit_code_of_export() == 0 and Stdout.out == "Exported 5 maps.\n"
+  expect Log.lines == [covered_warning("Central Bus Station")]
+  expect io.list_names("town/maps").size == 5
+}
+
+fn notice_after_exporting() -> Text {
+  var project = Project.open("town")
+  project.export("town")
+  project.app.notice
+}
+
+test "so does the editor" {
+  start_with_a_star()
+  expect notice_after_exporting()
+    == "Exported 5 maps to maps/. 1 name is covered: Central Bus Station."
+}
+
+test "an export with nothing to warn of says no more" {
+  start_with_the_sample()
+  expect exit_code_of_export() == 0 and Stdout.out == "Exported 8 maps.\n" and Log.lines.is_empty()
+  expect notice_after_exporting() == "Exported 8 maps to maps/."
+}
