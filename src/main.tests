@@ -4,7 +4,9 @@ import sockets { FakeSignals }
 import system { FakeDisk, FakeEnv, FakeLog, FakeStdin, FakeStdout }
 import unix { FakeTerminal }
 import ./grid { Point }
-import ./helpers { arranged, id, network_of, routes_text, sample_text }
+import ./arrangement { Arrangement }
+import ./network { Network }
+import ./helpers { Tangle, town, arranged, id, network_of, routes_text, sample_text }
 import ./layout { Layout }
 import ./passenger
 
@@ -357,4 +359,50 @@ test "an export with nothing to warn of says no more" {
   start_with_the_sample()
   expect exit_code_of_export() == 0 and Stdout.out == "Exported 8 maps.\n" and Log.lines.is_empty()
   expect notice_after_exporting() == "Exported 8 maps to maps/."
+}
+
+// Exports a network whose names are made longer, and compares the warnings with the map.
+fn check_warnings(network: Network, pins: Arrangement, lengths: [u8]) {
+  var named = copy network, routes = ""
+  for stop, edit name in named.stops {
+    name.add(" Road".repeat(lengths.get(stop).map(length => length % 8) else 1))
+  }
+
+  for route in named.routes {
+    routes.add("route: {route.number}\n")
+    for visit in route.visits {
+      routes.add("{if visit.is_served { "stop" } else { "skip" }}: {named.stops[visit.stop]}\n")
+    }
+  }
+
+  run_as_written()
+  write("routes.txt", routes)
+  write("layout.json", Layout {}.updated(named, pins).to_json())
+  if exit_code_of_export() != 0 {
+    expect Log.lines.size == 1 and has_logged("can't export")
+    return
+  }
+
+  page = passenger.read(io.read_text("town/maps/network.svg"))
+  var covered = List<Text>()
+  for stop, name in named.stops {
+    if page.is_name_covered(stop) else has_logged(covered_warning(name)) { covered.push(name) }
+  }
+
+  expect Log.lines == covered.map(name => covered_warning(name))
+  expect notice_after_exporting().cut_text("maps/.").1 == match covered {
+    [] => ""
+    [only] => " 1 name is covered: {only}."
+    [first, ..] => " {covered.size} names are covered, starting with {first}."
+  }
+}
+
+test "an export warns of just the names that lie over something" (seed: u64, lengths: List<u8>) {
+  (network, pins) = town(seed)
+  check_warnings(network, pins, lengths)
+}
+
+test "it does in a tangle too" (tangle: Tangle, lengths: List<u8>) {
+  network = tangle.network()
+  check_warnings(network, tangle.arrangement(network), lengths)
 }

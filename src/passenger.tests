@@ -1,6 +1,7 @@
 // Reads an exported map as a passenger would. It goes by the file alone, and has its own geometry,
 // so that it shares no mistake with the code that drew the map.
 import vectors { Vec2, vec2 }
+import ./labels
 
 type Place = Vec2<F64>
 
@@ -14,6 +15,8 @@ pub data Sign {
   name: Text,
   name_color: Text,
   name_place: Place,
+  // Around the name and its badges.
+  name_box: Stroke,
   badges: List<Text>,
   outlines: List<Stroke>,
   insides: List<Stroke>,
@@ -48,6 +51,34 @@ fn stroke_of(tag: Str) -> Stroke {
   }
 }
 
+// It's as high as a badge, and has a badge's corners. The file doesn't say how wide a name is, so
+// that alone is the program's estimate.
+fn name_box(group: Str, center: Place, name: Str) -> Stroke {
+  tags = group.split('<').list()
+  text = tags.last_where(tag => tag.starts_with("text")) else panic("a sign has a name")
+  weight = if attribute(text, "font-weight") == "bold" { 1.13 } else { 1.0 }
+  width = labels.text_width(name, 14.0) * weight
+  var left = numbers(text, "x")[0] - match attribute(text, "text-anchor") {
+    "start" => 0.0
+    "middle" => width / 2.0
+    else => width
+  }
+
+  var right = left + width
+  for badge in tags.filter(tag => tag.starts_with("rect")) {
+    left = min(left, numbers(badge, "x")[0])
+    right = max(right, numbers(badge, "x")[0] + numbers(badge, "width")[0])
+  }
+
+  turn = attribute(group, "transform").cut_last('(').1 else panic("a name is turned")
+  angle = (turn.trim_suffix(")").to_float() else panic("not an angle")).to_radians()
+  (along, down) = (vec2(angle.cos(), angle.sin()), vec2(-angle.sin(), angle.cos()))
+  (start, end) = (center + along * (left + 4.0), center + along * (right - 4.0))
+  (top, bottom) = (down * -5.0, down * 5.0)
+  points: List<Place> = [start + top, end + top, end + bottom, start + bottom, start + top]
+  Stroke { points, reach: 4.0, color: "" }
+}
+
 fn sign_of(group: Str) -> Sign {
   tags = group.split('<').list()
   strokes = tags.filter(tag => tag.starts_with("polyline")).map(stroke_of)
@@ -59,6 +90,7 @@ fn sign_of(group: Str) -> Sign {
     name: words[words.size - 1],
     name_color: attribute(texts[texts.size - 1], "fill"),
     name_place: vec2(x, y),
+    name_box: name_box(group, vec2(x, y), words[words.size - 1]),
     badges: words[..words.size - 1],
     outlines: strokes.filter(stroke => stroke.color != "#ffffff"),
     insides: strokes.filter(stroke => stroke.color == "#ffffff"),
@@ -177,4 +209,36 @@ pub fn paper_between(a: Stroke, b: Stroke) -> F64 {
   }
 
   least - a.reach - b.reach
+}
+
+fn is_left_of(place: Place, from: Place, to: Place) -> Bool { (to - from).cross(place - from) < 0.0 }
+
+// Whether a closed and filled stroke comes within `margin` of another stroke's line.
+fn Stroke.reaches(self, other: Stroke, margin: F64) -> Bool {
+  if paper_between(self, other) < margin or @is_near(other.points[0], 0.0) { return true }
+  for mine in 1..@points.size {
+    for theirs in 1..other.points.size {
+      (a, b) = (@points[mine - 1], @points[mine])
+      (c, d) = (other.points[theirs - 1], other.points[theirs])
+      if (b - a).cross(d - c).abs() < rounding_error { continue }
+      if is_left_of(a, c, d) != is_left_of(b, c, d) and is_left_of(c, a, b) != is_left_of(d, a, b) {
+        return true
+      }
+    }
+  }
+
+  false
+}
+
+// Whether a sign's name or badges lie over any other ink. It's none if that's too close to call.
+pub fn Page.is_name_covered(self, at: Size) -> Bool? {
+  box = @signs[at].name_box
+  others = (@signs[..at] + @signs[at + 1..]).map(sign => sign.name_box)
+  filled = others + @signs.flat_map(sign => copy sign.outlines)
+  [surely, maybe] = [-rounding_error, rounding_error].map(margin => {
+    (@strands + @ties).any(line => box.reaches(line, margin))
+      or filled.any(shape => box.reaches(shape, margin) or shape.reaches(box, margin))
+  }) else panic("there are two margins")
+
+  if surely == maybe { surely } else { none }
 }
