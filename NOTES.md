@@ -5,8 +5,6 @@
   `skip:` line sends a route past a stop, and without one the route takes a street of its own.
 - **Whose joining or leaving lets strands change order?** The spec could mean any route's. The
   stricter reading is used: two routes swap sides only where one of those two joins or leaves.
-- **Should a name with no room stop the export, as a marker does?** It goes where it covers least, and
-  in a crowded map it or its badges may lie over a line or another name, with no warning.
 - **Is it enough that the order has few crossings?** At a fork, a strand that shifts to the middle of
   its street may cross one that's turning off, and cross back. A marker there hides most of that.
   Shifting further from the fork would avoid it, and change most maps.
@@ -26,6 +24,7 @@
 7. I never lose my work: my list of routes is never written to, and my arrangement is saved.
 8. Changing the routes never moves a pin, and a stop that it newly pins stays as near to where it was
    as the free points allow.
+9. An export warns of every name that's covered, and of nothing else.
 
 ## Other rules that a user would notice
 - A junction, and a stop where a route ends or turns back, is always pinned. A loop keeps at least two
@@ -45,6 +44,9 @@
   tie that passes under the express joins the halves.
 - An express takes an outer strand, unless that would add a crossing.
 - While any stop has no room, exporting is refused, and the stop is named.
+- A name with no room goes where it covers least. It counts as covered if a box around it and its
+  badges, as high as a badge, lies over a strand, another name, or any marker or tie, even its own. Where
+  two names overlap, both are warned of.
 - A stop that's dragged by the keys hops over other pins. Pins are within 9,999 steps of the center.
 - A bend that's flipped by hand stays that way, in each part of its street that's later pinned off. The
   others are chosen again at every change.

@@ -42,6 +42,10 @@ with `#`, such as `#Museum`, is taken for a comment with no warning.
 You can change the list at any time. Your pins stay, and a minor stop that becomes a junction or an end
 is pinned at the nearest free point to where it was.
 
+An export warns you of each stop whose name or badges lie over a line, a marker or another name, going by
+an estimate of the name's width. The maps are still written. `--export` lists the warnings on standard
+error, and the editor counts them and gives the first.
+
 ## Keys
 | Key | What it does |
 |-|-|

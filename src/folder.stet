@@ -49,8 +49,11 @@ pub fn save_layout(folder: Path, layout: Layout) {
   }
 }
 
-// Writes the network's map and each route's, and returns how many that is.
-pub fn export(folder: Path, network: Network, drawing: Drawing) -> Int {
+// How many maps were written, and what she should look at before they're printed.
+pub data Exported { count: Int, covered_names: List<Text> }
+
+// Writes the network's map and each route's.
+pub fn export(folder: Path, network: Network, drawing: Drawing) -> Exported {
   proved require drawing.is_honest_about(network)
   claim never uses files except [io.make_folders, io.save]
   claim before io.save(_, _) { drawing.troubles.is_empty() }
@@ -75,7 +78,7 @@ pub fn export(folder: Path, network: Network, drawing: Drawing) -> Int {
     fail Failure { message: "{e.unquoted()}" }
   }
 
-  network.routes.size + 1
+  Exported { count: network.routes.size + 1, covered_names: sheet.covered_names() }
 }
 
 // The name counts as data, so this refuses a link, which could lead to one of her own files.

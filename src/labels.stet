@@ -9,6 +9,7 @@ import ./shapes { Index, Shape, Spot }
 pub const font_size = 14.0
 pub const badge_gap = 3.0
 const half_height = 9.0
+const corner_radius = 4.0
 
 // Which end of the label is at the stop.
 pub type Anchor = start | middle | end
@@ -63,22 +64,49 @@ pub fn text_width(text: Str, size: F64) -> F64 {
 
 pub fn badge_width(number: Str) -> F64 { text_width(number, font_size) + 10.0 }
 
+// The room that it's given, which has a little to spare at each end.
 pub fn Label.outline(self) -> Shape {
   reach = shapes.at_angle(@tilt.to_radians()) * max(@width / 2.0 - 0.6 * half_height, 0.0)
   shapes.capsule(@center - reach, @center + reach, half_height)
 }
 
+// Just what the name and its badges take up.
+fn Label.box(self) -> Shape {
+  direction = shapes.at_angle(@tilt.to_radians())
+  radius = min(corner_radius, @width / 2.0)
+  along = direction * (@width / 2.0 - radius)
+  down = shapes.right_of(direction) * (half_height - radius)
+  (start, end) = (@center - along, @center + along)
+  Shape { corners: [start - down, end - down, end + down, start + down], radius }
+}
+
+fn strands_and_markers(drawing: Drawing) -> List<Shape> {
+  drawing.strands.flat_map(strand => strand.segments(markers.line_width))
+    + drawing.markers.flat_map(marker => marker.pieces)
+}
+
+fn index_of(all: [Shape], cell_size: F64) -> Index {
+  var index = Index.new(cell_size)
+  for shape in all { index.add(shape) }
+  index
+}
+
+// Returns the stops whose labels lie over a strand, a marker or another label, in listed order.
+pub fn covered(labels: [Label], drawing: Drawing) -> List<StopId> {
+  boxes = labels.map(label => label.box())
+  ties = drawing.markers.flat_map(marker => marker.ties())
+  ink = index_of(boxes + strands_and_markers(drawing) + ties, drawing.scale.step)
+  var stops = List<StopId>()
+  for stop, box in boxes {
+    if ink.touching(box).any(other => other != stop) { stops.push(stop) }
+  }
+
+  stops
+}
+
 // Returns a label for each stop.
 pub fn place(network: Network, drawing: Drawing) -> List<Label> {
-  var taken = Index.new(drawing.scale.step)
-  for strand in drawing.strands {
-    for segment in strand.segments(markers.line_width) { taken.add(segment) }
-  }
-
-  for marker in drawing.markers {
-    for piece in marker.pieces { taken.add(piece) }
-  }
-
+  var taken = index_of(strands_and_markers(drawing), drawing.scale.step)
   var surroundings = Index.new(drawing.scale.step)
   for marker in drawing.markers {
     outline = marker.outline()

@@ -42,12 +42,17 @@ fn run_on_screen(edit project: Project, path: Path) -> ui.Ending {
 fn export(path: Path) {
   network = folder.read_routes(path)
   plan = Plan.new(network, folder.read_layout(path).arrange(network))
-  count = folder.export(path, network, plan.draw_for_print()) catch failure {
+  exported = folder.export(path, network, plan.draw_for_print()) catch failure {
     fail folder.Failure { message: "can't export: {failure.message}" }
   }
 
-  Console.print("Exported {count} maps.")
+  Console.print("Exported {exported.count} maps.")
+  for name in exported.covered_names {
+    warn("the name of {name} lies over a line, a marker or another name")
+  }
 }
+
+fn warn(message: Str) { Log.line("busmap: warning: {system.unquoted_line(message)}") }
 
 fn report(failure: folder.Failure) -> u8 {
   io.report(1, "busmap: {system.unquoted_line(failure.message)}")

@@ -406,3 +406,8 @@ test "it does in a tangle too" (tangle: Tangle, lengths: List<u8>) {
   network = tangle.network()
   check_warnings(network, tangle.arrangement(network), lengths)
 }
+
+test "it does for a name that's narrower than a badge's corners" {
+  (network, pins) = town(6575834503529103742)
+  check_warnings(network, pins, [0, 0])
+}

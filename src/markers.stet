@@ -34,6 +34,18 @@ pub fn Trouble.describe(self, network: Network) -> Text {
 // One shape around all of its pieces.
 pub fn Marker.outline(self) -> Shape { piece_over(@dots, @pieces[0].radius) }
 
+// Thin bars that join its pieces. They pass under the strands between them.
+pub fn Marker.ties(self) -> List<Shape> {
+  var bars = List<Shape>()
+  for at, piece in @pieces {
+    center = piece.center()
+    nearest = @pieces[..at].min_by(other => (other.center() - center).length()) else continue
+    bars.push(shapes.capsule(center, nearest.center(), tie_radius))
+  }
+
+  bars
+}
+
 // In the exported map's pixels. A marker beside a route that skips it is narrow, so that it fits
 // between the strands on either side.
 pub const line_width = 6.5
@@ -41,6 +53,7 @@ pub const pitch = 11.0
 const usual_radius = 8.0
 const transfer_radius = 10.0
 const narrow_radius = 6.0
+const tie_radius = 1.0
 
 // How far a dot may slide to get out from under another route, in grid steps, and in how many
 // tries.

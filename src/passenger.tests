@@ -73,10 +73,11 @@ fn name_box(group: Str, center: Place, name: Str) -> Stroke {
   turn = attribute(group, "transform").cut_last('(').1 else panic("a name is turned")
   angle = (turn.trim_suffix(")").to_float() else panic("not an angle")).to_radians()
   (along, down) = (vec2(angle.cos(), angle.sin()), vec2(-angle.sin(), angle.cos()))
-  (start, end) = (center + along * (left + 4.0), center + along * (right - 4.0))
-  (top, bottom) = (down * -5.0, down * 5.0)
+  reach = min(4.0, (right - left) / 2.0)
+  (start, end) = (center + along * (left + reach), center + along * (right - reach))
+  (top, bottom) = (down * (reach - 9.0), down * (9.0 - reach))
   points: List<Place> = [start + top, end + top, end + bottom, start + bottom, start + top]
-  Stroke { points, reach: 4.0, color: "" }
+  Stroke { points, reach, color: "" }
 }
 
 fn sign_of(group: Str) -> Sign {
@@ -211,7 +212,9 @@ pub fn paper_between(a: Stroke, b: Stroke) -> F64 {
   least - a.reach - b.reach
 }
 
-fn is_left_of(place: Place, from: Place, to: Place) -> Bool { (to - from).cross(place - from) < 0.0 }
+fn is_left_of(place: Place, from: Place, to: Place) -> Bool {
+  (to - from).cross(place - from) < 0.0
+}
 
 // Whether a closed and filled stroke comes within `margin` of another stroke's line.
 fn Stroke.reaches(self, other: Stroke, margin: F64) -> Bool {

@@ -53,12 +53,24 @@ pub fn Project.save(edit self, path: Path) {
 }
 
 pub fn Project.export(edit self, path: Path) {
-  count = folder.export(path, @app.editor.network.value, @app.editor.printed.value) catch failure {
+  exported = folder.export(
+    path, @app.editor.network.value, @app.editor.printed.value,
+  ) catch failure {
     @app.notice = "Not exported: {failure.message}."
     return
   }
 
-  @app.notice = "Exported {count} maps to maps/."
+  @app.notice =
+    "Exported {exported.count} maps to maps/." + warning(exported.covered_names, "name", "covered")
+}
+
+// Counts the items, and gives the first.
+fn warning(items: [Text], noun: Str, state: Str) -> Text {
+  match items {
+    [] => ""
+    [only] => " 1 {noun} is {state}: {only}."
+    [first, ..] => " {items.size} {noun}s are {state}, starting with {first}."
+  }
 }
 
 // Reads the routes again, and keeps the arrangement and the view. A list with a mistake changes

@@ -38,6 +38,10 @@ pub fn Sheet.new(network: Network, drawing: Drawing) -> Sheet {
   Sheet { network, drawing, labels: placed, low, high }
 }
 
+pub fn Sheet.covered_names(self) -> List<Text> {
+  labels.covered(@labels, @drawing).map(stop => @network.stops[stop])
+}
+
 // Returns the map of the network, with all but one route faded if `featured` is given.
 pub fn Sheet.map(self, featured: Size?) -> Text {
   title = if featured is some(route) {
@@ -77,7 +81,10 @@ pub fn Sheet.map(self, featured: Size?) -> Text {
 // From the bottom layer to the top.
 fn Sheet.diagram(self, featured: Size?) -> List<Html> {
   var parts = List<Html>()
-  for stop, marker in @drawing.markers { parts.append(ties(marker, @ink_of(stop, featured))) }
+  for stop, marker in @drawing.markers {
+    parts.append(marker.ties().map(tie => filled(tie, @ink_of(stop, featured))))
+  }
+
   for route in 0..@network.routes.size {
     if route != featured { parts.push(@strand(route, featured)) }
   }
@@ -98,18 +105,6 @@ fn Sheet.strand(self, route: Size, featured: Size?) -> Html {
   points = points_text(@drawing.strands[route].vertices.map(vertex => vertex.spot))
   width = number(markers.line_width)
   "<polyline class=\"route\" points=\"{points}\" fill=\"none\" stroke=\"{color}\" stroke-width=\"{width}\"/>\n"
-}
-
-// Thin bars that join the pieces of a marker. They pass under the strands between them.
-fn ties(marker: Marker, color: Str) -> List<Html> {
-  var bars = List<Html>()
-  for at, piece in marker.pieces {
-    center = piece.center()
-    nearest = marker.pieces[..at].min_by(other => (other.center() - center).length()) else continue
-    bars.push(filled(shapes.capsule(center, nearest.center(), outline_width / 2.0), color))
-  }
-
-  bars
 }
 
 fn Sheet.stop(self, stop: StopId, featured: Size?) -> Html {
