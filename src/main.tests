@@ -411,3 +411,36 @@ test "it does for a name that's narrower than a badge's corners" {
   (network, pins) = town(6575834503529103742)
   check_warnings(network, pins, [0, 0])
 }
+
+fn leftover_warning(name: Str) -> Text {
+  "busmap: warning: maps/{name} is left over, and wasn't written by this export"
+}
+
+test "a withdrawn route's map is warned of, and nothing is deleted" {
+  start_with_the_sample()
+  expect exit_code_of_export() == 0
+  withdrawn = io.read_text("town/maps/route-7.svg")
+  io.save("town/maps/notes.txt", "for the printer")
+  write("routes.txt", sample_text().cut_text("route: 7").0)
+
+  expect exit_code_of_export() == 0 and Stdout.out == "Exported 8 maps.\nExported 7 maps.\n"
+  expect Log.lines == [leftover_warning("route-7.svg")]
+  expect notice_after_exporting() == "Exported 7 maps to maps/. 1 map is left over: route-7.svg."
+  expect io.read_text("town/maps/route-7.svg") == withdrawn
+  expect io.read_text("town/maps/notes.txt") == "for the printer"
+}
+
+test "names are warned of before maps, and the editor gives the count and the first of each" {
+  start_with_a_star()
+  io.make_folders("town/maps")
+  for number in [7, 10] { io.save("town/maps/route-{number}.svg", "") }
+  expect exit_code_of_export() == 0
+  expect Log.lines == [
+    covered_warning("Central Bus Station"),
+    leftover_warning("route-10.svg"),
+    leftover_warning("route-7.svg"),
+  ]
+  expect notice_after_exporting()
+    == "Exported 5 maps to maps/. 1 name is covered: Central Bus Station. "
+      + "2 maps are left over, starting with route-10.svg."
+}
