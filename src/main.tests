@@ -444,3 +444,41 @@ test "names are warned of before maps, and the editor gives the count and the fi
     == "Exported 5 maps to maps/. 1 name is covered: Central Bus Station. "
       + "2 maps are left over, starting with route-10.svg."
 }
+
+const numbers: List<Text> = ["1", "10", "x1", "X1", "N/9", "é", "7.svg"]
+const file_starts: List<Text> = ["route-", "route-", "route-", "route", "old-route-", "network"]
+const file_middles: List<Text> = ["", "1", "10", "x1", "X1", "N%2F9", "é", "%C3%A9", "7.svg", "a b"]
+const file_ends: List<Text> = [".svg", ".svg", ".svg", "", ".svg.bak"]
+
+// A file is left over if it still holds what it did, whatever name the program gives to a map.
+test "an export warns of just the route maps that it didn't write, on any disk" (
+  listed: List<u8>,
+  files: List<(u8, u8, u8)>,
+  ignores_case: Bool,
+) {
+  run_as_written()
+  Fs.ignores_case = ignores_case
+  var routes = "route: 0\nA\nB\n", seen = Set<Text>()
+  for number in listed.map(at => numbers[at % numbers.size]) {
+    if seen.add(number.lower_ascii()) { routes.add("route: {number}\nA\nB\n") }
+  }
+
+  write("routes.txt", routes)
+  io.make_folders("town/maps")
+  for (start, middle, end) in files.first_items(20) {
+    name = file_starts[start % file_starts.size]
+      + file_middles[middle % file_middles.size]
+      + file_ends[end % file_ends.size]
+    io.save("town/maps/{name}", "old")
+  }
+
+  before = io.list_names("town/maps")
+  expect exit_code_of_export() == 0
+  left_over = before.filter(name => {
+    io.read_text("town/maps/{name}") == "old"
+      and name.starts_with("route-")
+      and name.ends_with(".svg")
+  })
+
+  expect Log.lines == left_over.sorted().map(name => leftover_warning(name))
+}
