@@ -10,8 +10,6 @@
   Shifting further from the fork would avoid it, and change most maps.
 - **Must strands stay apart on the screen at every zoom?** They merge where a bundle is wider than its
   street is long, or has no room for a corner. The alternative is to limit zooming out.
-- **Should exporting remove the map of a route that's gone?** It deletes nothing, so that map stays in
-  maps/, looking like the others.
 
 ## Rules that must always hold
 1. Every route passes its stops in exactly the order that I listed them.
@@ -24,7 +22,7 @@
 7. I never lose my work: my list of routes is never written to, and my arrangement is saved.
 8. Changing the routes never moves a pin, and a stop that it newly pins stays as near to where it was
    as the free points allow.
-9. An export warns of every name that's covered, and of nothing else.
+9. An export warns of every name that's covered and every map that's left over, and of nothing else.
 
 ## Other rules that a user would notice
 - A junction, and a stop where a route ends or turns back, is always pinned. A loop keeps at least two
@@ -60,6 +58,7 @@
 - A damaged layout.json is reported and left alone. If saving fails, the editor says so and keeps
   trying, and prints the layout when it ends.
 - Only one editor can have a folder open.
+- If maps/ can't be listed, the export still succeeds, and says that it couldn't look for left-over maps.
 - Exporting stops at a map whose file is a link.
 - A route with no `color:` gets the one of 16 colors that's least used at its stops, and then the least
   used anywhere. So it may change when the list does. Colors that I give are kept, even if they match.

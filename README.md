@@ -43,8 +43,9 @@ You can change the list at any time. Your pins stay, and a minor stop that becom
 is pinned at the nearest free point to where it was.
 
 An export warns you of each stop whose name or badges lie over a line, a marker or another name, going by
-an estimate of the name's width. The maps are still written. `--export` lists the warnings on standard
-error, and the editor counts them and gives the first.
+an estimate of the name's width. It also warns of each `route-*.svg` in `maps/` that it didn't write,
+such as a withdrawn route's. The maps are still written, and nothing is deleted. `--export` lists the
+warnings on standard error, and the editor gives the count and the first of each kind.
 
 ## Keys
 | Key | What it does |

@@ -50,12 +50,18 @@ pub fn save_layout(folder: Path, layout: Layout) {
 }
 
 // How many maps were written, and what she should look at before they're printed.
-pub data Exported { count: Int, covered_names: List<Text> }
+pub data Exported {
+  count: Int,
+  covered_names: List<Text>,
+  leftovers: List<Text> = [],
+  // Why maps/ couldn't be searched for leftovers, if it couldn't.
+  search_failure: Text? = none,
+}
 
 // Writes the network's map and each route's.
 pub fn export(folder: Path, network: Network, drawing: Drawing) -> Exported {
   proved require drawing.is_honest_about(network)
-  claim never uses files except [io.make_folders, io.save]
+  claim never uses files except [io.make_folders, io.save, io.list_names]
   claim before io.save(_, _) { drawing.troubles.is_empty() }
 
   // A bus that skips a stop is never drawn as serving it.
@@ -68,18 +74,34 @@ pub fn export(folder: Path, network: Network, drawing: Drawing) -> Exported {
   }
 
   sheet = svg.Sheet.new(network, drawing)
+  route_files = network.routes.map(route => "route-{route.number.percent_encode()}.svg")
   {
     io.make_folders("{folder}/maps")
-    save_map(folder, "network", sheet.map(none))
-    for index, route in network.routes {
-      save_map(folder, "route-{route.number.percent_encode()}", sheet.map(index))
-    }
+    save_map(folder, "network.svg", sheet.map(none))
+    for route, name in route_files { save_map(folder, name, sheet.map(route)) }
   } catch e {
     fail Failure { message: "{e.unquoted()}" }
   }
 
-  Exported { count: network.routes.size + 1, covered_names: sheet.covered_names() }
+  exported = Exported { count: route_files.size + 1, covered_names: sheet.covered_names() }
+  found = io.list_names("{folder}/maps") catch e {
+    return Exported { ..exported, search_failure: "{e.unquoted()}" }
+  }
+
+  Exported { ..exported, leftovers: leftovers(found, route_files) }
+}
+
+// Returns the routes' maps that were found, but weren't written. A disk that ignores case may keep
+// an old file's spelling, so a name that was written and isn't found stands for its other cases.
+fn leftovers(found: [Text], written: [Text]) -> List<Text> {
+  respelled = written.filter(name => not found.has(name))
+  found.filter(name => {
+    name.starts_with("route-")
+      and name.ends_with(".svg")
+      and not written.has(name)
+      and not respelled.any(other => other.equals_no_case_ascii(name))
+  })
 }
 
 // The name counts as data, so this refuses a link, which could lead to one of her own files.
-fn save_map(folder: Path, name: Str, page: Str) { io.save("{folder}/maps/{name}.svg", page) }
+fn save_map(folder: Path, name: Str, page: Str) { io.save("{folder}/maps/{name}", page) }

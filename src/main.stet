@@ -50,6 +50,12 @@ fn export(path: Path) {
   for name in exported.covered_names {
     warn("the name of {name} lies over a line, a marker or another name")
   }
+
+  for name in exported.leftovers {
+    warn("maps/{name} is left over, and wasn't written by this export")
+  }
+
+  if exported.search_failure is some(reason) { warn("can't look for left-over maps: {reason}") }
 }
 
 fn warn(message: Str) { Log.line("busmap: warning: {system.unquoted_line(message)}") }

@@ -482,3 +482,12 @@ test "an export warns of just the route maps that it didn't write, on any disk" 
 
   expect Log.lines == left_over.sorted().map(name => leftover_warning(name))
 }
+
+test "if maps/ can't be listed, the export still succeeds, and says so" {
+  start_with_a_line()
+  Fs.list.answer_next(:failed(:denied))
+  expect exit_code_of_export() == 0 and Stdout.out == "Exported 2 maps.\n"
+  expect Log.lines.size == 1 and has_logged("can't look for left-over maps")
+  Fs.list.answer_next(:failed(:denied))
+  expect notice_after_exporting().contains("Can't look for left-over maps")
+}

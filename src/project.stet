@@ -60,8 +60,12 @@ pub fn Project.export(edit self, path: Path) {
     return
   }
 
-  @app.notice =
-    "Exported {exported.count} maps to maps/." + warning(exported.covered_names, "name", "covered")
+  @app.notice = "Exported {exported.count} maps to maps/."
+    + warning(exported.covered_names, "name", "covered")
+    + warning(exported.leftovers, "map", "left over")
+  if exported.search_failure is some(reason) {
+    @app.notice.add(" Can't look for left-over maps: {reason}.")
+  }
 }
 
 // Counts the items, and gives the first.
