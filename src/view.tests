@@ -1,4 +1,6 @@
 // A Session runs the view with no terminal.
+import ./arrangement { Arrangement }
+import ./route_list
 import ./editor { Editor }
 import ./grid { Point }
 import ./helpers { arranged, first_arrangement, network_of, sample }
@@ -144,4 +146,63 @@ test "a notice is shown whole, however long it is, and one of two rows doesn't m
   expect shown.words().list().join(" ").contains(desk.app.notice)
   if desk.app.notice.size < 150 { expect shown.lines()[..22] == before[..22] }
   expect desk.press("f").lines() == before
+}
+
+// What's left for the map in a window of 160 by 48.
+const map_window = (132, 45)
+
+// Eight routes share a street of 55 stops, which are a step apart.
+fn long_street_desk() -> Desk {
+  stops = List.filled_by(55, at => "S{at}\n").join("")
+  network = route_list.parse(
+    List.filled_by(8, at => "route: {at + 1}\n{stops}").join("")
+  ) catch mistake {
+    panic("{mistake}")
+  }
+
+  var pins = Arrangement.new(55)
+  expect pins.pin(0, Point { x: 0, y: 0 }) and pins.pin(54, Point { x: 0, y: 54 })
+  Desk { app: App { editor: Editor.new(network, pins) }, session: ui.Session.new((160, 48)) }
+}
+
+fn Desk.scene(self) -> Scene {
+  Scene.new(@app.editor, @app.camera_for(map_window), none, map_window)
+}
+
+fn Desk.marked_stops(self) -> List<Size> {
+  var stops = Set<Size>()
+  for _, ink in @scene().raster.inks {
+    if ink is :solid(stop) | :hollow(stop) { stops.add(stop) }
+  }
+
+  stops.keys().sorted()
+}
+
+fn names_on_map(shown: Str) -> List<Text> {
+  shown.lines()[1..46]
+    .join(" ")
+    .words()
+    .filter(word => word.starts_with("S"))
+    .map(word => copy word)
+}
+
+test "zoomed out, a long street shows its strands, and only its pinned and selected stops" {
+  var desk = long_street_desk()
+  expect names_on_map(desk.press("")) == ["S0", "S54"] and desk.marked_stops() == [0, 54]
+  inks = desk.scene().raster.inks
+  for route in 0..8 { expect inks.count((_, ink) => ink == :line(route)) == 53 }
+
+  expect names_on_map(desk.press("/S20\r")) == ["S0", "S20", "S54"]
+  expect desk.marked_stops() == [0, 20, 54]
+  expect desk.press(down).contains("S21, evenly spaced") and desk.marked_stops() == [0, 21, 54]
+  expect desk.press("\t").contains("S22, evenly spaced") and desk.marked_stops() == [0, 22, 54]
+}
+
+test "at three pixels to a step, every stop in view has its marker" {
+  var desk = long_street_desk()
+  _ = desk.press("+")
+  expect desk.app.camera?.zoom() == 2.0 and desk.marked_stops() == [0]
+  _ = desk.press("+")
+  expect desk.app.camera?.zoom() == 3.0
+    and desk.marked_stops() == List.filled_by(24, at => Size(at))
 }
