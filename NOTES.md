@@ -13,7 +13,7 @@
 
 ## Rules that must always hold
 1. Every route passes its stops in exactly the order that I listed them.
-2. A bus that skips a stop is never drawn as serving it.
+2. A bus that skips a stop is never drawn as serving it, at any zoom.
 3. Routes that share a stretch each keep a strand of their own, and two of them change order only
    where one joins or leaves the other.
 4. Lines run only horizontally, vertically and diagonally, apart from their rounded corners.
@@ -50,6 +50,8 @@
   others are chosen again at every change.
 - On the screen, names that don't fit are hidden, and so are the parts of a marker that would cover a
   route that skips it. Zooming in shows them.
+- Minor stops that are less than three pixels apart along their street are left off the screen, unless
+  they're selected or have no room. The keys reach them, but the mouse doesn't.
 - A stop that leaves routes.txt gets its pin back when it returns, unless the spot has been taken.
 - Reloading changed routes clears the undo history. A list with a mistake changes nothing.
 - A line that begins with `#` and a digit is refused wherever it is, even if the digit is of another

@@ -61,7 +61,9 @@ warnings on standard error, and the editor gives the count and the first of each
 | `e`, `r` | Export the maps, read `routes.txt` again |
 | `?`, `q` | List the keys, quit |
 
-The mouse drags stops and the sheet too, and its wheel zooms.
+The mouse drags stops and the sheet too, and its wheel zooms. Zoomed out, minor stops that are less than
+three pixels apart are left out (a pixel is half a cell), unless they're selected or have no room. The
+keys still reach them, and the exported maps have them all.
 
 ## What's proved, and what isn't
 The proofs are about calls that finish. None says that the program can't crash.

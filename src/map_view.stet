@@ -2,8 +2,10 @@
 import extra/tui { Frame, Style }
 import ./camera { Camera, Window }
 import ./editor { Editor }
+import ./grid
 import ./network { Color, StopId }
 import ./raster { Ink, Raster }
+import ./streets
 
 // The map has its own background, since the routes' colors are chosen for paper.
 const paper: tui.Color = :rgb(247, 245, 239)
@@ -16,6 +18,9 @@ const selected_ink: tui.Color = :rgb(255, 0, 200)
 const held: tui.Color = :rgb(0, 230, 140)
 const alarm: tui.Color = :rgb(220, 0, 0)
 
+// In pixels. Minor stops that are any closer would bury their routes.
+const least_stop_spacing = 3.0
+
 // A column and a row.
 type Cell = (Int, Int)
 
@@ -27,12 +32,30 @@ pub data Scene { editor: read Editor, featured: Size?, raster: Raster, window: W
 pub fn terminal_color(color: Color) -> tui.Color { :rgb(color.red, color.green, color.blue) }
 
 pub fn Scene.new(editor: Editor, camera: Camera, featured: Size?, window: Window) -> Scene {
-  Scene {
-    editor,
-    featured,
-    raster: raster.paint(editor.plan.value, editor.arrangement.value, camera, window, featured),
-    window,
+  (plan, arrangement) = (editor.plan.value, editor.arrangement.value)
+  painted =
+    raster.paint(plan, arrangement, camera, window, featured, left_out(editor, camera.zoom()))
+  Scene { editor, featured, raster: painted, window }
+}
+
+// The minor stops that are too close together to show, unless they're selected or have no room.
+fn left_out(editor: Editor, zoom: F64) -> Set<StopId> {
+  var stops = Set<StopId>()
+  for street in streets.between_pins(
+    editor.network.value,
+    stop => editor.arrangement.is_pinned(stop),
+  ) {
+    (from, to) = street.ends(editor.arrangement.value)
+    length = grid.steps_between(from, to, :straight_first).sum(step => step.length)
+    gaps = street.stops.size - 1
+    if F64(length) * zoom < least_stop_spacing * F64(gaps * grid.straight_step) {
+      stops.extend(street.minor_stops())
+    }
   }
+
+  _ = stops.swap_remove(editor.selected)
+  for trouble in editor.printed.troubles { _ = stops.swap_remove(trouble.stop()) }
+  stops
 }
 
 pub fn Scene.draw(self, edit frame: Frame) {
@@ -129,7 +152,7 @@ fn cells_of(name: Name) -> List<Cell> {
 // The places around a marker where its name is wholly in the window, best first.
 fn Scene.places_for(self, stop: StopId) -> List<Name> {
   width = min(tui.display_width(@editor.network.stops[stop]), @window.0)
-  ((left, top), (right, bottom)) = @raster.bounds[stop]
+  ((left, top), (right, bottom)) = @raster.bounds.get(stop) else panic("the stop has a marker")
   level = (top + bottom).floor_div(4)
   (above, below) = (top.floor_div(2) - 1, bottom.floor_div(2) + 1)
   centered = ((left + right + 1 - width) / 2).clamp(0, @window.0 - width)
@@ -158,10 +181,11 @@ pub fn Scene.stop_at(self, column: Int, row: Int) -> StopId? {
     return name.stop
   }
 
-  distances = @raster.bounds.map((((left, top), (right, bottom))) => {
-    max(max(left - column, column - right), 0) + max(max(top - 2 * row - 1, 2 * row - bottom), 0)
+  distances = @raster.bounds.map((stop, ((left, top), (right, bottom))) => {
+    across = max(max(left - column, column - right), 0)
+    (across + max(max(top - 2 * row - 1, 2 * row - bottom), 0), stop)
   })
 
-  nearest = try distances.find_min_by(distance => distance)
-  if distances[nearest] <= 2 { nearest } else { none }
+  (distance, nearest) = try distances.min()
+  if distance <= 2 { nearest } else { none }
 }

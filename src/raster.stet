@@ -24,8 +24,8 @@ pub type Raster {
   // Every strand's segment that goes through a pixel, even under another.
   pub readonly passings: Map<Pixel, List<Stretch>> = Map(),
   pub readonly inks: Map<Pixel, Ink> = Map(),
-  // For each stop, the corners of its marker, which may be out of the window.
-  pub readonly bounds: List<(Pixel, Pixel)> = [],
+  // For each stop that has a marker, its corners, which may be out of the window.
+  pub readonly bounds: Map<StopId, (Pixel, Pixel)> = Map(),
 }
 
 // Below this zoom, rims would run into each other.
@@ -33,13 +33,14 @@ const least_zoom_for_rims = 3.0
 
 const sides = [(1, 0), (1, 1), (0, 1), (-1, 1), (-1, 0), (-1, -1), (0, -1), (1, -1)]
 
-// `on_top` is a route that's painted over the others.
+// `on_top` is a route that's painted over the others. The stops that are `left_out` get no marker.
 pub fn paint(
   plan: Plan,
   arrangement: Arrangement,
   camera: Camera,
   window: Window,
   on_top: Size?,
+  left_out: Set<StopId> = Set(),
 ) -> Raster {
   scale = scale_at(camera)
   lines = plan.strands(scale)
@@ -48,6 +49,7 @@ pub fn paint(
   if on_top is some(route) { raster.paint_strand(route, lines[route]) }
 
   for stop, dots in markers.dots_by_stop(plan.stop_count, plan.courses, lines, scale) {
+    if left_out.has(stop) { continue }
     has_rim = arrangement.is_pinned(stop) and camera.zoom() >= least_zoom_for_rims
     own = dots.map(dot => stretch_around(dot, plan.courses[dot.route], scale))
     raster.paint_marker(stop, dots, own, lines, has_rim)
@@ -146,7 +148,7 @@ fn Raster.paint_marker(
   spots = dots.map(dot => @clear_spot(dot, lines[dot.route], own))
   (low, high) = shapes.bounds_of(spots)
   reach = if has_rim { vec2(1.0, 1.0) } else { vec2(0.0, 0.0) }
-  @bounds.push((@pixel_of(low - reach), @pixel_of(high + reach)))
+  @bounds[stop] = (@pixel_of(low - reach), @pixel_of(high + reach))
 
   var core = List<Pixel>()
   for at, spot in spots {

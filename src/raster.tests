@@ -71,8 +71,8 @@ test "at no zoom does a marker cover a route that doesn't serve it" (tangle: Tan
 }
 
 fn Raster.stands_apart(self, stop: StopId) -> Bool {
-  (low, high) = @bounds[stop]
-  1 == @bounds.count(((from, to)) => {
+  (low, high) = @bounds.get(stop) else panic("the stop has a marker")
+  1 == @bounds.count((_, (from, to)) => {
     from.0 <= high.0 and low.0 <= to.0 and from.1 <= high.1 and low.1 <= to.1
   })
 }
