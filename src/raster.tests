@@ -96,11 +96,11 @@ fn Raster.stops_along(self, strand: Strand) -> List<StopId> {
 }
 
 // At every zoom. A marker may be hidden, so this only asks that those that show are in order.
-fn check_order(network: Network, pins: Arrangement) {
+fn check_order(network: Network, pins: Arrangement, left_out: Set<StopId> = Set()) {
   plan = Plan.new(network, pins)
   for level in 0..15 {
     camera = Camera { center: vec2(0.0, 0.0), level }
-    raster = paint(plan, pins, camera, (1000, 500), none)
+    raster = paint(plan, pins, camera, (1000, 500), none, left_out)
     for route, strand in plan.strands(scale_at(camera)) {
       // With too little room for a corner, an inner strand zigzags, and can't be followed.
       room = strands.least_step(plan.courses[route], plan.lanes[route], scale_at(camera))
@@ -123,6 +123,19 @@ test "no strand meets its stops out of order, or once too often" (tangle: Tangle
 test "nor does it in a town's wide bundles" (seed: u64) {
   (network, pins) = town(seed)
   check_order(network, pins)
+}
+
+fn minor_stops_but_one(pins: Arrangement, selected: u8) -> Set<StopId> {
+  stops = List.filled_by(pins.pins.size, stop => Size(stop))
+  Set.of(stops.filter(stop => not pins.is_pinned(stop) and stop != selected % stops.size))
+}
+
+// Markers that overlapped a minor stop's now stand apart, and so have an order to read.
+test "nor does it when minor stops are left out" (tangle: Tangle, seed: u64, selected: u8) {
+  network = tangle.network()
+  for (routes, pins) in [(network, tangle.arrangement(network)), town(seed)] {
+    check_order(routes, pins, minor_stops_but_one(pins, selected))
+  }
 }
 
 test "every strand of a bundle has pixels of its own, whichever way the street runs" {
