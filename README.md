@@ -105,6 +105,13 @@ The proofs are about calls that finish. None says that the program can't crash.
   arrangement and reads back, that every stop that needs a pin gets one, that a flipped bend stays, undo
   and reloading.
 
+**A change of routes keeps the stops in place.**
+- *Proved:* adding the pins that the new routes need moves no pin. If a minor stop gets one, then every
+  point that's nearer to its former place was pinned already, or has gone to another such stop that's
+  listed before it. So has every equally near point on its street, if its pin is off that street.
+- *Only tested:* working out that place and that street, and carrying them and the pins over to the new
+  routes by the stops' names, on reloading or through `layout.json`.
+
 Placing names, the first layout and the keys are only tested too. The tests use generated networks as
 well as examples. They read the exported files back with geometry of their own, and follow each strand
 to see that it meets just its own stops, in order.

@@ -43,11 +43,29 @@ pub fn Point.of(x: Int, y: Int) -> Point? {
 
 pub fn Point.moved(self, heading: Heading) -> Point? { Point.of(@x + heading.dx, @y + heading.dy) }
 
+pub spec fn Point.is_within(self, reach: Int, center: Point) -> Bool {
+  (@x - center.x).abs() <= reach and (@y - center.y).abs() <= reach
+}
+
 // The points of a square that are on the sheet, row by row.
 pub fn points_around(center: Point, reach: Int) -> List<Point> {
+  claim every point: Point {
+    if point.is_within(reach, center) { result.has(point) }
+  }
+
   var points = List<Point>()
   for y in (center.y - reach)..=(center.y + reach) {
+    invariant every seen: Point {
+      if seen.is_within(reach, center) and seen.y < y { points.has(seen) }
+    }
+
     for x in (center.x - reach)..=(center.x + reach) {
+      invariant every seen: Point {
+        if seen.is_within(reach, center) and (seen.y < y or (seen.y == y and seen.x < x)) {
+          points.has(seen)
+        }
+      }
+
       if Point.of(x, y) is some(point) { points.push(point) }
     }
   }

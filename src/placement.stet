@@ -12,15 +12,51 @@ const tidying_rounds = 8
 // Where the minor stops were before the routes changed.
 pub type Former = Map<StopId, Place>
 
+// If a stop that had a place is newly pinned, every better point was pinned already, or has gone to
+// another such stop that's listed before it.
+spec fn stays_in_place(stop: StopId, former: Former, before: [Point?], after: [Point?]) -> Bool {
+  (some(place), some(none), some(some(pin))) =
+    (former.get(stop), before.get(stop), after.get(stop)) else return true
+  every point: Point {
+    if place.prefers(point, pin) { is_spoken_for(point, stop, former, before, after) }
+  }
+}
+
+spec fn is_spoken_for(
+  point: Point,
+  stop: Int,
+  former: Former,
+  before: [Point?],
+  after: [Point?],
+) -> Bool {
+  before.has(point)
+    or any other, pin in after { other < stop and former.has(other) and pin == point }
+}
+
 // Pins every key stop, and enough others to open up loops. No pin that's already there moves.
 pub fn complete(network: Network, edit arrangement: Arrangement, former: Former = Map()) {
   claim arrangement.has_pins_of(old arrangement)
+  claim every stop in 0..arrangement.pins.size {
+    stays_in_place(stop, former, old arrangement.pins, arrangement.pins)
+  }
 
   needs_pin = stops_to_pin(network, arrangement, former)
   pin_in_place(edit arrangement, needs_pin, former)
+  pin_by_sketch(network, edit arrangement, needs_pin)
+}
+
+spec fn adds_only_needed(needs_pin: [Bool], before: Arrangement, after: Arrangement) -> Bool {
+  after.has_pins_of(before)
+    and every stop, pin in after.pins { needs_pin.get(stop) == true or pin == before.pins[stop] }
+}
+
+fn pin_by_sketch(network: Network, edit arrangement: Arrangement, needs_pin: [Bool]) {
+  claim adds_only_needed(needs_pin, old arrangement, arrangement)
 
   var anchors = List<StopId>()
   for stop, is_needed in needs_pin {
+    invariant every anchor in anchors { needs_pin.get(anchor) == true }
+
     if is_needed { anchors.push(stop) }
   }
 
@@ -29,6 +65,8 @@ pub fn complete(network: Network, edit arrangement: Arrangement, former: Former 
 
   spots = sketch.draw(streets.neighbors(network), anchors, arrangement.pins)
   for index, stop in anchors {
+    invariant adds_only_needed(needs_pin, old arrangement, arrangement)
+
     if not arrangement.is_pinned(stop) {
       pin_near(edit arrangement, stop, shapes.nearest_point(spots[index]))
     }
@@ -36,13 +74,41 @@ pub fn complete(network: Network, edit arrangement: Arrangement, former: Former 
 
   all = streets.between_pins(network, stop => needs_pin[stop])
   for _ in 0..tidying_rounds {
-    for stop in fresh { tidy(edit arrangement, stop, all) }
+    invariant adds_only_needed(needs_pin, old arrangement, arrangement)
+
+    for stop in fresh {
+      invariant adds_only_needed(needs_pin, old arrangement, arrangement)
+
+      tidy(edit arrangement, stop, all)
+    }
   }
 }
 
 fn pin_in_place(edit arrangement: Arrangement, needs_pin: [Bool], former: Former) {
+  claim arrangement.has_pins_of(old arrangement)
+  claim every stop in 0..arrangement.pins.size {
+    stays_in_place(stop, former, old arrangement.pins, arrangement.pins)
+  }
+
+  claim every stop, is_needed in needs_pin {
+    if is_needed and former.has(stop) { arrangement.is_pinned(stop) }
+  }
+
   var taken = Set.of(arrangement.pins.filter_map(pin => pin))
   for stop, is_needed in needs_pin {
+    invariant arrangement.has_pins_of(old arrangement)
+    invariant every later in stop..arrangement.pins.size {
+      arrangement.pins[later] == (old arrangement.pins)[later]
+    }
+
+    invariant every held in taken {
+      is_spoken_for(held, stop, former, old arrangement.pins, arrangement.pins)
+    }
+
+    invariant every earlier in 0..stop {
+      stays_in_place(earlier, former, old arrangement.pins, arrangement.pins)
+    }
+
     if not is_needed or arrangement.is_pinned(stop) { continue }
     place = former.get(stop) else continue
     point = place.nearest_free_point(taken)
