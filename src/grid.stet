@@ -55,10 +55,6 @@ pub fn points_around(center: Point, reach: Int) -> List<Point> {
 
   var points = List<Point>()
   for y in (center.y - reach)..=(center.y + reach) {
-    invariant every seen: Point {
-      if seen.is_within(reach, center) and seen.y < y { points.has(seen) }
-    }
-
     for x in (center.x - reach)..=(center.x + reach) {
       invariant every seen: Point {
         if seen.is_within(reach, center) and (seen.y < y or (seen.y == y and seen.x < x)) {

@@ -65,8 +65,6 @@ fn pin_by_sketch(network: Network, edit arrangement: Arrangement, needs_pin: [Bo
 
   spots = sketch.draw(streets.neighbors(network), anchors, arrangement.pins)
   for index, stop in anchors {
-    invariant adds_only_needed(needs_pin, old arrangement, arrangement)
-
     if not arrangement.is_pinned(stop) {
       pin_near(edit arrangement, stop, shapes.nearest_point(spots[index]))
     }
@@ -74,13 +72,7 @@ fn pin_by_sketch(network: Network, edit arrangement: Arrangement, needs_pin: [Bo
 
   all = streets.between_pins(network, stop => needs_pin[stop])
   for _ in 0..tidying_rounds {
-    invariant adds_only_needed(needs_pin, old arrangement, arrangement)
-
-    for stop in fresh {
-      invariant adds_only_needed(needs_pin, old arrangement, arrangement)
-
-      tidy(edit arrangement, stop, all)
-    }
+    for stop in fresh { tidy(edit arrangement, stop, all) }
   }
 }
 

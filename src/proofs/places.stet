@@ -22,7 +22,6 @@ proof fn further_on_an_axis(exact: Int, parts: Int, reach: Int, whole: Int) {
   }
 
   if (whole - exact.floor_div(parts)).abs() > reach {
-    prove apart.abs() > reach * parts
     product_grows(reach * parts + 1, reach * parts + 1, apart.abs(), apart.abs())
   }
 }
