@@ -1,16 +1,19 @@
 #!/usr/bin/env python3
-"""Runs the built program on a city's network: drags a stop on a real terminal, then exports."""
+"""Runs the built program on a city's network: drags a stop on a real terminal, exports, and then
+changes the routes."""
 import fcntl
 import json
 import os
 import pty
 import random
+import re
 import select
 import struct
 import subprocess
 import termios
 import time
 import xml.etree.ElementTree as xml
+from pathlib import Path
 
 PROGRAM = os.environ["PROGRAM"]
 BLOCKS, BLOCK, ROUTES = 16, 8, 80  # The city is a lattice, with three minor stops on each block.
@@ -73,12 +76,16 @@ def saved_pins():
         return {pin["stop"]: (pin["x"], pin["y"]) for pin in json.load(saved)["pins"]}
 
 
+def pin_the_corners(served):
+    corners = [(x, y) for x, y in served if x % BLOCK == 0 and y % BLOCK == 0]
+    with open("layout.json", "w") as out:
+        json.dump({"pins": [{"stop": f"Stop {x}/{y}", "x": x, "y": y} for x, y in corners]}, out)
+
+
 served = write_city()
 timed(f"placing {len(served)} stops", lambda: edit(b"q"))
 
-corners = [(x, y) for x, y in served if x % BLOCK == 0 and y % BLOCK == 0]
-with open("layout.json", "w") as out:
-    json.dump({"pins": [{"stop": f"Stop {x}/{y}", "x": x, "y": y} for x, y in corners]}, out)
+pin_the_corners(served)
 before = saved_pins()
 timed("dragging a stop 20 steps", lambda: edit(b" " + b"\x1b[D" * 20 + b" q"))
 moved = [(pin[0] - before[stop][0], pin[1] - before[stop][1]) for stop, pin in saved_pins().items()]
@@ -89,3 +96,24 @@ assert len(os.listdir("maps")) == ROUTES + 1
 page = xml.parse("maps/network.svg").getroot()
 assert len(page.findall(f"{SVG}polyline[@class='route']")) == ROUTES
 assert len(page.findall(f"{SVG}g[@class='stop']")) == len(served)
+
+# Each new route turns back at every stop of an old one, so all the minor stops need pins at once.
+pin_the_corners(served)
+edit(b"q")
+usual_routes = Path("routes.txt").read_text()
+with open("routes.txt", "a") as out:
+    for number, route in enumerate(usual_routes.split("route: ")[1:]):
+        stops = route.replace("skip: ", "").splitlines()[1:]
+        print(f"route: S{number}", stops[0], sep="\n", file=out)
+        for here, ahead in zip(stops, stops[1:]):
+            print(ahead, here, ahead, sep="\n", file=out)
+timed("pinning every minor stop", lambda: edit(b"q"))
+assert saved_pins() == {f"Stop {x}/{y}": (x, y) for x, y in served}
+
+# All but the first route are withdrawn.
+Path("routes.txt").write_text(usual_routes.split("route: 2\n")[0])
+run = subprocess.run([PROGRAM, ".", "--export"], check=True, capture_output=True, text=True)
+assert run.stdout == "Exported 2 maps.\n"
+withdrawn = sorted(f"route-{number}.svg" for number in range(2, ROUTES + 1))
+assert re.findall(r"maps/(\S+) is left over", run.stderr) == withdrawn
+assert len(os.listdir("maps")) == ROUTES + 1
