@@ -1,21 +1,13 @@
 # Notes
 
 ## Open questions
-- **Which street does an express take?** A list of stops doesn't say. The program doesn't guess: a
-  `skip:` line sends a route past a stop, and without one the route takes a street of its own.
-- **Whose joining or leaving lets strands change order?** The spec could mean any route's. The
-  stricter reading is used: two routes swap sides only where one of those two joins or leaves.
-- **Is it enough that the order has few crossings?** At a fork, a strand that shifts to the middle of
-  its street may cross one that's turning off, and cross back. A marker there hides most of that.
-  Shifting further from the fork would avoid it, and change most maps.
-- **Must strands stay apart on the screen at every zoom?** They merge where a bundle is wider than its
-  street is long, or has no room for a corner. The alternative is to limit zooming out.
+None.
 
 ## Rules that must always hold
 1. Every route passes its stops in exactly the order that I listed them.
 2. A bus that skips a stop is never drawn as serving it, at any zoom.
-3. Routes that share a stretch each keep a strand of their own, and two of them change order only
-   where one joins or leaves the other.
+3. Routes that share a stretch each keep a strand of their own, and two of them swap sides only where
+   one of those two joins or leaves.
 4. Lines run only horizontally, vertically and diagonally, apart from their rounded corners.
 5. Minor stops are evenly spaced between the stops that I pin.
 6. A stop that I pinned stays where I put it, and never shares its spot with another pin.
@@ -33,6 +25,8 @@
   stop has got its pin back. It stays pinned if the change is taken back, until `p` frees it.
 - That place is the one that the editor last showed, since `--export` doesn't write layout.json. If
   layout.json has no `streets` yet, such a stop is placed as a new one is. Opening the editor adds them.
+- An express follows a street only by `skip:` lines. Without them it takes a street of its own.
+- At a fork, two strands may cross and cross back.
 - Routes whose lines merely coincide are drawn side by side too, and serve only their own stops.
 - A route that drives a street twice has two strands there.
 - Routes that turn back together go around each other, so the outer ones reach a little past the pin.
@@ -48,6 +42,8 @@
 - A stop that's dragged by the keys hops over other pins. Pins are within 9,999 steps of the center.
 - A bend that's flipped by hand stays that way, in each part of its street that's later pinned off. The
   others are chosen again at every change.
+- Zooming out isn't limited to keep strands apart. They may merge on the screen where a bundle is wider
+  than its street is long, or has no room for a corner.
 - On the screen, names that don't fit are hidden, and so are the parts of a marker that would cover a
   route that skips it. Zooming in shows them.
 - Minor stops that are less than three pixels apart along their street are left off the screen, unless
