@@ -85,7 +85,7 @@ The proofs are about calls that finish. None says that the program can't crash.
 - *Only tested:* the geometry that says whether two shapes touch, and which are near enough to compare.
   The proofs take its word. Also that a marker covers every route that does serve it, that most stops
   find room, that the SVG files show the drawing faithfully, and that routes get different colors. The
-  screen has markers of its own, which no proof covers.
+  screen has markers of its own, and leaves some out, which no proof covers. It's tested at every zoom.
 
 **Routes that share a stretch keep their own strands, and their order.**
 - *Checked at every change:* on a shared street each route has a lane of its own, and two routes swap
@@ -111,6 +111,10 @@ The proofs are about calls that finish. None says that the program can't crash.
   listed before it. So has every equally near point on its street, if its pin is off that street.
 - *Only tested:* working out that place and that street, and carrying them and the pins over to the new
   routes by the stops' names, on reloading or through `layout.json`.
+
+**An export warns of every covered name and every left-over map, and of nothing else.**
+- *Only tested:* the names against the exported map as it's read back, and the maps against the files
+  that the export left as they were.
 
 Placing names, the first layout and the keys are only tested too. The tests use generated networks as
 well as examples. They read the exported files back with geometry of their own, and follow each strand
