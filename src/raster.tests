@@ -1,5 +1,5 @@
 import ./network { Network }
-import ./helpers { Tangle, arranged, network_of, town }
+import ./helpers { Tangle, arranged, id, network_of, town }
 
 // A digit is a route, # is a marker, and o is the hollow in one.
 fn picture(routes: Str, pins: Str, camera: Camera, window: Window) -> Text {
@@ -136,6 +136,11 @@ test "nor does it when minor stops are left out" (tangle: Tangle, seed: u64, sel
   for (routes, pins) in [(network, tangle.arrangement(network)), town(seed)] {
     check_order(routes, pins, minor_stops_but_one(pins, selected))
   }
+}
+
+test "nor does it where a slanted marker ends just short of the next" {
+  network = network_of("AB DCaCEFA FA FA FA")
+  check_order(network, arranged(network, "A4,3 B6,5 C6,2 D3,2 F3,5"), Set.of([id(network, "E")]))
 }
 
 test "every strand of a bundle has pixels of its own, whichever way the street runs" {
