@@ -70,6 +70,22 @@ test "at no zoom does a marker cover a route that doesn't serve it" (tangle: Tan
   }
 }
 
+// Names, the mouse and the tests of order all go by the bounds.
+test "at no zoom does a marker reach outside its bounds" (tangle: Tangle, seed: u64) {
+  network = tangle.network()
+  for (routes, pins) in [(network, tangle.arrangement(network)), town(seed)] {
+    plan = Plan.new(routes, pins)
+    for level in 0..15 {
+      raster = paint(plan, pins, Camera { center: vec2(0.0, 0.0), level }, (1000, 500), none)
+      for (x, y), what in raster.inks {
+        (:solid(stop) | :hollow(stop)) = what else continue
+        (low, high) = raster.bounds.get(stop) else panic("the stop has a marker")
+        expect low.0 <= x <= high.0 and low.1 <= y <= high.1
+      }
+    }
+  }
+}
+
 fn Raster.stands_apart(self, stop: StopId) -> Bool {
   (low, high) = @bounds.get(stop) else panic("the stop has a marker")
   1 == @bounds.count((_, (from, to)) => {
