@@ -90,15 +90,18 @@ fn Raster.pixels_between(self, from: Spot, to: Spot) -> List<Pixel> {
 // For a segment that's no steeper than a diagonal, in the columns from 0 to `width`.
 fn level_pixels(a: Spot, b: Spot, width: Int) -> List<Pixel> {
   slope = if (b.x - a.x).abs() < 0.01 { 0.0 } else { (b.y - a.y) / (b.x - a.x) }
+
+  // The middle of an end's column may be past that end, where the line is in another row.
+  (top, bottom) = (nearest(min(a.y, b.y)), nearest(max(a.y, b.y)))
   var pixels = List<Pixel>()
   for x in max(nearest(min(a.x, b.x)), 0)..min(nearest(max(a.x, b.x)) + 1, width) {
     y = a.y + slope * (F64(x) - a.x)
     if slope.abs() > 0.99 {
       for row in [nearest(y - 0.5), nearest(y + 0.5)] {
-        if nearest(min(a.y, b.y)) <= row <= nearest(max(a.y, b.y)) { pixels.push((x, row)) }
+        if top <= row <= bottom { pixels.push((x, row)) }
       }
     } else {
-      pixels.push((x, nearest(y)))
+      pixels.push((x, nearest(y).clamp(top, bottom)))
     }
   }
 
