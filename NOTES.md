@@ -1,7 +1,8 @@
 # Notes
 
 ## Open questions
-None.
+- A word of the title that's wider than the paper isn't broken, and a route's name in the legend isn't
+  wrapped. Either refuses the export, as something that can't stay within the margins. Should they be?
 
 ## Rules that must always hold
 1. Every route passes its stops in exactly the order that I listed them.
@@ -15,6 +16,11 @@ None.
 8. Changing the routes never moves a pin, and a stop that it newly pins stays as near to where it was
    as the free points allow.
 9. An export warns of every name that's covered and every map that's left over, and of nothing else.
+10. A fitted map is exactly the paper's size, with every one of its stops inside the margins and named
+    at the size that I asked for.
+11. On every sheet, however close its grid, stops are in order, routes keep their own strands, and a bus
+    that skips a stop is never drawn as serving it. If one sheet can't be so, no map is written.
+12. Fitting the maps to paper moves no pin, and without `paper:` it changes nothing in them.
 
 ## Other rules that a user would notice
 - A junction, and a stop where a route ends or turns back, is always pinned. A loop keeps at least two
@@ -30,12 +36,21 @@ None.
 - Routes whose lines merely coincide are drawn side by side too, and serve only their own stops.
 - A route that drives a street twice has two strands there.
 - Routes that turn back together go around each other, so the outer ones reach a little past the pin.
-- The exported grid grows with the widest bundle, and again if a corner beside a short street needs it.
+- Without `paper:`, the exported grid grows with the widest bundle, and again if a corner beside a short
+  street needs it. On paper, such a corner has no room: it may take up half of the line on each side.
+- On paper, the grid closes up to leave the names their best places. If the sheet doesn't fit that way,
+  it gets the widest grid that its lines allow, and the names move inward, even if they're then covered.
+- Strands that cross without `paper:` may cross on paper too, even if the crossing slides around a bend.
+- A sheet is turned by its grid alone, even if only the other way would fit. The size that a refusal
+  gives comes with the way to turn it, and is for that sheet alone.
+- The stop that a refusal names for a corner or for strands is the nearest, even if that sheet doesn't
+  mark it.
 - A marker slides up to a step along its street if another route would cross it, so it may be off
   its pin or its even spacing. It's split in two if an express has to run through its middle, and a thin
   tie that passes under the express joins the halves.
 - An express takes an outer strand, unless that would add a crossing.
-- While any stop has no room, exporting is refused, and the stop is named.
+- While any stop has no room, exporting is refused, and the stop is named. With `paper:`, only the
+  sheets count, and not the map as it would be without it.
 - A name with no room goes where it covers least. It counts as covered if a box around it and its
   badges, as high as a badge, lies over a strand, another name, or any marker or tie, even its own. Where
   two names overlap, both are warned of.
@@ -49,7 +64,7 @@ None.
 - Minor stops that are less than three pixels apart along their street are left off the screen, unless
   they're selected or have no room. The keys reach them, but the mouse doesn't.
 - A stop that leaves routes.txt gets its pin back when it returns, unless the spot has been taken.
-- Reloading changed routes clears the undo history. A list with a mistake changes nothing.
+- Reloading changed routes or settings clears the undo history. A list with a mistake changes nothing.
 - A line that begins with `#` and a digit is refused wherever it is, even if the digit is of another
   script, or an invisible character comes between them.
 - A `skip:` is refused at a route's end, and for a stop that no route serves.
