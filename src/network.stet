@@ -1,6 +1,7 @@
 // The bus network as the designer lists it: which stops there are, and the order in which each
 // route reaches them. Nothing here says where anything is drawn.
 import unicode
+import ./paper { Printing }
 
 // A position in `Network.stops`.
 pub type StopId = Size
@@ -12,7 +13,13 @@ pub data Visit { stop: StopId, is_served: Bool }
 
 pub data Route { number: Text, name: Text, color: Color, visits: List<Visit> }
 
-pub data Network { title: Text, stops: List<Text>, routes: List<Route> }
+pub data Network {
+  title: Text,
+  stops: List<Text>,
+  routes: List<Route>,
+  // It's none if the maps aren't fitted to paper.
+  printing: Printing? = none,
+}
 
 // The text without its invisible characters, and with one plain space between its words.
 pub fn as_seen(text: Str) -> Text {

@@ -2,6 +2,7 @@
 import unicode
 import ./network { Color, Network, Route, StopId, Visit, as_seen, key_of }
 import ./palette
+import ./paper { PaperChoice, NameSize, Printing }
 
 pub table Fault | message: Str {
   control_char  | "it has a control character"
@@ -17,6 +18,10 @@ pub table Fault | message: Str {
   skips_its_end | "this route begins or ends at a stop that it skips"
   never_served  | "no route serves this stop, so it may be misspelled"
   no_routes     | "there are no routes"
+  bad_paper     | "paper is A0 to A5, as in `A3` or `A3 landscape`, or 100 to 2000 mm, as in `600x400`"
+  bad_name_size | "a name size is a whole number of points, from 6 to 24"
+  set_twice     | "this setting has been given already"
+  no_paper      | "this setting needs a `paper:` line too"
 }
 
 pub data Mistake { line: Int, fault: Fault }
@@ -35,6 +40,11 @@ type Reader {
   // The line on which each stop and each route first appears, for the mistakes that show later.
   stop_lines: List<Int> = [],
   route_lines: List<Int> = [],
+  network_paper: PaperChoice? = none,
+  route_paper: PaperChoice? = none,
+  name_size: NameSize? = none,
+  // The first line with a setting that means nothing without `paper:`.
+  line_needing_paper: Int? = none,
 }
 
 pub fn parse(text: Str) -> Network {
@@ -45,6 +55,7 @@ pub fn parse(text: Str) -> Network {
     }
   }
 
+  reader.network.printing = reader.printing()
   reader.check_whole()
   palette.tell_apart(edit reader.network.routes, reader.colored)
   reader.network
@@ -66,7 +77,38 @@ fn Reader.read_line(edit self, text: Str, line: Int) {
     "color" | "colour" => @set_color(as_seen(value))
     "stop" => @add_visit(value, true, line)
     "skip" => @add_visit(value, false, line)
+    "paper" => set_once(edit @network_paper, paper_in(value))
+    "route paper" => {
+      set_once(edit @route_paper, paper_in(value))
+      @line_needing_paper = @line_needing_paper else line
+    }
+    "name size" => {
+      set_once(edit @name_size, paper.parse_name_size(as_seen(value)) else fail Fault.bad_name_size)
+      @line_needing_paper = @line_needing_paper else line
+    }
     else => @add_visit(text, true, line)
+  }
+}
+
+fn paper_in(value: Str) -> PaperChoice {
+  PaperChoice.parse(as_seen(value)) else fail Fault.bad_paper
+}
+
+fn set_once<T>(edit setting: T?, take value: T) {
+  if setting is not none { fail Fault.set_twice }
+  setting = value
+}
+
+fn Reader.printing(self) -> Printing? {
+  network_paper = @network_paper else {
+    if @line_needing_paper is some(line) { fail Mistake { line, fault: :no_paper } }
+    return none
+  }
+
+  Printing {
+    network_paper,
+    route_paper: @route_paper else network_paper,
+    name_size: @name_size else paper.usual_name_size,
   }
 }
 

@@ -166,3 +166,46 @@ test "no line that looks like # and a digit is dropped, and no other comment is 
     expect mistake?.line == if unicode.is_digit(char) { some(3) } else { none }
   }
 }
+
+test "the settings may be anywhere, in any case, and the last two have defaults" {
+  expect parse("route: 1\nA\nB").printing is none
+
+  a4 = PaperChoice.exactly(:standard(:a4, :landscape))
+  expect parse("Paper: a4 Landscape\nroute: 1\nA\nB").printing
+    == Printing { network_paper: a4, route_paper: a4, name_size: 8 }
+
+  network = parse("NAME  SIZE: 24\nroute: 1\nA\nroute paper: 100X2000\nB\npaper:\tA0")
+  expect network.stops == ["A", "B"]
+  expect network.printing == Printing {
+    network_paper: :either_way(:a0),
+    route_paper: :exactly(:custom(100, 2000)),
+    name_size: 24,
+  }
+}
+
+test "a bad setting, a repeated one, and one that lacks `paper:` are refused with their lines" {
+  (settings, line, fault) = each(
+    ("paper: A6", 4, Fault.bad_paper),
+    ("paper:", 4, Fault.bad_paper),
+    ("paper: 99x400", 4, Fault.bad_paper),
+    ("paper: 600x2001", 4, Fault.bad_paper),
+    ("paper: +600x400", 4, Fault.bad_paper),
+    ("paper: 600x400 portrait", 4, Fault.bad_paper),
+    ("paper: A4 portrait landscape", 4, Fault.bad_paper),
+    ("paper: A4\nroute paper: Mill", 5, Fault.bad_paper),
+    ("paper: A4\nname size: 5", 5, Fault.bad_name_size),
+    ("paper: A4\nname size: 25", 5, Fault.bad_name_size),
+    ("paper: A4\nname size: 8.5", 5, Fault.bad_name_size),
+    ("paper: A4\npaper: A4", 5, Fault.set_twice),
+    ("route paper: A4\npaper: A4\nroute paper: A5", 6, Fault.set_twice),
+    ("paper: A4\nname size: 8\nname size: 8", 6, Fault.set_twice),
+    ("route paper: A4", 4, Fault.no_paper),
+    ("\nname size: 8\nroute paper: A4", 5, Fault.no_paper),
+  )
+  expect mistake_in("route: 1\nA\nB\n{settings}") == Mistake { line, fault }
+}
+
+test "`stop:` lists a stop whose name looks like a setting" {
+  network = parse("route: 1\nA\nstop: Paper: Mill")
+  expect network.stops == ["A", "Paper: Mill"] and network.printing is none
+}
