@@ -32,7 +32,7 @@ pub spec fn Drawing.misleads(self, network: Network, stop: Int) -> Bool {
   marker = @markers.get(stop) else return true
   any at, route in network.routes {
     @strands.get(at) is some(strand)
-      and marker.touches(strand, @scale.step)
+      and marker.touches(strand, @scale.cell_size())
       and not route.is_due_at(stop)
   }
 }
@@ -63,27 +63,59 @@ pub fn Plan.strands(self, scale: Scale) -> List<Strand> {
   List.filled_by(@courses.size, route => strands.draw(@courses[route], @lanes[route], scale))
 }
 
-// Draws it as it's exported. The grid grows with the widest bundle, so that bundles on neighboring
-// diagonals, which are 0.7 of a step apart, never overlap, and again if a corner needs the room.
-pub fn Plan.draw_for_print(self) -> Drawing {
+// Everything but the grid is the same size on every exported map.
+pub fn print_scale(step: F64) -> Scale {
+  Scale { step, pitch: markers.pitch, diagonal_pitch: markers.pitch, rounding: 12.0 }
+}
+
+// Draws it for export with a grid step of this length, and with markers for just these stops.
+pub fn Plan.draw(self, step: F64, is_marked: [Bool]) -> Drawing {
+  require is_marked.size == @stop_count
   claim result.markers.size == @stop_count and result.strands.size == @courses.size
-  claim markers.are_the_troubles(result.troubles, result.markers, result.strands, result.scale.step)
+  claim markers.are_the_troubles(
+    result.troubles,
+    result.markers,
+    result.strands,
+    result.scale.cell_size(),
+  )
   claim every stop, marker in result.markers {
     every route, course in @courses {
-      if marker.touches(result.strands[route], result.scale.step) {
+      if marker.touches(result.strands[route], result.scale.cell_size()) {
+        course.calls_at(stop) or markers.is_listed(result.troubles, stop)
+      }
+    }
+  }
+
+  scale = print_scale(step)
+  lines = @strands(scale)
+  (marks, troubles) = markers.draw(is_marked, @courses, lines, scale)
+  Drawing { scale, strands: lines, markers: marks, troubles }
+}
+
+// Draws it as it's exported if there's no paper. The grid grows with the widest bundle, so that
+// bundles on neighboring diagonals, which are 0.7 of a step apart, never overlap, and again if a
+// corner needs the room.
+pub fn Plan.draw_for_print(self) -> Drawing {
+  claim result.markers.size == @stop_count and result.strands.size == @courses.size
+  claim markers.are_the_troubles(
+    result.troubles,
+    result.markers,
+    result.strands,
+    result.scale.cell_size(),
+  )
+  claim every stop, marker in result.markers {
+    every route, course in @courses {
+      if marker.touches(result.strands[route], result.scale.cell_size()) {
         course.calls_at(stop) or markers.is_listed(result.troubles, stop)
       }
     }
   }
 
   widest = @lanes.flat_map(lanes => lanes.map(lane => lane.count)).max() else 1
-  step = max(48.0, (1.45 * markers.pitch * F64(widest)).ceil())
-  var scale = Scale { step, pitch: markers.pitch, diagonal_pitch: markers.pitch, rounding: 12.0 }
+  var scale = print_scale(max(48.0, (1.45 * markers.pitch * F64(widest)).ceil()))
   for route, course in @courses {
     scale.step = strands.least_step(course, @lanes[route], scale).ceil()
   }
 
-  lines = @strands(scale)
-  (marks, troubles) = markers.draw(@stop_count, @courses, lines, scale)
-  Drawing { scale, strands: lines, markers: marks, troubles }
+  @draw(scale.step, List.filled(@stop_count, true))
 }

@@ -212,3 +212,12 @@ test "a stop that would have to slide further is reported" {
   pins = "A-4,4 C4,-4 D-4,-2 E2,4 F-3,-2 G2,3 H-2,-2 I2,2 J-2,-3 K3,2 L-2,-4 M4,2"
   expect printed(routes, pins).troubles.any(trouble => trouble is :covered(1, _))
 }
+
+test "only the stops that are marked can lack room, and a wider grid gives them some" {
+  network = network_of("ABCDEFGH")
+  plan = Plan.new(network, arranged(network, "A0,0 H1,0"))
+  drawing = plan.draw(48.0, List.filled_by(8, stop => stop is 0 | 6 | 7))
+  expect drawing.markers.map(marker => marker.pieces.size) == [1, 0, 0, 0, 0, 0, 1, 1]
+  expect drawing.troubles == [:crowded(7, 6)]
+  expect plan.draw(120.0, List.filled(8, true)).troubles == []
+}

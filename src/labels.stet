@@ -16,6 +16,7 @@ pub type Anchor = start | middle | end
 
 // A stop's name, with a badge for each route that ends there. `tilt` is in degrees, clockwise.
 pub data Label {
+  stop: StopId,
   center: Spot,
   width: F64,
   tilt: F64,
@@ -95,34 +96,36 @@ fn index_of(all: [Shape], cell_size: F64) -> Index {
 pub fn covered(labels: [Label], drawing: Drawing) -> List<StopId> {
   boxes = labels.map(label => label.box())
   ties = drawing.markers.flat_map(marker => marker.ties())
-  ink = index_of(boxes + strands_and_markers(drawing) + ties, drawing.scale.step)
+  ink = index_of(boxes + strands_and_markers(drawing) + ties, drawing.scale.cell_size())
   var stops = List<StopId>()
-  for stop, box in boxes {
-    if ink.touching(box).any(other => other != stop) { stops.push(stop) }
+  for at, box in boxes {
+    if ink.touching(box).any(other => other != at) { stops.push(labels[at].stop) }
   }
 
   stops
 }
 
-// Returns a label for each stop.
+// Returns a label for each stop that's marked, in listed order.
 pub fn place(network: Network, drawing: Drawing) -> List<Label> {
-  var taken = index_of(strands_and_markers(drawing), drawing.scale.step)
-  var surroundings = Index.new(drawing.scale.step)
-  for marker in drawing.markers {
+  var taken = index_of(strands_and_markers(drawing), drawing.scale.cell_size())
+  var surroundings = Index.new(drawing.scale.cell_size())
+  var labels = List<Label>()
+  for stop, marker in drawing.markers {
+    if not marker.is_shown() { continue }
+    labels.push(unplaced(network, stop))
     outline = marker.outline()
     surroundings.add(Shape { ..outline, radius: outline.radius + elbow_room })
   }
 
   // The busiest stops choose first.
-  var labels = List.filled_by(network.stops.size, stop => unplaced(network, stop))
-  stops = List.filled_by(labels.size, stop => Size(stop))
-  for stop in stops.sorted_by(stop => -drawing.markers[stop].dots.size) {
-    labels[stop] = best_place(labels[stop], drawing.markers[stop].outline(), outline => {
+  positions = List.filled_by(labels.size, at => Size(at))
+  for at in positions.sorted_by(at => -drawing.markers[labels[at].stop].dots.size) {
+    labels[at] = best_place(labels[at], drawing.markers[labels[at].stop].outline(), outline => {
       cost_of_an_overlap * F64(taken.touching(outline).size)
-        + cost_of_a_close_marker * F64(surroundings.touching(outline).count(other => other != stop))
+        + cost_of_a_close_marker * F64(surroundings.touching(outline).count(other => other != at))
     })
 
-    taken.add(labels[stop].outline())
+    taken.add(labels[at].outline())
   }
 
   labels
@@ -141,6 +144,7 @@ fn unplaced(network: Network, stop: StopId) -> Label {
   is_bold = serving > 1 or not badges.is_empty()
   width = text_width(network.stops[stop], font_size) * if is_bold { 1.13 } else { 1.0 }
   Label {
+    stop,
     center: vec2(0.0, 0.0),
     width: width + badges_width,
     tilt: 0.0,

@@ -12,6 +12,7 @@ import ./strands { Scale, Strand }
 pub data Dot { route: Size, segment: Size, spot: Spot, distance: F64, earliest: F64, latest: F64 }
 
 // A marker is one piece, unless a route that skips the stop runs through the middle of it.
+// It has no piece on a sheet that doesn't mark the stop.
 pub data Marker { dots: List<Dot>, pieces: List<Shape> }
 
 // Something that would mislead a passenger, and that only moving a stop can mend.
@@ -30,6 +31,8 @@ pub fn Trouble.describe(self, network: Network) -> Text {
     :crowded(stop, other) => "{network.stops[stop]} is too close to {network.stops[other]}"
   }
 }
+
+pub fn Marker.is_shown(self) -> Bool { not @pieces.is_empty() }
 
 // One shape around all of its pieces.
 pub fn Marker.outline(self) -> Shape { piece_over(@dots, @pieces[0].radius) }
@@ -60,9 +63,9 @@ const tie_radius = 1.0
 const longest_slide = 1.0
 const slide_tries = 40
 
-pub spec fn Marker.touches(self, strand: Strand, step: F64) -> Bool {
+pub spec fn Marker.touches(self, strand: Strand, cell_size: F64) -> Bool {
   any piece in @pieces {
-    any segment in 0..strand.vertices.size { runs_under(strand, segment, piece, step) }
+    any segment in 0..strand.vertices.size { runs_under(strand, segment, piece, cell_size) }
   }
 }
 
@@ -72,12 +75,13 @@ pub spec fn has_route(dots: [Dot], route: Int) -> Bool {
 
 // Returns a marker for each stop, and what's wrong with them.
 pub fn draw(
-  stop_count: Size,
+  is_marked: [Bool],
   courses: [Course],
   strands: [Strand],
   scale: Scale,
 ) -> (List<Marker>, List<Trouble>) {
-  claim result.0.size == stop_count and are_the_troubles(result.1, result.0, strands, scale.step)
+  claim result.0.size == is_marked.size
+    and are_the_troubles(result.1, result.0, strands, scale.cell_size())
   claim every stop, marker in result.0 {
     every route, course in courses { has_route(marker.dots, route) == course.calls_at(stop) }
   }
@@ -85,21 +89,25 @@ pub fn draw(
   // A marker that's on a strand with no dot of its own never goes unreported.
   claim every stop, marker in result.0 {
     every route, strand in strands {
-      if marker.touches(strand, scale.step) {
+      if marker.touches(strand, scale.cell_size()) {
         has_route(marker.dots, route) or is_listed(result.1, stop)
       }
     }
   }
 
   lines = Lines.new(strands, scale)
-  wanted = dots_by_stop(stop_count, courses, strands, scale)
-  markers = wanted.map(dots => lines.marker(dots))
+  wanted = dots_by_stop(is_marked.size, courses, strands, scale)
+  markers = List.filled_by(wanted.size, stop => if is_marked[stop] {
+    lines.marker(wanted[stop])
+  } else {
+    Marker { dots: wanted[stop], pieces: [] }
+  })
 
   troubles = lines.troubles(markers)
   prove every stop in 0..markers.size {
     every route, strand in strands {
-      if has_room(markers, stop, strands, scale.step)
-          and markers[stop].touches(strand, scale.step) {
+      if has_room(markers, stop, strands, scale.cell_size())
+          and markers[stop].touches(strand, scale.cell_size()) {
         has_route(markers[stop].dots, route)
       }
     }

@@ -32,6 +32,9 @@ const curve_segments = 8
 
 pub fn Scale.pixels(self, distance: Int) -> F64 { F64(distance) / F64(grid.straight_step) * @step }
 
+// For a `shapes.Index` of the drawing. However close the grid is, a name or a marker is as large.
+pub fn Scale.cell_size(self) -> F64 { max(@step, 48.0) }
+
 pub fn draw(course: Course, lanes: [Lane], scale: Scale) -> Strand {
   runs = runs_of(course, lanes, scale)
   var vertices: List<Vertex> = [runs[0].vertex_at(0.0, scale)]

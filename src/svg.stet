@@ -90,7 +90,7 @@ fn Sheet.diagram(self, featured: Size?) -> List<Html> {
   }
 
   if featured is some(route) { parts.push(@strand(route, featured)) }
-  for stop in 0..@network.stops.size { parts.push(@stop(stop, featured)) }
+  for label in @labels { parts.push(@stop(label, featured)) }
   parts
 }
 
@@ -107,13 +107,13 @@ fn Sheet.strand(self, route: Size, featured: Size?) -> Html {
   "<polyline class=\"route\" points=\"{points}\" fill=\"none\" stroke=\"{color}\" stroke-width=\"{width}\"/>\n"
 }
 
-fn Sheet.stop(self, stop: StopId, featured: Size?) -> Html {
-  color = @ink_of(stop, featured)
-  pieces = @drawing.markers[stop].pieces
+fn Sheet.stop(self, label: Label, featured: Size?) -> Html {
+  color = @ink_of(label.stop, featured)
+  pieces = @drawing.markers[label.stop].pieces
   outlines = pieces.map(piece => filled(piece, color))
   insides =
     pieces.map(piece => filled(Shape { ..piece, radius: piece.radius - outline_width }, "#ffffff"))
-  "<g class=\"stop\">{outlines}{insides}{@label(stop, featured)}</g>\n"
+  "<g class=\"stop\">{outlines}{insides}{@label(label, featured)}</g>\n"
 }
 
 // The shape's radius is the stroke. A path of no length is still drawn, as a dot, but only if it's
@@ -125,8 +125,8 @@ fn filled(shape: Shape, color: Str) -> Html {
 }
 
 // Badges go at the end that's nearest the stop, so a narrower font leaves no gap.
-fn Sheet.label(self, stop: StopId, featured: Size?) -> Html {
-  label = @labels[stop]
+fn Sheet.label(self, label: Label, featured: Size?) -> Html {
+  stop = label.stop
   anchor = if label.anchor is :middle and not label.badges.is_empty() {
     :start
   } else {

@@ -1,10 +1,10 @@
 // Judges the finished markers, however they were made, and lists the stops that have no room.
 part of markers
 
-// In these, `step` is the drawing's, which `shapes.meet` needs.
-spec fn runs_under(strand: Strand, segment: Int, piece: Shape, step: F64) -> Bool {
+// In these, `cell_size` is the drawing's, which `shapes.meet` needs.
+spec fn runs_under(strand: Strand, segment: Int, piece: Shape, cell_size: F64) -> Bool {
   0 <= segment < strand.vertices.size - 1
-    and shapes.meet(strand.segment(segment, line_width), piece, step)
+    and shapes.meet(strand.segment(segment, line_width), piece, cell_size)
 }
 
 // Whether a route comes under the piece, and leaves it again without reaching one of the dots.
@@ -14,44 +14,47 @@ spec fn drives_through(
   route: Int,
   piece: Shape,
   dots: [Dot],
-  step: F64,
+  cell_size: F64,
 ) -> Bool {
   opaque
   strand = strands.get(route) else return false
   any segment in 0..strand.vertices.size {
-    runs_under(strand, segment, piece, step) and not any dot in dots {
+    runs_under(strand, segment, piece, cell_size) and not any dot in dots {
       dot.route == route
         and every between in min(segment, dot.segment)..=max(segment, dot.segment) {
-          runs_under(strand, between, piece, step)
+          runs_under(strand, between, piece, cell_size)
         }
     }
   }
 }
 
-spec fn is_covered(marker: Marker, strands: [Strand], route: Int, step: F64) -> Bool {
-  any piece in marker.pieces { drives_through(strands, route, piece, marker.dots, step) }
+spec fn is_covered(marker: Marker, strands: [Strand], route: Int, cell_size: F64) -> Bool {
+  any piece in marker.pieces {
+    drives_through(strands, route, piece, marker.dots, cell_size)
+  }
 }
 
-spec fn are_crowded(earlier: Marker, later: Marker, step: F64) -> Bool {
+spec fn are_crowded(earlier: Marker, later: Marker, cell_size: F64) -> Bool {
   any theirs in earlier.pieces {
-    any piece in later.pieces { shapes.meet(theirs, piece, step) }
+    any piece in later.pieces { shapes.meet(theirs, piece, cell_size) }
   }
 }
 
 // Of two markers that touch, it's the later one that has no room.
-spec fn has_room(markers: [Marker], stop: Int, strands: [Strand], step: F64) -> Bool {
+spec fn has_room(markers: [Marker], stop: Int, strands: [Strand], cell_size: F64) -> Bool {
   opaque
   marker = markers.get(stop) else return false
-  (every route in 0..strands.size { not is_covered(marker, strands, route, step) })
-    and every other in 0..stop { not are_crowded(markers[other], marker, step) }
+  (every route in 0..strands.size { not is_covered(marker, strands, route, cell_size) })
+    and every other in 0..stop { not are_crowded(markers[other], marker, cell_size) }
 }
 
-spec fn is_real(trouble: Trouble, markers: [Marker], strands: [Strand], step: F64) -> Bool {
+spec fn is_real(trouble: Trouble, markers: [Marker], strands: [Strand], cell_size: F64) -> Bool {
   opaque
   match trouble {
-    :covered(stop, route) => stop < markers.size and is_covered(markers[stop], strands, route, step)
+    :covered(stop, route) =>
+      stop < markers.size and is_covered(markers[stop], strands, route, cell_size)
     :crowded(stop, other) =>
-      other < stop < markers.size and are_crowded(markers[other], markers[stop], step)
+      other < stop < markers.size and are_crowded(markers[other], markers[stop], cell_size)
   }
 }
 
@@ -60,11 +63,11 @@ pub spec fn are_the_troubles(
   troubles: [Trouble],
   markers: [Marker],
   strands: [Strand],
-  step: F64,
+  cell_size: F64,
 ) -> Bool {
-  (every trouble in troubles { is_real(trouble, markers, strands, step) })
+  (every trouble in troubles { is_real(trouble, markers, strands, cell_size) })
     and every stop in 0..markers.size {
-      has_room(markers, stop, strands, step) or is_listed(troubles, stop)
+      has_room(markers, stop, strands, cell_size) or is_listed(troubles, stop)
     }
 }
 
@@ -77,14 +80,14 @@ type Owner = (Size, Size)
 
 // The strands' segments, in order. `owners` has an item for each shape in `index`.
 type Lines { strands: [Strand], index: Index, owners: List<Owner>, scale: Scale }
-  claim identical(@index.cell_size, @scale.step)
+  claim identical(@index.cell_size, @scale.cell_size())
   claim are_segments(@index.shapes, @owners, @strands) and are_in_order(@owners)
   claim has_routes(@owners, @strands, @strands.size)
 
 fn Lines.new(strands: [Strand], scale: Scale) -> Lines {
   claim identical(result.strands, strands) and identical(result.scale, scale)
 
-  var index = Index.new(scale.step), owners = List<Owner>()
+  var index = Index.new(scale.cell_size()), owners = List<Owner>()
   for route, strand in strands {
     invariant are_segments(index.shapes, owners, strands) and are_in_order(owners)
 
@@ -105,12 +108,12 @@ fn Lines.new(strands: [Strand], scale: Scale) -> Lines {
 fn Lines.under(self, shape: Shape) -> List<Owner> {
   claim are_in_order(result)
   claim every owner in result {
-    owner.0 < @strands.size and runs_under(@strands[owner.0], owner.1, shape, @scale.step)
+    owner.0 < @strands.size and runs_under(@strands[owner.0], owner.1, shape, @scale.cell_size())
   }
 
   claim every route, strand in @strands {
     every segment in 0..strand.vertices.size {
-      if runs_under(strand, segment, shape, @scale.step) { lists(result, route, segment) }
+      if runs_under(strand, segment, shape, @scale.cell_size()) { lists(result, route, segment) }
     }
   }
 
@@ -120,10 +123,10 @@ fn Lines.under(self, shape: Shape) -> List<Owner> {
 // Returns a route that drives through the shape without calling at one of the dots.
 fn Lines.intruder(self, shape: Shape, dots: [Dot]) -> Size? {
   claim if result is some(route) {
-    drives_through(@strands, route, shape, dots, @scale.step)
+    drives_through(@strands, route, shape, dots, @scale.cell_size())
   } else {
     every route in 0..@strands.size {
-      not drives_through(@strands, route, shape, dots, @scale.step)
+      not drives_through(@strands, route, shape, dots, @scale.cell_size())
     }
   }
 
@@ -164,20 +167,20 @@ fn first_stray(touched: [Owner], dots: [Dot]) -> Owner? {
 }
 
 fn Lines.troubles(self, markers: [Marker]) -> List<Trouble> {
-  claim are_the_troubles(result, markers, @strands, @scale.step)
+  claim are_the_troubles(result, markers, @strands, @scale.cell_size())
 
-  var troubles = List<Trouble>(), drawn = Index.new(@scale.step)
+  var troubles = List<Trouble>(), drawn = Index.new(@scale.cell_size())
   var owners = List<Owner>()
   for stop, marker in markers {
     invariant are_pieces(drawn.shapes, owners, markers, stop) and has_stops(owners, markers, stop)
-    invariant every trouble in troubles { is_real(trouble, markers, @strands, @scale.step) }
+    invariant every trouble in troubles { is_real(trouble, markers, @strands, @scale.cell_size()) }
 
     if @route_over(marker) is some(route) {
       troubles.push(:covered(stop, route))
     } else if first_touched(drawn, marker) is some(id) {
       troubles.push(:crowded(stop, owners[id].0))
     } else {
-      prove has_room(markers, stop, @strands, @scale.step)
+      prove has_room(markers, stop, @strands, @scale.cell_size())
     }
 
     for nth, piece in marker.pieces {
@@ -195,9 +198,9 @@ fn Lines.troubles(self, markers: [Marker]) -> List<Trouble> {
 
 fn Lines.route_over(self, marker: Marker) -> Size? {
   claim if result is some(route) {
-    is_covered(marker, @strands, route, @scale.step)
+    is_covered(marker, @strands, route, @scale.cell_size())
   } else {
-    every route in 0..@strands.size { not is_covered(marker, @strands, route, @scale.step) }
+    every route in 0..@strands.size { not is_covered(marker, @strands, route, @scale.cell_size()) }
   }
 
   for piece in marker.pieces {
