@@ -41,3 +41,12 @@ pub fn PaperChoice.parse(text: Str) -> PaperChoice? {
 fn millimeters(digits: Str) -> Millimeters? { Millimeters.of(try digits.parse_digits(10)) }
 
 pub fn parse_name_size(digits: Str) -> NameSize? { NameSize.of(try digits.parse_digits(10)) }
+
+// The width and the height.
+pub fn Paper.millimeters(self) -> (Millimeters, Millimeters) {
+  match self {
+    :standard(format, :portrait) => (format.short, format.long)
+    :standard(format, :landscape) => (format.long, format.short)
+    :custom(width, height) => (width, height)
+  }
+}

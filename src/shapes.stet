@@ -64,6 +64,15 @@ pub fn bounds_of(spots: [Spot]) -> (Spot, Spot) {
   (low, high)
 }
 
+// An upright rectangle, by its top left and its bottom right.
+pub data Rect { low: Spot, high: Spot }
+
+pub fn Rect.size(self) -> Spot { @high - @low }
+
+pub fn Rect.inset(self, by: F64) -> Rect {
+  Rect { low: @low + vec2(by, by), high: @high - vec2(by, by) }
+}
+
 pub fn Shape.bounds(self) -> (Spot, Spot) {
   (low, high) = bounds_of(@corners)
   (low - vec2(@radius, @radius), high + vec2(@radius, @radius))

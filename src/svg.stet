@@ -2,9 +2,10 @@
 import markup
 import vectors { vec2 }
 import ./diagram { Drawing }
+import ./frame { legend_row_height, title_size }
 import ./labels { Label }
 import ./markers { Marker }
-import ./network { Network, Route, StopId }
+import ./network { Network, StopId }
 import ./shapes { Shape, Spot }
 
 const ink = "#1c1f26"
@@ -12,9 +13,7 @@ const faded_ink = "#a4a9b2"
 const faded_line = "#dcdee3"
 
 const margin = 40.0
-const title_size = 28.0
 const title_height = 64.0
-const legend_row_height = 26.0
 const outline_width = 2.0
 
 // What all the maps of one network share. `low` and `high` are the corners of the diagram.
@@ -44,15 +43,9 @@ pub fn Sheet.covered_names(self) -> List<Text> {
 
 // Returns the map of the network, with all but one route faded if `featured` is given.
 pub fn Sheet.map(self, featured: Size?) -> Text {
-  title = if featured is some(route) {
-    "{@network.title}: {@network.routes[route].title()}"
-  } else {
-    copy @network.title
-  }
-
-  column_width = @legend_column_width()
-  title_width = 1.13 * labels.text_width(title, title_size)
-  inner_width = max(@high.x - @low.x, max(title_width, column_width))
+  title = frame.title(@network, featured)
+  column_width = frame.legend_column_width(@network)
+  inner_width = max(@high.x - @low.x, max(frame.title_width(title), column_width))
   columns = shapes.whole(inner_width / column_width)
   legend_top = @high.y + margin
   bottom = legend_top + F64(@network.routes.size.ceil_div(columns)) * legend_row_height
@@ -163,22 +156,8 @@ fn Sheet.badge(self, index: Size, center: Spot, featured: Size?) -> Html {
     """
 }
 
-fn widest(routes: [Route], width_of: fn(Route) -> F64) -> F64 {
-  routes.map(width_of).max_by(width => width) else panic("a network has a route")
-}
-
-fn Sheet.legend_indent(self) -> F64 {
-  widest(@network.routes, route => labels.badge_width(route.number)) + 8.0
-}
-
-fn Sheet.legend_column_width(self) -> F64 {
-  @legend_indent()
-    + widest(@network.routes, route => labels.text_width(route.name, labels.font_size))
-    + 24.0
-}
-
 fn Sheet.legend_entry(self, route: Size, at: Spot, featured: Size?) -> Html {
-  indent = @legend_indent()
+  indent = frame.legend_indent(@network)
   badge = @badge(route, at + vec2(indent / 2.0 - 4.0, 0.0), featured)
   color = if is_faded(route, featured) { faded_ink } else { ink }
   "{badge}<text x=\"{number(at.x + indent)}\" y=\"{number(at.y + 5.0)}\" fill=\"{color}\">{@network.routes[route].name}</text>\n"
