@@ -73,6 +73,31 @@ pub fn Rect.inset(self, by: F64) -> Rect {
   Rect { low: @low + vec2(by, by), high: @high - vec2(by, by) }
 }
 
+pub fn Rect.contains(self, spot: Spot) -> Bool {
+  @low.x <= spot.x <= @high.x and @low.y <= spot.y <= @high.y
+}
+
+// Returns the part of the segment that's inside. An end that's inside stays exactly as it is.
+pub fn Rect.clip(self, from: Spot, to: Spot) -> (Spot, Spot)? {
+  var enters = 0.0, leaves = 1.0
+  for axis in 0..2 {
+    (start, along) = (from.component(axis), (to - from).component(axis))
+    (low, high) = (@low.component(axis) - start, @high.component(axis) - start)
+    if along == 0.0 {
+      if low > 0.0 or high < 0.0 { return none }
+    } else {
+      enters = max(enters, min(low / along, high / along))
+      leaves = min(leaves, max(low / along, high / along))
+    }
+  }
+
+  if enters > leaves { return none }
+  (
+    if @contains(from) { from } else { from.mix(to, enters) },
+    if @contains(to) { to } else { from.mix(to, leaves) },
+  )
+}
+
 pub fn Shape.bounds(self) -> (Spot, Spot) {
   (low, high) = bounds_of(@corners)
   (low - vec2(@radius, @radius), high + vec2(@radius, @radius))

@@ -69,3 +69,12 @@ test "a box holds every spot that it's put around" (first: (Near, Near), rest: L
   box = box_around(spots, 0.01)
   expect spots.all(spot => box.contains(spot))
 }
+
+test "a segment is cut off at a rectangle's edges" {
+  rect = Rect { low: vec2(0.0, 0.0), high: vec2(8.0, 4.0) }
+  expect rect.clip(vec2(1.0, 1.0), vec2(2.0, 3.0)) == (vec2(1.0, 1.0), vec2(2.0, 3.0))
+  expect rect.clip(vec2(12.0, 1.0), vec2(-4.0, 1.0)) == (vec2(8.0, 1.0), vec2(0.0, 1.0))
+  expect rect.clip(vec2(2.0, 2.0), vec2(6.0, 6.0)) == (vec2(2.0, 2.0), vec2(4.0, 4.0))
+  expect rect.clip(vec2(0.0, 5.0), vec2(8.0, 5.0)) is none
+  expect rect.clip(vec2(7.0, -2.0), vec2(10.0, 1.0)) is none
+}

@@ -50,12 +50,27 @@ pub fn least_step(course: Course, lanes: [Lane], scale: Scale) -> F64 {
   unit = Scale { ..scale, step: 1.0, rounding: 0.0 }
   runs = runs_of(course, lanes, unit)
   var step = scale.step
+  for at in 1..runs.size { step = max(step, step_needed(runs[at - 1], runs[at], unit)) }
+  step
+}
+
+// Returns the distance to each corner or U-turn that needs a longer step than the scale's.
+pub fn tight_corners(course: Course, lanes: [Lane], scale: Scale) -> List<F64> {
+  unit = Scale { ..scale, step: 1.0, rounding: 0.0 }
+  runs = runs_of(course, lanes, unit)
+  var distances = List<F64>()
   for at in 1..runs.size {
     (from, to) = (runs[at - 1], runs[at])
-    step = max(step, 2.0 * Turn.new(from, to, unit).reach / min(from.length, to.length))
+    if from.heading != to.heading and step_needed(from, to, unit) > scale.step {
+      distances.push(to.distance * scale.step)
+    }
   }
 
-  step
+  distances
+}
+
+fn step_needed(from: Run, to: Run, unit: Scale) -> F64 {
+  2.0 * Turn.new(from, to, unit).reach / min(from.length, to.length)
 }
 
 pub fn Strand.segment(self, at: Size, line_width: F64) -> Shape {
