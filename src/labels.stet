@@ -4,7 +4,7 @@ import vectors { vec2 }
 import ./diagram { Drawing }
 import ./markers
 import ./network { Network, StopId }
-import ./shapes { Index, Shape, Spot }
+import ./shapes { Index, Rect, Shape, Spot }
 
 pub const font_size = 14.0
 pub const badge_gap = 3.0
@@ -81,9 +81,34 @@ fn Label.box(self) -> Shape {
   Shape { corners: [start - down, end - down, end + down, start + down], radius }
 }
 
-fn strands_and_markers(drawing: Drawing) -> List<Shape> {
-  drawing.strands.flat_map(strand => strand.segments(markers.line_width))
-    + drawing.markers.flat_map(marker => marker.pieces)
+pub fn Label.bounds(self) -> Rect {
+  direction = shapes.at_angle(@tilt.to_radians()).map(part => part.abs())
+  reach = direction * (@width / 2.0) + vec2(direction.y, direction.x) * half_height
+  Rect { low: @center - reach, high: @center + reach }
+}
+
+// The diagram may be no larger than `size`, and already takes up `used`.
+pub data Limit { size: Spot, used: Rect }
+
+// The shortest move that brings the label within the limit, or none if it's too large itself.
+fn Limit.shift(self, label: Label) -> Spot? {
+  bounds = label.bounds()
+  if not bounds.fits_in(@size) { return none }
+  (@used.high - @size - bounds.low).map(short => max(short, 0.0))
+    + (@used.low + @size - bounds.high).map(spare => min(spare, 0.0))
+}
+
+// The strands are cut off at the edge of the view, if there is one.
+fn strands_and_markers(drawing: Drawing, view: Rect? = none) -> List<Shape> {
+  var segments = drawing.strands.flat_map(strand => strand.segments(markers.line_width))
+  if view is some(rect) {
+    segments = segments.filter_map(segment => {
+      (from, to) = try rect.clip(segment.corners[0], segment.corners[1])
+      some(shapes.capsule(from, to, segment.radius))
+    })
+  }
+
+  segments + drawing.markers.flat_map(marker => marker.pieces)
 }
 
 fn index_of(all: [Shape], cell_size: F64) -> Index {
@@ -93,10 +118,10 @@ fn index_of(all: [Shape], cell_size: F64) -> Index {
 }
 
 // Returns the stops whose labels lie over a strand, a marker or another label, in listed order.
-pub fn covered(labels: [Label], drawing: Drawing) -> List<StopId> {
+pub fn covered(labels: [Label], drawing: Drawing, view: Rect? = none) -> List<StopId> {
   boxes = labels.map(label => label.box())
   ties = drawing.markers.flat_map(marker => marker.ties())
-  ink = index_of(boxes + strands_and_markers(drawing) + ties, drawing.scale.cell_size())
+  ink = index_of(boxes + strands_and_markers(drawing, view) + ties, drawing.scale.cell_size())
   var stops = List<StopId>()
   for at, box in boxes {
     if ink.touching(box).any(other => other != at) { stops.push(labels[at].stop) }
@@ -105,8 +130,9 @@ pub fn covered(labels: [Label], drawing: Drawing) -> List<StopId> {
   stops
 }
 
-// Returns a label for each stop that's marked, in listed order.
-pub fn place(network: Network, drawing: Drawing) -> List<Label> {
+// Returns a label for each stop that's marked, in listed order. They all keep within the limit,
+// apart from any that's too large for it.
+pub fn place(network: Network, drawing: Drawing, take limit: Limit? = none) -> List<Label> {
   var taken = index_of(strands_and_markers(drawing), drawing.scale.cell_size())
   var surroundings = Index.new(drawing.scale.cell_size())
   var labels = List<Label>()
@@ -120,12 +146,16 @@ pub fn place(network: Network, drawing: Drawing) -> List<Label> {
   // The busiest stops choose first.
   positions = List.filled_by(labels.size, at => Size(at))
   for at in positions.sorted_by(at => -drawing.markers[labels[at].stop].dots.size) {
-    labels[at] = best_place(labels[at], drawing.markers[labels[at].stop].outline(), outline => {
+    marker = drawing.markers[labels[at].stop].outline()
+    labels[at] = best_place(labels[at], marker, limit, outline => {
       cost_of_an_overlap * F64(taken.touching(outline).size)
         + cost_of_a_close_marker * F64(surroundings.touching(outline).count(other => other != at))
     })
 
     taken.add(labels[at].outline())
+    if edit limit is some(within) and labels[at].bounds().fits_in(within.size) {
+      within.used = within.used.joined(labels[at].bounds())
+    }
   }
 
   labels
@@ -154,8 +184,8 @@ fn unplaced(network: Network, stop: StopId) -> Label {
   }
 }
 
-fn best_place(label: Label, marker: Shape, cost_of: fn(Shape) -> F64) -> Label {
-  var best = copy label, lowest = F64.infinity()
+fn best_place(label: Label, marker: Shape, limit: Limit?, cost_of: fn(Shape) -> F64) -> Label {
+  var best = Label { ..label, center: marker.center() }, lowest = F64.infinity()
   for side in Side.all {
     outward = vec2(side.x, side.y)
     var edge = marker.center()
@@ -171,8 +201,15 @@ fn best_place(label: Label, marker: Shape, cost_of: fn(Shape) -> F64) -> Label {
       }
 
       center = edge + outward * gap + to_center
-      moved = Label { ..label, center, tilt: side.tilt, anchor: side.anchor }
-      cost = gap + side.cost + cost_of(moved.outline())
+      var moved = Label { ..label, center, tilt: side.tilt, anchor: side.anchor }
+      var cost = gap + side.cost
+      if limit is some(within) {
+        shift = within.shift(moved) else break
+        moved.center += shift
+        cost += shift.length()
+      }
+
+      cost += cost_of(moved.outline())
       if cost < lowest { (best, lowest) = (moved, cost) }
     }
   }

@@ -27,3 +27,36 @@ test "a stop that isn't marked isn't named" {
     Plan.new(network, arranged(network, "A0,0 C0,4 D0,6")).draw(48.0, [false, false, true, true])
   expect place(network, drawing).map(label => label.stop) == [2, 3]
 }
+
+// A level street of 480 pixels, whose right end has this name.
+fn label_within(name: Str, size: Spot) -> Label {
+  var network = network_of("AB")
+  drawing = Plan.new(network, arranged(network, "A0,0 B10,0")).draw_for_print()
+  network.stops[1] = name
+  used = Rect { low: vec2(-8.0, -8.0), high: vec2(488.0, 8.0) }
+  all = place(network, drawing, Limit { size, used })
+  if all[1].bounds().fits_in(size) {
+    expect used.joined(all[0].bounds()).joined(all[1].bounds()).fits_in(size + vec2(0.001, 0.001))
+    expect covered(all, drawing) == []
+  }
+
+  all[1]
+}
+
+test "a name moves inward only if the diagram would be too large" {
+  expect label_within("Harbour", vec2(900.0, 99.0)).bounds().low.x > 488.0
+  expect label_within("Harbour", vec2(500.0, 99.0)).bounds().low.x < 480.0
+  expect label_within("W".repeat(35), vec2(500.0, 99.0)).width > 490.0
+}
+
+test "a name that's too large for the limit keeps its size" {
+  expect label_within("W".repeat(40), vec2(500.0, 99.0)).width > 500.0
+}
+
+test "a line that's been cut off covers no name" {
+  network = network_of("AB CD")
+  drawing = Plan.new(network, arranged(network, "A0,0 B9,0 C0,2 D9,2")).draw_for_print()
+  label = Label { ..place(network, drawing)[0], center: vec2(200.0, 96.0) }
+  expect covered([label], drawing) == [0]
+  expect covered([label], drawing, Rect { low: vec2(0.0, 0.0), high: vec2(500.0, 90.0) }) == []
+}

@@ -67,6 +67,15 @@ pub fn bounds_of(spots: [Spot]) -> (Spot, Spot) {
 // An upright rectangle, by its top left and its bottom right.
 pub data Rect { low: Spot, high: Spot }
 
+pub fn Rect.around(spots: [Spot]) -> Rect {
+  (low, high) = bounds_of(spots)
+  Rect { low, high }
+}
+
+pub fn Rect.joined(self, other: Rect) -> Rect { Rect.around([@low, @high, other.low, other.high]) }
+
+pub fn Rect.fits_in(self, size: Spot) -> Bool { @size().x <= size.x and @size().y <= size.y }
+
 pub fn Rect.size(self) -> Spot { @high - @low }
 
 pub fn Rect.inset(self, by: F64) -> Rect {
