@@ -2,6 +2,7 @@
 import unicode
 import vectors { vec2 }
 import ./labels
+import ./misfits { Misfit }
 import ./network { Network, Route }
 import ./paper { NameSize, Paper }
 import ./shapes { Rect, Spot }
@@ -35,9 +36,6 @@ pub data Frame {
 
 pub data Legend { top: F64, columns: Int }
 
-// What can't stay within the margins.
-pub type Overflow = title | legend | diagram
-
 // The frame of the network's sheet, or of the `featured` route's.
 pub fn Frame.new(network: Network, featured: Size?, paper: Paper, name_size: NameSize) -> Frame {
   pixels_per_millimeter = labels.font_size / (F64(name_size) * millimeters_per_point)
@@ -50,15 +48,15 @@ pub fn Frame.new(network: Network, featured: Size?, paper: Paper, name_size: Nam
   var room = within_margins, legend: Legend? = none
   title_lines = wrapped(title(network, featured), room.size().x)
   room.low.y += F64(title_lines.size) * title_line_height + gap
-  if room.size().y <= 0.0 { fail Overflow.title }
+  if room.size().y <= 0.0 { fail Misfit.long_title }
 
   if featured is none {
     columns = shapes.whole((room.size().x + legend_column_gap) / legend_column_width(network))
-    if columns == 0 { fail Overflow.legend }
+    if columns == 0 { fail Misfit.large_legend }
     top = room.high.y - F64(network.routes.size.ceil_div(columns)) * legend_row_height
     legend = Legend { top, columns }
     room.high.y = top - gap
-    if room.size().y <= 0.0 { fail Overflow.legend }
+    if room.size().y <= 0.0 { fail Misfit.large_legend }
   }
 
   Frame { paper, size, within_margins, title_lines, legend, room }
@@ -74,7 +72,7 @@ pub fn title_width(text: Str) -> F64 { 1.13 * labels.text_width(text, title_size
 fn wrapped(text: Str, width: F64) -> List<Text> {
   var lines = List<Text>()
   for word in words_of(text) {
-    if title_width(word.trim_end()) > width { fail Overflow.title }
+    if title_width(word.trim_end()) > width { fail Misfit.long_title }
     if edit lines.last() is some(line) and title_width("{line}{word}".trim_end()) <= width {
       line.add(word)
     } else {

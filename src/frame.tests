@@ -22,12 +22,12 @@ test "a long title is wrapped, even if its script has no spaces" {
 }
 
 test "a title or a legend that's too wide or too high is refused" {
-  expect Frame.new(titled(each("W".repeat(30), "word ".repeat(300))), none, a5, 8) fails :title
+  expect Frame.new(titled(each("W".repeat(30), "word ".repeat(300))), none, a5, 8) fails :long_title
 
   var wide = network_of("AB")
   wide.routes[0].name = "W".repeat(60)
-  expect Frame.new(wide, none, a5, 8) fails :legend
-  expect Frame.new(network_of("AB ".repeat(40)), none, a5, 24) fails :legend
+  expect Frame.new(wide, none, a5, 8) fails :large_legend
+  expect Frame.new(network_of("AB ".repeat(40)), none, a5, 24) fails :large_legend
 }
 
 test "wrapping loses nothing of a title but spaces" (text: Text) {

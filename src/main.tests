@@ -6,7 +6,7 @@ import unix { FakeTerminal }
 import ./grid { Point }
 import ./arrangement { Arrangement }
 import ./network { Network }
-import ./helpers { Tangle, town, arranged, id, network_of, routes_text, sample_text }
+import ./helpers { Tangle, town, arranged, id, network_of, routes_text, sample_layout, sample_text }
 import ./layout { Layout }
 import ./passenger
 
@@ -220,22 +220,7 @@ test "the maps that e writes show her latest edit, and each is its own route's" 
 fn start_with_the_sample() {
   run_as_written()
   write("routes.txt", sample_text())
-  write(
-    "layout.json",
-    """
-      \{"pins":[
-        \{"stop":"Harbour","x":-11,"y":5}, \{"stop":"Old Bridge","x":-6,"y":0},
-        \{"stop":"Town Hall","x":-4,"y":0}, \{"stop":"Central Station","x":0,"y":0},
-        \{"stop":"Park Gate","x":4,"y":0}, \{"stop":"University","x":8,"y":-4},
-        \{"stop":"Westfield","x":-12,"y":-2}, \{"stop":"Hospital","x":8,"y":2},
-        \{"stop":"Eastwood","x":11,"y":2}, \{"stop":"Observatory","x":-10,"y":-7},
-        \{"stop":"Cathedral","x":-4,"y":-4}, \{"stop":"Foundry","x":0,"y":5},
-        \{"stop":"Stadium","x":2,"y":5}, \{"stop":"Southgate","x":4,"y":7},
-        \{"stop":"Orchard Park","x":0,"y":-7}, \{"stop":"Market Square","x":0,"y":-4},
-        \{"stop":"Airport","x":12,"y":6}
-      ],"bends":[]}
-      """,
-  )
+  write("layout.json", sample_layout)
 }
 
 fn pins_after_reloading(edit project: Project, routes: Str) -> Set<Text> {

@@ -78,6 +78,8 @@ pub fn Rect.fits_in(self, size: Spot) -> Bool { @size().x <= size.x and @size().
 
 pub fn Rect.size(self) -> Spot { @high - @low }
 
+pub fn Rect.center(self) -> Spot { @low.mix(@high, 0.5) }
+
 pub fn Rect.inset(self, by: F64) -> Rect {
   Rect { low: @low + vec2(by, by), high: @high - vec2(by, by) }
 }

@@ -1,0 +1,229 @@
+// Fits the network's diagram, or one route's, to a sheet of paper.
+import vectors { vec2 }
+import ./clashes
+import ./diagram { Drawing, Plan }
+import ./frame { Frame }
+import ./labels { Label, Limit }
+import ./markers { Trouble }
+import ./misfits { Misfit }
+import ./network { Network, StopId }
+import ./paper { Paper, Printing }
+import ./shapes { Rect, Spot }
+import ./strands { Scale, Strand }
+import ./stretch { Item }
+
+// A diagram that's within its sheet's margins. It may still be too crowded to print.
+pub data Page {
+  // The route that it's for, or none for the network.
+  featured: Size?,
+  frame: Frame,
+  drawing: Drawing,
+  labels: List<Label>,
+  // Where the paper's top left is in the drawing.
+  origin: Spot,
+  misfit: Misfit? = none,
+}
+
+pub type Fit = laid_out(Page) | overflows(Paper, Misfit)
+
+// What all of a network's sheets are made from.
+pub type Fitter {
+  network: read Network,
+  printing: Printing,
+  plan: read Plan,
+  // The drawing without paper.
+  usual: read Drawing,
+  // The middle of each route's streets, in grid steps.
+  center_lines: List<Strand>,
+}
+
+// A diagram is drawn again unless it spans this much of its room, across or down.
+const least_share = 0.97
+
+// Names choose their places again at every attempt, so they may never settle. After the first few,
+// they have to keep within the room.
+const free_attempts = 3
+const max_attempts = 10
+
+// In pixels. Aiming this far short of the room keeps rounding errors inside it.
+const slack = 0.01
+
+pub fn Fitter.new(network: Network, printing: Printing, plan: Plan, usual: Drawing) -> Fitter {
+  unit = Scale { step: 1.0, pitch: 0.0, diagonal_pitch: 0.0, rounding: 0.0 }
+  Fitter { network, printing, plan, usual, center_lines: plan.strands(unit) }
+}
+
+// Fits the network's sheet, or the `featured` route's, to the paper that she chose for it.
+pub fn Fitter.fit(self, featured: Size?) -> Fit {
+  match if featured is none { @printing.network_paper } else { @printing.route_paper } {
+    :exactly(paper) => @fit_to(featured, paper)
+    :either_way(format) => {
+      portrait = @fit_to(featured, :standard(format, :portrait))
+      landscape = @fit_to(featured, :standard(format, :landscape))
+      if landscape.step() > portrait.step() { landscape } else { portrait }
+    }
+  }
+}
+
+fn Fit.step(self) -> F64 {
+  if self is :laid_out(page) { page.drawing.scale.step } else { 0.0 }
+}
+
+pub fn Fit.misfit(self) -> Misfit? {
+  match self {
+    :laid_out(page) => page.misfit
+    :overflows(_, misfit) => misfit
+  }
+}
+
+// Where the middle of a strand may be. Other routes are cut off there.
+pub fn Page.view(self) -> Rect {
+  Rect { low: @origin + @frame.room.low, high: @origin + @frame.room.high }.inset(
+    markers.line_width / 2.0
+  )
+}
+
+pub fn Page.covered_stops(self) -> List<StopId> { labels.covered(@labels, @drawing, @view()) }
+
+fn Fitter.fit_to(self, featured: Size?, paper: Paper) -> Fit {
+  page = @page(featured, Frame.new(@network, featured, paper, @printing.name_size)) catch misfit {
+    return :overflows(paper, misfit)
+  }
+
+  :laid_out(page)
+}
+
+// The grid closes up to leave the names their best places. If that leaves it too crowded, the names
+// give way, since a covered name is no reason to refuse a sheet.
+fn Fitter.page(self, featured: Size?, frame: Frame) -> Page {
+  widest = @widest_step(featured, frame) else fail Misfit.wide_lines
+  if @settle(featured, frame, widest, free_attempts) is some(page) {
+    judged = @judged(page)
+    if judged.misfit is none { return judged }
+  }
+
+  @judged(@settle(featured, frame, widest, 0) else fail Misfit.wide_lines)
+}
+
+// The step at which the strands alone would fill the room. The second round corrects for curves.
+fn Fitter.widest_step(self, featured: Size?, frame: Frame) -> F64? {
+  var step = @usual.scale.step
+  for _ in 0..2 {
+    items = @strand_items(featured, @plan.strands(diagram.print_scale(step)), step)
+    step = try stretch.longest_step(items, step, aim_for(frame))
+  }
+
+  step
+}
+
+fn aim_for(frame: Frame) -> Spot { frame.room.size() - vec2(slack, slack) }
+
+// Draws the diagram, stretches the grid to suit what was drawn, and so on until it fills the room.
+// Names go where they like in the first `free` attempts.
+fn Fitter.settle(self, featured: Size?, frame: Frame, widest: F64, free: Int) -> Page? {
+  (room, is_marked) = (frame.room.size(), @marked_stops(featured))
+  var step = widest, best: Page? = none
+  for attempt in 0..max_attempts {
+    drawing = @plan.draw(step, is_marked)
+    var items = @strand_items(featured, drawing.strands, step) + @marker_items(drawing)
+    used = stretch.bounds_of(items)
+    names = if attempt < free {
+      labels.place(@network, drawing)
+    } else if used.fits_in(room) {
+      @names_within(drawing, Limit { size: aim_for(frame), used })
+    } else {
+      []
+    }
+
+    items.append(names.map(name => Item {
+      anchor: @anchor_of(name.stop, drawing),
+      bounds: name.bounds(),
+    }))
+
+    bounds = stretch.bounds_of(items)
+    if bounds.fits_in(room) {
+      origin = bounds.center() - frame.room.center()
+      page = Page { featured, frame, drawing, labels: names, origin }
+      if not bounds.fits_in(room * least_share) { return page }
+      best = page
+    }
+
+    // Markers shift a little as the grid changes, so each attempt leaves more to spare.
+    longest = stretch.longest_step(items, step, aim_for(frame)) else break
+    step = longest * (1.0 - 0.0005 * F64(attempt * attempt))
+  }
+
+  best
+}
+
+fn Fitter.names_within(self, drawing: Drawing, limit: Limit) -> List<Label> {
+  names = labels.place(@network, drawing, limit)
+  for name in names {
+    if not name.bounds().fits_in(limit.size) { fail Misfit.long_name(name.stop) }
+  }
+
+  names
+}
+
+// A route's sheet marks just the stops that it serves or skips.
+fn Fitter.marked_stops(self, featured: Size?) -> List<Bool> {
+  var is_marked = List.filled(@plan.stop_count, featured is none)
+  if featured is some(route) {
+    for visit in @network.routes[route].visits { is_marked[visit.stop] = true }
+  }
+
+  is_marked
+}
+
+fn Fitter.strand_items(self, featured: Size?, lines: [Strand], step: F64) -> List<Item> {
+  var items = List<Item>()
+  for route, strand in lines {
+    if featured is not none and featured != route { continue }
+    for vertex in strand.vertices {
+      items.push(Item {
+        anchor: @center_lines[route].locate(vertex.distance / step).1,
+        bounds: Rect { low: vertex.spot, high: vertex.spot }.inset(-markers.line_width / 2.0),
+      })
+    }
+  }
+
+  items
+}
+
+fn Fitter.marker_items(self, drawing: Drawing) -> List<Item> {
+  var items = List<Item>()
+  for stop, marker in drawing.markers {
+    for piece in marker.pieces {
+      (low, high) = piece.bounds()
+      items.push(Item { anchor: @anchor_of(stop, drawing), bounds: Rect { low, high } })
+    }
+  }
+
+  items
+}
+
+fn Fitter.anchor_of(self, stop: StopId, drawing: Drawing) -> Spot {
+  dot = drawing.markers[stop].dots[0]
+  @center_lines[dot.route].locate(dot.distance / drawing.scale.step).1
+}
+
+fn Fitter.judged(self, take page: Page) -> Page {
+  drawing = page.drawing
+  misfit = if drawing.troubles.first() is some(trouble) {
+    some(Misfit.no_room(trouble))
+  } else {
+    clashes.first(@plan, drawing.strands, drawing.scale, @usual, page.view()).map(clash => {
+      match clash {
+        :tight_corner(route, spot) => Misfit.tight_corner(route, nearest_stop(drawing, spot))
+        :touch(route, other, spot) => Misfit.touch(route, other, nearest_stop(drawing, spot))
+      }
+    })
+  }
+
+  Page { ..page, misfit }
+}
+
+fn nearest_stop(drawing: Drawing, spot: Spot) -> StopId {
+  drawing.markers.find_min_by(marker => (marker.dots[0].spot - spot).length())
+    else panic("a network has a stop")
+}

@@ -1,0 +1,79 @@
+import json
+import ./arrangement { Arrangement }
+import ./helpers { arranged, network_of, routes_text, sample_layout, sample_text }
+import ./layout { Layout }
+import ./route_list
+
+fn fit_of(network: Network, pins: Arrangement, featured: Size?) -> Fit {
+  plan = Plan.new(network, pins)
+  usual = plan.draw_for_print()
+  Fitter.new(network, network.printing else panic("there's paper"), plan, usual).fit(featured)
+}
+
+fn fitted(settings: Str, routes: Str, pins: Str, featured: Size? = none) -> Fit {
+  network = route_list.parse("{settings}\n{routes_text(routes)}")
+  fit_of(network, arranged(network, pins), featured)
+}
+
+fn Fit.page(self) -> Page {
+  :laid_out(page) = self else panic("it overflows")
+  page
+}
+
+test "every sheet of the sample town fits, with no name covered" {
+  network =
+    route_list.parse(sample_text() + each("paper: A3", "paper: A3\nroute paper: A4 landscape"))
+  pins = json.decode_saved<Layout>(sample_layout).arrange(network)
+  for featured in [none] + List.filled_by(7, route => some(Size(route))) {
+    page = fit_of(network, pins, featured).page()
+    expect page.misfit is none and page.covered_stops() == []
+  }
+}
+
+test "each sheet is turned the way that gives it the wider grid, unless she says which" {
+  sizes = [none, some(0), some(1)].map(featured => {
+    fitted("paper: A4", "ABC CD", "A0,0 C0,10 D30,10", featured).page().frame.paper.millimeters()
+  })
+
+  expect sizes == [(297, 210), (210, 297), (297, 210)]
+  expect fitted("paper: A4 portrait", "AB", "A0,0 B9,0").page().frame.paper.millimeters()
+    == (210, 297)
+}
+
+test "a sheet isn't turned a way that a name can't fit, and is portrait if neither way does" {
+  var network = route_list.parse("paper: A5\n{routes_text("ABC")}")
+  pins = arranged(network, "A0,0 C0,9")
+  network.stops[1] = "W".repeat(68)
+  page = fit_of(network, pins, none).page()
+  expect page.frame.paper == :standard(:a5, :landscape) and page.misfit is none
+
+  network.stops[1] = "W".repeat(72)
+  expect fit_of(network, pins, none) == :overflows(:standard(:a5, :portrait), :long_name(1))
+}
+
+test "names give way before a sheet is refused" {
+  var network = route_list.parse("paper: A5 portrait\n{routes_text("ABCDEFGHIJKLMNOPQRSTUVWXYZ")}")
+  pins = arranged(network, "A0,0 Z9,0")
+  network.stops[0] = "Royal Infirmary Main Entrance"
+  network.stops[25] = "International Airport Terminal"
+  expect fit_of(network, pins, none).misfit() is none
+}
+
+test "a stop with no room without paper may find some on it, and the other way around" {
+  expect fitted("paper: A4", "ABCDEFGH", "A0,0 H1,0").misfit() is none
+  expect fitted("paper: A4", "ABCD", "A0,0 C2,0 D200,0").misfit() == :no_room(:crowded(1, 0))
+}
+
+test "a bundle may be too wide for the paper, and a corner too tight" {
+  narrow = "title: Bus\npaper: 100x400\nname size: 24"
+  expect fitted(narrow, "AB ".repeat(12), "A0,0 B0,9").misfit() == :wide_lines
+  expect fitted("paper: A4", "ABC ".repeat(8), "A0,0 B40,0 C40,2").misfit()
+    is some(:tight_corner(_, 1))
+}
+
+test "only what shows on a route's sheet counts there" {
+  // Routes 2 and 3 touch, and route 4's stops are crowded. Only the last is beside route 1.
+  (routes, pins) = ("AB CD EF GHIJK", "A0,0 B300,0 C0,900 D300,900 E0,901 F300,901 G9,9 K10,9")
+  expect fitted("paper: A4", routes, pins, 0).misfit() is none
+  expect fitted("paper: A4", routes, pins.replace(",90", ",3"), 0).misfit() is some(:touch(1, 2, _))
+}
