@@ -69,7 +69,8 @@ pub fn print_scale(step: F64) -> Scale {
 }
 
 // Draws it for export with a grid step of this length, and with markers for just these stops.
-pub fn Plan.draw(self, step: F64, is_marked: [Bool]) -> Drawing {
+// Those may slide this far from their places.
+pub fn Plan.draw(self, step: F64, longest_slide: F64, is_marked: [Bool]) -> Drawing {
   require is_marked.size == @stop_count
   claim result.markers.size == @stop_count and result.strands.size == @courses.size
   claim markers.are_the_troubles(
@@ -88,7 +89,7 @@ pub fn Plan.draw(self, step: F64, is_marked: [Bool]) -> Drawing {
 
   scale = print_scale(step)
   lines = @strands(scale)
-  (marks, troubles) = markers.draw(is_marked, @courses, lines, scale)
+  (marks, troubles) = markers.draw(is_marked, @courses, lines, scale, longest_slide)
   Drawing { scale, strands: lines, markers: marks, troubles }
 }
 
@@ -117,5 +118,5 @@ pub fn Plan.draw_for_print(self) -> Drawing {
     scale.step = strands.least_step(course, @lanes[route], scale).ceil()
   }
 
-  @draw(scale.step, List.filled(@stop_count, true))
+  @draw(scale.step, scale.step, List.filled(@stop_count, true))
 }

@@ -216,8 +216,8 @@ test "a stop that would have to slide further is reported" {
 test "only the stops that are marked can lack room, and a wider grid gives them some" {
   network = network_of("ABCDEFGH")
   plan = Plan.new(network, arranged(network, "A0,0 H1,0"))
-  drawing = plan.draw(48.0, List.filled_by(8, stop => stop is 0 | 6 | 7))
+  drawing = plan.draw(48.0, 48.0, List.filled_by(8, stop => stop is 0 | 6 | 7))
   expect drawing.markers.map(marker => marker.pieces.size) == [1, 0, 0, 0, 0, 0, 1, 1]
   expect drawing.troubles == [:crowded(7, 6)]
-  expect plan.draw(120.0, List.filled(8, true)).troubles == []
+  expect plan.draw(120.0, 48.0, List.filled(8, true)).troubles == []
 }

@@ -124,7 +124,8 @@ fn Fitter.settle(self, featured: Size?, frame: Frame, widest: F64, free: Int) ->
   (room, is_marked) = (frame.room.size(), @marked_stops(featured))
   var step = widest, best: Page? = none
   for attempt in 0..max_attempts {
-    drawing = @plan.draw(step, is_marked)
+    // What a marker has to get clear of is no wider on a stretched grid.
+    drawing = @plan.draw(step, min(step, @usual.scale.step), is_marked)
     var items = @strand_items(featured, drawing.strands, step) + @marker_items(drawing)
     used = stretch.bounds_of(items)
     names = if attempt < free {

@@ -77,3 +77,8 @@ test "only what shows on a route's sheet counts there" {
   expect fitted("paper: A4", routes, pins, 0).misfit() is none
   expect fitted("paper: A4", routes, pins.replace(",90", ",3"), 0).misfit() is some(:touch(1, 2, _))
 }
+
+test "a marker slides no further on a stretched grid than it has to" {
+  drawing = fitted("paper: A0", "ABC DE", "A-1,0 C1,0 D0,-1 E0,1").page().drawing
+  expect drawing.scale.step > 1900.0 and 9.25 <= drawing.markers[1].dots[0].spot.x < 12.0
+}

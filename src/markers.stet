@@ -58,9 +58,7 @@ const transfer_radius = 10.0
 const narrow_radius = 6.0
 const tie_radius = 1.0
 
-// How far a dot may slide to get out from under another route, in grid steps, and in how many
-// tries.
-const longest_slide = 1.0
+// In how many tries a dot slides out from under another route.
 const slide_tries = 40
 
 pub spec fn Marker.touches(self, strand: Strand, cell_size: F64) -> Bool {
@@ -73,12 +71,13 @@ pub spec fn has_route(dots: [Dot], route: Int) -> Bool {
   any dot in dots { dot.route == route }
 }
 
-// Returns a marker for each stop, and what's wrong with them.
+// Returns a marker for each stop, and what's wrong with them. `longest_slide` is in pixels.
 pub fn draw(
   is_marked: [Bool],
   courses: [Course],
   strands: [Strand],
   scale: Scale,
+  longest_slide: F64,
 ) -> (List<Marker>, List<Trouble>) {
   claim result.0.size == is_marked.size
     and are_the_troubles(result.1, result.0, strands, scale.cell_size())
@@ -98,7 +97,7 @@ pub fn draw(
   lines = Lines.new(strands, scale)
   wanted = dots_by_stop(is_marked.size, courses, strands, scale)
   markers = List.filled_by(wanted.size, stop => if is_marked[stop] {
-    lines.marker(wanted[stop])
+    lines.marker(wanted[stop], longest_slide)
   } else {
     Marker { dots: wanted[stop], pieces: [] }
   })
@@ -187,7 +186,7 @@ fn moved_down(dot: Dot, strand: Strand, heading: Heading, length: F64) -> Dot? {
   none
 }
 
-fn Lines.marker(self, wanted: [Dot]) -> Marker {
+fn Lines.marker(self, wanted: [Dot], longest_slide: F64) -> Marker {
   // Dots may slide, but none is lost.
   claim have_same_routes(result.dots, wanted)
 
@@ -201,17 +200,17 @@ fn Lines.marker(self, wanted: [Dot]) -> Marker {
   }
 
   // Strands fan out at a junction, but a little way down a street they're side by side.
-  for steps in [0.3, 0.5] {
+  for share in [0.3, 0.5] {
     for heading in Heading.all {
       dots =
-        wanted.filter_map(dot => moved_down(dot, @strands[dot.route], heading, steps * @scale.step))
+        wanted.filter_map(dot => moved_down(dot, @strands[dot.route], heading, share * longest_slide))
       if is_transfer and dots.size == wanted.size and @fits(dots, narrow_radius) {
         return whole_marker(dots, narrow_radius)
       }
     }
   }
 
-  dots = wanted.map(dot => @slid_clear(dot, @strands[dot.route]))
+  dots = wanted.map(dot => @slid_clear(dot, @strands[dot.route], longest_slide))
   var groups = List<List<Dot>>()
   for dot in dots {
     if groups.find_where(group => @fits(group + [dot], narrow_radius)) is some(at) {
@@ -225,7 +224,7 @@ fn Lines.marker(self, wanted: [Dot]) -> Marker {
 }
 
 // Slides a dot along its strand to the nearest place where no other strand crosses it, if any.
-fn Lines.slid_clear(self, dot: Dot, strand: Strand) -> Dot {
+fn Lines.slid_clear(self, dot: Dot, strand: Strand, longest_slide: F64) -> Dot {
   claim result.route == dot.route
 
   // Buses in both directions try the same side first, so that their dots stay together.
@@ -233,7 +232,7 @@ fn Lines.slid_clear(self, dot: Dot, strand: Strand) -> Dot {
   first_side = if 2.0 * ahead.x + ahead.y > 0.0 { 1.0 } else { -1.0 }
   for attempt in 0..=slide_tries {
     for side in [first_side, -first_side] {
-      length = side * longest_slide * @scale.step * F64(attempt) / F64(slide_tries)
+      length = side * longest_slide * F64(attempt) / F64(slide_tries)
       moved = dot.slid(strand, length) else continue
       if @fits([moved], narrow_radius) { return moved }
     }
