@@ -21,6 +21,8 @@ pub data Page {
   labels: List<Label>,
   // Where the paper's top left is in the drawing.
   origin: Spot,
+  // How much of the room the diagram spans, across or down.
+  share: F64,
   misfit: Misfit? = none,
 }
 
@@ -37,8 +39,10 @@ pub type Fitter {
   center_lines: List<Strand>,
 }
 
-// A diagram is drawn again unless it spans this much of its room, across or down.
-const least_share = 0.97
+// She asked for 90%. A tilted name's corners are rounded, so it spans a little less than its
+// bounds.
+const least_share = 0.92
+const good_share = 0.97
 
 // Names choose their places again at every attempt, so they may never settle. After the first few,
 // they have to keep within the room.
@@ -97,12 +101,22 @@ fn Fitter.fit_to(self, featured: Size?, paper: Paper) -> Fit {
 // give way, since a covered name is no reason to refuse a sheet.
 fn Fitter.page(self, featured: Size?, frame: Frame) -> Page {
   widest = @widest_step(featured, frame) else fail Misfit.wide_lines
-  if @settle(featured, frame, widest, free_attempts) is some(page) {
+
+  // What a marker has to get clear of is no wider on a stretched grid.
+  var slide = @usual.scale.step
+  if @settle(featured, frame, widest, free_attempts, slide) is some(page)
+      and page.share >= least_share {
     judged = @judged(page)
     if judged.misfit is none { return judged }
   }
 
-  @judged(@settle(featured, frame, widest, 0) else fail Misfit.wide_lines)
+  // A marker that slides far out at one step, and not at the next, may keep the room from being
+  // filled.
+  loop {
+    page = @settle(featured, frame, widest, 0, slide) else fail Misfit.wide_lines
+    if page.share >= least_share or slide < 1.0 { return @judged(page) }
+    slide /= 2.0
+  }
 }
 
 // The step at which the strands alone would fill the room. The second round corrects for curves.
@@ -119,15 +133,23 @@ fn Fitter.widest_step(self, featured: Size?, frame: Frame) -> F64? {
 fn aim_for(frame: Frame) -> Spot { frame.room.size() - vec2(slack, slack) }
 
 // Draws the diagram, stretches the grid to suit what was drawn, and so on until it fills the room.
-// Names go where they like in the first `free` attempts.
-fn Fitter.settle(self, featured: Size?, frame: Frame, widest: F64, free: Int) -> Page? {
+// Names go where they like in the first `free` attempts. Returns the last page that was small
+// enough.
+fn Fitter.settle(
+  self,
+  featured: Size?,
+  frame: Frame,
+  widest: F64,
+  free: Int,
+  longest_slide: F64,
+) -> Page? {
   (room, is_marked) = (frame.room.size(), @marked_stops(featured))
-  var step = widest, best: Page? = none
+  var step = widest, best: Page? = none, too_long: F64? = none
   for attempt in 0..max_attempts {
-    // What a marker has to get clear of is no wider on a stretched grid.
-    drawing = @plan.draw(step, min(step, @usual.scale.step), is_marked)
+    drawing = @plan.draw(step, min(step, longest_slide), is_marked)
     var items = @strand_items(featured, drawing.strands, step) + @marker_items(drawing)
     used = stretch.bounds_of(items)
+    if not used.fits_in(room) { too_long = step }
     names = if attempt < free {
       labels.place(@network, drawing)
     } else if used.fits_in(room) {
@@ -136,22 +158,26 @@ fn Fitter.settle(self, featured: Size?, frame: Frame, widest: F64, free: Int) ->
       []
     }
 
-    items.append(names.map(name => Item {
-      anchor: @anchor_of(name.stop, drawing),
-      bounds: name.bounds(),
-    }))
+    for name in names {
+      items.push(Item { anchor: @anchor_of(name.stop, drawing), bounds: name.bounds() })
+    }
 
     bounds = stretch.bounds_of(items)
     if bounds.fits_in(room) {
       origin = bounds.center() - frame.room.center()
-      page = Page { featured, frame, drawing, labels: names, origin }
-      if not bounds.fits_in(room * least_share) { return page }
-      best = page
+      share = max(bounds.size().x / room.x, bounds.size().y / room.y)
+      best = Page { featured, frame, drawing, labels: names, origin, share }
+      if share >= good_share { break }
     }
 
-    // Markers shift a little as the grid changes, so each attempt leaves more to spare.
+    // Markers change shape with the grid, so the longest step is an estimate. Each attempt leaves
+    // more to spare, and doesn't go back to a step that was too long.
     longest = stretch.longest_step(items, step, aim_for(frame)) else break
     step = longest * (1.0 - 0.0005 * F64(attempt * attempt))
+    if best is some(page) and too_long is some(limit) {
+      halfway = (page.drawing.scale.step + limit) / 2.0
+      if not page.drawing.scale.step < step < halfway { step = halfway }
+    }
   }
 
   best

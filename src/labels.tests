@@ -23,8 +23,8 @@ test "a name goes beside an upright line, and a route's ends get its badge" {
 
 test "a stop that isn't marked isn't named" {
   network = network_of("ABC CD")
-  drawing =
-    Plan.new(network, arranged(network, "A0,0 C0,4 D0,6")).draw(48.0, 48.0, [false, false, true, true])
+  drawing = Plan.new(network, arranged(network, "A0,0 C0,4 D0,6"))
+    .draw(48.0, 48.0, [false, false, true, true])
   expect place(network, drawing).map(label => label.stop) == [2, 3]
 }
 

@@ -202,8 +202,9 @@ fn Lines.marker(self, wanted: [Dot], longest_slide: F64) -> Marker {
   // Strands fan out at a junction, but a little way down a street they're side by side.
   for share in [0.3, 0.5] {
     for heading in Heading.all {
-      dots =
-        wanted.filter_map(dot => moved_down(dot, @strands[dot.route], heading, share * longest_slide))
+      dots = wanted.filter_map(
+        dot => moved_down(dot, @strands[dot.route], heading, share * longest_slide)
+      )
       if is_transfer and dots.size == wanted.size and @fits(dots, narrow_radius) {
         return whole_marker(dots, narrow_radius)
       }

@@ -31,12 +31,12 @@ pub data Page {
   high: Place,
 }
 
-fn attribute(tag: Str, name: Str) -> Text {
+pub fn attribute(tag: Str, name: Str) -> Text {
   value = tag.cut_text(" {name}=\"").1 else panic("there's no {name} in {tag}")
   value.cut('"').0
 }
 
-fn numbers(tag: Str, name: Str) -> List<F64> {
+pub fn numbers(tag: Str, name: Str) -> List<F64> {
   attribute(tag, name)
     .replace(",", " ")
     .words()
@@ -244,4 +244,29 @@ pub fn Page.is_name_covered(self, at: Size) -> Bool? {
   }) else panic("there are two margins")
 
   if surely == maybe { surely } else { none }
+}
+
+// How much of the first strand's length is within `margin` of the second. It tries every pixel.
+pub fn length_in_touch(strand: Stroke, other: Stroke, margin: F64) -> F64 {
+  reach = strand.reach + other.reach + margin
+  var length = 0.0
+  for at in 1..strand.points.size {
+    (from, to) = (strand.points[at - 1], strand.points[at])
+    near = List
+      .filled_by(other.points.size - 1, first => {
+        Stroke { points: other.points[first..first + 2], reach, color: "" }
+      })
+      .filter(segment => segment.may_be_near(from, to, 0.0))
+    if near.is_empty() { continue }
+
+    parts = (to - from).length().floor().to_int_clamped(0, 1_000_000) + 1
+    for part in 0..parts {
+      place = from.mix(to, (F64(part) + 0.5) / F64(parts))
+      if near.any(segment => gap_to_segment(place, segment.points[0], segment.points[1]) < reach) {
+        length += (to - from).length() / F64(parts)
+      }
+    }
+  }
+
+  length
 }

@@ -2,7 +2,7 @@
 import ./bundles { Lane }
 import ./courses { Course }
 import ./grid { Heading }
-import ./shapes { Shape, Spot }
+import ./shapes { Rect, Shape, Spot }
 
 // The sizes that decide where strands run, in a drawing's pixels.
 pub data Scale {
@@ -81,6 +81,18 @@ pub fn Strand.segment(self, at: Size, line_width: F64) -> Shape {
 
 pub fn Strand.segments(self, line_width: F64) -> List<Shape> {
   List.filled_by(@vertices.size - 1, at => @segment(at, line_width))
+}
+
+// The line through its vertices, in a part for each time that it comes into the rectangle.
+pub fn Strand.parts_within(self, rect: Rect) -> List<List<Spot>> {
+  var parts = List<List<Spot>>()
+  for at in 1..@vertices.size {
+    (from, to) = rect.clip(@vertices[at - 1].spot, @vertices[at].spot) else continue
+    if parts.is_empty() or not rect.contains(@vertices[at - 1].spot) { parts.push([from]) }
+    parts[parts.size - 1].push(to)
+  }
+
+  parts
 }
 
 pub fn Strand.direction_of(self, segment: Size) -> Spot {

@@ -2,11 +2,12 @@
 import markup
 import vectors { vec2 }
 import ./diagram { Drawing }
+import ./fitting { Page }
 import ./frame { legend_row_height, title_size }
 import ./labels { Label }
 import ./markers { Marker }
 import ./network { Network, StopId }
-import ./shapes { Shape, Spot }
+import ./shapes { Rect, Shape, Spot }
 
 const ink = "#1c1f26"
 const faded_ink = "#a4a9b2"
@@ -16,7 +17,8 @@ const margin = 40.0
 const title_height = 64.0
 const outline_width = 2.0
 
-// What all the maps of one network share. `low` and `high` are the corners of the diagram.
+// What all the maps of one network share. `low` and `high` are the corners of the diagram, and
+// a strand that leaves them is cut off.
 pub type Sheet {
   network: read Network,
   drawing: read Drawing,
@@ -50,25 +52,67 @@ pub fn Sheet.map(self, featured: Size?) -> Text {
   legend_top = @high.y + margin
   bottom = legend_top + F64(@network.routes.size.ceil_div(columns)) * legend_row_height
 
-  var parts = @diagram(featured)
-  for route in 0..@network.routes.size {
-    at = vec2(F64(route % columns) * column_width, F64(route / columns) * legend_row_height)
-    parts.push(@legend_entry(route, vec2(@low.x, legend_top) + at, featured))
+  corner = @low - vec2(margin, margin + title_height)
+  (width, height) = (number(inner_width + 2.0 * margin), number(bottom + margin / 2.0 - corner.y))
+  parts = [title_line(title, vec2(@low.x, corner.y + margin + title_size / 2.0))]
+    + @diagram(featured)
+    + @legend(vec2(@low.x, legend_top), columns, featured)
+  document(title, (width, height), corner, (width, height), parts)
+}
+
+// Returns the map on a page that's been fitted to paper.
+pub fn fitted_map(network: Network, page: Page) -> Text {
+  Rect { low, high } = page.view()
+  sheet = Sheet { network, drawing: page.drawing, labels: page.labels, low, high }
+  top_left = page.origin + page.frame.within_margins.low
+  var parts = List<Html>()
+  for row, line in page.frame.title_lines {
+    parts.push(
+      title_line(line, top_left + vec2(0.0, F64(row) * frame.title_line_height + title_size))
+    )
   }
 
-  corner = @low - vec2(margin, margin + title_height)
+  parts.append(sheet.diagram(page.featured))
+  if page.frame.legend is some(legend) {
+    first = vec2(top_left.x, page.origin.y + legend.top + legend_row_height / 2.0)
+    parts.append(sheet.legend(first, legend.columns, page.featured))
+  }
+
+  // The printed size of everything depends on these, so they have more digits.
+  pixels = (page.frame.size.x.to_fixed(4), page.frame.size.y.to_fixed(4))
+  (width, height) = page.frame.paper.millimeters()
+  document(
+    frame.title(network, page.featured),
+    ("{width}mm", "{height}mm"),
+    page.origin,
+    pixels,
+    parts,
+  )
+}
+
+// It's printed at `size`, and shows this many pixels of the drawing from `corner` on.
+fn document(
+  title: Str,
+  size: (Text, Text),
+  corner: Spot,
+  pixels: (Text, Text),
+  parts: List<Html>,
+) -> Text {
   (x, y) = (number(corner.x), number(corner.y))
-  (width, height) = (number(inner_width + 2.0 * margin), number(bottom + margin / 2.0 - corner.y))
+  (width, height) = pixels
   page: Html = """
-    <svg xmlns="http://www.w3.org/2000/svg" width="{width}" height="{height}" viewBox="{x} {y} {width} {height}"
+    <svg xmlns="http://www.w3.org/2000/svg" width="{size.0}" height="{size.1}" viewBox="{x} {y} {width} {height}"
       font-family="Helvetica, Arial, sans-serif" font-size="{number(labels.font_size)}" stroke-linejoin="round" stroke-linecap="round">
     <title>{title}</title>
     <rect x="{x}" y="{y}" width="{width}" height="{height}" fill="#ffffff"/>
-    <text x="{number(@low.x)}" y="{number(corner.y + margin + title_size / 2.0)}" font-size="{number(title_size)}" font-weight="bold" fill="{ink}">{title}</text>
     {parts}</svg>
 
     """
   page.xml()
+}
+
+fn title_line(text: Str, at: Spot) -> Html {
+  "<text x=\"{number(at.x)}\" y=\"{number(at.y)}\" font-size=\"{number(title_size)}\" font-weight=\"bold\" fill=\"{ink}\">{text}</text>\n"
 }
 
 // From the bottom layer to the top.
@@ -79,10 +123,10 @@ fn Sheet.diagram(self, featured: Size?) -> List<Html> {
   }
 
   for route in 0..@network.routes.size {
-    if route != featured { parts.push(@strand(route, featured)) }
+    if route != featured { parts.append(@strand(route, featured)) }
   }
 
-  if featured is some(route) { parts.push(@strand(route, featured)) }
+  if featured is some(route) { parts.append(@strand(route, featured)) }
   for label in @labels { parts.push(@stop(label, featured)) }
   parts
 }
@@ -93,11 +137,18 @@ fn Sheet.ink_of(self, stop: StopId, featured: Size?) -> Str {
   if featured is some(route) and not @network.routes[route].serves(stop) { faded_ink } else { ink }
 }
 
-fn Sheet.strand(self, route: Size, featured: Size?) -> Html {
+fn Sheet.strand(self, route: Size, featured: Size?) -> List<Html> {
   color = if is_faded(route, featured) { faded_line } else { @network.routes[route].color.hex() }
-  points = points_text(@drawing.strands[route].vertices.map(vertex => vertex.spot))
   width = number(markers.line_width)
-  "<polyline class=\"route\" points=\"{points}\" fill=\"none\" stroke=\"{color}\" stroke-width=\"{width}\"/>\n"
+  var lines = List<Html>()
+  for spots in @drawing.strands[route].parts_within(Rect { low: @low, high: @high }) {
+    points = points_text(spots)
+    lines.push(
+      "<polyline class=\"route\" points=\"{points}\" fill=\"none\" stroke=\"{color}\" stroke-width=\"{width}\"/>\n"
+    )
+  }
+
+  lines
 }
 
 fn Sheet.stop(self, label: Label, featured: Size?) -> Html {
@@ -154,6 +205,15 @@ fn Sheet.badge(self, index: Size, center: Spot, featured: Size?) -> Html {
   """
     <rect x="{number(center.x - width / 2.0)}" y="{number(center.y - 9.0)}" width="{number(width)}" height="18" rx="4" fill="{fill}"/><text x="{number(center.x)}" y="{number(center.y + 4.5)}" text-anchor="middle" font-size="13" font-weight="bold" fill="{text_color}">{route.number}</text>
     """
+}
+
+// `first` is at the left of the first entry, halfway up.
+fn Sheet.legend(self, first: Spot, columns: Int, featured: Size?) -> List<Html> {
+  column_width = frame.legend_column_width(@network)
+  List.filled_by(@network.routes.size, route => {
+    at = vec2(F64(route % columns) * column_width, F64(route / columns) * legend_row_height)
+    @legend_entry(route, first + at, featured)
+  })
 }
 
 fn Sheet.legend_entry(self, route: Size, at: Spot, featured: Size?) -> Html {

@@ -1,6 +1,10 @@
 import ./diagram { Plan }
+import ./arrangement { Arrangement }
+import ./fitting { Fitter }
 import ./helpers { Tangle, arranged, first_arrangement, network_of, sample, town }
+import ./paper { PaperChoice, Printing }
 import ./passenger
+import ./print_shop
 import ./route_list
 
 fn map_of(network: Network, pins: Str, featured: Size?) -> Text {
@@ -159,4 +163,89 @@ test "each name is beside its own marker, and the legend gives each route's colo
   for at, route in network.routes {
     expect legend[at].contains(route.color.hex()) and legend[at].contains(">{route.number}<")
   }
+}
+
+// Checks each sheet that fits, and returns how many did.
+fn check_fitted_maps(network: Network, pins: Arrangement, printing: Printing) -> Int {
+  plan = Plan.new(network, pins)
+  usual = plan.draw_for_print()
+  fitter = Fitter.new(network, printing, plan, usual)
+  var count = 0
+  for featured in [none] + List.filled_by(network.routes.size, route => some(Size(route))) {
+    :laid_out(page) = fitter.fit(featured) else continue
+    if page.misfit is not none { continue }
+
+    print = print_shop.check(fitted_map(network, page), network, featured, printing.name_size)
+    expect print.millimeters == page.frame.paper.millimeters()
+    print_shop.check_strands(print.page, passenger.read(Sheet.new(network, usual).map(featured)))
+    covered = page.covered_stops().map(stop => network.stops[stop])
+    for at, sign in print.page.signs {
+      expect print.page.is_name_covered(at) != some(not covered.has(sign.name))
+    }
+
+    count += 1
+  }
+
+  count
+}
+
+// From 100 to 355 mm each way, which is small enough to be crowded.
+data Stationery { width: u8, height: u8, name_size: paper.NameSize, name_lengths: List<u8> }
+
+fn Stationery.check(self, network: Network, pins: Arrangement) {
+  var named = Network { ..network, title: "Town Bus Map" }
+  for stop, edit name in named.stops {
+    name.add(" Road".repeat(@name_lengths.get(stop).map(length => length % 8) else 0))
+  }
+
+  choice = PaperChoice.exactly(:custom(100 + Int(@width), 100 + Int(@height)))
+  printing = Printing { network_paper: choice, route_paper: choice, name_size: @name_size }
+  _ = check_fitted_maps(named, pins, printing)
+}
+
+test "any sheet of a town that fits is fit to print" (seed: u64, stationery: Stationery) {
+  (network, pins) = town(seed)
+  stationery.check(network, pins)
+}
+
+test "so is any sheet of a tangle" (tangle: Tangle, stationery: Stationery) {
+  network = tangle.network()
+  stationery.check(network, tangle.arrangement(network))
+}
+
+test "a sheet is filled even if its names find a place that leaves no room for the grid" {
+  tangle = Tangle {
+    routes: [
+      [(5, false), (2, false), (0, false)],
+      [(3, false), (2, false)],
+      [(4, false), (0, false)],
+    ],
+    pins: [(3, 3, 2)],
+  }
+
+  stationery = Stationery { width: 118, height: 41, name_size: 17, name_lengths: [3, 0, 0, 2] }
+  stationery.check(tangle.network(), tangle.arrangement(tangle.network()))
+}
+
+test "and if a marker slides far out just as the grid gets wide enough" {
+  (network, pins) = town(193151)
+  name_lengths: List<u8> = [0, 0, 0, 1, 0, 0, 0, 1, 0, 1]
+  Stationery { width: 170, height: 37, name_size: 17, name_lengths }.check(network, pins)
+}
+
+// The tests above would pass if every sheet were refused.
+test "most sheets of most towns fit on A5" {
+  a5 = PaperChoice.either_way(:a5)
+  var (sheets, fitted) = (0, 0)
+  for seed in 0..40 {
+    (network, pins) = town(u64(seed))
+    sheets += network.routes.size + 1
+    fitted += check_fitted_maps(network, pins, Printing {
+      network_paper: a5,
+      route_paper: a5,
+      name_size: 8,
+    })
+  }
+
+  expect fitted * 100 >= sheets * 90
 }
