@@ -7,7 +7,7 @@ import ./labels { Label, Limit }
 import ./markers { Trouble }
 import ./misfits { Misfit }
 import ./network { Network, StopId }
-import ./paper { Paper, Printing }
+import ./paper { Format, Paper, Printing }
 import ./shapes { Rect, Spot }
 import ./strands { Scale, Strand }
 import ./stretch { Item }
@@ -61,11 +61,50 @@ pub fn Fitter.new(network: Network, printing: Printing, plan: Plan, usual: Drawi
 pub fn Fitter.fit(self, featured: Size?) -> Fit {
   match if featured is none { @printing.network_paper } else { @printing.route_paper } {
     :exactly(paper) => @fit_to(featured, paper)
-    :either_way(format) => {
-      portrait = @fit_to(featured, :standard(format, :portrait))
-      landscape = @fit_to(featured, :standard(format, :landscape))
-      if landscape.step() > portrait.step() { landscape } else { portrait }
-    }
+    :either_way(format) => @both_ways(featured, format).0
+  }
+}
+
+// The way that gives the wider grid comes first, and portrait in a tie.
+fn Fitter.both_ways(self, featured: Size?, format: Format) -> (Fit, Fit) {
+  portrait = @fit_to(featured, :standard(format, :portrait))
+  landscape = @fit_to(featured, :standard(format, :landscape))
+  if landscape.step() > portrait.step() { (landscape, portrait) } else { (portrait, landscape) }
+}
+
+// The first sheet that can't be printed, and the smallest A size that it could be printed on.
+pub data Refusal { featured: Size?, misfit: Misfit, smallest: Paper? }
+
+// Returns the network's page and then each route's, if they can all be printed.
+pub fn Fitter.all_pages(self) -> List<Page> {
+  var pages: List<Page> = [@printable(none)]
+  for route in 0..@network.routes.size { pages.push(@printable(route)) }
+  pages
+}
+
+fn Fitter.printable(self, featured: Size?) -> Page {
+  misfit = match @fit(featured) {
+    :laid_out(page) => page.misfit else return page
+    :overflows(_, misfit) => misfit
+  }
+
+  fail Refusal { featured, misfit, smallest: @smallest_paper(featured) }
+}
+
+fn Fitter.smallest_paper(self, featured: Size?) -> Paper? {
+  for format in Format.all {
+    (wider, closer) = @both_ways(featured, format)
+    if wider.misfit() is none { return wider.paper() }
+    if closer.misfit() is none { return closer.paper() }
+  }
+
+  none
+}
+
+pub fn Fit.paper(self) -> Paper {
+  match self {
+    :laid_out(page) => page.frame.paper
+    :overflows(paper, _) => paper
   }
 }
 

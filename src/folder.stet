@@ -1,9 +1,10 @@
 // The files in a network's folder: routes.txt, which is only read, layout.json, and the maps.
 import io
 import json
-import ./diagram { Drawing }
+import ./diagram { Drawing, Plan }
+import ./fitting { Fitter, Page }
 import ./layout { Layout }
-import ./network { Network }
+import ./network { Network, StopId }
 import ./route_list
 import ./svg
 
@@ -49,19 +50,49 @@ pub fn save_layout(folder: Path, layout: Layout) {
   }
 }
 
+// `map` is the first on which it's covered. It's none if there's no paper, so all maps are alike.
+pub data CoveredName { name: Text, map: Text? }
+
+pub fn CoveredName.place(self) -> Text { @map.map(map => " in {map}") else "" }
+
 // How many maps were written, and what she should look at before they're printed.
 pub data Exported {
   count: Int,
-  covered_names: List<Text>,
+  covered_names: List<CoveredName>,
   leftovers: List<Text> = [],
   // Why maps/ couldn't be searched for leftovers, if it couldn't.
   search_failure: Text? = none,
 }
 
-// Writes the network's map and each route's.
-pub fn export(folder: Path, network: Network, drawing: Drawing) -> Exported {
+// Writes the network's map and each route's. `drawing` is the plan as it's drawn without paper.
+pub fn export(folder: Path, network: Network, plan: Plan, drawing: Drawing) -> Exported {
   proved require drawing.is_honest_about(network)
-  claim never uses files except [io.make_folders, io.save, io.list_names]
+  claim never uses files except [save_usual_maps, save_fitted_maps, io.list_names]
+
+  covered_names = if network.printing is some(printing) {
+    pages = Fitter.new(network, printing, plan, drawing).all_pages() catch refusal {
+      fail Failure { message: describe(refusal, network) }
+    }
+
+    save_fitted_maps(folder, network, pages)
+    covered_on(pages, network)
+  } else {
+    save_usual_maps(folder, network, drawing).map(name => CoveredName { name, map: none })
+  }
+
+  route_files = List.filled_by(network.routes.size, route => file_name(network, route))
+  exported = Exported { count: route_files.size + 1, covered_names }
+  found = io.list_names("{folder}/maps") catch e {
+    return Exported { ..exported, search_failure: "{e.unquoted()}" }
+  }
+
+  Exported { ..exported, leftovers: leftovers(found, route_files) }
+}
+
+// Returns the names that are covered.
+fn save_usual_maps(folder: Path, network: Network, drawing: Drawing) -> List<Text> {
+  proved require drawing.is_honest_about(network)
+  claim never uses files except [io.make_folders, io.save]
   claim before io.save(_, _) { drawing.troubles.is_empty() }
 
   // A bus that skips a stop is never drawn as serving it.
@@ -74,21 +105,59 @@ pub fn export(folder: Path, network: Network, drawing: Drawing) -> Exported {
   }
 
   sheet = svg.Sheet.new(network, drawing)
-  route_files = network.routes.map(route => "route-{route.number.percent_encode()}.svg")
   {
     io.make_folders("{folder}/maps")
-    save_map(folder, "network.svg", sheet.map(none))
-    for route, name in route_files { save_map(folder, name, sheet.map(route)) }
+    save_map(folder, file_name(network, none), sheet.map(none))
+    for route in 0..network.routes.size {
+      save_map(folder, file_name(network, route), sheet.map(route))
+    }
   } catch e {
     fail Failure { message: "{e.unquoted()}" }
   }
 
-  exported = Exported { count: route_files.size + 1, covered_names: sheet.covered_names() }
-  found = io.list_names("{folder}/maps") catch e {
-    return Exported { ..exported, search_failure: "{e.unquoted()}" }
+  sheet.covered_names()
+}
+
+fn save_fitted_maps(folder: Path, network: Network, pages: [Page]) {
+  claim never uses files except [io.make_folders, io.save]
+
+  {
+    io.make_folders("{folder}/maps")
+    for page in pages {
+      save_map(folder, file_name(network, page.featured), svg.fitted_map(network, page))
+    }
+  } catch e {
+    fail Failure { message: "{e.unquoted()}" }
+  }
+}
+
+fn file_name(network: Network, featured: Size?) -> Text {
+  route = featured else return "network.svg"
+  "route-{network.routes[route].number.percent_encode()}.svg"
+}
+
+fn describe(refusal: fitting.Refusal, network: Network) -> Text {
+  advice = if refusal.smallest is some(paper) {
+    "The smallest paper that it would fit is {paper.describe()}"
+  } else {
+    "It would fit none of the A sizes"
   }
 
-  Exported { ..exported, leftovers: leftovers(found, route_files) }
+  "{file_name(network, refusal.featured)} doesn't fit: {refusal.misfit.describe(network)}. {advice}"
+}
+
+// Lists each stop once, in listed order.
+fn covered_on(pages: [Page], network: Network) -> List<CoveredName> {
+  var first_maps = Map<StopId, Text>()
+  for page in pages {
+    for stop in page.covered_stops() {
+      _ = first_maps.get_or_insert(stop, file_name(network, page.featured))
+    }
+  }
+
+  first_maps.keys().sorted().map(stop => {
+    CoveredName { name: network.stops[stop], map: first_maps.get(stop) }
+  })
 }
 
 // Returns the routes' maps that were found, but weren't written. A disk that ignores case may keep

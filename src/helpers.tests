@@ -68,6 +68,18 @@ pub fn arranged(network: Network, pins: Str) -> Arrangement {
   arrangement
 }
 
+// Two streets of four routes each, which run a step apart from x = 20 to 30.
+pub const close_streets = "AB AB AB AB CD CD CD CD"
+pub const close_streets_layout = """
+  \{"pins":[
+    \{"stop":"A","x":0,"y":0}, \{"stop":"B","x":40,"y":-10},
+    \{"stop":"C","x":10,"y":11}, \{"stop":"D","x":50,"y":1}
+  ],"bends":[
+    \{"from":"A","toward":"B","is_diagonal_first":false},
+    \{"from":"C","toward":"D","is_diagonal_first":true}
+  ]}
+  """
+
 // A small, busy network. With so few stops and points, routes often share streets, loop, turn back,
 // and run over each other by chance.
 type Letter = Int where 0 <= it <= 8

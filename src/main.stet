@@ -42,13 +42,13 @@ fn run_on_screen(edit project: Project, path: Path) -> ui.Ending {
 fn export(path: Path) {
   network = folder.read_routes(path)
   plan = Plan.new(network, folder.read_layout(path).arrange(network))
-  exported = folder.export(path, network, plan.draw_for_print()) catch failure {
+  exported = folder.export(path, network, plan, plan.draw_for_print()) catch failure {
     fail folder.Failure { message: "can't export: {failure.message}" }
   }
 
   Console.print("Exported {exported.count} maps.")
-  for name in exported.covered_names {
-    warn("the name of {name} lies over a line, a marker or another name")
+  for covered in exported.covered_names {
+    warn("the name of {covered.name} lies over a line, a marker or another name{covered.place()}")
   }
 
   for name in exported.leftovers {

@@ -6,9 +6,13 @@ import unix { FakeTerminal }
 import ./grid { Point }
 import ./arrangement { Arrangement }
 import ./network { Network }
-import ./helpers { Tangle, town, arranged, id, network_of, routes_text, sample_layout, sample_text }
+import ./helpers {
+  Tangle, town, arranged, close_streets, close_streets_layout, id, network_of, routes_text,
+  sample_layout, sample_text,
+}
 import ./layout { Layout }
 import ./passenger
+import ./print_shop { Print }
 
 with Env = FakeEnv { vars: Map(), arguments: ["town"] },
   Fs, Disk, FileInfo, FileControl = FakeDisk.new(),
@@ -346,8 +350,8 @@ test "an export with nothing to warn of says no more" {
   expect notice_after_exporting() == "Exported 8 maps to maps/."
 }
 
-// Exports a network whose names are made longer, and compares the warnings with the map.
-fn check_warnings(network: Network, pins: Arrangement, lengths: [u8]) {
+// Returns the network with the names that it's given.
+fn start_with_longer_names(network: Network, pins: Arrangement, lengths: [u8]) -> Network {
   var named = copy network, routes = ""
   for stop, edit name in named.stops {
     name.add(" Road".repeat(lengths.get(stop).map(length => length % 8) else 1))
@@ -363,6 +367,12 @@ fn check_warnings(network: Network, pins: Arrangement, lengths: [u8]) {
   run_as_written()
   write("routes.txt", routes)
   write("layout.json", Layout {}.updated(named, pins).to_json())
+  named
+}
+
+// Exports a network whose names are made longer, and compares the warnings with the map.
+fn check_warnings(network: Network, pins: Arrangement, lengths: [u8]) {
+  named = start_with_longer_names(network, pins, lengths)
   if exit_code_of_export() != 0 {
     expect Log.lines.size == 1 and has_logged("can't export")
     return
@@ -475,4 +485,176 @@ test "if maps/ can't be listed, the export still succeeds, and says so" {
   expect Log.lines.size == 1 and has_logged("can't look for left-over maps")
   Fs.list.answer_next(:failed(:denied))
   expect notice_after_exporting().contains("Can't look for left-over maps")
+}
+
+fn add_settings(settings: Str) {
+  write("routes.txt", "{settings}\n{io.read_text("town/routes.txt")}")
+}
+
+// Checks each exported map, and returns them with the network's first.
+fn prints(name_size: Int = 8) -> List<Print> {
+  network = folder.read_routes("town")
+  whole = print_shop.check(io.read_text("town/maps/network.svg"), network, none, name_size)
+  [whole] + List.filled_by(network.routes.size, route => {
+    file = io.read_text("town/maps/route-{network.routes[route].number}.svg")
+    print_shop.check(file, network, route, name_size)
+  })
+}
+
+fn all_maps() -> List<Text> {
+  io.list_names("town/maps").map(name => io.read_text("town/maps/{name}"))
+}
+
+test "the sample town fills A3, with its names at the size that she asks for" {
+  (settings, name_size, pitch) =
+    each(("paper: A3", 8, "2.2"), ("paper: A3\nname size: 12", 12, "3.3"))
+  start_with_the_sample()
+  add_settings(settings)
+  expect exit_code_of_export() == 0 and Stdout.out == "Exported 8 maps.\n"
+  expect name_size > 8 or Log.lines.is_empty()
+
+  print = prints(name_size)[0]
+  expect print.millimeters == (420, 297) and 360.0 <= print.span.x <= 400.0
+
+  // Route 1 and the express leave Harbour side by side.
+  (local, express) = (print.page.strands[0].points[0], print.page.strands[5].points[0])
+  expect ((local - express).length() * print.pixel).to_fixed(1) == pitch
+  expect io.read_text("town/layout.json") == sample_layout
+}
+
+test "a route's sheet is fitted to that route, and names only what it serves or skips" {
+  start_with_the_sample()
+  add_settings("paper: A3\nroute paper: A4 landscape")
+  expect exit_code_of_export() == 0
+  [whole, .., express, link] = prints() else panic("there are eight maps")
+  expect whole.millimeters == (420, 297) and link.millimeters == (297, 210) and link.span.x >= 249.0
+  expect link.page.signs.map(sign => sign.name).sorted()
+    == ["Allotments", "Foundry", "Hospital", "Lido", "Stadium"]
+  expect express.page.signs.count(sign => sign.name_color == "#1c1f26") == 7
+  expect express.page.signs.count(sign => sign.name_color == "#a4a9b2") == 5
+}
+
+test "each sheet is turned to suit it, and other routes are cut off before the margin" {
+  (paper, sizes) = each(
+    ("A4", [(297, 210), (210, 297), (297, 210)]),
+    ("600x400", [(600, 400), (600, 400), (600, 400)]),
+  )
+  run_as_written()
+  write("routes.txt", "paper: {paper}\n{routes_text("ABC CD")}")
+  write("layout.json", layout_text("ABC CD", "A0,0 C0,10 D30,10"))
+  expect exit_code_of_export() == 0 and prints().map(print => print.millimeters) == sizes
+
+  Print { page, pixel, .. } = prints()[1]
+  [faded, _] = page.strands else panic("there are two strands")
+  expect page.signs.map(sign => sign.name) == ["A", "B", "C"] and faded.color == "#dcdee3"
+  expect 10.0 <= (page.high.x - faded.points[1].x - faded.reach) * pixel < 10.1
+}
+
+test "a bundle that's wider than a grid step keeps its strands" {
+  run_as_written()
+  stops = List.filled_by(21, at => "S{at}\n").join("")
+  write("routes.txt", "paper: A4\n" + List.filled_by(8, at => "route: {at + 1}\n{stops}").join(""))
+  write("layout.json", `{"pins":[{"stop":"S0","x":0,"y":0},{"stop":"S20","x":0,"y":40}]}`)
+  expect exit_code_of_export() == 0 and Stdout.out == "Exported 9 maps.\n" and Log.lines.is_empty()
+  for print in prints() {
+    expect print.millimeters == (210, 297)
+    expect print.page.strands.size == 8 and print.page.signs.size == 21
+    for at, strand in print.page.strands {
+      for other in print.page.strands[..at] { expect passenger.paper_between(strand, other) > 4.0 }
+    }
+  }
+}
+
+fn start_with_close_streets(settings: Str) {
+  run_as_written()
+  write("routes.txt", "{settings}\n{routes_text(close_streets)}")
+  write("layout.json", close_streets_layout)
+}
+
+const close_streets_refusal =
+  "network.svg doesn't fit: the strands of routes 1 and 8 would touch near C. "
+    + "The smallest paper that it would fit is A2 landscape"
+
+test "a sheet whose bundles would touch is refused, and the earlier maps are left as they were" {
+  start_with_close_streets("paper: A2")
+  expect exit_code_of_export() == 0 and prints().size == 9
+  earlier = all_maps()
+
+  start_with_close_streets("paper: A3")
+  expect exit_code_of_export() == 1 and all_maps() == earlier
+  expect Log.lines == ["busmap: can't export: {close_streets_refusal}"]
+}
+
+test "no map is written if a route's sheet fails, and the first that does is named" {
+  run_as_written()
+  routes = "AB CDEFGH IJKLMN"
+  write("routes.txt", "paper: A0\nroute paper: A5\n{routes_text(routes)}")
+  write("layout.json", layout_text(routes, "A0,0 B9,0 C0,9 G1,9 H20,9 I0,18 M1,18 N20,18"))
+  expect exit_code_of_export() == 1 and not io.exists("town/maps")
+  expect Log.lines == [
+    "busmap: can't export: route-2.svg doesn't fit: a stop has no room, as D is too close to C. "
+      + "The smallest paper that it would fit is A4 landscape",
+  ]
+}
+
+test "the size that a refusal gives may be her own turned around, a smaller one, or none" {
+  (settings, advice) = each(
+    ("paper: A2 portrait", "is A2 landscape"),
+    ("paper: 100x2000", "is A2 landscape"),
+    ("paper: A0\nname size: 24", "none of the A sizes"),
+  )
+  start_with_close_streets(settings)
+  expect exit_code_of_export() == 1 and has_logged(advice)
+}
+
+test "a name that's covered on several sheets is warned of once, with the first" {
+  start_with_a_star()
+  add_settings("paper: A4")
+  expect exit_code_of_export() == 0 and Stdout.out == "Exported 5 maps.\n"
+  expect prints().all(
+    print => print.page.is_name_covered(
+      print.page.signs.find_where(sign => sign.name.size > 1) else 0
+    ) == true
+  )
+  expect Log.lines == [covered_warning("Central Bus Station") + " in network.svg"]
+  expect notice_after_exporting()
+    == "Exported 5 maps to maps/. 1 name is covered: Central Bus Station in network.svg."
+}
+
+test "an export to paper warns of just the covered names, or else its advice works" (
+  seed: u64,
+  lengths: List<u8>,
+  size: u8,
+) {
+  (network, pins) = town(seed)
+  name_size = 8 + Int(size) % 12
+  _ = start_with_longer_names(network, pins, lengths)
+  routes = io.read_text("town/routes.txt") + "name size: {name_size}\n"
+  write("routes.txt", routes + "paper: A4\nroute paper: A5")
+  if exit_code_of_export() != 0 {
+    expect Log.lines.size == 1 and not io.exists("town/maps")
+    (refusal, some(advice)) = Log.lines[0].cut_text("that it would fit is ") else return
+    sheet = copy refusal.cut_text(" doesn't fit").0
+    is_network = sheet.ends_with("network.svg")
+    write(
+      "routes.txt",
+      routes + if is_network { "paper: {advice}" } else { "paper: A4\nroute paper: {advice}" },
+    )
+    Log.lines.clear()
+    expect exit_code_of_export() == 0 or not has_logged(sheet)
+    return
+  }
+
+  maps: List<Text> = ["network.svg"] + network.routes.map(route => "route-{route.number}.svg")
+  var warnings = Map<Text, Text>()
+  for at, print in prints(name_size) {
+    for nth, sign in print.page.signs {
+      warning = "{covered_warning(sign.name)} in {maps[at]}"
+      if print.page.is_name_covered(nth) else has_logged(warning) {
+        _ = warnings.get_or_insert(sign.name, warning)
+      }
+    }
+  }
+
+  expect Log.lines.sorted() == warnings.values().sorted()
 }

@@ -50,3 +50,10 @@ pub fn Paper.millimeters(self) -> (Millimeters, Millimeters) {
     :custom(width, height) => (width, height)
   }
 }
+
+pub fn Paper.describe(self) -> Text {
+  match self {
+    :standard(format, orientation) => "{format.name.upper_ascii()} {orientation.name}"
+    :custom(width, height) => "{width}x{height} mm"
+  }
+}

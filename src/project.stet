@@ -54,14 +54,18 @@ pub fn Project.save(edit self, path: Path) {
 
 pub fn Project.export(edit self, path: Path) {
   exported = folder.export(
-    path, @app.editor.network.value, @app.editor.printed.value,
+    path, @app.editor.network.value, @app.editor.plan.value, @app.editor.printed.value,
   ) catch failure {
     @app.notice = "Not exported: {failure.message}."
     return
   }
 
   @app.notice = "Exported {exported.count} maps to maps/."
-    + warning(exported.covered_names, "name", "covered")
+    + warning(
+      exported.covered_names.map(covered => covered.name + covered.place()),
+      "name",
+      "covered",
+    )
     + warning(exported.leftovers, "map", "left over")
   if exported.search_failure is some(reason) {
     @app.notice.add(" Can't look for left-over maps: {reason}.")
