@@ -93,7 +93,7 @@ pub fn App.step_through_routes(edit self, steps: Int) {
 }
 
 pub fn App.select_next_trouble(edit self, window: Window) {
-  stops = @editor.printed.troubles.map(trouble => trouble.stop())
+  stops = @editor.stops_to_mend()
   next = stops.first_where(stop => stop > @editor.selected) else stops.first()
   if next is some(stop) { @select(stop, window) } else { @notice = "Every stop is clear." }
 }

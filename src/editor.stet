@@ -2,7 +2,9 @@
 import ./arrangement { Arrangement }
 import ./bends
 import ./diagram { Drawing, Plan }
+import ./fitting { Verdict }
 import ./grid { Heading, Point }
+import ./markers { Trouble }
 import ./network { Network, StopId }
 import ./shapes { Spot }
 import ./streets
@@ -12,8 +14,10 @@ pub type Editor {
   pub readonly network: Frozen<Network>,
   pub readonly arrangement: Frozen<Arrangement>,
   pub readonly plan: Frozen<Plan>,
-  // The drawing that would be exported now.
+  // The drawing that would be exported now without paper, and how the network's sheet would turn
+  // out if there's one.
   pub readonly printed: Frozen<Drawing>,
+  pub readonly verdict: Frozen<Verdict?>,
   pub readonly selected: StopId = 0,
   // How things were when the selected stop was picked up, if it's being dragged.
   before_drag: Frozen<Arrangement>? = none,
@@ -24,6 +28,7 @@ pub type Editor {
   claim @plan.value == Plan.new(@network.value, @arrangement.value)
   claim identical(@printed.value, @plan.value.draw_for_print())
   claim @printed.value.is_honest_about(@network.value)
+  claim identical(@verdict.value, fitting.verdict(@network.value, @plan.value, @printed.value))
 
 pub table Refusal | message: Str {
   off_the_sheet   | "That's the edge of the sheet."
@@ -37,15 +42,34 @@ pub table Refusal | message: Str {
 
 pub fn Editor.new(network: Network, arrangement: Arrangement) -> Editor {
   plan = Plan.new(network, arrangement)
+  printed = plan.draw_for_print()
   Editor {
+    verdict: Frozen.of(fitting.verdict(network, plan, printed)),
     network: Frozen.of(network),
     arrangement: Frozen.of(arrangement),
-    printed: Frozen.of(plan.draw_for_print()),
+    printed: Frozen.of(printed),
     plan: Frozen.of(plan),
   }
 }
 
 pub fn Editor.is_dragging(self) -> Bool { @before_drag is not none }
+
+// The stops that have no room on the network's map.
+pub fn Editor.troubles(self) -> [Trouble] {
+  if @verdict.value is some(verdict) { verdict.troubles[..] } else { @printed.troubles[..] }
+}
+
+// Those stops, the one that a refusal of the network's sheet would name, and those whose names are
+// covered on that sheet, in listed order.
+pub fn Editor.stops_to_mend(self) -> List<StopId> {
+  var stops = @troubles().map(trouble => trouble.stop())
+  if @verdict.value is some(verdict) {
+    stops.extend(verdict.covered)
+    if verdict.misfit?.stop() is some(stop) { stops.push(stop) }
+  }
+
+  stops.sorted()
+}
 
 // Where a stop's marker is, in grid steps.
 pub fn Editor.spot_of(self, stop: StopId) -> Spot {
@@ -72,6 +96,7 @@ pub fn Editor.select(edit self, stop: StopId) {
 fn Editor.show(edit self, take arrangement: Frozen<Arrangement>) {
   plan = Plan.new(@network.value, arrangement.value)
   @printed = Frozen.of(plan.draw_for_print())
+  @verdict = Frozen.of(fitting.verdict(@network.value, plan, @printed.value))
   @plan = Frozen.of(plan)
   @arrangement = arrangement
 }

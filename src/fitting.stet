@@ -128,6 +128,22 @@ pub fn Page.view(self) -> Rect {
 
 pub fn Page.covered_stops(self) -> List<StopId> { labels.covered(@labels, @drawing, @view()) }
 
+// How the network's sheet would turn out.
+pub data Verdict { paper: Paper, misfit: Misfit?, troubles: List<Trouble>, covered: List<StopId> }
+
+// It's none if the maps aren't fitted to paper.
+pub fn verdict(network: Network, plan: Plan, usual: Drawing) -> Verdict? {
+  match Fitter.new(network, try network.printing, plan, usual).fit(none) {
+    :laid_out(page) => Verdict {
+      paper: page.frame.paper,
+      misfit: page.misfit,
+      troubles: page.drawing.troubles,
+      covered: page.covered_stops(),
+    }
+    :overflows(paper, misfit) => Verdict { paper, misfit, troubles: [], covered: [] }
+  }
+}
+
 fn Fitter.fit_to(self, featured: Size?, paper: Paper) -> Fit {
   page = @page(featured, Frame.new(@network, featured, paper, @printing.name_size)) catch misfit {
     return :overflows(paper, misfit)

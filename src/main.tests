@@ -658,3 +658,26 @@ test "an export to paper warns of just the covered names, or else its advice wor
 
   expect Log.lines.sorted() == warnings.values().sorted()
 }
+
+test "the editor refuses and exports as --export would, by her latest edit" {
+  start_with_close_streets("paper: A3")
+  var project = Project.open("town")
+  project.export("town")
+  expect project.app.notice == "Not exported: {close_streets_refusal}."
+    and not io.exists("town/maps")
+
+  project.app.editor.select(3)
+  project.app.editor.nudge(:south)
+  project.export("town")
+  expect project.app.notice == "Exported 9 maps to maps/." and prints().size == 9
+}
+
+test "reloading takes up a change of paper alone, and moves no pin" {
+  start_with_close_streets("paper: A3")
+  var project = Project.open("town")
+  pins = Set.of(saved_pins())
+  expect pins_after_reloading(edit project, "paper: A2\n{routes_text(close_streets)}") == pins
+  expect project.app.editor.verdict.value is some(verdict) and verdict.misfit is none
+  expect pins_after_reloading(edit project, routes_text(close_streets)) == pins
+  expect project.app.editor.verdict.value is none
+}

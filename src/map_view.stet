@@ -54,7 +54,7 @@ fn left_out(editor: Editor, zoom: F64) -> Set<StopId> {
   }
 
   _ = stops.swap_remove(editor.selected)
-  for trouble in editor.printed.troubles { _ = stops.swap_remove(trouble.stop()) }
+  for trouble in editor.troubles() { _ = stops.swap_remove(trouble.stop()) }
   stops
 }
 
@@ -89,7 +89,7 @@ fn Scene.is_faded(self, stop: StopId) -> Bool {
 }
 
 fn Scene.is_in_trouble(self, stop: StopId) -> Bool {
-  @editor.printed.troubles.any(trouble => trouble.stop() == stop)
+  @editor.troubles().any(trouble => trouble.stop() == stop)
 }
 
 fn Scene.highlight(self) -> tui.Color {

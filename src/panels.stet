@@ -18,7 +18,7 @@ const keys: List<(Text, Text)> = [
   ("u, U", "undo, redo"),
   ("Tab, Shift-Tab", "the next or the previous stop"),
   ("/", "find a stop by its name"),
-  ("t", "the next stop that has no room"),
+  ("t", "the next stop that has no room, or whose name is covered"),
   ("], [", "highlight the next or the previous route"),
   ("+, -, f", "zoom in, zoom out, fit everything"),
   ("Shift-arrows", "move the view"),

@@ -3,9 +3,11 @@ import extra/term_ui as ui
 import extra/tui { Run, Style }
 import ./app { App }
 import ./camera { Window }
+import ./fitting { Verdict }
 import ./grid { Heading }
 import ./map_view { Scene }
 import ./mouse
+import ./network { Network, StopId }
 import ./panels { badge }
 import ./project { Project }
 import ./shapes
@@ -118,12 +120,35 @@ fn title_bar(app: App) {
     runs.extend([badge(route), Run { text: " {route.name}  " }])
   }
 
-  troubles = app.editor.printed.troubles.size
+  var notes = List<Run>()
+  troubles = app.editor.troubles().size
   if troubles > 0 {
-    runs.push(Run { text: "No room for {troubles.with_noun("stop", "stops")} (t)", style: warning })
+    notes.push(Run {
+      text: "No room for {troubles.with_noun("stop", "stops")} (t)",
+      style: warning,
+    })
   }
 
-  ui.styled_text(runs, wraps: false)
+  verdict = app.editor.verdict.value else return ui.styled_text(runs + notes, wraps: false)
+
+  // A long title gives way to these.
+  ui.row(gap: 2, () => {
+    ui.styled_text(runs, wraps: false, width: :fill)
+    if troubles > 0 { ui.styled_text(notes, wraps: false) }
+    ui.styled_text([paper_note(verdict)], wraps: false)
+  })
+}
+
+fn paper_note(verdict: Verdict) -> Run {
+  paper = verdict.paper.describe()
+  if verdict.misfit is some(misfit) {
+    hint = if misfit.stop() is none { "" } else { "(t) " }
+    return Run { text: "{paper}: doesn't fit {hint}", style: warning }
+  }
+
+  if verdict.covered.is_empty() { return Run { text: "{paper}: fits " } }
+  count = verdict.covered.size.with_noun("name", "names")
+  Run { text: "{paper}: {count} covered (t) ", style: warning }
 }
 
 // A long notice wraps over the hints, so that all of it can be read.
@@ -149,7 +174,7 @@ fn status_line(app: App) {
   }
 
   var runs: List<Run> = [Run { text: " {network.stops[stop]}", style: Style { bold: true } }]
-  if app.editor.printed.troubles.first_where(trouble => trouble.stop() == stop) is some(trouble) {
+  if app.editor.troubles().first_where(trouble => trouble.stop() == stop) is some(trouble) {
     runs.push(Run { text: ": {trouble.describe(network)} ", style: warning })
   } else {
     runs.push(Run { text: ", {state} " })
@@ -159,7 +184,20 @@ fn status_line(app: App) {
     if route.serves(stop) { runs.extend([Run { text: " " }, badge(route)]) }
   }
 
+  if app.editor.verdict.value is some(verdict) and remark(verdict, stop, network) is some(text) {
+    runs.push(Run { text: "  {text}", style: warning })
+  }
+
   ui.styled_text(runs, wraps: false)
+}
+
+// Why `t` goes to this stop, unless it has no room, which the status line says already.
+fn remark(verdict: Verdict, stop: StopId, network: Network) -> Text? {
+  if verdict.misfit is some(misfit) and misfit.stop() == stop and misfit is not :no_room(_) {
+    return misfit.describe(network)
+  }
+
+  if verdict.covered.has(stop) { "its name is covered" } else { none }
 }
 
 fn key_hints(app: App) -> Str {

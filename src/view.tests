@@ -1,9 +1,13 @@
 // A Session runs the view with no terminal.
+import json
 import ./arrangement { Arrangement }
 import ./route_list
 import ./editor { Editor }
 import ./grid { Point }
-import ./helpers { arranged, first_arrangement, network_of, sample }
+import ./helpers {
+  arranged, close_streets, close_streets_layout, first_arrangement, network_of, routes_text, sample,
+}
+import ./layout { Layout }
 
 const up = "\x1b[A"
 const down = "\x1b[B"
@@ -205,4 +209,61 @@ test "at three pixels to a step, every stop in view has its marker" {
   _ = desk.press("+")
   expect desk.app.camera?.zoom() == 3.0
     and desk.marked_stops() == List.filled_by(24, at => Size(at))
+}
+
+fn desk_on_paper(list: Str, pins: fn(Network) -> Arrangement) -> Desk {
+  network = route_list.parse(list) catch mistake { panic("{mistake}") }
+  Desk {
+    app: App { editor: Editor.new(network, pins(network)) },
+    session: ui.Session.new((80, 24)),
+  }
+}
+
+fn Desk.top_line(edit self, keys: Str) -> Text { @press(keys).lines()[0].words().list().join(" ") }
+
+test "the top line says whether the network fits its paper, after every change" {
+  layout = json.decode_saved<Layout>(close_streets_layout)
+  var desk =
+    desk_on_paper("paper: A3\n{routes_text(close_streets)}", network => layout.arrange(network))
+  (fits, fails_to) = ("Bus network A3 landscape: fits", "Bus network A3 landscape: doesn't fit (t)")
+  expect desk.top_line("") == fails_to
+  shown = desk.press("t")
+  expect shown.contains("C, pinned at 10, 11") and shown.contains("routes 1 and 8 would")
+
+  expect desk.top_line("\t {down}") == fits and desk.top_line(escape) == fails_to
+  expect desk.top_line(" {down} ") == fits and desk.press("t").contains("Every stop is clear.")
+  expect desk.top_line("u") == fails_to and desk.top_line("U") == fits
+}
+
+test "it counts the covered names, however long the title is, and t goes to them" {
+  routes = routes_text("NXS WXE AXB CXD").replace("X", "Central Bus Station")
+  var desk = desk_on_paper("title: {"Bus ".repeat(30)}\npaper: A4\n{routes}", network => {
+    short = network_of("NXS WXE AXB CXD")
+    expect short.stops.size == network.stops.size
+    arranged(short, "X0,0 N0,-4 S0,4 W-4,0 E4,0 A4,-4 B-4,4 C-4,-4 D4,4")
+  })
+
+  expect desk.top_line("").ends_with("A4 portrait: 1 name covered (t)")
+  shown = desk.press("t")
+  expect shown.contains("Central Bus Station, pinned") and shown.contains("its name is covered")
+}
+
+test "the stops that have no room are those of the network's sheet" {
+  var roomy =
+    desk_on_paper("paper: A4\n{routes_text("ABCDEFGH")}", network => arranged(network, "A0,0 H1,0"))
+  expect roomy.top_line("") == "Bus network A4 landscape: fits"
+  expect not roomy.press("\t").contains("too close")
+
+  var tight = desk_on_paper(
+    "paper: A4\n{routes_text("ABCD")}",
+    network => arranged(network, "A0,0 C2,0 D200,0"),
+  )
+  expect tight.top_line("") == "Bus network No room for 2 stops (t) A4 landscape: doesn't fit (t)"
+  expect tight.press("t").contains("B is too close to A")
+}
+
+test "a sheet may not fit with no stop to go to" {
+  list = "title: {"W".repeat(99)}\npaper: 600x400\n{routes_text("AB")}"
+  var desk = desk_on_paper(list, first_arrangement)
+  expect desk.top_line("t").ends_with("600x400 mm: doesn't fit")
 }
