@@ -7,7 +7,7 @@ import ./labels { Label, Limit }
 import ./markers { Trouble }
 import ./misfits { Misfit }
 import ./network { Network, StopId }
-import ./paper { Format, Paper, Printing }
+import ./paper { Format, Orientation, Paper, Printing }
 import ./shapes { Rect, Spot }
 import ./strands { Scale, Strand }
 import ./stretch { Item }
@@ -61,15 +61,40 @@ pub fn Fitter.new(network: Network, printing: Printing, plan: Plan, usual: Drawi
 pub fn Fitter.fit(self, featured: Size?) -> Fit {
   match if featured is none { @printing.network_paper } else { @printing.route_paper } {
     :exactly(paper) => @fit_to(featured, paper)
-    :either_way(format) => @both_ways(featured, format).0
+    :either_way(format) => @fit_either_way(featured, format)
   }
 }
 
-// The way that gives the wider grid comes first, and portrait in a tie.
-fn Fitter.both_ways(self, featured: Size?, format: Format) -> (Fit, Fit) {
-  portrait = @fit_to(featured, :standard(format, :portrait))
-  landscape = @fit_to(featured, :standard(format, :landscape))
-  if landscape.step() > portrait.step() { (landscape, portrait) } else { (portrait, landscape) }
+// Turns the sheet whichever way gives the wider grid, and portrait in a tie.
+fn Fitter.fit_either_way(self, featured: Size?, format: Format) -> Fit {
+  (portrait, landscape) = (Paper.standard(format, :portrait), Paper.standard(format, :landscape))
+
+  // A crowded sheet is slow to draw, so the likelier way goes first, and may rule out the other.
+  if @likely_step(featured, landscape) > @likely_step(featured, portrait) {
+    wide = @fit_to(featured, landscape)
+    if wide.step() > 0.0 and not @has_room_for(featured, portrait, wide.step()) { return wide }
+    wider_of(@fit_to(featured, portrait), wide)
+  } else {
+    tall = @fit_to(featured, portrait)
+    if tall.step() > 0.0 and not @has_room_for(featured, landscape, tall.step()) { return tall }
+    wider_of(tall, @fit_to(featured, landscape))
+  }
+}
+
+fn wider_of(take portrait: Fit, take landscape: Fit) -> Fit {
+  if landscape.step() > portrait.step() { landscape } else { portrait }
+}
+
+fn Fitter.likely_step(self, featured: Size?, paper: Paper) -> F64 {
+  frame = Frame.new(@network, featured, paper, @printing.name_size) catch _ { return 0.0 }
+  @widest_step(featured, frame) else 0.0
+}
+
+// Whether the strands alone would fit at this step. If they wouldn't, its grid is closer.
+fn Fitter.has_room_for(self, featured: Size?, paper: Paper, step: F64) -> Bool {
+  frame = Frame.new(@network, featured, paper, @printing.name_size) catch _ { return false }
+  items = @strand_items(featured, @plan.strands(diagram.print_scale(step)), step)
+  stretch.bounds_of(items).fits_in(frame.room.size())
 }
 
 // The first sheet that can't be printed, and the smallest A size that it could be printed on.
@@ -93,9 +118,12 @@ fn Fitter.printable(self, featured: Size?) -> Page {
 
 fn Fitter.smallest_paper(self, featured: Size?) -> Paper? {
   for format in Format.all {
-    (wider, closer) = @both_ways(featured, format)
+    wider = @fit_either_way(featured, format)
     if wider.misfit() is none { return wider.paper() }
-    if closer.misfit() is none { return closer.paper() }
+    for way in Orientation.all {
+      paper = Paper.standard(format, way)
+      if paper != wider.paper() and @fit_to(featured, paper).misfit() is none { return paper }
+    }
   }
 
   none
@@ -152,34 +180,40 @@ fn Fitter.fit_to(self, featured: Size?, paper: Paper) -> Fit {
   :laid_out(page)
 }
 
-// The grid closes up to leave the names their best places. If that leaves it too crowded, the names
-// give way, since a covered name is no reason to refuse a sheet.
+// The grid closes up to leave the names their best places. If that would leave it too crowded, the
+// names give way, since a covered name is no reason to refuse a sheet.
 fn Fitter.page(self, featured: Size?, frame: Frame) -> Page {
-  widest = @widest_step(featured, frame) else fail Misfit.wide_lines
+  widest = @judged(@widest_page(featured, frame))
+  if widest.misfit is not none { return widest }
 
-  // What a marker has to get clear of is no wider on a stretched grid.
+  step = widest.drawing.scale.step
+  closer = @settle(featured, frame, step, free_attempts, @usual.scale.step) else return widest
+  judged = @judged(closer)
+  if judged.misfit is none and judged.share >= least_share { judged } else { widest }
+}
+
+fn Fitter.widest_page(self, featured: Size?, frame: Frame) -> Page {
+  step = @widest_step(featured, frame) else fail Misfit.wide_lines
+
+  // What a marker has to get clear of is no wider on a stretched grid. One that slides far out at
+  // one step, and not at the next, may keep the room from being filled, and then has to slide less.
   var slide = @usual.scale.step
-  if @settle(featured, frame, widest, free_attempts, slide) is some(page)
-      and page.share >= least_share {
-    judged = @judged(page)
-    if judged.misfit is none { return judged }
-  }
-
-  // A marker that slides far out at one step, and not at the next, may keep the room from being
-  // filled.
   loop {
-    page = @settle(featured, frame, widest, 0, slide) else fail Misfit.wide_lines
-    if page.share >= least_share or slide < 1.0 { return @judged(page) }
+    page = @settle(featured, frame, step, 0, slide) else fail Misfit.wide_lines
+    if page.share >= least_share or slide < 1.0 { return page }
     slide /= 2.0
   }
 }
 
-// The step at which the strands alone would fill the room. The second round corrects for curves.
+// Estimates the step at which the strands and markers would fill the room, without drawing markers.
+// The second round corrects for curves.
 fn Fitter.widest_step(self, featured: Size?, frame: Frame) -> F64? {
+  overhang = 2.0 * markers.transfer_radius - markers.line_width
   var step = @usual.scale.step
   for _ in 0..2 {
     items = @strand_items(featured, @plan.strands(diagram.print_scale(step)), step)
-    step = try stretch.longest_step(items, step, aim_for(frame))
+    step = try (stretch.longest_step(items, step, aim_for(frame) - vec2(overhang, overhang))
+      else stretch.longest_step(items, step, aim_for(frame)))
   }
 
   step
@@ -194,12 +228,12 @@ fn Fitter.settle(
   self,
   featured: Size?,
   frame: Frame,
-  widest: F64,
+  first_step: F64,
   free: Int,
   longest_slide: F64,
 ) -> Page? {
   (room, is_marked) = (frame.room.size(), @marked_stops(featured))
-  var step = widest, best: Page? = none, too_long: F64? = none
+  var step = first_step, best: Page? = none, too_long: F64? = none
   for attempt in 0..max_attempts {
     drawing = @plan.draw(step, min(step, longest_slide), is_marked)
     var items = @strand_items(featured, drawing.strands, step) + @marker_items(drawing)

@@ -1,7 +1,8 @@
 import json
 import ./arrangement { Arrangement }
-import ./helpers { arranged, network_of, routes_text, sample_layout, sample_text }
+import ./helpers { arranged, network_of, routes_text, sample_layout, sample_text, town }
 import ./layout { Layout }
+import ./paper { NameSize, PaperChoice }
 import ./route_list
 
 fn fit_of(network: Network, pins: Arrangement, featured: Size?) -> Fit {
@@ -81,4 +82,51 @@ test "only what shows on a route's sheet counts there" {
 test "a marker slides no further on a stretched grid than it has to" {
   drawing = fitted("paper: A0", "ABC DE", "A-1,0 C1,0 D0,-1 E0,1").page().drawing
   expect drawing.scale.step > 1900.0 and 9.25 <= drawing.markers[1].dots[0].spot.x < 12.0
+}
+
+fn fit_on(choice: PaperChoice, name_size: NameSize, seed: u64, featured: Size?) -> Fit {
+  (network, pins) = town(seed)
+  printing = Printing { network_paper: choice, route_paper: choice, name_size }
+  fit_of(Network { ..network, printing }, pins, featured)
+}
+
+test "a sheet is turned as if both ways had been tried" (
+  seed: u64,
+  size: NameSize,
+  is_route: Bool,
+) {
+  featured: Size? = if is_route { 0 } else { none }
+  portrait = fit_on(:exactly(:standard(:a5, :portrait)), size, seed, featured)
+  landscape = fit_on(:exactly(:standard(:a5, :landscape)), size, seed, featured)
+  expect fit_on(:either_way(:a5), size, seed, featured)
+    == if landscape.step() > portrait.step() { landscape } else { portrait }
+}
+
+test "a refusal gives the first A size that the sheet fits, either way" (
+  seed: u64,
+  size: NameSize,
+) {
+  (network, pins) = town(seed)
+  plan = Plan.new(network, pins)
+  usual = plan.draw_for_print()
+  tiny = PaperChoice.exactly(:custom(100, 100))
+  fitter = Fitter.new(
+    network,
+    Printing { network_paper: tiny, route_paper: tiny, name_size: size },
+    plan,
+    usual,
+  )
+  fitting = Format.all.first_where(format => {
+    Orientation.all.any(
+      way => fit_on(:exactly(:standard(format, way)), size, seed, none).misfit() is none
+    )
+  })
+
+  match fitter.smallest_paper(none) {
+    some(:standard(format, way)) => {
+      expect format == fitting
+      expect fit_on(:exactly(:standard(format, way)), size, seed, none).misfit() is none
+    }
+    else => expect fitting is none
+  }
 }

@@ -124,7 +124,7 @@ pub fn covered(labels: [Label], drawing: Drawing, view: Rect? = none) -> List<St
   ink = index_of(boxes + strands_and_markers(drawing, view) + ties, drawing.scale.cell_size())
   var stops = List<StopId>()
   for at, box in boxes {
-    if ink.touching(box).any(other => other != at) { stops.push(labels[at].stop) }
+    if ink.count_touching(box, 1, other => other != at) > 0 { stops.push(labels[at].stop) }
   }
 
   stops
@@ -143,13 +143,18 @@ pub fn place(network: Network, drawing: Drawing, take limit: Limit? = none) -> L
     surroundings.add(Shape { ..outline, radius: outline.radius + elbow_room })
   }
 
+  // No map is made of a drawing that has troubles, and on paper it may have everything in a heap.
+  most = if drawing.troubles.is_empty() { Int.max_value() } else { 2 }
+
   // The busiest stops choose first.
   positions = List.filled_by(labels.size, at => Size(at))
   for at in positions.sorted_by(at => -drawing.markers[labels[at].stop].dots.size) {
     marker = drawing.markers[labels[at].stop].outline()
     labels[at] = best_place(labels[at], marker, limit, outline => {
-      cost_of_an_overlap * F64(taken.touching(outline).size)
-        + cost_of_a_close_marker * F64(surroundings.touching(outline).count(other => other != at))
+      cost_of_an_overlap * F64(taken.count_touching(outline, most, _ => true))
+        + cost_of_a_close_marker * F64(
+          surroundings.count_touching(outline, most, other => other != at)
+        )
     })
 
     taken.add(labels[at].outline())

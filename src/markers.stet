@@ -54,12 +54,13 @@ pub fn Marker.ties(self) -> List<Shape> {
 pub const line_width = 6.5
 pub const pitch = 11.0
 const usual_radius = 8.0
-const transfer_radius = 10.0
+pub const transfer_radius = 10.0
 const narrow_radius = 6.0
 const tie_radius = 1.0
 
-// In how many tries a dot slides out from under another route.
-const slide_tries = 40
+// A dot slides out from under another route in this many tries, unless they'd be under a pixel
+// apart.
+const most_slide_tries = 40
 
 pub spec fn Marker.touches(self, strand: Strand, cell_size: F64) -> Bool {
   any piece in @pieces {
@@ -158,7 +159,11 @@ fn piece_over(dots: [Dot], radius: F64) -> Shape {
 }
 
 fn Lines.fits(self, dots: [Dot], radius: F64) -> Bool {
-  @intruder(piece_over(dots, radius), dots) is none
+  piece = piece_over(dots, radius)
+
+  // On a crowded sheet, it's far quicker to find one route that has no dot than all that are there.
+  @index.count_touching(piece, 1, id => not dots.any(dot => dot.route == @owners[id].0)) == 0
+    and @intruder(piece, dots) is none
 }
 
 fn whole_marker(dots: [Dot], radius: F64) -> Marker {
@@ -231,6 +236,7 @@ fn Lines.slid_clear(self, dot: Dot, strand: Strand, longest_slide: F64) -> Dot {
   // Buses in both directions try the same side first, so that their dots stay together.
   ahead = strand.direction_of(dot.segment)
   first_side = if 2.0 * ahead.x + ahead.y > 0.0 { 1.0 } else { -1.0 }
+  slide_tries = min(most_slide_tries, shapes.whole(longest_slide) + 1)
   for attempt in 0..=slide_tries {
     for side in [first_side, -first_side] {
       length = side * longest_slide * F64(attempt) / F64(slide_tries)

@@ -153,13 +153,11 @@ fn Raster.paint_marker(
   reach = if has_rim { vec2(1.0, 1.0) } else { vec2(0.0, 0.0) }
   @bounds[stop] = (@pixel_of(low - reach), @pixel_of(high + reach))
 
-  var core = List<Pixel>()
+  var core = Set<Pixel>()
   for at, spot in spots {
-    for other in spots[..at + 1] { core.append(@pixels_between(spot, other)) }
+    for other in spots[..at + 1] { core.extend(@pixels_between(spot, other)) }
   }
 
-  core.sort()
-  core.dedup()
   core.retain(pixel => not @is_foreign(pixel, own))
   if has_rim {
     for pixel in core {

@@ -137,6 +137,7 @@ fn Shape.is_within(self, spot: Spot, reach: F64) -> Bool {
 
 pub fn Shape.touches(self, other: Shape) -> Bool {
   reach = @radius + other.radius
+  if are_far_apart(@corners, other.corners, reach + tolerance) { return false }
   if other.corners.any(corner => @is_within(corner, reach)) { return true }
   if @corners.any(corner => other.is_within(corner, reach)) { return true }
   for mine in 0..@edge_count() {
@@ -148,6 +149,13 @@ pub fn Shape.touches(self, other: Shape) -> Bool {
   }
 
   false
+}
+
+// A quick test, which only rules out corners whose bounds are further apart than `reach`.
+fn are_far_apart(mine: [Spot], theirs: [Spot], reach: F64) -> Bool {
+  ((low, high), (other_low, other_high)) = (bounds_of(mine), bounds_of(theirs))
+  max(low.x - other_high.x, other_low.x - high.x) > reach
+    or max(low.y - other_high.y, other_low.y - high.y) > reach
 }
 
 // Keeps rounding errors from putting a spot on one side of a line that it's on.
@@ -240,6 +248,20 @@ pub fn Index.touching(self, shape: Shape) -> List<Size> {
   }
 
   found
+}
+
+// Counts those that touch it and are wanted, but stops at `most`.
+pub fn Index.count_touching(self, shape: Shape, most: Int, is_wanted: fn(Size) -> Bool) -> Int {
+  var found = List<Size>()
+  for cell in cells_of(shape, @cell_size) {
+    ids = @cells.get(cell) else continue
+    for id in ids {
+      if found.size >= most { return found.size }
+      if is_wanted(id) and @shapes[id].touches(shape) { found.push_unique(id) }
+    }
+  }
+
+  found.size
 }
 
 pub spec fn is_rising(ids: [Size]) -> Bool {

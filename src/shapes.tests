@@ -78,3 +78,13 @@ test "a segment is cut off at a rectangle's edges" {
   expect rect.clip(vec2(0.0, 5.0), vec2(8.0, 5.0)) is none
   expect rect.clip(vec2(7.0, -2.0), vec2(10.0, 1.0)) is none
 }
+
+test "counting agrees with listing, up to its limit" (ends: List<(i8, i8, i8, i8)>, most: u8) {
+  all = ends.map(((a, b, c, d)) => capsule(vec2(F64(a), F64(b)), vec2(F64(c), F64(d)), 3.0))
+  var index = Index.new(48.0)
+  for shape in all {
+    wanted = index.touching(shape).count(id => id % 3 > 0)
+    expect index.count_touching(shape, most, id => id % 3 > 0) == min(wanted, Int(most))
+    index.add(shape)
+  }
+}
