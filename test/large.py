@@ -1,6 +1,6 @@
 #!/usr/bin/env python3
-"""Runs the built program on a city's network: drags a stop on a real terminal, exports, and then
-changes the routes."""
+"""Runs the built program on a city's network: drags a stop on a real terminal, exports, with and
+without paper, and then changes the routes."""
 import fcntl
 import json
 import os
@@ -96,6 +96,22 @@ assert len(os.listdir("maps")) == ROUTES + 1
 page = xml.parse("maps/network.svg").getroot()
 assert len(page.findall(f"{SVG}polyline[@class='route']")) == ROUTES
 assert len(page.findall(f"{SVG}g[@class='stop']")) == len(served)
+
+# The largest paper holds the city if its names are small. No A size does if they're large.
+listed = Path("routes.txt").read_text()
+pin_the_corners(served)
+Path("routes.txt").write_text("paper: 2000x2000\nname size: 6\n" + listed)
+timed("fitting to paper", lambda: subprocess.run([PROGRAM, ".", "--export"], check=True))
+page = xml.parse("maps/network.svg").getroot()
+assert (page.get("width"), page.get("height")) == ("2000mm", "2000mm")
+assert len(page.findall(f"{SVG}g[@class='stop']")) == len(served)
+
+fitted = Path("maps/network.svg").read_text()
+Path("routes.txt").write_text("paper: A5\nname size: 24\n" + listed)
+run = subprocess.run([PROGRAM, ".", "--export"], capture_output=True, text=True)
+assert run.returncode == 1 and "none of the A sizes" in run.stderr
+assert Path("maps/network.svg").read_text() == fitted
+Path("routes.txt").write_text(listed)
 
 # Each new route turns back at every stop of an old one, so all the minor stops need pins at once.
 pin_the_corners(served)
