@@ -37,16 +37,19 @@ pub spec fn Drawing.misleads(self, network: Network, stop: Int) -> Bool {
   }
 }
 
+// Whether each course calls at just the stops that its route serves.
+pub spec fn Plan.is_for(self, network: Network) -> Bool {
+  @stop_count == network.stops.size
+    and @courses.size == network.routes.size
+    and every at, route in network.routes {
+      every stop in 0..network.stops.size { @courses[at].calls_at(stop) == route.is_due_at(stop) }
+    }
+}
+
 pub fn Plan.new(network: Network, arrangement: Arrangement) -> Plan {
   require streets.are_held(network, arrangement)
-  claim result.stop_count == network.stops.size and result.courses.size == network.routes.size
+  claim result.is_for(network)
   claim every at, route in network.routes { result.courses[at].follows(route, arrangement) }
-  claim every at, route in network.routes {
-    every stop in 0..network.stops.size {
-      result.courses[at].calls_at(stop) == route.is_due_at(stop)
-    }
-  }
-
   claim steadiness.keeps_order(result.courses, result.lanes)
 
   all = courses.follow_all(network, arrangement)

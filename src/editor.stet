@@ -27,7 +27,7 @@ pub type Editor {
   // What's shown and exported is never out of date.
   claim @plan.value == Plan.new(@network.value, @arrangement.value)
   claim identical(@printed.value, @plan.value.draw_for_print())
-  claim @printed.value.is_honest_about(@network.value)
+  claim @printed.value.is_honest_about(@network.value) and @plan.value.is_for(@network.value)
   claim identical(@verdict.value, fitting.verdict(@network.value, @plan.value, @printed.value))
 
 pub table Refusal | message: Str {

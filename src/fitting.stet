@@ -28,6 +28,31 @@ pub data Page {
 
 pub type Fit = laid_out(Page) | overflows(Paper, Misfit)
 
+spec fn Page.is_drawn_for(self, network: Network, featured: Size?) -> Bool {
+  @featured == featured and @drawing.is_honest_about(network)
+}
+
+spec fn Page.owns_up(self) -> Bool { @drawing.troubles.is_empty() or @misfit is not none }
+
+spec fn Fit.is_sheet_of(self, network: Network, featured: Size?) -> Bool {
+  if self is :laid_out(page) { page.is_drawn_for(network, featured) and page.owns_up() }
+}
+
+// Every stop has room, and a bus that skips a stop is never drawn as serving it.
+spec fn Page.is_printable(self, network: Network, featured: Size?) -> Bool {
+  @featured == featured
+    and @misfit is none
+    and @drawing.troubles.is_empty()
+    and every stop in 0..network.stops.size { not @drawing.misleads(network, stop) }
+}
+
+// There's the network's page, and then one for each route.
+pub spec fn are_printable(pages: [Page], network: Network) -> Bool {
+  pages.size == network.routes.size + 1
+    and pages[0].is_printable(network, none)
+    and every route in 0..network.routes.size { pages[route + 1].is_printable(network, route) }
+}
+
 // What all of a network's sheets are made from.
 pub type Fitter {
   network: read Network,
@@ -38,6 +63,7 @@ pub type Fitter {
   // The middle of each route's streets, in grid steps.
   center_lines: List<Strand>,
 }
+  claim @plan.is_for(@network)
 
 // She asked for 90%. A tilted name's corners are rounded, so it spans a little less than its
 // bounds.
@@ -53,12 +79,17 @@ const max_attempts = 10
 const slack = 0.01
 
 pub fn Fitter.new(network: Network, printing: Printing, plan: Plan, usual: Drawing) -> Fitter {
+  proved require plan.is_for(network)
+  claim identical(result.network, network)
+
   unit = Scale { step: 1.0, pitch: 0.0, diagonal_pitch: 0.0, rounding: 0.0 }
   Fitter { network, printing, plan, usual, center_lines: plan.strands(unit) }
 }
 
 // Fits the network's sheet, or the `featured` route's, to the paper that she chose for it.
 pub fn Fitter.fit(self, featured: Size?) -> Fit {
+  claim result.is_sheet_of(@network, featured)
+
   match if featured is none { @printing.network_paper } else { @printing.route_paper } {
     :exactly(paper) => @fit_to(featured, paper)
     :either_way(format) => @fit_either_way(featured, format)
@@ -67,6 +98,8 @@ pub fn Fitter.fit(self, featured: Size?) -> Fit {
 
 // Turns the sheet whichever way gives the wider grid, and portrait in a tie.
 fn Fitter.fit_either_way(self, featured: Size?, format: Format) -> Fit {
+  claim result.is_sheet_of(@network, featured)
+
   (portrait, landscape) = (Paper.standard(format, :portrait), Paper.standard(format, :landscape))
 
   // A crowded sheet is slow to draw, so the likelier way goes first, and may rule out the other.
@@ -102,12 +135,22 @@ pub data Refusal { featured: Size?, misfit: Misfit, smallest: Paper? }
 
 // Returns the network's page and then each route's, if they can all be printed.
 pub fn Fitter.all_pages(self) -> List<Page> {
+  claim if succeeds { are_printable(result, @network) }
+
   var pages: List<Page> = [@printable(none)]
-  for route in 0..@network.routes.size { pages.push(@printable(route)) }
+  for route in 0..@network.routes.size {
+    invariant pages.size == route + 1 and pages[0].is_printable(@network, none)
+    invariant every done in 0..route { pages[done + 1].is_printable(@network, done) }
+
+    pages.push(@printable(route))
+  }
+
   pages
 }
 
 fn Fitter.printable(self, featured: Size?) -> Page {
+  claim if succeeds { result.is_printable(@network, featured) }
+
   misfit = match @fit(featured) {
     :laid_out(page) => page.misfit else return page
     :overflows(_, misfit) => misfit
@@ -161,6 +204,8 @@ pub data Verdict { paper: Paper, misfit: Misfit?, troubles: List<Trouble>, cover
 
 // It's none if the maps aren't fitted to paper.
 pub fn verdict(network: Network, plan: Plan, usual: Drawing) -> Verdict? {
+  proved require plan.is_for(network)
+
   match Fitter.new(network, try network.printing, plan, usual).fit(none) {
     :laid_out(page) => Verdict {
       paper: page.frame.paper,
@@ -173,6 +218,8 @@ pub fn verdict(network: Network, plan: Plan, usual: Drawing) -> Verdict? {
 }
 
 fn Fitter.fit_to(self, featured: Size?, paper: Paper) -> Fit {
+  claim result.is_sheet_of(@network, featured)
+
   page = @page(featured, Frame.new(@network, featured, paper, @printing.name_size)) catch misfit {
     return :overflows(paper, misfit)
   }
@@ -183,6 +230,8 @@ fn Fitter.fit_to(self, featured: Size?, paper: Paper) -> Fit {
 // The grid closes up to leave the names their best places. If that would leave it too crowded, the
 // names give way, since a covered name is no reason to refuse a sheet.
 fn Fitter.page(self, featured: Size?, frame: Frame) -> Page {
+  claim if succeeds { result.is_drawn_for(@network, featured) and result.owns_up() }
+
   widest = @judged(@widest_page(featured, frame))
   if widest.misfit is not none { return widest }
 
@@ -193,6 +242,8 @@ fn Fitter.page(self, featured: Size?, frame: Frame) -> Page {
 }
 
 fn Fitter.widest_page(self, featured: Size?, frame: Frame) -> Page {
+  claim if succeeds { result.is_drawn_for(@network, featured) }
+
   step = @widest_step(featured, frame) else fail Misfit.wide_lines
 
   // What a marker has to get clear of is no wider on a stretched grid. One that slides far out at
@@ -232,9 +283,13 @@ fn Fitter.settle(
   free: Int,
   longest_slide: F64,
 ) -> Page? {
+  claim if succeeds and result is some(page) { page.is_drawn_for(@network, featured) }
+
   (room, is_marked) = (frame.room.size(), @marked_stops(featured))
   var step = first_step, best: Page? = none, too_long: F64? = none
   for attempt in 0..max_attempts {
+    invariant if best is some(page) { page.is_drawn_for(@network, featured) }
+
     drawing = @plan.draw(step, min(step, longest_slide), is_marked)
     var items = @strand_items(featured, drawing.strands, step) + @marker_items(drawing)
     used = stretch.bounds_of(items)
@@ -324,6 +379,8 @@ fn Fitter.anchor_of(self, stop: StopId, drawing: Drawing) -> Spot {
 }
 
 fn Fitter.judged(self, take page: Page) -> Page {
+  claim result.owns_up() and identical(result, Page { ..old page, misfit: result.misfit })
+
   drawing = page.drawing
   misfit = if drawing.troubles.first() is some(trouble) {
     some(Misfit.no_room(trouble))

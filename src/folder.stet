@@ -66,8 +66,9 @@ pub data Exported {
 
 // Writes the network's map and each route's. `drawing` is the plan as it's drawn without paper.
 pub fn export(folder: Path, network: Network, plan: Plan, drawing: Drawing) -> Exported {
-  proved require drawing.is_honest_about(network)
+  proved require drawing.is_honest_about(network) and plan.is_for(network)
   claim never uses files except [save_usual_maps, save_fitted_maps, io.list_names]
+  claim if network.printing is not none { save_usual_maps never called }
 
   covered_names = if network.printing is some(printing) {
     pages = Fitter.new(network, printing, plan, drawing).all_pages() catch refusal {
@@ -119,6 +120,8 @@ fn save_usual_maps(folder: Path, network: Network, drawing: Drawing) -> List<Tex
 }
 
 fn save_fitted_maps(folder: Path, network: Network, pages: [Page]) {
+  // No map is written unless all of them can be.
+  proved require fitting.are_printable(pages, network)
   claim never uses files except [io.make_folders, io.save]
 
   {
