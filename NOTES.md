@@ -38,6 +38,7 @@
 - Routes that turn back together go around each other, so the outer ones reach a little past the pin.
 - Without `paper:`, the exported grid grows with the widest bundle, and again if a corner beside a short
   street needs it. On paper, such a corner has no room: it may take up half of the line on each side.
+  A strand that only changes lanes isn't a corner, and just mustn't touch another.
 - A sheet is refused only if it fails on the widest grid that its lines allow. If it doesn't, the grid
   closes up to leave the names their best places. If that would fail, the names move inward instead, even
   if they're then covered.
@@ -46,8 +47,9 @@
   gives comes with the way to turn it, and is for that sheet alone.
 - The stop that a refusal names for a corner or for strands is the nearest, even if that sheet doesn't
   mark it.
-- A marker slides up to a step along its street (on paper, no further than it could without) if another route would cross it, so it may be off
-  its pin or its even spacing. It's split in two if an express has to run through its middle, and a thin
+- A marker slides up to a step along its street if another route would cross it, so it may be off
+  its pin or its even spacing. On paper it slides no further than it could without.
+  It's split in two if an express has to run through its middle, and a thin
   tie that passes under the express joins the halves.
 - An express takes an outer strand, unless that would add a crossing.
 - While any stop has no room, exporting is refused, and the stop is named. With `paper:`, only the

@@ -47,6 +47,30 @@ an estimate of the name's width. It also warns of each `route-*.svg` in `maps/` 
 such as a withdrawn route's. The maps are still written, and nothing is deleted. `--export` lists the
 warnings on standard error, and the editor gives the count and the first of each kind.
 
+## Fitting the maps to paper
+`routes.txt` may have each of these settings once, anywhere. Without `paper:`, a map is as large as it
+needs to be, and the other two are mistakes. Write `stop: Paper: Mill` for a stop with a name like that.
+
+| Setting | What it takes |
+|-|-|
+| `paper: A3` | A0 to A5, and if you like `portrait` or `landscape`. Otherwise each sheet is turned whichever way gives it the wider grid. Or a width and a height, such as `600x400`, in whole millimeters from 100 to 2000 |
+| `route paper: A4 landscape` | The same, for the routes' maps. It defaults to `paper:` |
+| `name size: 10` | Whole points from 6 to 24. It defaults to 8 |
+
+Each map is then the paper's size, with a blank margin of 10 mm, so print it at 100%. The name size sets
+the size of the lines, markers, title and legend too. Only the grid stretches or closes up, until the
+diagram fills the room between the title and the legend. A route's map is fitted to that route alone, and
+has no legend. It marks and names just the stops that the route serves or skips, and other routes are
+faded lines that are cut off at its edge.
+
+Names are never shrunk, and no stop is dropped. If on any sheet something can't stay within the margins,
+a stop or a corner has no room, or strands would touch that are apart without `paper:`, no map is
+written, and `--export` exits with 1. You're told the first such sheet, the reason, a stop nearby, and
+the smallest A size that would do. A covered name only warns, once, with the first map that it's covered on.
+
+The editor's top line gives the network's paper, and says whether it fits or how many names are covered.
+The stops that have no room are those of that sheet. The routes' sheets are only tried when you export.
+
 ## Keys
 | Key | What it does |
 |-|-|
@@ -55,7 +79,7 @@ warnings on standard error, and the editor gives the count and the first of each
 | `p` | Pin the stop, or free it to space itself. Pinned stops have bold names |
 | `b` | Flip the bend in the stop's street. At a junction, go through each combination |
 | `u`, `U` | Undo, redo |
-| Tab, `/`, `t` | Go to the next stop, find one by name, or go to one that has no room |
+| Tab, `/`, `t` | Go to the next stop, find one by name, or go to one that has no room. On paper, also to one that a refusal would name, or whose name is covered |
 | `]`, `[` | Highlight the next or the previous route |
 | `+`, `-`, `f`, Shift-arrows | Zoom in, zoom out, fit everything, move the view |
 | `e`, `r` | Export the maps, read `routes.txt` again |
@@ -81,7 +105,8 @@ The proofs are about calls that finish. None says that the program can't crash.
   strand passes under it without calling there. No map is written while that list has a stop on it, and
   so none from a drawing in which a marker touches a route that doesn't serve its stop. The thin tie
   between a split marker's halves doesn't count as part of it. The drawing that the editor exports is
-  always that of its present arrangement.
+  always that of its present arrangement. With `paper:`, this holds for each sheet's own drawing, and no
+  map is written unless it holds for the network's and every route's.
 - *Only tested:* the geometry that says whether two shapes touch, and which are near enough to compare.
   The proofs take its word. Also that a marker covers every route that does serve it, that most stops
   find room, that the SVG files show the drawing faithfully, and that routes get different colors. The
@@ -94,7 +119,8 @@ The proofs are about calls that finish. None says that the program can't crash.
   panic, and not draw them.
 - *Only tested:* that the search always passes the check, and reduces crossings (it may miss the
   fewest). Also that the drawn strands stay apart: side by side, around corners and U-turns, and, in
-  the exported maps, on neighboring streets.
+  the exported maps, on neighboring streets. On paper, that includes finding the corners that have no
+  room, and the strands that would touch.
 
 **Pins stay put, and work is kept.**
 - *Proved:* no two pins share a spot. A stop goes to the point that it's moved to, unless another is
@@ -111,6 +137,11 @@ The proofs are about calls that finish. None says that the program can't crash.
   listed before it. So has every equally near point on its street, if its pin is off that street.
 - *Only tested:* working out that place and that street, and carrying them and the pins over to the new
   routes by the stops' names, on reloading or through `layout.json`.
+
+**A fitted map is the paper's size, with its stops inside the margins and named at the size asked for.**
+- *Proved:* just that the editor's verdict on the network's sheet is that of its present arrangement.
+- *Only tested:* all the rest, by reading the files back: the sizes, the margins, filling and centering,
+  which stops a sheet marks and names, which way it's turned, and the size that a refusal gives.
 
 **An export warns of every covered name and every left-over map, and of nothing else.**
 - *Only tested:* the names against the exported map as it's read back, and the maps against the files
