@@ -138,12 +138,7 @@ pub fn Fitter.all_pages(self) -> List<Page> {
   claim if succeeds { are_printable(result, @network) }
 
   var pages: List<Page> = [@printable(none)]
-  for route in 0..@network.routes.size {
-    invariant pages.size == route + 1 and pages[0].is_printable(@network, none)
-    invariant every done in 0..route { pages[done + 1].is_printable(@network, done) }
-
-    pages.push(@printable(route))
-  }
+  for route in 0..@network.routes.size { pages.push(@printable(route)) }
 
   pages
 }
