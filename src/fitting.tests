@@ -122,11 +122,10 @@ test "a refusal gives the first A size that the sheet fits, either way" (
     )
   })
 
-  match fitter.smallest_paper(none) {
-    some(:standard(format, way)) => {
-      expect format == fitting
-      expect fit_on(:exactly(:standard(format, way)), size, seed, none).misfit() is none
-    }
-    else => expect fitting is none
+  smallest = fitter.smallest_paper(none)
+  expect (smallest is none) == (fitting is none)
+  if smallest is some(paper) {
+    expect paper is :standard(format, _) and format == fitting
+    expect fit_on(:exactly(paper), size, seed, none).misfit() is none
   }
 }
