@@ -1,8 +1,12 @@
 # Notes
 
 ## Open questions
-- A word of the title that's wider than the paper isn't broken, and a route's name in the legend isn't
-  wrapped. Either refuses the export, as something that can't stay within the margins. Should they be?
+- The rule for connecting routes' badges doesn't mention `skip:`. A badge at a stop that its route skips
+  would show it as serving that stop, so rule 2 wins, and it gets none there. If a route that one can
+  change to then has no badge at a stop that both serve, it gets one at the first such stop along the
+  sheet's route. Is that the place for it?
+- On an express's sheet, a route that joins, leaves or crosses at a stop that only the express skips is
+  numbered there, beside the faded name, though nobody can change there. Should it be?
 
 ## Rules that must always hold
 1. Every route passes its stops in exactly the order that I listed them.
@@ -21,6 +25,8 @@
 11. On every sheet, however close its grid, stops are in order, routes keep their own strands, and a bus
     that skips a stop is never drawn as serving it. If one sheet can't be so, no map is written.
 12. Fitting the maps to paper moves no pin, and without `paper:` it changes nothing in them.
+13. Every route that a passenger can change to from a route is numbered somewhere on its fitted sheet.
+14. No badge is shrunk or dropped to make room, and none is in the margin.
 
 ## Other rules that a user would notice
 - A junction, and a stop where a route ends or turns back, is always pinned. A loop keeps at least two
@@ -43,6 +49,9 @@
   closes up to leave the names their best places. If that would fail, the names move inward instead, even
   if they're then covered.
 - Strands that cross without `paper:` may cross on paper too, even if the crossing slides around a bend.
+- For the badges, a `skip:` line is part of its route's list, so it's a neighbor of the stops on each side.
+  An express that keeps to another route's street doesn't leave it by skipping a stop.
+- An exported name is bold if several routes serve its stop or one ends there, whatever badges it has.
 - A sheet is turned by its grid alone, even if only the other way would fit. The size that a refusal
   gives comes with the way to turn it, and is for that sheet alone.
 - The stop that a refusal names for a corner or for strands is the nearest, even if that sheet doesn't
