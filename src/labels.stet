@@ -170,7 +170,7 @@ fn unplaced(network: Network, stop: StopId) -> Label {
   var badges = List<Size>(), serving = 0, badges_width = 0.0
   for index, route in network.routes {
     if route.serves(stop) { serving += 1 }
-    if route.visits.first()?.stop == stop or route.visits.last()?.stop == stop {
+    if route.has_end_at(stop) {
       badges.push(index)
       badges_width += badge_width(route.number) + badge_gap
     }

@@ -58,6 +58,10 @@ pub fn Route.stops(self) -> List<StopId> {
   @visits.filter(visit => visit.is_served).map(visit => visit.stop)
 }
 
+pub fn Route.has_end_at(self, stop: StopId) -> Bool {
+  @visits.first()?.stop == stop or @visits.last()?.stop == stop
+}
+
 pub spec fn Route.is_due_at(self, stop: Int) -> Bool {
   any visit in @visits { visit.is_served and visit.stop == stop }
 }
