@@ -1,9 +1,20 @@
-// Decides at which stops a route's fitted sheet numbers each route. It goes by their lists alone.
-import ./network { Route, StopId }
+// Decides at which stops a sheet numbers each route. It goes by the routes' lists alone.
+import ./network { Network, Route, StopId }
+
+// For each route, the stops that have its badge on the network's sheet or the `featured` route's.
+pub fn on_sheet(network: Network, featured: Size?) -> List<Set<StopId>> {
+  network.routes.map(route => {
+    if featured is some(own) { numbered_stops(network.routes[own], route) } else { ends(route) }
+  })
+}
+
+fn ends(route: Route) -> Set<StopId> {
+  Set.of([route.visits[0].stop, route.visits[route.visits.size - 1].stop])
+}
 
 // The stops that have `other`'s badge on the sheet of `own`. If those are the same route, they're
 // its ends.
-pub fn numbered_stops(own: Route, other: Route) -> Set<StopId> {
+fn numbered_stops(own: Route, other: Route) -> Set<StopId> {
   var stops = Set<StopId>()
   for visit in own.visits {
     // A badge at a stop that its route skips would show it as serving that stop.

@@ -290,9 +290,9 @@ fn Fitter.settle(
     used = stretch.bounds_of(items)
     if not used.fits_in(room) { too_long = step }
     names = if attempt < free {
-      labels.place(@network, drawing)
+      labels.place(@network, drawing, featured: featured)
     } else if used.fits_in(room) {
-      @names_within(drawing, Limit { size: aim_for(frame), used })
+      @names_within(featured, drawing, Limit { size: aim_for(frame), used })
     } else {
       []
     }
@@ -322,8 +322,8 @@ fn Fitter.settle(
   best
 }
 
-fn Fitter.names_within(self, drawing: Drawing, limit: Limit) -> List<Label> {
-  names = labels.place(@network, drawing, limit)
+fn Fitter.names_within(self, featured: Size?, drawing: Drawing, limit: Limit) -> List<Label> {
+  names = labels.place(@network, drawing, limit, featured)
   for name in names {
     if not name.bounds().fits_in(limit.size) { fail Misfit.long_name(name.stop) }
   }

@@ -1,6 +1,7 @@
 // Finds room for each stop's name on the exported map.
 import unicode
 import vectors { vec2 }
+import ./connections
 import ./diagram { Drawing }
 import ./markers
 import ./network { Network, StopId }
@@ -14,7 +15,7 @@ const corner_radius = 4.0
 // Which end of the label is at the stop.
 pub type Anchor = start | middle | end
 
-// A stop's name, with a badge for each route that ends there. `tilt` is in degrees, clockwise.
+// A stop's name, with its routes' badges in listed order. `tilt` is in degrees, clockwise.
 pub data Label {
   stop: StopId,
   center: Spot,
@@ -131,14 +132,21 @@ pub fn covered(labels: [Label], drawing: Drawing, view: Rect? = none) -> List<St
 }
 
 // Returns a label for each stop that's marked, in listed order. They all keep within the limit,
-// apart from any that's too large for it.
-pub fn place(network: Network, drawing: Drawing, take limit: Limit? = none) -> List<Label> {
+// apart from any that's too large for it. Each route is numbered where it connects with the
+// `featured` one, or else at its ends.
+pub fn place(
+  network: Network,
+  drawing: Drawing,
+  take limit: Limit? = none,
+  featured: Size? = none,
+) -> List<Label> {
+  numbered = connections.on_sheet(network, featured)
   var taken = index_of(strands_and_markers(drawing), drawing.scale.cell_size())
   var surroundings = Index.new(drawing.scale.cell_size())
   var labels = List<Label>()
   for stop, marker in drawing.markers {
     if not marker.is_shown() { continue }
-    labels.push(unplaced(network, stop))
+    labels.push(unplaced(network, stop, numbered))
     outline = marker.outline()
     surroundings.add(Shape { ..outline, radius: outline.radius + elbow_room })
   }
@@ -166,17 +174,17 @@ pub fn place(network: Network, drawing: Drawing, take limit: Limit? = none) -> L
   labels
 }
 
-fn unplaced(network: Network, stop: StopId) -> Label {
+fn unplaced(network: Network, stop: StopId, numbered: [Set<StopId>]) -> Label {
   var badges = List<Size>(), serving = 0, badges_width = 0.0
   for index, route in network.routes {
     if route.serves(stop) { serving += 1 }
-    if route.has_end_at(stop) {
+    if numbered[index].has(stop) {
       badges.push(index)
       badges_width += badge_width(route.number) + badge_gap
     }
   }
 
-  is_bold = serving > 1 or not badges.is_empty()
+  is_bold = serving > 1 or badges.any(route => network.routes[route].has_end_at(stop))
   width = text_width(network.stops[stop], font_size) * if is_bold { 1.13 } else { 1.0 }
   Label {
     stop,

@@ -681,3 +681,86 @@ test "reloading takes up a change of paper alone, and moves no pin" {
   expect pins_after_reloading(edit project, routes_text(close_streets)) == pins
   expect project.app.editor.verdict.value is none
 }
+
+fn start_on_a4(routes: Str, pins: Str) {
+  run_as_written()
+  write("routes.txt", "paper: A4\n{routes_text(routes)}")
+  write("layout.json", layout_text(routes, pins))
+}
+
+// All of a map's badges, as in "A:1,2 C:2".
+fn badges_on(page: passenger.Page) -> Text {
+  signs = page.signs.filter(sign => not sign.badges.is_empty())
+  signs.map(sign => "{sign.name}:{sign.route_numbers().join(",")}").sorted().join(" ")
+}
+
+// The network's come first.
+fn exported_badges() -> List<Text> {
+  expect exit_code_of_export() == 0
+  prints().map(print => badges_on(print.page))
+}
+
+const shared_stretch_pins = "A0,0 B4,0 D12,0 E16,0 F0,4"
+
+test "a route's sheet numbers another route at the two ends of the stretch that they share" {
+  start_on_a4("ABCDE {each("FBCDG", "GDCBF")}", "{shared_stretch_pins} G16,4")
+  expect exported_badges() == ["A:1 E:1 F:2 G:2", "A:1 B:2 D:2 E:1", "B:1 D:1 F:2 G:2"]
+}
+
+test "without paper, every map numbers the routes only at their ends" {
+  start_on_a4("ABCDE FBCDG", "{shared_stretch_pins} G16,4")
+  write("routes.txt", routes_text("ABCDE FBCDG"))
+  expect exit_code_of_export() == 0
+  expect all_maps().map(file => badges_on(passenger.read(file)))
+    == List.filled(3, copy "A:1 E:1 F:2 G:2")
+}
+
+test "a route that passes a stop twice is numbered there once" {
+  start_on_a4("ABCDE FBCDCBF", shared_stretch_pins)
+  expect exported_badges()[1..] == ["A:1 B:2 D:2 E:1", "B:1 D:1 F:2"]
+}
+
+test "a route that leaves and joins again is numbered at both stops, and at the ends" {
+  start_on_a4("ABCDEFG ABCHEFG", "A0,0 C4,0 E12,0 G16,0 H8,4")
+  expect exported_badges()[1] == "A:1,2 C:2 E:2 G:1,2"
+}
+
+const crossroads_pins = "M0,0 W-8,0 E8,0 N0,-8 S0,8"
+
+test "badges go in the order that the routes are listed" {
+  start_on_a4("WME NMS MQ", "{crossroads_pins} Q6,6")
+  write("routes.txt", "paper: A4\nroute: 9\nW\nM\nE\nroute: 10\nN\nM\nS\nroute: 2\nM\nQ")
+  [_, nine, _, two] = exported_badges() else panic("there are four maps")
+  expect nine == "E:9 M:10,2 W:9" and two == "M:9,10,2 Q:2"
+}
+
+test "lines that cross with no stop in common get no badge" {
+  start_on_a4("AB CD", "A0,0 B10,0 C5,-5 D5,5")
+  expect exported_badges()[1..] == ["A:1 B:1", "C:2 D:2"]
+}
+
+test "where a loop begins and ends, a route that runs along it is numbered" {
+  start_on_a4("ABCDA FDABG", "A0,0 B6,0 C6,6 D0,6 F-4,10 G10,-4")
+  expect exported_badges()[1..] == ["A:1,2 B:2 D:2", "A:1 B:1 D:1 F:2 G:2"]
+}
+
+test "an express that skips the stops where it joins and leaves is numbered where it calls" {
+  start_on_a4("ABCDE FbCdG", "{shared_stretch_pins} G16,4")
+  expect exported_badges()[1..] == ["A:1 C:2 E:1", "B:1 C:1 D:1 F:2 G:2"]
+}
+
+test "a sheet with no room for a stop's badges is refused, and a larger one has them all" {
+  start_on_a4("WME NMS", crossroads_pins)
+  others = List.filled_by(20, at => "{101 + at}")
+  routes = routes_text("WME") + others.map(number => "route: {number}\nN\nM\nS\n").join("")
+  write("routes.txt", "paper: A2\nroute paper: 120x120\n{routes}")
+  expect exit_code_of_export() == 1 and not io.exists("town/maps")
+  expect Log.lines == [
+    "busmap: can't export: route-1.svg doesn't fit: the name of M can't stay within the margins. "
+      + "The smallest paper that it would fit is A5 landscape",
+  ]
+
+  write("routes.txt", "paper: A2\nroute paper: A3\n{routes}")
+  expect exported_badges()[1] == "E:1 M:{others.join(",")} W:1"
+  expect Stdout.out == "Exported 22 maps.\n"
+}

@@ -11,13 +11,17 @@ const rounding_error = 0.02
 // A polyline. `reach` is half of its width.
 pub data Stroke { points: List<Place>, reach: F64, color: Text }
 
+// `left` is measured along the name, the way that it reads.
+pub data Badge { number: Text, left: F64, size: Place, font_size: F64 }
+
 pub data Sign {
   name: Text,
   name_color: Text,
   name_place: Place,
   // Around the name and its badges.
   name_box: Stroke,
-  badges: List<Text>,
+  // From the left.
+  badges: List<Badge>,
   outlines: List<Stroke>,
   insides: List<Stroke>,
 }
@@ -80,6 +84,19 @@ fn name_box(group: Str, center: Place, name: Str) -> Stroke {
   Stroke { points, reach, color: "" }
 }
 
+fn badges_in(group: Str) -> List<Badge> {
+  badges = group.split_text("<rect").list()[1..].map(badge => Badge {
+    number: badge.cut_text("</text>").0.cut_last('>').1 else panic("a badge has a number"),
+    left: numbers(badge, "x")[0],
+    size: vec2(numbers(badge, "width")[0], numbers(badge, "height")[0]),
+    font_size: numbers(badge, "font-size")[0],
+  })
+
+  badges.sorted_by(badge => badge.left)
+}
+
+pub fn Sign.route_numbers(self) -> List<Text> { @badges.map(badge => badge.number) }
+
 fn sign_of(group: Str) -> Sign {
   tags = group.split('<').list()
   strokes = tags.filter(tag => tag.starts_with("polyline")).map(stroke_of)
@@ -92,7 +109,7 @@ fn sign_of(group: Str) -> Sign {
     name_color: attribute(texts[texts.size - 1], "fill"),
     name_place: vec2(x, y),
     name_box: name_box(group, vec2(x, y), words[words.size - 1]),
-    badges: words[..words.size - 1],
+    badges: badges_in(group),
     outlines: strokes.filter(stroke => stroke.color != "#ffffff"),
     insides: strokes.filter(stroke => stroke.color == "#ffffff"),
   }

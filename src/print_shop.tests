@@ -1,8 +1,8 @@
 // Checks a map that's been fitted to paper, as a printer would. It goes by the file alone.
 import vectors { Vec2, vec2 }
 import ./labels
-import ./network { Network }
-import ./passenger { Page, Stroke, attribute, numbers }
+import ./network { Network, Route, StopId }
+import ./passenger { Page, Sign, Stroke, attribute, numbers }
 
 type Place = Vec2<F64>
 
@@ -118,6 +118,13 @@ fn check_stops(page: Page, own: [Stroke], network: Network, featured: Size?) {
     expect sign.name_color == if is_served { dark } else { faded }
     expect not sign.outlines.is_empty()
       and sign.outlines.all(piece => piece.color == sign.name_color)
+    check_badges(sign, network.routes.filter(route => {
+      if featured is some(index) {
+        is_numbered(network.routes[index], route, marked[at])
+      } else {
+        is_end(route, marked[at])
+      }
+    }))
   }
 
   expect own.map(strand => strand.color) == routes.map(route => route.color.hex())
@@ -126,6 +133,39 @@ fn check_stops(page: Page, own: [Stroke], network: Network, featured: Size?) {
     listed.dedup()
     expect page.stops_on(own[at]) == listed and page.stops_touching(own[at]) == listed
   }
+}
+
+// The sign has just these routes' badges, at full size and clear of each other.
+fn check_badges(sign: Sign, routes: [Route]) {
+  expect sign.route_numbers() == routes.map(route => route.number)
+  for at, badge in sign.badges {
+    expect badge.font_size == 13.0 and badge.size.y == 18.0
+    expect (badge.size.x - labels.text_width(badge.number, 14.0) - 10.0).abs() < 0.01
+    expect sign.badges[..at].all(earlier => earlier.left + earlier.size.x < badge.left)
+  }
+}
+
+// A plain version of README.md's rule for `other`'s badges on the sheet of `own`.
+fn is_numbered(own: Route, other: Route, stop: StopId) -> Bool {
+  changes = own.stops().filter(served => other.stops().has(served))
+  (other.stops().has(stop) and is_junction(own, other, stop))
+    or (changes.first() == stop and not changes.any(change => is_junction(own, other, change)))
+}
+
+fn is_junction(own: Route, other: Route, stop: StopId) -> Bool {
+  is_end(own, stop) or is_end(other, stop) or (own.visits + other.visits).any(visit => {
+    are_neighbors(own, stop, visit.stop) != are_neighbors(other, stop, visit.stop)
+  })
+}
+
+fn is_end(route: Route, stop: StopId) -> Bool {
+  route.stops().first() == stop or route.stops().last() == stop
+}
+
+fn are_neighbors(route: Route, a: StopId, b: StopId) -> Bool {
+  hops =
+    List.filled_by(route.visits.size - 1, at => (route.visits[at].stop, route.visits[at + 1].stop))
+  hops.has((a, b)) or hops.has((b, a))
 }
 
 // How far each colored strand runs in touch with each other one, in pixels.

@@ -59,7 +59,7 @@ fn check_maps(network: Network, drawing: Drawing) {
     expect page.stops_on(strand) == listed
     expect page.stops_touching(strand) == listed
     for sign in page.signs {
-      expect sign.badges.has(route.number)
+      expect sign.route_numbers().has(route.number)
         == (listed.first() == sign.name or listed.last() == sign.name)
     }
 
