@@ -707,6 +707,15 @@ test "a route's sheet numbers another route at the two ends of the stretch that 
   expect exported_badges() == ["A:1 E:1 F:2 G:2", "A:1 B:2 D:2 E:1", "B:1 D:1 F:2 G:2"]
 }
 
+test "the other route's badges are in its color, though its line is faded" {
+  start_on_a4("ABCDE FBCD", shared_stretch_pins)
+  expect exit_code_of_export() == 0
+  page = prints()[1].page
+  expect page.strands.map(strand => strand.color) == ["#dcdee3", "#d7263d"]
+  expect page.signs.flat_map(sign => sign.badges.map(badge => badge.color))
+    == ["#d7263d", "#1b6fd1", "#1b6fd1", "#d7263d"]
+}
+
 test "without paper, every map numbers the routes only at their ends" {
   start_on_a4("ABCDE FBCDG", "{shared_stretch_pins} G16,4")
   write("routes.txt", routes_text("ABCDE FBCDG"))

@@ -12,7 +12,14 @@ const rounding_error = 0.02
 pub data Stroke { points: List<Place>, reach: F64, color: Text }
 
 // `left` is measured along the name, the way that it reads.
-pub data Badge { number: Text, left: F64, size: Place, font_size: F64 }
+pub data Badge {
+  number: Text,
+  left: F64,
+  size: Place,
+  font_size: F64,
+  color: Text,
+  number_color: Text,
+}
 
 pub data Sign {
   name: Text,
@@ -90,6 +97,8 @@ fn badges_in(group: Str) -> List<Badge> {
     left: numbers(badge, "x")[0],
     size: vec2(numbers(badge, "width")[0], numbers(badge, "height")[0]),
     font_size: numbers(badge, "font-size")[0],
+    color: attribute(badge, "fill"),
+    number_color: attribute(badge.cut_text("<text").1 else panic("a badge has a number"), "fill"),
   })
 
   badges.sorted_by(badge => badge.left)

@@ -135,10 +135,12 @@ fn check_stops(page: Page, own: [Stroke], network: Network, featured: Size?) {
   }
 }
 
-// The sign has just these routes' badges, at full size and clear of each other.
+// The sign has just these routes' badges, in their colors, at full size and clear of each other.
 fn check_badges(sign: Sign, routes: [Route]) {
   expect sign.route_numbers() == routes.map(route => route.number)
   for at, badge in sign.badges {
+    expect badge.color == routes[at].color.hex()
+    expect badge.number_color == if routes[at].color.is_light() { dark } else { "#ffffff" }
     expect badge.font_size == 13.0 and badge.size.y == 18.0
     expect (badge.size.x - labels.text_width(badge.number, 14.0) - 10.0).abs() < 0.01
     expect sign.badges[..at].all(earlier => earlier.left + earlier.size.x < badge.left)

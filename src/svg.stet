@@ -25,6 +25,8 @@ pub type Sheet {
   labels: List<Label>,
   low: Spot,
   high: Spot,
+  // Whether the badges of faded routes are faded too.
+  fades_badges: Bool,
 }
 
 pub fn Sheet.new(network: Network, drawing: Drawing) -> Sheet {
@@ -36,7 +38,7 @@ pub fn Sheet.new(network: Network, drawing: Drawing) -> Sheet {
   }
 
   (low, high) = shapes.bounds_of(spots)
-  Sheet { network, drawing, labels: placed, low, high }
+  Sheet { network, drawing, labels: placed, low, high, fades_badges: true }
 }
 
 pub fn Sheet.covered_names(self) -> List<Text> {
@@ -63,7 +65,15 @@ pub fn Sheet.map(self, featured: Size?) -> Text {
 // Returns the map on a page that's been fitted to paper.
 pub fn fitted_map(network: Network, page: Page) -> Text {
   Rect { low, high } = page.view()
-  sheet = Sheet { network, drawing: page.drawing, labels: page.labels, low, high }
+  sheet = Sheet {
+    network,
+    drawing: page.drawing,
+    labels: page.labels,
+    low,
+    high,
+    fades_badges: false,
+  }
+
   top_left = page.origin + page.frame.within_margins.low
   var parts = List<Html>()
   for row, line in page.frame.title_lines {
@@ -196,7 +206,7 @@ fn Sheet.label(self, label: Label, featured: Size?) -> Html {
 fn Sheet.badge(self, index: Size, center: Spot, featured: Size?) -> Html {
   route = @network.routes[index]
   width = labels.badge_width(route.number)
-  (fill, text_color): (Text, Text) = if is_faded(index, featured) {
+  (fill, text_color): (Text, Text) = if @fades_badges and is_faded(index, featured) {
     (faded_line, faded_ink)
   } else {
     (route.color.hex(), if route.color.is_light() { ink } else { "#ffffff" })

@@ -71,6 +71,11 @@ fn check_maps(network: Network, drawing: Drawing) {
     for edit sign in faded.signs {
       sign.name_color = if listed.has(sign.name) { ink } else { faded_ink }
       for edit outline in sign.outlines { outline.color = sign.name_color }
+      for edit badge in sign.badges {
+        if badge.number != route.number {
+          (badge.color, badge.number_color) = (faded_line, faded_ink)
+        }
+      }
     }
 
     own = passenger.read(sheet.map(index))
