@@ -773,3 +773,11 @@ test "a sheet with no room for a stop's badges is refused, and a larger one has 
   expect exported_badges()[1] == "E:1 M:{others.join(",")} W:1"
   expect Stdout.out == "Exported 22 maps.\n"
 }
+
+test "a name that only its badges leave covered is warned of" {
+  // The last two routes run on each side of the first, with room between for just a letter.
+  start_on_a4("NMS WME WME WME AB CD", "M0,0 N0,-12 S0,12 W-4,0 E4,0 A-1,-5 B-1,5 C1,-5 D1,5")
+  expect exported_badges()[1] == "M:2,3,4 N:1 S:1"
+  expect prints()[..2].map(print => print.page.is_name_covered(1)) == [false, true]
+  expect Log.lines == [covered_warning("M") + " in route-1.svg"]
+}

@@ -82,6 +82,20 @@ def pin_the_corners(served):
         json.dump({"pins": [{"stop": f"Stop {x}/{y}", "x": x, "y": y} for x, y in corners]}, out)
 
 
+def check_badges(listed):
+    """Each route's sheet numbers every route that it shares a stop with, only at that route's stops."""
+    routes = [route.splitlines() for route in listed.split("route: ")[1:]]
+    calls = {number: {stop for stop in stops if "skip:" not in stop} for number, *stops in routes}
+    for own, stops in calls.items():
+        numbered = set()
+        for sign in xml.parse(f"maps/route-{own}.svg").findall(f"{SVG}g[@class='stop']"):
+            *badges, name = [text.text for text in sign.iter(f"{SVG}text")]
+            assert all(name in calls[badge] for badge in badges)
+            if name in stops:
+                numbered.update(badges)
+        assert numbered == {other for other in calls if calls[other] & stops}
+
+
 served = write_city()
 timed(f"placing {len(served)} stops", lambda: edit(b"q"))
 
@@ -105,6 +119,7 @@ timed("fitting to paper", lambda: subprocess.run([PROGRAM, ".", "--export"], che
 page = xml.parse("maps/network.svg").getroot()
 assert (page.get("width"), page.get("height")) == ("2000mm", "2000mm")
 assert len(page.findall(f"{SVG}g[@class='stop']")) == len(served)
+check_badges(listed)
 
 fitted = Path("maps/network.svg").read_text()
 Path("routes.txt").write_text("paper: A5\nname size: 24\n" + listed)
