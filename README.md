@@ -63,13 +63,31 @@ diagram fills the room between the title and the legend. A route's map is fitted
 has no legend. It marks and names just the stops that the route serves or skips, and other routes are
 faded lines that are cut off at its edge.
 
-Names are never shrunk, and no stop is dropped. If on any sheet something can't stay within the margins,
-a stop or a corner has no room, or strands would touch that are apart without `paper:`, no map is
+No name or badge is shrunk or dropped, and nor is a stop. If on any sheet something can't stay within the
+margins, a stop or a corner has no room, or strands would touch that are apart without `paper:`, no map is
 written, and `--export` exits with 1. You're told the first such sheet, the reason, a stop nearby, and
 the smallest A size that would do. A covered name only warns, once, with the first map that it's covered on.
+A word of the title is never broken, and a route's name in the legend is never wrapped. If one is too wide,
+the export is refused, so shorten it.
 
 The editor's top line gives the network's paper, and says whether it fits or how many names are covered.
 The stops that have no room are those of that sheet. The routes' sheets are only tried when you export.
+
+### Connecting routes
+Every map has a route's number, as a badge, beside the names of its two ends. A route's map that's fitted
+to paper also numbers each other route where it joins, leaves or crosses this one.
+
+- At a stop that's on both lists, the other route gets a badge if either of them begins or ends there, or
+  if the stop's neighbors differ. Those are all the stops listed just before or after it, skipped or not.
+  So a shared stretch is numbered at its two ends, and lines that cross with no stop in common get nothing.
+- A route is never numbered at a stop that it skips. It may be at one that only the map's own route skips,
+  whose name stays faded.
+- If a route that a passenger can change to would have no badge at a stop that both serve, it gets one at
+  the first such stop along the map's route.
+
+A route appears once at a stop. Badges read from the left in the order that the routes are listed, and on
+paper they're all in their routes' colors. They count as part of the name for the fit, the margins,
+refusals and the warning of covered names, so a busy stop may need larger paper.
 
 ## Keys
 | Key | What it does |
@@ -142,6 +160,13 @@ The proofs are about calls that finish. None says that the program can't crash.
 - *Proved:* just that the editor's verdict on the network's sheet is that of its present arrangement.
 - *Only tested:* all the rest, by reading the files back: the sizes, the margins, filling and centering,
   which stops a sheet marks and names, which way it's turned, and the size that a refusal gives.
+
+**A route's fitted map numbers every route that a passenger can change to.**
+- *Proved:* the stops that are chosen for each route's badge are exactly those that "Connecting routes"
+  gives. None is a stop that the badge's route doesn't serve, and if the two routes both serve any stop,
+  one such stop is chosen.
+- *Only tested,* by reading the files back: that just those badges are drawn, once each, in order, in their
+  colors, at full size and inside the margins.
 
 **An export warns of every covered name and every left-over map, and of nothing else.**
 - *Only tested:* the names against the exported map as it's read back, and the maps against the files
