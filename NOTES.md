@@ -49,8 +49,6 @@
   closes up to leave the names their best places. If that would fail, the names move inward instead, even
   if they're then covered.
 - Strands that cross without `paper:` may cross on paper too, even if the crossing slides around a bend.
-- For the badges, a `skip:` line is part of its route's list, so it's a neighbor of the stops on each side.
-  An express that keeps to another route's street doesn't leave it by skipping a stop.
 - An exported name is bold if several routes serve its stop or one ends there, whatever badges it has.
 - A sheet is turned by its grid alone, even if only the other way would fit. The size that a refusal
   gives comes with the way to turn it, and is for that sheet alone.
