@@ -108,34 +108,33 @@ three pixels apart are left out (a pixel is half a cell), unless they're selecte
 keys still reach them, and the exported maps have them all.
 
 ## What's proved, and what isn't
-The proofs are about calls that finish. None says that the program can't crash.
+The proofs are about the diagram that the program works out. None says that it can't crash or hang.
+Reading `routes.txt`, placing names, writing the SVG files and drawing the screen are only tested.
+[REVIEWS.md](REVIEWS.md) has the faults that are known.
 
 **Stops are in the listed order, and evenly spaced.**
-- *Proved:* a route's calls are exactly the stops that it serves, in the listed order, and none is
-  earlier on its line than the one before it. The line goes from each pin to the next in level, upright
-  and diagonal steps, with no detour. A pinned stop's call is exactly at its pin, and the stops between
-  two pins, served or skipped, divide that line evenly, to a millionth of a grid step.
-- *Only tested:* reading `routes.txt`, that all the routes on a street bend the same way, turning that
-  line into a strand with rounded corners, and putting each marker at its call, or sliding it a little.
+- *Proved:* a route's line has exactly the stops that it serves, in the listed order. It goes from each
+  pin to the next in level, upright and diagonal steps, with no detour. A pinned stop is exactly at its
+  pin. The stops between two pins, served or skipped, divide the line evenly.
+- *Only tested:* that all the routes on a street bend the same way, rounding the corners, and putting
+  each marker at its stop, or sliding it a little.
+- *Not always so:* that the names read in that order. On paper, a name that's moved in from the margin
+  can land beside another stop, with its badges, and you aren't warned.
 
 **A bus that skips a stop is never drawn as serving it.**
-- *Proved:* a stop is listed as having no room exactly when its marker touches an earlier stop's, or a
-  strand passes under it without calling there. No map is written while that list has a stop on it, and
-  so none from a drawing in which a marker touches a route that doesn't serve its stop. The thin tie
-  between a split marker's halves doesn't count as part of it. The drawing that the editor exports is
-  always that of its present arrangement. With `paper:`, this holds for each sheet's own drawing, and no
-  map is written unless it holds for the network's and every route's.
-- *Only tested:* the geometry that says whether two shapes touch, and which are near enough to compare.
-  The proofs take its word. Also that a marker covers every route that does serve it, that most stops
-  find room, that the SVG files show the drawing faithfully, and that routes get different colors. The
-  screen has markers of its own, and leaves some out, which no proof covers. It's tested at every zoom.
+- *Proved:* no map is written if, on any sheet, a marker touches a route that doesn't serve its stop. The
+  thin tie between a split marker's halves doesn't count as part of it. When a sheet is drawn, a stop is
+  found to have no room exactly when its marker touches an earlier stop's, or a strand passes under it
+  without stopping.
+- *Only tested:* the geometry that says whether two shapes touch, which the proofs take on trust. Also
+  that a marker covers every route that does serve it, that most stops find room, and that routes get
+  different colors. The screen has markers of its own, which are tested at every zoom.
 
 **Routes that share a stretch keep their own strands, and their order.**
 - *Checked at every change:* on a shared street each route has a lane of its own, and two routes swap
-  sides only where one joins or leaves the other. It's proved that the check accepts exactly the lanes
-  that keep this rule, and that the search's answer can't skip it. If it failed, the program would
-  panic, and not draw them.
-- *Only tested:* that the search always passes the check, and reduces crossings (it may miss the
+  sides only where one joins or leaves the other. It's proved that this check is right, and is never
+  skipped. If it failed, the program would stop with an error, and not draw them.
+- *Only tested:* that the check always passes, and that the order reduces crossings (it may miss the
   fewest). Also that the drawn strands stay apart: side by side, around corners and U-turns, and, in
   the exported maps, on neighboring streets. On paper, that includes finding the corners that have no
   room, and the strands that would touch.
@@ -143,35 +142,35 @@ The proofs are about calls that finish. None says that the program can't crash.
 **Pins stay put, and work is kept.**
 - *Proved:* no two pins share a spot. A stop goes to the point that it's moved to, unless another is
   pinned there. Dragging, pinning or freeing it changes no other pin, and nor does flipping a bend or
-  placing new stops. Only saving the layout and exporting change files. A save that fails leaves the
+  placing new stops. The editor's diagram, and its note of whether the network fits its paper, keep up
+  with every change. Only saving the layout and exporting change files. A save that fails leaves the
   changes marked as unsaved.
-- *Only tested:* that neither of those writes to `routes.txt`, that what's saved is the present
-  arrangement and reads back, that every stop that needs a pin gets one, that a flipped bend stays, undo
-  and reloading.
+- *Only tested:* that `routes.txt` is never written to, that what's saved or exported is the present
+  arrangement, that it reads back, that every stop that needs a pin gets one, undo and reloading.
+- *Not always so:* that a flipped bend stays. Adding, removing or renaming a stop on its street can undo it.
 
 **A change of routes keeps the stops in place.**
-- *Proved:* adding the pins that the new routes need moves no pin. If a minor stop gets one, then every
-  point that's nearer to its former place was pinned already, or has gone to another such stop that's
-  listed before it. So has every equally near point on its street, if its pin is off that street.
-- *Only tested:* working out that place and that street, and carrying them and the pins over to the new
-  routes by the stops' names, on reloading or through `layout.json`.
+- *Proved:* adding the pins that the new routes need moves no pin. A minor stop that now needs one gets
+  the nearest free point to where it was, and in a tie, one on its street. If several need one, they
+  choose in listed order.
+- *Only tested:* working out where it was, and carrying the pins over to the new routes. That goes by
+  the stops' names, so a renamed stop is placed as a new one is.
 
 **A fitted map is the paper's size, with its stops inside the margins and named at the size asked for.**
-- *Proved:* just that the editor's verdict on the network's sheet is that of its present arrangement.
-- *Only tested:* all the rest, by reading the files back: the sizes, the margins, filling and centering,
-  which stops a sheet marks and names, which way it's turned, and the size that a refusal gives.
+- *Only tested:* the sizes, the margins, filling and centering, which stops a sheet marks and names, which
+  way it's turned, and the size that a refusal gives. Widths of text are estimated, so a wider font could
+  reach into the margin.
 
 **A route's fitted map numbers every route that a passenger can change to.**
 - *Proved:* the stops that are chosen for each route's badge are exactly those that "Connecting routes"
-  gives. None is a stop that the badge's route doesn't serve, and if the two routes both serve any stop,
-  one such stop is chosen.
-- *Only tested,* by reading the files back: that just those badges are drawn, once each, in order, in their
-  colors, at full size and inside the margins.
+  gives. The badge's route serves all of them. If the two routes both serve any stop, at least one such
+  stop is chosen.
+- *Only tested:* that just those badges are drawn, once each, in order, in their colors, at full size and
+  inside the margins.
 
 **An export warns of every covered name and every left-over map, and of nothing else.**
-- *Only tested:* the names against the exported map as it's read back, and the maps against the files
-  that the export left as they were.
+- *Only tested,* against the files that an export leaves.
 
-Placing names, the first layout and the keys are only tested too. The tests use generated networks as
-well as examples. They read the exported files back with geometry of their own, and follow each strand
-to see that it meets just its own stops, in order.
+The first layout and the keys are only tested too. The tests use generated networks as well as examples.
+They read the exported files back with geometry of their own, and follow each strand to see that it meets
+just its own stops' markers, in order.
