@@ -1,11 +1,12 @@
 # Reviews
 
 ## 2027-01-08, of 05198ab
-I exported 24,000 generated networks of up to 7 routes, most of them on paper, and read the files back
-with geometry of my own. The markers' order, skipped stops, margins, choice and order of badges, and
-warnings of covered names were all right, and no two strands lay along each other. 360 editor sessions of
-random keys, mouse drags, resizing, reloading and signals gave no panic. I also tried odd text, links, a
-layout.json cut short, a pin 9,999 steps out, and 60 routes both ways on one street (3 s at worst).
+I exported generated networks of up to 7 routes, and read the files back with geometry of my own. In
+16,000, the markers' order, skipped stops, the choice and order of badges, and the margins around lines,
+markers and badges were right. In 8,000 more, so were the warnings of covered names, and no two strands
+lay along each other. 360 editor sessions of random keys, mouse drags, resizing, reloading and signals
+gave no panic. I also tried odd text, links, a layout.json cut short, a pin 9,999 steps out, and 60 routes
+both ways on one street (3 s at worst).
 There's no SVG viewer here, so I saw no real font, and names' widths are the program's estimate.
 
 ### Bugs, worst first
