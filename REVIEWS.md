@@ -62,3 +62,55 @@ There's no SVG viewer here, so I saw no real font, and names' widths are the pro
   leaves its route and becomes the title, with no warning. `#Museum` vanishes too, as README.md says.
 - **NOTES.md's second open question shows in the sample.** With `paper: A3` and `route paper: A4`, X1's
   sheet has 3 and 5, in full color, at Town Hall, where X1 doesn't stop.
+
+## 2027-01-08, second review, of c64d9e3
+I looked where the first didn't: loops, wide forks, real text, files replaced under an open editor, and a
+real terminal (tmux) for typing ahead, pasting, the search, where mouse drags land, and a hang-up just
+after a move. I viewed maps through the system's librsvg, called from Python, in DejaVu Sans.
+Of 6,000 generated towns of up to 14 routes, 5,676 exported, the rest were refused, and none panicked. On
+their fitted sheets, names kept within the margins by the estimated widths, and the room was filled.
+Networks of 150 routes and up to 2,440 stops were exported or refused in under 10 s.
+
+### Bugs, worst first
+**1. Two routes swap sides in the middle of a shared stretch, where a circular route's list begins.**
+- *Input:* route 1 is A, B, C, D, E, A, and route 2 is F, E, A, B, G. The pins are E 0,0, A 4,0, B 8,0,
+  C 8,6, D 0,6, F 0,-3 and G 5,3. It happens without paper, and on A4.
+- *Right:* they keep their sides along the straight street from E to B, and cross at one of its ends.
+  SPEC.md and rule 3 allow a swap "only where one joins or leaves". Route 1's list ends at A, but both
+  routes run on both sides of it. The same loop listed as C, D, E, A, B, C is drawn rightly.
+- *Seen:* `Exported 3 maps.`, and no warning. Route 2 is above route 1 from E to A, and below it from A
+  to B. With `skip: A` on route 2, it visibly cuts across at A, and the ring is broken into two ends in
+  different lanes, each with a marker.
+
+**2. A layout.json that's put in place while the editor is open is overwritten, with no warning.**
+- *Input:* open the sample. Replace layout.json with a version that has Airport at 14,6, as in restoring a
+  backup or taking a colleague's changes. Add `paper: A3` to routes.txt, and press `r`.
+- *Right:* that arrangement is read, or she's told before it's replaced. Rule 7 is "I never lose my work",
+  and she has made no edit in this editor.
+- *Seen:* "Loaded 7 routes and 35 stops.", and within a second the file has Airport at 12,6 again. No copy
+  is kept. If routes.txt is unchanged, her next drag of any stop does the same, and `u` doesn't bring the
+  file back. If the whole folder is replaced by a copy, a second editor can open it too, and the first
+  one's next drag wipes out the second one's saved work.
+
+**3. `/` finds nothing if what's typed has a capital, and differs in case from the name.**
+- *Input:* in the sample, press `/` and type `Central station`, `Town hall` or `MUSEUM`.
+- *Right:* the stop is found. README.md says that `/` finds a stop by name, and that names are the same
+  "whatever their case".
+- *Seen:* no match, and Enter selects nothing, though `town hall` works. `Central station` isn't found even
+  when a later route lists the stop with just that spelling.
+
+### For the owner to decide
+- **Should the estimate of widths allow for Cyrillic capitals?** README.md says that a wider font could
+  reach into the margin, but here letters leave the paper. With `paper: A4` and `name size: 12`, route 1 is
+  ЖЕЛЕЗНОДОРОЖНЫЙ ВОКЗАЛ, ШКОЛА, ПЛОЩАДЬ ДРУЖБЫ НАРОДОВ. In DejaVu Sans, each end's name loses about a
+  letter, with no warning. I couldn't try Helvetica or Arial.
+- **May a transfer's marker fall apart beside an express that's on the outside?** NOTES.md has it split in
+  two, for an express through its middle. In the sample with `paper: A4`, Town Hall is three pieces, though
+  X1 has the outer strand. In the next question's network, B is five.
+- **May a strand hide another at a fork?** NOTES.md lets them cross and cross back. Routes 1 and 2 are
+  A, B, D, routes 3 to 8 are A, B, C, with 8 skipping B, and route 9 is C, B, D. The pins are A -4,0, B 0,0,
+  C 0,-4 and D 4,-4. Route 2 runs under route 3 for about six line widths. Of the generated maps without
+  paper, 136 had such a stretch of about four widths or more.
+- **Should lines that look like slips be warned of?** `Route 2: Hill Line`, for `route: 2 Hill Line`, becomes
+  a stop, and joins the two routes into one. St Mary's and St Mary’s, with a curly apostrophe, are two
+  stops, so their routes don't meet. Both export with no warning.
