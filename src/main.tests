@@ -781,3 +781,44 @@ test "a name that only its badges leave covered is warned of" {
   expect prints()[..2].map(print => print.page.is_name_covered(1)) == [false, true]
   expect Log.lines == [covered_warning("M") + " in route-1.svg"]
 }
+
+const long_line = "Central Station,Mill Lane,Town Hall,Museum,Park Gate,College Road,Library,"
+  + "Fish Market,Old Bridge,Elm Avenue,Brewery,Cathedral,Reservoir,High School"
+
+// Exports a level route 1 from Central Station to `last`, and checks its names on every map.
+fn check_long_line(list: Str, last: Str, name_size: Int) {
+  run_as_written()
+  write("routes.txt", list.replace(",", "\n"))
+  write(
+    "layout.json",
+    """
+      \{"pins":[
+        \{"stop":"Central Station","x":0,"y":0}, \{"stop":"{last}","x":20,"y":0},
+        \{"stop":"Zoo","x":0,"y":6}
+      ]}
+      """,
+  )
+  expect exit_code_of_export() == 0
+  var covered = Set<Text>()
+  for print in prints(name_size) {
+    expect print.page.names_at_other_stops() == []
+    for at, sign in print.page.signs {
+      if print.page.is_name_covered(at) == true { covered.add(sign.name) }
+    }
+  }
+
+  expect Log.lines.size == covered.size and covered.all(name => has_logged(covered_warning(name)))
+}
+
+test "the last name on a crowded line stays at its own stop" {
+  check_long_line("paper: A5,name size: 12,route: 1,{long_line}", "High School", 12)
+  expect Stdout.out == "Exported 2 maps.\n"
+}
+
+test "so it does on a route's sheet, with its badge" {
+  (settings, name_size) = each(("paper: A5", 8), ("paper: A4,name size: 12", 12))
+  first = "route: 1,{long_line},Stadium,Foundry,Gasworks,Ferry Road"
+  others = "route: 2,Central Station,Zoo,route: 3,Central Station,Zoo"
+  check_long_line("{settings},{first},{others}", "Ferry Road", name_size)
+  expect Stdout.out == "Exported 4 maps.\n"
+}

@@ -296,3 +296,23 @@ pub fn length_in_touch(strand: Stroke, other: Stroke, margin: F64) -> F64 {
 
   length
 }
+
+// From the box around a sign's name and badges to the nearest edge of a marker.
+fn Sign.gap_to(self, marker: [Stroke]) -> F64 {
+  gaps = marker.map(piece => {
+    is_over = @name_box.reaches(piece, 0.0) or piece.reaches(@name_box, 0.0)
+    if is_over { 0.0 } else { paper_between(@name_box, piece) }
+  })
+
+  gaps.min_by(gap => gap) else panic("a marker has a piece")
+}
+
+// The names that are nearer to another stop's marker than to their own by more than their size.
+pub fn Page.names_at_other_stops(self) -> List<Text> {
+  @signs
+    .filter(sign => {
+      own = sign.gap_to(sign.outlines)
+      @signs.any(other => own - sign.gap_to(other.outlines) > 14.0)
+    })
+    .map(sign => sign.name)
+}
