@@ -801,7 +801,6 @@ fn check_long_line(list: Str, last: Str, name_size: Int) {
   expect exit_code_of_export() == 0
   var covered = Set<Text>()
   for print in prints(name_size) {
-    expect print.page.names_at_other_stops() == []
     for at, sign in print.page.signs {
       if print.page.is_name_covered(at) == true { covered.add(sign.name) }
     }

@@ -101,6 +101,7 @@ pub fn check(file: Str, network: Network, featured: Size?, name_size: Int) -> Pr
   expect max(share.x, share.y) >= 0.9
 
   check_stops(page, own, network, featured)
+  expect page.names_at_other_stops() == []
   Print { page, millimeters, pixel, span: (diagram.high - diagram.low) * pixel }
 }
 

@@ -1,3 +1,4 @@
+import random
 import ./diagram { Plan }
 import ./arrangement { Arrangement }
 import ./fitting { Fitter }
@@ -216,6 +217,14 @@ test "any sheet of a town that fits is fit to print" (seed: u64, stationery: Sta
 test "so is any sheet of a tangle" (tangle: Tangle, stationery: Stationery) {
   network = tangle.network()
   stationery.check(network, tangle.arrangement(network))
+}
+
+// Its stops are close and all have long names, so most of those can't go where they'd like.
+test "and any sheet of a long street" (seed: u64, rise: i8, stationery: Stationery) {
+  var rng = random.new(seed)
+  network = network_of("ABCDEFGHIJKLMNOPQRSTUVWXY"[..8 + rng.below(18)] + "Z")
+  name_lengths = network.stops.map(_ => u8(1 + rng.below(4)))
+  Stationery { ..stationery, name_lengths }.check(network, arranged(network, "A0,0 Z20,{rise / 4}"))
 }
 
 test "a sheet is filled even if its names find a place that leaves no room for the grid" {
