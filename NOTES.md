@@ -27,6 +27,7 @@
 12. Fitting the maps to paper moves no pin, and without `paper:` it changes nothing in them.
 13. Every route that a passenger can change to from a route is numbered somewhere on its fitted sheet.
 14. No badge is shrunk or dropped to make room, and none is in the margin.
+15. On paper, no name is nearer to another stop's marker than to its own by more than the name size.
 
 ## Other rules that a user would notice
 - A junction, and a stop where a route ends or turns back, is always pinned. A loop keeps at least two
@@ -47,7 +48,9 @@
   A strand that only changes lanes isn't a corner, and just mustn't touch another.
 - A sheet is refused only if it fails on the widest grid that its lines allow. If it doesn't, the grid
   closes up to leave the names their best places. If that would fail, the names move inward instead, even
-  if they're then covered.
+  if they're then covered. A name that has moved along has its badges at the end that's nearer its stop.
+- Names choose their places one at a time, the busiest stops first, and none moves to make room for a
+  later one. So a name may be covered though another order would have left it clear.
 - Strands that cross without `paper:` may cross on paper too, even if the crossing slides around a bend.
 - An exported name is bold if several routes serve its stop or one ends there, whatever badges it has.
 - A sheet is turned by its grid alone, even if only the other way would fit. The size that a refusal

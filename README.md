@@ -63,8 +63,11 @@ diagram fills the room between the title and the legend. A route's map is fitted
 has no legend. It marks and names just the stops that the route serves or skips, and other routes are
 faded lines that are cut off at its edge.
 
+No name is nearer to another stop's marker than to its own by more than the name size, measured from the
+box around it and its badges. To keep to that, it may have to be covered.
+
 No name or badge is shrunk or dropped, and nor is a stop. If on any sheet something can't stay within the
-margins, a stop or a corner has no room, or strands would touch that are apart without `paper:`, no map is
+margins, a name can't stay at its stop, a stop or a corner has no room, or strands would touch that are apart without `paper:`, no map is
 written, and `--export` exits with 1. You're told the first such sheet, the reason, a stop nearby, and
 the smallest A size that would do. A covered name only warns, once, with the first map that it's covered on.
 A word of the title is never broken, and a route's name in the legend is never wrapped. If one is too wide,
@@ -118,8 +121,11 @@ Reading `routes.txt`, placing names, writing the SVG files and drawing the scree
   pin. The stops between two pins, served or skipped, divide the line evenly.
 - *Only tested:* that all the routes on a street bend the same way, rounding the corners, and putting
   each marker at its stop, or sliding it a little.
-- *Not always so:* that the names read in that order. On paper, a name that's moved in from the margin
-  can land beside another stop, with its badges, and you aren't warned.
+
+**On paper, every name is at its own stop.**
+- *Checked on every sheet:* it's proved that no fitted map is written unless all of them pass the check.
+- *Only tested:* that the check measures rightly, by an estimate of the names' widths, and that a name
+  that's short enough to lie level always passes it.
 
 **A bus that skips a stop is never drawn as serving it.**
 - *Proved:* no map is written if, on any sheet, a marker touches a route that doesn't serve its stop. The

@@ -3,7 +3,7 @@ import vectors { vec2 }
 import ./clashes
 import ./diagram { Drawing, Plan }
 import ./frame { Frame }
-import ./labels { Label, Limit }
+import ./labels { Label, Limit, OnPaper }
 import ./markers { Trouble }
 import ./misfits { Misfit }
 import ./network { Network, StopId }
@@ -32,17 +32,21 @@ spec fn Page.is_drawn_for(self, network: Network, featured: Size?) -> Bool {
   @featured == featured and @drawing.is_honest_about(network)
 }
 
-spec fn Page.owns_up(self) -> Bool { @drawing.troubles.is_empty() or @misfit is not none }
+spec fn Page.is_clear(self) -> Bool {
+  @drawing.troubles.is_empty() and labels.first_stray(@labels, @drawing) is none
+}
+
+spec fn Page.owns_up(self) -> Bool { @misfit is not none or @is_clear() }
 
 spec fn Fit.is_sheet_of(self, network: Network, featured: Size?) -> Bool {
   if self is :laid_out(page) { page.is_drawn_for(network, featured) and page.owns_up() }
 }
 
-// Every stop has room, and a bus that skips a stop is never drawn as serving it.
+// Every stop has room and its own name, and a bus that skips a stop is never drawn as serving it.
 spec fn Page.is_printable(self, network: Network, featured: Size?) -> Bool {
   @featured == featured
     and @misfit is none
-    and @drawing.troubles.is_empty()
+    and @is_clear()
     and every stop in 0..network.stops.size { not @drawing.misleads(network, stop) }
 }
 
@@ -223,12 +227,13 @@ fn Fitter.fit_to(self, featured: Size?, paper: Paper) -> Fit {
 }
 
 // The grid closes up to leave the names their best places. If that would leave it too crowded, the
-// names give way, since a covered name is no reason to refuse a sheet.
+// names give way, since a covered name is no reason to refuse a sheet. A name that can't stay by
+// its stop on the widest grid may do so on a closer one.
 fn Fitter.page(self, featured: Size?, frame: Frame) -> Page {
   claim if succeeds { result.is_drawn_for(@network, featured) and result.owns_up() }
 
   widest = @judged(@widest_page(featured, frame))
-  if widest.misfit is not none { return widest }
+  if widest.misfit is some(misfit) and misfit is not :stray_name(_) { return widest }
 
   step = widest.drawing.scale.step
   closer = @settle(featured, frame, step, free_attempts, @usual.scale.step) else return widest
@@ -290,7 +295,7 @@ fn Fitter.settle(
     used = stretch.bounds_of(items)
     if not used.fits_in(room) { too_long = step }
     names = if attempt < free {
-      labels.place(@network, drawing, featured: featured)
+      labels.place(@network, drawing, OnPaper { featured })
     } else if used.fits_in(room) {
       @names_within(featured, drawing, Limit { size: aim_for(frame), used })
     } else {
@@ -323,7 +328,7 @@ fn Fitter.settle(
 }
 
 fn Fitter.names_within(self, featured: Size?, drawing: Drawing, limit: Limit) -> List<Label> {
-  names = labels.place(@network, drawing, limit, featured)
+  names = labels.place(@network, drawing, OnPaper { featured, limit })
   for name in names {
     if not name.bounds().fits_in(limit.size) { fail Misfit.long_name(name.stop) }
   }
@@ -377,15 +382,14 @@ fn Fitter.judged(self, take page: Page) -> Page {
   claim result.owns_up() and identical(result, Page { ..old page, misfit: result.misfit })
 
   drawing = page.drawing
-  misfit = if drawing.troubles.first() is some(trouble) {
+  misfit: Misfit? = if drawing.troubles.first() is some(trouble) {
     some(Misfit.no_room(trouble))
   } else {
-    clashes.first(@plan, drawing.strands, drawing.scale, @usual, page.view()).map(clash => {
-      match clash {
-        :tight_corner(route, spot) => Misfit.tight_corner(route, nearest_stop(drawing, spot))
-        :touch(route, other, spot) => Misfit.touch(route, other, nearest_stop(drawing, spot))
-      }
-    })
+    match clashes.first(@plan, drawing.strands, drawing.scale, @usual, page.view()) {
+      some(:tight_corner(route, spot)) => Misfit.tight_corner(route, nearest_stop(drawing, spot))
+      some(:touch(route, other, spot)) => Misfit.touch(route, other, nearest_stop(drawing, spot))
+      none => labels.first_stray(page.labels, drawing).map(stop => Misfit.stray_name(stop))
+    }
   }
 
   Page { ..page, misfit }

@@ -60,6 +60,20 @@ test "names give way before a sheet is refused" {
   expect fit_of(network, pins, none).misfit() is none
 }
 
+// The name only fits from corner to corner, and its stop is halfway along a side of a square.
+fn square_with_a_long_name(letters: Size) -> Fit {
+  routes = "ABCDEFGHIJKLMNOPQRSTA"
+  var network = route_list.parse("paper: 200x200\n{routes_text(routes)}")
+  pins = arranged(network, "A0,0 F5,0 K5,5 P0,5")
+  network.stops[2] = "W".repeat(letters)
+  fit_of(network, pins, none)
+}
+
+test "the grid closes up to keep a name at its stop, and if that can't be, the sheet is refused" {
+  expect square_with_a_long_name(66).misfit() is none
+  expect square_with_a_long_name(80).misfit() == :stray_name(2)
+}
+
 test "a stop with no room without paper may find some on it, and the other way around" {
   expect fitted("paper: A4", "ABCDEFGH", "A0,0 H1,0").misfit() is none
   expect fitted("paper: A4", "ABCD", "A0,0 C2,0 D200,0").misfit() == :no_room(:crowded(1, 0))

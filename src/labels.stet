@@ -3,7 +3,7 @@ import unicode
 import vectors { vec2 }
 import ./connections
 import ./diagram { Drawing }
-import ./markers
+import ./markers { Marker }
 import ./network { Network, StopId }
 import ./shapes { Index, Rect, Shape, Spot }
 
@@ -47,6 +47,13 @@ const cost_of_an_overlap = 200.0
 // A name this close to another stop's marker could be taken for that stop's.
 const elbow_room = 16.0
 const cost_of_a_close_marker = 30.0
+
+// On paper, a name may be this much nearer to another stop's marker than to its own. She allows the
+// name size. This is a little less, so that it holds for a box with square corners too.
+const most_straying = font_size - corner_radius / 2.0
+
+// That's worse than covering anything.
+const cost_of_straying = 1e9
 
 // The font is the viewer's, so this is an estimate, which allows for a wide one.
 pub fn text_width(text: Str, size: F64) -> F64 {
@@ -99,6 +106,9 @@ fn Limit.shift(self, label: Label) -> Spot? {
     + (@used.low + @size - bounds.high).map(spare => min(spare, 0.0))
 }
 
+// What's asked of the names on the network's fitted sheet, or the `featured` route's.
+pub data OnPaper { featured: Size? = none, limit: Limit? = none }
+
 // The strands are cut off at the edge of the view, if there is one.
 fn strands_and_markers(drawing: Drawing, view: Rect? = none) -> List<Shape> {
   var segments = drawing.strands.flat_map(strand => strand.segments(markers.line_width))
@@ -131,16 +141,33 @@ pub fn covered(labels: [Label], drawing: Drawing, view: Rect? = none) -> List<St
   stops
 }
 
-// Returns a label for each stop that's marked, in listed order. They all keep within the limit,
-// apart from any that's too large for it. Each route is numbered where it connects with the
-// `featured` one, or else at its ends.
-pub fn place(
-  network: Network,
-  drawing: Drawing,
-  take limit: Limit? = none,
-  featured: Size? = none,
-) -> List<Label> {
-  numbered = connections.on_sheet(network, featured)
+fn marker_pieces(drawing: Drawing) -> Index {
+  index_of(drawing.markers.flat_map(marker => marker.pieces), drawing.scale.cell_size())
+}
+
+// Whether it would be taken for another stop's name. `pieces` are those of all the markers.
+fn Label.strays(self, own: Marker, pieces: Index) -> Bool {
+  box = @box()
+  from_own = own.pieces.map(piece => box.gap_to(piece)).min_by(gap => gap)
+    else panic("a stop that's named is marked")
+  too_near = from_own - most_straying
+  too_near > 0.0
+    and pieces.count_touching(Shape { ..box, radius: box.radius + too_near }, 1, _ => true) > 0
+}
+
+// Returns the first stop whose name would be taken for another's.
+pub fn first_stray(labels: [Label], drawing: Drawing) -> StopId? {
+  pieces = marker_pieces(drawing)
+  labels.first_where(label => label.strays(drawing.markers[label.stop], pieces))?.stop
+}
+
+// Returns a label for each stop that's marked, in listed order. On paper, they all keep within the
+// limit, apart from any that's too large for it, and stray only if there's no other way. Each route
+// is numbered where it connects with the featured one, or else at its ends.
+pub fn place(network: Network, drawing: Drawing, paper: OnPaper? = none) -> List<Label> {
+  numbered = connections.on_sheet(network, paper?.featured)
+  pieces = paper.map(_ => marker_pieces(drawing))
+  var limit = paper?.limit
   var taken = index_of(strands_and_markers(drawing), drawing.scale.cell_size())
   var surroundings = Index.new(drawing.scale.cell_size())
   var labels = List<Label>()
@@ -157,8 +184,10 @@ pub fn place(
   // The busiest stops choose first.
   positions = List.filled_by(labels.size, at => Size(at))
   for at in positions.sorted_by(at => -drawing.markers[labels[at].stop].dots.size) {
-    marker = drawing.markers[labels[at].stop].outline()
-    labels[at] = best_place(labels[at], marker, limit, outline => {
+    marker = drawing.markers[labels[at].stop]
+    labels[at] = best_place(labels[at], marker, limit, label => {
+      if pieces is some(all) and label.strays(marker, all) { return cost_of_straying }
+      outline = label.outline()
       cost_of_an_overlap * F64(taken.count_touching(outline, most, _ => true))
         + cost_of_a_close_marker * F64(
           surroundings.count_touching(outline, most, other => other != at)
@@ -197,16 +226,34 @@ fn unplaced(network: Network, stop: StopId, numbered: [Set<StopId>]) -> Label {
   }
 }
 
-fn best_place(label: Label, marker: Shape, limit: Limit?, cost_of: fn(Shape) -> F64) -> Label {
-  var best = Label { ..label, center: marker.center() }, lowest = F64.infinity()
+// The best place for a label so far.
+data Choice { label: Label, cost: F64 }
+
+// Tries a label at a place of this cost, or as near to there as the limit allows.
+fn Choice.consider(
+  edit self,
+  take label: Label,
+  cost: F64,
+  limit: Limit?,
+  cost_of: fn(Label) -> F64,
+) {
+  shift = if limit is some(within) { within.shift(label) else return } else { vec2(0.0, 0.0) }
+  label.center += shift
+  total = cost + shift.length() + cost_of(label)
+  if total < @cost { (@label, @cost) = (label, total) }
+}
+
+fn best_place(label: Label, marker: Marker, limit: Limit?, cost_of: fn(Label) -> F64) -> Label {
+  outline = marker.outline()
+  var best = Choice { label: Label { ..label, center: outline.center() }, cost: F64.infinity() }
   for side in Side.all {
     outward = vec2(side.x, side.y)
-    var edge = marker.center()
-    while marker.contains(edge) { edge += outward }
+    var edge = outline.center()
+    while outline.contains(edge) { edge += outward }
 
     // It may have to step over the strands of routes that skip the stop.
     for gap in [4.0, 9.0, 14.0, 20.0, 28.0] {
-      if gap + side.cost >= lowest { break }
+      if gap + side.cost >= best.cost { break }
       to_center = if side.tilt == 0.0 {
         vec2(side.anchor.direction() * label.width / 2.0, side.y * half_height)
       } else {
@@ -214,20 +261,24 @@ fn best_place(label: Label, marker: Shape, limit: Limit?, cost_of: fn(Shape) -> 
       }
 
       center = edge + outward * gap + to_center
-      var moved = Label { ..label, center, tilt: side.tilt, anchor: side.anchor }
-      var cost = gap + side.cost
-      if limit is some(within) {
-        shift = within.shift(moved) else break
-        moved.center += shift
-        cost += shift.length()
-      }
-
-      cost += cost_of(moved.outline())
-      if cost < lowest { (best, lowest) = (moved, cost) }
+      beside = Label { ..label, center, tilt: side.tilt, anchor: side.anchor }
+      best.consider(beside, gap + side.cost, limit, cost_of)
     }
   }
 
-  best
+  // Across its own marker, a level name is at its stop however the limit moves it.
+  if best.cost >= cost_of_straying {
+    best.consider(Label { ..label, center: marker.pieces[0].center() }, 0.0, limit, cost_of)
+  }
+
+  best.label.anchored_toward(outline.center())
+}
+
+// A label that has been moved along may have its other end at the stop.
+fn Label.anchored_toward(self, stop: Spot) -> Label {
+  along = (stop - @center).dot(shapes.at_angle(@tilt.to_radians()))
+  if along.abs() <= @width / 4.0 { return self }
+  Label { ..self, anchor: if along < 0.0 { :start } else { :end } }
 }
 
 // Which way the label extends from the stop.

@@ -34,7 +34,7 @@ fn label_within(name: Str, size: Spot) -> Label {
   drawing = Plan.new(network, arranged(network, "A0,0 B10,0")).draw_for_print()
   network.stops[1] = name
   used = Rect { low: vec2(-8.0, -8.0), high: vec2(488.0, 8.0) }
-  all = place(network, drawing, Limit { size, used })
+  all = place(network, drawing, OnPaper { limit: Limit { size, used } })
   if all[1].bounds().fits_in(size) {
     expect used.joined(all[0].bounds()).joined(all[1].bounds()).fits_in(size + vec2(0.001, 0.001))
     expect covered(all, drawing) == []
@@ -47,6 +47,21 @@ test "a name moves inward only if the diagram would be too large" {
   expect label_within("Harbour", vec2(900.0, 99.0)).bounds().low.x > 488.0
   expect label_within("Harbour", vec2(500.0, 99.0)).bounds().low.x < 480.0
   expect label_within("W".repeat(35), vec2(500.0, 99.0)).width > 490.0
+}
+
+test "a name that has moved along has its badge at the end that's nearer to its stop" {
+  expect label_within("W".repeat(25), vec2(500.0, 99.0)).anchor == :end
+}
+
+test "as a last resort, a name lies across its own marker" {
+  network = network_of("AB")
+  drawing = Plan.new(network, arranged(network, "A0,0 B10,0")).draw_for_print()
+  marker = drawing.markers[0]
+  label = best_place(place(network, drawing)[0], marker, none, tried => {
+    if tried.box().touches(marker.pieces[0]) { cost_of_an_overlap } else { cost_of_straying }
+  })
+
+  expect covered([label], drawing) == [0] and first_stray([label], drawing) is none
 }
 
 test "a name that's too large for the limit keeps its size" {

@@ -8,6 +8,7 @@ pub type Misfit =
   | large_legend
   | wide_lines
   | long_name(StopId)
+  | stray_name(StopId)
   // These need a wider grid.
   | no_room(Trouble)
   | tight_corner(route: Size, near: StopId)
@@ -18,7 +19,7 @@ pub fn Misfit.stop(self) -> StopId? {
   match self {
     :long_title | :large_legend | :wide_lines => none
     :no_room(trouble) => trouble.stop()
-    :long_name(stop) | :tight_corner(_, stop) | :touch(_, _, stop) => stop
+    :long_name(stop) | :stray_name(stop) | :tight_corner(_, stop) | :touch(_, _, stop) => stop
   }
 }
 
@@ -29,6 +30,7 @@ pub fn Misfit.describe(self, network: Network) -> Text {
     :large_legend => "the legend can't stay within the margins"
     :wide_lines => "the lines and their markers can't stay within the margins"
     :long_name(stop) => "the name of {stops[stop]} can't stay within the margins"
+    :stray_name(stop) => "the name of {stops[stop]} can't stay at its stop within the margins"
     :no_room(trouble) => "a stop has no room, as {trouble.describe(network)}"
     :tight_corner(route, near) =>
       "a corner of route {routes[route].number} has no room near {stops[near]}"

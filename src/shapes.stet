@@ -151,6 +151,22 @@ pub fn Shape.touches(self, other: Shape) -> Bool {
   false
 }
 
+// From edge to edge. It's 0 if they touch.
+pub fn Shape.gap_to(self, other: Shape) -> F64 {
+  if @touches(other) { return 0.0 }
+  min(@distance_to_corners(other), other.distance_to_corners(self)) - @radius - other.radius
+}
+
+fn Shape.distance_to_corners(self, other: Shape) -> F64 {
+  var least = F64.infinity()
+  for at in 0..@edge_count() {
+    (from, to) = @edge(at)
+    for corner in other.corners { least = min(least, distance_to_segment(corner, from, to)) }
+  }
+
+  least
+}
+
 // A quick test, which only rules out corners whose bounds are further apart than `reach`.
 fn are_far_apart(mine: [Spot], theirs: [Spot], reach: F64) -> Bool {
   ((low, high), (other_low, other_high)) = (bounds_of(mine), bounds_of(theirs))

@@ -179,6 +179,14 @@ fn check_fitted_maps(network: Network, pins: Arrangement, printing: Printing) ->
   var count = 0
   for featured in [none] + List.filled_by(network.routes.size, route => some(Size(route))) {
     :laid_out(page) = fitter.fit(featured) else continue
+
+    // A name can always stay at its stop, unless it's too long to lie level.
+    if page.misfit is some(:stray_name(stop)) {
+      expect page.labels.any(
+        label => label.stop == stop and label.width > page.frame.room.size().x - 1.0
+      )
+    }
+
     if page.misfit is not none { continue }
 
     print = print_shop.check(fitted_map(network, page), network, featured, printing.name_size)
