@@ -821,3 +821,77 @@ test "so it does on a route's sheet, with its badge" {
   check_long_line("{settings},{first},{others}", "Ferry Road", name_size)
   expect Stdout.out == "Exported 4 maps.\n"
 }
+
+fn restored_layout() -> Text { sample_layout.replace(`"x":12,"y":6`, `"x":14,"y":6`) }
+
+fn Project.pin_of(self, name: Str) -> Point? {
+  @app.editor.arrangement.pins[id(@app.editor.network.value, name)]
+}
+
+fn kept_files() -> List<Text> {
+  io.list_names("town").filter(name => name.starts_with("layout-kept"))
+}
+
+test "r loads a layout that she has restored, whether or not the routes have changed" {
+  start_with_the_sample()
+  var project = Project.open("town")
+  project.app.editor.nudge(:north)
+  project.save("town")
+  write("layout.json", restored_layout())
+  if each(false, true) { add_settings("paper: A3") }
+  project.reload("town")
+  expect project.pin_of("Airport") == Point { x: 14, y: 6 }
+  expect project.app.notice.starts_with("Loaded") and project.app.notice.contains("the layout")
+  expect project.app.editor.undo() fails :nothing_to_undo
+
+  project.save("town")
+  expect saved_pins().has("Airport14,6") and kept_files() == []
+}
+
+test "a damaged one is reported, and changes nothing" {
+  start_with_the_sample()
+  var project = Project.open("town")
+  write("layout.json", "\{")
+  if each(false, true) { add_settings("paper: A3") }
+  project.reload("town")
+  project.save("town")
+  expect project.app.notice.starts_with("Not reloaded: layout.json is damaged")
+  expect project.pin_of("Airport") == Point { x: 12, y: 6 }
+  expect project.app.editor.network.printing is none
+  expect io.read_text("town/layout.json") == "\{" and kept_files() == []
+}
+
+test "a restored layout is kept, once, before her edits are saved over it" {
+  start_with_the_sample()
+  var project = Project.open("town")
+  write("layout.json", restored_layout())
+  project.app.editor.nudge(:west)
+  project.save("town")
+  expect kept_files() == ["layout-kept-1.json"]
+  expect saved_pins().has("Harbour-12,5") and saved_pins().has("Airport12,6")
+
+  project.app.editor.nudge(:west)
+  project.save("town")
+  expect kept_files() == ["layout-kept-1.json"]
+
+  second = each(restored_layout(), "\{")
+  write("layout.json", second)
+  project.app.editor.nudge(:west)
+  project.save("town")
+  expect io.read_text("town/layout-kept-1.json") == restored_layout()
+  expect io.read_text("town/layout-kept-2.json") == second and saved_pins().has("Harbour-14,5")
+}
+
+test "with no edit of hers to save, it's left as she put it" {
+  start_with_the_sample()
+  var project = Project.open("town")
+  if each(false, true) {
+    add_settings("paper: A3")
+    project.reload("town")
+  }
+
+  write("layout.json", restored_layout())
+  project.save("town")
+  expect io.read_text("town/layout.json") == restored_layout() and kept_files() == []
+  expect project.save_failure is none
+}
