@@ -895,3 +895,90 @@ test "with no edit of hers to save, it's left as she put it" {
   expect io.read_text("town/layout.json") == restored_layout() and kept_files() == []
   expect project.save_failure is none
 }
+
+type Doing =
+  | drag
+  | save
+  | reload
+  | restore
+  | damage
+  | delete
+  | change_routes
+  | fill_disk
+  | free_disk
+
+// She drags A in the editor, and each layout that she restores has C somewhere new.
+test "no arrangement is lost, whatever she does in the editor and in the folder" (
+  doings: List<Doing>,
+) {
+  start_with_a_line()
+  room = Fs.free_bytes
+  var project = Project.open("town"), kept = List<Text>()
+
+  // Her file and its pin for C, until the editor deals with it, and A's pin until that's saved.
+  var waiting: (Text, Point?)? = none, dragged: Point? = none
+  for at, doing in doings.first_items(25) + [:free_disk, :save] {
+    was_full = Fs.free_bytes == 0
+    Fs.free_bytes = room
+    match doing {
+      :restore => waiting = (layout_text("ABC", "A0,0 C{5 + at},0"), Point { x: 5 + at, y: 0 })
+      :damage => waiting = ("\{ {at}", none)
+      :delete => {
+        io.remove("town/layout.json")
+        waiting = none
+      }
+      :change_routes => write("routes.txt", "title: {at}\n{routes_text("ABC")}")
+      else => {}
+    }
+
+    if doing is :restore | :damage and waiting is some((text, _)) { write("layout.json", text) }
+    is_full = doing is :fill_disk or (was_full and doing is not :free_disk)
+    if is_full { Fs.free_bytes = 0 }
+    match doing {
+      :drag => {
+        project.app.editor.nudge(:north)
+        dragged = project.pin_of("A")
+      }
+      :save => project.save("town")
+      :reload => project.reload("town")
+      else => {}
+    }
+
+    if dragged is some(pin) {
+      expect project.pin_of("A") == pin
+      if not is_full and (doing is :save or (doing is :reload and waiting is not none)) {
+        expect saved_pins()[0] == "A{pin.x},{pin.y}"
+        if waiting.take() is some((text, _)) { kept.push(text) }
+        dragged = none
+      }
+    } else if doing is :reload and waiting is some((_, some(pin))) {
+      expect project.pin_of("C") == pin
+      waiting = none
+    }
+
+    if waiting is some((text, _)) { expect io.read_text("town/layout.json") == text }
+    expect kept_files().size == kept.size
+    for nth, text in kept {
+      expect io.read_text("town/layout-kept-{nth + 1}.json") == text
+    }
+  }
+}
+
+test "whatever fails, her file is in place or kept, and the editor keeps none of its own" {
+  write("routes.txt", routes_text("ABC"))
+  write("layout.json", line_layout)
+  var project = Project.open("town")
+  hers = layout_text("ABC", "A0,0 C9,0")
+  is_restored = each(false, true)
+  if is_restored { write("layout.json", hers) }
+  simulate(
+    () => for _ in 0..3 {
+      project.app.editor.nudge(:north)
+      project.save("town")
+    }
+  )
+
+  kept = kept_files().map(name => io.read_text("town/{name}"))
+  expect kept.all(text => text == hers)
+  expect is_restored == (not kept.is_empty() or io.read_text("town/layout.json") == hers)
+}
