@@ -16,7 +16,8 @@
 4. Lines run only horizontally, vertically and diagonally, apart from their rounded corners.
 5. Minor stops are evenly spaced between the stops that I pin.
 6. A stop that I pinned stays where I put it, and never shares its spot with another pin.
-7. I never lose my work: my list of routes is never written to, and my arrangement is saved.
+7. I never lose my work: my list of routes is never written to, and no arrangement is lost, whether I
+   made it in the editor or put it in the folder.
 8. Changing the routes never moves a pin, and a stop that it newly pins stays as near to where it was
    as the free points allow.
 9. An export warns of every name that's covered and every map that's left over, and of nothing else.
@@ -77,7 +78,13 @@
 - Minor stops that are less than three pixels apart along their street are left off the screen, unless
   they're selected or have no room. The keys reach them, but the mouse doesn't.
 - A stop that leaves routes.txt gets its pin back when it returns, unless the spot has been taken.
-- Reloading changed routes or settings clears the undo history. A list with a mistake changes nothing.
+- Reloading changed routes or settings, or a replaced layout.json, clears the undo history. A mistake in
+  either file changes nothing.
+- `r` saves my edits first. So if layout.json was replaced too, that file is kept and not loaded. If they
+  can't be saved, only the routes are read.
+- With no edit of mine to save, a replaced layout.json is left alone, even if a new stop's pin goes
+  unsaved. A missing one isn't loaded, and is written at the next save.
+- If the editor ends before I reload, it names the kept layouts again, on standard error.
 - A line that begins with `#` and a digit is refused wherever it is, even if the digit is of another
   script, or an invisible character comes between them.
 - A `skip:` is refused at a route's end, and for a stop that no route serves.

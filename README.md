@@ -42,6 +42,10 @@ with `#`, such as `#Museum`, is taken for a comment with no warning.
 You can change the list at any time. Your pins stay, and a minor stop that becomes a junction or an end
 is pinned at the nearest free point to where it was.
 
+You can put another `layout.json` in the folder while the editor is open, and `r` loads it. If the editor
+has edits of yours to save first, it keeps that file as `layout-kept-1.json`, or the first free number,
+and names it on the screen until you reload. To go back to it, copy it to `layout.json` and press `r`.
+
 An export warns you of each stop whose name or badges lie over a line, a marker or another name, going by
 an estimate of the name's width. It also warns of each `route-*.svg` in `maps/` that it didn't write,
 such as a withdrawn route's. The maps are still written, and nothing is deleted. `--export` lists the
@@ -103,7 +107,7 @@ refusals and the warning of covered names, so a busy stop may need larger paper.
 | Tab, `/`, `t` | Go to the next stop, find one by name, or go to one that has no room. On paper, also to one that a refusal would name, or whose name is covered |
 | `]`, `[` | Highlight the next or the previous route |
 | `+`, `-`, `f`, Shift-arrows | Zoom in, zoom out, fit everything, move the view |
-| `e`, `r` | Export the maps, read `routes.txt` again |
+| `e`, `r` | Export the maps, read `routes.txt` again, and `layout.json` if you've replaced it |
 | `?`, `q` | List the keys, quit |
 
 The mouse drags stops and the sheet too, and its wheel zooms. Zoomed out, minor stops that are less than
@@ -152,7 +156,9 @@ Reading `routes.txt`, placing names, writing the SVG files and drawing the scree
   with every change. Only saving the layout and exporting change files. A save that fails leaves the
   changes marked as unsaved.
 - *Only tested:* that `routes.txt` is never written to, that what's saved or exported is the present
-  arrangement, that it reads back, that every stop that needs a pin gets one, undo and reloading.
+  arrangement, that it reads back, that every stop that needs a pin gets one, undo and reloading. Also
+  that a layout that you put in the folder is loaded, kept or left alone, even on a failing disk. One
+  that arrives in the very instant of a save could still be lost.
 - *Not always so:* that a flipped bend stays. Adding, removing or renaming a stop on its street can undo it.
 
 **A change of routes keeps the stops in place.**

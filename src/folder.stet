@@ -1,4 +1,5 @@
-// The files in a network's folder: routes.txt, which is only read, layout.json, and the maps.
+// The files in a network's folder: routes.txt, which is only read, layout.json, the layouts that
+// were kept, and the maps.
 import io
 import json
 import ./diagram { Drawing, Plan }
@@ -29,24 +30,107 @@ pub fn read_routes(folder: Path) -> Network {
   }
 }
 
-pub fn read_layout(folder: Path) -> Layout {
+// What the editor knows of layout.json, which she may replace at any time.
+pub type LayoutFile {
+  // What it held when it was last read, written or kept.
+  known: Frozen<List<u8>>? = none,
+  // A save that fails may still reach the file.
+  attempted: Frozen<List<u8>>? = none,
+}
+
+pub fn LayoutFile.new() -> LayoutFile { LayoutFile {} }
+
+fn LayoutFile.knows(self, bytes: [u8]) -> Bool {
+  (@known is some(known) and known.value == bytes)
+    or (@attempted is some(attempted) and attempted.value == bytes)
+}
+
+// Returns none if the file is missing, or holds nothing new.
+pub fn LayoutFile.read(edit self, folder: Path) -> Layout? {
   bytes = io.read("{folder}/layout.json") catch e {
-    if e.reason is :missing { return Layout {} }
+    if e.reason is :missing { return none }
     fail Failure { message: "{e.unquoted()}" }
   }
 
-  json.decode_saved<Layout>(bytes) catch e {
+  if @knows(bytes) { return none }
+  layout = json.decode_saved<Layout>(bytes) catch e {
     fail Failure { message: "layout.json is damaged: {e}" }
+  }
+
+  self = LayoutFile { known: Frozen.of(bytes) }
+  layout
+}
+
+pub fn read_layout(folder: Path) -> Layout {
+  var file = LayoutFile.new()
+  file.read(folder) else Layout {}
+}
+
+// What she has put in the place of layout.json.
+data Replacement { bytes: List<u8> }
+
+// If she has replaced the file, hers is left alone, unless there are edits to save. It's then kept
+// first, and its new name is added to `kept`.
+pub fn save_layout(
+  folder: Path,
+  edit file: LayoutFile,
+  layout: Layout,
+  has_edits: Bool,
+  edit kept: List<Text>,
+) {
+  claim never uses files except [io.update, io.save_new]
+  claim if succeeds and has_edits { io.update returned _ }
+
+  contents = Frozen.of(layout.to_json().into_bytes())
+  loop {
+    hers = file.write_unless_replaced(folder, contents) else return
+    if not has_edits { return }
+    kept.push(keep(folder, hers.bytes))
+    file = LayoutFile { known: Frozen.of(hers.bytes) }
   }
 }
 
-pub fn save_layout(folder: Path, layout: Layout) {
-  claim never uses files except [io.save]
-  claim before io.save(_, _, durable) { durable }
-  claim if succeeds { io.save returned _ }
+fn LayoutFile.write_unless_replaced(
+  edit self,
+  folder: Path,
+  contents: Frozen<List<u8>>,
+) -> Replacement? {
+  claim if succeeds and result is none { io.update returned _ }
 
-  io.save("{folder}/layout.json", layout.to_json()) catch e {
-    fail Failure { message: "{e.unquoted()}" }
+  var found = @known
+  io.update("{folder}/layout.json", had => {
+    if had is some(bytes) {
+      if not @knows(bytes) { fail Replacement { bytes } }
+      found = Frozen.of(copy bytes)
+    }
+
+    copy contents.value
+  }) catch e {
+    match e {
+      Replacement(hers) => return hers
+      io.Error(error) => {
+        self = LayoutFile { known: found, attempted: contents }
+        fail Failure { message: "{error.unquoted()}" }
+      }
+    }
+  }
+
+  self = LayoutFile { known: contents }
+  none
+}
+
+// Saves the bytes under the first name that's free, and returns it.
+fn keep(folder: Path, bytes: [u8]) -> Text {
+  var number = 1
+  loop {
+    name = "layout-kept-{number}.json"
+    io.save_new("{folder}/{name}", bytes) catch e {
+      if e.reason is not :exists { fail Failure { message: "{e.unquoted()}" } }
+      number += 1
+      continue
+    }
+
+    return name
   }
 }
 

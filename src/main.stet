@@ -72,6 +72,10 @@ fn open_editor(path: Path) -> ui.Ending {
   }
 
   project.save(path)
+  for name in project.kept {
+    warn("the layout.json that you put in place was kept as {name}")
+  }
+
   if project.save_failure is some(reason) {
     Console.print(project.layout().to_json())
     fail folder.Failure { message: "can't save layout.json, so it's printed above: {reason}" }

@@ -946,7 +946,7 @@ test "no arrangement is lost, whatever she does in the editor and in the folder"
 
     if dragged is some(pin) {
       expect project.pin_of("A") == pin
-      if not is_full and (doing is :save or (doing is :reload and waiting is not none)) {
+      if not is_full and doing is :save | :reload {
         expect saved_pins()[0] == "A{pin.x},{pin.y}"
         if waiting.take() is some((text, _)) { kept.push(text) }
         dragged = none
@@ -981,4 +981,45 @@ test "whatever fails, her file is in place or kept, and the editor keeps none of
   kept = kept_files().map(name => io.read_text("town/{name}"))
   expect kept.all(text => text == hers)
   expect is_restored == (not kept.is_empty() or io.read_text("town/layout.json") == hers)
+}
+
+test "a kept file is named until she reloads" {
+  start_with_a_line()
+  var project = Project.open("town")
+  write("layout.json", "hers")
+  project.app.editor.nudge(:north)
+  if each(false, true) { project.save("town") } else { project.reload("town") }
+  expect project.kept == ["layout-kept-1.json"]
+  write("layout.json", "\{")
+  project.reload("town")
+  expect project.kept == ["layout-kept-1.json"]
+  write("layout.json", line_layout)
+  project.reload("town")
+  expect project.kept == []
+}
+
+test "if her file can't be kept, the save fails, and it's kept once it can be" {
+  start_with_a_line()
+  var project = Project.open("town")
+  hers = line_layout + " ".repeat(100_000)
+  write("layout.json", hers)
+  room = Fs.free_bytes
+  Fs.free_bytes = 50_000
+  project.app.editor.nudge(:north)
+  project.save("town")
+  expect project.save_failure is not none and io.read_text("town/layout.json") == hers
+
+  Fs.free_bytes = room
+  project.save("town")
+  expect project.save_failure is none and io.read_text("town/layout-kept-1.json") == hers
+}
+
+test "a missing layout isn't loaded, and is written again at the next save" {
+  start_with_a_line()
+  var project = Project.open("town")
+  io.remove("town/layout.json")
+  project.reload("town")
+  project.app.editor.nudge(:north)
+  project.save("town")
+  expect saved_pins() == ["A0,-1", "C4,0"] and kept_files() == []
 }

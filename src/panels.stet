@@ -24,7 +24,7 @@ const keys: List<(Text, Text)> = [
   ("Shift-arrows", "move the view"),
   ("mouse", "drag a stop or the sheet. The wheel zooms"),
   ("e", "export the network's map and each route's"),
-  ("r", "read routes.txt again"),
+  ("r", "read routes.txt again, and layout.json if it was replaced"),
   ("q", "quit. Changes are saved as you go"),
 ]
 

@@ -2,7 +2,7 @@
 import ./app { App }
 import ./arrangement { Arrangement }
 import ./editor { Editor }
-import ./folder
+import ./folder { LayoutFile }
 import ./layout { Layout }
 
 pub type Project {
@@ -10,28 +10,36 @@ pub type Project {
   // The layout that the arrangement came from, which may have pins for stops that aren't listed
   // now.
   origin: Frozen<Layout>,
-  // The arrangement that the file holds, if that's known.
-  saved: Frozen<Arrangement>?,
+  file: LayoutFile,
+  // The arrangement as it was last loaded or saved, unless her edits have outlasted a reload.
+  unedited: Frozen<Arrangement>?,
+  // Whether the file needs writing even with no edits, as it does to place a new stop.
+  is_file_stale: Bool,
   // Why the last save failed, until one succeeds.
   pub readonly save_failure: Text? = none,
+  // The names of her layouts that were kept since she last reloaded.
+  pub readonly kept: List<Text> = [],
 }
 
 pub fn Project.open(path: Path) -> Project {
   network = folder.read_routes(path)
-  origin = folder.read_layout(path)
+  var file = LayoutFile.new()
+  origin = file.read(path) else Layout {}
   editor = Editor.new(network, origin.arrange(network))
-  is_saved = origin.updated(network, editor.arrangement.value) == origin
-  saved = if is_saved { some(editor.arrangement) } else { none }
-  Project { app: App { editor }, origin: Frozen.of(origin), saved }
+  unedited = editor.arrangement
+  is_file_stale = origin.updated(network, unedited.value) != origin
+  Project { app: App { editor }, origin: Frozen.of(origin), file, unedited, is_file_stale }
 }
 
 pub fn Project.layout(self) -> Layout {
   @origin.value.updated(@app.editor.network.value, @app.editor.arrangement.value)
 }
 
-pub fn Project.has_unsaved_changes(self) -> Bool {
-  not (@saved is some(saved) and saved.value == @app.editor.arrangement.value)
+fn Project.has_edits(self) -> Bool {
+  not (@unedited is some(unedited) and unedited.value == @app.editor.arrangement.value)
 }
+
+pub fn Project.has_unsaved_changes(self) -> Bool { @is_file_stale or @has_edits() }
 
 pub fn Project.save(edit self, path: Path) {
   // Changes only count as saved once they've been written, and otherwise there's a failure to show.
@@ -39,16 +47,20 @@ pub fn Project.save(edit self, path: Path) {
     folder.save_layout returned _ or (@has_unsaved_changes() and @save_failure is not none)
   }
 
+  // Her edits are never passed off as something that needn't be written.
+  claim before folder.save_layout(_, _, _, has_edits, _) { has_edits == (old self).has_edits() }
+
   if not @has_unsaved_changes() { return }
 
   // A save that fails may still reach the file, so an undo mustn't stop it being tried again.
-  @saved = none
-  folder.save_layout(path, @layout()) catch failure {
+  @is_file_stale = true
+  folder.save_layout(path, edit @file, @layout(), @has_edits(), edit @kept) catch failure {
     @save_failure = failure.message
     return
   }
 
-  @saved = @app.editor.arrangement
+  @unedited = @app.editor.arrangement
+  @is_file_stale = false
   @save_failure = none
 }
 
@@ -81,28 +93,45 @@ fn warning(items: [Text], noun: Str, state: Str) -> Text {
   }
 }
 
-// Reads the routes again, and keeps the arrangement and the view. A list with a mistake changes
-// nothing.
+// Reads the routes again, and the layout if she has replaced it, and keeps the view. A mistake in
+// either changes nothing.
 pub fn Project.reload(edit self, path: Path) {
-  network = folder.read_routes(path) catch failure {
+  already_named = @kept.size
+  @read_again(path) catch failure {
     @app.notice = "Not reloaded: {failure.message}."
     return
   }
 
-  if network == @app.editor.network.value {
-    @app.notice = "The routes haven't changed."
-    return
+  @kept = @kept.split_off(already_named)
+}
+
+fn Project.read_again(edit self, path: Path) {
+  network = folder.read_routes(path)
+
+  // No layout is loaded over edits that aren't saved.
+  if @has_edits() { @save(path) }
+  has_edits = @has_edits()
+  loaded = if has_edits { none } else { @file.read(path) }
+
+  routes = "{network.routes.size.with_noun("route", "routes")} and {network.stops.size} stops"
+  notice = match (network != @app.editor.network.value, loaded is not none) {
+    (true, true) => "Loaded {routes}, and the layout in layout.json."
+    (true, false) => "Loaded {routes}."
+    (false, true) => "Loaded the layout in layout.json."
+    (false, false) => {
+      @app.notice = "The routes haven't changed."
+      return
+    }
   }
 
-  origin = @layout()
+  origin = loaded else @layout()
   var editor = Editor.new(network, origin.arrange(network))
   if network.stops.find(@app.editor.network.stops[@app.editor.selected]) is some(stop) {
     editor.select(stop)
   }
 
-  notice =
-    "Loaded {network.routes.size.with_noun("route", "routes")} and {network.stops.size} stops."
+  @unedited = if has_edits { none } else { some(editor.arrangement) }
+  @is_file_stale = @is_file_stale or origin.updated(network, editor.arrangement.value) != origin
   @app = App { editor, camera: @app.camera, notice }
   @origin = Frozen.of(origin)
-  @saved = none
 }

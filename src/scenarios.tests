@@ -28,3 +28,25 @@ test "a second editor is kept out, and a killed one's work is there for the next
     expect has_shown(start_command("town", has_terminal: true), "pinned at 0, -1")
   })
 }
+
+test "a kept layout is named until she reloads, and again if she quits" with scenarios {
+  scenarios.run(main.main, autostart: false, () => {
+    write_file("town/routes.txt", routes_text("ABC"))
+    write_file("town/layout.json", `{"pins":[{"stop":"A","x":0,"y":0},{"stop":"C","x":4,"y":0}]}`)
+    editor = start_command("town", has_terminal: true)
+    expect has_shown(editor, "pinned at 0, 0")
+    write_file("town/layout.json", "first")
+    editor.type_text(" \x1b[A ")
+    expect has_shown(editor, "kept as layout-kept-1.json")
+    editor.type_text("\t")
+    expect has_shown(editor, "B, evenly spaced") and has_shown(editor, "layout-kept-1.json")
+    editor.type_text("r")
+    expect has_shown(editor, "haven't changed") and not has_shown(editor, "layout-kept-1.json")
+
+    write_file("town/layout.json", "second")
+    editor.type_text(" \x1b[A q")
+    expect editor.wait_for_exit(2s) == 0 and editor.stderr().contains("kept as layout-kept-2.json")
+    expect read_file("town/layout-kept-1.json") == "first"
+    expect read_file("town/layout-kept-2.json") == "second"
+  })
+}

@@ -28,13 +28,13 @@ const save_interval = 300ms
 const warning = Style { color: :red, bold: true }
 
 pub fn show(edit project: Project, path: Path) {
-  screen(edit project.app, project.save_failure)
+  screen(edit project.app, project.save_failure, project.kept)
   if ui.is_pressed(:char('e')) { project.export(path) }
   if ui.is_pressed(:char('r')) { project.reload(path) }
   if project.has_unsaved_changes() and ui.every("save", save_interval) { project.save(path) }
 }
 
-fn screen(edit app: App, save_failure: Text?) {
+fn screen(edit app: App, save_failure: Text?, kept: [Text]) {
   ui.intercept_keys(_ => {
     app.notice.clear()
     false
@@ -42,6 +42,10 @@ fn screen(edit app: App, save_failure: Text?) {
 
   title_bar(app)
   if save_failure is some(reason) { ui.label(" Not saved: {reason}", style: warning) }
+  for name in kept {
+    ui.label(" The layout.json that you put in place was kept as {name}", style: warning)
+  }
+
   ui.with_size((columns, _) => ui.row(height: :fill, () => {
     ui.with_size((map_columns, map_rows) => map(edit app, (map_columns, map_rows)))
     if columns >= least_columns_for_sidebar { panels.sidebar(app) }

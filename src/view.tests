@@ -35,7 +35,7 @@ fn sample_desk(size: (Int, Int)) -> Desk {
 fn Desk.press(edit self, keys: Str) -> Text {
   @session.send_keys(keys)
   @session
-    .render((edit provider) => with ui.View = edit provider { screen(edit @app, none) })
+    .render((edit provider) => with ui.View = edit provider { screen(edit @app, none, []) })
     .text()
 }
 
