@@ -1,6 +1,8 @@
 // These judge lanes by where they put each strand on the page, and use nothing of the ordering.
+import ./arrangement { Arrangement }
 import ./grid { Point }
-import ./helpers { Tangle, arranged, network_of, town }
+import ./helpers { Tangle, arranged, is_circular, laps_again, network_of, town }
+import ./network { Network }
 
 // One step of a route, and how far its strand is to the right of the street's middle.
 data Stride { route: Int, from: Point, to: Point, offset: Int }
@@ -27,8 +29,18 @@ fn is_on_right(a: Stride, b: Stride) -> Bool? {
   none
 }
 
-fn check_strands(courses: [Course]) {
+// On the `rings`, the first step comes after the last.
+fn check_strands(courses: [Course], rings: Set<Int> = Set()) {
   all = strides(courses)
+  var following = Map<Int, Int>(), first = 0
+  for route, course in courses {
+    last = first + course.steps.size - 1
+    for at in first..last { following[at] = at + 1 }
+    if rings.has(route) { following[last] = first }
+    first = last + 1
+  }
+
+  preceding = Map.of_pairs(following.map((from, to) => (to, from)))
   for i, a in all {
     for j, b in all {
       if i == j { continue }
@@ -36,22 +48,39 @@ fn check_strands(courses: [Course]) {
       is_same_way = a.from == b.from
       expect a.offset != if is_same_way { b.offset } else { -b.offset }
 
-      next_a = all.get(i + 1) else continue
-      next_b = all.get(if is_same_way { j + 1 } else { j - 1 }) else continue
-      if next_a.route != a.route or next_b.route != b.route { continue }
-      if is_on_right(next_a, next_b) is some(next_side) { expect next_side == side }
+      next_i = following.get(i) else continue
+      next_j = (if is_same_way { following.get(j) } else { preceding.get(j) }) else continue
+
+      // The end of the last lap has to get back to the start of the first.
+      closes_a_lap = a.route == b.route and is_same_way and (next_i < i or next_j < j)
+      if closes_a_lap and laps_again(courses[a.route]) { continue }
+      if is_on_right(all[next_i], all[next_j]) is some(next_side) { expect next_side == side }
     }
   }
 }
 
+fn check_network(network: Network, pins: Arrangement) {
+  var rings = Set<Int>()
+  for at, route in network.routes {
+    if is_circular(route) { rings.add(at) }
+  }
+
+  check_strands(courses.follow_all(network, pins), rings)
+}
+
 test "routes have their own strands, and keep their order while they're together" (tangle: Tangle) {
   network = tangle.network()
-  check_strands(courses.follow_all(network, tangle.arrangement(network)))
+  check_network(network, tangle.arrangement(network))
 }
 
 test "the same holds in a town's wide bundles" (seed: u64) {
   (network, pins) = town(seed)
-  check_strands(courses.follow_all(network, pins))
+  check_network(network, pins)
+}
+
+test "and among rings, wherever their lists begin" (seed: u64) {
+  (network, pins) = town(seed, true)
+  check_network(network, pins)
 }
 
 test "the same holds for walks that keep doubling back over each other" (

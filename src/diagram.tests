@@ -1,5 +1,5 @@
 import ./grid { Heading, Point }
-import ./helpers { Tangle, arranged, id, network_of, town }
+import ./helpers { Tangle, arranged, id, is_circular, laps_again, network_of, town }
 import ./shapes { Spot }
 
 fn printed(routes: Str, pins: Str) -> Drawing {
@@ -140,7 +140,15 @@ fn do_lines_touch(a: [Spot], b: [Spot]) -> Bool {
 }
 
 fn is_sharp_turn(a: Stride, b: Stride?) -> Bool {
-  b is some(other) and other.route == a.route and a.heading.turn_to(other.heading).abs() == 3
+  b is some(other) and a.heading.turn_to(other.heading).abs() == 3
+}
+
+// The stride that's this many further along the same route, which may be around a ring.
+fn stride_from(all: [Stride], at: Size, steps: Int, network: Network) -> Stride? {
+  route = all[at].route
+  own = all.filter(stride => stride.route == route)
+  next = at - all.count(stride => stride.route < route) + steps
+  own.get(if is_circular(network.routes[route]) { next.floor_mod(own.size) } else { next })
 }
 
 // The points that two strands reach together and leave together, but where they touch or cross.
@@ -149,18 +157,27 @@ fn knots(network: Network, pins: Arrangement) -> List<Point> {
   drawing = plan.draw_for_print()
   all = strides(plan, drawing.scale)
   var found = List<Point>(), parts = Map<(Point, Point, Point), List<List<Spot>>>()
-  for at in 1..all.size {
-    (a, b) = (all[at - 1], all[at])
-    if a.route != b.route { continue }
+  for at, a in all {
+    b = stride_from(all, at, 1, network) else continue
+    is_closing = b.middle < a.middle
+    if is_closing and laps_again(plan.courses[a.route]) { continue }
 
     // A sharp corner takes up most of a step, and a route that leaves there may cross the others.
     // So next to one, a strand is only followed as far as the point itself.
-    point = (a.middle + b.middle) / 2.0
+    half_step = drawing.scale.pixels(a.heading.length / 2)
     is_straight = a.heading == b.heading
-    from = if is_straight and is_sharp_turn(a, all.get(at - 2)) { point } else { a.middle }
-    to = if is_straight and is_sharp_turn(b, all.get(at + 1)) { point } else { b.middle }
+    is_near_start = is_straight and is_sharp_turn(a, stride_from(all, at, -1, network))
+    is_near_end = is_straight and is_sharp_turn(b, stride_from(all, at, 2, network))
+    from = if is_near_start { a.middle + half_step } else { a.middle }
+    to = if is_near_end { b.middle - half_step } else { b.middle }
 
-    part = part_between(drawing.strands[a.route], from, to)
+    strand = drawing.strands[a.route]
+    part = if is_closing {
+      part_between(strand, from, a.middle + half_step) + part_between(strand, 0.0, to)
+    } else {
+      part_between(strand, from, to)
+    }
+
     for way in Set.of([(a.from, a.to, b.to), (b.to, a.to, a.from)]) {
       edit others = parts.get_or_insert(way, [])
       if others.any(other => do_lines_touch(part, other)) { found.push_unique(a.to) }
@@ -178,6 +195,11 @@ test "strands that go through a point together never touch there" (tangle: Tangl
 
 test "nor do they in a town's wide bundles" (seed: u64) {
   (network, pins) = town(seed)
+  expect knots(network, pins) == []
+}
+
+test "nor where a ring's list begins" (seed: u64) {
+  (network, pins) = town(seed, true)
   expect knots(network, pins) == []
 }
 

@@ -1,8 +1,9 @@
 // Short ways to write the networks and arrangements that tests need.
 import random
 import ./arrangement { Arrangement }
+import ./courses { Course }
 import ./grid { Point }
-import ./network { Network, StopId }
+import ./network { Network, Route, StopId }
 import ./placement
 import ./route_list
 import ./streets
@@ -124,7 +125,7 @@ pub fn Tangle.arrangement(self, network: Network) -> Arrangement {
 
 // A town of twelve stops in three rows, whose routes go from neighbor to neighbor. It's tidier than
 // a Tangle, so it can usually be exported, and has wider bundles, since routes copy each other.
-pub fn town(seed: u64) -> (Network, Arrangement) {
+pub fn town(seed: u64, has_rings: Bool = false) -> (Network, Arrangement) {
   var rng = random.new(seed), walks = List<List<Int>>()
   for _ in 0..(2 + rng.below(7)) {
     var walk = List<Int>()
@@ -141,6 +142,7 @@ pub fn town(seed: u64) -> (Network, Arrangement) {
       if max((here % 4 - next % 4).abs(), (here / 4 - next / 4).abs()) == 1 { walk.push(next) }
     }
 
+    if has_rings and rng.below(3) > 0 { close(edit walk, edit rng) }
     walks.push(walk)
   }
 
@@ -166,4 +168,33 @@ pub fn town(seed: u64) -> (Network, Arrangement) {
 
   placement.complete(network, edit arrangement)
   (network, arrangement)
+}
+
+// Takes a town's route back to its start, and sometimes around again. Its list then begins
+// anywhere.
+fn close(edit walk: List<Int>, edit rng: random.Rng) {
+  while walk[walk.size - 1] != walk[0] {
+    here = walk[walk.size - 1]
+    walk.push(here + (walk[0] % 4 - here % 4).sign() + 4 * (walk[0] / 4 - here / 4).sign())
+  }
+
+  start = rng.below(walk.size - 1)
+  lap = walk[start + 1..] + walk[1..start + 1]
+  walk = [walk[start]]
+  for _ in 0..[1, 1, 1, 1, 2, 3][rng.below(6)] { walk.extend(lap) }
+}
+
+// Whether it returns to its first stop by another street than it left by.
+pub fn is_circular(route: Route) -> Bool {
+  stops = route.visits.map(visit => visit.stop)
+  stops[..1] == stops.reversed()[..1] and stops[..2] != stops.reversed()[..2]
+}
+
+// Whether a closed line is the same when it's begun at some later step.
+pub fn laps_again(course: Course) -> Bool {
+  for at in 1..course.steps.size {
+    if course.steps[at..] + course.steps[..at] == course.steps { return true }
+  }
+
+  false
 }

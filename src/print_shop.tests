@@ -1,5 +1,6 @@
 // Checks a map that's been fitted to paper, as a printer would. It goes by the file alone.
 import vectors { Vec2, vec2 }
+import ./helpers { is_circular }
 import ./labels
 import ./network { Network, Route, StopId }
 import ./passenger { Page, Sign, Stroke, attribute, numbers }
@@ -133,6 +134,7 @@ fn check_stops(page: Page, own: [Stroke], network: Network, featured: Size?) {
     var listed = route.stops().map(stop => network.stops[stop])
     listed.dedup()
     expect page.stops_on(own[at]) == listed and page.stops_touching(own[at]) == listed
+    if is_circular(route) { expect own[at].points.first() == own[at].points.last() }
   }
 }
 

@@ -2,7 +2,7 @@ import random
 import ./diagram { Plan }
 import ./arrangement { Arrangement }
 import ./fitting { Fitter }
-import ./helpers { Tangle, arranged, first_arrangement, network_of, sample, town }
+import ./helpers { Tangle, arranged, first_arrangement, is_circular, network_of, sample, town }
 import ./paper { PaperChoice, Printing }
 import ./passenger
 import ./print_shop
@@ -57,6 +57,7 @@ fn check_maps(network: Network, drawing: Drawing) {
     listed.dedup()
     strand = page.strands[index]
     expect page.shows(strand)
+    if is_circular(route) { expect strand.points.first() == strand.points.last() }
     expect page.stops_on(strand) == listed
     expect page.stops_touching(strand) == listed
     for sign in page.signs {
@@ -112,7 +113,13 @@ test "in any files that can be exported, every route meets just its own stops" (
   if drawing.troubles.is_empty() { check_maps(network, drawing) }
 }
 
-// The test above would pass if every stop were said to have no room.
+test "so do rings, and each is unbroken" (seed: u64) {
+  (network, pins) = town(seed, true)
+  drawing = Plan.new(network, pins).draw_for_print()
+  if drawing.troubles.is_empty() { check_maps(network, drawing) }
+}
+
+// The tests above would pass if every stop were said to have no room.
 test "most towns can be exported, and their routes meet just their own stops" {
   var exported = 0
   for seed in 0..100 {
@@ -219,6 +226,11 @@ fn Stationery.check(self, network: Network, pins: Arrangement) {
 
 test "any sheet of a town that fits is fit to print" (seed: u64, stationery: Stationery) {
   (network, pins) = town(seed)
+  stationery.check(network, pins)
+}
+
+test "so is any sheet of a town with rings" (seed: u64, stationery: Stationery) {
+  (network, pins) = town(seed, true)
   stationery.check(network, pins)
 }
 
