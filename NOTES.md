@@ -12,7 +12,7 @@
 1. Every route passes its stops in exactly the order that I listed them.
 2. A bus that skips a stop is never drawn as serving it, at any zoom.
 3. Routes that share a stretch each keep a strand of their own, and two of them swap sides only where
-   one of those two joins or leaves.
+   one of those two joins or leaves. A ring doesn't join or leave where its list begins.
 4. Lines run only horizontally, vertically and diagonally, apart from their rounded corners.
 5. Minor stops are evenly spaced between the stops that I pin.
 6. A stop that I pinned stays where I put it, and never shares its spot with another pin.
@@ -42,7 +42,9 @@
 - An express follows a street only by `skip:` lines. Without them it takes a street of its own.
 - At a fork, two strands may cross and cross back.
 - Routes whose lines merely coincide are drawn side by side too, and serve only their own stops.
-- A route that drives a street twice has two strands there.
+- A route that drives a street twice has two strands there. If a ring drives just the same line for
+  several laps, their strands stay next to each other, and cross at its first stop. No other ring swaps
+  sides with itself along a street.
 - Routes that turn back together go around each other, so the outer ones reach a little past the pin.
 - Without `paper:`, the exported grid grows with the widest bundle, and again if a corner beside a short
   street needs it. On paper, such a corner has no room: it may take up half of the line on each side.

@@ -33,7 +33,8 @@ diagram, keeps your arrangement in `layout.json` as you work, and exports to `ma
 After `route:` come the route's number and, if you like, its name. `title:` and `color:` are optional.
 A line that begins with `#` is a comment, and every other line is a stop, in order. Stops with the same
 name are one stop, whatever their case, spacing or invisible characters. A route may loop, or come back
-the way it went.
+the way it went. One that returns to its first stop by another street than it left by is a ring, and is
+drawn running through that stop.
 
 `stop: NAME` is a served stop, whatever its name begins with. A line that begins with `#` and a digit is
 refused, so write `stop: #5 Pier` for a stop, or `# 5 Pier` for a comment. Any other line that begins
@@ -142,9 +143,10 @@ Reading `routes.txt`, placing names, writing the SVG files and drawing the scree
 
 **Routes that share a stretch keep their own strands, and their order.**
 - *Checked at every change:* on a shared street each route has a lane of its own, and two routes swap
-  sides only where one joins or leaves the other. It's proved that this check is right, and is never
-  skipped. If it failed, the program would stop with an error, and not draw them.
-- *Only tested:* that the check always passes, and that the order reduces crossings (it may miss the
+  sides only where one joins or leaves the other, wherever a ring's list begins. A ring that drives just
+  the same line twice may cross itself there. It's proved that this check is right, and is never skipped.
+  If it failed, the program would stop with an error, and not draw them.
+- *Only tested:* telling a ring from its list, that a ring's drawn ends meet, that the check always passes, and that the order reduces crossings (it may miss the
   fewest). Also that the drawn strands stay apart: side by side, around corners and U-turns, and, in
   the exported maps, on neighboring streets. On paper, that includes finding the corners that have no
   room, and the strands that would touch.

@@ -6,6 +6,9 @@
 // The order is *steady* if two strands that go on together from one link to the next stay on the
 // same sides of each other. It starts out steady. Then one route at a time is lifted out, and put
 // back in the steady way that crosses the fewest others, until none can do better.
+//
+// A ring's first link follows its last. If it drives several laps, they're ordered as one wide
+// strand.
 import ./courses { Course }
 import ./grid { Heading, Link }
 import ./steadiness
@@ -21,6 +24,7 @@ data Pass {
   before: Heading?,
   after: Heading?,
   skips_stops: Bool,
+  laps: Int,
 }
 
 type End = entry | exit
@@ -29,7 +33,7 @@ type End = entry | exit
 type Order { passes: List<Pass>, bundles: List<List<Size>> }
 
 // Consecutive passes of a route that are all on different links, so they can be moved together.
-data Piece { from: Size, to: Size }
+data Piece { from: Size, to: Size, is_whole_ring: Bool = false }
 
 // What it would mean for a pass to lie in one of the gaps between the others on its link. `entry`
 // and `exit` count those on its left that come and go the same way as it does.
@@ -41,7 +45,7 @@ pub fn assign_lanes(courses: [Course]) -> List<List<Lane>> {
   claim steadiness.keeps_order(courses, result)
 
   var order = Order.new(courses)
-  pieces = order.pieces()
+  pieces = order.pieces(courses)
   loop {
     var has_improved = false
     for piece in pieces {
@@ -58,8 +62,11 @@ pub fn assign_lanes(courses: [Course]) -> List<List<Lane>> {
 
   var lanes = List<List<Lane>>(), first = 0
   for course in courses {
-    lanes.push(List.filled_by(course.steps.size, step => order.lane_of(first + step)))
-    first += course.steps.size
+    lap = course.first_lap().size
+    lanes.push(
+      List.filled_by(course.steps.size, step => order.lane_of(first + step % lap, step / lap))
+    )
+    first += lap
   }
 
   if not steadiness.is_steady(courses, lanes) {
@@ -69,46 +76,90 @@ pub fn assign_lanes(courses: [Course]) -> List<List<Lane>> {
   lanes
 }
 
-// Each pass goes to the left of all those before it, which is steady however the routes run.
+// Each pass goes to the left of all those that were laid before it, which is steady however the
+// routes run.
 fn Order.new(courses: [Course]) -> Order {
   var order = Order { passes: [], bundles: [] }, ids = Map<Link, Size>()
   for course in courses {
-    for step, link in grid.links_along(course.start, course.steps) {
+    (first, steps) = (order.passes.size, course.first_lap())
+    for step, link in grid.links_along(course.start, steps) {
       id = ids.get_or_insert(link, order.bundles.size)
       if id == order.bundles.size { order.bundles.push([]) }
-      heading = course.steps[step]
-      is_forward = heading == link.heading
-      order.bundles[id].insert(
-        if is_forward { 0 } else { order.bundles[id].size },
-        order.passes.size,
-      )
-      (before, after) = (course.steps.get(step - 1), course.steps.get(step + 1))
-      skips_stops = course.skips_stops
-      order.passes.push(Pass { link: id, heading, is_forward, before, after, skips_stops })
+      [before, after] = [step - 1, step + 1].map(at => {
+        steps.get(if course.is_ring { at.floor_mod(steps.size) } else { at })
+      }) else panic("there are two")
+
+      order.passes.push(Pass {
+        link: id,
+        heading: steps[step],
+        is_forward: steps[step] == link.heading,
+        before,
+        after,
+        skips_stops: course.skips_stops,
+        laps: course.laps,
+      })
+    }
+
+    for step in laying_order(course) {
+      pass = order.passes[first + step]
+      edit bundle = order.bundles[pass.link]
+      bundle.insert(if pass.is_forward { 0 } else { bundle.size }, first + step)
     }
   }
 
   order
 }
 
-fn Order.pieces(self) -> List<Piece> {
-  var pieces = List<Piece>(), links = Set<Size>(), from = 0
-  for id, pass in @passes {
-    links.add(pass.link)
-    if pass.after is none or links.has(@passes[id + 1].link) {
-      pieces.push(Piece { from, to: id + 1 })
-      (links, from) = (Set(), id + 1)
+// Two passes of a route that go on together have to be laid in the same order on both links. A ring
+// has no start to count from, so its passes are sorted by the way that lies ahead of each.
+fn laying_order(course: Course) -> List<Size> {
+  steps = course.first_lap()
+  in_turn = List.filled_by(steps.size, step => Size(step))
+  if not course.is_ring { return in_turn }
+
+  points = grid.points_along(course.start, steps + steps).map(point => (point.x, point.y))
+  in_turn.sorted_by(step => points[step..step + steps.size])
+}
+
+fn Order.pieces(self, courses: [Course]) -> List<Piece> {
+  var pieces = List<Piece>(), first = 0
+  for course in courses {
+    end = first + course.first_lap().size
+    var links = Set<Size>(), from = first
+    for id in first..end {
+      links.add(@passes[id].link)
+      if id + 1 == end or links.has(@passes[id + 1].link) {
+        is_whole_ring = course.is_ring and (from, id + 1) == (first, end)
+        pieces.push(Piece { from, to: id + 1, is_whole_ring })
+        (links, from) = (Set(), id + 1)
+      }
     }
+
+    first = end
   }
 
   pieces
 }
 
-fn Order.lane_of(self, id: Size) -> Lane {
+// How many passes are on its left.
+fn Order.position_of(self, id: Size) -> Size {
   bundle = @bundles[@passes[id].link]
   index = bundle.find(id) else panic("every pass is on its link")
-  position = if @passes[id].is_forward { index } else { bundle.size - 1 - index }
-  Lane { position, count: bundle.size }
+  if @passes[id].is_forward { index } else { bundle.size - 1 - index }
+}
+
+fn Order.lane_of(self, id: Size, lap: Int) -> Lane {
+  (bundle, position) = (@bundles[@passes[id].link], @position_of(id))
+  on_left = if @passes[id].is_forward {
+    bundle[..position]
+  } else {
+    bundle[bundle.size - position..]
+  }
+
+  Lane {
+    position: on_left.sum(other => @passes[other].laps) + lap,
+    count: bundle.sum(other => @passes[other].laps),
+  }
 }
 
 // Which way `other`, on the same link, turns at one of this pass's ends, for someone who leaves the
@@ -155,7 +206,7 @@ data Way { cost: Int, position: Size }
 // the whole network, so the moves come to an end.
 fn Order.improve(edit self, piece: Piece, prefers_outside: Bool) -> Bool {
   gaps = List.filled_by(piece.to - piece.from, step => @gaps(piece.from + step))
-  now = List.filled_by(gaps.size, step => @lane_of(piece.from + step).position)
+  now = List.filled_by(gaps.size, step => @position_of(piece.from + step))
 
   // One crossing costs more than being inside the bundle the whole way.
   costs = gaps.map(choices => List.filled_by(choices.size, position => {
@@ -166,9 +217,39 @@ fn Order.improve(edit self, piece: Piece, prefers_outside: Bool) -> Bool {
   cost_now = List.filled_by(gaps.size, step => costs[step][now[step]]).sum()
   if cost_now == 0 { return false }
 
+  // A piece keeps its sides at both ends. A whole ring only has to meet itself.
+  last = gaps.size - 1
+  ends = if piece.is_whole_ring {
+    Set.of(gaps[0].map(gap => (gap.entry, gap.entry))).keys()
+  } else {
+    [(gaps[0][now[0]].entry, gaps[last][now[last]].exit)]
+  }
+
+  (cost, positions) = ends
+      .filter_map(((entry, exit)) => cheapest_way(gaps, costs, entry, exit))
+      .min_by(way => way.0)
+    else panic("the present lanes are one way through")
+  if cost >= cost_now { return false }
+
+  for step, position in positions {
+    pass = @passes[piece.from + step]
+    index = if pass.is_forward { position } else { gaps[step].size - 1 - position }
+    move_within(edit @bundles[pass.link], piece.from + step, index)
+  }
+
+  true
+}
+
+// Returns the cost and the gaps of a steady way with this many companions on its left at each end.
+fn cheapest_way(
+  gaps: [List<Gap>],
+  costs: [List<Int>],
+  entry: Int,
+  exit: Int,
+) -> (Int, List<Size>)? {
   // A step is steady if it enters with as many companions on its left as the last one had at its
   // exit. So `best[n]` is the cheapest way so far that has n of them.
-  var best = Map.of_pairs([(gaps[0][now[0]].entry, Way { cost: 0, position: 0 })])
+  var best = Map.of_pairs([(entry, Way { cost: 0, position: 0 })])
   var previous = List<List<Size?>>()
   for step, choices in gaps {
     previous.push(choices.map(gap => best.get(gap.entry)?.position))
@@ -183,19 +264,14 @@ fn Order.improve(edit self, piece: Piece, prefers_outside: Bool) -> Bool {
     best = next
   }
 
-  last = gaps.size - 1
-  winner = best.get(gaps[last][now[last]].exit) else panic("the present lanes are one way through")
-  if winner.cost >= cost_now { return false }
-
-  var position = winner.position
-  for step in reverse 0..gaps.size {
-    pass = @passes[piece.from + step]
-    index = if pass.is_forward { position } else { gaps[step].size - 1 - position }
-    move_within(edit @bundles[pass.link], piece.from + step, index)
-    position = previous[step][position] else panic("the best way has a step before")
+  winner = try best.get(exit)
+  var positions = List.filled(gaps.size, winner.position)
+  for step in reverse 1..gaps.size {
+    positions[step - 1] =
+      previous[step][positions[step]] else panic("the best way has a step before")
   }
 
-  true
+  (winner.cost, positions)
 }
 
 fn move_within(edit bundle: List<Size>, id: Size, index: Size) {

@@ -133,6 +133,13 @@ test "twin routes move past another pair together" {
   expect order[..2].sorted() == [1, 2]
 }
 
+test "of two rings that begin together, the smaller one runs inside" {
+  pins = "A2,0 M0,0 N4,0 B4,2 C0,2 D6,2 E6,4 F-2,4 G-2,2"
+  (small, large) = ("ANBCMA", "ANDEFGMA")
+  expect order_at(2, "{small} {large}", pins) == [2, 1]
+  expect order_at(2, "{large} {small}", pins) == [1, 2]
+}
+
 test "an express takes an outer lane, unless that would add a crossing" {
   trunk = "M0,0 O2,0 N4,0"
   expect order_at(1, "MON MoN MON", trunk)[1] != 2

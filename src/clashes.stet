@@ -75,13 +75,21 @@ fn Versions.may_touch(self, a: Part, b: Part) -> Bool {
 
 // The parts that are within `reach` of this one along its fitted strand, and how far each is.
 fn Versions.parts_around(self, part: Part, reach: F64) -> List<(Part, F64)> {
-  vertices = @fitted[part.route].vertices
-  (start, end) = (vertices[part.segment].distance, vertices[part.segment + 1].distance)
+  strand = @fitted[part.route]
+  vertices = strand.vertices
   var found = List<(Part, F64)>()
-  for segment in @fitted[part.route].locate(start - reach).0..(vertices.size - 1) {
-    (ahead, behind) = (vertices[segment].distance - end, start - vertices[segment + 1].distance)
-    if ahead > reach { break }
-    found.push((Part { ..part, segment }, max(max(ahead, behind), 0.0)))
+
+  // On a ring, they may be in the lap before or the lap after.
+  laps = if strand.is_ring { 1 } else { 0 }
+  for lap in -laps..=laps {
+    shift = F64(lap) * strand.length()
+    (start, end) =
+      (vertices[part.segment].distance + shift, vertices[part.segment + 1].distance + shift)
+    for segment in strand.locate(start - reach).0..(vertices.size - 1) {
+      (ahead, behind) = (vertices[segment].distance - end, start - vertices[segment + 1].distance)
+      if ahead > reach or start - reach > strand.length() { break }
+      found.push((Part { ..part, segment }, max(max(ahead, behind), 0.0)))
+    }
   }
 
   found

@@ -16,7 +16,14 @@ pub data Course {
   // The distance to each stop on its way, whether it calls there or drives past.
   visits: List<Int> = [],
   skips_stops: Bool = false,
+  // A ring's first step follows its last. It may drive just the same line for several laps.
+  is_ring: Bool = false,
+  laps: Laps = 1,
 }
+
+pub type Laps = Int where it >= 1
+
+pub fn Course.first_lap(self) -> [Heading] { @steps[..@steps.size / @laps] }
 
 pub spec fn Course.calls_at(self, stop: Int) -> Bool {
   any call in @calls { call.stop == stop }
@@ -55,7 +62,11 @@ pub fn Course.point_near(self, distance: Int) -> Point {
 // All that's asked of a route's course.
 pub spec fn Course.follows(self, route: Route, arrangement: Arrangement) -> Bool {
   pins = pins_on(route, arrangement)
-  @calls_in_order(route) and @joins(pins) and @spaces_calls(route, pins)
+  @calls_in_order(route) and @joins(pins) and @spaces_calls(route, pins) and @closes_as(route)
+}
+
+spec fn Course.closes_as(self, route: Route) -> Bool {
+  @is_ring == route.is_ring() and (@laps == 1 or (@is_ring and repeats(@steps, @laps)))
 }
 
 // It calls at the stops that the route serves and no others, in the listed order, and none is
@@ -163,6 +174,7 @@ fn follow(route: Route, arrangement: Arrangement, chosen: Map<Hop, Bend>) -> Cou
   claim result.calls_in_order(route)
   claim result.joins(pins)
   claim result.spaces_calls(route, pins)
+  claim result.closes_as(route)
 
   visits = route.visits
   start = arrangement.place_of(visits[0].stop)
@@ -191,7 +203,24 @@ fn follow(route: Route, arrangement: Arrangement, chosen: Map<Hop, Bend>) -> Cou
 
   if distances.size != visits.size { panic("a route's last stop is pinned") }
   calls = calls_among(visits, distances)
-  Course { start, steps, calls, visits: distances, skips_stops: calls.size < visits.size }
+  (skips_stops, is_ring) = (calls.size < visits.size, route.is_ring())
+  laps = if is_ring { most_laps(steps) } else { 1 }
+  Course { start, steps, calls, visits: distances, skips_stops, is_ring, laps }
+}
+
+fn repeats(steps: [Heading], laps: Laps) -> Bool {
+  lap = steps.size / laps
+  steps.size % laps == 0 and steps[lap..] == steps[..steps.size - lap]
+}
+
+fn most_laps(steps: [Heading]) -> Laps {
+  claim result == 1 or repeats(steps, result)
+
+  for laps in reverse 2..steps.size {
+    if repeats(steps, laps) { return laps }
+  }
+
+  1
 }
 
 // Divides a street that begins at the distance `start` into equal gaps, and returns where each

@@ -37,6 +37,14 @@ pub spec fn Drawing.misleads(self, network: Network, stop: Int) -> Bool {
   }
 }
 
+// A route's strand, from the marker of its first stop, which on a ring may have slid either way.
+pub fn Drawing.line_of(self, network: Network, route: Size) -> Strand {
+  strand = @strands[route]
+  dot = @markers[network.routes[route].visits[0].stop].dots.first_where(dot => dot.route == route)
+    else panic("a route serves its first stop")
+  if strand.is_ring and dot.distance > 0.0 { strand.begun_at(dot.distance) } else { strand }
+}
+
 // Whether each course calls at just the stops that its route serves.
 pub spec fn Plan.is_for(self, network: Network) -> Bool {
   @stop_count == network.stops.size

@@ -42,19 +42,28 @@ test "a stop slides out from under a route that crosses it" {
   expect spot.y == 0.0 and 9.25 <= spot.x < 12.0 and drawing.troubles.is_empty()
 }
 
+test "a ring's first stop slides as one marker, wherever the list begins and whichever way it runs" {
+  network = network_of("{each("ABCDEA", "AEDCBA", "CDEABC", "ABCDEABCDEA")} FG")
+  drawing =
+    Plan.new(network, arranged(network, "E0,0 A4,0 B8,0 C8,6 D0,6 F4,-3 G4,3")).draw_for_print()
+  [piece] = drawing.markers[id(network, "A")].pieces else panic("it has one piece")
+  expect 9.25 <= piece.center().x - 4.0 * drawing.scale.step < 24.0 and drawing.troubles.is_empty()
+  expect stops_met(network, drawing, 0) == network.routes[0].stops()
+}
+
 test "stops with no room are reported" {
   expect printed("ABCDEFGH", "A0,0 H1,0").troubles[0] == :crowded(1, 0)
   expect printed("ABCDEFG HI HI HI", "A-1,0 G1,0 H0,-2 I0,2").troubles.has(:covered(3, 2))
 }
 
 // The stops whose markers someone would meet, who followed a strand with a pencil as wide as it.
-fn stops_met(drawing: Drawing, route: Size) -> List<Size> {
+fn stops_met(network: Network, drawing: Drawing, route: Size) -> List<Size> {
   var met = List<Size>(), under = List<Size>()
   bounds = drawing.markers.map(marker => {
     shapes.bounds_of(marker.pieces.flat_map(piece => piece.corners))
   })
 
-  for spot in spots_along(drawing.strands[route]) {
+  for spot in spots_along(drawing.line_of(network, route)) {
     var now = List<Size>()
     for stop, (low, high) in bounds {
       if spot.x < low.x - 12.0 or spot.x > high.x + 12.0 { continue }
@@ -92,7 +101,7 @@ test "following a strand meets just its own stops, in order, or there's trouble"
   for index, route in network.routes {
     var listed = route.stops()
     listed.dedup()
-    expect stops_met(drawing, index) == listed
+    expect stops_met(network, drawing, index) == listed
   }
 }
 
@@ -100,7 +109,7 @@ test "a route that drives past its own later stop isn't shown as serving it yet"
   network = network_of("ACB")
   drawing = printed("ACB", "A0,0 B2,0 C4,0")
   expect drawing.troubles.is_empty()
-  expect stops_met(drawing, 0) == ["A", "C", "B"].map(letter => id(network, letter))
+  expect stops_met(network, drawing, 0) == ["A", "C", "B"].map(letter => id(network, letter))
 }
 
 // One step of a route, and the middle of it as a distance along the route's strand.
@@ -221,9 +230,13 @@ test "a marker never slides more than a step from its due place" (tangle: Tangle
   for route, course in plan.courses {
     for call in course.calls {
       due = drawing.scale.pixels(call.distance)
-      expect drawing.markers[call.stop].dots.any(
-        dot => dot.route == route and (dot.distance - due).abs() < drawing.scale.step + 0.001
-      )
+      is_closing =
+        is_circular(network.routes[route]) and (call.distance == 0 or call == course.calls.last())
+      places = if is_closing { [0.0, drawing.strands[route].length()] } else { [due, due] }
+      expect drawing.markers[call.stop].dots.any(dot => {
+        dot.route == route
+          and places.any(place => (dot.distance - place).abs() < drawing.scale.step + 0.001)
+      })
     }
   }
 }

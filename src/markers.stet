@@ -1,7 +1,7 @@
 // Draws each stop's marker for the exported map, over the strands that serve it and off all others.
 part troubles, proofs/markers
 
-import ./courses { Course }
+import ./courses { Call, Course }
 import ./grid { Heading }
 import ./network { Network, StopId }
 import ./shapes { Index, Shape, Spot }
@@ -9,7 +9,16 @@ import ./strands { Scale, Strand }
 
 // Where one route calls at a stop. It may slide between the distances `earliest` and `latest`
 // without passing the route's other stops.
-pub data Dot { route: Size, segment: Size, spot: Spot, distance: F64, earliest: F64, latest: F64 }
+pub data Dot {
+  route: Size,
+  segment: Size,
+  spot: Spot,
+  distance: F64,
+  earliest: F64,
+  latest: F64,
+  // At a ring's first stop, the segment at the strand's other end, which leads to the dot too.
+  far_segment: Size? = none,
+}
 
 // A marker is one piece, unless a route that skips the stop runs through the middle of it.
 // It has no piece on a sheet that doesn't mark the stop.
@@ -141,17 +150,32 @@ pub fn dots_by_stop(
         }
       }
 
-      distance = scale.pixels(call.distance)
-      previous = scale.pixels(course.calls.get(at - 1)?.distance else call.distance)
-      next = scale.pixels(course.calls.get(at + 1)?.distance else call.distance)
-      (segment, spot) = strands[route].locate(distance)
-      earliest = distance - 0.45 * (distance - previous)
-      latest = distance + 0.45 * (next - distance)
-      dots[call.stop].push(Dot { route, segment, spot, distance, earliest, latest })
+      // A ring's last call is its first one again.
+      nth = if course.is_ring and at == course.calls.size - 1 { 0 } else { at }
+      dots[call.stop].push(dot_of(route, course.calls, nth, strands[route], scale))
     }
   }
 
   dots
+}
+
+fn dot_of(route: Size, calls: [Call], at: Size, strand: Strand, scale: Scale) -> Dot {
+  claim result.route == route
+
+  closes_ring = strand.is_ring and at == 0
+  distance = scale.pixels(calls[at].distance)
+  next = scale.pixels(calls.get(at + 1)?.distance else calls[at].distance)
+  previous = if closes_ring {
+    scale.pixels(calls[calls.size - 2].distance) - strand.length()
+  } else {
+    scale.pixels(calls.get(at - 1)?.distance else calls[at].distance)
+  }
+
+  (segment, spot) = strand.locate(distance)
+  earliest = distance - 0.45 * (distance - previous)
+  latest = distance + 0.45 * (next - distance)
+  far_segment: Size? = if closes_ring { strand.vertices.size - 2 } else { none }
+  Dot { route, segment, spot, distance, earliest, latest, far_segment }
 }
 
 fn piece_over(dots: [Dot], radius: F64) -> Shape {
@@ -163,7 +187,7 @@ fn Lines.fits(self, dots: [Dot], radius: F64) -> Bool {
 
   // On a crowded sheet, it's far quicker to find one route that has no dot than all that are there.
   @index.count_touching(piece, 1, id => not dots.any(dot => dot.route == @owners[id].0)) == 0
-    and @intruder(piece, dots) is none
+    and @intruder(piece, with_far_ends(dots)) is none
 }
 
 fn whole_marker(dots: [Dot], radius: F64) -> Marker {
@@ -174,8 +198,16 @@ fn whole_marker(dots: [Dot], radius: F64) -> Marker {
 pub fn Dot.slid(self, strand: Strand, length: F64) -> Dot? {
   distance = @distance + length
   if not (@earliest <= distance <= @latest) { return none }
-  (segment, spot) = strand.locate(distance)
-  Dot { ..self, segment, spot, distance }
+
+  // Back from a ring's first stop is the end of its strand.
+  (along, far_segment) = if distance < 0.0 {
+    (distance + strand.length(), some(Size(0)))
+  } else {
+    (distance, @far_segment)
+  }
+
+  (segment, spot) = strand.locate(along)
+  Dot { ..self, segment, spot, distance: along, far_segment }
 }
 
 // Returns none unless the strand leaves the dot with that heading, forward or backward.

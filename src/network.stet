@@ -62,6 +62,12 @@ pub fn Route.has_end_at(self, stop: StopId) -> Bool {
   @visits.first()?.stop == stop or @visits.last()?.stop == stop
 }
 
+// Whether it returns to its first stop by another street than it left by, and so runs through it.
+pub fn Route.is_ring(self) -> Bool {
+  [first, second, .., last_but_one, last] = @visits else return false
+  first.stop == last.stop and second.stop != last_but_one.stop
+}
+
 pub spec fn Route.is_due_at(self, stop: Int) -> Bool {
   any visit in @visits { visit.is_served and visit.stop == stop }
 }

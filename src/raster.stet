@@ -51,7 +51,7 @@ pub fn paint(
   for stop, dots in markers.dots_by_stop(plan.stop_count, plan.courses, lines, scale) {
     if left_out.has(stop) { continue }
     has_rim = arrangement.is_pinned(stop) and camera.zoom() >= least_zoom_for_rims
-    own = dots.map(dot => stretch_around(dot, plan.courses[dot.route], scale))
+    own = dots.flat_map(dot => stretches_around(dot, plan.courses[dot.route], scale))
     raster.paint_marker(stop, dots, own, lines, has_rim)
   }
 
@@ -119,14 +119,17 @@ fn Raster.paint_strand(edit self, route: Size, strand: Strand) {
   }
 }
 
-// From the stop before this call to the one after it, whether or not they're served.
-fn stretch_around(dot: Dot, course: Course, scale: Scale) -> Stretch {
-  at = course.visits.partition_point(distance => scale.pixels(distance) < dot.distance)
-  Stretch {
+// From the stop before this call to the one after it, whether or not they're served. At a ring's
+// first stop, that takes in both ends of the strand.
+fn stretches_around(dot: Dot, course: Course, scale: Scale) -> List<Stretch> {
+  var visits = List<Size>()
+  visits.push(course.visits.partition_point(distance => scale.pixels(distance) < dot.distance))
+  if dot.far_segment is not none { visits.push(course.visits.size - 1) }
+  visits.map(at => Stretch {
     route: dot.route,
     from: course.visits.get(at - 1).map(distance => scale.pixels(distance)) else -F64.infinity(),
     to: course.visits.get(at + 1).map(distance => scale.pixels(distance)) else F64.infinity(),
-  }
+  })
 }
 
 fn Stretch.overlaps(self, other: Stretch) -> Bool {

@@ -136,8 +136,8 @@ test "no strand meets its stops out of order, or once too often" (tangle: Tangle
   check_order(network, tangle.arrangement(network))
 }
 
-test "nor does it in a town's wide bundles" (seed: u64) {
-  (network, pins) = town(seed)
+test "nor does it in a town's wide bundles" (seed: u64, has_rings: Bool) {
+  (network, pins) = town(seed, has_rings)
   check_order(network, pins)
 }
 

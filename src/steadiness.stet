@@ -41,13 +41,23 @@ spec fn offset(all: [Course], lanes: [List<Lane>], a: Leg, b: Leg) -> Int? {
   }
 }
 
+// The leg that's a step ahead of this one, or behind it. That may be `around` a ring's first stop.
+spec fn beyond(all: [Course], leg: Leg, onward: Int, around: Bool) -> Leg {
+  course = all.get(leg.0) else return leg
+  (step, last) = (leg.1 + onward, course.steps.size - 1)
+  if not (around and course.is_ring) or 0 <= step <= last { return (leg.0, step) }
+  (leg.0, if step < 0 { last } else { 0 })
+}
+
 // If two legs share a piece of street, they're at least a lane apart. And if a's next piece is
-// shared with that route too, whichever way it's driving, the two keep their sides.
+// shared with that route too, whichever way it's driving, the two keep their sides. Only a ring's
+// last lap may cross its others, to get back to the start of the first.
 spec fn keep_sides(all: [Course], lanes: [List<Lane>], a: Leg, b: Leg) -> Bool {
   opaque
   here = offset(all, lanes, a, b) else return true
   onward = if start_of(all, a) == start_of(all, b) { 1 } else { -1 }
-  next = offset(all, lanes, (a.0, a.1 + 1), (b.0, b.1 + onward)) else here
+  around = not (a.0 == b.0 and onward == 1 and all[a.0].laps > 1)
+  next = offset(all, lanes, beyond(all, a, 1, around), beyond(all, b, onward, around)) else here
   (here >= 2 and next >= 2) or (here <= -2 and next <= -2)
 }
 
@@ -60,7 +70,8 @@ spec fn keeps_its_place(all: [Course], lanes: [List<Lane>], leg: Leg) -> Bool {
 }
 
 // Routes that share a stretch keep their own strands, and two of them change order only where one
-// joins or leaves the other. That goes for a route that meets itself too.
+// joins or leaves the other. That goes for a route that meets itself too, and a ring doesn't join
+// or leave where its list begins.
 pub spec fn keeps_order(all: [Course], lanes: [List<Lane>]) -> Bool {
   has_every_lane(all, lanes) and every route in 0..all.size {
     every step in 0..all[route].steps.size { keeps_its_place(all, lanes, (route, step)) }
@@ -89,7 +100,7 @@ pub fn is_steady(all: [Course], lanes: [List<Lane>]) -> Bool {
       invariant every done in 0..nth { a == group[done] or keep_sides(all, lanes, a, group[done]) }
 
       proof pair_is_judged_rightly(all, points, lanes, a, b)
-      if a != b and not is_steady_pair(points, lanes, a, b) { return false }
+      if a != b and not is_steady_pair(all, points, lanes, a, b) { return false }
     }
 
     prove every b: Leg { a == b or keep_sides(all, lanes, a, b) } by {
@@ -140,11 +151,33 @@ fn twice_the_middle(points: [List<Point>], leg: Leg) -> (Int, Int) {
   (from.x + to.x, from.y + to.y)
 }
 
-fn is_steady_pair(points: [List<Point>], lanes: [List<Lane>], a: Leg, b: Leg) -> Bool {
+fn is_steady_pair(
+  all: [Course],
+  points: [List<Point>],
+  lanes: [List<Lane>],
+  a: Leg,
+  b: Leg,
+) -> Bool {
   here = half_lanes_between(points, lanes, a, b) else return true
   onward = if points[a.0][a.1] == points[b.0][b.1] { 1 } else { -1 }
-  next = half_lanes_between(points, lanes, (a.0, a.1 + 1), (b.0, b.1 + onward)) else here
+  var mine = a.1 + 1, theirs = b.1 + onward
+  if a.0 != b.0 or onward < 0 or all[a.0].laps == 1 {
+    (mine, theirs) = (wrapped(all[a.0], mine), wrapped(all[b.0], theirs))
+  }
+
+  next = half_lanes_between(points, lanes, (a.0, mine), (b.0, theirs)) else here
   min(here, next) >= 2 or max(here, next) <= -2
+}
+
+fn wrapped(course: Course, step: Int) -> Int {
+  count = course.steps.size
+  if course.is_ring and step == count {
+    0
+  } else if course.is_ring and step < 0 {
+    count - 1
+  } else {
+    step
+  }
 }
 
 fn half_lanes_between(points: [List<Point>], lanes: [List<Lane>], a: Leg, b: Leg) -> Int? {

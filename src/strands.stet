@@ -17,7 +17,8 @@ pub data Scale {
 // `distance` is along the course, in pixels, so strands that run side by side agree about it.
 pub data Vertex { spot: Spot, distance: F64 }
 
-pub data Strand { vertices: List<Vertex> } where vertices.size >= 2
+// A ring's last vertex is where its first one is.
+pub data Strand { vertices: List<Vertex>, is_ring: Bool = false } where vertices.size >= 2
 
 // Steps with one heading and one lane. `start` is in the middle of the street.
 data Run { heading: Heading, lane: Lane, start: Spot, distance: F64, length: F64 }
@@ -37,30 +38,45 @@ pub fn Scale.cell_size(self) -> F64 { max(@step, 48.0) }
 
 pub fn draw(course: Course, lanes: [Lane], scale: Scale) -> Strand {
   runs = runs_of(course, lanes, scale)
-  var vertices: List<Vertex> = [runs[0].vertex_at(0.0, scale)]
-  for at in 1..runs.size { vertices.append(joint(runs[at - 1], runs[at], scale)) }
   last = runs[runs.size - 1]
-  vertices.push(last.vertex_at(last.length, scale))
-  Strand { vertices }
+  (start, end): (List<Vertex>, List<Vertex>) = if course.is_ring {
+    // It begins and ends in the middle of the joint at its first stop.
+    closing = joint(last, runs[0], scale)
+    (half, length) = (closing.size / 2, last.distance + last.length)
+    (copy closing[half..], closing[..half + 1].map(vertex => vertex.later_by(length)))
+  } else {
+    ([runs[0].vertex_at(0.0, scale)], [last.vertex_at(last.length, scale)])
+  }
+
+  var vertices = start
+  for at in 1..runs.size { vertices.append(joint(runs[at - 1], runs[at], scale)) }
+  vertices.append(end)
+  Strand { vertices, is_ring: course.is_ring }
+}
+
+fn Vertex.later_by(self, length: F64) -> Vertex { Vertex { ..self, distance: @distance + length } }
+
+// Each run that leads into another, and that other.
+fn turns_of(course: Course, lanes: [Lane], scale: Scale) -> List<(Run, Run)> {
+  runs = runs_of(course, lanes, scale)
+  count = if course.is_ring { runs.size } else { runs.size - 1 }
+  List.filled_by(count, at => (runs[at], runs[(at + 1) % runs.size]))
 }
 
 // Returns the scale's step, or a longer one if a turn needs it. A turn may take up half of the run
 // on each side. With less room, the inner strands of a sharp corner would run into each other.
 pub fn least_step(course: Course, lanes: [Lane], scale: Scale) -> F64 {
   unit = Scale { ..scale, step: 1.0, rounding: 0.0 }
-  runs = runs_of(course, lanes, unit)
   var step = scale.step
-  for at in 1..runs.size { step = max(step, step_needed(runs[at - 1], runs[at], unit)) }
+  for (from, to) in turns_of(course, lanes, unit) { step = max(step, step_needed(from, to, unit)) }
   step
 }
 
 // Returns the distance to each corner or U-turn that needs a longer step than the scale's.
 pub fn tight_corners(course: Course, lanes: [Lane], scale: Scale) -> List<F64> {
   unit = Scale { ..scale, step: 1.0, rounding: 0.0 }
-  runs = runs_of(course, lanes, unit)
   var distances = List<F64>()
-  for at in 1..runs.size {
-    (from, to) = (runs[at - 1], runs[at])
+  for (from, to) in turns_of(course, lanes, unit) {
     if from.heading != to.heading and step_needed(from, to, unit) > scale.step {
       distances.push(to.distance * scale.step)
     }
@@ -93,6 +109,19 @@ pub fn Strand.parts_within(self, rect: Rect) -> List<List<Spot>> {
   }
 
   parts
+}
+
+pub fn Strand.length(self) -> F64 { @vertices[@vertices.size - 1].distance }
+
+// The same ring, begun this far along it.
+pub fn Strand.begun_at(self, distance: F64) -> Strand {
+  require @is_ring
+
+  (segment, spot) = @locate(distance)
+  start = Vertex { spot, distance }
+  next_lap = (@vertices[1..segment + 1] + [start]).map(vertex => vertex.later_by(@length()))
+  vertices = [start] + @vertices[segment + 1..] + next_lap
+  Strand { vertices: vertices.map(vertex => vertex.later_by(-distance)), is_ring: true }
 }
 
 pub fn Strand.direction_of(self, segment: Size) -> Spot {

@@ -151,7 +151,7 @@ fn Sheet.strand(self, route: Size, featured: Size?) -> List<Html> {
   color = if is_faded(route, featured) { faded_line } else { @network.routes[route].color.hex() }
   width = number(markers.line_width)
   var lines = List<Html>()
-  for spots in @drawing.strands[route].parts_within(Rect { low: @low, high: @high }) {
+  for spots in @drawing.line_of(@network, route).parts_within(Rect { low: @low, high: @high }) {
     points = points_text(spots)
     lines.push(
       "<polyline class=\"route\" points=\"{points}\" fill=\"none\" stroke=\"{color}\" stroke-width=\"{width}\"/>\n"

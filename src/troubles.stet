@@ -28,9 +28,16 @@ spec fn drives_through(
   }
 }
 
+// A dot at a ring's first stop counts for both ends of the strand.
+fn with_far_ends(dots: [Dot]) -> List<Dot> {
+  claim every dot in result { has_route(dots, dot.route) }
+
+  dots + dots.filter_map(dot => dot.far_segment.map(segment => Dot { ..dot, segment }))
+}
+
 spec fn is_covered(marker: Marker, strands: [Strand], route: Int, cell_size: F64) -> Bool {
   any piece in marker.pieces {
-    drives_through(strands, route, piece, marker.dots, cell_size)
+    drives_through(strands, route, piece, with_far_ends(marker.dots), cell_size)
   }
 }
 
@@ -203,8 +210,9 @@ fn Lines.route_over(self, marker: Marker) -> Size? {
     every route in 0..@strands.size { not is_covered(marker, @strands, route, @scale.cell_size()) }
   }
 
+  dots = with_far_ends(marker.dots)
   for piece in marker.pieces {
-    if @intruder(piece, marker.dots) is some(route) { return route }
+    if @intruder(piece, dots) is some(route) { return route }
   }
 
   none

@@ -26,5 +26,5 @@ proof fn pair_is_judged_rightly(
   b: Leg,
 ) {
   require has_every_lane(all, lanes), are_points_of(all, points), is_leg(all, a), is_leg(all, b)
-  claim is_steady_pair(points, lanes, a, b) == keep_sides(all, lanes, a, b)
+  claim is_steady_pair(all, points, lanes, a, b) == keep_sides(all, lanes, a, b)
 }
