@@ -1065,3 +1065,23 @@ test "if it skips that stop, the ring is unbroken, and has one marker there" {
   expect ring.points.first() == ring.points.last() and sign_of(page, "A").outlines.size == 1
   expect page.stops_touching(ring).has("A") and not page.stops_touching(express).has("A")
 }
+
+test "a flipped bend stays when a minor stop changes, with the editor open or closed" {
+  (before, after) = each(("A,Mill,B", "A,Mill Lane,B"), ("A,B", "A,M,B"), ("A,M,B", "A,B"))
+  run_as_written()
+  write("routes.txt", "route: 1,{before}".replace(",", "\n"))
+  write("layout.json", layout_text("AB", "A0,0 B10,4"))
+  var project = Project.open("town")
+  project.app.editor.flip_bend()
+  project.save("town")
+  write("routes.txt", "route: 1,{after}".replace(",", "\n"))
+  if each(true, false) {
+    project.reload("town")
+    project.export("town")
+  } else {
+    expect exit_code_of_export() == 0
+  }
+
+  second = passenger.read(io.read_text("town/maps/network.svg")).strands[0].points[1]
+  expect second.x == second.y
+}
