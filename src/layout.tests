@@ -1,6 +1,7 @@
 import random
 import vectors { vec2 }
 import ./courses
+import ./editor { Editor }
 import ./helpers {
   Tangle, arranged, first_arrangement, id, network_of, routes_text, sample, sample_text, town,
 }
@@ -195,4 +196,62 @@ test "nor on a crowded street, even in a corner of the sheet" (
   })
 
   check_change(before, pins, parse(routes_text(added.join(" ") + " " + routes)))
+}
+
+// Up to three of these letters, in any order.
+fn some_of(letters: Str, edit rng: random.Rng) -> Text {
+  var all = letters.char_list()
+  rng.shuffle(edit all)
+  all[..rng.below(4)].map(letter => "{letter}").join("")
+}
+
+// How the route leaves A.
+fn bend_from_a(network: Network, pins: Arrangement, route: Size) -> Bend {
+  steps = courses.follow_all(network, pins)[route].steps
+  is_from_a = network.routes[route].visits[0].stop == id(network, "A")
+  step = if is_from_a { steps[0] } else { steps[steps.size - 1] }
+  if step.dx != 0 and step.dy != 0 { :diagonal_first } else { :straight_first }
+}
+
+// Route 1 joins A and B. Route 2 does too, by a street of its own, or else goes elsewhere.
+test "a street has its latest flip, however its minor stops and its neighbor's change" (
+  seed: u64,
+  has_neighbor: Bool,
+) {
+  var rng = random.new(seed), wanted: List<Bend?> = [none, none]
+  var layout =
+    Layout {}.updated(network_of("AB BZ"), arranged(network_of("AB BZ"), "A0,0 B10,4 Z14,4"))
+  for _ in 0..8 {
+    first = "A{some_of("CDEF", edit rng)}B"
+    second = if has_neighbor {
+      "A{some_of("GHIJ", edit rng)}{"KL"[rng.below(2)..][..1]}B"
+    } else {
+      "BZ"
+    }
+
+    routes = [first, second].map(word => if rng.below(2) == 0 { word } else { backward(word) })
+    network = network_of(routes.join(" "))
+    var editor = Editor.new(network, layout.arrange(network))
+    for route, bend in wanted {
+      if bend is not none {
+        expect bend_from_a(network, editor.arrangement.value, route) == bend
+      }
+    }
+
+    if rng.below(3) == 0 {
+      editor.select(id(network, "A"))
+      editor.flip_bend()
+      for route in 0..if has_neighbor { 2 } else { 1 } {
+        wanted[route] = bend_from_a(network, editor.arrangement.value, route)
+      }
+    } else if rng.below(3) == 0 {
+      continue  // She only exports, which saves nothing.
+    }
+
+    layout = json.decode_saved<Layout>(layout.updated(network, editor.arrangement.value).to_json())
+  }
+}
+
+fn backward(word: Str) -> Text {
+  word.char_list().reversed().map(letter => "{letter}").join("")
 }
