@@ -29,6 +29,7 @@
 13. Every route that a passenger can change to from a route is numbered somewhere on its fitted sheet.
 14. No badge is shrunk or dropped to make room, and none is in the margin.
 15. On paper, no name is nearer to another stop's marker than to its own by more than the name size.
+16. A bend that I flipped stays while its street joins the same two pins.
 
 ## Other rules that a user would notice
 - A junction, and a stop where a route ends or turns back, is always pinned. A loop keeps at least two
@@ -73,6 +74,8 @@
 - A stop that's dragged by the keys hops over other pins. Pins are within 9,999 steps of the center.
 - A bend that's flipped by hand stays that way, in each part of its street that's later pinned off. The
   others are chosen again at every change.
+- If a change of minor stops parts the routes of a flipped street, each keeps the flip. If it brings them
+  all onto a street that has none of its own, that street takes it.
 - Zooming out isn't limited to keep strands apart. They may merge on the screen where a bundle is wider
   than its street is long, or has no room for a corner.
 - On the screen, names that don't fit are hidden, and so are the parts of a marker that would cover a

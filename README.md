@@ -43,6 +43,11 @@ with `#`, such as `#Museum`, is taken for a comment with no warning.
 You can change the list at any time. Your pins stay, and a minor stop that becomes a junction or an end
 is pinned at the nearest free point to where it was.
 
+A bend that you've flipped stays while its street joins the same two pins, whichever minor stops are added,
+removed or renamed. If several streets join those pins, each is known by the minor stops that it still
+has, or else by its routes. Where neither tells, they're matched in the order that they're listed, and
+first a street that has minor stops with one that had some.
+
 You can put another `layout.json` in the folder while the editor is open, and `r` loads it. If the editor
 has edits of yours to save first, it keeps that file as `layout-kept-1.json`, or the first free number,
 and names it on the screen until you reload. To go back to it, copy it to `layout.json` and press `r`.
@@ -161,14 +166,13 @@ Reading `routes.txt`, placing names, writing the SVG files and drawing the scree
   arrangement, that it reads back, that every stop that needs a pin gets one, undo and reloading. Also
   that a layout that you put in the folder is loaded, kept or left alone, even on a failing disk. One
   that arrives in the very instant of a save could still be lost.
-- *Not always so:* that a flipped bend stays. Adding, removing or renaming a stop on its street can undo it.
 
 **A change of routes keeps the stops in place.**
 - *Proved:* adding the pins that the new routes need moves no pin. A minor stop that now needs one gets
   the nearest free point to where it was, and in a tie, one on its street. If several need one, they
   choose in listed order.
-- *Only tested:* working out where it was, and carrying the pins over to the new routes. That goes by
-  the stops' names, so a renamed stop is placed as a new one is.
+- *Only tested:* working out where it was, and carrying the pins and the flipped bends over to the new
+  routes. That goes by the stops' names, so a renamed stop is placed as a new one is.
 
 **A fitted map is the paper's size, with its stops inside the margins and named at the size asked for.**
 - *Only tested:* the sizes, the margins, filling and centering, which stops a sheet marks and names, which

@@ -66,6 +66,17 @@ pub fn Arrangement.unpin(edit self, stop: StopId) {
   @pins[stop] = none
 }
 
+// Bends a street by hand. Any part of it may become a street of its own, once she pins more of its
+// stops, so every hop gets the bend.
+pub fn Arrangement.bend_along(edit self, stops: [StopId], bend: Bend) {
+  claim @pins == old @pins
+
+  for at in 1..stops.size {
+    @bends[(stops[at - 1], stops[at])] = bend
+    @bends[(stops[at], stops[at - 1])] = bend.flipped()
+  }
+}
+
 test "a spot is free again once its stop has moved" {
   var arrangement = Arrangement.new(2)
   spot = Point { x: 1, y: 2 }

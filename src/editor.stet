@@ -184,15 +184,7 @@ pub fn Editor.flip_bend(edit self) {
   var next = copy @arrangement.value, should_flip = true
   for street in bent {
     bend = now.get(street.hop_from_first()) else panic("every street has a bend")
-    chosen = if should_flip { bend.flipped() } else { bend }
-
-    // Any part of the street may become a street of its own, once she pins more of its stops.
-    for at in 1..street.stops.size {
-      (from, to) = (street.stops[at - 1], street.stops[at])
-      next.bends[(from, to)] = chosen
-      next.bends[(to, from)] = chosen.flipped()
-    }
-
+    next.bend_along(street.stops, if should_flip { bend.flipped() } else { bend })
     should_flip = should_flip and bend is :diagonal_first
   }
 

@@ -255,3 +255,81 @@ test "a street has its latest flip, however its minor stops and its neighbor's c
 fn backward(word: Str) -> Text {
   word.char_list().reversed().map(letter => "{letter}").join("")
 }
+
+// The pins are A and B, and the street of route 1 is flipped by hand.
+fn with_a_flip(routes: Str) -> Layout {
+  network = network_of(routes)
+  var pins = arranged(network, "A0,0 B10,4")
+  stops = network.routes[0].stops()
+  pins.bend_along(
+    stops[..(stops.find(id(network, "B")) else panic("it gets to B")) + 1],
+    :diagonal_first,
+  )
+  Layout {}.updated(network, pins)
+}
+
+// The streets that have that flip after the changes, each of which is saved. In their lists, `=`
+// begins a route.
+fn flipped_after(saved: Layout, changes: Str) -> Text {
+  var layout = copy saved, found = List<Text>()
+  for list in changes.split(',') {
+    network = parse(list.replace(" ", "\n").replace("=", "route: "))
+    pins = layout.arrange(network)
+    layout = layout.updated(network, pins)
+    found = streets
+      .between_pins(network, stop => pins.is_pinned(stop))
+      .map(street => if street.first() == id(network, "A") {
+        street.stops
+      } else {
+        street.stops.reversed()
+      })
+      .filter(stops => pins.bends.get((stops[0], stops[1])) == :diagonal_first)
+      .map(stops => stops.map(stop => network.stops[stop]).join(""))
+  }
+
+  found.join(" ")
+}
+
+test "of several streets between two pins, a flip goes by minor stops, then routes, then order" {
+  saved = with_a_flip("AMB ANB")
+  expect flipped_after(saved, "=1 A N B =2 A X M B") == "AXMB"
+  expect flipped_after(saved, "=2 A Y B =1 B X A") == "AXB"
+  expect flipped_after(saved, "=3 A X B =4 A Y B") == "AXB"
+  expect flipped_after(with_a_flip("AMBNA"), "=1 A N B X A") == "AXB"
+}
+
+test "no other street takes the flip of one that's withdrawn, and it's there if that returns" {
+  (routes, other) = each(("AMB ANB", "=2 A N B"), ("AMB AB", "=2 A B"))
+  expect flipped_after(with_a_flip(routes), "{other},{other},=2 A Y B") == ""
+  expect flipped_after(with_a_flip(routes), "{other},{other} =1 A M B") == "AMB"
+  expect flipped_after(with_a_flip("AMB"), "=2 A B =1 A X B") == "AXB"
+}
+
+test "a flip outlasts a stop's being renamed in one route at a time" {
+  saved = with_a_flip("AMB AMB")
+  expect flipped_after(saved, "=1 A X B =2 A M B") == "AXB AMB"
+  expect flipped_after(saved, "=1 A X B =2 A M B,=1 A X B =2 A X B") == "AXB"
+}
+
+// As earlier versions of the program would have saved it.
+fn Layout.older(self, has_streets: Bool) -> Layout {
+  kept = @streets.filter(street => has_streets and not street.minor_stops.is_empty())
+  Layout { ..self, streets: kept.map(street => DrawnStreet { ..street, routes: none }) }
+}
+
+test "the flips in an older layout are carried over too" {
+  has_streets = each(true, false)
+  saved = with_a_flip(each("AB", "AMB", "AMNB")).older(has_streets)
+  expect flipped_after(saved, "=1 B X A") == "AXB" and flipped_after(saved, "=1 A B") == "AB"
+
+  beside_a_direct_one = with_a_flip("AMB AB").older(has_streets)
+  expect flipped_after(beside_a_direct_one, "=1 A M B =2 A B") == "AMB"
+  expect flipped_after(beside_a_direct_one, "=2 A B =1 A X B") == "AXB"
+  expect flipped_after(with_a_flip("AB ANB").older(has_streets), "=1 A X B =2 A N B") == "AXB"
+}
+
+test "a layout with no flips is saved as it always was" {
+  network = network_of("AMB BC")
+  layout = Layout {}.updated(network, arranged(network, "A0,0 B10,4 C14,4"))
+  expect layout == layout.older(true) and not layout.to_json().contains("routes")
+}

@@ -37,6 +37,23 @@ pub fn neighbors(network: Network) -> List<List<StopId>> {
   found
 }
 
+// For each hop, the numbers of the routes that drive it, either way.
+pub fn route_numbers(network: Network) -> Map<Hop, List<Text>> {
+  var numbers = Map<Hop, List<Text>>()
+  for route in network.routes {
+    for at in 1..route.visits.size {
+      (a, b) = (route.visits[at - 1].stop, route.visits[at].stop)
+      for hop in [(a, b), (b, a)] { numbers.get_or_insert(hop, []).push_unique(route.number) }
+    }
+  }
+
+  numbers
+}
+
+pub fn Street.routes_in(self, numbers: Map<Hop, List<Text>>) -> List<Text> {
+  numbers.get(@hop_from_first()) else panic("every street is driven")
+}
+
 // For each stop, whether streets meet there, or a route ends or turns back there. Such a key stop
 // isn't simply between two others, so it always needs a pin.
 pub fn key_stops(network: Network) -> List<Bool> {
