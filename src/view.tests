@@ -6,6 +6,7 @@ import ./editor { Editor }
 import ./grid { Point }
 import ./helpers {
   arranged, close_streets, close_streets_layout, first_arrangement, network_of, routes_text, sample,
+  sample_text,
 }
 import ./layout { Layout }
 
@@ -87,6 +88,21 @@ test "a stop is found by part of its name, whatever keys that has" {
   expect desk.press("/zzz\r").contains("Find a stop")
   expect desk.press(escape).contains("Market Square, pinned") and desk.app.dialog is none
   expect desk.press("/ol{down}\r") != desk.press("/ol\r")
+}
+
+test "the search ignores case, just as the stops' names do" {
+  (typed, name) = each(
+    ("Central station", "Central Station"),
+    ("Town hall", "Town Hall"),
+    ("MUSEUM", "Museum"),
+    ("HAUPTSTRASSE", "Hauptstraße"),
+    ("hauptstraße", "Hauptstraße"),
+    ("ΟΔΌΣ", "Οδός"),
+  )
+  list = sample_text() + "\nroute: 9\nAirport\nHauptstraße\nΟδός"
+  var desk = desk_on_paper(list, first_arrangement)
+  _ = desk.press("/{typed}\r")
+  expect desk.app.dialog is none and desk.app.editor.network.stops[desk.app.editor.selected] == name
 }
 
 test "the help fits a small window" {
