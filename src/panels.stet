@@ -5,7 +5,7 @@ import extra/tui { Run, Style }
 import ./app { App }
 import ./camera { Window }
 import ./map_view
-import ./network { Route }
+import ./network { Route, key_of }
 
 const max_matches = 8
 
@@ -92,7 +92,8 @@ fn search(edit app: App, window: Window) {
     if ui.has_changed("query", app.query) { app.chosen_match = 0 }
 
     names = app.editor.network.stops
-    matches = fuzzy.query(app.query).best_match_indexes(names, max_matches)
+    matches = fuzzy.query(key_of(app.query))
+      .best_match_indexes(names.map(name => key_of(name)), max_matches)
     app.chosen_match = ui.list(
       "matches",
       matches.size,
