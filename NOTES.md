@@ -1,12 +1,7 @@
 # Notes
 
 ## Open questions
-- The rule for connecting routes' badges doesn't mention `skip:`. A badge at a stop that its route skips
-  would show it as serving that stop, so rule 2 wins, and it gets none there. If a route that one can
-  change to then has no badge at a stop that both serve, it gets one at the first such stop along the
-  sheet's route. Is that the place for it?
-- On an express's sheet, a route that joins, leaves or crosses at a stop that only the express skips is
-  numbered there, beside the faded name, though nobody can change there. Should it be?
+None.
 
 ## Rules that must always hold
 1. Every route passes its stops in exactly the order that I listed them.

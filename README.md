@@ -90,13 +90,13 @@ The stops that have no room are those of that sheet. The routes' sheets are only
 Every map has a route's number, as a badge, beside the names of its two ends. A route's map that's fitted
 to paper also numbers each other route where it joins, leaves or crosses this one.
 
-- At a stop that's on both lists, the other route gets a badge if either of them begins or ends there, or
+- At a stop that both serve, the other route gets a badge if either of them begins or ends there, or
   if the stop's neighbors differ. Those are all the stops listed just before or after it, skipped or not.
   So a shared stretch is numbered at its two ends, and lines that cross with no stop in common get nothing.
-- A route is never numbered at a stop that it skips. It may be at one that only the map's own route skips,
-  whose name stays faded.
-- If a route that a passenger can change to would have no badge at a stop that both serve, it gets one at
-  the first such stop along the map's route.
+- A route is never numbered at a stop that it skips. One that the map's own route skips has no badges, and
+  its name is faded.
+- If a route that a passenger can change to would have no badge, it gets one at the first stop along the
+  map's route that both serve.
 
 A route appears once at a stop. Badges read from the left in the order that the routes are listed, and on
 paper they're all in their routes' colors. They count as part of the name for the fit, the margins,
@@ -181,8 +181,7 @@ Reading `routes.txt`, placing names, writing the SVG files and drawing the scree
 
 **A route's fitted map numbers every route that a passenger can change to.**
 - *Proved:* the stops that are chosen for each route's badge are exactly those that "Connecting routes"
-  gives. The badge's route serves all of them. If the two routes both serve any stop, at least one such
-  stop is chosen.
+  gives. Both routes serve all of them. If they both serve any stop, at least one is chosen.
 - *Only tested:* that just those badges are drawn, once each, in order, in their colors, at full size and
   inside the margins.
 

@@ -25,9 +25,7 @@ spec fn is_junction(own: Route, other: Route, stop: Int) -> Bool {
 }
 
 spec fn is_served_junction(own: Route, other: Route, stop: Int) -> Bool {
-  other.is_due_at(stop)
-    and is_junction(own, other, stop)
-    and any visit in own.visits { visit.stop == stop }
+  both_serve(own, other, stop) and is_junction(own, other, stop)
 }
 
 spec fn is_first_change(own: Route, other: Route, stop: Int) -> Bool {
@@ -42,9 +40,7 @@ spec fn is_first_change(own: Route, other: Route, stop: Int) -> Bool {
 }
 
 spec fn is_numbered(own: Route, other: Route, stop: Int) -> Bool {
-  can_change_at_a_junction = any change: StopId {
-    both_serve(own, other, change) and is_junction(own, other, change)
-  }
+  can_change_at_a_junction = any change: StopId { is_served_junction(own, other, change) }
 
   is_served_junction(own, other, stop)
     or (not can_change_at_a_junction and is_first_change(own, other, stop))
@@ -61,10 +57,10 @@ pub fn on_sheet(network: Network, featured: Size?) -> List<Set<StopId>> {
     }
   }
 
-  // A bus that skips a stop is never numbered there.
-  claim if featured is not none {
+  // No route is numbered where a passenger can't change to it.
+  claim if featured is some(own) {
     every at, other in network.routes {
-      every stop in result[at] { other.is_due_at(stop) }
+      every stop in result[at] { both_serve(network.routes[own], other, stop) }
     }
   }
 
@@ -97,19 +93,21 @@ fn numbered_stops(own: Route, other: Route) -> Set<StopId> {
   var stops = served_junctions(own, other)
 
   // They may meet and part only at stops that one of them skips, and yet both serve one between.
-  if not stops.any(stop => own.serves(stop)) and first_change(own, other) is some(first) {
-    stops.add(first)
-  }
+  if stops.is_empty() and first_change(own, other) is some(first) { stops.add(first) }
 
   stops
 }
 
-// Leaves out those that `other` skips, since a badge there would show it as serving them.
+// Leaves out those that either route skips, since nobody can change there.
 fn served_junctions(own: Route, other: Route) -> Set<StopId> {
   claim every stop: StopId { result.has(stop) == is_served_junction(own, other, stop) }
 
   listed = own.visits.map(visit => visit.stop)
-  Set.of(listed.filter(stop => other.serves(stop) and meet_or_part(own, other, stop)))
+  Set.of(
+    listed.filter(
+      stop => own.serves(stop) and other.serves(stop) and meet_or_part(own, other, stop)
+    )
+  )
 }
 
 fn first_change(own: Route, other: Route) -> StopId? {

@@ -28,9 +28,9 @@ test "an express isn't numbered at a stop that it skips, or for skipping it" {
 
 test "a route that would have no badge where one can change to it gets one at the first such stop" {
   expect numbered("ABCDEF GeDCbH") == "C"
-  expect numbered("GeDCbH ABCDEF") == "BDE"
+  expect numbered("GeDCbH ABCDEF") == "D"
 }
 
-test "an express's sheet numbers a route that crosses at a stop that only the express skips" {
-  expect numbered("NmS WME") == "M"
+test "an express's sheet numbers no route at a stop that the express skips" {
+  expect numbered("NmS WME") == "" and numbered("NmS MQ") == ""
 }

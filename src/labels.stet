@@ -213,7 +213,7 @@ fn unplaced(network: Network, stop: StopId, numbered: [Set<StopId>]) -> Label {
     }
   }
 
-  is_bold = serving > 1 or badges.any(route => network.routes[route].has_end_at(stop))
+  is_bold = serving > 1 or network.routes.any(route => route.has_end_at(stop))
   width = text_width(network.stops[stop], font_size) * if is_bold { 1.13 } else { 1.0 }
   Label {
     stop,

@@ -21,6 +21,13 @@ test "a name goes beside an upright line, and a route's ends get its badge" {
   expect all.map(label => label.badges) == [[0], [], [0, 1], [1]]
 }
 
+test "a name is bold where a route ends, even if it has no badge there" {
+  network = network_of("NmS MQ")
+  drawing = Plan.new(network, arranged(network, "N0,-4 M0,0 S0,4 Q4,0")).draw_for_print()
+  label = place(network, drawing, OnPaper { featured: 0 })[1]
+  expect label.is_bold and label.badges == []
+}
+
 test "a stop that isn't marked isn't named" {
   network = network_of("ABC CD")
   drawing = Plan.new(network, arranged(network, "A0,0 C0,4 D0,6"))

@@ -755,7 +755,15 @@ test "where a loop begins and ends, a route that runs along it is numbered" {
 
 test "an express that skips the stops where it joins and leaves is numbered where it calls" {
   start_on_a4("ABCDE FbCdG", "{shared_stretch_pins} G16,4")
-  expect exported_badges()[1..] == ["A:1 C:2 E:1", "B:1 C:1 D:1 F:2 G:2"]
+  expect exported_badges()[1..] == ["A:1 C:2 E:1", "C:1 F:2 G:2"]
+}
+
+test "the sample's express has no badges at the stops that it skips" {
+  start_with_the_sample()
+  add_settings("paper: A4")
+  expect exported_badges()[6]
+    == "Airport:X1 Central Station:3,4 Harbour:1,4,X1 Hospital:2,7 Old Bridge:2 Park Gate:1,5"
+  expect sign_of(prints()[6].page, "Town Hall").name_color == "#a4a9b2"
 }
 
 test "a sheet with no room for a stop's badges is refused, and a larger one has them all" {
@@ -1034,8 +1042,8 @@ fn exported_ring(routes: Str, settings: Str) -> passenger.Page {
   passenger.read(io.read_text("town/maps/network.svg"))
 }
 
-fn sign_of(page: passenger.Page, letter: Str) -> passenger.Sign {
-  page.signs.first_where(sign => sign.name == letter) else panic("it's on the map")
+fn sign_of(page: passenger.Page, name: Str) -> passenger.Sign {
+  page.signs.first_where(sign => sign.name == name) else panic("it's on the map")
 }
 
 // How far down the strand is on the street from E to B, at this distance across the page.

@@ -153,7 +153,7 @@ fn check_badges(sign: Sign, routes: [Route]) {
 // A plain version of README.md's rule for `other`'s badges on the sheet of `own`.
 fn is_numbered(own: Route, other: Route, stop: StopId) -> Bool {
   changes = own.stops().filter(served => other.stops().has(served))
-  (other.stops().has(stop) and is_junction(own, other, stop))
+  (changes.has(stop) and is_junction(own, other, stop))
     or (changes.first() == stop and not changes.any(change => is_junction(own, other, change)))
 }
 

@@ -83,16 +83,15 @@ def pin_the_corners(served):
 
 
 def check_badges(listed):
-    """Each route's sheet numbers every route that it shares a stop with, only at that route's stops."""
+    """Each route's sheet numbers every route that it shares a stop with, only at stops that both serve."""
     routes = [route.splitlines() for route in listed.split("route: ")[1:]]
     calls = {number: {stop for stop in stops if "skip:" not in stop} for number, *stops in routes}
     for own, stops in calls.items():
         numbered = set()
         for sign in xml.parse(f"maps/route-{own}.svg").findall(f"{SVG}g[@class='stop']"):
             *badges, name = [text.text for text in sign.iter(f"{SVG}text")]
-            assert all(name in calls[badge] for badge in badges)
-            if name in stops:
-                numbered.update(badges)
+            assert all(name in calls[badge] & stops for badge in badges)
+            numbered.update(badges)
         assert numbered == {other for other in calls if calls[other] & stops}
 
 
