@@ -1,7 +1,8 @@
 # Notes
 
 ## Open questions
-None.
+- A level name that runs along a line is about as near to each marker that it passes, so it keeps rule 15
+  even if its middle is at another stop. Should such a name be warned of?
 
 ## Rules that must always hold
 1. Every route passes its stops in exactly the order that I listed them.
@@ -71,6 +72,7 @@ None.
   others are chosen again at every change.
 - If a change of minor stops parts the routes of a flipped street, each keeps the flip. If it brings them
   all onto a street that has none of its own, that street takes it.
+- A flip that an older version had already undone, and then saved so, may need flipping again.
 - Zooming out isn't limited to keep strands apart. They may merge on the screen where a bundle is wider
   than its street is long, or has no room for a corner.
 - On the screen, names that don't fit are hidden, and so are the parts of a marker that would cover a

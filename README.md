@@ -77,11 +77,11 @@ No name is nearer to another stop's marker than to its own by more than the name
 box around it and its badges. To keep to that, it may have to be covered.
 
 No name or badge is shrunk or dropped, and nor is a stop. If on any sheet something can't stay within the
-margins, a name can't stay at its stop, a stop or a corner has no room, or strands would touch that are apart without `paper:`, no map is
-written, and `--export` exits with 1. You're told the first such sheet, the reason, a stop nearby, and
-the smallest A size that would do. A covered name only warns, once, with the first map that it's covered on.
-A word of the title is never broken, and a route's name in the legend is never wrapped. If one is too wide,
-the export is refused, so shorten it.
+margins, a name can't stay at its stop, a stop or a corner has no room, or strands would touch that are
+apart without `paper:`, no map is written, and `--export` exits with 1. You're told the first such sheet,
+the reason, a stop nearby, and the smallest A size that would do. A covered name only warns, once, with
+the first map that it's covered on. A word of the title is never broken, and a route's name in the legend
+is never wrapped. If one is too wide, the export is refused, so shorten it.
 
 The editor's top line gives the network's paper, and says whether it fits or how many names are covered.
 The stops that have no room are those of that sheet. The routes' sheets are only tried when you export.
@@ -151,10 +151,10 @@ Reading `routes.txt`, placing names, writing the SVG files and drawing the scree
   sides only where one joins or leaves the other, wherever a ring's list begins. A ring that drives just
   the same line twice may cross itself there. It's proved that this check is right, and is never skipped.
   If it failed, the program would stop with an error, and not draw them.
-- *Only tested:* telling a ring from its list, that a ring's drawn ends meet, that the check always passes, and that the order reduces crossings (it may miss the
-  fewest). Also that the drawn strands stay apart: side by side, around corners and U-turns, and, in
-  the exported maps, on neighboring streets. On paper, that includes finding the corners that have no
-  room, and the strands that would touch.
+- *Only tested:* telling a ring from its list, that a ring's drawn ends meet, that the check always
+  passes, and that the order reduces crossings (it may miss the fewest). Also that the drawn strands stay
+  apart: side by side, around corners and U-turns, and, in the exported maps, on neighboring streets. On
+  paper, that includes finding the corners that have no room, and the strands that would touch.
 
 **Pins stay put, and work is kept.**
 - *Proved:* no two pins share a spot. A stop goes to the point that it's moved to, unless another is

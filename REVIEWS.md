@@ -1,4 +1,6 @@
 # Reviews
+Of the bugs below, only the first review's third is still there: a Turkish name in capitals is a second
+stop. The badges at stops that a sheet's own route skips are gone too.
 
 ## 2027-01-08, of 05198ab
 I exported generated networks of up to 7 routes, and read the files back with geometry of my own. In
