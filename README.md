@@ -143,8 +143,9 @@ Reading `routes.txt`, placing names, writing the SVG files and drawing the scree
   found to have no room exactly when its marker touches an earlier stop's, or a strand passes under it
   without stopping.
 - *Only tested:* the geometry that says whether two shapes touch, which the proofs take on trust. Also
-  that a marker covers every route that does serve it, that most stops find room, and that routes get
-  different colors. The screen has markers of its own, which are tested at every zoom.
+  that a marker covers every route that does serve it, that both ends of a ring's strand count as
+  stopping at its first stop, that most stops find room, and that routes get different colors. The
+  screen has markers of its own, which are tested at every zoom.
 
 **Routes that share a stretch keep their own strands, and their order.**
 - *Checked at every change:* on a shared street each route has a lane of its own, and two routes swap
