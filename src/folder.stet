@@ -97,19 +97,20 @@ fn LayoutFile.write_unless_replaced(
 ) -> Replacement? {
   claim if succeeds and result is none { io.update returned _ }
 
-  var found = @known
+  var if_it_fails = copy self
   io.update("{folder}/layout.json", had => {
     if had is some(bytes) {
       if not @knows(bytes) { fail Replacement { bytes } }
-      found = Frozen.of(copy bytes)
+      if_it_fails.known = Frozen.of(copy bytes)
     }
 
+    if_it_fails.attempted = contents
     copy contents.value
   }) catch e {
     match e {
       Replacement(hers) => return hers
       io.Error(error) => {
-        self = LayoutFile { known: found, attempted: contents }
+        self = if_it_fails
         fail Failure { message: "{error.unquoted()}" }
       }
     }

@@ -972,23 +972,40 @@ test "no arrangement is lost, whatever she does in the editor and in the folder"
   }
 }
 
-test "whatever fails, her file is in place or kept, and the editor keeps none of its own" {
+// The disk has these faults, or any if there's no `replay`.
+fn check_failing_saves(is_restored: Bool, replay: Str?) {
   write("routes.txt", routes_text("ABC"))
   write("layout.json", line_layout)
   var project = Project.open("town")
   hers = layout_text("ABC", "A0,0 C9,0")
-  is_restored = each(false, true)
   if is_restored { write("layout.json", hers) }
-  simulate(
-    () => for _ in 0..3 {
-      project.app.editor.nudge(:north)
-      project.save("town")
-    }
-  )
+  if replay is some(faults) {
+    simulate(replay: faults, () => drag_and_save(edit project))
+  } else {
+    simulate(() => drag_and_save(edit project))
+  }
 
   kept = kept_files().map(name => io.read_text("town/{name}"))
   expect kept.all(text => text == hers)
   expect is_restored == (not kept.is_empty() or io.read_text("town/layout.json") == hers)
+}
+
+fn drag_and_save(edit project: Project) {
+  for _ in 0..3 {
+    project.app.editor.nudge(:north)
+    project.save("town")
+  }
+}
+
+test "whatever fails, her file is in place or kept, and the editor keeps none of its own" {
+  check_failing_saves(each(false, true), none)
+}
+
+test "not even if one failed save reaches the file, and the next can't open it" {
+  check_failing_saves(
+    true,
+    "error(Disk.close, 4, failed(other)), error(Disk.open_to_change, 5, failed(other))",
+  )
 }
 
 test "a kept file is named until she reloads" {
