@@ -60,6 +60,11 @@ test "a corner needs half of the line on each side of it" {
   expect first_in(plan, 43.9, Rect { low: vec2(0.0, -99.0), high: vec2(300.0, 99.0) }) is none
 }
 
+test "a crossing may grow a little as a cramped corner gets room to round" {
+  plan = plan_of("AB HIFBC HFGAFD AFEF EF", "A0,2 B2,0 H2,1 I2,2 F0,0 C2,-2 G1,3 D-2,0 E3,2")
+  expect first_in(plan, each(80.0, 104.0, 320.0)) is none
+}
+
 test "nothing clashes on a grid that's as wide as it is without paper, or wider" (tangle: Tangle) {
   network = tangle.network()
   plan = Plan.new(network, tangle.arrangement(network))
