@@ -9,8 +9,8 @@ pub type Clash = tight_corner(route: Size, spot: Spot) | touch(route: Size, othe
 // A route, and one of its strand's segments. A strand has the same segments on every grid.
 data Part { route: Size, segment: Size }
 
-// The same strands on paper, and as they are without it.
-type Versions { fitted: [Strand], usual: [Strand], usual_step: F64 }
+// The same strands on paper, and as they are without it. A touch may spread by `leeway`.
+type Versions { fitted: [Strand], usual: [Strand], usual_step: F64, leeway: F64 }
 
 // Segments cross if the sine of their angle is larger. Otherwise they run along each other.
 const least_sine_of_a_crossing = 0.38
@@ -24,7 +24,10 @@ pub fn first(plan: Plan, lines: [Strand], scale: Scale, usual: Drawing, view: Re
     }
   }
 
-  versions = Versions { fitted: lines, usual: usual.strands, usual_step: usual.scale.step }
+  // On a wider grid, a corner that was cramped gets the rest of its rounding.
+  usual_step = usual.scale.step
+  leeway = pitch + if scale.step > usual_step { scale.rounding } else { 0.0 }
+  versions = Versions { fitted: lines, usual: usual.strands, usual_step, leeway }
   var drawn = Index.new(scale.cell_size()), parts = List<Part>()
   for route, strand in lines {
     for segment in 0..(strand.vertices.size - 1) {
@@ -60,11 +63,11 @@ fn Versions.may_touch(self, a: Part, b: Part) -> Bool {
 
   sine = @fitted[a.route].direction_of(a.segment).cross(@fitted[b.route].direction_of(b.segment))
   longest_slide = if sine.abs() > least_sine_of_a_crossing { @usual_step } else { 0.0 }
-  around_b = @parts_around(b, pitch + longest_slide)
-  for (near_a, from_a) in @parts_around(a, pitch + longest_slide) {
+  around_b = @parts_around(b, @leeway + longest_slide)
+  for (near_a, from_a) in @parts_around(a, @leeway + longest_slide) {
     for (near_b, from_b) in around_b {
       if do_touch(near_a, near_b, @usual)
-          and max(from_a, from_b) <= pitch + 2.0 * @gap_between(near_a, near_b) {
+          and max(from_a, from_b) <= @leeway + 2.0 * @gap_between(near_a, near_b) {
         return true
       }
     }

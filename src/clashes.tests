@@ -65,10 +65,38 @@ test "a crossing may grow a little as a cramped corner gets room to round" {
   expect first_in(plan, each(80.0, 104.0, 320.0)) is none
 }
 
-test "nothing clashes on a grid that's as wide as it is without paper, or wider" (tangle: Tangle) {
+test "but such a corner may not come to touch a strand that it was clear of" {
+  plan = plan_of("AB CD CDADBED CDADCFED", "A0,3 B-1,3 C1,0 D0,4 E-3,1")
+  expect first_in(plan, 80.0) is none
+    and first_in(plan, 104.0) is some(:touch(3, 3, spot))
+    and rounds_out(plan, 3, 104.0, spot)
+}
+
+// Whether a corner of the route near this spot is rounder at this step than it is without paper.
+// Any other vertex moves in proportion to the step.
+fn rounds_out(plan: Plan, route: Size, step: F64, spot: Spot) -> Bool {
+  usual_step = plan.draw_for_print().scale.step
+  [usual, halfway, widest, here] = [usual_step, 5.0 * usual_step, 9.0 * usual_step, step].map(
+    length => plan.strands(diagram.print_scale(length))[route].vertices.map(vertex => vertex.spot)
+  ) else panic("there are four")
+  for at, vertex in here {
+    is_out_of_line = (usual[at].mix(widest[at], 0.5) - halfway[at]).length() > 0.01
+    if is_out_of_line and (vertex - spot).length() < 2.0 * pitch { return true }
+  }
+
+  false
+}
+
+test "nothing else clashes on a grid that's as wide as it is without paper, or wider" (
+  tangle: Tangle,
+) {
   network = tangle.network()
   plan = Plan.new(network, tangle.arrangement(network))
   for times in [1.0, 1.3, 4.0] {
-    expect first_in(plan, times * plan.draw_for_print().scale.step) is none
+    step = times * plan.draw_for_print().scale.step
+    clash = first_in(plan, step) else continue
+    expect times > 1.0
+      and clash is :touch(route, other, spot)
+      and (rounds_out(plan, route, step, spot) or rounds_out(plan, other, step, spot))
   }
 }
