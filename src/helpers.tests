@@ -3,6 +3,7 @@ import random
 import ./arrangement { Arrangement }
 import ./courses { Course }
 import ./grid { Point }
+import ./layout { Layout }
 import ./network { Network, Route, StopId }
 import ./placement
 import ./route_list
@@ -67,6 +68,25 @@ pub fn arranged(network: Network, pins: Str) -> Arrangement {
   }
 
   arrangement
+}
+
+// The layout.json that the editor would save for these routes and pins.
+pub fn layout_text(routes: Str, pins: Str) -> Text {
+  network = network_of(routes)
+  Layout {}.updated(network, arranged(network, pins)).to_json()
+}
+
+// The pins of the route ABC, as older versions of the program saved them.
+pub const line_layout = `{"pins":[{"stop":"A","x":0,"y":0},{"stop":"C","x":4,"y":0}]}`
+
+// Four routes cross at Central Bus Station, so there's a line on every side of its name.
+const star = "NXS WXE AXB CXD"
+const star_pins = "X0,0 N0,-4 S0,4 W-4,0 E4,0 A4,-4 B-4,4 C-4,-4 D4,4"
+
+pub fn star_text() -> Text { routes_text(star).replace("X", "Central Bus Station") }
+
+pub fn star_layout() -> Text {
+  layout_text(star, star_pins).replace("X", "Central Bus Station")
 }
 
 // Two streets of four routes each, which run a step apart from x = 20 to 30.

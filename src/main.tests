@@ -8,7 +8,11 @@ import ./arrangement { Arrangement }
 import ./network { Network }
 import ./helpers {
   Tangle, town, arranged, close_streets, close_streets_layout, id, network_of, routes_text,
-  sample_layout, sample_text,
+  sample_layout, sample_text, layout_text, line_layout, star_layout, star_text,
+}
+import ./end_to_end/machine {
+  exit_code_of_export, has_logged, start_with, start_with_a_line, start_with_letters,
+  start_with_the_sample, write,
 }
 import ./layout { Layout }
 import ./passenger
@@ -53,18 +57,6 @@ test "it says so if there's no terminal" {
   expect main() == 1 and Log.lines.any(line => line.contains("can't use the terminal"))
 }
 
-fn write(name: Str, text: Str) {
-  io.make_folders("town")
-  io.save("town/{name}", text)
-}
-
-fn exit_code_of_export() -> u8 {
-  Env.arguments = ["town", "--export"]
-  main()
-}
-
-fn has_logged(text: Str) -> Bool { Log.lines.any(line => line.contains(text)) }
-
 test "--export writes the network's map and one for each route" {
   write("routes.txt", routes_text("ABC AbC") + "route: ../N/9\nA\nD\n")
   expect exit_code_of_export() == 0 and Stdout.out.contains("Exported 4 maps.")
@@ -86,16 +78,8 @@ test "a missing list of routes is reported, and so is a mistake in one" {
   expect exit_code_of_export() == 1 and has_logged("routes.txt, line 3: this stop comes twice")
 }
 
-const line_layout = `{"pins":[{"stop":"A","x":0,"y":0},{"stop":"C","x":4,"y":0}]}`
-
 // Selects B, and drags it up a step.
 const raise_b = "\t \x1b[A "
-
-fn start_with_a_line() {
-  run_as_written()
-  write("routes.txt", routes_text("ABC"))
-  write("layout.json", line_layout)
-}
 
 fn saved_pins() -> List<Text> {
   folder.read_layout("town").pins.map(pin => "{pin.stop}{pin.x},{pin.y}")
@@ -206,8 +190,7 @@ test "a pin and a bend that aren't saved yet outlast a reload that drops their s
 }
 
 test "the maps that e writes show her latest edit, and each is its own route's" {
-  start_with_a_line()
-  write("routes.txt", routes_text("ABC CbA"))
+  start_with(routes_text("ABC CbA"), line_layout)
   Stdin.after(1s, raise_b)
   Stdin.after(2s, "e")
   Stdin.after(3s, "q")
@@ -218,13 +201,6 @@ test "the maps that e writes show her latest edit, and each is its own route's" 
     expect page.stops_touching(page.strands[1]).join("") == stops
     expect page.signs[1].outlines[0].points[0].y < -30.0
   }
-}
-
-// The sample town, with a layout that has only pins, as older versions of the program saved it.
-fn start_with_the_sample() {
-  run_as_written()
-  write("routes.txt", sample_text())
-  write("layout.json", sample_layout)
 }
 
 fn pins_after_reloading(edit project: Project, routes: Str) -> Set<Text> {
@@ -288,11 +264,6 @@ test "two stops on one street are each pinned nearest to where they were before 
     == Set.of("A0,0 B3,0 C7,0 D10,0 Y9,12 Z5,12".words().map(pin => copy pin))
 }
 
-fn layout_text(routes: Str, pins: Str) -> Text {
-  network = network_of(routes)
-  Layout {}.updated(network, arranged(network, pins)).to_json()
-}
-
 const pier_routes = "route: 1\nHarbour\n#5 Pier\nStation"
 
 const pier_advice =
@@ -316,17 +287,8 @@ fn covered_warning(name: Str) -> Text {
   "busmap: warning: the name of {name} lies over a line, a marker or another name"
 }
 
-// Four routes cross at one stop, so there's a line on every side of it.
-fn start_with_a_star() {
-  run_as_written()
-  name = "Central Bus Station"
-  write("routes.txt", routes_text("NXS WXE AXB CXD").replace("X", name))
-  pins = "X0,0 N0,-4 S0,4 W-4,0 E4,0 A4,-4 B-4,4 C-4,-4 D4,4"
-  write("layout.json", layout_text("NXS WXE AXB CXD", pins).replace("X", name))
-}
-
 test "--export warns of a name that lies along a line, and still succeeds" {
-  start_with_a_star()
+  start_with(star_text(), star_layout())
   expect exit_code_of_export() == 0 and Stdout.out == "Exported 5 maps.\n"
   expect Log.lines == [covered_warning("Central Bus Station")]
   expect io.list_names("town/maps").size == 5
@@ -339,7 +301,7 @@ fn notice_after_exporting() -> Text {
 }
 
 test "so does the editor" {
-  start_with_a_star()
+  start_with(star_text(), star_layout())
   expect notice_after_exporting()
     == "Exported 5 maps to maps/. 1 name is covered: Central Bus Station."
 }
@@ -350,24 +312,32 @@ test "an export with nothing to warn of says no more" {
   expect notice_after_exporting() == "Exported 8 maps to maps/."
 }
 
-// Returns the network with the names that it's given.
-fn start_with_longer_names(network: Network, pins: Arrangement, lengths: [u8]) -> Network {
-  var named = copy network, routes = ""
+// Writes the network with longer names and these settings, and returns it with those names.
+fn start_with_longer_names(
+  network: Network,
+  pins: Arrangement,
+  lengths: [u8],
+  settings: Str = "",
+) -> Network {
+  var named = copy network
   for stop, edit name in named.stops {
     name.add(" Road".repeat(lengths.get(stop).map(length => length % 8) else 1))
   }
 
-  for route in named.routes {
-    routes.add("route: {route.number}\n")
+  start_with(list_of(named) + settings, Layout {}.updated(named, pins).to_json())
+  named
+}
+
+fn list_of(network: Network) -> Text {
+  var list = ""
+  for route in network.routes {
+    list.add("route: {route.number}\n")
     for visit in route.visits {
-      routes.add("{if visit.is_served { "stop" } else { "skip" }}: {named.stops[visit.stop]}\n")
+      list.add("{if visit.is_served { "stop" } else { "skip" }}: {network.stops[visit.stop]}\n")
     }
   }
 
-  run_as_written()
-  write("routes.txt", routes)
-  write("layout.json", Layout {}.updated(named, pins).to_json())
-  named
+  list
 }
 
 // Exports a network whose names are made longer, and compares the warnings with the map.
@@ -426,7 +396,7 @@ test "a withdrawn route's map is warned of, and nothing is deleted" {
 }
 
 test "names are warned of before maps, and the editor gives the count and the first of each" {
-  start_with_a_star()
+  start_with(star_text(), star_layout())
   io.make_folders("town/maps")
   for number in [7, 10] { io.save("town/maps/route-{number}.svg", "") }
   expect exit_code_of_export() == 0
@@ -508,8 +478,7 @@ fn all_maps() -> List<Text> {
 test "the sample town fills A3, with its names at the size that she asks for" {
   (settings, name_size, pitch) =
     each(("paper: A3", 8, "2.2"), ("paper: A3\nname size: 12", 12, "3.3"))
-  start_with_the_sample()
-  add_settings(settings)
+  start_with_the_sample(settings)
   expect exit_code_of_export() == 0 and Stdout.out == "Exported 8 maps.\n"
   expect name_size > 8 or Log.lines.is_empty()
 
@@ -523,8 +492,7 @@ test "the sample town fills A3, with its names at the size that she asks for" {
 }
 
 test "a route's sheet is fitted to that route, and names only what it serves or skips" {
-  start_with_the_sample()
-  add_settings("paper: A3\nroute paper: A4 landscape")
+  start_with_the_sample("paper: A3\nroute paper: A4 landscape")
   expect exit_code_of_export() == 0
   [whole, .., express, link] = prints() else panic("there are eight maps")
   expect whole.millimeters == (420, 297) and link.millimeters == (297, 210) and link.span.x >= 249.0
@@ -539,9 +507,7 @@ test "each sheet is turned to suit it, and other routes are cut off before the m
     ("A4", [(297, 210), (210, 297), (297, 210)]),
     ("600x400", [(600, 400), (600, 400), (600, 400)]),
   )
-  run_as_written()
-  write("routes.txt", "paper: {paper}\n{routes_text("ABC CD")}")
-  write("layout.json", layout_text("ABC CD", "A0,0 C0,10 D30,10"))
+  start_with_letters("ABC CD", "A0,0 C0,10 D30,10", "paper: {paper}")
   expect exit_code_of_export() == 0 and prints().map(print => print.millimeters) == sizes
 
   Print { page, pixel, .. } = prints()[1]
@@ -551,10 +517,11 @@ test "each sheet is turned to suit it, and other routes are cut off before the m
 }
 
 test "a bundle that's wider than a grid step keeps its strands" {
-  run_as_written()
   stops = List.filled_by(21, at => "S{at}\n").join("")
-  write("routes.txt", "paper: A4\n" + List.filled_by(8, at => "route: {at + 1}\n{stops}").join(""))
-  write("layout.json", `{"pins":[{"stop":"S0","x":0,"y":0},{"stop":"S20","x":0,"y":40}]}`)
+  start_with(
+    "paper: A4\n" + List.filled_by(8, at => "route: {at + 1}\n{stops}").join(""),
+    `{"pins":[{"stop":"S0","x":0,"y":0},{"stop":"S20","x":0,"y":40}]}`,
+  )
   expect exit_code_of_export() == 0 and Stdout.out == "Exported 9 maps.\n" and Log.lines.is_empty()
   for print in prints() {
     expect print.millimeters == (210, 297)
@@ -566,9 +533,7 @@ test "a bundle that's wider than a grid step keeps its strands" {
 }
 
 fn start_with_close_streets(settings: Str) {
-  run_as_written()
-  write("routes.txt", "{settings}\n{routes_text(close_streets)}")
-  write("layout.json", close_streets_layout)
+  start_with("{settings}\n{routes_text(close_streets)}", close_streets_layout)
 }
 
 const close_streets_refusal =
@@ -586,10 +551,8 @@ test "a sheet whose bundles would touch is refused, and the earlier maps are lef
 }
 
 test "no map is written if a route's sheet fails, and the first that does is named" {
-  run_as_written()
-  routes = "AB CDEFGH IJKLMN"
-  write("routes.txt", "paper: A0\nroute paper: A5\n{routes_text(routes)}")
-  write("layout.json", layout_text(routes, "A0,0 B9,0 C0,9 G1,9 H20,9 I0,18 M1,18 N20,18"))
+  pins = "A0,0 B9,0 C0,9 G1,9 H20,9 I0,18 M1,18 N20,18"
+  start_with_letters("AB CDEFGH IJKLMN", pins, "paper: A0\nroute paper: A5")
   expect exit_code_of_export() == 1 and not io.exists("town/maps")
   expect Log.lines == [
     "busmap: can't export: route-2.svg doesn't fit: a stop has no room, as D is too close to C. "
@@ -608,8 +571,7 @@ test "the size that a refusal gives may be her own turned around, a smaller one,
 }
 
 test "a name that's covered on several sheets is warned of once, with the first" {
-  start_with_a_star()
-  add_settings("paper: A4")
+  start_with("paper: A4\n{star_text()}", star_layout())
   expect exit_code_of_export() == 0 and Stdout.out == "Exported 5 maps.\n"
   expect prints().all(
     print => print.page.is_name_covered(
@@ -628,18 +590,15 @@ test "an export to paper warns of just the covered names, or else its advice wor
 ) {
   (network, pins) = town(seed)
   name_size = 8 + Int(size) % 12
-  _ = start_with_longer_names(network, pins, lengths)
-  routes = io.read_text("town/routes.txt") + "name size: {name_size}\n"
-  write("routes.txt", routes + "paper: A4\nroute paper: A5")
+  settings = "name size: {name_size}\npaper: A4\nroute paper: A5"
+  named = start_with_longer_names(network, pins, lengths, settings)
   if exit_code_of_export() != 0 {
     expect Log.lines.size == 1 and not io.exists("town/maps")
     (refusal, some(advice)) = Log.lines[0].cut_text("that it would fit is ") else return
     sheet = copy refusal.cut_text(" doesn't fit").0
     is_network = sheet.ends_with("network.svg")
-    write(
-      "routes.txt",
-      routes + if is_network { "paper: {advice}" } else { "paper: A4\nroute paper: {advice}" },
-    )
+    advised = if is_network { "paper: {advice}" } else { "paper: A4\nroute paper: {advice}" }
+    write("routes.txt", "{list_of(named)}name size: {name_size}\n{advised}")
     Log.lines.clear()
     expect exit_code_of_export() == 0 or not has_logged(sheet)
     return
@@ -682,12 +641,6 @@ test "reloading takes up a change of paper alone, and moves no pin" {
   expect project.app.editor.verdict.value is none
 }
 
-fn start_on_a4(routes: Str, pins: Str) {
-  run_as_written()
-  write("routes.txt", "paper: A4\n{routes_text(routes)}")
-  write("layout.json", layout_text(routes, pins))
-}
-
 // All of a map's badges, as in "A:1,2 C:2".
 fn badges_on(page: passenger.Page) -> Text {
   signs = page.signs.filter(sign => not sign.badges.is_empty())
@@ -703,12 +656,12 @@ fn exported_badges() -> List<Text> {
 const shared_stretch_pins = "A0,0 B4,0 D12,0 E16,0 F0,4"
 
 test "a route's sheet numbers another route at the two ends of the stretch that they share" {
-  start_on_a4("ABCDE {each("FBCDG", "GDCBF")}", "{shared_stretch_pins} G16,4")
+  start_with_letters("ABCDE {each("FBCDG", "GDCBF")}", "{shared_stretch_pins} G16,4", "paper: A4")
   expect exported_badges() == ["A:1 E:1 F:2 G:2", "A:1 B:2 D:2 E:1", "B:1 D:1 F:2 G:2"]
 }
 
 test "the other route's badges are in its color, though its line is faded" {
-  start_on_a4("ABCDE FBCD", shared_stretch_pins)
+  start_with_letters("ABCDE FBCD", shared_stretch_pins, "paper: A4")
   expect exit_code_of_export() == 0
   page = prints()[1].page
   expect page.strands.map(strand => strand.color) == ["#dcdee3", "#d7263d"]
@@ -717,60 +670,57 @@ test "the other route's badges are in its color, though its line is faded" {
 }
 
 test "without paper, every map numbers the routes only at their ends" {
-  start_on_a4("ABCDE FBCDG", "{shared_stretch_pins} G16,4")
-  write("routes.txt", routes_text("ABCDE FBCDG"))
+  start_with_letters("ABCDE FBCDG", "{shared_stretch_pins} G16,4")
   expect exit_code_of_export() == 0
   expect all_maps().map(file => badges_on(passenger.read(file)))
     == List.filled(3, copy "A:1 E:1 F:2 G:2")
 }
 
 test "a route that passes a stop twice is numbered there once" {
-  start_on_a4("ABCDE FBCDCBF", shared_stretch_pins)
+  start_with_letters("ABCDE FBCDCBF", shared_stretch_pins, "paper: A4")
   expect exported_badges()[1..] == ["A:1 B:2 D:2 E:1", "B:1 D:1 F:2"]
 }
 
 test "a route that leaves and joins again is numbered at both stops, and at the ends" {
-  start_on_a4("ABCDEFG ABCHEFG", "A0,0 C4,0 E12,0 G16,0 H8,4")
+  start_with_letters("ABCDEFG ABCHEFG", "A0,0 C4,0 E12,0 G16,0 H8,4", "paper: A4")
   expect exported_badges()[1] == "A:1,2 C:2 E:2 G:1,2"
 }
 
 const crossroads_pins = "M0,0 W-8,0 E8,0 N0,-8 S0,8"
 
 test "badges go in the order that the routes are listed" {
-  start_on_a4("WME NMS MQ", "{crossroads_pins} Q6,6")
-  write("routes.txt", "paper: A4\nroute: 9\nW\nM\nE\nroute: 10\nN\nM\nS\nroute: 2\nM\nQ")
+  list = "paper: A4\nroute: 9\nW\nM\nE\nroute: 10\nN\nM\nS\nroute: 2\nM\nQ"
+  start_with(list, layout_text("WME NMS MQ", "{crossroads_pins} Q6,6"))
   [_, nine, _, two] = exported_badges() else panic("there are four maps")
   expect nine == "E:9 M:10,2 W:9" and two == "M:9,10,2 Q:2"
 }
 
 test "lines that cross with no stop in common get no badge" {
-  start_on_a4("AB CD", "A0,0 B10,0 C5,-5 D5,5")
+  start_with_letters("AB CD", "A0,0 B10,0 C5,-5 D5,5", "paper: A4")
   expect exported_badges()[1..] == ["A:1 B:1", "C:2 D:2"]
 }
 
 test "where a loop begins and ends, a route that runs along it is numbered" {
-  start_on_a4("ABCDA FDABG", "A0,0 B6,0 C6,6 D0,6 F-4,10 G10,-4")
+  start_with_letters("ABCDA FDABG", "A0,0 B6,0 C6,6 D0,6 F-4,10 G10,-4", "paper: A4")
   expect exported_badges()[1..] == ["A:1,2 B:2 D:2", "A:1 B:1 D:1 F:2 G:2"]
 }
 
 test "an express that skips the stops where it joins and leaves is numbered where it calls" {
-  start_on_a4("ABCDE FbCdG", "{shared_stretch_pins} G16,4")
+  start_with_letters("ABCDE FbCdG", "{shared_stretch_pins} G16,4", "paper: A4")
   expect exported_badges()[1..] == ["A:1 C:2 E:1", "C:1 F:2 G:2"]
 }
 
 test "the sample's express has no badges at the stops that it skips" {
-  start_with_the_sample()
-  add_settings("paper: A4")
+  start_with_the_sample("paper: A4")
   expect exported_badges()[6]
     == "Airport:X1 Central Station:3,4 Harbour:1,4,X1 Hospital:2,7 Old Bridge:2 Park Gate:1,5"
   expect sign_of(prints()[6].page, "Town Hall").name_color == "#a4a9b2"
 }
 
 test "a sheet with no room for a stop's badges is refused, and a larger one has them all" {
-  start_on_a4("WME NMS", crossroads_pins)
   others = List.filled_by(20, at => "{101 + at}")
   routes = routes_text("WME") + others.map(number => "route: {number}\nN\nM\nS\n").join("")
-  write("routes.txt", "paper: A2\nroute paper: 120x120\n{routes}")
+  start_with("paper: A2\nroute paper: 120x120\n{routes}", layout_text("WME NMS", crossroads_pins))
   expect exit_code_of_export() == 1 and not io.exists("town/maps")
   expect Log.lines == [
     "busmap: can't export: route-1.svg doesn't fit: the name of M can't stay within the margins. "
@@ -784,7 +734,8 @@ test "a sheet with no room for a stop's badges is refused, and a larger one has 
 
 test "a name that only its badges leave covered is warned of" {
   // The last two routes run on each side of the first, with room between for just a letter.
-  start_on_a4("NMS WME WME WME AB CD", "M0,0 N0,-12 S0,12 W-4,0 E4,0 A-1,-5 B-1,5 C1,-5 D1,5")
+  pins = "M0,0 N0,-12 S0,12 W-4,0 E4,0 A-1,-5 B-1,5 C1,-5 D1,5"
+  start_with_letters("NMS WME WME WME AB CD", pins, "paper: A4")
   expect exported_badges()[1] == "M:2,3,4 N:1 S:1"
   expect prints()[..2].map(print => print.page.is_name_covered(1)) == [false, true]
   expect Log.lines == [covered_warning("M") + " in route-1.svg"]
@@ -795,17 +746,12 @@ const long_line = "Central Station,Mill Lane,Town Hall,Museum,Park Gate,College 
 
 // Exports a level route 1 from Central Station to `last`, and checks its names on every map.
 fn check_long_line(list: Str, last: Str, name_size: Int) {
-  run_as_written()
-  write("routes.txt", list.replace(",", "\n"))
-  write(
-    "layout.json",
-    """
-      \{"pins":[
-        \{"stop":"Central Station","x":0,"y":0}, \{"stop":"{last}","x":20,"y":0},
-        \{"stop":"Zoo","x":0,"y":6}
-      ]}
-      """,
-  )
+  start_with(list.replace(",", "\n"), """
+    \{"pins":[
+      \{"stop":"Central Station","x":0,"y":0}, \{"stop":"{last}","x":20,"y":0},
+      \{"stop":"Zoo","x":0,"y":6}
+    ]}
+    """)
   expect exit_code_of_export() == 0
   var covered = Set<Text>()
   for print in prints(name_size) {
@@ -1052,9 +998,7 @@ test "a missing layout isn't loaded, and is written again at the next save" {
 const ring_pins = "E0,0 A4,0 B8,0 C8,6 D0,6 F0,-3 G5,3"
 
 fn exported_ring(routes: Str, settings: Str) -> passenger.Page {
-  run_as_written()
-  write("routes.txt", "{settings}\n{routes_text(routes)}")
-  write("layout.json", layout_text(routes, ring_pins))
+  start_with_letters(routes, ring_pins, settings)
   expect exit_code_of_export() == 0
   passenger.read(io.read_text("town/maps/network.svg"))
 }
@@ -1093,9 +1037,7 @@ test "if it skips that stop, the ring is unbroken, and has one marker there" {
 
 test "a flipped bend stays when a minor stop changes, with the editor open or closed" {
   (before, after) = each(("A,Mill,B", "A,Mill Lane,B"), ("A,B", "A,M,B"), ("A,M,B", "A,B"))
-  run_as_written()
-  write("routes.txt", "route: 1,{before}".replace(",", "\n"))
-  write("layout.json", layout_text("AB", "A0,0 B10,4"))
+  start_with("route: 1,{before}".replace(",", "\n"), layout_text("AB", "A0,0 B10,4"))
   var project = Project.open("town")
   project.app.editor.flip_bend()
   project.save("town")

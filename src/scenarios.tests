@@ -1,7 +1,7 @@
 // These run whole copies of the program on a simulated machine.
 import extra/tui
 import server/scenarios { HostProcess, becomes_true, read_file, start_command, write_file }
-import ./helpers { routes_text }
+import ./helpers { line_layout, routes_text }
 import ./main
 
 fn has_shown(editor: HostProcess, text: Str) -> Bool {
@@ -15,7 +15,7 @@ fn has_shown(editor: HostProcess, text: Str) -> Bool {
 test "a second editor is kept out, and a killed one's work is there for the next" with scenarios {
   scenarios.run(main.main, autostart: false, () => {
     write_file("town/routes.txt", routes_text("ABC"))
-    write_file("town/layout.json", `{"pins":[{"stop":"A","x":0,"y":0},{"stop":"C","x":4,"y":0}]}`)
+    write_file("town/layout.json", line_layout)
     first = start_command("town", has_terminal: true)
     expect has_shown(first, "pinned at 0, 0")
     second = start_command("town", has_terminal: true)
@@ -32,7 +32,7 @@ test "a second editor is kept out, and a killed one's work is there for the next
 test "a kept layout is named until she reloads, and again if she quits" with scenarios {
   scenarios.run(main.main, autostart: false, () => {
     write_file("town/routes.txt", routes_text("ABC"))
-    write_file("town/layout.json", `{"pins":[{"stop":"A","x":0,"y":0},{"stop":"C","x":4,"y":0}]}`)
+    write_file("town/layout.json", line_layout)
     editor = start_command("town", has_terminal: true)
     expect has_shown(editor, "pinned at 0, 0")
     write_file("town/layout.json", "first")

@@ -1,0 +1,38 @@
+// Sets up the folder "town" on a fake disk, for the tests that run the real program on it.
+import io
+import system { FakeEnv, FakeLog }
+import ../helpers { layout_text, line_layout, routes_text, sample_layout, sample_text }
+import ../main
+
+// This only tells the helpers which fakes to expect. Each file of tests provides its own.
+with Env = FakeEnv { vars: Map(), arguments: ["town"] }, Log = FakeLog.new()
+
+pub fn write(name: Str, text: Str) {
+  io.make_folders("town")
+  io.save("town/{name}", text)
+}
+
+// Writes routes.txt and layout.json, and keeps a thorough run from damaging them.
+pub fn start_with(list: Str, layout: Str) {
+  run_as_written()
+  write("routes.txt", list)
+  write("layout.json", layout)
+}
+
+// The routes and the pins are in the short forms that `routes_text` and `arranged` read.
+pub fn start_with_letters(routes: Str, pins: Str, settings: Str = "") {
+  start_with("{settings}\n{routes_text(routes)}", layout_text(routes, pins))
+}
+
+pub fn start_with_a_line() { start_with(routes_text("ABC"), line_layout) }
+
+pub fn start_with_the_sample(settings: Str = "") {
+  start_with("{settings}\n{sample_text()}", sample_layout)
+}
+
+pub fn exit_code_of_export() -> u8 {
+  Env.arguments = ["town", "--export"]
+  main.main()
+}
+
+pub fn has_logged(text: Str) -> Bool { Log.lines.any(line => line.contains(text)) }
