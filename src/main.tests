@@ -3,20 +3,20 @@ import file_details
 import sockets { FakeSignals }
 import system { FakeDisk, FakeEnv, FakeLog, FakeStdin, FakeStdout }
 import unix { FakeTerminal }
-import ./grid { Point }
 import ./arrangement { Arrangement }
-import ./network { Network }
+import ./grid { Point }
 import ./helpers {
-  Tangle, town, arranged, close_streets, close_streets_layout, id, network_of, routes_text,
-  sample_layout, sample_text, layout_text, line_layout, star_layout, star_text,
-}
-import ./end_to_end/machine {
-  exit_code_of_export, has_logged, start_with, start_with_a_line, start_with_letters,
-  start_with_the_sample, write,
+  Tangle, close_streets, close_streets_layout, id, layout_text, line_layout, network_of,
+  routes_text, sample_layout, sample_text, star_layout, star_text, town,
 }
 import ./layout { Layout }
+import ./network { Network }
 import ./passenger
 import ./print_shop { Print }
+import ./end_to_end/machine {
+  exit_code_of_export, has_logged, raise_b, saved_pins, start_with, start_with_a_line,
+  start_with_letters, start_with_the_sample, write,
+}
 
 with Env = FakeEnv { vars: Map(), arguments: ["town"] },
   Fs, Disk, FileInfo, FileControl = FakeDisk.new(),
@@ -78,36 +78,6 @@ test "a missing list of routes is reported, and so is a mistake in one" {
   expect exit_code_of_export() == 1 and has_logged("routes.txt, line 3: this stop comes twice")
 }
 
-// Selects B, and drags it up a step.
-const raise_b = "\t \x1b[A "
-
-fn saved_pins() -> List<Text> {
-  folder.read_layout("town").pins.map(pin => "{pin.stop}{pin.x},{pin.y}")
-}
-
-test "her work is saved however the editor ends, and her routes aren't touched" {
-  start_with_a_line()
-  Stdin.after(1s, raise_b)
-  match each(0..3) {
-    0 => Stdin.after(1001ms, "q")
-    1 => Stdin.after(1001ms, "\x03")
-    else => Signals.after(1001ms, :hup)
-  }
-
-  _ = main()
-  expect saved_pins() == ["A0,0", "B2,-1", "C4,0"]
-  expect io.read_text("town/routes.txt") == routes_text("ABC")
-}
-
-test "a layout that can't be saved is reported, and printed at the end" {
-  start_with_a_line()
-  Fs.free_bytes = 0
-  Stdin.after(1s, raise_b)
-  Stdin.after(2s, "q")
-  expect main() == 1 and Stdout.out.contains("Not saved") and Stdout.out.contains(`"y": -1`)
-  expect io.read_text("town/layout.json") == line_layout
-}
-
 test "no map is written through a link, over her routes or her arrangement" {
   start_with_a_line()
   io.make_folders("town/maps")
@@ -118,22 +88,6 @@ test "no map is written through a link, over her routes or her arrangement" {
   expect io.read_text("town/routes.txt") == routes_text("ABC")
   expect io.read_text("town/layout.json") == line_layout
   expect exit_code == 1 and has_logged("can't export")
-}
-
-test "a layout that's a link to her routes isn't saved over them" {
-  write("routes.txt", routes_text("ABC"))
-  file_details.make_symlink("routes.txt", "town/layout.json")
-  expect main() == 1 and io.read_text("town/routes.txt") == routes_text("ABC")
-}
-
-const street_of_no_length = `{"streets":[{"from":{"x":0,"y":0},"to":{"x":0,"y":0},"is_diagonal_first":true,"minor_stops":[]}]}`
-
-test "a damaged layout is left as it is" {
-  write("routes.txt", routes_text("ABC"))
-  damaged = each("", line_layout[..20], line_layout.replace("4", "40000"), street_of_no_length)
-  write("layout.json", damaged)
-  expect main() == 1 and has_logged("layout.json is damaged")
-  expect io.read_text("town/layout.json") == damaged
 }
 
 test "e exports the maps" {
@@ -155,23 +109,6 @@ test "reloading keeps the arrangement, and a list with a mistake changes nothing
   project.reload("town")
   project.save("town")
   expect saved_pins()[1..] == ["C4,0", "A0,-1"] and project.app.editor.selected == 3
-}
-
-test "a save that failed is tried again, even if the change has been undone" {
-  start_with_a_line()
-  var project = Project.open("town")
-  room = Fs.free_bytes
-  Fs.free_bytes = 0
-  project.app.editor.nudge(:north)
-  project.save("town")
-  is_undone = each(false, true)
-  if is_undone { project.app.editor.undo() }
-  expect project.has_unsaved_changes() and project.save_failure is not none
-
-  Fs.free_bytes = room
-  project.save("town")
-  expect not project.has_unsaved_changes() and project.save_failure is none
-  expect saved_pins() == [if is_undone { "A0,0" } else { "A0,-1" }, "C4,0"]
 }
 
 test "a pin and a bend that aren't saved yet outlast a reload that drops their stop" {
@@ -239,13 +176,6 @@ test "so it does if the route was added while the editor was closed" {
 
   Project.open("town").save("town")
   expect Set.of(saved_pins()) == pins
-}
-
-test "a layout with only pins gets the minor stops' places as soon as the editor opens it" {
-  start_with_a_line()
-  expect Project.open("town").has_unsaved_changes()
-  Project.open("town").save("town")
-  expect saved_pins() == ["A0,0", "C4,0"] and not Project.open("town").has_unsaved_changes()
 }
 
 test "a reload goes by where the stops are now, even if that isn't saved yet" {
@@ -455,10 +385,6 @@ test "if maps/ can't be listed, the export still succeeds, and says so" {
   expect Log.lines.size == 1 and has_logged("can't look for left-over maps")
   Fs.list.answer_next(:failed(:denied))
   expect notice_after_exporting().contains("Can't look for left-over maps")
-}
-
-fn add_settings(settings: Str) {
-  write("routes.txt", "{settings}\n{io.read_text("town/routes.txt")}")
 }
 
 // Checks each exported map, and returns them with the network's first.
@@ -774,225 +700,6 @@ test "so it does on a route's sheet, with its badge" {
   others = "route: 2,Central Station,Zoo,route: 3,Central Station,Zoo"
   check_long_line("{settings},{first},{others}", "Ferry Road", name_size)
   expect Stdout.out == "Exported 4 maps.\n"
-}
-
-fn restored_layout() -> Text { sample_layout.replace(`"x":12,"y":6`, `"x":14,"y":6`) }
-
-fn Project.pin_of(self, name: Str) -> Point? {
-  @app.editor.arrangement.pins[id(@app.editor.network.value, name)]
-}
-
-fn kept_files() -> List<Text> {
-  io.list_names("town").filter(name => name.starts_with("layout-kept"))
-}
-
-test "r loads a layout that she has restored, whether or not the routes have changed" {
-  start_with_the_sample()
-  var project = Project.open("town")
-  project.app.editor.nudge(:north)
-  project.save("town")
-  write("layout.json", restored_layout())
-  if each(false, true) { add_settings("paper: A3") }
-  project.reload("town")
-  expect project.pin_of("Airport") == Point { x: 14, y: 6 }
-  expect project.app.notice.starts_with("Loaded") and project.app.notice.contains("the layout")
-  expect project.app.editor.undo() fails :nothing_to_undo
-
-  project.save("town")
-  expect saved_pins().has("Airport14,6") and kept_files() == []
-}
-
-test "a damaged one is reported, and changes nothing" {
-  start_with_the_sample()
-  var project = Project.open("town")
-  write("layout.json", "\{")
-  if each(false, true) { add_settings("paper: A3") }
-  project.reload("town")
-  project.save("town")
-  expect project.app.notice.starts_with("Not reloaded: layout.json is damaged")
-  expect project.pin_of("Airport") == Point { x: 12, y: 6 }
-  expect project.app.editor.network.printing is none
-  expect io.read_text("town/layout.json") == "\{" and kept_files() == []
-}
-
-test "a restored layout is kept, once, before her edits are saved over it" {
-  start_with_the_sample()
-  var project = Project.open("town")
-  write("layout.json", restored_layout())
-  project.app.editor.nudge(:west)
-  project.save("town")
-  expect kept_files() == ["layout-kept-1.json"]
-  expect saved_pins().has("Harbour-12,5") and saved_pins().has("Airport12,6")
-
-  project.app.editor.nudge(:west)
-  project.save("town")
-  expect kept_files() == ["layout-kept-1.json"]
-
-  second = each(restored_layout(), "\{")
-  write("layout.json", second)
-  project.app.editor.nudge(:west)
-  project.save("town")
-  expect io.read_text("town/layout-kept-1.json") == restored_layout()
-  expect io.read_text("town/layout-kept-2.json") == second and saved_pins().has("Harbour-14,5")
-}
-
-test "with no edit of hers to save, it's left as she put it" {
-  start_with_the_sample()
-  var project = Project.open("town")
-  if each(false, true) {
-    add_settings("paper: A3")
-    project.reload("town")
-  }
-
-  write("layout.json", restored_layout())
-  project.save("town")
-  expect io.read_text("town/layout.json") == restored_layout() and kept_files() == []
-  expect project.save_failure is none
-}
-
-type Doing =
-  | drag
-  | save
-  | reload
-  | restore
-  | damage
-  | delete
-  | change_routes
-  | fill_disk
-  | free_disk
-
-// She drags A in the editor, and each layout that she restores has C somewhere new.
-test "no arrangement is lost, whatever she does in the editor and in the folder" (
-  doings: List<Doing>,
-) {
-  start_with_a_line()
-  room = Fs.free_bytes
-  var project = Project.open("town"), kept = List<Text>()
-
-  // Her file and its pin for C, until the editor deals with it, and A's pin until that's saved.
-  var waiting: (Text, Point?)? = none, dragged: Point? = none
-  for at, doing in doings.first_items(25) + [:free_disk, :save] {
-    was_full = Fs.free_bytes == 0
-    Fs.free_bytes = room
-    match doing {
-      :restore => waiting = (layout_text("ABC", "A0,0 C{5 + at},0"), Point { x: 5 + at, y: 0 })
-      :damage => waiting = ("\{ {at}", none)
-      :delete => {
-        io.remove("town/layout.json")
-        waiting = none
-      }
-      :change_routes => write("routes.txt", "title: {at}\n{routes_text("ABC")}")
-      else => {}
-    }
-
-    if doing is :restore | :damage and waiting is some((text, _)) { write("layout.json", text) }
-    is_full = doing is :fill_disk or (was_full and doing is not :free_disk)
-    if is_full { Fs.free_bytes = 0 }
-    match doing {
-      :drag => {
-        project.app.editor.nudge(:north)
-        dragged = project.pin_of("A")
-      }
-      :save => project.save("town")
-      :reload => project.reload("town")
-      else => {}
-    }
-
-    if dragged is some(pin) {
-      expect project.pin_of("A") == pin
-      if not is_full and doing is :save | :reload {
-        expect saved_pins()[0] == "A{pin.x},{pin.y}"
-        if waiting.take() is some((text, _)) { kept.push(text) }
-        dragged = none
-      }
-    } else if doing is :reload and waiting is some((_, some(pin))) {
-      expect project.pin_of("C") == pin
-      waiting = none
-    }
-
-    if waiting is some((text, _)) { expect io.read_text("town/layout.json") == text }
-    expect kept_files().size == kept.size
-    for nth, text in kept {
-      expect io.read_text("town/layout-kept-{nth + 1}.json") == text
-    }
-  }
-}
-
-// The disk has these faults, or any if there's no `replay`.
-fn check_failing_saves(is_restored: Bool, replay: Str?) {
-  write("routes.txt", routes_text("ABC"))
-  write("layout.json", line_layout)
-  var project = Project.open("town")
-  hers = layout_text("ABC", "A0,0 C9,0")
-  if is_restored { write("layout.json", hers) }
-  if replay is some(faults) {
-    simulate(replay: faults, () => drag_and_save(edit project))
-  } else {
-    simulate(() => drag_and_save(edit project))
-  }
-
-  kept = kept_files().map(name => io.read_text("town/{name}"))
-  expect kept.all(text => text == hers)
-  expect is_restored == (not kept.is_empty() or io.read_text("town/layout.json") == hers)
-}
-
-fn drag_and_save(edit project: Project) {
-  for _ in 0..3 {
-    project.app.editor.nudge(:north)
-    project.save("town")
-  }
-}
-
-test "whatever fails, her file is in place or kept, and the editor keeps none of its own" {
-  check_failing_saves(each(false, true), none)
-}
-
-test "not even if one failed save reaches the file, and the next can't open it" {
-  check_failing_saves(
-    true,
-    "error(Disk.close, 4, failed(other)), error(Disk.open_to_change, 5, failed(other))",
-  )
-}
-
-test "a kept file is named until she reloads" {
-  start_with_a_line()
-  var project = Project.open("town")
-  write("layout.json", "hers")
-  project.app.editor.nudge(:north)
-  if each(false, true) { project.save("town") } else { project.reload("town") }
-  expect project.kept == ["layout-kept-1.json"]
-  write("layout.json", "\{")
-  project.reload("town")
-  expect project.kept == ["layout-kept-1.json"]
-  write("layout.json", line_layout)
-  project.reload("town")
-  expect project.kept == []
-}
-
-test "if her file can't be kept, the save fails, and it's kept once it can be" {
-  start_with_a_line()
-  var project = Project.open("town")
-  hers = line_layout + " ".repeat(100_000)
-  write("layout.json", hers)
-  room = Fs.free_bytes
-  Fs.free_bytes = 50_000
-  project.app.editor.nudge(:north)
-  project.save("town")
-  expect project.save_failure is not none and io.read_text("town/layout.json") == hers
-
-  Fs.free_bytes = room
-  project.save("town")
-  expect project.save_failure is none and io.read_text("town/layout-kept-1.json") == hers
-}
-
-test "a missing layout isn't loaded, and is written again at the next save" {
-  start_with_a_line()
-  var project = Project.open("town")
-  io.remove("town/layout.json")
-  project.reload("town")
-  project.app.editor.nudge(:north)
-  project.save("town")
-  expect saved_pins() == ["A0,-1", "C4,0"] and kept_files() == []
 }
 
 const ring_pins = "E0,0 A4,0 B8,0 C8,6 D0,6 F0,-3 G5,3"

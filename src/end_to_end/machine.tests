@@ -1,6 +1,7 @@
 // Sets up the folder "town" on a fake disk, for the tests that run the real program on it.
 import io
 import system { FakeEnv, FakeLog }
+import ../folder
 import ../helpers { layout_text, line_layout, routes_text, sample_layout, sample_text }
 import ../main
 
@@ -36,3 +37,14 @@ pub fn exit_code_of_export() -> u8 {
 }
 
 pub fn has_logged(text: Str) -> Bool { Log.lines.any(line => line.contains(text)) }
+
+// Selects B, and drags it up a step.
+pub const raise_b = "\t \x1b[A "
+
+pub fn saved_pins() -> List<Text> {
+  folder.read_layout("town").pins.map(pin => "{pin.stop}{pin.x},{pin.y}")
+}
+
+pub fn add_settings(settings: Str) {
+  write("routes.txt", "{settings}\n{io.read_text("town/routes.txt")}")
+}
