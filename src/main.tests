@@ -1,21 +1,19 @@
 // These tests run the real main on a fake terminal. Time is simulated, so waiting takes no time.
-import file_details
 import sockets { FakeSignals }
 import system { FakeDisk, FakeEnv, FakeLog, FakeStdin, FakeStdout }
 import unix { FakeTerminal }
 import ./arrangement { Arrangement }
-import ./grid { Point }
 import ./helpers {
-  Tangle, close_streets, close_streets_layout, id, layout_text, line_layout, network_of,
-  routes_text, sample_layout, sample_text, star_layout, star_text, town,
+  Tangle, close_streets, close_streets_layout, layout_text, routes_text, sample_layout, sample_text,
+  star_layout, star_text, town,
 }
 import ./layout { Layout }
 import ./network { Network }
 import ./passenger
 import ./print_shop { Print }
 import ./end_to_end/machine {
-  exit_code_of_export, has_logged, raise_b, saved_pins, start_with, start_with_a_line,
-  start_with_letters, start_with_the_sample, write,
+  covered_warning, exit_code_of_export, has_logged, notice_after_exporting, pins_after_reloading,
+  saved_pins, start_with, start_with_a_line, start_with_letters, start_with_the_sample, write,
 }
 
 with Env = FakeEnv { vars: Map(), arguments: ["town"] },
@@ -57,164 +55,10 @@ test "it says so if there's no terminal" {
   expect main() == 1 and Log.lines.any(line => line.contains("can't use the terminal"))
 }
 
-test "--export writes the network's map and one for each route" {
-  write("routes.txt", routes_text("ABC AbC") + "route: ../N/9\nA\nD\n")
-  expect exit_code_of_export() == 0 and Stdout.out.contains("Exported 4 maps.")
-  expect io.list_names("town/maps")
-    == ["network.svg", "route-..%2FN%2F9.svg", "route-1.svg", "route-2.svg"]
-  expect io.read_text("town/maps/route-2.svg").contains("<title>Bus network: 2</title>")
-}
-
-test "a map that would mislead isn't exported" {
-  write("routes.txt", routes_text("ABCDEFGH"))
-  write("layout.json", `{"pins":[{"stop":"A","x":0,"y":0},{"stop":"H","x":1,"y":0}]}`)
-  expect exit_code_of_export() == 1 and has_logged("B is too close to A")
-  expect not io.exists("town/maps")
-}
-
 test "a missing list of routes is reported, and so is a mistake in one" {
   expect exit_code_of_export() == 1 and has_logged("routes.txt")
   write("routes.txt", "route: 1\nA\nA")
   expect exit_code_of_export() == 1 and has_logged("routes.txt, line 3: this stop comes twice")
-}
-
-test "no map is written through a link, over her routes or her arrangement" {
-  start_with_a_line()
-  io.make_folders("town/maps")
-  hers: Path = if each(true, false) { "../routes.txt" } else { "../layout.json" }
-  map: Path = if each(true, false) { "town/maps/network.svg" } else { "town/maps/route-1.svg" }
-  file_details.make_symlink(hers, map)
-  exit_code = exit_code_of_export()
-  expect io.read_text("town/routes.txt") == routes_text("ABC")
-  expect io.read_text("town/layout.json") == line_layout
-  expect exit_code == 1 and has_logged("can't export")
-}
-
-test "e exports the maps" {
-  start_with_a_line()
-  Stdin.after(1s, "e")
-  Stdin.after(2s, "q")
-  expect main() == 0 and io.list_names("town/maps") == ["network.svg", "route-1.svg"]
-}
-
-test "reloading keeps the arrangement, and a list with a mistake changes nothing" {
-  start_with_a_line()
-  var project = Project.open("town")
-  project.app.editor.nudge(:north)
-  write("routes.txt", "route: 1")
-  project.reload("town")
-  expect project.app.notice.contains("Not reloaded") and project.app.editor.network.stops.size == 3
-
-  write("routes.txt", routes_text("DC CBA"))
-  project.reload("town")
-  project.save("town")
-  expect saved_pins()[1..] == ["C4,0", "A0,-1"] and project.app.editor.selected == 3
-}
-
-test "a pin and a bend that aren't saved yet outlast a reload that drops their stop" {
-  start_with_a_line()
-  var project = Project.open("town")
-  project.app.editor.select(1)
-  project.app.editor.nudge(:north)
-  project.app.editor.flip_bend()
-  arranged = project.app.editor.arrangement
-  write("routes.txt", routes_text("AC"))
-  project.reload("town")
-  project.save("town")
-
-  write("routes.txt", routes_text("ABC"))
-  expect Project.open("town").app.editor.arrangement.value == arranged.value
-}
-
-test "the maps that e writes show her latest edit, and each is its own route's" {
-  start_with(routes_text("ABC CbA"), line_layout)
-  Stdin.after(1s, raise_b)
-  Stdin.after(2s, "e")
-  Stdin.after(3s, "q")
-  expect main() == 0 and io.read_text("town/routes.txt") == routes_text("ABC CbA")
-  expect io.list_names("town") == ["layout.json", "maps", "routes.txt"]
-  for (number, stops) in [(1, "ABC"), (2, "CA")] {
-    page = passenger.read(io.read_text("town/maps/route-{number}.svg"))
-    expect page.stops_touching(page.strands[1]).join("") == stops
-    expect page.signs[1].outlines[0].points[0].y < -30.0
-  }
-}
-
-fn pins_after_reloading(edit project: Project, routes: Str) -> Set<Text> {
-  write("routes.txt", routes)
-  project.reload("town")
-  project.save("town")
-  Set.of(saved_pins())
-}
-
-test "a stop that a new route makes a junction stays where it was, until she frees it" {
-  start_with_the_sample()
-  pins = Set.of(saved_pins() + ["Reservoir-6,-6"])
-  var project = Project.open("town")
-  expect pins_after_reloading(edit project, sample_text() + "route: 9\nReservoir\nAirport") == pins
-  expect pins_after_reloading(edit project, sample_text()) == pins
-
-  reservoir = id(project.app.editor.network.value, "Reservoir")
-  project.app.editor.select(reservoir)
-  project.app.editor.toggle_pin()
-  expect not project.app.editor.arrangement.is_pinned(reservoir)
-}
-
-test "so it does if the route was added while the editor was closed" {
-  start_with_the_sample()
-  pins = Set.of(saved_pins() + ["Brewery-8,0"])
-  Stdin.after(1ms, "q")
-  expect main() == 0
-
-  write("routes.txt", sample_text() + "route: 9\nBrewery\nAirport")
-  expect exit_code_of_export() == 0
-  page = passenger.read(io.read_text("town/maps/network.svg"))
-  sign = page.signs.first_where(sign => sign.name == "Brewery") else panic("it's on the map")
-  corners = sign.outlines[0].points
-  steps = corners[0].mix(corners[2], 0.5) / Project.open("town").app.editor.printed.scale.step
-  expect (steps.x + 8.0).abs() < 0.2 and steps.y.abs() < 0.2
-
-  Project.open("town").save("town")
-  expect Set.of(saved_pins()) == pins
-}
-
-test "a reload goes by where the stops are now, even if that isn't saved yet" {
-  start_with_a_line()
-  var project = Project.open("town")
-  project.save("town")
-  project.app.editor.move_to(Point { x: 4, y: 8 })
-  expect pins_after_reloading(edit project, routes_text("ABC BC")).has("B4,4")
-}
-
-test "two stops on one street are each pinned nearest to where they were before either was" {
-  write("routes.txt", routes_text("ABCD YZ"))
-  write("layout.json", layout_text("ABCD YZ", "A0,0 D10,0 Y9,12 Z5,12"))
-  var project = Project.open("town")
-  expect pins_after_reloading(edit project, routes_text("ABCD YZ BZ CZ"))
-    == Set.of("A0,0 B3,0 C7,0 D10,0 Y9,12 Z5,12".words().map(pin => copy pin))
-}
-
-const pier_routes = "route: 1\nHarbour\n#5 Pier\nStation"
-
-const pier_advice =
-  "routes.txt, line 3: write `stop: #5 Pier` for a stop, or a space after the `#` for a comment"
-
-test "a line such as #5 Pier is refused, and not dropped as a comment" {
-  write("routes.txt", pier_routes)
-  expect exit_code_of_export() == 1 and has_logged(pier_advice) and not io.exists("town/maps")
-}
-
-test "reloading says so too, and changes nothing" {
-  start_with_a_line()
-  var project = Project.open("town")
-  write("routes.txt", pier_routes)
-  project.reload("town")
-  expect project.app.notice == "Not reloaded: {pier_advice}."
-  expect project.app.editor.network.value == network_of("ABC")
-}
-
-fn covered_warning(name: Str) -> Text {
-  "busmap: warning: the name of {name} lies over a line, a marker or another name"
 }
 
 test "--export warns of a name that lies along a line, and still succeeds" {
@@ -222,12 +66,6 @@ test "--export warns of a name that lies along a line, and still succeeds" {
   expect exit_code_of_export() == 0 and Stdout.out == "Exported 5 maps.\n"
   expect Log.lines == [covered_warning("Central Bus Station")]
   expect io.list_names("town/maps").size == 5
-}
-
-fn notice_after_exporting() -> Text {
-  var project = Project.open("town")
-  project.export("town")
-  project.app.notice
 }
 
 test "so does the editor" {
@@ -740,22 +578,4 @@ test "if it skips that stop, the ring is unbroken, and has one marker there" {
   [ring, express] = page.strands else panic("there are two routes")
   expect ring.points.first() == ring.points.last() and sign_of(page, "A").outlines.size == 1
   expect page.stops_touching(ring).has("A") and not page.stops_touching(express).has("A")
-}
-
-test "a flipped bend stays when a minor stop changes, with the editor open or closed" {
-  (before, after) = each(("A,Mill,B", "A,Mill Lane,B"), ("A,B", "A,M,B"), ("A,M,B", "A,B"))
-  start_with("route: 1,{before}".replace(",", "\n"), layout_text("AB", "A0,0 B10,4"))
-  var project = Project.open("town")
-  project.app.editor.flip_bend()
-  project.save("town")
-  write("routes.txt", "route: 1,{after}".replace(",", "\n"))
-  if each(true, false) {
-    project.reload("town")
-    project.export("town")
-  } else {
-    expect exit_code_of_export() == 0
-  }
-
-  second = passenger.read(io.read_text("town/maps/network.svg")).strands[0].points[1]
-  expect second.x == second.y
 }

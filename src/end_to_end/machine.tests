@@ -4,6 +4,7 @@ import system { FakeEnv, FakeLog }
 import ../folder
 import ../helpers { layout_text, line_layout, routes_text, sample_layout, sample_text }
 import ../main
+import ../project { Project }
 
 // This only tells the helpers which fakes to expect. Each file of tests provides its own.
 with Env = FakeEnv { vars: Map(), arguments: ["town"] }, Log = FakeLog.new()
@@ -47,4 +48,21 @@ pub fn saved_pins() -> List<Text> {
 
 pub fn add_settings(settings: Str) {
   write("routes.txt", "{settings}\n{io.read_text("town/routes.txt")}")
+}
+
+pub fn pins_after_reloading(edit project: Project, routes: Str) -> Set<Text> {
+  write("routes.txt", routes)
+  project.reload("town")
+  project.save("town")
+  Set.of(saved_pins())
+}
+
+pub fn covered_warning(name: Str) -> Text {
+  "busmap: warning: the name of {name} lies over a line, a marker or another name"
+}
+
+pub fn notice_after_exporting() -> Text {
+  var project = Project.open("town")
+  project.export("town")
+  project.app.notice
 }
