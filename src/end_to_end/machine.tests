@@ -4,6 +4,7 @@ import system { FakeEnv, FakeLog }
 import ../folder
 import ../helpers { layout_text, line_layout, routes_text, sample_layout, sample_text }
 import ../main
+import ../print_shop { Print }
 import ../project { Project }
 
 // This only tells the helpers which fakes to expect. Each file of tests provides its own.
@@ -65,4 +66,18 @@ pub fn notice_after_exporting() -> Text {
   var project = Project.open("town")
   project.export("town")
   project.app.notice
+}
+
+// Checks each exported map, and returns them with the network's first.
+pub fn prints(name_size: Int = 8) -> List<Print> {
+  network = folder.read_routes("town")
+  whole = print_shop.check(io.read_text("town/maps/network.svg"), network, none, name_size)
+  [whole] + List.filled_by(network.routes.size, route => {
+    file = io.read_text("town/maps/route-{network.routes[route].number}.svg")
+    print_shop.check(file, network, route, name_size)
+  })
+}
+
+pub fn all_maps() -> List<Text> {
+  io.list_names("town/maps").map(name => io.read_text("town/maps/{name}"))
 }
