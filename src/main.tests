@@ -1,13 +1,10 @@
-// These tests run the real main on a fake terminal. Time is simulated, so waiting takes no time.
+// How the program starts and ends. These tests and those in end_to_end/ run the real main on a fake
+// disk and terminal. Time is simulated, so waiting takes no time.
 import sockets { FakeSignals }
 import system { FakeDisk, FakeEnv, FakeLog, FakeStdin, FakeStdout }
 import unix { FakeTerminal }
-import ./helpers { layout_text, routes_text }
-import ./passenger
-import ./end_to_end/machine {
-  all_maps, covered_warning, exit_code_of_export, has_logged, prints, start_with,
-  start_with_letters, start_with_the_sample, write,
-}
+import ./helpers { routes_text }
+import ./end_to_end/machine { exit_code_of_export, has_logged, write }
 
 with Env = FakeEnv { vars: Map(), arguments: ["town"] },
   Fs, Disk, FileInfo, FileControl = FakeDisk.new(),
@@ -52,144 +49,4 @@ test "a missing list of routes is reported, and so is a mistake in one" {
   expect exit_code_of_export() == 1 and has_logged("routes.txt")
   write("routes.txt", "route: 1\nA\nA")
   expect exit_code_of_export() == 1 and has_logged("routes.txt, line 3: this stop comes twice")
-}
-
-// All of a map's badges, as in "A:1,2 C:2".
-fn badges_on(page: passenger.Page) -> Text {
-  signs = page.signs.filter(sign => not sign.badges.is_empty())
-  signs.map(sign => "{sign.name}:{sign.route_numbers().join(",")}").sorted().join(" ")
-}
-
-// The network's come first.
-fn exported_badges() -> List<Text> {
-  expect exit_code_of_export() == 0
-  prints().map(print => badges_on(print.page))
-}
-
-const shared_stretch_pins = "A0,0 B4,0 D12,0 E16,0 F0,4"
-
-test "a route's sheet numbers another route at the two ends of the stretch that they share" {
-  start_with_letters("ABCDE {each("FBCDG", "GDCBF")}", "{shared_stretch_pins} G16,4", "paper: A4")
-  expect exported_badges() == ["A:1 E:1 F:2 G:2", "A:1 B:2 D:2 E:1", "B:1 D:1 F:2 G:2"]
-}
-
-test "the other route's badges are in its color, though its line is faded" {
-  start_with_letters("ABCDE FBCD", shared_stretch_pins, "paper: A4")
-  expect exit_code_of_export() == 0
-  page = prints()[1].page
-  expect page.strands.map(strand => strand.color) == ["#dcdee3", "#d7263d"]
-  expect page.signs.flat_map(sign => sign.badges.map(badge => badge.color))
-    == ["#d7263d", "#1b6fd1", "#1b6fd1", "#d7263d"]
-}
-
-test "without paper, every map numbers the routes only at their ends" {
-  start_with_letters("ABCDE FBCDG", "{shared_stretch_pins} G16,4")
-  expect exit_code_of_export() == 0
-  expect all_maps().map(file => badges_on(passenger.read(file)))
-    == List.filled(3, copy "A:1 E:1 F:2 G:2")
-}
-
-test "a route that passes a stop twice is numbered there once" {
-  start_with_letters("ABCDE FBCDCBF", shared_stretch_pins, "paper: A4")
-  expect exported_badges()[1..] == ["A:1 B:2 D:2 E:1", "B:1 D:1 F:2"]
-}
-
-test "a route that leaves and joins again is numbered at both stops, and at the ends" {
-  start_with_letters("ABCDEFG ABCHEFG", "A0,0 C4,0 E12,0 G16,0 H8,4", "paper: A4")
-  expect exported_badges()[1] == "A:1,2 C:2 E:2 G:1,2"
-}
-
-const crossroads_pins = "M0,0 W-8,0 E8,0 N0,-8 S0,8"
-
-test "badges go in the order that the routes are listed" {
-  list = "paper: A4\nroute: 9\nW\nM\nE\nroute: 10\nN\nM\nS\nroute: 2\nM\nQ"
-  start_with(list, layout_text("WME NMS MQ", "{crossroads_pins} Q6,6"))
-  [_, nine, _, two] = exported_badges() else panic("there are four maps")
-  expect nine == "E:9 M:10,2 W:9" and two == "M:9,10,2 Q:2"
-}
-
-test "lines that cross with no stop in common get no badge" {
-  start_with_letters("AB CD", "A0,0 B10,0 C5,-5 D5,5", "paper: A4")
-  expect exported_badges()[1..] == ["A:1 B:1", "C:2 D:2"]
-}
-
-test "where a loop begins and ends, a route that runs along it is numbered" {
-  start_with_letters("ABCDA FDABG", "A0,0 B6,0 C6,6 D0,6 F-4,10 G10,-4", "paper: A4")
-  expect exported_badges()[1..] == ["A:1,2 B:2 D:2", "A:1 B:1 D:1 F:2 G:2"]
-}
-
-test "an express that skips the stops where it joins and leaves is numbered where it calls" {
-  start_with_letters("ABCDE FbCdG", "{shared_stretch_pins} G16,4", "paper: A4")
-  expect exported_badges()[1..] == ["A:1 C:2 E:1", "C:1 F:2 G:2"]
-}
-
-test "the sample's express has no badges at the stops that it skips" {
-  start_with_the_sample("paper: A4")
-  expect exported_badges()[6]
-    == "Airport:X1 Central Station:3,4 Harbour:1,4,X1 Hospital:2,7 Old Bridge:2 Park Gate:1,5"
-  expect sign_of(prints()[6].page, "Town Hall").name_color == "#a4a9b2"
-}
-
-test "a sheet with no room for a stop's badges is refused, and a larger one has them all" {
-  others = List.filled_by(20, at => "{101 + at}")
-  routes = routes_text("WME") + others.map(number => "route: {number}\nN\nM\nS\n").join("")
-  start_with("paper: A2\nroute paper: 120x120\n{routes}", layout_text("WME NMS", crossroads_pins))
-  expect exit_code_of_export() == 1 and not io.exists("town/maps")
-  expect Log.lines == [
-    "busmap: can't export: route-1.svg doesn't fit: the name of M can't stay within the margins. "
-      + "The smallest paper that it would fit is A5 landscape",
-  ]
-
-  write("routes.txt", "paper: A2\nroute paper: A3\n{routes}")
-  expect exported_badges()[1] == "E:1 M:{others.join(",")} W:1"
-  expect Stdout.out == "Exported 22 maps.\n"
-}
-
-test "a name that only its badges leave covered is warned of" {
-  // The last two routes run on each side of the first, with room between for just a letter.
-  pins = "M0,0 N0,-12 S0,12 W-4,0 E4,0 A-1,-5 B-1,5 C1,-5 D1,5"
-  start_with_letters("NMS WME WME WME AB CD", pins, "paper: A4")
-  expect exported_badges()[1] == "M:2,3,4 N:1 S:1"
-  expect prints()[..2].map(print => print.page.is_name_covered(1)) == [false, true]
-  expect Log.lines == [covered_warning("M") + " in route-1.svg"]
-}
-
-const ring_pins = "E0,0 A4,0 B8,0 C8,6 D0,6 F0,-3 G5,3"
-
-fn exported_ring(routes: Str, settings: Str) -> passenger.Page {
-  start_with_letters(routes, ring_pins, settings)
-  expect exit_code_of_export() == 0
-  passenger.read(io.read_text("town/maps/network.svg"))
-}
-
-fn sign_of(page: passenger.Page, name: Str) -> passenger.Sign {
-  page.signs.first_where(sign => sign.name == name) else panic("it's on the map")
-}
-
-// How far down the strand is on the street from E to B, at this distance across the page.
-fn height_at(strand: passenger.Stroke, x: F64) -> F64 {
-  for at in 1..strand.points.size {
-    (from, to) = (strand.points[at - 1], strand.points[at])
-    if min(from.x, to.x) < x < max(from.x, to.x) and from.y.abs() < 20.0 { return from.y }
-  }
-
-  panic("it's on that street")
-}
-
-test "a route keeps to one side of a ring where the ring's list begins" {
-  routes = "{each("ABCDEA", "AEDCBA", "CDEABC")} {each("FEABG", "GBAEF")}"
-  page = exported_ring(routes, each("", "paper: A4"))
-  a = sign_of(page, "A").outlines[0].points[0].x
-  [before, after] = [0.5 * a, 1.5 * a].map(x => {
-    height_at(page.strands[1], x) - height_at(page.strands[0], x)
-  }) else panic("there are two")
-
-  expect before == after
-}
-
-test "if it skips that stop, the ring is unbroken, and has one marker there" {
-  page = exported_ring("{each("ABCDEA", "AEDCBA")} FEaBG", each("", "paper: A4"))
-  [ring, express] = page.strands else panic("there are two routes")
-  expect ring.points.first() == ring.points.last() and sign_of(page, "A").outlines.size == 1
-  expect page.stops_touching(ring).has("A") and not page.stops_touching(express).has("A")
 }

@@ -217,6 +217,10 @@ pub fn Page.stops_on(self, strand: Stroke) -> List<Text> {
   names_along(strand, @signs.flat_map(sign => sign.insides.map(stroke => (sign.name, stroke))), 0.0)
 }
 
+pub fn Page.sign_of(self, name: Str) -> Sign {
+  @signs.first_where(sign => sign.name == name) else panic("it's on the map")
+}
+
 pub fn Page.shows(self, stroke: Stroke) -> Bool {
   stroke.points.all(point => {
     @low.x + stroke.reach <= point.x <= @high.x - stroke.reach

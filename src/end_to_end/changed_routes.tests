@@ -91,8 +91,7 @@ test "so it does if the route was added while the editor was closed" {
   write("routes.txt", sample_text() + "route: 9\nBrewery\nAirport")
   expect exit_code_of_export() == 0
   page = passenger.read(io.read_text("town/maps/network.svg"))
-  sign = page.signs.first_where(sign => sign.name == "Brewery") else panic("it's on the map")
-  corners = sign.outlines[0].points
+  corners = page.sign_of("Brewery").outlines[0].points
   steps = corners[0].mix(corners[2], 0.5) / Project.open("town").app.editor.printed.scale.step
   expect (steps.x + 8.0).abs() < 0.2 and steps.y.abs() < 0.2
 

@@ -1,8 +1,8 @@
 // These run whole copies of the program on a simulated machine.
 import extra/tui
 import server/scenarios { HostProcess, becomes_true, read_file, start_command, write_file }
-import ./helpers { line_layout, routes_text }
-import ./main
+import ../helpers { line_layout, routes_text }
+import ../main
 
 fn has_shown(editor: HostProcess, text: Str) -> Bool {
   becomes_true(2s, () => {
