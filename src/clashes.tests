@@ -1,16 +1,11 @@
 import vectors { vec2 }
-import ./helpers { Tangle, arranged, network_of }
+import ./helpers { Tangle, plan_of }
 
 const everywhere = Rect { low: vec2(-1e9, -1e9), high: vec2(1e9, 1e9) }
 
 fn first_in(plan: Plan, step: F64, view: Rect = everywhere) -> Clash? {
   scale = diagram.print_scale(step)
   first(plan, plan.strands(scale), scale, plan.draw_for_print(), view)
-}
-
-fn plan_of(routes: Str, pins: Str) -> Plan {
-  network = network_of(routes)
-  Plan.new(network, arranged(network, pins))
 }
 
 test "bundles on neighboring streets touch once no paper shows between them" {

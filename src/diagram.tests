@@ -1,11 +1,10 @@
 import ./grid { Heading, Point }
-import ./helpers { Tangle, arranged, id, is_circular, laps_again, network_of, town }
+import ./helpers {
+  Tangle, arranged, drawing_of, id, is_circular, laps_again, network_of, plan_of, town,
+}
 import ./shapes { Spot }
 
-fn printed(routes: Str, pins: Str) -> Drawing {
-  network = network_of(routes)
-  Plan.new(network, arranged(network, pins)).draw_for_print()
-}
+fn drawn(routes: Str, pins: Str) -> Drawing { drawing_of(network_of(routes), pins) }
 
 fn height(marker: Marker) -> F64 {
   (low, high) = marker.pieces[0].bounds()
@@ -14,46 +13,45 @@ fn height(marker: Marker) -> F64 {
 
 test "a marker widens with each route that serves it" {
   heights = ["ABC", "ABC CBA", "ABC CBA ABC"].map(routes => {
-    height(printed(routes, "A0,0 C4,0").markers[1])
+    height(drawn(routes, "A0,0 C4,0").markers[1])
   })
 
   expect heights == [16.0, 31.0, 42.0]
 }
 
 test "a marker is split around an express that has to run down the middle" {
-  drawing = printed("ABCD AbCE ABCF", "A0,0 C4,0 D6,-2 E6,0 F6,2")
+  drawing = drawn("ABCD AbCE ABCF", "A0,0 C4,0 D6,-2 E6,0 F6,2")
   expect drawing.markers.map(marker => marker.pieces.size) == [1, 2, 1, 1, 1, 1]
   expect drawing.troubles.is_empty()
 }
 
 test "a transfer at a fork stays in one piece beside an express" {
-  drawing = printed("ABD ABD ABC ABC AbC", "A0,0 B3,0 C6,-3 D6,3")
+  drawing = drawn("ABD ABD ABC ABC AbC", "A0,0 B3,0 C6,-3 D6,3")
   expect drawing.markers[1].pieces.size == 1 and drawing.troubles.is_empty()
 }
 
 test "a route that only happens to run past a stop gets a strand, and no marker" {
-  drawing = printed("ABC AC", "A0,0 C4,0")
+  drawing = drawn("ABC AC", "A0,0 C4,0")
   expect drawing.markers[1].dots.map(dot => dot.route) == [0] and drawing.troubles.is_empty()
 }
 
 test "a stop slides out from under a route that crosses it" {
-  drawing = printed("ABC DE", "A-2,0 C2,0 D0,-2 E0,2")
+  drawing = drawn("ABC DE", "A-2,0 C2,0 D0,-2 E0,2")
   spot = drawing.markers[1].dots[0].spot
   expect spot.y == 0.0 and 9.25 <= spot.x < 12.0 and drawing.troubles.is_empty()
 }
 
 test "a ring's first stop slides as one marker, wherever the list begins and whichever way it runs" {
   network = network_of("{each("ABCDEA", "AEDCBA", "CDEABC", "ABCDEABCDEA")} FG")
-  drawing =
-    Plan.new(network, arranged(network, "E0,0 A4,0 B8,0 C8,6 D0,6 F4,-3 G4,3")).draw_for_print()
+  drawing = drawing_of(network, "E0,0 A4,0 B8,0 C8,6 D0,6 F4,-3 G4,3")
   [piece] = drawing.markers[id(network, "A")].pieces else panic("it has one piece")
   expect 9.25 <= piece.center().x - 4.0 * drawing.scale.step < 24.0 and drawing.troubles.is_empty()
   expect stops_met(network, drawing, 0) == network.routes[0].stops()
 }
 
 test "stops with no room are reported" {
-  expect printed("ABCDEFGH", "A0,0 H1,0").troubles[0] == :crowded(1, 0)
-  expect printed("ABCDEFG HI HI HI", "A-1,0 G1,0 H0,-2 I0,2").troubles.has(:covered(3, 2))
+  expect drawn("ABCDEFGH", "A0,0 H1,0").troubles[0] == :crowded(1, 0)
+  expect drawn("ABCDEFG HI HI HI", "A-1,0 G1,0 H0,-2 I0,2").troubles.has(:covered(3, 2))
 }
 
 // The stops whose markers someone would meet, who followed a strand with a pencil as wide as it.
@@ -107,7 +105,7 @@ test "following a strand meets just its own stops, in order, or there's trouble"
 
 test "a route that drives past its own later stop isn't shown as serving it yet" {
   network = network_of("ACB")
-  drawing = printed("ACB", "A0,0 B2,0 C4,0")
+  drawing = drawn("ACB", "A0,0 B2,0 C4,0")
   expect drawing.troubles.is_empty()
   expect stops_met(network, drawing, 0) == ["A", "C", "B"].map(letter => id(network, letter))
 }
@@ -220,7 +218,7 @@ test "nor at sharp corners that are a single step apart" {
 
 test "the grid only grows for a sharp corner if the streets beside it are short" {
   routes = "ABC ".repeat(5)
-  expect printed(routes, "A0,0 B3,0 C0,3").scale.step == printed(routes, "A0,0 C6,0").scale.step
+  expect drawn(routes, "A0,0 B3,0 C0,3").scale.step == drawn(routes, "A0,0 C6,0").scale.step
 }
 
 test "a marker never slides more than a step from its due place" (tangle: Tangle) {
@@ -245,12 +243,11 @@ test "a stop that would have to slide further is reported" {
   // The wide bundles that cross B's street leave no gap within a step and a half of it.
   routes = "ABC " + "DE FG HI JK LM ".repeat(6)
   pins = "A-4,4 C4,-4 D-4,-2 E2,4 F-3,-2 G2,3 H-2,-2 I2,2 J-2,-3 K3,2 L-2,-4 M4,2"
-  expect printed(routes, pins).troubles.any(trouble => trouble is :covered(1, _))
+  expect drawn(routes, pins).troubles.any(trouble => trouble is :covered(1, _))
 }
 
 test "only the stops that are marked can lack room, and a wider grid gives them some" {
-  network = network_of("ABCDEFGH")
-  plan = Plan.new(network, arranged(network, "A0,0 H1,0"))
+  plan = plan_of("ABCDEFGH", "A0,0 H1,0")
   drawing = plan.draw(48.0, 48.0, List.filled_by(8, stop => stop is 0 | 6 | 7))
   expect drawing.markers.map(marker => marker.pieces.size) == [1, 0, 0, 0, 0, 0, 1, 1]
   expect drawing.troubles == [:crowded(7, 6)]

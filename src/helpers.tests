@@ -2,6 +2,7 @@
 import random
 import ./arrangement { Arrangement }
 import ./courses { Course }
+import ./diagram { Drawing, Plan }
 import ./grid { Point }
 import ./layout { Layout }
 import ./network { Network, Route, StopId }
@@ -68,6 +69,16 @@ pub fn arranged(network: Network, pins: Str) -> Arrangement {
   }
 
   arrangement
+}
+
+pub fn plan_of(routes: Str, pins: Str) -> Plan {
+  network = network_of(routes)
+  Plan.new(network, arranged(network, pins))
+}
+
+// The diagram as it's exported without paper.
+pub fn drawing_of(network: Network, pins: Str) -> Drawing {
+  Plan.new(network, arranged(network, pins)).draw_for_print()
 }
 
 // The layout.json that the editor would save for these routes and pins.

@@ -1,5 +1,5 @@
 import ./diagram { Plan }
-import ./helpers { arranged, first_arrangement, network_of, sample }
+import ./helpers { drawing_of, first_arrangement, network_of, plan_of, sample }
 
 test "no name in the sample town touches a line, a marker or another name" {
   network = sample()
@@ -16,29 +16,28 @@ test "no name in the sample town touches a line, a marker or another name" {
 
 test "a name goes beside an upright line, and a route's ends get its badge" {
   network = network_of("ABC CD")
-  all = place(network, Plan.new(network, arranged(network, "A0,0 C0,4 D0,6")).draw_for_print())
+  all = place(network, drawing_of(network, "A0,0 C0,4 D0,6"))
   expect all[1].anchor == :start and all[1].center.y == 96.0
   expect all.map(label => label.badges) == [[0], [], [0, 1], [1]]
 }
 
 test "a name is bold where a route ends, even if it has no badge there" {
   network = network_of("NmS MQ")
-  drawing = Plan.new(network, arranged(network, "N0,-4 M0,0 S0,4 Q4,0")).draw_for_print()
+  drawing = drawing_of(network, "N0,-4 M0,0 S0,4 Q4,0")
   label = place(network, drawing, OnPaper { featured: 0 })[1]
   expect label.is_bold and label.badges == []
 }
 
 test "a stop that isn't marked isn't named" {
   network = network_of("ABC CD")
-  drawing = Plan.new(network, arranged(network, "A0,0 C0,4 D0,6"))
-    .draw(48.0, 48.0, [false, false, true, true])
+  drawing = plan_of("ABC CD", "A0,0 C0,4 D0,6").draw(48.0, 48.0, [false, false, true, true])
   expect place(network, drawing).map(label => label.stop) == [2, 3]
 }
 
 // A level street of 480 pixels, whose right end has this name.
 fn label_within(name: Str, size: Spot) -> Label {
   var network = network_of("AB")
-  drawing = Plan.new(network, arranged(network, "A0,0 B10,0")).draw_for_print()
+  drawing = drawing_of(network, "A0,0 B10,0")
   network.stops[1] = name
   used = Rect { low: vec2(-8.0, -8.0), high: vec2(488.0, 8.0) }
   all = place(network, drawing, OnPaper { limit: Limit { size, used } })
@@ -62,7 +61,7 @@ test "a name that has moved along has its badge at the end that's nearer to its 
 
 test "as a last resort, a name lies across its own marker" {
   network = network_of("AB")
-  drawing = Plan.new(network, arranged(network, "A0,0 B10,0")).draw_for_print()
+  drawing = drawing_of(network, "A0,0 B10,0")
   marker = drawing.markers[0]
   label = best_place(place(network, drawing)[0], marker, none, tried => {
     if tried.box().touches(marker.pieces[0]) { cost_of_an_overlap } else { cost_of_straying }
@@ -77,7 +76,7 @@ test "a name that's too large for the limit keeps its size" {
 
 test "a line that's been cut off covers no name" {
   network = network_of("AB CD")
-  drawing = Plan.new(network, arranged(network, "A0,0 B9,0 C0,2 D9,2")).draw_for_print()
+  drawing = drawing_of(network, "A0,0 B9,0 C0,2 D9,2")
   label = Label { ..place(network, drawing)[0], center: vec2(200.0, 96.0) }
   expect covered([label], drawing) == [0]
   expect covered([label], drawing, Rect { low: vec2(0.0, 0.0), high: vec2(500.0, 90.0) }) == []

@@ -42,7 +42,7 @@ test "the terminal is put back after SIGTERM" {
 test "it says so if there's no terminal" {
   write("routes.txt", routes_text("ABC"))
   Terminal.attached = false
-  expect main() == 1 and Log.lines.any(line => line.contains("can't use the terminal"))
+  expect main() == 1 and has_logged("can't use the terminal")
 }
 
 test "a missing list of routes is reported, and so is a mistake in one" {

@@ -2,15 +2,16 @@ import random
 import ./diagram { Plan }
 import ./arrangement { Arrangement }
 import ./fitting { Fitter }
-import ./helpers { Tangle, arranged, first_arrangement, is_circular, network_of, sample, town }
+import ./helpers {
+  Tangle, arranged, drawing_of, first_arrangement, is_circular, network_of, sample, town,
+}
 import ./paper { PaperChoice, Printing }
 import ./passenger
 import ./print_shop
 import ./route_list
 
 fn map_of(network: Network, pins: Str, featured: Size?) -> Text {
-  drawing = Plan.new(network, arranged(network, pins)).draw_for_print()
-  Sheet.new(network, drawing).map(featured)
+  Sheet.new(network, drawing_of(network, pins)).map(featured)
 }
 
 fn line_with(page: Str, text: Str) -> Text {
@@ -97,7 +98,7 @@ test "in the files, a route meets just its own stops, beside an express and arou
     ("ACB", "A0,0 B2,0 C4,0"),
   )
   network = network_of(routes)
-  drawing = Plan.new(network, arranged(network, pins)).draw_for_print()
+  drawing = drawing_of(network, pins)
   expect drawing.troubles.is_empty()
   check_maps(network, drawing)
 }

@@ -5,8 +5,8 @@ import ./route_list
 import ./editor { Editor }
 import ./grid { Point }
 import ./helpers {
-  arranged, close_streets, close_streets_layout, first_arrangement, network_of, routes_text, sample,
-  sample_text,
+  arranged, close_streets, close_streets_layout, first_arrangement, routes_text, sample,
+  sample_text, star_layout, star_text,
 }
 import ./layout { Layout }
 
@@ -17,20 +17,22 @@ const escape = "\x1b"
 
 type Desk { app: App, session: ui.Session }
 
-fn desk_with(routes: Str, pins: Str) -> Desk {
-  network = network_of(routes)
-  Desk {
-    app: App { editor: Editor.new(network, arranged(network, pins)) },
-    session: ui.Session.new((80, 24)),
-  }
+fn Desk.new(network: Network, pins: Arrangement, size: (Int, Int) = (80, 24)) -> Desk {
+  Desk { app: App { editor: Editor.new(network, pins) }, session: ui.Session.new(size) }
 }
 
-fn sample_desk(size: (Int, Int)) -> Desk {
-  Desk {
-    app: App { editor: Editor.new(sample(), first_arrangement(sample())) },
-    session: ui.Session.new(size),
-  }
+fn desk_with(routes: Str, pins: Str, settings: Str = "") -> Desk {
+  network = route_list.parse("{settings}\n{routes_text(routes)}")
+  Desk.new(network, arranged(network, pins))
 }
+
+// Opens the texts of a routes.txt and a layout.json.
+fn desk_with_files(list: Str, layout: Str = "\{}") -> Desk {
+  network = route_list.parse(list)
+  Desk.new(network, json.decode_saved<Layout>(layout).arrange(network))
+}
+
+fn sample_desk(size: (Int, Int)) -> Desk { Desk.new(sample(), first_arrangement(sample()), size) }
 
 // Returns the text on the screen after these keys.
 fn Desk.press(edit self, keys: Str) -> Text {
@@ -100,7 +102,7 @@ test "the search ignores case, just as the stops' names do" {
     ("ΟΔΌΣ", "Οδός"),
   )
   list = sample_text() + "\nroute: 9\nAirport\nHauptstraße\nΟδός"
-  var desk = desk_on_paper(list, first_arrangement)
+  var desk = desk_with_files(list)
   _ = desk.press("/{typed}\r")
   expect desk.app.dialog is none and desk.app.editor.network.stops[desk.app.editor.selected] == name
 }
@@ -174,15 +176,10 @@ const map_window = (132, 45)
 // Eight routes share a street of 55 stops, which are a step apart.
 fn long_street_desk() -> Desk {
   stops = List.filled_by(55, at => "S{at}\n").join("")
-  network = route_list.parse(
-    List.filled_by(8, at => "route: {at + 1}\n{stops}").join("")
-  ) catch mistake {
-    panic("{mistake}")
-  }
-
+  network = route_list.parse(List.filled_by(8, at => "route: {at + 1}\n{stops}").join(""))
   var pins = Arrangement.new(55)
   expect pins.pin(0, Point { x: 0, y: 0 }) and pins.pin(54, Point { x: 0, y: 54 })
-  Desk { app: App { editor: Editor.new(network, pins) }, session: ui.Session.new((160, 48)) }
+  Desk.new(network, pins, (160, 48))
 }
 
 fn Desk.scene(self) -> Scene {
@@ -227,20 +224,10 @@ test "at three pixels to a step, every stop in view has its marker" {
     and desk.marked_stops() == List.filled_by(24, at => Size(at))
 }
 
-fn desk_on_paper(list: Str, pins: fn(Network) -> Arrangement) -> Desk {
-  network = route_list.parse(list) catch mistake { panic("{mistake}") }
-  Desk {
-    app: App { editor: Editor.new(network, pins(network)) },
-    session: ui.Session.new((80, 24)),
-  }
-}
-
 fn Desk.top_line(edit self, keys: Str) -> Text { @press(keys).lines()[0].words().list().join(" ") }
 
 test "the top line says whether the network fits its paper, after every change" {
-  layout = json.decode_saved<Layout>(close_streets_layout)
-  var desk =
-    desk_on_paper("paper: A3\n{routes_text(close_streets)}", network => layout.arrange(network))
+  var desk = desk_with_files("paper: A3\n{routes_text(close_streets)}", close_streets_layout)
   (fits, fails_to) = ("Bus network A3 landscape: fits", "Bus network A3 landscape: doesn't fit (t)")
   expect desk.top_line("") == fails_to
   shown = desk.press("t")
@@ -252,34 +239,24 @@ test "the top line says whether the network fits its paper, after every change" 
 }
 
 test "it counts the covered names, however long the title is, and t goes to them" {
-  routes = routes_text("NXS WXE AXB CXD").replace("X", "Central Bus Station")
-  var desk = desk_on_paper("title: {"Bus ".repeat(30)}\npaper: A4\n{routes}", network => {
-    short = network_of("NXS WXE AXB CXD")
-    expect short.stops.size == network.stops.size
-    arranged(short, "X0,0 N0,-4 S0,4 W-4,0 E4,0 A4,-4 B-4,4 C-4,-4 D4,4")
-  })
-
+  var desk = desk_with_files("title: {"Bus ".repeat(30)}\npaper: A4\n{star_text()}", star_layout())
   expect desk.top_line("").ends_with("A4 portrait: 1 name covered (t)")
   shown = desk.press("t")
   expect shown.contains("Central Bus Station, pinned") and shown.contains("its name is covered")
 }
 
 test "the stops that have no room are those of the network's sheet" {
-  var roomy =
-    desk_on_paper("paper: A4\n{routes_text("ABCDEFGH")}", network => arranged(network, "A0,0 H1,0"))
+  var roomy = desk_with("ABCDEFGH", "A0,0 H1,0", "paper: A4")
   expect roomy.top_line("") == "Bus network A4 landscape: fits"
   expect not roomy.press("\t").contains("too close")
 
-  var tight = desk_on_paper(
-    "paper: A4\n{routes_text("ABCD")}",
-    network => arranged(network, "A0,0 C2,0 D200,0"),
-  )
+  var tight = desk_with("ABCD", "A0,0 C2,0 D200,0", "paper: A4")
   expect tight.top_line("") == "Bus network No room for 2 stops (t) A4 landscape: doesn't fit (t)"
   expect tight.press("t").contains("B is too close to A")
 }
 
 test "a sheet may not fit with no stop to go to" {
   list = "title: {"W".repeat(99)}\npaper: 600x400\n{routes_text("AB")}"
-  var desk = desk_on_paper(list, first_arrangement)
+  var desk = desk_with_files(list)
   expect desk.top_line("t").ends_with("600x400 mm: doesn't fit")
 }
