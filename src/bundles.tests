@@ -73,17 +73,17 @@ test "routes have their own strands, and keep their order while they're together
   check_network(network, tangle.arrangement(network))
 }
 
-test "the same holds in a town's wide bundles" (seed: u64) {
+test "routes keep their own strands and their order in a town's wide bundles" (seed: u64) {
   (network, pins) = town(seed)
   check_network(network, pins)
 }
 
-test "and among rings, wherever their lists begin" (seed: u64) {
+test "rings keep their own strands and their order, wherever their lists begin" (seed: u64) {
   (network, pins) = town(seed, true)
   check_network(network, pins)
 }
 
-test "the same holds for walks that keep doubling back over each other" (
+test "walks that keep doubling back over each other keep their strands and their order" (
   walks: List<List<Heading>>,
 ) {
   check_strands(walks.first_items(5).map(walk => {

@@ -14,13 +14,13 @@ test "bundles on neighboring streets touch once no paper shows between them" {
   expect first_in(plan, 39.4) is some(:touch(_, _, spot)) and 20.0 <= spot.x / 39.4 <= 30.0
 }
 
-test "only what's in view counts" {
+test "strands clash only where they're in view" {
   plan = plan_of("AB CD", "A0,0 B30,0 C20,1 D50,1")
   expect first_in(plan, 6.0, Rect { low: vec2(0.0, -9.0), high: vec2(110.0, 9.0) }) is none
   expect first_in(plan, 6.0, Rect { low: vec2(0.0, -9.0), high: vec2(130.0, 9.0) }) is not none
 }
 
-test "a route may not touch itself either" {
+test "a route may not come to touch itself" {
   plan = plan_of("ABCD", "A0,0 B9,0 C9,1 D0,1")
   expect first_in(plan, 7.0) is none and first_in(plan, 6.0) is some(:touch(0, 0, _))
 }
@@ -60,7 +60,7 @@ test "a crossing may grow a little as a cramped corner gets room to round" {
   expect first_in(plan, each(80.0, 104.0, 320.0)) is none
 }
 
-test "but such a corner may not come to touch a strand that it was clear of" {
+test "a corner that rounds out may not come to touch a strand that it was clear of" {
   plan = plan_of("AB CD CDADBED CDADCFED", "A0,3 B-1,3 C1,0 D0,4 E-3,1")
   expect first_in(plan, 80.0) is none
     and first_in(plan, 104.0) is some(:touch(3, 3, spot))
@@ -82,7 +82,7 @@ fn rounds_out(plan: Plan, route: Size, step: F64, spot: Spot) -> Bool {
   false
 }
 
-test "nothing else clashes on a grid that's as wide as it is without paper, or wider" (
+test "only a corner that rounds out clashes on a grid at least as wide as without paper" (
   tangle: Tangle,
 ) {
   network = tangle.network()

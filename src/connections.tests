@@ -17,7 +17,7 @@ test "a route is numbered where it crosses at a stop, and nowhere if there's non
   expect numbered("WME NMS") == "M" and numbered("AB CD") == ""
 }
 
-test "it's numbered where either route ends, even if the neighbors there are the same" {
+test "a route is numbered where either route ends, even if the neighbors there are the same" {
   expect numbered("ABCDA FDABG") == "ABD" and numbered("FDABG ABCDA") == "ABD"
 }
 

@@ -200,17 +200,19 @@ test "strands that go through a point together never touch there" (tangle: Tangl
   expect knots(network, tangle.arrangement(network)) == []
 }
 
-test "nor do they in a town's wide bundles" (seed: u64) {
+test "in a town's wide bundles, strands that go through a point together never touch there" (
+  seed: u64,
+) {
   (network, pins) = town(seed)
   expect knots(network, pins) == []
 }
 
-test "nor where a ring's list begins" (seed: u64) {
+test "strands that go on together never touch where a ring's list begins" (seed: u64) {
   (network, pins) = town(seed, true)
   expect knots(network, pins) == []
 }
 
-test "nor at sharp corners that are a single step apart" {
+test "strands that go on together never touch at sharp corners that are a single step apart" {
   network = network_of("ABCD DCBA ".repeat(each(1..7)))
   pins = each("A0,0 B1,0 C0,1 D1,1", "A0,0 B1,0 C0,1 D0,-1", "A0,0 B5,0 C4,1 D9,1")
   expect knots(network, arranged(network, pins)) == []
@@ -239,7 +241,7 @@ test "a marker never slides more than a step from its due place" (tangle: Tangle
   }
 }
 
-test "a stop that would have to slide further is reported" {
+test "a stop that would have to slide more than a step is reported" {
   // The wide bundles that cross B's street leave no gap within a step and a half of it.
   routes = "ABC " + "DE FG HI JK LM ".repeat(6)
   pins = "A-4,4 C4,-4 D-4,-2 E2,4 F-3,-2 G2,3 H-2,-2 I2,2 J-2,-3 K3,2 L-2,-4 M4,2"

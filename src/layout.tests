@@ -48,7 +48,7 @@ test "of equally near points, a stop gets one on its street" {
   expect changed("ABC YZ", "A0,0 C4,0 Y2,0 Z2,5", "ABC YZ BC") == "A0,0 B1,0 C4,0 Y2,0 Z2,5"
 }
 
-test "the stop that's listed first chooses first" {
+test "of two stops that are newly pinned, the one that's listed first chooses first" {
   expect changed("ABCD", "A0,0 D2,0", "ABCD BC") == "A0,0 B1,0 C1,-1 D2,0"
   expect changed("ABCD", "A0,0 D2,0", "CB ABCD") == "A0,0 B1,-1 C1,0 D2,0"
 }
@@ -164,7 +164,10 @@ test "no change of routes moves a pin, or a minor stop further than it must" (
   check_change(before, a.arrangement(before), b.network())
 }
 
-test "nor does one in a town" (a: u64, b: u64) {
+test "in a town, no change of routes moves a pin, or a minor stop further than it must" (
+  a: u64,
+  b: u64,
+) {
   (before, pins) = town(a)
   check_change(before, pins, town(b).0)
 }
@@ -172,7 +175,7 @@ test "nor does one in a town" (a: u64, b: u64) {
 type Offset = Int where -7 <= it <= 7
 
 // The street is short, so that its stops compete for points, with each other and with other pins.
-test "nor on a crowded street, even in a corner of the sheet" (
+test "on a crowded street, even in the grid's corner, no stop moves further than it must" (
   end: (Offset, Offset),
   others: List<(Offset, Offset)>,
   is_flipped: Bool,
@@ -317,7 +320,7 @@ fn Layout.older(self, has_streets: Bool) -> Layout {
   Layout { ..self, streets: kept.map(street => DrawnStreet { ..street, routes: none }) }
 }
 
-test "the flips in an older layout are carried over too" {
+test "the flips in an older layout are carried over" {
   has_streets = each(true, false)
   saved = with_a_flip(each("AB", "AMB", "AMNB")).older(has_streets)
   expect flipped_after(saved, "=1 B X A") == "AXB" and flipped_after(saved, "=1 A B") == "AB"

@@ -39,7 +39,7 @@ test "the terminal is put back after SIGTERM" {
   expect Terminal.mode is :normal and Signals.exit_signal == :term
 }
 
-test "it says so if there's no terminal" {
+test "the editor says so if there's no terminal" {
   write("routes.txt", routes_text("ABC"))
   Terminal.attached = false
   expect main() == 1 and has_logged("can't use the terminal")

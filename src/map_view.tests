@@ -73,12 +73,15 @@ test "at every zoom, just the minor stops that are too close together are left o
   check_left_out(network, tangle.arrangement(network), selected)
 }
 
-test "so they are in a town" (seed: u64, selected: u8) {
+test "in a town, just the minor stops that are too close together are left out" (
+  seed: u64,
+  selected: u8,
+) {
   (network, pins) = town(seed)
   check_left_out(network, pins, selected)
 }
 
-test "so they are beside an express, on a diagonal, around a bend, and where some have no room" {
+test "just the close minor stops are left out by an express, on a diagonal or bend, or in a crowd" {
   network = network_of("ABCDEFG AbCdefG GFEDCBA")
   pins = each("A0,0 G6,0", "A0,0 G6,6", "A0,0 G7,3", "A0,0 C9,0 G12,0", "A0,0 C2,0 G3,0")
   check_left_out(network, arranged(network, pins), each(0, 2))

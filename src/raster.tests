@@ -45,7 +45,7 @@ test "a stop that's served one way only is marked on that strand alone" {
     """
 }
 
-test "so is one that's close to where its route turns back, whether or not it stops there" {
+test "a stop that's served one way, close to a U-turn, is marked on that strand alone" {
   camera = Camera { center: vec2(2.0, 0.0), level: 7 }
   (routes, pins) = each(("ABCbA", "A0,0 B3,0 C4,0"), ("ABcbA CD", "A0,0 B3,0 C4,0 D8,0"))
   rows = picture(routes, pins, camera, (20, 3)).lines()
@@ -131,12 +131,15 @@ fn check_order(network: Network, pins: Arrangement, left_out: Set<StopId> = Set(
   }
 }
 
-test "no strand meets its stops out of order, or once too often" (tangle: Tangle) {
+test "on the screen, no strand meets its stops out of order, or once too often" (tangle: Tangle) {
   network = tangle.network()
   check_order(network, tangle.arrangement(network))
 }
 
-test "nor does it in a town's wide bundles" (seed: u64, has_rings: Bool) {
+test "on the screen, strands meet their stops in order in a town's wide bundles" (
+  seed: u64,
+  has_rings: Bool,
+) {
   (network, pins) = town(seed, has_rings)
   check_order(network, pins)
 }
@@ -147,14 +150,18 @@ fn minor_stops_but_one(pins: Arrangement, selected: u8) -> Set<StopId> {
 }
 
 // Markers that overlapped a minor stop's now stand apart, and so have an order to read.
-test "nor does it when minor stops are left out" (tangle: Tangle, seed: u64, selected: u8) {
+test "on the screen, strands meet their stops in order when minor stops are left out" (
+  tangle: Tangle,
+  seed: u64,
+  selected: u8,
+) {
   network = tangle.network()
   for (routes, pins) in [(network, tangle.arrangement(network)), town(seed)] {
     check_order(routes, pins, minor_stops_but_one(pins, selected))
   }
 }
 
-test "nor does it where a slanted marker ends just short of the next" {
+test "on the screen, stops are in order where a slanted marker ends just short of the next" {
   network = network_of("AB DCaCEFA FA FA FA")
   check_order(network, arranged(network, "A4,3 B6,5 C6,2 D3,2 F3,5"), Set.of([id(network, "E")]))
 }

@@ -131,7 +131,7 @@ test "`stop:` lists a stop whose name looks like a comment, and another route ma
   expect network.routes[1].visits[1] == Visit { stop: 1, is_served: false }
 }
 
-test "any other line that begins with # is a comment" {
+test "a line that begins with # and no digit is a comment" {
   comment = each("# 5 Pier", "#Museum", "#", "##5", "#\t5", "#\u{a0}5", "#-5")
   expect names(parse("route: 1\nHarbour\n{comment}\nStation"), 0) == ["Harbour", "Station"]
 }

@@ -114,7 +114,7 @@ test "in any files that can be exported, every route meets just its own stops" (
   if drawing.troubles.is_empty() { check_maps(network, drawing) }
 }
 
-test "so do rings, and each is unbroken" (seed: u64) {
+test "in the files, each ring is unbroken, and meets just its own stops" (seed: u64) {
   (network, pins) = town(seed, true)
   drawing = Plan.new(network, pins).draw_for_print()
   if drawing.troubles.is_empty() { check_maps(network, drawing) }
@@ -230,18 +230,25 @@ test "any sheet of a town that fits is fit to print" (seed: u64, stationery: Sta
   stationery.check(network, pins)
 }
 
-test "so is any sheet of a town with rings" (seed: u64, stationery: Stationery) {
+test "any sheet of a town with rings that fits is fit to print" (
+  seed: u64,
+  stationery: Stationery,
+) {
   (network, pins) = town(seed, true)
   stationery.check(network, pins)
 }
 
-test "so is any sheet of a tangle" (tangle: Tangle, stationery: Stationery) {
+test "any sheet of a tangle that fits is fit to print" (tangle: Tangle, stationery: Stationery) {
   network = tangle.network()
   stationery.check(network, tangle.arrangement(network))
 }
 
 // Its stops are close and all have long names, so most of those can't go where they'd like.
-test "and any sheet of a long street" (seed: u64, rise: i8, stationery: Stationery) {
+test "any sheet of a long street that fits is fit to print" (
+  seed: u64,
+  rise: i8,
+  stationery: Stationery,
+) {
   var rng = random.new(seed)
   network = network_of("ABCDEFGHIJKLMNOPQRSTUVWXY"[..8 + rng.below(18)] + "Z")
   name_lengths = network.stops.map(_ => u8(1 + rng.below(4)))
@@ -262,7 +269,7 @@ test "a sheet is filled even if its names find a place that leaves no room for t
   stationery.check(tangle.network(), tangle.arrangement(tangle.network()))
 }
 
-test "and if a marker slides far out just as the grid gets wide enough" {
+test "a sheet is filled even if a marker slides far out just as the grid gets wide enough" {
   (network, pins) = town(193151)
   name_lengths: List<u8> = [0, 0, 0, 1, 0, 0, 0, 1, 0, 1]
   Stationery { width: 170, height: 37, name_size: 17, name_lengths }.check(network, pins)

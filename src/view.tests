@@ -238,7 +238,7 @@ test "the top line says whether the network fits its paper, after every change" 
   expect desk.top_line("u") == fails_to and desk.top_line("U") == fits
 }
 
-test "it counts the covered names, however long the title is, and t goes to them" {
+test "the top line counts the covered names, however long the title is, and t goes to them" {
   var desk = desk_with_files("title: {"Bus ".repeat(30)}\npaper: A4\n{star_text()}", star_layout())
   expect desk.top_line("").ends_with("A4 portrait: 1 name covered (t)")
   shown = desk.press("t")

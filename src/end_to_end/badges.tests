@@ -37,7 +37,7 @@ test "a route's sheet numbers another route at the two ends of the stretch that 
   expect exported_badges() == ["A:1 E:1 F:2 G:2", "A:1 B:2 D:2 E:1", "B:1 D:1 F:2 G:2"]
 }
 
-test "the other route's badges are in its color, though its line is faded" {
+test "a connecting route's badges are in its color, though its line is faded" {
   start_with_letters("ABCDE FBCD", shared_stretch_pins, "paper: A4")
   expect exit_code_of_export() == 0
   page = prints()[1].page

@@ -45,7 +45,7 @@ test "a line such as #5 Pier is refused, and not dropped as a comment" {
   expect exit_code_of_export() == 1 and has_logged(pier_advice) and not io.exists("town/maps")
 }
 
-test "reloading says so too, and changes nothing" {
+test "reloading refuses a line such as #5 Pier, and changes nothing" {
   start_with_a_line()
   var project = Project.open("town")
   write("routes.txt", pier_routes)
@@ -82,7 +82,7 @@ test "a stop that a new route makes a junction stays where it was, until she fre
   expect not project.app.editor.arrangement.is_pinned(reservoir)
 }
 
-test "so it does if the route was added while the editor was closed" {
+test "a new junction stays where it was if its route was added while the editor was closed" {
   start_with_the_sample()
   pins = Set.of(saved_pins() + ["Brewery-8,0"])
   Stdin.after(1ms, "q")

@@ -104,7 +104,7 @@ test "the last name on a crowded line stays at its own stop" {
   expect Stdout.out == "Exported 2 maps.\n"
 }
 
-test "so it does on a route's sheet, with its badge" {
+test "the last name on a crowded line stays at its stop on a route's sheet, with its badge" {
   (settings, name_size) = each(("paper: A5", 8), ("paper: A4,name size: 12", 12))
   first = "route: 1,{long_line},Stadium,Foundry,Gasworks,Ferry Road"
   others = "route: 2,Central Station,Zoo,route: 3,Central Station,Zoo"

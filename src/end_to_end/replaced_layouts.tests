@@ -34,7 +34,7 @@ test "r loads a layout that she has restored, whether or not the routes have cha
   expect saved_pins().has("Airport14,6") and kept_files() == []
 }
 
-test "a damaged one is reported, and changes nothing" {
+test "reloading reports a damaged layout, and changes nothing" {
   start_with_the_sample()
   var project = Project.open("town")
   write("layout.json", "\{")
@@ -78,7 +78,7 @@ test "a restored layout is kept, once, before her edits are saved over it" {
   expect io.read_text("town/layout-kept-2.json") == second and saved_pins().has("Harbour-14,5")
 }
 
-test "with no edit of hers to save, it's left as she put it" {
+test "with no edit of hers to save, a restored layout is left as she put it" {
   start_with_the_sample()
   var project = Project.open("town")
   if each(false, true) {
@@ -220,7 +220,7 @@ test "whatever fails, her file is in place or kept, and the editor keeps none of
   check_failing_saves(each(false, true), none)
 }
 
-test "not even if one failed save reaches the file, and the next can't open it" {
+test "the editor keeps no file of its own if a failed save lands, and the next can't open it" {
   check_failing_saves(
     true,
     "error(Disk.close, 4, failed(other)), error(Disk.open_to_change, 5, failed(other))",

@@ -43,7 +43,7 @@ test "a route keeps to one side of a ring where the ring's list begins" {
   expect before == after
 }
 
-test "if it skips that stop, the ring is unbroken, and has one marker there" {
+test "a ring is unbroken, with one marker, at a first stop that another route skips" {
   page = exported_ring("{each("ABCDEA", "AEDCBA")} FEaBG", each("", "paper: A4"))
   [ring, express] = page.strands else panic("there are two routes")
   expect ring.points.first() == ring.points.last() and page.sign_of("A").outlines.size == 1

@@ -34,7 +34,7 @@ test "--export warns of a name that lies along a line, and still succeeds" {
   expect io.list_names("town/maps").size == 5
 }
 
-test "so does the editor" {
+test "the editor's export warns of a name that lies along a line" {
   start_with(star_text(), star_layout())
   expect notice_after_exporting()
     == "Exported 5 maps to maps/. 1 name is covered: Central Bus Station."
@@ -108,12 +108,15 @@ test "an export warns of just the names that lie over something" (seed: u64, len
   check_warnings(network, pins, lengths)
 }
 
-test "it does in a tangle too" (tangle: Tangle, lengths: List<u8>) {
+test "an export of a tangle warns of just the names that lie over something" (
+  tangle: Tangle,
+  lengths: List<u8>,
+) {
   network = tangle.network()
   check_warnings(network, tangle.arrangement(network), lengths)
 }
 
-test "it does for a name that's narrower than a badge's corners" {
+test "an export's warnings are right for a name that's narrower than a badge's corners" {
   (network, pins) = town(6575834503529103742)
   check_warnings(network, pins, [0, 0])
 }
