@@ -89,9 +89,10 @@ test "only a corner that rounds out clashes on a grid at least as wide as withou
   plan = Plan.new(network, tangle.arrangement(network))
   for times in [1.0, 1.3, 4.0] {
     step = times * plan.draw_for_print().scale.step
-    clash = first_in(plan, step) else continue
-    expect times > 1.0
-      and clash is :touch(route, other, spot)
-      and (rounds_out(plan, route, step, spot) or rounds_out(plan, other, step, spot))
+    expect if first_in(plan, step) is some(clash) {
+      times > 1.0
+        and clash is :touch(route, other, spot)
+        and (rounds_out(plan, route, step, spot) or rounds_out(plan, other, step, spot))
+    }
   }
 }
