@@ -81,3 +81,27 @@ test "a line that's been cut off covers no name" {
   expect covered([label], drawing) == [0]
   expect covered([label], drawing, Rect { low: vec2(0.0, 0.0), high: vec2(500.0, 90.0) }) == []
 }
+
+test "a name that lies over nothing but a split marker's tie is covered" {
+  pieces = [vec2(0.0, -50.0), vec2(0.0, 50.0)].map(spot => shapes.box_around([spot], 6.0))
+  drawing = Drawing {
+    scale: diagram.print_scale(48.0),
+    strands: [],
+    markers: [Marker { dots: [], pieces }],
+    troubles: [],
+  }
+
+  // The tie reaches a pixel to each side of x = 0, and the name 20 to each side of its center.
+  over = Label {
+    stop: 0,
+    center: vec2(20.9, 0.0),
+    width: 40.0,
+    tilt: 0.0,
+    anchor: :start,
+    is_bold: false,
+    badges: [],
+  }
+
+  expect covered([over], drawing) == [0]
+  expect covered([Label { ..over, center: vec2(21.1, 0.0) }], drawing) == []
+}

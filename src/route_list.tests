@@ -209,3 +209,18 @@ test "`stop:` lists a stop whose name looks like a setting" {
   network = parse("route: 1\nA\nstop: Paper: Mill")
   expect network.stops == ["A", "Paper: Mill"] and network.printing is none
 }
+
+test "a second title replaces the first, even among a route's stops" {
+  network = parse("title: Town\nroute: 1\nA\nTitle: Deeds Office\nB")
+  expect network.title == "Deeds Office" and network.stops == ["A", "B"]
+}
+
+test "a line such as `Route 2: Hill Line` is a stop" {
+  network = parse("route: 1\nA\nRoute 2: Hill Line\nB")
+  expect network.routes.size == 1 and names(network, 0) == ["A", "Route 2: Hill Line", "B"]
+}
+
+test "a Turkish name in capitals is another stop, and so is a name with a curly apostrophe" {
+  network = parse("route: 1\nKadıköy\nSt Mary's\nroute: 2\nKADIKÖY\nSt Mary’s")
+  expect network.stops == ["Kadıköy", "St Mary's", "KADIKÖY", "St Mary’s"]
+}

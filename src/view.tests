@@ -13,7 +13,14 @@ import ./layout { Layout }
 const up = "\x1b[A"
 const down = "\x1b[B"
 const right = "\x1b[C"
+const shift_down = "\x1b[1;2B"
+const shift_right = "\x1b[1;2C"
 const escape = "\x1b"
+
+// The mouse's buttons, as a terminal numbers them.
+const left_button = 0
+const wheel_up = 64
+const wheel_down = 65
 
 type Desk { app: App, session: ui.Session }
 
@@ -61,10 +68,14 @@ test "arrows select a stop, and drag it once it's picked up" {
   expect desk.app.editor.arrangement.pins[1] is none
 }
 
+fn mouse_press(button: Int, column: Int, row: Int) -> Text {
+  "\x1b[<{button};{column + 1};{row + 1}M"
+}
+
 // Presses the left button in a cell of the screen, moves by this much, and lets go.
 fn drag(column: Int, row: Int, across: Int, down_by: Int) -> Text {
   end = "{column + across + 1};{row + down_by + 1}"
-  "\x1b[<0;{column + 1};{row + 1}M\x1b[<32;{end}M\x1b[<0;{end}m"
+  mouse_press(left_button, column, row) + "\x1b[<32;{end}M\x1b[<0;{end}m"
 }
 
 // The line is 8 columns to a step, and B is in the middle of the window.
@@ -137,6 +148,50 @@ test "the view follows a stop that's dragged out of it" {
   var desk = desk_with("ABC", "A0,0 C4,0")
   map = desk.press(" " + up.repeat(30)).lines()[1..22].join("\n")
   expect map.contains("A") and not map.contains("C")
+}
+
+// The first and the last column that the lines and markers take up, and then their rows.
+fn inked(shown: Str) -> ((Int, Int), (Int, Int)) {
+  var columns = List<Int>(), rows = List<Int>()
+  for row, line in shown.lines() {
+    for column, char in line.char_list() {
+      if char is '▀' | '▄' | '█' {
+        columns.push(column)
+        rows.push(row)
+      }
+    }
+  }
+
+  columns.sort()
+  ((columns[0], columns[columns.size - 1]), (rows[0], rows[rows.size - 1]))
+}
+
+test "Shift and an arrow move the view and nothing else, and f puts it back" {
+  var desk = desk_with("ABC", "A0,0 C4,0")
+  for (keys, cells) in [
+    ("", ((23, 57), (11, 12))),
+    (shift_right, ((13, 47), (11, 12))),
+    (shift_down, ((13, 47), (6, 7))),
+    ("f", ((23, 57), (11, 12))),
+  ] {
+    shown = desk.press(keys)
+    expect inked(shown) == cells and shown.contains("A, pinned at 0, 0")
+  }
+
+  expect desk.press("u").contains("There's nothing to undo.")
+}
+
+test "the wheel zooms about the pointer" {
+  var desk = desk_with("ABC", "A0,0 C4,0")
+  _ = desk.press("")
+  (button, columns) = each((wheel_up, (23, 65)), (wheel_down, (23, 49)))
+  expect inked(desk.press(mouse_press(button, 24, 11))).0 == columns
+}
+
+test "- zooms out about the selected stop, and = zooms in again" {
+  var desk = desk_with("ABC", "A0,0 C4,0")
+  expect inked(desk.press("-")).0 == (23, 49)
+  expect inked(desk.press("=")).0 == (23, 57)
 }
 
 test "a stop with no room is counted, and t goes to it" {

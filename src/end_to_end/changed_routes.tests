@@ -9,8 +9,8 @@ import ../main
 import ../passenger
 import ../project { Project }
 import ./machine {
-  exit_code_of_export, has_logged, pins_after_reloading, saved_pins, start_with, start_with_a_line,
-  start_with_the_sample, write,
+  exit_code_of_export, has_logged, pin_of, pins_after_reloading, saved_pins, start_with,
+  start_with_a_line, start_with_the_sample, write,
 }
 
 with Env = FakeEnv { vars: Map(), arguments: ["town"] },
@@ -113,6 +113,19 @@ test "two stops on one street are each pinned nearest to where they were before 
   var project = Project.open("town")
   expect pins_after_reloading(edit project, routes_text("ABCD YZ BZ CZ"))
     == Set.of("A0,0 B3,0 C7,0 D10,0 Y9,12 Z5,12".words().map(pin => copy pin))
+}
+
+test "a renamed stop is placed as a new one is, and gets its pin back with its name" {
+  start_with_the_sample()
+  pins = Set.of(saved_pins())
+  var project = Project.open("town")
+
+  // The old name's pin stays in the file.
+  renamed = sample_text().replace("\nAirport\n", "\nAirport Terminal\n")
+  expect pins_after_reloading(edit project, renamed)
+    == pins.union(Set.of([copy "Airport Terminal8,6"]))
+  expect pins_after_reloading(edit project, sample_text()).has_all(pins)
+  expect pin_of(project, "Airport") == Point { x: 12, y: 6 }
 }
 
 test "a flipped bend stays when a minor stop changes, with the editor open or closed" {

@@ -4,10 +4,14 @@ import io
 import sockets { FakeSignals }
 import system { FakeDisk, FakeEnv, FakeLog, FakeStdin, FakeStdout }
 import unix { FakeTerminal }
-import ../helpers { line_layout, routes_text }
+import ../helpers { line_layout, routes_text, sample_text }
 import ../main
 import ../passenger
-import ./machine { exit_code_of_export, has_logged, raise_b, start_with, start_with_a_line, write }
+import ../project { Project }
+import ./machine {
+  exit_code_of_export, has_logged, raise_b, start_with, start_with_a_line, start_with_the_sample,
+  write,
+}
 
 with Env = FakeEnv { vars: Map(), arguments: ["town"] },
   Fs, Disk, FileInfo, FileControl = FakeDisk.new(),
@@ -44,6 +48,19 @@ test "the maps that e writes show her latest edit, and each is its own route's" 
     expect page.stops_touching(page.strands[1]).join("") == stops
     expect page.signs[1].outlines[0].points[0].y < -30.0
   }
+}
+
+test "e exports the routes as they were last read" {
+  start_with_the_sample()
+  var project = Project.open("town")
+  write("routes.txt", sample_text().replace("Lido\n", ""))
+  project.export("town")
+  expect project.app.notice == "Exported 8 maps to maps/."
+  expect io.read_text("town/maps/network.svg").contains("Lido")
+
+  project.reload("town")
+  project.export("town")
+  expect not io.read_text("town/maps/network.svg").contains("Lido")
 }
 
 test "a map that would mislead isn't exported" {

@@ -9,7 +9,7 @@ import ../print_shop { Print }
 import ../project { Project }
 import ./machine {
   all_maps, covered_warning, exit_code_of_export, has_logged, pins_after_reloading, prints,
-  saved_pins, start_with, start_with_letters, start_with_the_sample,
+  saved_pins, start_with, start_with_letters, start_with_the_sample, write,
 }
 
 with Env = FakeEnv { vars: Map(), arguments: ["town"] },
@@ -148,6 +148,16 @@ test "the size that a refusal gives may be her own turned around, a smaller one,
   )
   start_with_close_streets(settings)
   expect exit_code_of_export() == 1 and has_logged(advice)
+}
+
+test "a refusal may advise turning a sheet the way that gives it the closer grid" {
+  (routes, pins) = ("ABCDEFGHIJK ".repeat(3), "A9,9 J9,2 K9,3")
+  start_with_letters(routes, pins, "paper: {each("100x100", "A5")}")
+  expect exit_code_of_export() == 1
+  expect has_logged("The smallest paper that it would fit is A5 landscape")
+
+  write("routes.txt", "paper: A5 landscape\n{routes_text(routes)}")
+  expect exit_code_of_export() == 0 and Stdout.out == "Exported 4 maps.\n"
 }
 
 test "the editor refuses and exports as --export would, by her latest edit" {

@@ -2,7 +2,8 @@
 import io
 import system { FakeEnv, FakeLog }
 import ../folder
-import ../helpers { layout_text, line_layout, routes_text, sample_layout, sample_text }
+import ../grid { Point }
+import ../helpers { id, layout_text, line_layout, routes_text, sample_layout, sample_text }
 import ../main
 import ../print_shop { Print }
 import ../project { Project }
@@ -45,6 +46,10 @@ pub const raise_b = "\t \x1b[A "
 
 pub fn saved_pins() -> List<Text> {
   folder.read_layout("town").pins.map(pin => "{pin.stop}{pin.x},{pin.y}")
+}
+
+pub fn pin_of(project: Project, name: Str) -> Point? {
+  project.app.editor.arrangement.pins[id(project.app.editor.network.value, name)]
 }
 
 pub fn add_settings(settings: Str) {

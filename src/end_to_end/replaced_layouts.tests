@@ -2,17 +2,15 @@
 import io
 import system { FakeDisk }
 import ../grid { Point }
-import ../helpers { id, layout_text, line_layout, routes_text, sample_layout }
+import ../helpers { layout_text, line_layout, routes_text, sample_layout }
 import ../project { Project }
-import ./machine { add_settings, saved_pins, start_with_a_line, start_with_the_sample, write }
+import ./machine {
+  add_settings, pin_of, saved_pins, start_with_a_line, start_with_the_sample, write,
+}
 
 with Fs, Disk, FileInfo, FileControl = FakeDisk.new()
 
 fn restored_layout() -> Text { sample_layout.replace(`"x":12,"y":6`, `"x":14,"y":6`) }
-
-fn Project.pin_of(self, name: Str) -> Point? {
-  @app.editor.arrangement.pins[id(@app.editor.network.value, name)]
-}
 
 fn kept_files() -> List<Text> {
   io.list_names("town").filter(name => name.starts_with("layout-kept"))
@@ -26,7 +24,7 @@ test "r loads a layout that she has restored, whether or not the routes have cha
   write("layout.json", restored_layout())
   if each(false, true) { add_settings("paper: A3") }
   project.reload("town")
-  expect project.pin_of("Airport") == Point { x: 14, y: 6 }
+  expect pin_of(project, "Airport") == Point { x: 14, y: 6 }
   expect project.app.notice.starts_with("Loaded") and project.app.notice.contains("the layout")
   expect project.app.editor.undo() fails :nothing_to_undo
 
@@ -42,7 +40,7 @@ test "reloading reports a damaged layout, and changes nothing" {
   project.reload("town")
   project.save("town")
   expect project.app.notice.starts_with("Not reloaded: layout.json is damaged")
-  expect project.pin_of("Airport") == Point { x: 12, y: 6 }
+  expect pin_of(project, "Airport") == Point { x: 12, y: 6 }
   expect project.app.editor.network.printing is none
   expect io.read_text("town/layout.json") == "\{" and kept_files() == []
 }
@@ -164,7 +162,7 @@ test "no arrangement is lost, whatever she does in the editor and in the folder"
     match doing {
       :drag => {
         project.app.editor.nudge(:north)
-        dragged = project.pin_of("A")
+        dragged = pin_of(project, "A")
       }
       :save => project.save("town")
       :reload => project.reload("town")
@@ -172,14 +170,14 @@ test "no arrangement is lost, whatever she does in the editor and in the folder"
     }
 
     if dragged is some(pin) {
-      expect project.pin_of("A") == pin
+      expect pin_of(project, "A") == pin
       if not is_full and doing is :save | :reload {
         expect saved_pins()[0] == "A{pin.x},{pin.y}"
         if waiting.take() is some((text, _)) { kept.push(text) }
         dragged = none
       }
     } else if doing is :reload and waiting is some((_, some(pin))) {
-      expect project.pin_of("C") == pin
+      expect pin_of(project, "C") == pin
       waiting = none
     }
 
