@@ -7,8 +7,7 @@
 // same sides of each other. It starts out steady. Then one route at a time is lifted out, and put
 // back in the steady way that crosses the fewest others, until none can do better.
 //
-// A ring's first link follows its last. If it drives several laps, they're ordered as one wide
-// strand.
+// If a ring drives several laps, they're ordered as one wide strand. rings.stet says how it's held.
 import ./courses { Course }
 import ./grid { Heading, Link }
 import ./steadiness

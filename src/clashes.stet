@@ -63,9 +63,11 @@ fn Versions.may_touch(self, a: Part, b: Part) -> Bool {
 
   sine = @fitted[a.route].direction_of(a.segment).cross(@fitted[b.route].direction_of(b.segment))
   longest_slide = if sine.abs() > least_sine_of_a_crossing { @usual_step } else { 0.0 }
-  around_b = @parts_around(b, @leeway + longest_slide)
-  for (near_a, from_a) in @parts_around(a, @leeway + longest_slide) {
-    for (near_b, from_b) in around_b {
+  reach = @leeway + longest_slide
+  around_b = @fitted[b.route].segments_near(b.segment, reach)
+  for (segment_a, from_a) in @fitted[a.route].segments_near(a.segment, reach) {
+    for (segment_b, from_b) in around_b {
+      (near_a, near_b) = (Part { ..a, segment: segment_a }, Part { ..b, segment: segment_b })
       if do_touch(near_a, near_b, @usual)
           and max(from_a, from_b) <= @leeway + 2.0 * @gap_between(near_a, near_b) {
         return true
@@ -74,28 +76,6 @@ fn Versions.may_touch(self, a: Part, b: Part) -> Bool {
   }
 
   false
-}
-
-// The parts that are within `reach` of this one along its fitted strand, and how far each is.
-fn Versions.parts_around(self, part: Part, reach: F64) -> List<(Part, F64)> {
-  strand = @fitted[part.route]
-  vertices = strand.vertices
-  var found = List<(Part, F64)>()
-
-  // On a ring, they may be in the lap before or the lap after.
-  laps = if strand.is_ring { 1 } else { 0 }
-  for lap in -laps..=laps {
-    shift = F64(lap) * strand.length()
-    (start, end) =
-      (vertices[part.segment].distance + shift, vertices[part.segment + 1].distance + shift)
-    for segment in strand.locate(start - reach).0..(vertices.size - 1) {
-      (ahead, behind) = (vertices[segment].distance - end, start - vertices[segment + 1].distance)
-      if ahead > reach or start - reach > strand.length() { break }
-      found.push((Part { ..part, segment }, max(max(ahead, behind), 0.0)))
-    }
-  }
-
-  found
 }
 
 fn Versions.gap_between(self, a: Part, b: Part) -> F64 {

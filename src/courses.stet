@@ -16,7 +16,7 @@ pub data Course {
   // The distance to each stop on its way, whether it calls there or drives past.
   visits: List<Int> = [],
   skips_stops: Bool = false,
-  // A ring's first step follows its last. It may drive just the same line for several laps.
+  // rings.stet says how a ring is held. It may drive just the same line for several laps.
   is_ring: Bool = false,
   laps: Laps = 1,
 }

@@ -1,11 +1,11 @@
 // Draws each stop's marker for the exported map, over the strands that serve it and off all others.
 part troubles, proofs/markers
 
-import ./courses { Call, Course }
+import ./courses { Course }
 import ./grid { Heading }
 import ./network { Network, StopId }
 import ./shapes { Index, Shape, Spot }
-import ./strands { Scale, Strand }
+import ./strands { Neighbors, Scale, Strand }
 
 // Where one route calls at a stop. It may slide between the distances `earliest` and `latest`
 // without passing the route's other stops.
@@ -16,7 +16,7 @@ pub data Dot {
   distance: F64,
   earliest: F64,
   latest: F64,
-  // At a ring's first stop, the segment at the strand's other end, which leads to the dot too.
+  // At a ring's seam, the segment at the strand's other end, which leads to the dot too.
   far_segment: Size? = none,
 }
 
@@ -138,6 +138,7 @@ pub fn dots_by_stop(
 
   var dots = List.filled(stop_count, List<Dot>())
   for route, course in courses {
+    distances = course.calls.map(call => scale.pixels(call.distance))
     for at, call in course.calls {
       invariant every stop in 0..stop_count {
         every other in 0..courses.size {
@@ -150,32 +151,23 @@ pub fn dots_by_stop(
         }
       }
 
-      // A ring's last call is its first one again.
-      nth = if course.is_ring and at == course.calls.size - 1 { 0 } else { at }
-      dots[call.stop].push(dot_of(route, course.calls, nth, strands[route], scale))
+      dots[call.stop].push(dot_of(route, strands[route], at, distances))
     }
   }
 
   dots
 }
 
-fn dot_of(route: Size, calls: [Call], at: Size, strand: Strand, scale: Scale) -> Dot {
+// `calls` has the distance of each of the route's calls.
+fn dot_of(route: Size, strand: Strand, at: Size, calls: [F64]) -> Dot {
   claim result.route == route
 
-  closes_ring = strand.is_ring and at == 0
-  distance = scale.pixels(calls[at].distance)
-  next = scale.pixels(calls.get(at + 1)?.distance else calls[at].distance)
-  previous = if closes_ring {
-    scale.pixels(calls[calls.size - 2].distance) - strand.length()
-  } else {
-    scale.pixels(calls.get(at - 1)?.distance else calls[at].distance)
-  }
-
-  (segment, spot) = strand.locate(distance)
-  earliest = distance - 0.45 * (distance - previous)
-  latest = distance + 0.45 * (next - distance)
-  far_segment: Size? = if closes_ring { strand.vertices.size - 2 } else { none }
-  Dot { route, segment, spot, distance, earliest, latest, far_segment }
+  Neighbors { previous, here, next, is_seam } = strand.neighbors_of(at, calls)
+  (segment, spot) = strand.locate(here)
+  earliest = here - 0.45 * (here - previous)
+  latest = here + 0.45 * (next - here)
+  far_segment: Size? = if is_seam { strand.segment_across_seam(here) } else { none }
+  Dot { route, segment, spot, distance: here, earliest, latest, far_segment }
 }
 
 fn piece_over(dots: [Dot], radius: F64) -> Shape {
@@ -199,14 +191,9 @@ pub fn Dot.slid(self, strand: Strand, length: F64) -> Dot? {
   distance = @distance + length
   if not (@earliest <= distance <= @latest) { return none }
 
-  // Back from a ring's first stop is the end of its strand.
-  (along, far_segment) = if distance < 0.0 {
-    (distance + strand.length(), some(Size(0)))
-  } else {
-    (distance, @far_segment)
-  }
-
+  along = strand.wrapped(distance)
   (segment, spot) = strand.locate(along)
+  far_segment = @far_segment.map(_ => strand.segment_across_seam(distance))
   Dot { ..self, segment, spot, distance: along, far_segment }
 }
 

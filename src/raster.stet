@@ -2,7 +2,6 @@
 import vectors { vec2 }
 import ./arrangement { Arrangement }
 import ./camera { Camera, Window }
-import ./courses { Course }
 import ./diagram { Plan }
 import ./markers { Dot }
 import ./network { StopId }
@@ -48,10 +47,11 @@ pub fn paint(
   for route, strand in lines { raster.paint_strand(route, strand) }
   if on_top is some(route) { raster.paint_strand(route, lines[route]) }
 
+  visits = plan.courses.map(course => course.visits.map(distance => scale.pixels(distance)))
   for stop, dots in markers.dots_by_stop(plan.stop_count, plan.courses, lines, scale) {
     if left_out.has(stop) { continue }
     has_rim = arrangement.is_pinned(stop) and camera.zoom() >= least_zoom_for_rims
-    own = dots.flat_map(dot => stretches_around(dot, plan.courses[dot.route], scale))
+    own = dots.flat_map(dot => stretches_around(dot, lines[dot.route], visits[dot.route]))
     raster.paint_marker(stop, dots, own, lines, has_rim)
   }
 
@@ -119,17 +119,11 @@ fn Raster.paint_strand(edit self, route: Size, strand: Strand) {
   }
 }
 
-// From the stop before this call to the one after it, whether or not they're served. At a ring's
-// first stop, that takes in both ends of the strand.
-fn stretches_around(dot: Dot, course: Course, scale: Scale) -> List<Stretch> {
-  var visits = List<Size>()
-  visits.push(course.visits.partition_point(distance => scale.pixels(distance) < dot.distance))
-  if dot.far_segment is not none { visits.push(course.visits.size - 1) }
-  visits.map(at => Stretch {
-    route: dot.route,
-    from: course.visits.get(at - 1).map(distance => scale.pixels(distance)) else -F64.infinity(),
-    to: course.visits.get(at + 1).map(distance => scale.pixels(distance)) else F64.infinity(),
-  })
+// From the stop before this call to the one after it. `visits` has the distance of each stop on the
+// route's way, whether or not it's served.
+fn stretches_around(dot: Dot, strand: Strand, visits: [F64]) -> List<Stretch> {
+  at = visits.partition_point(distance => distance < dot.distance)
+  strand.spans_around(at, visits).map(((from, to)) => Stretch { route: dot.route, from, to })
 }
 
 fn Stretch.overlaps(self, other: Stretch) -> Bool {

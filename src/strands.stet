@@ -1,4 +1,6 @@
 // Turns a course and its lanes into the line that's drawn.
+part rings
+
 import ./bundles { Lane }
 import ./courses { Course }
 import ./grid { Heading }
@@ -17,7 +19,7 @@ pub data Scale {
 // `distance` is along the course, in pixels, so strands that run side by side agree about it.
 pub data Vertex { spot: Spot, distance: F64 }
 
-// A ring's last vertex is where its first one is.
+// rings.stet says how a ring's is held.
 pub data Strand { vertices: List<Vertex>, is_ring: Bool = false } where vertices.size >= 2
 
 // Steps with one heading and one lane. `start` is in the middle of the street.
@@ -38,28 +40,24 @@ pub fn Scale.cell_size(self) -> F64 { max(@step, 48.0) }
 
 pub fn draw(course: Course, lanes: [Lane], scale: Scale) -> Strand {
   runs = runs_of(course, lanes, scale)
-  last = runs[runs.size - 1]
+  var turns = turns_of(runs, course.is_ring)
   (start, end): (List<Vertex>, List<Vertex>) = if course.is_ring {
-    // It begins and ends in the middle of the joint at its first stop.
-    closing = joint(last, runs[0], scale)
-    (half, length) = (closing.size / 2, last.distance + last.length)
-    (copy closing[half..], closing[..half + 1].map(vertex => vertex.later_by(length)))
+    (last, first) = turns.pop() else panic("a ring's last run leads into its first")
+    ends_at_seam(last, first, scale)
   } else {
+    last = runs[runs.size - 1]
     ([runs[0].vertex_at(0.0, scale)], [last.vertex_at(last.length, scale)])
   }
 
   var vertices = start
-  for at in 1..runs.size { vertices.append(joint(runs[at - 1], runs[at], scale)) }
+  for (from, to) in turns { vertices.append(joint(from, to, scale)) }
   vertices.append(end)
   Strand { vertices, is_ring: course.is_ring }
 }
 
-fn Vertex.later_by(self, length: F64) -> Vertex { Vertex { ..self, distance: @distance + length } }
-
-// Each run that leads into another, and that other.
-fn turns_of(course: Course, lanes: [Lane], scale: Scale) -> List<(Run, Run)> {
-  runs = runs_of(course, lanes, scale)
-  count = if course.is_ring { runs.size } else { runs.size - 1 }
+// Each run that leads into another, and that other. A ring's turn at its seam comes last.
+fn turns_of(runs: [Run], is_ring: Bool) -> List<(Run, Run)> {
+  count = if is_ring { runs.size } else { runs.size - 1 }
   List.filled_by(count, at => (runs[at], runs[(at + 1) % runs.size]))
 }
 
@@ -68,7 +66,10 @@ fn turns_of(course: Course, lanes: [Lane], scale: Scale) -> List<(Run, Run)> {
 pub fn least_step(course: Course, lanes: [Lane], scale: Scale) -> F64 {
   unit = Scale { ..scale, step: 1.0, rounding: 0.0 }
   var step = scale.step
-  for (from, to) in turns_of(course, lanes, unit) { step = max(step, step_needed(from, to, unit)) }
+  for (from, to) in turns_of(runs_of(course, lanes, unit), course.is_ring) {
+    step = max(step, step_needed(from, to, unit))
+  }
+
   step
 }
 
@@ -76,7 +77,7 @@ pub fn least_step(course: Course, lanes: [Lane], scale: Scale) -> F64 {
 pub fn tight_corners(course: Course, lanes: [Lane], scale: Scale) -> List<F64> {
   unit = Scale { ..scale, step: 1.0, rounding: 0.0 }
   var distances = List<F64>()
-  for (from, to) in turns_of(course, lanes, unit) {
+  for (from, to) in turns_of(runs_of(course, lanes, unit), course.is_ring) {
     if from.heading != to.heading and step_needed(from, to, unit) > scale.step {
       distances.push(to.distance * scale.step)
     }
@@ -112,17 +113,6 @@ pub fn Strand.parts_within(self, rect: Rect) -> List<List<Spot>> {
 }
 
 pub fn Strand.length(self) -> F64 { @vertices[@vertices.size - 1].distance }
-
-// The same ring, begun this far along it.
-pub fn Strand.begun_at(self, distance: F64) -> Strand {
-  require @is_ring
-
-  (segment, spot) = @locate(distance)
-  start = Vertex { spot, distance }
-  next_lap = (@vertices[1..segment + 1] + [start]).map(vertex => vertex.later_by(@length()))
-  vertices = [start] + @vertices[segment + 1..] + next_lap
-  Strand { vertices: vertices.map(vertex => vertex.later_by(-distance)), is_ring: true }
-}
 
 pub fn Strand.direction_of(self, segment: Size) -> Spot {
   (@vertices[segment + 1].spot - @vertices[segment].spot).normalize_or_zero()
