@@ -179,7 +179,7 @@ fn Lines.fits(self, dots: [Dot], radius: F64) -> Bool {
 
   // On a crowded sheet, it's far quicker to find one route that has no dot than all that are there.
   @index.count_touching(piece, 1, id => not dots.any(dot => dot.route == @owners[id].0)) == 0
-    and @intruder(piece, with_far_ends(dots)) is none
+    and @intruder(piece, dots) is none
 }
 
 fn whole_marker(dots: [Dot], radius: F64) -> Marker {

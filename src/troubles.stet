@@ -28,7 +28,7 @@ spec fn drives_through(
   }
 }
 
-// A dot at a ring's first stop counts for both ends of the strand.
+// A dot at a ring's seam counts for both ends of the strand.
 fn with_far_ends(dots: [Dot]) -> List<Dot> {
   claim every dot in result { has_route(dots, dot.route) }
 
@@ -130,14 +130,14 @@ fn Lines.under(self, shape: Shape) -> List<Owner> {
 // Returns a route that drives through the shape without calling at one of the dots.
 fn Lines.intruder(self, shape: Shape, dots: [Dot]) -> Size? {
   claim if result is some(route) {
-    drives_through(@strands, route, shape, dots, @scale.cell_size())
+    drives_through(@strands, route, shape, with_far_ends(dots), @scale.cell_size())
   } else {
     every route in 0..@strands.size {
-      not drives_through(@strands, route, shape, dots, @scale.cell_size())
+      not drives_through(@strands, route, shape, with_far_ends(dots), @scale.cell_size())
     }
   }
 
-  first_stray(@under(shape), dots).map(owner => owner.0)
+  first_stray(@under(shape), with_far_ends(dots)).map(owner => owner.0)
 }
 
 // Returns the end of the first row of consecutive segments that has no dot on it.
@@ -210,9 +210,8 @@ fn Lines.route_over(self, marker: Marker) -> Size? {
     every route in 0..@strands.size { not is_covered(marker, @strands, route, @scale.cell_size()) }
   }
 
-  dots = with_far_ends(marker.dots)
   for piece in marker.pieces {
-    if @intruder(piece, dots) is some(route) { return route }
+    if @intruder(piece, marker.dots) is some(route) { return route }
   }
 
   none
