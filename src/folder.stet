@@ -82,6 +82,8 @@ pub fn save_layout(
   claim if succeeds and has_edits { io.update returned _ }
 
   contents = Frozen.of(layout.to_json().into_bytes())
+
+  // She may replace it again while the last one is being kept, so each write checks afresh.
   loop {
     hers = file.write_unless_replaced(folder, contents) else return
     if not has_edits { return }
@@ -90,6 +92,7 @@ pub fn save_layout(
   }
 }
 
+// Returns what the file holds, and leaves it there, if that's nothing that the editor knows.
 fn LayoutFile.write_unless_replaced(
   edit self,
   folder: Path,

@@ -11,24 +11,42 @@ pub type Project {
   // now.
   origin: Frozen<Layout>,
   file: LayoutFile,
-  // The arrangement as it was last loaded or saved, unless her edits have outlasted a reload.
-  unedited: Frozen<Arrangement>?,
-  // Whether the file needs writing even with no edits, as it does to place a new stop.
-  is_file_stale: Bool,
+  baseline: Baseline,
+  // Whether the program has changed the layout itself since the last save, as by pinning a new
+  // stop.
+  has_automatic_changes: Bool,
   // Why the last save failed, until one succeeds.
   pub readonly save_failure: Text? = none,
   // The names of her layouts that were kept since she last reloaded.
   pub readonly kept: List<Text> = [],
 }
 
+// What tells her edits from the program's own changes. Only her edits are worth saving over a
+// layout.json that she has replaced.
+type Baseline =
+  // The arrangement as it was last loaded or saved. Any difference from it is an edit.
+  | unedited(Frozen<Arrangement>)
+  // The routes were reloaded while her edits couldn't be saved, so even the first arrangement has
+  // them.
+  | edited_before_reload
+
 pub fn Project.open(path: Path) -> Project {
   network = folder.read_routes(path)
   var file = LayoutFile.new()
   origin = file.read(path) else Layout {}
   editor = Editor.new(network, origin.arrange(network))
-  unedited = editor.arrangement
-  is_file_stale = origin.updated(network, unedited.value) != origin
-  Project { app: App { editor }, origin: Frozen.of(origin), file, unedited, is_file_stale }
+  Project {
+    baseline: :unedited(editor.arrangement),
+    has_automatic_changes: is_changed_by_opening(origin, editor),
+    app: App { editor },
+    origin: Frozen.of(origin),
+    file,
+  }
+}
+
+// `editor` has just been opened on the layout.
+fn is_changed_by_opening(layout: Layout, editor: Editor) -> Bool {
+  layout.updated(editor.network.value, editor.arrangement.value) != layout
 }
 
 pub fn Project.layout(self) -> Layout {
@@ -36,10 +54,17 @@ pub fn Project.layout(self) -> Layout {
 }
 
 fn Project.has_edits(self) -> Bool {
-  not (@unedited is some(unedited) and unedited.value == @app.editor.arrangement.value)
+  match @baseline {
+    :unedited(arrangement) => arrangement.value != @app.editor.arrangement.value
+    :edited_before_reload => true
+  }
 }
 
-pub fn Project.has_unsaved_changes(self) -> Bool { @is_file_stale or @has_edits() }
+// Whether layout.json needs writing. A save that failed may still have reached the file, so it's
+// tried again even if she has undone the edit.
+pub fn Project.has_unsaved_changes(self) -> Bool {
+  @has_automatic_changes or @save_failure is not none or @has_edits()
+}
 
 pub fn Project.save(edit self, path: Path) {
   // Changes only count as saved once they've been written, and otherwise there's a failure to show.
@@ -51,16 +76,13 @@ pub fn Project.save(edit self, path: Path) {
   claim before folder.save_layout(_, _, _, has_edits, _) { has_edits == (old self).has_edits() }
 
   if not @has_unsaved_changes() { return }
-
-  // A save that fails may still reach the file, so an undo mustn't stop it being tried again.
-  @is_file_stale = true
   folder.save_layout(path, edit @file, @layout(), @has_edits(), edit @kept) catch failure {
     @save_failure = failure.message
     return
   }
 
-  @unedited = @app.editor.arrangement
-  @is_file_stale = false
+  @baseline = :unedited(@app.editor.arrangement)
+  @has_automatic_changes = false
   @save_failure = none
 }
 
@@ -130,8 +152,8 @@ fn Project.read_again(edit self, path: Path) {
     editor.select(stop)
   }
 
-  @unedited = if has_edits { none } else { some(editor.arrangement) }
-  @is_file_stale = @is_file_stale or origin.updated(network, editor.arrangement.value) != origin
+  @baseline = if has_edits { :edited_before_reload } else { :unedited(editor.arrangement) }
+  @has_automatic_changes = @has_automatic_changes or is_changed_by_opening(origin, editor)
   @app = App { editor, camera: @app.camera, notice }
   @origin = Frozen.of(origin)
 }
