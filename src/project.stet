@@ -4,6 +4,7 @@ import ./arrangement { Arrangement }
 import ./editor { Editor }
 import ./folder { LayoutFile }
 import ./layout { Layout }
+import ./network { Network }
 
 pub type Project {
   pub app: App,
@@ -118,42 +119,48 @@ fn warning(items: [Text], noun: Str, state: Str) -> Text {
 // Reads the routes again, and the layout if she has replaced it, and keeps the view. A mistake in
 // either changes nothing.
 pub fn Project.reload(edit self, path: Path) {
-  already_named = @kept.size
-  @read_again(path) catch failure {
+  // A reload that works dismisses the names that she has been shown. But its own save may keep
+  // another layout, and she has yet to see that one's.
+  shown = replace(edit @kept, [])
+  (network, loaded) = {
+    (folder.read_routes(path), @replaced_layout(path))
+  } catch failure {
+    @kept = shown + @kept
     @app.notice = "Not reloaded: {failure.message}."
     return
   }
 
-  @kept = @kept.split_off(already_named)
+  (has_new_routes, has_new_layout) = (network != @app.editor.network.value, loaded is not none)
+  if has_new_routes or has_new_layout { @reopen(network, loaded else @layout()) }
+  @app.notice = reload_notice(network, has_new_routes, has_new_layout)
 }
 
-fn Project.read_again(edit self, path: Path) {
-  network = folder.read_routes(path)
-
-  // No layout is loaded over edits that aren't saved.
+// Returns the layout that she has put in the folder, if any. None is loaded over edits that aren't
+// saved, so this tries to save them first.
+fn Project.replaced_layout(edit self, path: Path) -> Layout? {
   if @has_edits() { @save(path) }
-  has_edits = @has_edits()
-  loaded = if has_edits { none } else { @file.read(path) }
+  if @has_edits() { none } else { @file.read(path) }
+}
 
-  routes = "{network.routes.size.with_noun("route", "routes")} and {network.stops.size} stops"
-  notice = match (network != @app.editor.network.value, loaded is not none) {
-    (true, true) => "Loaded {routes}, and the layout in layout.json."
-    (true, false) => "Loaded {routes}."
-    (false, true) => "Loaded the layout in layout.json."
-    (false, false) => {
-      @app.notice = "The routes haven't changed."
-      return
-    }
-  }
-
-  origin = loaded else @layout()
+// Starts a new editor, with the same view and the same stop selected.
+fn Project.reopen(edit self, network: Network, take origin: Layout) {
   var editor = Editor.new(network, origin.arrange(network))
   if network.stops.find(@app.editor.network.stops[@app.editor.selected]) is some(stop) {
     editor.select(stop)
   }
 
-  @baseline = if has_edits { :edited_before_reload } else { :unedited(editor.arrangement) }
+  @baseline = if @has_edits() { :edited_before_reload } else { :unedited(editor.arrangement) }
   @has_automatic_changes = @has_automatic_changes or is_changed_by_opening(origin, editor)
-  @app = App { editor, camera: @app.camera, notice }
+  @app = App { editor, camera: @app.camera }
   @origin = Frozen.of(origin)
+}
+
+fn reload_notice(network: Network, has_new_routes: Bool, has_new_layout: Bool) -> Text {
+  routes = "{network.routes.size.with_noun("route", "routes")} and {network.stops.size} stops"
+  match (has_new_routes, has_new_layout) {
+    (true, true) => "Loaded {routes}, and the layout in layout.json."
+    (true, false) => "Loaded {routes}."
+    (false, true) => "Loaded the layout in layout.json."
+    (false, false) => "The routes haven't changed."
+  }
 }

@@ -105,6 +105,19 @@ test "a kept file is named until she reloads" {
   expect project.kept == []
 }
 
+test "a file that a reload keeps is named, even by a name that she has been shown before" {
+  start_with_a_line()
+  var project = Project.open("town")
+  for text in ["first", "second"] {
+    io.remove("town/layout-kept-1.json")
+    write("layout.json", text)
+    project.app.editor.nudge(:north)
+    project.reload("town")
+    expect project.kept == ["layout-kept-1.json"]
+    expect io.read_text("town/layout-kept-1.json") == text
+  }
+}
+
 test "if her file can't be kept, the save fails, and it's kept once it can be" {
   start_with_a_line()
   var project = Project.open("town")
