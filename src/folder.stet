@@ -3,9 +3,10 @@
 import io
 import json
 import ./diagram { Drawing, Plan }
+import ./exports { CoveredName, Exported, file_name }
 import ./fitting { Fitter, Page }
 import ./layout { Layout }
-import ./network { Network, StopId }
+import ./network { Network }
 import ./route_list
 import ./svg
 
@@ -138,20 +139,6 @@ fn keep(folder: Path, bytes: [u8]) -> Text {
   }
 }
 
-// `map` is the first on which it's covered. It's none if there's no paper, so all maps are alike.
-pub data CoveredName { name: Text, map: Text? }
-
-pub fn CoveredName.place(self) -> Text { @map.map(map => " in {map}") else "" }
-
-// How many maps were written, and what she should look at before they're printed.
-pub data Exported {
-  count: Int,
-  covered_names: List<CoveredName>,
-  leftovers: List<Text> = [],
-  // Why maps/ couldn't be searched for leftovers, if it couldn't.
-  search_failure: Text? = none,
-}
-
 // Writes the network's map and each route's. `drawing` is the plan as it's drawn without paper.
 pub fn export(folder: Path, network: Network, plan: Plan, drawing: Drawing) -> Exported {
   proved require drawing.is_honest_about(network) and plan.is_for(network)
@@ -160,22 +147,21 @@ pub fn export(folder: Path, network: Network, plan: Plan, drawing: Drawing) -> E
 
   covered_names = if network.printing is some(printing) {
     pages = Fitter.new(network, printing, plan, drawing).all_pages() catch refusal {
-      fail Failure { message: describe(refusal, network) }
+      fail Failure { message: exports.describe_refusal(refusal, network) }
     }
 
     save_fitted_maps(folder, network, pages)
-    covered_on(pages, network)
+    exports.covered_on(pages, network)
   } else {
     save_usual_maps(folder, network, drawing).map(name => CoveredName { name, map: none })
   }
 
-  route_files = List.filled_by(network.routes.size, route => file_name(network, route))
-  exported = Exported { count: route_files.size + 1, covered_names }
+  exported = Exported { count: network.routes.size + 1, covered_names }
   found = io.list_names("{folder}/maps") catch e {
     return Exported { ..exported, search_failure: "{e.unquoted()}" }
   }
 
-  Exported { ..exported, leftovers: leftovers(found, route_files) }
+  Exported { ..exported, leftovers: exports.leftovers(found, network) }
 }
 
 // Returns the names that are covered.
@@ -220,47 +206,6 @@ fn save_fitted_maps(folder: Path, network: Network, pages: [Page]) {
   } catch e {
     fail Failure { message: "{e.unquoted()}" }
   }
-}
-
-fn file_name(network: Network, featured: Size?) -> Text {
-  route = featured else return "network.svg"
-  "route-{network.routes[route].number.percent_encode()}.svg"
-}
-
-fn describe(refusal: fitting.Refusal, network: Network) -> Text {
-  advice = if refusal.smallest is some(paper) {
-    "The smallest paper that it would fit is {paper.describe()}"
-  } else {
-    "It would fit none of the A sizes"
-  }
-
-  "{file_name(network, refusal.featured)} doesn't fit: {refusal.misfit.describe(network)}. {advice}"
-}
-
-// Lists each stop once, in listed order.
-fn covered_on(pages: [Page], network: Network) -> List<CoveredName> {
-  var first_maps = Map<StopId, Text>()
-  for page in pages {
-    for stop in page.covered_stops() {
-      _ = first_maps.get_or_insert(stop, file_name(network, page.featured))
-    }
-  }
-
-  first_maps.keys().sorted().map(stop => {
-    CoveredName { name: network.stops[stop], map: first_maps.get(stop) }
-  })
-}
-
-// Returns the routes' maps that were found, but weren't written. A disk that ignores case may keep
-// an old file's spelling, so a name that was written and isn't found stands for its other cases.
-fn leftovers(found: [Text], written: [Text]) -> List<Text> {
-  respelled = written.filter(name => not found.has(name))
-  found.filter(name => {
-    name.starts_with("route-")
-      and name.ends_with(".svg")
-      and not written.has(name)
-      and not respelled.any(other => other.equals_no_case_ascii(name))
-  })
 }
 
 // The name counts as data, so this refuses a link, which could lead to one of her own files.

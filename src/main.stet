@@ -47,15 +47,7 @@ fn export(path: Path) {
   }
 
   Console.print("Exported {exported.count} maps.")
-  for covered in exported.covered_names {
-    warn("the name of {covered.name} lies over a line, a marker or another name{covered.place()}")
-  }
-
-  for name in exported.leftovers {
-    warn("maps/{name} is left over, and wasn't written by this export")
-  }
-
-  if exported.search_failure is some(reason) { warn("can't look for left-over maps: {reason}") }
+  for warning in exported.warnings() { warn(warning) }
 }
 
 fn warn(message: Str) { Log.line("busmap: warning: {system.unquoted_line(message)}") }

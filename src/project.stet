@@ -95,25 +95,7 @@ pub fn Project.export(edit self, path: Path) {
     return
   }
 
-  @app.notice = "Exported {exported.count} maps to maps/."
-    + warning(
-      exported.covered_names.map(covered => covered.name + covered.place()),
-      "name",
-      "covered",
-    )
-    + warning(exported.leftovers, "map", "left over")
-  if exported.search_failure is some(reason) {
-    @app.notice.add(" Can't look for left-over maps: {reason}.")
-  }
-}
-
-// Counts the items, and gives the first.
-fn warning(items: [Text], noun: Str, state: Str) -> Text {
-  match items {
-    [] => ""
-    [only] => " 1 {noun} is {state}: {only}."
-    [first, ..] => " {items.size} {noun}s are {state}, starting with {first}."
-  }
+  @app.notice = exported.notice()
 }
 
 // Reads the routes again, and the layout if she has replaced it, and keeps the view. A mistake in
