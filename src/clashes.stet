@@ -10,13 +10,13 @@ pub type Clash = tight_corner(route: Size, spot: Spot) | touch(route: Size, othe
 data Part { route: Size, segment: Size }
 
 // The same strands on paper, and as they are without it. A touch may spread by `leeway`.
-type Versions { fitted: [Strand], usual: [Strand], usual_step: F64, leeway: F64 }
+type Versions { fitted: [Strand], unfitted: [Strand], unfitted_step: F64, leeway: F64 }
 
 // Segments cross if the sine of their angle is larger. Otherwise they run along each other.
 const least_sine_of_a_crossing = 0.38
 
-// Returns the first clash that's in view. `usual` is the drawing without paper.
-pub fn first(plan: Plan, lines: [Strand], scale: Scale, usual: Drawing, view: Rect) -> Clash? {
+// Returns the first clash that's in view. `unfitted` is the drawing without paper.
+pub fn first(plan: Plan, lines: [Strand], scale: Scale, unfitted: Drawing, view: Rect) -> Clash? {
   for route, course in plan.courses {
     for distance in strands.tight_corners(course, plan.lanes[route], scale) {
       spot = lines[route].locate(distance).1
@@ -25,9 +25,9 @@ pub fn first(plan: Plan, lines: [Strand], scale: Scale, usual: Drawing, view: Re
   }
 
   // On a wider grid, a corner that was cramped gets the rest of its rounding.
-  usual_step = usual.scale.step
-  leeway = pitch + if scale.step > usual_step { scale.rounding } else { 0.0 }
-  versions = Versions { fitted: lines, usual: usual.strands, usual_step, leeway }
+  unfitted_step = unfitted.scale.step
+  leeway = pitch + if scale.step > unfitted_step { scale.rounding } else { 0.0 }
+  versions = Versions { fitted: lines, unfitted: unfitted.strands, unfitted_step, leeway }
   var drawn = Index.new(scale.cell_size()), parts = List<Part>()
   for route, strand in lines {
     for segment in 0..(strand.vertices.size - 1) {
@@ -59,16 +59,16 @@ fn do_touch(a: Part, b: Part, lines: [Strand]) -> Bool {
 // Bundles keep their width as the grid changes, so a crossing may slide around a bend, and onto
 // other parts. It then slides about as far as the parts that it left have come apart.
 fn Versions.may_touch(self, a: Part, b: Part) -> Bool {
-  if do_touch(a, b, @usual) { return true }
+  if do_touch(a, b, @unfitted) { return true }
 
   sine = @fitted[a.route].direction_of(a.segment).cross(@fitted[b.route].direction_of(b.segment))
-  longest_slide = if sine.abs() > least_sine_of_a_crossing { @usual_step } else { 0.0 }
+  longest_slide = if sine.abs() > least_sine_of_a_crossing { @unfitted_step } else { 0.0 }
   reach = @leeway + longest_slide
   around_b = @fitted[b.route].segments_near(b.segment, reach)
   for (segment_a, from_a) in @fitted[a.route].segments_near(a.segment, reach) {
     for (segment_b, from_b) in around_b {
       (near_a, near_b) = (Part { ..a, segment: segment_a }, Part { ..b, segment: segment_b })
-      if do_touch(near_a, near_b, @usual)
+      if do_touch(near_a, near_b, @unfitted)
           and max(from_a, from_b) <= @leeway + 2.0 * @gap_between(near_a, near_b) {
         return true
       }

@@ -4,8 +4,8 @@ import ./helpers { Tangle, plan_of }
 const everywhere = Rect { low: vec2(-1e9, -1e9), high: vec2(1e9, 1e9) }
 
 fn first_in(plan: Plan, step: F64, view: Rect = everywhere) -> Clash? {
-  scale = diagram.print_scale(step)
-  first(plan, plan.strands(scale), scale, plan.draw_for_print(), view)
+  scale = diagram.export_scale(step)
+  first(plan, plan.strands(scale), scale, plan.draw_unfitted(), view)
 }
 
 test "bundles on neighboring streets touch once no paper shows between them" {
@@ -70,12 +70,17 @@ test "a corner that rounds out may not come to touch a strand that it was clear 
 // Whether a corner of the route near this spot is rounder at this step than it is without paper.
 // Any other vertex moves in proportion to the step.
 fn rounds_out(plan: Plan, route: Size, step: F64, spot: Spot) -> Bool {
-  usual_step = plan.draw_for_print().scale.step
-  [usual, halfway, widest, here] = [usual_step, 5.0 * usual_step, 9.0 * usual_step, step].map(
-    length => plan.strands(diagram.print_scale(length))[route].vertices.map(vertex => vertex.spot)
+  unfitted_step = plan.draw_unfitted().scale.step
+  [unfitted, halfway, widest, here] = [
+    unfitted_step,
+    5.0 * unfitted_step,
+    9.0 * unfitted_step,
+    step,
+  ].map(
+    length => plan.strands(diagram.export_scale(length))[route].vertices.map(vertex => vertex.spot)
   ) else panic("there are four")
   for at, vertex in here {
-    is_out_of_line = (usual[at].mix(widest[at], 0.5) - halfway[at]).length() > 0.01
+    is_out_of_line = (unfitted[at].mix(widest[at], 0.5) - halfway[at]).length() > 0.01
     if is_out_of_line and (vertex - spot).length() < 2.0 * pitch { return true }
   }
 
@@ -88,7 +93,7 @@ test "only a corner that rounds out clashes on a grid at least as wide as withou
   network = tangle.network()
   plan = Plan.new(network, tangle.arrangement(network))
   for times in [1.0, 1.3, 4.0] {
-    step = times * plan.draw_for_print().scale.step
+    step = times * plan.draw_unfitted().scale.step
     expect if first_in(plan, step) is some(clash) {
       times > 1.0
         and clash is :touch(route, other, spot)

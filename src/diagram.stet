@@ -75,7 +75,7 @@ pub fn Plan.strands(self, scale: Scale) -> List<Strand> {
 }
 
 // Everything but the grid is the same size on every exported map.
-pub fn print_scale(step: F64) -> Scale {
+pub fn export_scale(step: F64) -> Scale {
   Scale { step, pitch: markers.pitch, diagonal_pitch: markers.pitch, rounding: 12.0 }
 }
 
@@ -98,7 +98,7 @@ pub fn Plan.draw(self, step: F64, longest_slide: F64, is_marked: [Bool]) -> Draw
     }
   }
 
-  scale = print_scale(step)
+  scale = export_scale(step)
   lines = @strands(scale)
   (marks, troubles) = markers.draw(is_marked, @courses, lines, scale, longest_slide)
   Drawing { scale, strands: lines, markers: marks, troubles }
@@ -107,7 +107,7 @@ pub fn Plan.draw(self, step: F64, longest_slide: F64, is_marked: [Bool]) -> Draw
 // Draws it as it's exported if there's no paper. The grid grows with the widest bundle, so that
 // bundles on neighboring diagonals, which are 0.7 of a step apart, never overlap, and again if a
 // corner needs the room.
-pub fn Plan.draw_for_print(self) -> Drawing {
+pub fn Plan.draw_unfitted(self) -> Drawing {
   claim result.markers.size == @stop_count and result.strands.size == @courses.size
   claim markers.are_the_troubles(
     result.troubles,
@@ -124,7 +124,7 @@ pub fn Plan.draw_for_print(self) -> Drawing {
   }
 
   widest = @lanes.flat_map(lanes => lanes.map(lane => lane.count)).max() else 1
-  var scale = print_scale(max(48.0, (1.45 * markers.pitch * F64(widest)).ceil()))
+  var scale = export_scale(max(48.0, (1.45 * markers.pitch * F64(widest)).ceil()))
   for route, course in @courses {
     scale.step = strands.least_step(course, @lanes[route], scale).ceil()
   }

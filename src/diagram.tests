@@ -94,7 +94,7 @@ fn spots_along(strand: Strand) -> List<Spot> {
 
 test "following a strand meets just its own stops, in order, or there's trouble" (tangle: Tangle) {
   network = tangle.network()
-  drawing = Plan.new(network, tangle.arrangement(network)).draw_for_print()
+  drawing = Plan.new(network, tangle.arrangement(network)).draw_unfitted()
   if not drawing.troubles.is_empty() { return }
   for index, route in network.routes {
     var listed = route.stops()
@@ -161,7 +161,7 @@ fn stride_from(all: [Stride], at: Size, steps: Int, network: Network) -> Stride?
 // The points that two strands reach together and leave together, but where they touch or cross.
 fn knots(network: Network, pins: Arrangement) -> List<Point> {
   plan = Plan.new(network, pins)
-  drawing = plan.draw_for_print()
+  drawing = plan.draw_unfitted()
   all = strides(plan, drawing.scale)
   var found = List<Point>(), parts = Map<(Point, Point, Point), List<List<Spot>>>()
   for at, a in all {
@@ -226,7 +226,7 @@ test "the grid only grows for a sharp corner if the streets beside it are short"
 test "a marker never slides more than a step from its due place" (tangle: Tangle) {
   network = tangle.network()
   plan = Plan.new(network, tangle.arrangement(network))
-  drawing = plan.draw_for_print()
+  drawing = plan.draw_unfitted()
   for route, course in plan.courses {
     for call in course.calls {
       due = drawing.scale.pixels(call.distance)

@@ -16,7 +16,7 @@ pub type Editor {
   pub readonly plan: Frozen<Plan>,
   // The drawing that would be exported now without paper, and how the network's sheet would turn
   // out if there's one.
-  pub readonly printed: Frozen<Drawing>,
+  pub readonly unfitted: Frozen<Drawing>,
   pub readonly verdict: Frozen<Verdict?>,
   pub readonly selected: StopId = 0,
   // How things were when the selected stop was picked up, if it's being dragged.
@@ -26,9 +26,9 @@ pub type Editor {
 }
   // What's shown and exported is never out of date.
   claim @plan.value == Plan.new(@network.value, @arrangement.value)
-  claim identical(@printed.value, @plan.value.draw_for_print())
-  claim @printed.value.is_honest_about(@network.value) and @plan.value.is_for(@network.value)
-  claim identical(@verdict.value, fitting.verdict(@network.value, @plan.value, @printed.value))
+  claim identical(@unfitted.value, @plan.value.draw_unfitted())
+  claim @unfitted.value.is_honest_about(@network.value) and @plan.value.is_for(@network.value)
+  claim identical(@verdict.value, fitting.verdict(@network.value, @plan.value, @unfitted.value))
 
 pub table Refusal | message: Str {
   off_the_sheet   | "That's the edge of the sheet."
@@ -42,12 +42,12 @@ pub table Refusal | message: Str {
 
 pub fn Editor.new(network: Network, arrangement: Arrangement) -> Editor {
   plan = Plan.new(network, arrangement)
-  printed = plan.draw_for_print()
+  unfitted = plan.draw_unfitted()
   Editor {
-    verdict: Frozen.of(fitting.verdict(network, plan, printed)),
+    verdict: Frozen.of(fitting.verdict(network, plan, unfitted)),
     network: Frozen.of(network),
     arrangement: Frozen.of(arrangement),
-    printed: Frozen.of(printed),
+    unfitted: Frozen.of(unfitted),
     plan: Frozen.of(plan),
   }
 }
@@ -56,7 +56,7 @@ pub fn Editor.is_dragging(self) -> Bool { @before_drag is not none }
 
 // The stops that have no room on the network's map.
 pub fn Editor.troubles(self) -> [Trouble] {
-  if @verdict.value is some(verdict) { verdict.troubles[..] } else { @printed.troubles[..] }
+  if @verdict.value is some(verdict) { verdict.troubles[..] } else { @unfitted.troubles[..] }
 }
 
 // Those stops, the one that a refusal of the network's sheet would name, and those whose names are
@@ -73,7 +73,7 @@ pub fn Editor.stops_to_mend(self) -> List<StopId> {
 
 // Where a stop's marker is, in grid steps.
 pub fn Editor.spot_of(self, stop: StopId) -> Spot {
-  @printed.markers[stop].outline().center() / @printed.scale.step
+  @unfitted.markers[stop].outline().center() / @unfitted.scale.step
 }
 
 // A stop's pin, or the point on its street where it would get one.
@@ -95,8 +95,8 @@ pub fn Editor.select(edit self, stop: StopId) {
 
 fn Editor.show(edit self, take arrangement: Frozen<Arrangement>) {
   plan = Plan.new(@network.value, arrangement.value)
-  @printed = Frozen.of(plan.draw_for_print())
-  @verdict = Frozen.of(fitting.verdict(@network.value, plan, @printed.value))
+  @unfitted = Frozen.of(plan.draw_unfitted())
+  @verdict = Frozen.of(fitting.verdict(@network.value, plan, @unfitted.value))
   @plan = Frozen.of(plan)
   @arrangement = arrangement
 }

@@ -63,7 +63,7 @@ pub type Fitter {
   printing: Printing,
   plan: read Plan,
   // The drawing without paper.
-  usual: read Drawing,
+  unfitted: read Drawing,
   // The middle of each route's streets, in grid steps.
   center_lines: List<Strand>,
 }
@@ -82,12 +82,12 @@ const max_attempts = 10
 // In pixels. Aiming this far short of the room keeps rounding errors inside it.
 const slack = 0.01
 
-pub fn Fitter.new(network: Network, printing: Printing, plan: Plan, usual: Drawing) -> Fitter {
+pub fn Fitter.new(network: Network, printing: Printing, plan: Plan, unfitted: Drawing) -> Fitter {
   proved require plan.is_for(network)
   claim identical(result.network, network)
 
   unit = Scale { step: 1.0, pitch: 0.0, diagonal_pitch: 0.0, rounding: 0.0 }
-  Fitter { network, printing, plan, usual, center_lines: plan.strands(unit) }
+  Fitter { network, printing, plan, unfitted, center_lines: plan.strands(unit) }
 }
 
 // Fits the network's sheet, or the `featured` route's, to the paper that she chose for it.
@@ -130,7 +130,7 @@ fn Fitter.likely_step(self, featured: Size?, paper: Paper) -> F64 {
 // Whether the strands alone would fit at this step. If they wouldn't, its grid is closer.
 fn Fitter.has_room_for(self, featured: Size?, paper: Paper, step: F64) -> Bool {
   frame = Frame.new(@network, featured, paper, @printing.name_size) catch _ { return false }
-  items = @strand_items(featured, @plan.strands(diagram.print_scale(step)), step)
+  items = @strand_items(featured, @plan.strands(diagram.export_scale(step)), step)
   stretch.bounds_of(items).fits_in(frame.room.size())
 }
 
@@ -202,10 +202,10 @@ pub fn Page.covered_stops(self) -> List<StopId> { labels.covered(@labels, @drawi
 pub data Verdict { paper: Paper, misfit: Misfit?, troubles: List<Trouble>, covered: List<StopId> }
 
 // It's none if the maps aren't fitted to paper.
-pub fn verdict(network: Network, plan: Plan, usual: Drawing) -> Verdict? {
+pub fn verdict(network: Network, plan: Plan, unfitted: Drawing) -> Verdict? {
   proved require plan.is_for(network)
 
-  match Fitter.new(network, try network.printing, plan, usual).fit(none) {
+  match Fitter.new(network, try network.printing, plan, unfitted).fit(none) {
     :laid_out(page) => Verdict {
       paper: page.frame.paper,
       misfit: page.misfit,
@@ -236,7 +236,7 @@ fn Fitter.page(self, featured: Size?, frame: Frame) -> Page {
   if widest.misfit is some(misfit) and misfit is not :stray_name(_) { return widest }
 
   step = widest.drawing.scale.step
-  closer = @settle(featured, frame, step, free_attempts, @usual.scale.step) else return widest
+  closer = @settle(featured, frame, step, free_attempts, @unfitted.scale.step) else return widest
   judged = @judged(closer)
   if judged.misfit is none and judged.share >= least_share { judged } else { widest }
 }
@@ -248,7 +248,7 @@ fn Fitter.widest_page(self, featured: Size?, frame: Frame) -> Page {
 
   // What a marker has to get clear of is no wider on a stretched grid. One that slides far out at
   // one step, and not at the next, may keep the room from being filled, and then has to slide less.
-  var slide = @usual.scale.step
+  var slide = @unfitted.scale.step
   loop {
     page = @settle(featured, frame, step, 0, slide) else fail Misfit.wide_lines
     if page.share >= least_share or slide < 1.0 { return page }
@@ -260,9 +260,9 @@ fn Fitter.widest_page(self, featured: Size?, frame: Frame) -> Page {
 // The second round corrects for curves.
 fn Fitter.widest_step(self, featured: Size?, frame: Frame) -> F64? {
   overhang = 2.0 * markers.transfer_radius - markers.line_width
-  var step = @usual.scale.step
+  var step = @unfitted.scale.step
   for _ in 0..2 {
-    items = @strand_items(featured, @plan.strands(diagram.print_scale(step)), step)
+    items = @strand_items(featured, @plan.strands(diagram.export_scale(step)), step)
     step = try (stretch.longest_step(items, step, aim_for(frame) - vec2(overhang, overhang))
       else stretch.longest_step(items, step, aim_for(frame)))
   }
@@ -385,7 +385,7 @@ fn Fitter.judged(self, take page: Page) -> Page {
   misfit: Misfit? = if drawing.troubles.first() is some(trouble) {
     some(Misfit.no_room(trouble))
   } else {
-    match clashes.first(@plan, drawing.strands, drawing.scale, @usual, page.view()) {
+    match clashes.first(@plan, drawing.strands, drawing.scale, @unfitted, page.view()) {
       some(:tight_corner(route, spot)) => Misfit.tight_corner(route, nearest_stop(drawing, spot))
       some(:touch(route, other, spot)) => Misfit.touch(route, other, nearest_stop(drawing, spot))
       none => labels.first_stray(page.labels, drawing).map(stop => Misfit.stray_name(stop))

@@ -7,8 +7,8 @@ import ./route_list
 
 fn fit_of(network: Network, pins: Arrangement, featured: Size?) -> Fit {
   plan = Plan.new(network, pins)
-  usual = plan.draw_for_print()
-  Fitter.new(network, network.printing else panic("there's paper"), plan, usual).fit(featured)
+  unfitted = plan.draw_unfitted()
+  Fitter.new(network, network.printing else panic("there's paper"), plan, unfitted).fit(featured)
 }
 
 fn fitted(settings: Str, routes: Str, pins: Str, featured: Size? = none) -> Fit {
@@ -122,13 +122,13 @@ test "a refusal gives the first A size that the sheet fits, either way" (
 ) {
   (network, pins) = town(seed)
   plan = Plan.new(network, pins)
-  usual = plan.draw_for_print()
+  unfitted = plan.draw_unfitted()
   tiny = PaperChoice.exactly(:custom(100, 100))
   fitter = Fitter.new(
     network,
     Printing { network_paper: tiny, route_paper: tiny, name_size: size },
     plan,
-    usual,
+    unfitted,
   )
   fitting = Format.all.first_where(format => {
     Orientation.all.any(

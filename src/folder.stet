@@ -139,21 +139,21 @@ fn keep(folder: Path, bytes: [u8]) -> Text {
   }
 }
 
-// Writes the network's map and each route's. `drawing` is the plan as it's drawn without paper.
-pub fn export(folder: Path, network: Network, plan: Plan, drawing: Drawing) -> Exported {
-  proved require drawing.is_honest_about(network) and plan.is_for(network)
-  claim never uses files except [save_usual_maps, save_fitted_maps, io.list_names]
-  claim if network.printing is not none { save_usual_maps never called }
+// Writes the network's map and each route's.
+pub fn export(folder: Path, network: Network, plan: Plan, unfitted: Drawing) -> Exported {
+  proved require unfitted.is_honest_about(network) and plan.is_for(network)
+  claim never uses files except [save_unfitted_maps, save_fitted_maps, io.list_names]
+  claim if network.printing is not none { save_unfitted_maps never called }
 
   covered_names = if network.printing is some(printing) {
-    pages = Fitter.new(network, printing, plan, drawing).all_pages() catch refusal {
+    pages = Fitter.new(network, printing, plan, unfitted).all_pages() catch refusal {
       fail Failure { message: exports.describe_refusal(refusal, network) }
     }
 
     save_fitted_maps(folder, network, pages)
     exports.covered_on(pages, network)
   } else {
-    save_usual_maps(folder, network, drawing).map(name => CoveredName { name, map: none })
+    save_unfitted_maps(folder, network, unfitted).map(name => CoveredName { name, map: none })
   }
 
   exported = Exported { count: network.routes.size + 1, covered_names }
@@ -165,7 +165,7 @@ pub fn export(folder: Path, network: Network, plan: Plan, drawing: Drawing) -> E
 }
 
 // Returns the names that are covered.
-fn save_usual_maps(folder: Path, network: Network, drawing: Drawing) -> List<Text> {
+fn save_unfitted_maps(folder: Path, network: Network, drawing: Drawing) -> List<Text> {
   proved require drawing.is_honest_about(network)
   claim never uses files except [io.make_folders, io.save]
   claim before io.save(_, _) { drawing.troubles.is_empty() }

@@ -78,7 +78,7 @@ pub fn plan_of(routes: Str, pins: Str) -> Plan {
 
 // The diagram as it's exported without paper.
 pub fn drawing_of(network: Network, pins: Str) -> Drawing {
-  Plan.new(network, arranged(network, pins)).draw_for_print()
+  Plan.new(network, arranged(network, pins)).draw_unfitted()
 }
 
 // The layout.json that the editor would save for these routes and pins.

@@ -3,7 +3,7 @@ import ./helpers { drawing_of, first_arrangement, network_of, plan_of, sample }
 
 test "no name in the sample town touches a line, a marker or another name" {
   network = sample()
-  drawing = Plan.new(network, first_arrangement(network)).draw_for_print()
+  drawing = Plan.new(network, first_arrangement(network)).draw_unfitted()
   expect drawing.troubles.is_empty()
 
   outlines = place(network, drawing).map(label => label.outline())
@@ -85,7 +85,7 @@ test "a line that's been cut off covers no name" {
 test "a name that lies over nothing but a split marker's tie is covered" {
   pieces = [vec2(0.0, -50.0), vec2(0.0, 50.0)].map(spot => shapes.box_around([spot], 6.0))
   drawing = Drawing {
-    scale: diagram.print_scale(48.0),
+    scale: diagram.export_scale(48.0),
     strands: [],
     markers: [Marker { dots: [], pieces }],
     troubles: [],

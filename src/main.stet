@@ -42,7 +42,7 @@ fn run_on_screen(edit project: Project, path: Path) -> ui.Ending {
 fn export(path: Path) {
   network = folder.read_routes(path)
   plan = Plan.new(network, folder.read_layout(path).arrange(network))
-  exported = folder.export(path, network, plan, plan.draw_for_print()) catch failure {
+  exported = folder.export(path, network, plan, plan.draw_unfitted()) catch failure {
     fail folder.Failure { message: "can't export: {failure.message}" }
   }
 

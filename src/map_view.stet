@@ -128,7 +128,7 @@ fn Scene.names(self) -> List<Name> {
   }
 
   visible.sort_by(stop => {
-    (stop != @editor.selected, @is_faded(stop), -@editor.printed.markers[stop].dots.size)
+    (stop != @editor.selected, @is_faded(stop), -@editor.unfitted.markers[stop].dots.size)
   })
 
   var taken = @inked_cells(), names = List<Name>()

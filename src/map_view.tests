@@ -39,7 +39,7 @@ fn check_left_out(network: Network, pins: Arrangement, selected: u8) {
     is_left_out = List.filled_by(network.stops.size, stop => {
       not pins.is_pinned(stop)
         and stop != editor.selected
-        and not editor.printed.troubles.any(trouble => trouble.stop() == stop)
+        and not editor.unfitted.troubles.any(trouble => trouble.stop() == stop)
         and is_squeezed(editor, stop, camera.zoom())
     })
 

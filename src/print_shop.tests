@@ -186,11 +186,11 @@ fn lengths_in_touch(page: Page, margin: F64) -> List<F64> {
   lengths
 }
 
-// Two routes touch only if they do on the `usual` map, which has no paper, and not for much
+// Two routes touch only if they do on the `unfitted` map, which has no paper, and not for much
 // further. The same crossing is longer if it's on a bend, or if the bend has more room to round.
-pub fn check_strands(page: Page, usual: Page) {
+pub fn check_strands(page: Page, unfitted: Page) {
   // The first margin keeps the lightest graze from slipping between the places that are tried.
-  without_paper = lengths_in_touch(usual, 0.2)
+  without_paper = lengths_in_touch(unfitted, 0.2)
   for at, length in lengths_in_touch(page, -0.02) {
     expect length <= if without_paper[at] == 0.0 { 0.0 } else { 2.0 * without_paper[at] + 22.0 }
   }

@@ -89,7 +89,7 @@ pub fn Project.save(edit self, path: Path) {
 
 pub fn Project.export(edit self, path: Path) {
   exported = folder.export(
-    path, @app.editor.network.value, @app.editor.plan.value, @app.editor.printed.value,
+    path, @app.editor.network.value, @app.editor.plan.value, @app.editor.unfitted.value,
   ) catch failure {
     @app.notice = "Not exported: {failure.message}."
     return

@@ -105,18 +105,18 @@ test "in the files, a route meets just its own stops, beside an express and arou
 
 test "in the sample town's files, every route meets just its own stops" {
   network = sample()
-  check_maps(network, Plan.new(network, first_arrangement(network)).draw_for_print())
+  check_maps(network, Plan.new(network, first_arrangement(network)).draw_unfitted())
 }
 
 test "in any files that can be exported, every route meets just its own stops" (tangle: Tangle) {
   network = tangle.network()
-  drawing = Plan.new(network, tangle.arrangement(network)).draw_for_print()
+  drawing = Plan.new(network, tangle.arrangement(network)).draw_unfitted()
   if drawing.troubles.is_empty() { check_maps(network, drawing) }
 }
 
 test "in the files, each ring is unbroken, and meets just its own stops" (seed: u64) {
   (network, pins) = town(seed, true)
-  drawing = Plan.new(network, pins).draw_for_print()
+  drawing = Plan.new(network, pins).draw_unfitted()
   if drawing.troubles.is_empty() { check_maps(network, drawing) }
 }
 
@@ -125,7 +125,7 @@ test "most towns can be exported, and their routes meet just their own stops" {
   var exported = 0
   for seed in 0..100 {
     (network, pins) = town(u64(seed))
-    drawing = Plan.new(network, pins).draw_for_print()
+    drawing = Plan.new(network, pins).draw_unfitted()
     if not drawing.troubles.is_empty() { continue }
     check_maps(network, drawing)
     exported += 1
@@ -182,8 +182,8 @@ test "each name is beside its own marker, and the legend gives each route's colo
 // Checks each sheet that fits, and returns how many did.
 fn check_fitted_maps(network: Network, pins: Arrangement, printing: Printing) -> Int {
   plan = Plan.new(network, pins)
-  usual = plan.draw_for_print()
-  fitter = Fitter.new(network, printing, plan, usual)
+  unfitted = plan.draw_unfitted()
+  fitter = Fitter.new(network, printing, plan, unfitted)
   var count = 0
   for featured in [none] + List.filled_by(network.routes.size, route => some(Size(route))) {
     :laid_out(page) = fitter.fit(featured) else continue
@@ -199,7 +199,7 @@ fn check_fitted_maps(network: Network, pins: Arrangement, printing: Printing) ->
 
     print = print_shop.check(fitted_map(network, page), network, featured, printing.name_size)
     expect print.millimeters == page.frame.paper.millimeters()
-    print_shop.check_strands(print.page, passenger.read(Sheet.new(network, usual).map(featured)))
+    print_shop.check_strands(print.page, passenger.read(Sheet.new(network, unfitted).map(featured)))
     covered = page.covered_stops().map(stop => network.stops[stop])
     for at, sign in print.page.signs {
       expect print.page.is_name_covered(at) != some(not covered.has(sign.name))

@@ -92,7 +92,7 @@ test "a new junction stays where it was if its route was added while the editor 
   expect exit_code_of_export() == 0
   page = passenger.read(io.read_text("town/maps/network.svg"))
   corners = page.sign_of("Brewery").outlines[0].points
-  steps = corners[0].mix(corners[2], 0.5) / Project.open("town").app.editor.printed.scale.step
+  steps = corners[0].mix(corners[2], 0.5) / Project.open("town").app.editor.unfitted.scale.step
   expect (steps.x + 8.0).abs() < 0.2 and steps.y.abs() < 0.2
 
   Project.open("town").save("town")
