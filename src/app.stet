@@ -6,8 +6,8 @@ import ./network { StopId }
 import ./shapes { Spot }
 
 // What the mouse holds: the selected stop, which is this far from the pointer, or this spot of the
-// sheet. Both are in grid steps.
-pub type Grip = stop(Spot) | sheet(Spot)
+// grid. Both are in grid steps.
+pub type Grip = stop(Spot) | grid(Spot)
 
 pub type Dialog = help | search
 

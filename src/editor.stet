@@ -31,7 +31,7 @@ pub type Editor {
   claim identical(@verdict.value, fitting.verdict(@network.value, @plan.value, @unfitted.value))
 
 pub table Refusal | message: Str {
-  off_the_sheet   | "That's the edge of the sheet."
+  off_the_grid    | "That's the edge of the sheet."
   spot_taken      | "Another stop is pinned there."
   key_stop        | "A junction, or a stop where a route ends or turns back, stays pinned."
   holds_a_loop    | "This pin holds a loop open. Pin another of its stops first."
@@ -148,7 +148,7 @@ pub fn Editor.nudge(edit self, heading: Heading) {
 
   var point = @point_of(@selected)
   loop {
-    point = point.moved(heading) else fail Refusal.off_the_sheet
+    point = point.moved(heading) else fail Refusal.off_the_grid
     if @arrangement.stop_at(point) is none { return @move_to(point) }
   }
 }

@@ -35,12 +35,12 @@ test "a drag that's put back leaves no trace" {
   expect editor.undo() fails :nothing_to_undo
 }
 
-test "a stop hops over another pin, and stays on the sheet" {
+test "a stop hops over another pin, and stays on the grid" {
   var editor = editor_at("A", "AB", "A9997,0 B9998,0")
   expect editor.move_to(Point { x: 9998, y: 0 }) fails :spot_taken
   editor.nudge(:east)
   expect editor.has_pins("A9999,0 B9998,0")
-  expect editor.nudge(:east) fails :off_the_sheet
+  expect editor.nudge(:east) fails :off_the_grid
 }
 
 test "a minor stop is pinned on its street, and can be freed again" {

@@ -1,6 +1,6 @@
 // What an export tells her: its maps' names, why it's refused, and what to look at before printing.
 // Nothing here touches a file.
-import ./fitting { Page }
+import ./fitting { Sheet }
 import ./network { Network, StopId }
 
 // `map` is the first on which it's covered. It's none if there's no paper, so all maps are alike.
@@ -65,11 +65,11 @@ pub fn describe_refusal(refusal: fitting.Refusal, network: Network) -> Text {
 }
 
 // Lists each stop once, in listed order.
-pub fn covered_on(pages: [Page], network: Network) -> List<CoveredName> {
+pub fn covered_on(sheets: [Sheet], network: Network) -> List<CoveredName> {
   var first_maps = Map<StopId, Text>()
-  for page in pages {
-    for stop in page.covered_stops() {
-      _ = first_maps.get_or_insert(stop, file_name(network, page.featured))
+  for sheet in sheets {
+    for stop in sheet.covered_stops() {
+      _ = first_maps.get_or_insert(stop, file_name(network, sheet.featured))
     }
   }
 

@@ -12,8 +12,8 @@ import ./shapes { Rect, Spot }
 import ./strands { Scale, Strand }
 import ./stretch { Item }
 
-// A diagram that's within its sheet's margins. It may still be too crowded to print.
-pub data Page {
+// A map that's laid out on paper, within the margins. It may still be too crowded to print.
+pub data Sheet {
   // The route that it's for, or none for the network.
   featured: Size?,
   frame: Frame,
@@ -26,35 +26,35 @@ pub data Page {
   misfit: Misfit? = none,
 }
 
-pub type Fit = laid_out(Page) | overflows(Paper, Misfit)
+pub type Fit = laid_out(Sheet) | overflows(Paper, Misfit)
 
-spec fn Page.is_drawn_for(self, network: Network, featured: Size?) -> Bool {
+spec fn Sheet.is_drawn_for(self, network: Network, featured: Size?) -> Bool {
   @featured == featured and @drawing.is_honest_about(network)
 }
 
-spec fn Page.is_clear(self) -> Bool {
+spec fn Sheet.is_clear(self) -> Bool {
   @drawing.troubles.is_empty() and labels.first_stray(@labels, @drawing) is none
 }
 
-spec fn Page.owns_up(self) -> Bool { @misfit is not none or @is_clear() }
+spec fn Sheet.owns_up(self) -> Bool { @misfit is not none or @is_clear() }
 
 spec fn Fit.is_sheet_of(self, network: Network, featured: Size?) -> Bool {
-  if self is :laid_out(page) { page.is_drawn_for(network, featured) and page.owns_up() }
+  if self is :laid_out(sheet) { sheet.is_drawn_for(network, featured) and sheet.owns_up() }
 }
 
 // Every stop has room and its own name, and a bus that skips a stop is never drawn as serving it.
-spec fn Page.is_printable(self, network: Network, featured: Size?) -> Bool {
+spec fn Sheet.is_printable(self, network: Network, featured: Size?) -> Bool {
   @featured == featured
     and @misfit is none
     and @is_clear()
     and every stop in 0..network.stops.size { not @drawing.misleads(network, stop) }
 }
 
-// There's the network's page, and then one for each route.
-pub spec fn are_printable(pages: [Page], network: Network) -> Bool {
-  pages.size == network.routes.size + 1
-    and pages[0].is_printable(network, none)
-    and every route in 0..network.routes.size { pages[route + 1].is_printable(network, route) }
+// There's the network's sheet, and then one for each route.
+pub spec fn are_printable(sheets: [Sheet], network: Network) -> Bool {
+  sheets.size == network.routes.size + 1
+    and sheets[0].is_printable(network, none)
+    and every route in 0..network.routes.size { sheets[route + 1].is_printable(network, route) }
 }
 
 // What all of a network's sheets are made from.
@@ -137,21 +137,21 @@ fn Fitter.has_room_for(self, featured: Size?, paper: Paper, step: F64) -> Bool {
 // The first sheet that can't be printed, and the smallest A size that it could be printed on.
 pub data Refusal { featured: Size?, misfit: Misfit, smallest: Paper? }
 
-// Returns the network's page and then each route's, if they can all be printed.
-pub fn Fitter.all_pages(self) -> List<Page> {
+// Returns the network's sheet and then each route's, if they can all be printed.
+pub fn Fitter.all_sheets(self) -> List<Sheet> {
   claim if succeeds { are_printable(result, @network) }
 
-  var pages: List<Page> = [@printable(none)]
-  for route in 0..@network.routes.size { pages.push(@printable(route)) }
+  var sheets: List<Sheet> = [@printable(none)]
+  for route in 0..@network.routes.size { sheets.push(@printable(route)) }
 
-  pages
+  sheets
 }
 
-fn Fitter.printable(self, featured: Size?) -> Page {
+fn Fitter.printable(self, featured: Size?) -> Sheet {
   claim if succeeds { result.is_printable(@network, featured) }
 
   misfit = match @fit(featured) {
-    :laid_out(page) => page.misfit else return page
+    :laid_out(sheet) => sheet.misfit else return sheet
     :overflows(_, misfit) => misfit
   }
 
@@ -173,30 +173,30 @@ fn Fitter.smallest_paper(self, featured: Size?) -> Paper? {
 
 pub fn Fit.paper(self) -> Paper {
   match self {
-    :laid_out(page) => page.frame.paper
+    :laid_out(sheet) => sheet.frame.paper
     :overflows(paper, _) => paper
   }
 }
 
 fn Fit.step(self) -> F64 {
-  if self is :laid_out(page) { page.drawing.scale.step } else { 0.0 }
+  if self is :laid_out(sheet) { sheet.drawing.scale.step } else { 0.0 }
 }
 
 pub fn Fit.misfit(self) -> Misfit? {
   match self {
-    :laid_out(page) => page.misfit
+    :laid_out(sheet) => sheet.misfit
     :overflows(_, misfit) => misfit
   }
 }
 
 // Where the middle of a strand may be. Other routes are cut off there.
-pub fn Page.view(self) -> Rect {
+pub fn Sheet.view(self) -> Rect {
   Rect { low: @origin + @frame.room.low, high: @origin + @frame.room.high }.inset(
     markers.line_width / 2.0
   )
 }
 
-pub fn Page.covered_stops(self) -> List<StopId> { labels.covered(@labels, @drawing, @view()) }
+pub fn Sheet.covered_stops(self) -> List<StopId> { labels.covered(@labels, @drawing, @view()) }
 
 // How the network's sheet would turn out.
 pub data Verdict { paper: Paper, misfit: Misfit?, troubles: List<Trouble>, covered: List<StopId> }
@@ -206,11 +206,11 @@ pub fn verdict(network: Network, plan: Plan, unfitted: Drawing) -> Verdict? {
   proved require plan.is_for(network)
 
   match Fitter.new(network, try network.printing, plan, unfitted).fit(none) {
-    :laid_out(page) => Verdict {
-      paper: page.frame.paper,
-      misfit: page.misfit,
-      troubles: page.drawing.troubles,
-      covered: page.covered_stops(),
+    :laid_out(sheet) => Verdict {
+      paper: sheet.frame.paper,
+      misfit: sheet.misfit,
+      troubles: sheet.drawing.troubles,
+      covered: sheet.covered_stops(),
     }
     :overflows(paper, misfit) => Verdict { paper, misfit, troubles: [], covered: [] }
   }
@@ -219,20 +219,20 @@ pub fn verdict(network: Network, plan: Plan, unfitted: Drawing) -> Verdict? {
 fn Fitter.fit_to(self, featured: Size?, paper: Paper) -> Fit {
   claim result.is_sheet_of(@network, featured)
 
-  page = @page(featured, Frame.new(@network, featured, paper, @printing.name_size)) catch misfit {
+  sheet = @sheet(featured, Frame.new(@network, featured, paper, @printing.name_size)) catch misfit {
     return :overflows(paper, misfit)
   }
 
-  :laid_out(page)
+  :laid_out(sheet)
 }
 
 // The grid closes up to leave the names their best places. If that would leave it too crowded, the
 // names give way, since a covered name is no reason to refuse a sheet. A name that can't stay by
 // its stop on the widest grid may do so on a closer one.
-fn Fitter.page(self, featured: Size?, frame: Frame) -> Page {
+fn Fitter.sheet(self, featured: Size?, frame: Frame) -> Sheet {
   claim if succeeds { result.is_drawn_for(@network, featured) and result.owns_up() }
 
-  widest = @judged(@widest_page(featured, frame))
+  widest = @judged(@widest_sheet(featured, frame))
   if widest.misfit is some(misfit) and misfit is not :stray_name(_) { return widest }
 
   step = widest.drawing.scale.step
@@ -241,7 +241,7 @@ fn Fitter.page(self, featured: Size?, frame: Frame) -> Page {
   if judged.misfit is none and judged.share >= least_share { judged } else { widest }
 }
 
-fn Fitter.widest_page(self, featured: Size?, frame: Frame) -> Page {
+fn Fitter.widest_sheet(self, featured: Size?, frame: Frame) -> Sheet {
   claim if succeeds { result.is_drawn_for(@network, featured) }
 
   step = @widest_step(featured, frame) else fail Misfit.wide_lines
@@ -250,8 +250,8 @@ fn Fitter.widest_page(self, featured: Size?, frame: Frame) -> Page {
   // one step, and not at the next, may keep the room from being filled, and then has to slide less.
   var slide = @unfitted.scale.step
   loop {
-    page = @settle(featured, frame, step, 0, slide) else fail Misfit.wide_lines
-    if page.share >= least_share or slide < 1.0 { return page }
+    sheet = @settle(featured, frame, step, 0, slide) else fail Misfit.wide_lines
+    if sheet.share >= least_share or slide < 1.0 { return sheet }
     slide /= 2.0
   }
 }
@@ -273,7 +273,7 @@ fn Fitter.widest_step(self, featured: Size?, frame: Frame) -> F64? {
 fn aim_for(frame: Frame) -> Spot { frame.room.size() - vec2(slack, slack) }
 
 // Draws the diagram, stretches the grid to suit what was drawn, and so on until it fills the room.
-// Names go where they like in the first `free` attempts. Returns the last page that was small
+// Names go where they like in the first `free` attempts. Returns the last sheet that was small
 // enough.
 fn Fitter.settle(
   self,
@@ -282,13 +282,13 @@ fn Fitter.settle(
   first_step: F64,
   free: Int,
   longest_slide: F64,
-) -> Page? {
-  claim if succeeds and result is some(page) { page.is_drawn_for(@network, featured) }
+) -> Sheet? {
+  claim if succeeds and result is some(sheet) { sheet.is_drawn_for(@network, featured) }
 
   (room, is_marked) = (frame.room.size(), @marked_stops(featured))
-  var step = first_step, best: Page? = none, too_long: F64? = none
+  var step = first_step, best: Sheet? = none, too_long: F64? = none
   for attempt in 0..max_attempts {
-    invariant if best is some(page) { page.is_drawn_for(@network, featured) }
+    invariant if best is some(sheet) { sheet.is_drawn_for(@network, featured) }
 
     drawing = @plan.draw(step, min(step, longest_slide), is_marked)
     var items = @strand_items(featured, drawing.strands, step) + @marker_items(drawing)
@@ -310,7 +310,7 @@ fn Fitter.settle(
     if bounds.fits_in(room) {
       origin = bounds.center() - frame.room.center()
       share = max(bounds.size().x / room.x, bounds.size().y / room.y)
-      best = Page { featured, frame, drawing, labels: names, origin, share }
+      best = Sheet { featured, frame, drawing, labels: names, origin, share }
       if share >= good_share { break }
     }
 
@@ -318,9 +318,9 @@ fn Fitter.settle(
     // more to spare, and doesn't go back to a step that was too long.
     longest = stretch.longest_step(items, step, aim_for(frame)) else break
     step = longest * (1.0 - 0.0005 * F64(attempt * attempt))
-    if best is some(page) and too_long is some(limit) {
-      halfway = (page.drawing.scale.step + limit) / 2.0
-      if not page.drawing.scale.step < step < halfway { step = halfway }
+    if best is some(sheet) and too_long is some(limit) {
+      halfway = (sheet.drawing.scale.step + limit) / 2.0
+      if not sheet.drawing.scale.step < step < halfway { step = halfway }
     }
   }
 
@@ -378,21 +378,21 @@ fn Fitter.anchor_of(self, stop: StopId, drawing: Drawing) -> Spot {
   @center_lines[dot.route].locate(dot.distance / drawing.scale.step).1
 }
 
-fn Fitter.judged(self, take page: Page) -> Page {
-  claim result.owns_up() and identical(result, Page { ..old page, misfit: result.misfit })
+fn Fitter.judged(self, take sheet: Sheet) -> Sheet {
+  claim result.owns_up() and identical(result, Sheet { ..old sheet, misfit: result.misfit })
 
-  drawing = page.drawing
+  drawing = sheet.drawing
   misfit: Misfit? = if drawing.troubles.first() is some(trouble) {
     some(Misfit.no_room(trouble))
   } else {
-    match clashes.first(@plan, drawing.strands, drawing.scale, @unfitted, page.view()) {
+    match clashes.first(@plan, drawing.strands, drawing.scale, @unfitted, sheet.view()) {
       some(:tight_corner(route, spot)) => Misfit.tight_corner(route, nearest_stop(drawing, spot))
       some(:touch(route, other, spot)) => Misfit.touch(route, other, nearest_stop(drawing, spot))
-      none => labels.first_stray(page.labels, drawing).map(stop => Misfit.stray_name(stop))
+      none => labels.first_stray(sheet.labels, drawing).map(stop => Misfit.stray_name(stop))
     }
   }
 
-  Page { ..page, misfit }
+  Sheet { ..sheet, misfit }
 }
 
 fn nearest_stop(drawing: Drawing, spot: Spot) -> StopId {

@@ -16,9 +16,9 @@ fn fitted(settings: Str, routes: Str, pins: Str, featured: Size? = none) -> Fit 
   fit_of(network, arranged(network, pins), featured)
 }
 
-fn Fit.page(self) -> Page {
-  :laid_out(page) = self else panic("it overflows")
-  page
+fn Fit.sheet(self) -> Sheet {
+  :laid_out(sheet) = self else panic("it overflows")
+  sheet
 }
 
 test "every sheet of the sample town fits, with no name covered" {
@@ -26,18 +26,18 @@ test "every sheet of the sample town fits, with no name covered" {
     route_list.parse(sample_text() + each("paper: A3", "paper: A3\nroute paper: A4 landscape"))
   pins = json.decode_saved<Layout>(sample_layout).arrange(network)
   for featured in [none] + List.filled_by(7, route => some(Size(route))) {
-    page = fit_of(network, pins, featured).page()
-    expect page.misfit is none and page.covered_stops() == []
+    sheet = fit_of(network, pins, featured).sheet()
+    expect sheet.misfit is none and sheet.covered_stops() == []
   }
 }
 
 test "each sheet is turned the way that gives it the wider grid, unless she says which" {
   sizes = [none, some(0), some(1)].map(featured => {
-    fitted("paper: A4", "ABC CD", "A0,0 C0,10 D30,10", featured).page().frame.paper.millimeters()
+    fitted("paper: A4", "ABC CD", "A0,0 C0,10 D30,10", featured).sheet().frame.paper.millimeters()
   })
 
   expect sizes == [(297, 210), (210, 297), (297, 210)]
-  expect fitted("paper: A4 portrait", "AB", "A0,0 B9,0").page().frame.paper.millimeters()
+  expect fitted("paper: A4 portrait", "AB", "A0,0 B9,0").sheet().frame.paper.millimeters()
     == (210, 297)
 }
 
@@ -45,8 +45,8 @@ test "a sheet isn't turned a way that a name can't fit, and is portrait if neith
   var network = route_list.parse("paper: A5\n{routes_text("ABC")}")
   pins = arranged(network, "A0,0 C0,9")
   network.stops[1] = "W".repeat(68)
-  page = fit_of(network, pins, none).page()
-  expect page.frame.paper == :standard(:a5, :landscape) and page.misfit is none
+  sheet = fit_of(network, pins, none).sheet()
+  expect sheet.frame.paper == :standard(:a5, :landscape) and sheet.misfit is none
 
   network.stops[1] = "W".repeat(72)
   expect fit_of(network, pins, none) == :overflows(:standard(:a5, :portrait), :long_name(1))
@@ -94,7 +94,7 @@ test "only what shows on a route's sheet counts there" {
 }
 
 test "a marker slides no further on a stretched grid than it has to" {
-  drawing = fitted("paper: A0", "ABC DE", "A-1,0 C1,0 D0,-1 E0,1").page().drawing
+  drawing = fitted("paper: A0", "ABC DE", "A-1,0 C1,0 D0,-1 E0,1").sheet().drawing
   expect drawing.scale.step > 1900.0 and 9.25 <= drawing.markers[1].dots[0].spot.x < 12.0
 }
 

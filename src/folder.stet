@@ -4,7 +4,7 @@ import io
 import json
 import ./diagram { Drawing, Plan }
 import ./exports { CoveredName, Exported, file_name }
-import ./fitting { Fitter, Page }
+import ./fitting { Fitter, Sheet }
 import ./layout { Layout }
 import ./network { Network }
 import ./route_list
@@ -146,12 +146,12 @@ pub fn export(folder: Path, network: Network, plan: Plan, unfitted: Drawing) -> 
   claim if network.printing is not none { save_unfitted_maps never called }
 
   covered_names = if network.printing is some(printing) {
-    pages = Fitter.new(network, printing, plan, unfitted).all_pages() catch refusal {
+    sheets = Fitter.new(network, printing, plan, unfitted).all_sheets() catch refusal {
       fail Failure { message: exports.describe_refusal(refusal, network) }
     }
 
-    save_fitted_maps(folder, network, pages)
-    exports.covered_on(pages, network)
+    save_fitted_maps(folder, network, sheets)
+    exports.covered_on(sheets, network)
   } else {
     save_unfitted_maps(folder, network, unfitted).map(name => CoveredName { name, map: none })
   }
@@ -179,29 +179,29 @@ fn save_unfitted_maps(folder: Path, network: Network, drawing: Drawing) -> List<
     fail Failure { message: trouble.describe(network) }
   }
 
-  sheet = svg.Sheet.new(network, drawing)
+  artwork = svg.Artwork.new(network, drawing)
   {
     io.make_folders("{folder}/maps")
-    save_map(folder, file_name(network, none), sheet.map(none))
+    save_map(folder, file_name(network, none), artwork.map(none))
     for route in 0..network.routes.size {
-      save_map(folder, file_name(network, route), sheet.map(route))
+      save_map(folder, file_name(network, route), artwork.map(route))
     }
   } catch e {
     fail Failure { message: "{e.unquoted()}" }
   }
 
-  sheet.covered_names()
+  artwork.covered_names()
 }
 
-fn save_fitted_maps(folder: Path, network: Network, pages: [Page]) {
+fn save_fitted_maps(folder: Path, network: Network, sheets: [Sheet]) {
   // No map is written unless all of them can be.
-  proved require fitting.are_printable(pages, network)
+  proved require fitting.are_printable(sheets, network)
   claim never uses files except [io.make_folders, io.save]
 
   {
     io.make_folders("{folder}/maps")
-    for page in pages {
-      save_map(folder, file_name(network, page.featured), svg.fitted_map(network, page))
+    for sheet in sheets {
+      save_map(folder, file_name(network, sheet.featured), svg.fitted_map(network, sheet))
     }
   } catch e {
     fail Failure { message: "{e.unquoted()}" }
@@ -209,4 +209,4 @@ fn save_fitted_maps(folder: Path, network: Network, pages: [Page]) {
 }
 
 // The name counts as data, so this refuses a link, which could lead to one of her own files.
-fn save_map(folder: Path, name: Str, page: Str) { io.save("{folder}/maps/{name}", page) }
+fn save_map(folder: Path, name: Str, map: Str) { io.save("{folder}/maps/{name}", map) }

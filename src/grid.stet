@@ -1,8 +1,9 @@
 // The grid that stops are pinned to, and the eight directions in which a line may run. y runs down.
 
-pub const sheet_edge = 9999
+// How far the grid reaches from its center, in steps.
+pub const edge = 9999
 
-pub type Coordinate = Int where -sheet_edge <= it <= sheet_edge
+pub type Coordinate = Int where -edge <= it <= edge
 
 pub data Point { x: Coordinate, y: Coordinate }
 
@@ -36,7 +37,7 @@ pub type Bend = straight_first | diagonal_first
 // one of the first four, so that routes in both directions give it the same name.
 pub data Link { from: Point, heading: Heading }
 
-// Returns none if the point is off the sheet.
+// Returns none if the point is off the grid.
 pub fn Point.of(x: Int, y: Int) -> Point? {
   Point { x: try Coordinate.of(x), y: try Coordinate.of(y) }
 }
@@ -47,7 +48,7 @@ pub spec fn Point.is_within(self, reach: Int, center: Point) -> Bool {
   (@x - center.x).abs() <= reach and (@y - center.y).abs() <= reach
 }
 
-// The points of a square that are on the sheet, row by row.
+// The points of a square that are on the grid, row by row.
 pub fn points_around(center: Point, reach: Int) -> List<Point> {
   claim every point: Point {
     if point.is_within(reach, center) { result.has(point) }

@@ -185,7 +185,7 @@ test "on a crowded street, even in the grid's corner, no stop moves further than
 ) {
   routes = "ABCDEFGHIJK"[..3 + stop_count % 9] + " RSTUVWXYZ"
   before = network_of(routes)
-  start = if is_in_corner { grid.sheet_edge } else { 0 }
+  start = if is_in_corner { grid.edge } else { 0 }
   var pins = arranged(before, "A{start},{start}")
   for at, (x, y) in [end] + others.first_items(9).map(((x, y)) => (x / 3, y / 3)) {
     point = Point.of(start + x, start + y) else continue

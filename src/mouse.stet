@@ -18,7 +18,7 @@ pub fn handle(edit app: App, event: MouseEvent, window: Window) {
         app.editor.pick_up()
         app.grip = :stop(shapes.spot_of(app.editor.point_of(stop)) - pointer)
       } else {
-        app.grip = :sheet(pointer)
+        app.grip = :grid(pointer)
       }
     }
     :drag(:left) => match app.grip {
@@ -26,7 +26,7 @@ pub fn handle(edit app: App, event: MouseEvent, window: Window) {
       some(:stop(offset)) => if app.editor.is_dragging() {
         app.editor.move_to(shapes.nearest_point(pointer + offset)) catch _ {}
       }
-      some(:sheet(held)) => camera.pan((held - pointer) * camera.zoom())
+      some(:grid(held)) => camera.pan((held - pointer) * camera.zoom())
       none => {}
     }
     :release(_) => if app.grip.take() is some(:stop(_)) { app.editor.drop() }

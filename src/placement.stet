@@ -140,13 +140,13 @@ fn had_stops(street: Street, former: Former) -> Bool {
 fn pin_near(edit arrangement: Arrangement, stop: StopId, wanted: Point) {
   claim arrangement.differs_only_at(stop, old arrangement)
 
-  for reach in 0..=(2 * grid.sheet_edge) {
+  for reach in 0..=(2 * grid.edge) {
     for point in grid.points_around(wanted, reach) {
       if arrangement.pin(stop, point) { return }
     }
   }
 
-  panic("the sheet has room for every stop")
+  panic("the grid has room for every stop")
 }
 
 // A street as it's seen from one of its ends.

@@ -31,7 +31,7 @@ test "a circular route is opened into a ring" {
     == [true, false, true, false, true, false, true, false]
 }
 
-test "a new stop finds room beside the edge of the sheet" {
+test "a new stop finds room beside the edge of the grid" {
   network = network_of("AB BC")
   var pins = arranged(network, "A9997,9999 B9999,9999")
   complete(network, edit pins)

@@ -57,7 +57,7 @@ pub fn Place.nearest_free_point(self, taken: Set<Point>) -> Point {
 
   center = Point { x: @x.floor_div(@parts), y: @y.floor_div(@parts) }
   var reach = 1
-  while reach <= 8 * grid.sheet_edge {
+  while reach <= 8 * grid.edge {
     invariant reach >= 1
 
     free = grid.points_around(center, reach).filter(point => not taken.has(point))
@@ -77,5 +77,5 @@ pub fn Place.nearest_free_point(self, taken: Set<Point>) -> Point {
     reach *= 2
   }
 
-  panic("the sheet has room for every stop")
+  panic("the grid has room for every stop")
 }

@@ -6,11 +6,11 @@ pub type Spot = Vec2<F64>
 
 pub fn spot_of(point: Point) -> Spot { vec2(F64(point.x), F64(point.y)) }
 
-// A spot that's off the sheet gives a point on its edge.
+// A spot that's off the grid gives a point on its edge.
 pub fn nearest_point(spot: Spot) -> Point {
   Point {
-    x: spot.x.round().to_int_clamped(-grid.sheet_edge, grid.sheet_edge),
-    y: spot.y.round().to_int_clamped(-grid.sheet_edge, grid.sheet_edge),
+    x: spot.x.round().to_int_clamped(-grid.edge, grid.edge),
+    y: spot.y.round().to_int_clamped(-grid.edge, grid.edge),
   }
 }
 

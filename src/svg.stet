@@ -2,7 +2,7 @@
 import markup
 import vectors { vec2 }
 import ./diagram { Drawing }
-import ./fitting { Page }
+import ./fitting { Sheet }
 import ./frame { legend_row_height, title_size }
 import ./labels { Label }
 import ./markers { Marker }
@@ -17,9 +17,9 @@ const margin = 40.0
 const title_height = 64.0
 const outline_width = 2.0
 
-// What all the maps of one network share. `low` and `high` are the corners of the diagram, and
-// a strand that leaves them is cut off.
-pub type Sheet {
+// What a map draws. Without paper, all the maps of one network share it. `low` and `high` are the
+// corners of the diagram, and a strand that leaves them is cut off.
+pub type Artwork {
   network: read Network,
   drawing: read Drawing,
   labels: List<Label>,
@@ -29,7 +29,7 @@ pub type Sheet {
   fades_badges: Bool,
 }
 
-pub fn Sheet.new(network: Network, drawing: Drawing) -> Sheet {
+pub fn Artwork.new(network: Network, drawing: Drawing) -> Artwork {
   placed = labels.place(network, drawing)
   var spots = drawing.strands.flat_map(strand => strand.vertices.map(vertex => vertex.spot))
   for label in placed {
@@ -38,15 +38,15 @@ pub fn Sheet.new(network: Network, drawing: Drawing) -> Sheet {
   }
 
   (low, high) = shapes.bounds_of(spots)
-  Sheet { network, drawing, labels: placed, low, high, fades_badges: true }
+  Artwork { network, drawing, labels: placed, low, high, fades_badges: true }
 }
 
-pub fn Sheet.covered_names(self) -> List<Text> {
+pub fn Artwork.covered_names(self) -> List<Text> {
   labels.covered(@labels, @drawing).map(stop => @network.stops[stop])
 }
 
 // Returns the map of the network, with all but one route faded if `featured` is given.
-pub fn Sheet.map(self, featured: Size?) -> Text {
+pub fn Artwork.map(self, featured: Size?) -> Text {
   title = frame.title(@network, featured)
   column_width = frame.legend_column_width(@network)
   inner_width = max(@high.x - @low.x, max(frame.title_width(title), column_width))
@@ -62,39 +62,39 @@ pub fn Sheet.map(self, featured: Size?) -> Text {
   document(title, (width, height), corner, (width, height), parts)
 }
 
-// Returns the map on a page that's been fitted to paper.
-pub fn fitted_map(network: Network, page: Page) -> Text {
-  Rect { low, high } = page.view()
-  sheet = Sheet {
+// Returns the map on a sheet of paper.
+pub fn fitted_map(network: Network, sheet: Sheet) -> Text {
+  Rect { low, high } = sheet.view()
+  artwork = Artwork {
     network,
-    drawing: page.drawing,
-    labels: page.labels,
+    drawing: sheet.drawing,
+    labels: sheet.labels,
     low,
     high,
     fades_badges: false,
   }
 
-  top_left = page.origin + page.frame.within_margins.low
+  top_left = sheet.origin + sheet.frame.within_margins.low
   var parts = List<Html>()
-  for row, line in page.frame.title_lines {
+  for row, line in sheet.frame.title_lines {
     parts.push(
       title_line(line, top_left + vec2(0.0, F64(row) * frame.title_line_height + title_size))
     )
   }
 
-  parts.append(sheet.diagram(page.featured))
-  if page.frame.legend is some(legend) {
-    first = vec2(top_left.x, page.origin.y + legend.top + legend_row_height / 2.0)
-    parts.append(sheet.legend(first, legend.columns, page.featured))
+  parts.append(artwork.diagram(sheet.featured))
+  if sheet.frame.legend is some(legend) {
+    first = vec2(top_left.x, sheet.origin.y + legend.top + legend_row_height / 2.0)
+    parts.append(artwork.legend(first, legend.columns, sheet.featured))
   }
 
   // The printed size of everything depends on these, so they have more digits.
-  pixels = (page.frame.size.x.to_fixed(4), page.frame.size.y.to_fixed(4))
-  (width, height) = page.frame.paper.millimeters()
+  pixels = (sheet.frame.size.x.to_fixed(4), sheet.frame.size.y.to_fixed(4))
+  (width, height) = sheet.frame.paper.millimeters()
   document(
-    frame.title(network, page.featured),
+    frame.title(network, sheet.featured),
     ("{width}mm", "{height}mm"),
-    page.origin,
+    sheet.origin,
     pixels,
     parts,
   )
@@ -110,7 +110,7 @@ fn document(
 ) -> Text {
   (x, y) = (number(corner.x), number(corner.y))
   (width, height) = pixels
-  page: Html = """
+  file: Html = """
     <svg xmlns="http://www.w3.org/2000/svg" width="{size.0}" height="{size.1}" viewBox="{x} {y} {width} {height}"
       font-family="Helvetica, Arial, sans-serif" font-size="{number(labels.font_size)}" stroke-linejoin="round" stroke-linecap="round">
     <title>{title}</title>
@@ -118,7 +118,7 @@ fn document(
     {parts}</svg>
 
     """
-  page.xml()
+  file.xml()
 }
 
 fn title_line(text: Str, at: Spot) -> Html {
@@ -126,7 +126,7 @@ fn title_line(text: Str, at: Spot) -> Html {
 }
 
 // From the bottom layer to the top.
-fn Sheet.diagram(self, featured: Size?) -> List<Html> {
+fn Artwork.diagram(self, featured: Size?) -> List<Html> {
   var parts = List<Html>()
   for stop, marker in @drawing.markers {
     parts.append(marker.ties().map(tie => filled(tie, @ink_of(stop, featured))))
@@ -143,11 +143,11 @@ fn Sheet.diagram(self, featured: Size?) -> List<Html> {
 
 fn is_faded(route: Size, featured: Size?) -> Bool { featured is not none and featured != route }
 
-fn Sheet.ink_of(self, stop: StopId, featured: Size?) -> Str {
+fn Artwork.ink_of(self, stop: StopId, featured: Size?) -> Str {
   if featured is some(route) and not @network.routes[route].serves(stop) { faded_ink } else { ink }
 }
 
-fn Sheet.strand(self, route: Size, featured: Size?) -> List<Html> {
+fn Artwork.strand(self, route: Size, featured: Size?) -> List<Html> {
   color = if is_faded(route, featured) { faded_line } else { @network.routes[route].color.hex() }
   width = number(markers.line_width)
   var lines = List<Html>()
@@ -161,7 +161,7 @@ fn Sheet.strand(self, route: Size, featured: Size?) -> List<Html> {
   lines
 }
 
-fn Sheet.stop(self, label: Label, featured: Size?) -> Html {
+fn Artwork.stop(self, label: Label, featured: Size?) -> Html {
   color = @ink_of(label.stop, featured)
   pieces = @drawing.markers[label.stop].pieces
   outlines = pieces.map(piece => filled(piece, color))
@@ -179,7 +179,7 @@ fn filled(shape: Shape, color: Str) -> Html {
 }
 
 // Badges go at the end that's nearest the stop, so a narrower font leaves no gap.
-fn Sheet.label(self, label: Label, featured: Size?) -> Html {
+fn Artwork.label(self, label: Label, featured: Size?) -> Html {
   stop = label.stop
   anchor = if label.anchor is :middle and not label.badges.is_empty() {
     :start
@@ -203,7 +203,7 @@ fn Sheet.label(self, label: Label, featured: Size?) -> Html {
     """
 }
 
-fn Sheet.badge(self, index: Size, center: Spot, featured: Size?) -> Html {
+fn Artwork.badge(self, index: Size, center: Spot, featured: Size?) -> Html {
   route = @network.routes[index]
   width = labels.badge_width(route.number)
   (fill, text_color): (Text, Text) = if @fades_badges and is_faded(index, featured) {
@@ -218,7 +218,7 @@ fn Sheet.badge(self, index: Size, center: Spot, featured: Size?) -> Html {
 }
 
 // `first` is at the left of the first entry, halfway up.
-fn Sheet.legend(self, first: Spot, columns: Int, featured: Size?) -> List<Html> {
+fn Artwork.legend(self, first: Spot, columns: Int, featured: Size?) -> List<Html> {
   column_width = frame.legend_column_width(@network)
   List.filled_by(@network.routes.size, route => {
     at = vec2(F64(route % columns) * column_width, F64(route / columns) * legend_row_height)
@@ -226,7 +226,7 @@ fn Sheet.legend(self, first: Spot, columns: Int, featured: Size?) -> List<Html> 
   })
 }
 
-fn Sheet.legend_entry(self, route: Size, at: Spot, featured: Size?) -> Html {
+fn Artwork.legend_entry(self, route: Size, at: Spot, featured: Size?) -> Html {
   indent = frame.legend_indent(@network)
   badge = @badge(route, at + vec2(indent / 2.0 - 4.0, 0.0), featured)
   color = if is_faded(route, featured) { faded_ink } else { ink }

@@ -11,7 +11,7 @@ import ./print_shop
 import ./route_list
 
 fn map_of(network: Network, pins: Str, featured: Size?) -> Text {
-  Sheet.new(network, drawing_of(network, pins)).map(featured)
+  Artwork.new(network, drawing_of(network, pins)).map(featured)
 }
 
 fn line_with(page: Str, text: Str) -> Text {
@@ -42,8 +42,8 @@ test "names are escaped" {
 
 // Checks the network's map against the lists of stops, and each route's map against the network's.
 fn check_maps(network: Network, drawing: Drawing) {
-  sheet = Sheet.new(network, drawing)
-  page = passenger.read(sheet.map(none))
+  artwork = Artwork.new(network, drawing)
+  page = passenger.read(artwork.map(none))
   expect page.signs.map(sign => sign.name) == network.stops
   expect page.strands.map(strand => strand.color) == network.routes.map(route => route.color.hex())
   for sign in page.signs {
@@ -81,7 +81,7 @@ fn check_maps(network: Network, drawing: Drawing) {
       }
     }
 
-    own = passenger.read(sheet.map(index))
+    own = passenger.read(artwork.map(index))
     expect own.strands == faded.strands and own.signs == faded.signs
     expect own.strands.all(other => own.shows(other))
   }
@@ -186,21 +186,24 @@ fn check_fitted_maps(network: Network, pins: Arrangement, printing: Printing) ->
   fitter = Fitter.new(network, printing, plan, unfitted)
   var count = 0
   for featured in [none] + List.filled_by(network.routes.size, route => some(Size(route))) {
-    :laid_out(page) = fitter.fit(featured) else continue
+    :laid_out(sheet) = fitter.fit(featured) else continue
 
     // A name can always stay at its stop, unless it's too long to lie level.
-    if page.misfit is some(:stray_name(stop)) {
-      expect page.labels.any(
-        label => label.stop == stop and label.width > page.frame.room.size().x - 1.0
+    if sheet.misfit is some(:stray_name(stop)) {
+      expect sheet.labels.any(
+        label => label.stop == stop and label.width > sheet.frame.room.size().x - 1.0
       )
     }
 
-    if page.misfit is not none { continue }
+    if sheet.misfit is not none { continue }
 
-    print = print_shop.check(fitted_map(network, page), network, featured, printing.name_size)
-    expect print.millimeters == page.frame.paper.millimeters()
-    print_shop.check_strands(print.page, passenger.read(Sheet.new(network, unfitted).map(featured)))
-    covered = page.covered_stops().map(stop => network.stops[stop])
+    print = print_shop.check(fitted_map(network, sheet), network, featured, printing.name_size)
+    expect print.millimeters == sheet.frame.paper.millimeters()
+    print_shop.check_strands(
+      print.page,
+      passenger.read(Artwork.new(network, unfitted).map(featured)),
+    )
+    covered = sheet.covered_stops().map(stop => network.stops[stop])
     for at, sign in print.page.signs {
       expect print.page.is_name_covered(at) != some(not covered.has(sign.name))
     }

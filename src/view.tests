@@ -87,7 +87,7 @@ test "the mouse drags a stop, as one step to undo" {
   expect desk.press(drag(40, 11, 16, 0)).contains("B, evenly spaced")  // C is in the way.
 }
 
-test "the mouse drags the sheet where there's no stop" {
+test "the mouse drags the view where there's no stop" {
   var desk = desk_with("ABC", "A0,0 C4,0")
   _ = desk.press("")
   _ = desk.press(drag(5, 3, 16, 0))
