@@ -1,7 +1,8 @@
 // What an export tells her: its maps' names, why it's refused, and what to look at before printing.
 // Nothing here touches a file.
-import ./fitting { Sheet }
+import ./fitting
 import ./network { Network, StopId }
+import ./sheets { Sheet }
 
 // `map` is the first on which it's covered. It's none if there's no paper, so all maps are alike.
 pub data CoveredName { name: Text, map: Text? }
@@ -65,9 +66,9 @@ pub fn describe_refusal(refusal: fitting.Refusal, network: Network) -> Text {
 }
 
 // Lists each stop once, in listed order.
-pub fn covered_on(sheets: [Sheet], network: Network) -> List<CoveredName> {
+pub fn covered_on(all: [Sheet], network: Network) -> List<CoveredName> {
   var first_maps = Map<StopId, Text>()
-  for sheet in sheets {
+  for sheet in all {
     for stop in sheet.covered_stops() {
       _ = first_maps.get_or_insert(stop, file_name(network, sheet.featured))
     }

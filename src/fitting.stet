@@ -1,6 +1,5 @@
 // Fits the network's diagram, or one route's, to a sheet of paper.
 import vectors { vec2 }
-import ./clashes
 import ./diagram { Drawing, Plan }
 import ./frame { Frame }
 import ./labels { Label, Limit, OnPaper }
@@ -9,52 +8,14 @@ import ./misfits { Misfit }
 import ./network { Network, StopId }
 import ./paper { Format, Orientation, Paper, Printing }
 import ./shapes { Rect, Spot }
+import ./sheets { Sheet }
 import ./strands { Scale, Strand }
 import ./stretch { Item }
 
-// A map that's laid out on paper, within the margins. It may still be too crowded to print.
-pub data Sheet {
-  // The route that it's for, or none for the network.
-  featured: Size?,
-  frame: Frame,
-  drawing: Drawing,
-  labels: List<Label>,
-  // Where the paper's top left is in the drawing.
-  origin: Spot,
-  // How much of the room the diagram spans, across or down.
-  share: F64,
-  misfit: Misfit? = none,
-}
-
 pub type Fit = laid_out(Sheet) | overflows(Paper, Misfit)
-
-spec fn Sheet.is_drawn_for(self, network: Network, featured: Size?) -> Bool {
-  @featured == featured and @drawing.is_honest_about(network)
-}
-
-spec fn Sheet.is_clear(self) -> Bool {
-  @drawing.troubles.is_empty() and labels.first_stray(@labels, @drawing) is none
-}
-
-spec fn Sheet.owns_up(self) -> Bool { @misfit is not none or @is_clear() }
 
 spec fn Fit.is_sheet_of(self, network: Network, featured: Size?) -> Bool {
   if self is :laid_out(sheet) { sheet.is_drawn_for(network, featured) and sheet.owns_up() }
-}
-
-// Every stop has room and its own name, and a bus that skips a stop is never drawn as serving it.
-spec fn Sheet.is_printable(self, network: Network, featured: Size?) -> Bool {
-  @featured == featured
-    and @misfit is none
-    and @is_clear()
-    and every stop in 0..network.stops.size { not @drawing.misleads(network, stop) }
-}
-
-// There's the network's sheet, and then one for each route.
-pub spec fn are_printable(sheets: [Sheet], network: Network) -> Bool {
-  sheets.size == network.routes.size + 1
-    and sheets[0].is_printable(network, none)
-    and every route in 0..network.routes.size { sheets[route + 1].is_printable(network, route) }
 }
 
 // What all of a network's sheets are made from.
@@ -139,12 +100,12 @@ pub data Refusal { featured: Size?, misfit: Misfit, smallest: Paper? }
 
 // Returns the network's sheet and then each route's, if they can all be printed.
 pub fn Fitter.all_sheets(self) -> List<Sheet> {
-  claim if succeeds { are_printable(result, @network) }
+  claim if succeeds { sheets.are_printable(result, @network) }
 
-  var sheets: List<Sheet> = [@printable(none)]
-  for route in 0..@network.routes.size { sheets.push(@printable(route)) }
+  var all: List<Sheet> = [@printable(none)]
+  for route in 0..@network.routes.size { all.push(@printable(route)) }
 
-  sheets
+  all
 }
 
 fn Fitter.printable(self, featured: Size?) -> Sheet {
@@ -189,15 +150,6 @@ pub fn Fit.misfit(self) -> Misfit? {
   }
 }
 
-// Where the middle of a strand may be. Other routes are cut off there.
-pub fn Sheet.view(self) -> Rect {
-  Rect { low: @origin + @frame.room.low, high: @origin + @frame.room.high }.inset(
-    markers.line_width / 2.0
-  )
-}
-
-pub fn Sheet.covered_stops(self) -> List<StopId> { labels.covered(@labels, @drawing, @view()) }
-
 // How the network's sheet would turn out.
 pub data Verdict { paper: Paper, misfit: Misfit?, troubles: List<Trouble>, covered: List<StopId> }
 
@@ -232,12 +184,12 @@ fn Fitter.fit_to(self, featured: Size?, paper: Paper) -> Fit {
 fn Fitter.sheet(self, featured: Size?, frame: Frame) -> Sheet {
   claim if succeeds { result.is_drawn_for(@network, featured) and result.owns_up() }
 
-  widest = @judged(@widest_sheet(featured, frame))
+  widest = sheets.judged(@widest_sheet(featured, frame), @plan, @unfitted)
   if widest.misfit is some(misfit) and misfit is not :stray_name(_) { return widest }
 
   step = widest.drawing.scale.step
   closer = @settle(featured, frame, step, free_attempts, @unfitted.scale.step) else return widest
-  judged = @judged(closer)
+  judged = sheets.judged(closer, @plan, @unfitted)
   if judged.misfit is none and judged.share >= least_share { judged } else { widest }
 }
 
@@ -376,26 +328,4 @@ fn Fitter.marker_items(self, drawing: Drawing) -> List<Item> {
 fn Fitter.anchor_of(self, stop: StopId, drawing: Drawing) -> Spot {
   dot = drawing.markers[stop].dots[0]
   @center_lines[dot.route].locate(dot.distance / drawing.scale.step).1
-}
-
-fn Fitter.judged(self, take sheet: Sheet) -> Sheet {
-  claim result.owns_up() and identical(result, Sheet { ..old sheet, misfit: result.misfit })
-
-  drawing = sheet.drawing
-  misfit: Misfit? = if drawing.troubles.first() is some(trouble) {
-    some(Misfit.no_room(trouble))
-  } else {
-    match clashes.first(@plan, drawing.strands, drawing.scale, @unfitted, sheet.view()) {
-      some(:tight_corner(route, spot)) => Misfit.tight_corner(route, nearest_stop(drawing, spot))
-      some(:touch(route, other, spot)) => Misfit.touch(route, other, nearest_stop(drawing, spot))
-      none => labels.first_stray(sheet.labels, drawing).map(stop => Misfit.stray_name(stop))
-    }
-  }
-
-  Sheet { ..sheet, misfit }
-}
-
-fn nearest_stop(drawing: Drawing, spot: Spot) -> StopId {
-  drawing.markers.find_min_by(marker => (marker.dots[0].spot - spot).length())
-    else panic("a network has a stop")
 }

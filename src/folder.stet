@@ -4,10 +4,11 @@ import io
 import json
 import ./diagram { Drawing, Plan }
 import ./exports { CoveredName, Exported, file_name }
-import ./fitting { Fitter, Sheet }
+import ./fitting { Fitter }
 import ./layout { Layout }
 import ./network { Network }
 import ./route_list
+import ./sheets { Sheet }
 import ./svg
 
 // Says what went wrong, in words for the designer.
@@ -146,12 +147,12 @@ pub fn export(folder: Path, network: Network, plan: Plan, unfitted: Drawing) -> 
   claim if network.printing is not none { save_unfitted_maps never called }
 
   covered_names = if network.printing is some(printing) {
-    sheets = Fitter.new(network, printing, plan, unfitted).all_sheets() catch refusal {
+    all = Fitter.new(network, printing, plan, unfitted).all_sheets() catch refusal {
       fail Failure { message: exports.describe_refusal(refusal, network) }
     }
 
-    save_fitted_maps(folder, network, sheets)
-    exports.covered_on(sheets, network)
+    save_fitted_maps(folder, network, all)
+    exports.covered_on(all, network)
   } else {
     save_unfitted_maps(folder, network, unfitted).map(name => CoveredName { name, map: none })
   }
@@ -193,14 +194,14 @@ fn save_unfitted_maps(folder: Path, network: Network, drawing: Drawing) -> List<
   artwork.covered_names()
 }
 
-fn save_fitted_maps(folder: Path, network: Network, sheets: [Sheet]) {
+fn save_fitted_maps(folder: Path, network: Network, all: [Sheet]) {
   // No map is written unless all of them can be.
-  proved require fitting.are_printable(sheets, network)
+  proved require sheets.are_printable(all, network)
   claim never uses files except [io.make_folders, io.save]
 
   {
     io.make_folders("{folder}/maps")
-    for sheet in sheets {
+    for sheet in all {
       save_map(folder, file_name(network, sheet.featured), svg.fitted_map(network, sheet))
     }
   } catch e {

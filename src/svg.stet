@@ -2,12 +2,12 @@
 import markup
 import vectors { vec2 }
 import ./diagram { Drawing }
-import ./fitting { Sheet }
 import ./frame { legend_row_height, title_size }
 import ./labels { Label }
 import ./markers { Marker }
 import ./network { Network, StopId }
 import ./shapes { Rect, Shape, Spot }
+import ./sheets { Sheet }
 
 const ink = "#1c1f26"
 const faded_ink = "#a4a9b2"
