@@ -9,7 +9,7 @@ import ./network { Network, StopId }
 import ./shapes { Rect, Spot }
 import ./sheets { Sheet }
 import ./strands { Strand }
-import ./stretch { Item }
+import ./stretch { Item, Search }
 
 // What the network's sheet, or the `featured` route's, is made from.
 pub data Filler {
@@ -27,9 +27,13 @@ pub data Filler {
 const least_share = 0.92
 const good_share = 0.97
 
-// Names choose their places again at every attempt, so they may never settle. After the first few,
-// they have to keep within the room.
-const free_attempts = 3
+// Names choose their places again at every attempt, so free ones may never settle. After the first
+// few attempts, they have to keep within the room.
+table Naming    | free_attempts: Int {
+  within_room   | 0
+  free_at_first | 3
+}
+
 const max_attempts = 10
 
 // In pixels. Aiming this far short of the room keeps rounding errors inside it.
@@ -48,7 +52,7 @@ pub fn Filler.sheet(self) -> Sheet {
   if widest.misfit is some(misfit) and misfit is not :stray_name(_) { return widest }
 
   step = widest.drawing.scale.step
-  closer = @settle(step, free_attempts, @unfitted.scale.step) else return widest
+  closer = @settle(step, :free_at_first, @unfitted.scale.step) else return widest
   judged = sheets.judged(closer, @plan, @unfitted)
   if judged.misfit is none and judged.share >= least_share { judged } else { widest }
 }
@@ -63,7 +67,7 @@ fn Filler.widest_sheet(self) -> Sheet {
   // one step, and not at the next, may keep the room from being filled, and then has to slide less.
   var slide = @unfitted.scale.step
   loop {
-    sheet = @settle(step, 0, slide) else fail Misfit.wide_lines
+    sheet = @settle(step, :within_room, slide) else fail Misfit.wide_lines
     if sheet.share >= least_share or slide < 1.0 { return sheet }
     slide /= 2.0
   }
@@ -92,52 +96,69 @@ pub fn Filler.has_room_at(self, step: F64) -> Bool {
 fn Filler.aim(self) -> Spot { @frame.room.size() - vec2(slack, slack) }
 
 // Draws the diagram, stretches the grid to suit what was drawn, and so on until it fills the room.
-// Names go where they like in the first `free` attempts. Returns the last sheet that was small
-// enough.
-fn Filler.settle(self, first_step: F64, free: Int, longest_slide: F64) -> Sheet? {
+// Returns the last sheet that was small enough.
+fn Filler.settle(self, first_step: F64, naming: Naming, longest_slide: F64) -> Sheet? {
   proved require @plan.is_for(@network)
   claim if succeeds and result is some(sheet) { sheet.is_drawn_for(@network, @featured) }
 
-  (room, is_marked) = (@frame.room.size(), @marked_stops())
-  var step = first_step, best: Sheet? = none, too_long: F64? = none
+  var search = Search { step: first_step }, best: Sheet? = none
   for attempt in 0..max_attempts {
     invariant if best is some(sheet) { sheet.is_drawn_for(@network, @featured) }
 
-    drawing = @plan.draw(step, min(step, longest_slide), is_marked)
-    var items = @strand_items(drawing.strands, step) + @marker_items(drawing)
-    used = stretch.bounds_of(items)
-    if not used.fits_in(room) { too_long = step }
-    names = if attempt < free {
-      labels.place(@network, drawing, OnPaper { featured: @featured })
-    } else if used.fits_in(room) {
-      @names_within(drawing, Limit { size: @aim(), used })
-    } else {
-      []
-    }
-
-    for name in names {
-      items.push(Item { anchor: @anchor_of(name.stop, drawing), bounds: name.bounds() })
-    }
+    Draft { drawing, names, items, do_lines_fit } =
+      @draft(search.step, longest_slide, are_names_free: attempt < naming.free_attempts)
+    if not do_lines_fit { search.too_long = search.step }
 
     bounds = stretch.bounds_of(items)
-    if bounds.fits_in(room) {
-      origin = bounds.center() - @frame.room.center()
-      share = max(bounds.size().x / room.x, bounds.size().y / room.y)
-      best = Sheet { featured: @featured, frame: @frame, drawing, labels: names, origin, share }
-      if share >= good_share { break }
+    if bounds.fits_in(@frame.room.size()) {
+      sheet = @centered(drawing, names, bounds)
+      if sheet.share >= good_share { return sheet }
+      best = sheet
+      search.short_enough = search.step
     }
 
-    // Markers change shape with the grid, so the longest step is an estimate. Each attempt leaves
-    // more to spare, and doesn't go back to a step that was too long.
-    longest = stretch.longest_step(items, step, @aim()) else break
-    step = longest * (1.0 - 0.0005 * F64(attempt * attempt))
-    if best is some(sheet) and too_long is some(limit) {
-      halfway = (sheet.drawing.scale.step + limit) / 2.0
-      if not sheet.drawing.scale.step < step < halfway { step = halfway }
-    }
+    search.step = search.next_step(items, @aim(), attempt) else break
   }
 
   best
+}
+
+// The diagram at one step. `items` are its strands, markers and names.
+data Draft { drawing: Drawing, names: List<Label>, items: List<Item>, do_lines_fit: Bool }
+
+// Names that have to keep within the room are left out if the strands and markers alone overflow
+// it.
+fn Filler.draft(self, step: F64, longest_slide: F64, are_names_free: Bool) -> Draft {
+  proved require @plan.is_for(@network)
+  claim if succeeds { result.drawing.is_honest_about(@network) }
+
+  drawing = @plan.draw(step, min(step, longest_slide), @marked_stops())
+  var items = @strand_items(drawing.strands, step) + @marker_items(drawing)
+  used = stretch.bounds_of(items)
+  do_lines_fit = used.fits_in(@frame.room.size())
+  names = if are_names_free {
+    labels.place(@network, drawing, OnPaper { featured: @featured })
+  } else if do_lines_fit {
+    @names_within(drawing, Limit { size: @aim(), used })
+  } else {
+    []
+  }
+
+  for name in names {
+    items.push(Item { anchor: @anchor_of(name.stop, drawing), bounds: name.bounds() })
+  }
+
+  Draft { drawing, names, items, do_lines_fit }
+}
+
+// Puts a diagram that has these bounds in the middle of the room.
+fn Filler.centered(self, take drawing: Drawing, take names: List<Label>, bounds: Rect) -> Sheet {
+  claim result.featured == @featured and identical(result.drawing, old drawing)
+
+  room = @frame.room
+  origin = bounds.center() - room.center()
+  share = max(bounds.size().x / room.size().x, bounds.size().y / room.size().y)
+  Sheet { featured: @featured, frame: @frame, drawing, labels: names, origin, share }
 }
 
 fn Filler.names_within(self, drawing: Drawing, limit: Limit) -> List<Label> {

@@ -33,6 +33,20 @@ pub fn longest_step(items: [Item], step: F64, size: Spot) -> F64? {
   }
 }
 
+// A search for the longest step that fits. Markers change shape with the grid, so `longest_step`
+// only estimates it. The optional steps are the last of each kind that were tried.
+pub data Search { step: F64, short_enough: F64? = none, too_long: F64? = none }
+
+// The step to try next, after these items were drawn at the present one. Each attempt leaves more
+// to spare, and doesn't go back to a step that was too long.
+pub fn Search.next_step(self, items: [Item], size: Spot, attempt: Int) -> F64? {
+  longest = try longest_step(items, @step, size)
+  step = longest * (1.0 - 0.0005 * F64(attempt * attempt))
+  (some(low), some(high)) = (@short_enough, @too_long) else return step
+  halfway = (low + high) / 2.0
+  if low < step < halfway { step } else { halfway }
+}
+
 // From the first item's edge to the last's, and from the first one's anchor to the last's.
 data Span { pixels: F64, steps: F64 }
 
