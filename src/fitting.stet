@@ -52,24 +52,32 @@ fn Fitter.fit_either_way(self, featured: Size?, format: Format) -> Fit {
   (portrait, landscape) = (Paper.standard(format, :portrait), Paper.standard(format, :landscape))
 
   // A crowded sheet is slow to draw, so the likelier way goes first, and may rule out the other.
-  if @likely_step(featured, landscape) > @likely_step(featured, portrait) {
-    wide = @fit_to(featured, landscape)
-    if wide.step() > 0.0 and not @has_room_for(featured, portrait, wide.step()) { return wide }
-    wider_of(@fit_to(featured, portrait), wide)
+  is_landscape_likelier =
+    is_wider(@likely_step(featured, landscape), @likely_step(featured, portrait))
+  (likelier, other) = if is_landscape_likelier {
+    (landscape, portrait)
   } else {
-    tall = @fit_to(featured, portrait)
-    if tall.step() > 0.0 and not @has_room_for(featured, landscape, tall.step()) { return tall }
-    wider_of(tall, @fit_to(featured, landscape))
+    (portrait, landscape)
   }
+
+  first = @fit_to(featured, likelier)
+  if first.step() is some(step) and not @has_room_for(featured, other, step) { return first }
+
+  second = @fit_to(featured, other)
+  if is_wider(first.step(), second.step()) { return first }
+  if is_wider(second.step(), first.step()) or other == portrait { second } else { first }
 }
 
-fn wider_of(take portrait: Fit, take landscape: Fit) -> Fit {
-  if landscape.step() > portrait.step() { landscape } else { portrait }
+// A step is none if the diagram doesn't fit at all, and any grid is wider than that.
+fn is_wider(step: F64?, other: F64?) -> Bool {
+  mine = step else return false
+  theirs = other else return true
+  mine > theirs
 }
 
-fn Fitter.likely_step(self, featured: Size?, paper: Paper) -> F64 {
-  filler = @filler(featured, paper) catch _ { return 0.0 }
-  filler.widest_step() else 0.0
+fn Fitter.likely_step(self, featured: Size?, paper: Paper) -> F64? {
+  filler = @filler(featured, paper) catch _ { return none }
+  filler.widest_step()
 }
 
 fn Fitter.has_room_for(self, featured: Size?, paper: Paper, step: F64) -> Bool {
@@ -121,8 +129,8 @@ pub fn Fit.paper(self) -> Paper {
   }
 }
 
-fn Fit.step(self) -> F64 {
-  if self is :laid_out(sheet) { sheet.drawing.scale.step } else { 0.0 }
+fn Fit.step(self) -> F64? {
+  if self is :laid_out(sheet) { sheet.drawing.scale.step } else { none }
 }
 
 pub fn Fit.misfit(self) -> Misfit? {

@@ -113,7 +113,7 @@ test "a sheet is turned as if both ways had been tried" (
   portrait = fit_on(:exactly(:standard(:a5, :portrait)), size, seed, featured)
   landscape = fit_on(:exactly(:standard(:a5, :landscape)), size, seed, featured)
   expect fit_on(:either_way(:a5), size, seed, featured)
-    == if landscape.step() > portrait.step() { landscape } else { portrait }
+    == if (landscape.step() else 0.0) > (portrait.step() else 0.0) { landscape } else { portrait }
 }
 
 test "a refusal gives the first A size that the sheet fits, either way" (
