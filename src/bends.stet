@@ -29,14 +29,17 @@ pub fn choose(network: Network, arrangement: Arrangement) -> Map<Hop, Bend> {
     onward: onward_hops(network),
   }
 
-  var chosen = all.map(street => by_hand(arrangement, street) else Bend.straight_first)
+  var chosen = all.map(street => by_hand(arrangement.bends, street.stops) else Bend.straight_first)
   for index, street in all { site.lay(street, street.ends(arrangement), chosen[index], 1) }
 
   // The second round lets the early streets respond to the later ones.
   for _ in 0..2 {
     for index, street in all {
       ends = street.ends(arrangement)
-      if by_hand(arrangement, street) is not none or ends.0.is_in_line_with(ends.1) { continue }
+      if by_hand(arrangement.bends, street.stops) is not none or ends.0.is_in_line_with(ends.1) {
+        continue
+      }
+
       bend = chosen[index]
       site.lay(street, ends, bend, -1)
       if site.cost(street, ends, bend.flipped()) < site.cost(street, ends, bend) {
@@ -56,9 +59,12 @@ pub fn choose(network: Network, arrangement: Arrangement) -> Map<Hop, Bend> {
   bends
 }
 
-fn by_hand(arrangement: Arrangement, street: Street) -> Bend? {
-  arrangement.bends.get(street.hop_from_first())
-    else arrangement.bends.get(street.hop_from_last()).map(bend => bend.flipped())
+// The bend that she chose for the street through these stops, as it's seen from the first. She may
+// have chosen it from either end.
+pub fn by_hand<Stop: Key + Copy>(chosen: Map<(Stop, Stop), Bend>, stops: [Stop]) -> Bend? {
+  last = stops.size - 1
+  chosen.get((stops[0], stops[1]))
+    else chosen.get((stops[last], stops[last - 1])).map(bend => bend.flipped())
 }
 
 fn onward_hops(network: Network) -> Map<Hop, List<Hop>> {

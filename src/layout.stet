@@ -2,7 +2,7 @@
 import json { Json }
 import ./arrangement { Arrangement }
 import ./bends
-import ./flips { Earlier, Named }
+import ./flips
 import ./grid { Bend, Coordinate, Point }
 import ./network { Network, StopId, key_of }
 import ./placement
@@ -19,7 +19,7 @@ pub data DrawnStreet {
   to: Point,
   is_diagonal_first: Bool,
   minor_stops: List<Text>,
-  // The numbers of those that drove it. It's none if the layout has no flips, or is an older one.
+  // The numbers of those that drove it, if the layout lists every street.
   routes: List<Text>? = none,
 } where from != to
 
@@ -30,6 +30,21 @@ pub data Layout {
 }
 
 pub Layout is Json { is_saved = true }
+
+// Which streets a layout lists. One with flips lists every street, with its routes. One with no
+// flips lists only those that have minor stops, as every older layout does. The oldest list none.
+pub type Listing = every_street | with_minor_stops
+
+// The file has no field for this, so it goes by whether the streets have their routes.
+pub fn Layout.listing(self) -> Listing {
+  if @streets.any(street => street.routes is not none) { :every_street } else { :with_minor_stops }
+}
+
+fn bend_of(is_diagonal_first: Bool) -> Bend {
+  if is_diagonal_first { :diagonal_first } else { :straight_first }
+}
+
+pub fn ChosenBend.bend(self) -> Bend { bend_of(@is_diagonal_first) }
 
 fn ids_by_name(network: Network) -> Map<Text, StopId> {
   var ids = Map<Text, StopId>()
@@ -51,10 +66,10 @@ pub fn Layout.arrange(self, network: Network) -> Arrangement {
   for bend in @bends {
     from = ids.get(key_of(bend.from)) else continue
     toward = ids.get(key_of(bend.toward)) else continue
-    arrangement.bends[(from, toward)] = bend_of(bend.is_diagonal_first)
+    arrangement.bends[(from, toward)] = bend.bend()
   }
 
-  var former = placement.Former()
+  var former = placement.FormerPlaces()
   for street in @streets {
     bend = bend_of(street.is_diagonal_first)
     for at, place in places.between(street.from, street.to, bend, street.minor_stops.size) {
@@ -63,93 +78,27 @@ pub fn Layout.arrange(self, network: Network) -> Arrangement {
   }
 
   placement.complete(network, edit arrangement, former)
-  if not @bends.is_empty() {
-    flips.carry_over(@earlier_streets(), network, edit arrangement)
-  }
-
+  if not @bends.is_empty() { flips.carry_over(self, network, edit arrangement) }
   arrangement
 }
 
-// The bends that were chosen by hand, by the keys of each hop's stops.
-type Flips = Map<(Text, Text), Bend>
-
-fn flip_of(stops: [Text], chosen: Flips) -> Bend? {
-  last = stops.size - 1
-  chosen.get((stops[0], stops[1]))
-    else chosen.get((stops[last], stops[last - 1])).map(bend => bend.flipped())
-}
-
-fn Layout.earlier_streets(self) -> List<Earlier> {
-  chosen = Map.of(@bends, bend => {
-    ((key_of(bend.from), key_of(bend.toward)), bend_of(bend.is_diagonal_first))
-  })
-
-  var holders = Map<Point, Text>()
-  for pin in @pins {
-    _ = holders.get_or_insert(Point { x: pin.x, y: pin.y }, key_of(pin.stop))
-  }
-
-  var earlier = List<Earlier>(), joined = Set<(Text, Text)>()
-  for drawn in @streets {
-    (some(from), some(to)) = (holders.get(drawn.from), holders.get(drawn.to)) else continue
-    street = Named {
-      stops: [from] + drawn.minor_stops.map(name => key_of(name)) + [to],
-      routes: Set.of((drawn.routes else []).map(number => key_of(number))),
-    }
-
-    joined.add(street.pins())
-    earlier.push(Earlier { flip: flip_of(street.stops, chosen), street, is_certain: true })
-  }
-
-  // Older layouts list no direct streets, and the oldest list none at all.
-  lists_direct_streets = @streets.any(drawn => drawn.routes is not none)
-  for street in flipped_streets(chosen, Set.of(@pins.map(pin => key_of(pin.stop)))) {
-    if not joined.has(street.pins()) or (street.is_direct() and not lists_direct_streets) {
-      earlier.push(Earlier { flip: flip_of(street.stops, chosen), street, is_certain: false })
-    }
-  }
-
-  earlier
-}
-
-// Follows the flipped hops from pin to pin, and lists each street once.
-fn flipped_streets(chosen: Flips, pinned: Set<Text>) -> List<Named> {
-  onward = chosen.keys().group_by(hop => copy hop.0)
-  var found = List<Named>(), seen = Set<(Text, Text)>()
-  for (from, toward), _ in chosen {
-    if not pinned.has(from) or seen.has((from, toward)) { continue }
-    var stops: List<Text> = [from, toward]
-    while not pinned.has(stops[stops.size - 1]) {
-      hops = onward.get(stops[stops.size - 1]) else break
-      hop = hops.first_where(hop => not stops.has(hop.1)) else break
-      stops.push(hop.1)
-    }
-
-    if pinned.has(stops[stops.size - 1]) {
-      seen.add((stops[stops.size - 1], stops[stops.size - 2]))
-      found.push(Named { stops })
-    }
-  }
-
-  found
-}
-
-fn bend_of(is_diagonal_first: Bool) -> Bend {
-  if is_diagonal_first { :diagonal_first } else { :straight_first }
-}
-
-// Only those that have minor stops, unless there are flips to keep track of.
-fn drawn_streets(network: Network, arrangement: Arrangement, has_flips: Bool) -> List<DrawnStreet> {
+fn drawn_streets(
+  network: Network,
+  arrangement: Arrangement,
+  listing: Listing,
+) -> List<DrawnStreet> {
   chosen = bends.choose(network, arrangement)
-  numbers = if has_flips { some(streets.route_numbers(network)) } else { none }
+  numbers = if listing is :every_street { some(streets.route_numbers(network)) } else { none }
   all = streets.between_pins(network, stop => arrangement.is_pinned(stop))
-  all.filter(street => has_flips or not street.minor_stops().is_empty()).map(street => {
-    (from, to) = street.ends(arrangement)
-    bend = chosen.get(street.hop_from_first()) else panic("every street has a bend")
-    minor_stops = street.minor_stops().map(stop => network.stops[stop])
-    routes = numbers.map(by_hop => street.routes_in(by_hop))
-    DrawnStreet { from, to, is_diagonal_first: bend is :diagonal_first, minor_stops, routes }
-  })
+  all
+    .filter(street => listing is :every_street or not street.minor_stops().is_empty())
+    .map(street => {
+      (from, to) = street.ends(arrangement)
+      bend = chosen.get(street.hop_from_first()) else panic("every street has a bend")
+      minor_stops = street.minor_stops().map(stop => network.stops[stop])
+      routes = numbers.map(by_hop => street.routes_in(by_hop))
+      DrawnStreet { from, to, is_diagonal_first: bend is :diagonal_first, minor_stops, routes }
+    })
 }
 
 // Returns the layout to save. It keeps what this one has for stops that the network lacks, so that
@@ -177,7 +126,8 @@ pub fn Layout.updated(self, network: Network, arrangement: Arrangement) -> Layou
     not (ids.has(key_of(bend.from)) and ids.has(key_of(bend.toward)))
   }))
 
-  layout.streets = drawn_streets(network, arrangement, not layout.bends.is_empty())
+  listing: Listing = if layout.bends.is_empty() { :with_minor_stops } else { :every_street }
+  layout.streets = drawn_streets(network, arrangement, listing)
   layout
 }
 

@@ -10,11 +10,16 @@ import ./streets { Street }
 const tidying_rounds = 8
 
 // Where the minor stops were before the routes changed.
-pub type Former = Map<StopId, Place>
+pub type FormerPlaces = Map<StopId, Place>
 
 // If a stop that had a place is newly pinned, every better point was pinned already, or has gone to
 // another such stop that's listed before it.
-spec fn stays_in_place(stop: StopId, former: Former, before: [Point?], after: [Point?]) -> Bool {
+spec fn stays_in_place(
+  stop: StopId,
+  former: FormerPlaces,
+  before: [Point?],
+  after: [Point?],
+) -> Bool {
   (some(place), some(none), some(some(pin))) =
     (former.get(stop), before.get(stop), after.get(stop)) else return true
   every point: Point {
@@ -25,7 +30,7 @@ spec fn stays_in_place(stop: StopId, former: Former, before: [Point?], after: [P
 spec fn is_spoken_for(
   point: Point,
   stop: Int,
-  former: Former,
+  former: FormerPlaces,
   before: [Point?],
   after: [Point?],
 ) -> Bool {
@@ -34,7 +39,7 @@ spec fn is_spoken_for(
 }
 
 // Pins every key stop, and enough others to open up loops. No pin that's already there moves.
-pub fn complete(network: Network, edit arrangement: Arrangement, former: Former = Map()) {
+pub fn complete(network: Network, edit arrangement: Arrangement, former: FormerPlaces = Map()) {
   claim arrangement.has_pins_of(old arrangement)
   claim every stop in 0..arrangement.pins.size {
     stays_in_place(stop, former, old arrangement.pins, arrangement.pins)
@@ -76,7 +81,7 @@ fn pin_by_sketch(network: Network, edit arrangement: Arrangement, needs_pin: [Bo
   }
 }
 
-fn pin_in_place(edit arrangement: Arrangement, needs_pin: [Bool], former: Former) {
+fn pin_in_place(edit arrangement: Arrangement, needs_pin: [Bool], former: FormerPlaces) {
   claim arrangement.has_pins_of(old arrangement)
   claim every stop in 0..arrangement.pins.size {
     stays_in_place(stop, former, old arrangement.pins, arrangement.pins)
@@ -109,7 +114,7 @@ fn pin_in_place(edit arrangement: Arrangement, needs_pin: [Bool], former: Former
   }
 }
 
-fn stops_to_pin(network: Network, arrangement: Arrangement, former: Former) -> List<Bool> {
+fn stops_to_pin(network: Network, arrangement: Arrangement, former: FormerPlaces) -> List<Bool> {
   var needs_pin = streets.key_stops(network)
   for stop, pin in arrangement.pins {
     if pin is not none { needs_pin[stop] = true }
@@ -133,7 +138,7 @@ fn stops_to_pin(network: Network, arrangement: Arrangement, former: Former) -> L
   needs_pin
 }
 
-fn had_stops(street: Street, former: Former) -> Bool {
+fn had_stops(street: Street, former: FormerPlaces) -> Bool {
   street.minor_stops().any(stop => former.has(stop))
 }
 
