@@ -1,6 +1,6 @@
 // Which part of the diagram is on the screen. A pixel is half of a cell, and so is about square.
 import vectors { vec2 }
-import ./shapes { Spot }
+import ./shapes { Rect, Spot }
 
 // Pixels to a grid step. They're whole from 1 up, so that diagonals are even.
 const zooms = [0.0625, 0.125, 0.25, 0.5, 1.0, 2.0, 3.0, 4.0, 5.0, 6.0, 8.0, 10.0, 12.0, 16.0, 24.0]
@@ -23,14 +23,14 @@ fn room_in(window: Window) -> Spot {
 }
 
 pub fn Camera.fitting(spots: [Spot], window: Window) -> Camera {
-  (low, high) = shapes.bounds_of(spots)
-  half = (high - low) / 2.0
+  bounds = Rect.around(spots)
+  half = bounds.size() / 2.0
   room = room_in(window)
   level = zooms.find_last_where(zoom => {
     zoom <= largest_fitting_zoom and half.x * zoom <= room.x and half.y * zoom <= room.y
   })
 
-  Camera { center: low + half, level: level else 0 }
+  Camera { center: bounds.low + half, level: level else 0 }
 }
 
 pub fn Camera.zoom(self) -> F64 { zooms[@level] }

@@ -2,14 +2,11 @@ import ./grid { Heading, Point }
 import ./helpers {
   Tangle, arranged, drawing_of, id, is_circular, laps_again, network_of, plan_of, town,
 }
-import ./shapes { Spot }
+import ./shapes { Rect, Spot }
 
 fn drawn(routes: Str, pins: Str) -> Drawing { drawing_of(network_of(routes), pins) }
 
-fn height(marker: Marker) -> F64 {
-  (low, high) = marker.pieces[0].bounds()
-  high.y - low.y
-}
+fn height(marker: Marker) -> F64 { marker.pieces[0].bounds().size().y }
 
 test "a marker widens with each route that serves it" {
   heights = ["ABC", "ABC CBA", "ABC CBA ABC"].map(routes => {
@@ -57,15 +54,14 @@ test "stops with no room are reported" {
 // The stops whose markers someone would meet, who followed a strand with a pencil as wide as it.
 fn stops_met(network: Network, drawing: Drawing, route: Size) -> List<Size> {
   var met = List<Size>(), under = List<Size>()
-  bounds = drawing.markers.map(marker => {
-    shapes.bounds_of(marker.pieces.flat_map(piece => piece.corners))
-  })
+  bounds =
+    drawing.markers.map(marker => { Rect.around(marker.pieces.flat_map(piece => piece.corners)) })
 
   for spot in spots_along(drawing.line_of(network, route)) {
     var now = List<Size>()
-    for stop, (low, high) in bounds {
-      if spot.x < low.x - 12.0 or spot.x > high.x + 12.0 { continue }
-      if spot.y < low.y - 12.0 or spot.y > high.y + 12.0 { continue }
+    for stop, rect in bounds {
+      if spot.x < rect.low.x - 12.0 or spot.x > rect.high.x + 12.0 { continue }
+      if spot.y < rect.low.y - 12.0 or spot.y > rect.high.y + 12.0 { continue }
       if drawing.markers[stop].pieces.any(piece => {
         shapes.Shape { ..piece, radius: piece.radius + 3.0 }.contains(spot)
       }) {

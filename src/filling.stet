@@ -187,7 +187,7 @@ fn Filler.strand_items(self, lines: [Strand], step: F64) -> List<Item> {
     for vertex in strand.vertices {
       items.push(Item {
         anchor: @center_lines[route].locate(vertex.distance / step).1,
-        bounds: Rect { low: vertex.spot, high: vertex.spot }.inset(-markers.line_width / 2.0),
+        bounds: Rect { low: vertex.spot, high: vertex.spot }.grown(markers.line_width / 2.0),
       })
     }
   }
@@ -199,8 +199,7 @@ fn Filler.marker_items(self, drawing: Drawing) -> List<Item> {
   var items = List<Item>()
   for stop, marker in drawing.markers {
     for piece in marker.pieces {
-      (low, high) = piece.bounds()
-      items.push(Item { anchor: @anchor_of(stop, drawing), bounds: Rect { low, high } })
+      items.push(Item { anchor: @anchor_of(stop, drawing), bounds: piece.bounds() })
     }
   }
 

@@ -5,7 +5,7 @@ import ./camera { Camera, Window }
 import ./diagram { Plan }
 import ./markers { Dot }
 import ./network { StopId }
-import ./shapes { Spot }
+import ./shapes { Rect, Spot }
 import ./strands { Scale, Strand }
 
 // Across and down from the window's top left.
@@ -146,9 +146,8 @@ fn Raster.paint_marker(
   has_rim: Bool,
 ) {
   spots = dots.map(dot => @clear_spot(dot, lines[dot.route], own))
-  (low, high) = shapes.bounds_of(spots)
-  reach = if has_rim { vec2(1.0, 1.0) } else { vec2(0.0, 0.0) }
-  @bounds[stop] = (@pixel_of(low - reach), @pixel_of(high + reach))
+  around = Rect.around(spots).grown(if has_rim { 1.0 } else { 0.0 })
+  @bounds[stop] = (@pixel_of(around.low), @pixel_of(around.high))
 
   var core = Set<Pixel>()
   for at, spot in spots {

@@ -40,7 +40,7 @@ pub fn box_around(spots: [Spot], radius: F64) -> Shape {
   for degrees in [0.0, 45.0, 22.5, 67.5] {
     across = at_angle(degrees.to_radians())
     down = right_of(across)
-    (low, high) = bounds_of(spots.map(spot => vec2(spot.dot(across), spot.dot(down))))
+    Rect { low, high } = Rect.around(spots.map(spot => vec2(spot.dot(across), spot.dot(down))))
 
     // Another angle has to be clearly better, so that rounding errors can't tilt a box.
     half_perimeter = high.x - low.x + high.y - low.y
@@ -53,22 +53,16 @@ pub fn box_around(spots: [Spot], radius: F64) -> Shape {
   best else panic("there's a spot to put a box around")
 }
 
-// Returns the top left and the bottom right.
-pub fn bounds_of(spots: [Spot]) -> (Spot, Spot) {
+// An upright rectangle, by its top left and its bottom right.
+pub data Rect { low: Spot, high: Spot }
+
+pub fn Rect.around(spots: [Spot]) -> Rect {
   var low = spots[0], high = spots[0]
   for spot in spots {
     low = vec2(min(low.x, spot.x), min(low.y, spot.y))
     high = vec2(max(high.x, spot.x), max(high.y, spot.y))
   }
 
-  (low, high)
-}
-
-// An upright rectangle, by its top left and its bottom right.
-pub data Rect { low: Spot, high: Spot }
-
-pub fn Rect.around(spots: [Spot]) -> Rect {
-  (low, high) = bounds_of(spots)
   Rect { low, high }
 }
 
@@ -83,6 +77,8 @@ pub fn Rect.center(self) -> Spot { @low.mix(@high, 0.5) }
 pub fn Rect.inset(self, by: F64) -> Rect {
   Rect { low: @low + vec2(by, by), high: @high - vec2(by, by) }
 }
+
+pub fn Rect.grown(self, by: F64) -> Rect { @inset(-by) }
 
 pub fn Rect.contains(self, spot: Spot) -> Bool {
   @low.x <= spot.x <= @high.x and @low.y <= spot.y <= @high.y
@@ -109,10 +105,7 @@ pub fn Rect.clip(self, from: Spot, to: Spot) -> (Spot, Spot)? {
   )
 }
 
-pub fn Shape.bounds(self) -> (Spot, Spot) {
-  (low, high) = bounds_of(@corners)
-  (low - vec2(@radius, @radius), high + vec2(@radius, @radius))
-}
+pub fn Shape.bounds(self) -> Rect { Rect.around(@corners).grown(@radius) }
 
 pub fn Shape.center(self) -> Spot { @corners[0].mix(@corners[@corners.size / 2], 0.5) }
 
@@ -169,9 +162,9 @@ fn Shape.distance_to_corners(self, other: Shape) -> F64 {
 
 // A quick test, which only rules out corners whose bounds are further apart than `reach`.
 fn are_far_apart(mine: [Spot], theirs: [Spot], reach: F64) -> Bool {
-  ((low, high), (other_low, other_high)) = (bounds_of(mine), bounds_of(theirs))
-  max(low.x - other_high.x, other_low.x - high.x) > reach
-    or max(low.y - other_high.y, other_low.y - high.y) > reach
+  (a, b) = (Rect.around(mine), Rect.around(theirs))
+  max(a.low.x - b.high.x, b.low.x - a.high.x) > reach
+    or max(a.low.y - b.high.y, b.low.y - a.high.y) > reach
 }
 
 // Keeps rounding errors from putting a spot on one side of a line that it's on.
@@ -323,10 +316,12 @@ fn cells_of(shape: Shape, cell_size: F64) -> List<Cell> {
   cells
 }
 
-fn cells_within(bounds: (Spot, Spot), cell_size: F64) -> List<Cell> {
+fn cells_within(bounds: Rect, cell_size: F64) -> List<Cell> {
   var cells = List<Cell>()
-  for y in whole(bounds.0.y / cell_size)..=whole(bounds.1.y / cell_size) {
-    for x in whole(bounds.0.x / cell_size)..=whole(bounds.1.x / cell_size) { cells.push((x, y)) }
+  for y in whole(bounds.low.y / cell_size)..=whole(bounds.high.y / cell_size) {
+    for x in whole(bounds.low.x / cell_size)..=whole(bounds.high.x / cell_size) {
+      cells.push((x, y))
+    }
   }
 
   cells

@@ -17,28 +17,23 @@ const margin = 40.0
 const title_height = 64.0
 const outline_width = 2.0
 
-// What a map draws. Without paper, all the maps of one network share it. `low` and `high` are the
-// corners of the diagram, and a strand that leaves them is cut off.
+// What a map draws. Without paper, all the maps of one network share it.
 pub type Artwork {
   network: read Network,
   drawing: read Drawing,
   labels: List<Label>,
-  low: Spot,
-  high: Spot,
+  // The edges of the diagram. A strand that leaves them is cut off.
+  bounds: Rect,
   // Whether the badges of faded routes are faded too.
   fades_badges: Bool,
 }
 
 pub fn Artwork.new(network: Network, drawing: Drawing) -> Artwork {
   placed = labels.place(network, drawing)
-  var spots = drawing.strands.flat_map(strand => strand.vertices.map(vertex => vertex.spot))
-  for label in placed {
-    (low, high) = label.outline().bounds()
-    spots.extend([low, high])
-  }
-
-  (low, high) = shapes.bounds_of(spots)
-  Artwork { network, drawing, labels: placed, low, high, fades_badges: true }
+  spots = drawing.strands.flat_map(strand => strand.vertices.map(vertex => vertex.spot))
+  var bounds = Rect.around(spots)
+  for label in placed { bounds = bounds.joined(label.outline().bounds()) }
+  Artwork { network, drawing, labels: placed, bounds, fades_badges: true }
 }
 
 pub fn Artwork.covered_names(self) -> List<Text> {
@@ -49,28 +44,26 @@ pub fn Artwork.covered_names(self) -> List<Text> {
 pub fn Artwork.map(self, featured: Size?) -> Text {
   title = frame.title(@network, featured)
   column_width = frame.legend_column_width(@network)
-  inner_width = max(@high.x - @low.x, max(frame.title_width(title), column_width))
+  inner_width = max(@bounds.size().x, max(frame.title_width(title), column_width))
   columns = shapes.whole(inner_width / column_width)
-  legend_top = @high.y + margin
+  legend_top = @bounds.high.y + margin
   bottom = legend_top + F64(@network.routes.size.ceil_div(columns)) * legend_row_height
 
-  corner = @low - vec2(margin, margin + title_height)
+  corner = @bounds.low - vec2(margin, margin + title_height)
   (width, height) = (number(inner_width + 2.0 * margin), number(bottom + margin / 2.0 - corner.y))
-  parts = [title_line(title, vec2(@low.x, corner.y + margin + title_size / 2.0))]
+  parts = [title_line(title, vec2(@bounds.low.x, corner.y + margin + title_size / 2.0))]
     + @diagram(featured)
-    + @legend(vec2(@low.x, legend_top), columns, featured)
+    + @legend(vec2(@bounds.low.x, legend_top), columns, featured)
   document(title, (width, height), corner, (width, height), parts)
 }
 
 // Returns the map on a sheet of paper.
 pub fn fitted_map(network: Network, sheet: Sheet) -> Text {
-  Rect { low, high } = sheet.view()
   artwork = Artwork {
     network,
     drawing: sheet.drawing,
     labels: sheet.labels,
-    low,
-    high,
+    bounds: sheet.view(),
     fades_badges: false,
   }
 
@@ -151,7 +144,7 @@ fn Artwork.strand(self, route: Size, featured: Size?) -> List<Html> {
   color = if is_faded(route, featured) { faded_line } else { @network.routes[route].color.hex() }
   width = number(markers.line_width)
   var lines = List<Html>()
-  for spots in @drawing.line_of(@network, route).parts_within(Rect { low: @low, high: @high }) {
+  for spots in @drawing.line_of(@network, route).parts_within(@bounds) {
     points = points_text(spots)
     lines.push(
       "<polyline class=\"route\" points=\"{points}\" fill=\"none\" stroke=\"{color}\" stroke-width=\"{width}\"/>\n"
