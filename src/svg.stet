@@ -206,7 +206,7 @@ fn Artwork.badge(self, index: Size, center: Spot, featured: Size?) -> Html {
   }
 
   """
-    <rect x="{number(center.x - width / 2.0)}" y="{number(center.y - 9.0)}" width="{number(width)}" height="18" rx="4" fill="{fill}"/><text x="{number(center.x)}" y="{number(center.y + 4.5)}" text-anchor="middle" font-size="13" font-weight="bold" fill="{text_color}">{route.number}</text>
+    <rect x="{number(center.x - width / 2.0)}" y="{number(center.y - labels.height / 2.0)}" width="{number(width)}" height="{labels.height}" rx="{labels.corner_radius}" fill="{fill}"/><text x="{number(center.x)}" y="{number(center.y + 4.5)}" text-anchor="middle" font-size="13" font-weight="bold" fill="{text_color}">{route.number}</text>
     """
 }
 
