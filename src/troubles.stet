@@ -137,7 +137,9 @@ fn Lines.intruder(self, shape: Shape, dots: [Dot]) -> Size? {
     }
   }
 
-  first_stray(@under(shape), with_far_ends(dots)).map(owner => owner.0)
+  (touched, ends) = (@under(shape), with_far_ends(dots))
+  proof strays_drive_through(touched, @strands, shape, ends, @scale.cell_size())
+  first_stray(touched, ends).map(owner => owner.0)
 }
 
 // Returns the end of the first row of consecutive segments that has no dot on it.

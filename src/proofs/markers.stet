@@ -86,6 +86,36 @@ proof fn a_row_stands_or_falls_together(touched: [Owner], first: Int, last: Int,
   prove not lists(touched, route, high + 1)
 }
 
+proof fn strays_drive_through(
+  touched: [Owner],
+  strands: [Strand],
+  shape: Shape,
+  dots: [Dot],
+  cell_size: F64,
+) {
+  require every owner in touched {
+    owner.0 < strands.size and runs_under(strands[owner.0], owner.1, shape, cell_size)
+  }
+
+  require every route, strand in strands {
+    every segment in 0..strand.vertices.size {
+      if runs_under(strand, segment, shape, cell_size) { lists(touched, route, segment) }
+    }
+  }
+
+  claim every route in 0..strands.size {
+    drives_through(strands, route, shape, dots, cell_size) == any owner in touched {
+      owner.0 == route and not leads_to_a_dot(touched, route, owner.1, dots)
+    }
+  }
+
+  prove every route in 0..strands.size {
+    every segment: Int {
+      lists(touched, route, segment) == runs_under(strands[route], segment, shape, cell_size)
+    }
+  }
+}
+
 spec fn have_same_routes(a: [Dot], b: [Dot]) -> Bool {
   a.size == b.size and every at in 0..a.size { a[at].route == b[at].route }
 }
