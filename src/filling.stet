@@ -103,8 +103,6 @@ fn Filler.settle(self, first_step: F64, naming: Naming, longest_slide: F64) -> S
 
   var search = Search { step: first_step }, best: Sheet? = none
   for attempt in 0..max_attempts {
-    invariant if best is some(sheet) { sheet.is_drawn_for(@network, @featured) }
-
     Draft { drawing, names, items, do_lines_fit } =
       @draft(search.step, longest_slide, are_names_free: attempt < naming.free_attempts)
     if not do_lines_fit { search.too_long = search.step }

@@ -252,8 +252,6 @@ pub fn Index.touching(self, shape: Shape) -> List<Size> {
 
   prove every id in 0..@shapes.size {
     if meet(@shapes[id], shape, @cell_size) { near.has(id) }
-  } by {
-    unfold meet(@shapes[id], shape, @cell_size) 1
   }
 
   found

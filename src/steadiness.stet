@@ -97,6 +97,7 @@ pub fn is_steady(all: [Course], lanes: [List<Lane>]) -> Bool {
     }
 
     for nth, b in group {
+      // Every leg so far on this piece of street keeps its side of a.
       invariant every done in 0..nth { a == group[done] or keep_sides(all, lanes, a, group[done]) }
 
       proof pair_is_judged_rightly(all, points, lanes, a, b)
@@ -106,12 +107,6 @@ pub fn is_steady(all: [Course], lanes: [List<Lane>]) -> Bool {
     prove every b: Leg { a == b or keep_sides(all, lanes, a, b) } by {
       strangers_keep_sides(all, points, lanes, a, b)
     }
-  }
-
-  prove every leg: Leg {
-    if is_leg(all, leg) { keeps_its_place(all, lanes, leg) }
-  } by {
-    prove legs.has(leg)
   }
 
   true

@@ -99,7 +99,6 @@ fn Lines.new(strands: [Strand], scale: Scale) -> Lines {
     invariant are_segments(index.shapes, owners, strands) and are_in_order(owners)
 
     for segment in 0..(strand.vertices.size - 1) {
-      invariant are_segments(index.shapes, owners, strands) and are_in_order(owners)
       invariant has_routes(owners, strands, route)
         and every owner in owners { is_before(owner, route, segment) }
       invariant every done in 0..segment { lists(owners, route, done) }
@@ -182,6 +181,8 @@ fn Lines.troubles(self, markers: [Marker]) -> List<Trouble> {
   var owners = List<Owner>()
   for stop, marker in markers {
     invariant are_pieces(drawn.shapes, owners, markers, stop) and has_stops(owners, markers, stop)
+
+    // No stop is listed without cause.
     invariant every trouble in troubles { is_real(trouble, markers, @strands, @scale.cell_size()) }
 
     if @route_over(marker) is some(route) {
