@@ -67,7 +67,7 @@ pub fn title(network: Network, featured: Size?) -> Text {
   "{network.title}: {network.routes[route].title()}"
 }
 
-pub fn title_width(text: Str) -> F64 { labels.text_width(text, title_size, is_bold: true) }
+pub fn title_width(text: Str) -> F64 { labels.bold_widening * labels.text_width(text, title_size) }
 
 fn wrapped(text: Str, width: F64) -> List<Text> {
   var lines = List<Text>()

@@ -16,7 +16,7 @@ pub const corner_radius = 4.0
 const half_height = height / 2.0
 
 // How much wider bold text is.
-const bold_widening = 1.13
+pub const bold_widening = 1.13
 
 // Which end of the label is at the stop.
 pub type Anchor = start | middle | end
@@ -62,7 +62,7 @@ const most_straying = font_size - corner_radius / 2.0
 const cost_of_straying = 1e9
 
 // The font is the viewer's, so this is an estimate, which allows for a wide one.
-pub fn text_width(text: Str, size: F64, is_bold: Bool = false) -> F64 {
+pub fn text_width(text: Str, size: F64) -> F64 {
   var ems = 0.0
   for char in text.chars {
     ems += match char {
@@ -74,7 +74,7 @@ pub fn text_width(text: Str, size: F64, is_bold: Bool = false) -> F64 {
     }
   }
 
-  ems * size * if is_bold { bold_widening } else { 1.0 }
+  ems * size
 }
 
 pub fn badge_width(number: Str) -> F64 { text_width(number, font_size) + 10.0 }
@@ -220,7 +220,7 @@ fn unplaced(network: Network, stop: StopId, numbered: [Set<StopId>]) -> Label {
   }
 
   is_bold = serving > 1 or network.routes.any(route => route.has_end_at(stop))
-  width = text_width(network.stops[stop], font_size, is_bold)
+  width = text_width(network.stops[stop], font_size) * if is_bold { bold_widening } else { 1.0 }
   Label {
     stop,
     center: vec2(0.0, 0.0),

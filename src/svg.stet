@@ -17,6 +17,10 @@ const margin = 40.0
 const title_height = 64.0
 const outline_width = 2.0
 
+// These are formatted once, since a large map has thousands of badges.
+const badge_height: Text = "{labels.height}"
+const badge_corner_radius: Text = "{labels.corner_radius}"
+
 // What a map draws. Without paper, all the maps of one network share it.
 pub type Artwork {
   network: read Network,
@@ -206,7 +210,7 @@ fn Artwork.badge(self, index: Size, center: Spot, featured: Size?) -> Html {
   }
 
   """
-    <rect x="{number(center.x - width / 2.0)}" y="{number(center.y - labels.height / 2.0)}" width="{number(width)}" height="{labels.height}" rx="{labels.corner_radius}" fill="{fill}"/><text x="{number(center.x)}" y="{number(center.y + 4.5)}" text-anchor="middle" font-size="13" font-weight="bold" fill="{text_color}">{route.number}</text>
+    <rect x="{number(center.x - width / 2.0)}" y="{number(center.y - labels.height / 2.0)}" width="{number(width)}" height="{badge_height}" rx="{badge_corner_radius}" fill="{fill}"/><text x="{number(center.x)}" y="{number(center.y + 4.5)}" text-anchor="middle" font-size="13" font-weight="bold" fill="{text_color}">{route.number}</text>
     """
 }
 
