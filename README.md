@@ -89,8 +89,8 @@ After `route:` come the route's number and, if you like, its name. `title:` and 
 other line is a stop, in order. A route may loop, or come back the way it went. One that returns to its
 first stop by another street than it left by is a ring, and is drawn running through that stop.
 
-Stops with the same name are one stop. Spacing and invisible characters make no difference, and nor does
-case, apart from the Turkish one under "Limits".
+Stops with the same name are one stop, whatever their spacing or invisible characters. Case makes no
+difference either, except in some Turkish names (see "Limits").
 
 `stop: NAME` is a served stop, whatever its name begins with, so write `stop: Paper: Mill` for a name
 that looks like a setting. A line that begins with `#` and a digit is refused, so write `stop: #5 Pier`
